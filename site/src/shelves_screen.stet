@@ -1,0 +1,31 @@
+// The room's shelves, for a supervisor.
+import ../../src/shelves
+import ./layout { Shell }
+
+view ShelvesScreen() at "/shelves" in Shell {
+  live all_shelves = await Server.shelves.list()
+
+  <title>"Shelves"</title>
+  <header>
+    <hgroup>
+      <h1>"Shelves"</h1>
+      <p>"List the empty ones too, since a misplaced package can be anywhere."</p>
+    </hgroup>
+  </header>
+  <form
+    class="row"
+    on.submit={
+      await Server.shelves.add(form)
+      form.reset()
+    }
+  >
+    <div>
+      <input name="name" aria-label="New shelf" placeholder="Such as A-1 or Vault" required/>
+    </div>
+    <button class="primary">"Add shelf"</button>
+  </form>
+  if @all_shelves.is_empty() { <p class="empty">"There are no shelves yet."</p> }
+  <ul class="list">
+    for name in @all_shelves { <li><strong>{name}</strong></li> }
+  </ul>
+}
