@@ -1,17 +1,25 @@
 // What the server saves, and the rules that every change has to follow. NOTES.md has the same rules
 // in a user's words.
 import server/members
+import server/private_rows { Private }
 import server/saved_state
 import server/store
 import ../share/names { ShelfName, UserName }
 import ./roles { Role }
 
+pub data Event { at: Moment, user_id: Text, text: Text }
+
+// Only access.stet can look inside a Private row.
 pub type State {
   pub names: store.Table<Text, UserName> = store.Table(),     // by user id
   pub shelves: store.Table<Text, ShelfName> = store.Table(),  // by the name's `unicode.name_key`
+  pub log: store.Table<Int, Private<Event>> = store.Table(),  // numbered from 1
 }
 
 pub State is store.Tables
+
+// Wraps a row that no counter may read. Its owner isn't any account's id.
+pub fn for_supervisors<T>(take row: T) -> Private<T> { Private("supervisors", row) }
 
 pub const database = saved_state.Database<State>.new()
 
@@ -32,7 +40,7 @@ pub State is saved_state.Stored {
   // This runs after every change, whichever mutation made it. If a rule is broken, nothing is
   // saved. Each `proved require` has `stet prove` show that no mutation can break its rule.
   fn rules(before: State, after: State, edit tx: saved_state.Tx) {
-    State { names, shelves } = after
+    State { names, shelves, log } = after
     by_supervisor = roles.is_supervisor(tx.role)
 
     only_own_name = names.all_changes(before.names, (member_id, _, _) => member_id == tx.user_id)
@@ -45,5 +53,12 @@ pub State is saved_state.Stored {
     kept_register =
       tx.keeps_rule("only a supervisor changes the register", is_register_same or by_supervisor)
     proved require kept_register
+
+    is_logged = is_register_same or log.size() > before.log.size()
+    kept_logged = tx.keeps_rule("each change to the register is logged", is_logged)
+    proved require kept_logged
+
+    kept_log = tx.keeps_rule("the log is never rewritten", log.all_old_rows(before.log, _ => false))
+    proved require kept_log
   }
 }

@@ -15,7 +15,24 @@ test "only a supervisor can set someone else's name" {
   expect not is_allowed(State {}, "bo", db => db.names.put("ann", "Ann"))
 }
 
-test "only a supervisor changes the register" {
-  expect is_allowed(State {}, "sue", db => db.shelves.put("a-1", "A-1"))
-  expect not is_allowed(State {}, "ann", db => db.shelves.put("a-1", "A-1"))
+fn log_event(edit db: State, number: Int, text: Str = "Did something.") {
+  db.log.put(number, for_supervisors(Event { at: Moment.epoch(), user_id: "sue", text }))
+}
+
+fn add_shelf(edit db: State) {
+  db.shelves.put("b-1", "B-1")
+  log_event(edit db, db.log.size() + 1)
+}
+
+test "only a supervisor changes the register, and each change is logged" {
+  expect is_allowed(State {}, "sue", db => add_shelf(edit db))
+  expect not is_allowed(State {}, "ann", db => add_shelf(edit db))
+  expect not is_allowed(State {}, "sue", db => db.shelves.put("b-1", "B-1"))
+}
+
+test "the log is never rewritten" {
+  var logged = State {}
+  log_event(edit logged, 1)
+  expect not is_allowed(logged, "sue", db => log_event(edit db, 1, text: "Did nothing."))
+  expect not is_allowed(logged, "sue", db => db.log.remove(1))
 }

@@ -40,6 +40,9 @@ pub view Shell(children: view()) in Layout {
           <a href="/shelves" aria-current={if @section == "shelves" { "page" }}>
             <Icon name={icons.rows_3}/>"Shelves"
           </a>
+          <a href="/log" aria-current={if @section == "log" { "page" }}>
+            <Icon name={icons.scroll_text}/>"Log"
+          </a>
           <a href="/people" aria-current={if @section == "people" { "page" }}>
             <Icon name={icons.users}/>"People"
           </a>

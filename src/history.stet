@@ -1,0 +1,32 @@
+// The log of who did what. Its entries name labels and shelves, so only supervisors read it.
+import server/backend { Staff, Tx }
+import ./access
+import ./account
+import ./state { Event, State }
+
+pub data LogEntry { key number: Int, at: Moment, person: Text, text: Text }
+
+// `older` is what to pass as `before` for the following page, if there is one.
+pub data LogPage { entries: List<LogEntry>, older: Int? }
+
+const page_size = 100
+
+pub fn record(edit db: State, tx: Tx, text: Str) {
+  db.log.insert(db.log.size() + 1, state.for_supervisors(Event {
+    at: tx.now,
+    user_id: tx.user_id,
+    text,
+  }))
+}
+
+// Gives the newest entries first.
+export query list(staff: Staff, db: State, before: Int?) -> LogPage {
+  end = (before else Int.max_value()).clamp(1, db.log.size() + 1)
+  entries = db.log.all().before(end).reversed().limit(page_size).map(row => {
+    event = access.as_supervisor(staff, row.value())
+    person = account.name_of(db, event.user_id)
+    LogEntry { number: row.key(), at: event.at, person, text: event.text }
+  })
+
+  LogPage { entries, older: if end - page_size > 1 { end - page_size } else { none } }
+}
