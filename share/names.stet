@@ -7,3 +7,9 @@ pub type UserName = Text
 pub type ShelfName = Text
   where not it.is_blank() and it.char_count() <= 40 and not it.starts_with("."),
     "Enter a shelf's name of up to 40 characters, which doesn't start with a dot."
+
+pub type CaseNumber = Text where it.char_count() <= 60, "Keep the case number to 60 characters."
+pub type Description = Text where it.char_count() <= 200, "Keep the description to 200 characters."
+
+pub type Reason = Text
+  where not it.is_blank() and it.char_count() <= 500, "Give a reason of up to 500 characters."

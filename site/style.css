@@ -13,6 +13,12 @@
 .short-form { max-width: 26rem }
 .top-aligned { align-items: start }
 
+.shelf-list { display: grid; grid-template-columns: repeat(auto-fill, minmax(14rem, 1fr)); gap: 0.75rem }
+.shelf-list > li { padding: 0.75rem 1rem; border: 1px solid var(--border); border-radius: var(--radius) }
+
+/* A package's label, in a face that tells O from 0. */
+.tag { font-family: ui-monospace, "SF Mono", Consolas, "DejaVu Sans Mono", monospace; font-weight: 600 }
+
 /* Signing in */
 .doorway { padding-top: 12vh }
 .sign-in { width: 100%; max-width: 26rem; margin-inline: auto }

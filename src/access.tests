@@ -43,7 +43,9 @@ fn set_up_users(name: Str) -> Customer {
   Customer {
     people: [user],
     staff: [copy admin, copy clerk],  // They may see every user's data.
-    staff_only: ["/_calls/people/*", "/_calls/shelves/*", "/_calls/history/*"],
+    staff_only: [
+      "/_calls/people/*", "/_calls/shelves/*", "/_calls/register/*", "/_calls/history/*",
+    ],
     refused: [(signed_out, "/_calls/account/me"), (clerk, only_for_admins)],
     leavers: [(leaver, admin.new_call(Server.people.set_disabled(leaver_id, true)))],
   }

@@ -5,6 +5,7 @@ import ./account
 import ./account_mail
 import ./history
 import ./people
+import ./register
 import ./reset
 import ./shelves
 import ./state { database }
@@ -20,6 +21,7 @@ pub fn add(edit router: backend.Router) {
   account.add_routes(edit router)
   history.add_routes(edit router)
   people.add_routes(edit router)
+  register.add_routes(edit router)
   reset.add_routes(edit router)
   shelves.add_routes(edit router)
   backend.add_sign_out(edit router, database)

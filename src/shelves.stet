@@ -7,16 +7,42 @@ import ./access
 import ./history
 import ./state { State }
 
-export query list(staff: Staff, db: State) -> List<ShelfName> { access.shelves(db, staff) }
+pub data Shelf { key name: ShelfName, package_count: Int }
+
+export query list(staff: Staff, db: State) -> List<Shelf> {
+  access.shelves(db, staff).map(name => Shelf { name, package_count: package_count(db, name) })
+}
 
 export mutation add(_: Staff, edit db: State, edit tx: Tx, name: ShelfName) {
-  key = unicode.name_key(name)
-  if db.shelves.get(key) is some(existing) {
+  if find(db, name) is some(existing) {
     fail calls.invalid("There's already a shelf named {existing}.", field: "name")
   }
 
+  create(edit db, tx, name)
+}
+
+export mutation remove(_: Staff, edit db: State, edit tx: Tx, name: ShelfName) {
+  shelf = named(db, name)
+  if package_count(db, shelf) > 0 {
+    fail calls.invalid("{shelf} still has packages. Move them to another shelf first.")
+  }
+
+  db.shelves.remove(unicode.name_key(shelf))
+  history.record(edit db, tx, "Removed shelf {shelf}.")
+}
+
+pub fn create(edit db: State, tx: Tx, name: Str) {
   trimmed = ShelfName.of(unicode.trim(name))
     else fail calls.invalid("That can't be a shelf's name.", field: "name")
-  db.shelves.insert(key, trimmed)
+  db.shelves.insert(unicode.name_key(trimmed), trimmed)
   history.record(edit db, tx, "Added shelf {trimmed}.")
 }
+
+// Returns the shelf's name as it's saved, whatever case it was typed in.
+pub fn find(db: State, name: Str) -> ShelfName? { db.shelves.get(unicode.name_key(name)) }
+
+pub fn named(db: State, name: Str) -> ShelfName {
+  find(db, name) else fail calls.invalid("There's no shelf named {name}.", field: "shelf")
+}
+
+fn package_count(db: State, shelf: Str) -> Int { db.packages.count_by(it => it.shelf, shelf) }

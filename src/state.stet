@@ -1,11 +1,31 @@
 // What the server saves, and the rules that every change has to follow. NOTES.md has the same rules
 // in a user's words.
+import sha256
+import unicode
 import server/members
 import server/private_rows { Private }
 import server/saved_state
 import server/store
-import ../share/names { ShelfName, UserName }
+import ../share/labels { Label }
+import ../share/names { CaseNumber, Description, ShelfName, UserName }
 import ./roles { Role }
+
+pub data Package {
+  label: Label,
+  shelf: ShelfName,
+  case_number: CaseNumber,
+  description: Description,
+}
+
+// Any code can walk an index, so this one has a label's hash in place of the label.
+pub data PackageIndexes { label_hash: store.Index<[u8; 32]>, shelf: store.Index<Text> }
+
+pub PackageIndexes is store.Indexes<Text, Private<Package>> {
+  fn add_keys(edit self, _id: Text, stored: Private<Package>) {
+    @label_hash.add_unique(sha256.sha256(stored.read_for_index(@label_hash).label))
+    @shelf.add(stored.read_for_index(@shelf).shelf)
+  }
+}
 
 pub data Event { at: Moment, user_id: Text, text: Text }
 
@@ -13,6 +33,7 @@ pub data Event { at: Moment, user_id: Text, text: Text }
 pub type State {
   pub names: store.Table<Text, UserName> = store.Table(),     // by user id
   pub shelves: store.Table<Text, ShelfName> = store.Table(),  // by the name's `unicode.name_key`
+  pub packages: store.Table<Text, Private<Package>, store.InMemory, PackageIndexes> = store.Table(),
   pub log: store.Table<Int, Private<Event>> = store.Table(),  // numbered from 1
 }
 
@@ -40,7 +61,7 @@ pub State is saved_state.Stored {
   // This runs after every change, whichever mutation made it. If a rule is broken, nothing is
   // saved. Each `proved require` has `stet prove` show that no mutation can break its rule.
   fn rules(before: State, after: State, edit tx: saved_state.Tx) {
-    State { names, shelves, log } = after
+    State { names, shelves, packages, log } = after
     by_supervisor = roles.is_supervisor(tx.role)
 
     only_own_name = names.all_changes(before.names, (member_id, _, _) => member_id == tx.user_id)
@@ -50,6 +71,7 @@ pub State is saved_state.Stored {
     tx.guard_rule("a supervisor is never made a counter", nobody_made_counter)
 
     is_register_same = shelves.all_changes(before.shelves, (_, _, _) => false)
+      and packages.all_changes(before.packages, (_, _, _) => false)
     kept_register =
       tx.keeps_rule("only a supervisor changes the register", is_register_same or by_supervisor)
     proved require kept_register
@@ -60,5 +82,20 @@ pub State is saved_state.Stored {
 
     kept_log = tx.keeps_rule("the log is never rewritten", log.all_old_rows(before.log, _ => false))
     proved require kept_log
+  }
+
+  // These hold for all the rows, and are tested when a new release starts too.
+  fn invariants(before: State, after: State, edit checks: saved_state.Checks) {
+    State { shelves, packages, .. } = after
+    is_on_shelf = packages.all_changes(before.packages, (_, _, new_row) => {
+      stored = new_row else return true
+      saved = stored.read(private_rows.read_as(stored.owner)) else return false
+      shelves.get(unicode.name_key(saved.shelf)) == saved.shelf
+    })
+
+    checks.guard_rule("every package is on a shelf that exists", is_on_shelf)
+    was_empty =
+      shelves.all_old_rows(before.shelves, name => packages.count_by(it => it.shelf, name) == 0)
+    checks.guard_rule("a shelf that has packages isn't removed", was_empty)
   }
 }

@@ -36,3 +36,35 @@ test "the log is never rewritten" {
   expect not is_allowed(logged, "sue", db => log_event(edit db, 1, text: "Did nothing."))
   expect not is_allowed(logged, "sue", db => db.log.remove(1))
 }
+
+fn put_package(edit db: State, shelf: Str) {
+  db.packages.put("1", for_supervisors(Package {
+    label: "EV-1",
+    shelf,
+    case_number: "",
+    description: "",
+  }))
+
+  log_event(edit db, db.log.size() + 1)
+}
+
+// One shelf, with one package on it.
+fn stocked() -> State {
+  var db = State {}
+  db.shelves.put("a-1", "A-1")
+  put_package(edit db, "A-1")
+  db
+}
+
+test "every package is on a shelf that exists" {
+  expect not is_allowed(stocked(), "sue", db => put_package(edit db, "B-1"))
+  expect not is_allowed(stocked(), "sue", db => {
+    db.shelves.remove("a-1")
+    log_event(edit db, 2)
+  })
+
+  expect is_allowed(stocked(), "sue", db => {
+    add_shelf(edit db)
+    put_package(edit db, "B-1")
+  })
+}

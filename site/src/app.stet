@@ -6,6 +6,7 @@ import ./account_screen
 import ./home_screen
 import ./log_screen
 import ./people_screen
+import ./register_screen
 import ./reset_screens
 import ./shelves_screen
 import ./sign_in { SignInForm }

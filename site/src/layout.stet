@@ -37,6 +37,9 @@ pub view Shell(children: view()) in Layout {
       <a class="brand" href="/"><Icon name={icons.scale}/>"Evidence Count"</a>
       if @me.role is not :counter {
         <nav aria-label="Main">
+          <a href="/register" aria-current={if @section == "register" { "page" }}>
+            <Icon name={icons.book_lock}/>"Register"
+          </a>
           <a href="/shelves" aria-current={if @section == "shelves" { "page" }}>
             <Icon name={icons.rows_3}/>"Shelves"
           </a>

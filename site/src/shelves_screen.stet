@@ -1,5 +1,5 @@
 // The room's shelves, for a supervisor.
-import ../../src/shelves
+import ../../src/shelves { Shelf }
 import ./layout { Shell }
 
 view ShelvesScreen() at "/shelves" in Shell {
@@ -25,7 +25,25 @@ view ShelvesScreen() at "/shelves" in Shell {
     <button class="primary">"Add shelf"</button>
   </form>
   if @all_shelves.is_empty() { <p class="empty">"There are no shelves yet."</p> }
-  <ul class="list">
-    for name in @all_shelves { <li><strong>{name}</strong></li> }
+  <ul class="list shelf-list">
+    for shelf in @all_shelves { <ShelfRow shelf={shelf}/> }
   </ul>
+}
+
+view ShelfRow(shelf: Shelf) {
+  <li>
+    <div>
+      <strong>{shelf.name}</strong>
+      <small>{shelf.package_count.with_noun("package", "packages")}</small>
+    </div>
+    if shelf.package_count == 0 {
+      <button
+        class="ghost small"
+        aria-label="Remove {shelf.name}"
+        on.click={await Server.shelves.remove(shelf.name)}
+      >
+        "Remove"
+      </button>
+    }
+  </li>
 }

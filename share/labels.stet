@@ -1,0 +1,27 @@
+// The labels on packages.
+import calls
+import unicode
+
+pub type Label = Text
+  where not it.is_blank() and it.char_count() <= 40, "Enter a label of up to 40 characters."
+
+// Every label is saved in this form, so two are the same only if they're equal. It removes the
+// differences that nobody could see on a package, and those of case.
+pub fn tidy(typed: Str) -> Label {
+  var visible = ""
+  for c in unicode.upper(unicode.nfkc(typed)).chars {
+    match c {
+      '\u{2010}'..='\u{2015}' | '\u{2212}' => visible.push('-')
+      _ if c.is_space() => visible.push(' ')
+      _ if unicode.is_printable(c) and not unicode.is_default_ignorable(c) => visible.push_char(c)
+      else => {}
+    }
+  }
+
+  Label.of(visible.words().list().join(" "))
+    else fail calls.invalid("Enter a label of up to 40 characters.", field: "label")
+}
+
+expect tidy("  ev-24  0113\t") == "EV-24 0113"
+expect tidy("EV\u{2013}24\u{a0}01\u{200b}13") == "EV-24 0113"
+expect tidy("\u{200b}") fails _

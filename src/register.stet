@@ -1,0 +1,92 @@
+// The register: each package's label, and the shelf where it should be.
+import calls { Edit, Seen }
+import fields
+import unicode
+import server/backend { Staff, Tx }
+import ../share/labels { Label }
+import ../share/names { CaseNumber, Description, Reason, ShelfName }
+import ./access
+import ./history
+import ./shelves
+import ./state { Package, State }
+
+pub data Details {
+  label: Label,
+  shelf: ShelfName,
+  case_number: CaseNumber,
+  description: Description,
+}
+
+pub data Listed { key id: Text, details: Details }
+
+pub Details is fields.Fields
+pub Listed is fields.Fields
+
+fn Details.new(saved: Package) -> Details {
+  Package { label, shelf, case_number, description } = saved
+  Details { label, shelf, case_number, description }
+}
+
+export query list(staff: Staff, db: State) -> List<Listed> {
+  access.packages(db, staff).map((id, saved) => Listed { id, details: Details(saved) })
+}
+
+export mutation add(staff: Staff, edit db: State, edit tx: Tx, details: Details) {
+  id = tx.new_id()
+  added = checked(staff, db, id, details)
+  db.packages.insert(id, state.for_supervisors(added))
+  history.record(edit db, tx, "Registered {summary(added)}.")
+}
+
+export mutation update(
+  staff: Staff,
+  edit db: State,
+  edit tx: Tx,
+  id: Text,
+  change: Edit<Details>,
+) -> Details {
+  saved = access.package(db, staff, id)
+  edited = checked(staff, db, id, change.over(Details(saved)))
+  if edited != saved {
+    db.packages.put(id, state.for_supervisors(edited))
+    history.record(edit db, tx, "Changed {summary(saved)} to {summary(edited)}.")
+  }
+
+  Details(edited)
+}
+
+// Removing a package is how a loss could be hidden, so the log keeps it along with the reason.
+export mutation remove(
+  staff: Staff,
+  edit db: State,
+  edit tx: Tx,
+  seen: Seen<Listed>,
+  reason: Reason,
+) {
+  id = seen.value.id
+  saved = access.package(db, staff, id)
+  seen.check_unchanged(Listed { id, details: Details(saved) })
+  db.packages.remove(id)
+  history.record(edit db, tx, "Removed {summary(saved)}. Reason: {reason}")
+}
+
+// Returns the package to save under `id`, or says what's wrong with it.
+pub fn checked(staff: Staff, db: State, id: Str, details: Details) -> Package {
+  label = labels.tidy(details.label)
+  if access.id_of_label(db, staff, label) is some(other) and other != id {
+    fail calls.invalid("{label} is already in the register.", field: "label")
+  }
+
+  Package {
+    label,
+    shelf: shelves.named(db, details.shelf),
+    case_number: unicode.trim(details.case_number),
+    description: unicode.trim(details.description),
+  }
+}
+
+fn summary(saved: Package) -> Text {
+  about = [saved.description[..], saved.case_number[..]].filter(part => not part.is_empty())
+  in_brackets = if about.is_empty() { "" } else { " ({about.join(", ")})" }
+  "{saved.label}{in_brackets} on {saved.shelf}"
+}
