@@ -10,6 +10,8 @@
 
 .brand { font-family: var(--font-heading) }
 .me { display: inline-flex; align-items: center; gap: 0.5rem; color: inherit; text-decoration: none }
+dialog.roomy { width: 44rem }
+.pasted { min-height: 10rem; max-height: 40vh; white-space: pre; tab-size: 16 }
 .short-form { max-width: 26rem }
 .top-aligned { align-items: start }
 

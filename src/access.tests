@@ -27,6 +27,11 @@ test "only a supervisor can tell what someone's email address is" with scenarios
   })
 }
 
+const only_for_supervisors: List<Text> = [
+  "/_calls/history/*", "/_calls/importing/*", "/_calls/people/*", "/_calls/register/*",
+  "/_calls/shelves/*",
+]
+
 // List what a lower role may use after `except`, so that a route that's added later is refused too.
 const only_for_admins = """
   /_calls/people/* except /_calls/people/list /_calls/people/invite /_calls/people/withdraw
@@ -43,9 +48,7 @@ fn set_up_users(name: Str) -> Customer {
   Customer {
     people: [user],
     staff: [copy admin, copy clerk],  // They may see every user's data.
-    staff_only: [
-      "/_calls/people/*", "/_calls/shelves/*", "/_calls/register/*", "/_calls/history/*",
-    ],
+    staff_only: only_for_supervisors,
     refused: [(signed_out, "/_calls/account/me"), (clerk, only_for_admins)],
     leavers: [(leaver, admin.new_call(Server.people.set_disabled(leaver_id, true)))],
   }

@@ -32,10 +32,9 @@ export query list(staff: Staff, db: State) -> List<Listed> {
 }
 
 export mutation add(staff: Staff, edit db: State, edit tx: Tx, details: Details) {
-  id = tx.new_id()
-  added = checked(staff, db, id, details)
-  db.packages.insert(id, state.for_supervisors(added))
-  history.record(edit db, tx, "Registered {summary(added)}.")
+  added = tidied(db, details)
+  check_label_is_free(staff, db, added.label)
+  insert(edit db, edit tx, added)
 }
 
 export mutation update(
@@ -46,7 +45,8 @@ export mutation update(
   change: Edit<Details>,
 ) -> Details {
   saved = access.package(db, staff, id)
-  edited = checked(staff, db, id, change.over(Details(saved)))
+  edited = tidied(db, change.over(Details(saved)))
+  if edited.label != saved.label { check_label_is_free(staff, db, edited.label) }
   if edited != saved {
     db.packages.put(id, state.for_supervisors(edited))
     history.record(edit db, tx, "Changed {summary(saved)} to {summary(edited)}.")
@@ -70,18 +70,23 @@ export mutation remove(
   history.record(edit db, tx, "Removed {summary(saved)}. Reason: {reason}")
 }
 
-// Returns the package to save under `id`, or says what's wrong with it.
-pub fn checked(staff: Staff, db: State, id: Str, details: Details) -> Package {
-  label = labels.tidy(details.label)
-  if access.id_of_label(db, staff, label) is some(other) and other != id {
-    fail calls.invalid("{label} is already in the register.", field: "label")
-  }
+pub fn insert(edit db: State, edit tx: Tx, added: Package) {
+  db.packages.insert(tx.new_id(), state.for_supervisors(added))
+  history.record(edit db, tx, "Registered {summary(added)}.")
+}
 
+pub fn tidied(db: State, details: Details) -> Package {
   Package {
-    label,
+    label: labels.tidy(details.label),
     shelf: shelves.named(db, details.shelf),
     case_number: unicode.trim(details.case_number),
     description: unicode.trim(details.description),
+  }
+}
+
+fn check_label_is_free(staff: Staff, db: State, label: Str) {
+  if access.id_of_label(db, staff, label) is not none {
+    fail calls.invalid("{label} is already in the register.", field: "label")
   }
 }
 

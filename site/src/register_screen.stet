@@ -3,6 +3,7 @@ import icons { Icon }
 import extra/data_table { DataTable }
 import ../../src/register { Listed }
 import ../../src/shelves
+import ./import_dialog { ImportDialog }
 import ./layout { Shell }
 import ./package_dialogs { AddDialog, EditDialog }
 
@@ -10,6 +11,7 @@ view RegisterScreen() at "/register" in Shell {
   live packages = await Server.register.list()
   live all_shelves = await Server.shelves.list()
   var is_adding = false
+  var is_importing = false
   var editing_id: Text? = none
 
   <title>"Register"</title>
@@ -21,6 +23,7 @@ view RegisterScreen() at "/register" in Shell {
       </p>
     </hgroup>
     <div class="row">
+      <button on.click={@is_importing = true}><Icon name={icons.file_up}/>"Import"</button>
       <button class="primary" on.click={@is_adding = true}>
         <Icon name={icons.plus}/>"Add a package"
       </button>
@@ -28,6 +31,7 @@ view RegisterScreen() at "/register" in Shell {
   </header>
   <PackageTable packages={@packages} on.edit={@editing_id = value}/>
 
+  if @is_importing { <ImportDialog on.close={@is_importing = false}/> }
   if @is_adding {
     <AddDialog all_shelves={@all_shelves} on.close={@is_adding = false}/>
   }

@@ -1,0 +1,48 @@
+// Adds a whole spreadsheet to the register, or else none of it.
+import calls
+import server/backend { Staff, Tx }
+import ./access
+import ./register { Details }
+import ./shelves
+import ./spreadsheet
+import ./state { State }
+
+pub data Imported { added: Int, already_there: Int, new_shelves: Int }
+
+export mutation add_all(staff: Staff, edit db: State, edit tx: Tx, text: Text) -> Imported {
+  (packages_before, shelves_before) = (db.packages.size(), db.shelves.size())
+  var first_rows = Map<Text, Int>()
+  rows = spreadsheet.read_rows(text)
+  for row in rows {
+    label = add_unless_there(staff, edit db, edit tx, row.details) catch problem {
+      fail spreadsheet.refusal(row.number, problem.message)
+    }
+
+    // Two rows that are alike may be two packages, and only one of them would be looked for.
+    first = first_rows.get_or_insert(label, row.number)
+    if first != row.number {
+      fail spreadsheet.refusal(row.number, "{label} is in row {first} too.")
+    }
+  }
+
+  added = db.packages.size() - packages_before
+  Imported {
+    added,
+    already_there: rows.size - added,
+    new_shelves: db.shelves.size() - shelves_before,
+  }
+}
+
+// Skips a package that's registered with just these details, so that a longer version of the same
+// spreadsheet can be imported later. Returns its label.
+fn add_unless_there(staff: Staff, edit db: State, edit tx: Tx, details: Details) -> Text {
+  if shelves.find(db, details.shelf) is none { shelves.create(edit db, tx, details.shelf) }
+  wanted = register.tidied(db, details)
+  if access.id_of_label(db, staff, wanted.label) is some(id) {
+    if access.package(db, staff, id) == wanted { return wanted.label }
+    fail calls.invalid("{wanted.label} is already registered, with other details.")
+  }
+
+  register.insert(edit db, edit tx, wanted)
+  wanted.label
+}

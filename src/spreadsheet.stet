@@ -1,0 +1,91 @@
+// Reads a register out of a CSV file, or out of cells that were copied from a spreadsheet.
+import calls
+import csv
+import unicode
+import ../share/labels { Label }
+import ../share/names { CaseNumber, Description, ShelfName }
+import ./register { Details }
+
+// `number` is the one that the spreadsheet shows beside the row.
+pub data Row { number: Int, details: Details }
+
+data Columns { label: Int, shelf: Int, description: Int?, case_number: Int? }
+
+// With no headings, the columns are in this order.
+const usual_columns = Columns { label: 0, shelf: 1, description: 2, case_number: 3 }
+
+pub fn read_rows(text: Str) -> List<Row> {
+  var reader = csv.reader(text, csv.guess_separator(text)), rows = List<Row>()
+  var columns: Columns? = none
+  while next_row(edit reader) {
+    if reader.row.all(cell => cell.is_blank()) { continue }
+    if columns is none {
+      columns = headings(reader.row)
+      if columns is not none { continue }
+      columns = usual_columns
+    }
+
+    rows.push(read_row(reader.row_number, reader.row, columns else usual_columns))
+  }
+
+  if rows.is_empty() { fail calls.invalid("There are no packages in that.") }
+  rows
+}
+
+pub fn refusal(row_number: Int, problem: Str) -> calls.CallError {
+  calls.invalid("Row {row_number}: {problem} Nothing was imported.")
+}
+
+fn next_row(edit reader: csv.Reader) -> Bool {
+  reader.next() catch problem {
+    fail refusal(problem.line, "It can't be read, since {problem.kind.message()}.")
+  }
+}
+
+// Returns none if these cells aren't headings.
+fn headings(cells: [Text]) -> Columns? {
+  titles = cells.map(cell => unicode.name_key(cell))
+  Columns {
+    label: try titles.find_where(title => title == "label"),
+    shelf: try titles.find_where(title => title is "shelf" | "location"),
+    description: titles.find_where(title => title == "description"),
+    case_number: titles.find_where(title => title is "case" | "case number"),
+  }
+}
+
+fn read_row(number: Int, cells: [Text], columns: Columns) -> Row {
+  details = Details {
+    label: Label.of(cell_at(cells, columns.label))
+      else fail refusal(number, "It needs a label of up to 40 characters."),
+    shelf: ShelfName.of(cell_at(cells, columns.shelf)) else fail refusal(
+      number,
+      "It needs a shelf's name of up to 40 characters, with no dot first.",
+    ),
+    case_number: CaseNumber.of(cell_at(cells, columns.case_number))
+      else fail refusal(number, "Its case number is over 60 characters."),
+    description: Description.of(cell_at(cells, columns.description))
+      else fail refusal(number, "Its description is over 200 characters."),
+  }
+
+  Row { number, details }
+}
+
+// A row may leave off its last cells.
+fn cell_at(cells: [Text], column: Int?) -> Text {
+  unicode.trim(cells.get(column else return "") else "")
+}
+
+test "columns are found by their headings, or else by their order" {
+  knife = Details { label: "EV-1", shelf: "A-1", case_number: "CR-7", description: "Knife, 8 in" }
+  expect read_rows("EV-1\tA-1\tKnife, 8 in\tCR-7\n") == [Row { number: 1, details: knife }]
+  with_headings =
+    "Case Number,Officer,Location,Label,Description\n,,,,\nCR-7,Li,A-1,EV-1,\"Knife, 8 in\""
+  expect read_rows(with_headings) == [Row { number: 3, details: knife }]
+}
+
+test "a row that can't be read is named" {
+  expect read_rows("EV-1,A-1\nEV-2\n") fails e and e.message.starts_with("Row 2: It needs a shelf")
+  expect read_rows("EV-1,A-1\n\"EV-2,A-1") fails e and e.message.starts_with("Row 2: It can't be")
+  expect read_rows(each("", "label,shelf")) fails e
+    and e.message == "There are no packages in that."
+}
