@@ -17,20 +17,27 @@ pub fn pair_up(wanted: [Placed], typed: [Placed]) -> List<Size?> {
   }
 
   // One typed label never stands for two packages.
-  claim every i in 0..result.size {
-    every j in 0..result.size { i == j or result[i] is none or result[i] != result[j] }
-  }
+  claim are_distinct(result)
 
   var candidates = all_candidates(wanted, typed)
   candidates.sort_by(it => (not it.is_same_shelf, it.slips, it.wanted, it.typed))
   var choices = List<Size?>.filled(wanted.size, none), is_taken = List.filled(typed.size, false)
   for candidate in candidates {
+    invariant every choice in choices { if choice is some(at) { at < typed.size and is_taken[at] } }
+    invariant are_distinct(choices)
+
     if choices[candidate.wanted] is not none or is_taken[candidate.typed] { continue }
     choices[candidate.wanted] = candidate.typed
     is_taken[candidate.typed] = true
   }
 
   choices
+}
+
+spec fn are_distinct(choices: [Size?]) -> Bool {
+  every i in 0..choices.size {
+    every j in 0..choices.size { i == j or choices[i] is none or choices[i] != choices[j] }
+  }
 }
 
 // Two outlines that are one slip apart are equal once at most a character is left out of each. So

@@ -1,0 +1,103 @@
+// Reads "A: X1 X2; B: X3" as two shelves and their labels.
+pub fn counts_of(text: Str, counter_id: Str = "ann") -> List<Count> {
+  var counts = List<Count>()
+  for part in text.split(';') {
+    (shelf, some(labels)) = part.cut(':') else continue
+    counts.push(Count {
+      shelf: shelf.trim(),
+      counter_id,
+      labels: labels.words().list().map(it => Text(it)),
+    })
+  }
+
+  counts
+}
+
+pub fn register_of(text: Str) -> List<Package> {
+  counts_of(text).flat_map(count => count.labels.map(label => {
+    Package { label, shelf: count.shelf, case_number: "", description: "" }
+  }))
+}
+
+fn results(register: Str, typed: Str) -> Text {
+  comparison = compare(register_of(register), counts_of(typed))
+  var words = comparison.findings.map(finding => {
+    hint = if finding.suggestion is some(near) { " as {near.label} on {near.shelf}" } else { "" }
+    "{finding.category.name}{hint}{finding.elsewhere.map(shelf => " @{shelf}").join("")}"
+  })
+
+  words.extend(comparison.unknown.map(it => "unknown {it.label} on {it.shelf}"))
+  words.join(", ")
+}
+
+test "each kind of result" {
+  expect results("A: X100 X211 X322 X433; C: X544", "A: X100 X232 Q999; B: X211")
+    == "found, misplaced @B, possibly_mistyped as X232 on A, missing, not_counted, unknown Q999 on A"
+  expect results("", "") == ""
+  expect results("A: X1", "A:") == "missing"
+}
+
+test "a near match can be on another shelf, once the package's own has been counted" {
+  expect results("A: X100", "B: X101") == "not_counted, unknown X101 on B"
+  expect results("A: X100", "A: ; B: X101") == "possibly_mistyped as X101 on B"
+}
+
+test "a label that accounts for its own package doesn't excuse its neighbor's loss" {
+  expect results("A: X100 X101", "A: X100") == "found, missing"
+  expect results("A: X100; B: X101", "A: ; B: X100") == "misplaced @B, missing"
+}
+
+test "a label near one that was typed exactly is unknown" {
+  expect results("A: X100", "A: X100 X101") == "found, unknown X101 on A"
+}
+
+test "one slip doesn't hide two losses" {
+  expect results("A: X100 X102", "A: X101") == "possibly_mistyped as X101 on A, missing"
+}
+
+test "a label that's typed on two shelves may be a slip for another package" {
+  expect results("A: X100; B: X101", "B: X100; A: X100")
+    == "found @B, possibly_mistyped as X100 on B"
+  expect results("A: X100", "B: X100; C: X100") == "misplaced @B @C"
+}
+
+type Room = List<(Shelf, Number)> where it.size <= 12
+type Shelf = a | b | c
+type Number = Int where 10 <= it <= 25
+
+fn count_of(shelf: Shelf, room: Room) -> Count {
+  labels = Set.of(room.filter(it => it.0 == shelf).map(it => "{it.1}"))
+  Count { shelf: shelf.name, counter_id: "ann", labels: labels.keys() }
+}
+
+test "each typed label is used once: for a package, as a suggestion, or as unknown" (
+  registered: Room,
+  typed: Room,
+) {
+  homes = Map.of(registered, it => ("{it.1}", it.0))
+  register = homes.map((label, shelf) => Package {
+    label,
+    shelf: shelf.name,
+    case_number: "",
+    description: "",
+  })
+
+  counts = Shelf.all.map(shelf => count_of(shelf, typed))
+  Comparison { findings, unknown } = compare(register, counts)
+  suggested = findings.filter_map(it => it.suggestion)
+  for finding in findings {
+    expect finding.category is not :not_counted
+    expect (finding.suggestion is not none) == (finding.category is :possibly_mistyped)
+  }
+
+  for count in counts {
+    for label in count.labels {
+      uses = (suggested + unknown).count(it => it == Placed { label, shelf: count.shelf })
+      expect if homes.has(label) { uses <= 1 } else { uses == 1 }
+    }
+  }
+
+  // No more packages are accounted for than the counters held in their hands.
+  held = counts.sum(count => count.labels.size)
+  expect findings.count(it => it.category is not :missing) + unknown.size <= held
+}
