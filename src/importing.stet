@@ -2,6 +2,7 @@
 import calls
 import server/backend { Staff, Tx }
 import ./access
+import ./history
 import ./register { Details }
 import ./shelves
 import ./spreadsheet
@@ -26,6 +27,11 @@ export mutation add_all(staff: Staff, edit db: State, edit tx: Tx, text: Text) -
   }
 
   added = db.packages.size() - packages_before
+  history.record(
+    edit db,
+    tx,
+    "Imported {added.with_noun("package", "packages")} into the register.",
+  )
   Imported {
     added,
     already_there: rows.size - added,
@@ -36,13 +42,13 @@ export mutation add_all(staff: Staff, edit db: State, edit tx: Tx, text: Text) -
 // Skips a package that's registered with just these details, so that a longer version of the same
 // spreadsheet can be imported later. Returns its label.
 fn add_unless_there(staff: Staff, edit db: State, edit tx: Tx, details: Details) -> Text {
-  if shelves.find(db, details.shelf) is none { shelves.create(edit db, tx, details.shelf) }
+  if shelves.find(db, details.shelf) is none { _ = shelves.create(edit db, details.shelf) }
   wanted = register.tidied(db, details)
   if access.id_of_label(db, staff, wanted.label) is some(id) {
     if access.package(db, staff, id) == wanted { return wanted.label }
     fail calls.invalid("{wanted.label} is already registered, with other details.")
   }
 
-  register.insert(edit db, edit tx, wanted)
+  db.packages.insert(tx.new_id(), state.for_supervisors(wanted))
   wanted.label
 }

@@ -33,5 +33,7 @@ test "one bad row stops the whole import" {
       and e.message == "Row 2: EV-2 is in row 1 too. Nothing was imported."
     expect admin.send(Server.register.list()).size == 1
     expect admin.send(Server.shelves.list()).size == 1
+    expect admin.send(Server.history.list(none)).entries.map(it => it.text)
+      == ["Imported 1 package into the register."]
   })
 }

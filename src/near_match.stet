@@ -23,7 +23,10 @@ pub fn pair_up(wanted: [Placed], typed: [Placed]) -> List<Size?> {
   candidates.sort_by(it => (not it.is_same_shelf, it.slips, it.wanted, it.typed))
   var choices = List<Size?>.filled(wanted.size, none), is_taken = List.filled(typed.size, false)
   for candidate in candidates {
-    invariant every choice in choices { if choice is some(at) { at < typed.size and is_taken[at] } }
+    invariant every choice in choices {
+      if choice is some(at) { at < typed.size and is_taken[at] }
+    }
+
     invariant are_distinct(choices)
 
     if choices[candidate.wanted] is not none or is_taken[candidate.typed] { continue }

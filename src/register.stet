@@ -34,7 +34,8 @@ export query list(staff: Staff, db: State) -> List<Listed> {
 export mutation add(staff: Staff, edit db: State, edit tx: Tx, details: Details) {
   added = tidied(db, details)
   check_label_is_free(staff, db, added.label)
-  insert(edit db, edit tx, added)
+  db.packages.insert(tx.new_id(), state.for_supervisors(added))
+  history.record(edit db, tx, "Registered {summary(added)}.")
 }
 
 export mutation update(
@@ -68,11 +69,6 @@ export mutation remove(
   seen.check_unchanged(Listed { id, details: Details(saved) })
   db.packages.remove(id)
   history.record(edit db, tx, "Removed {summary(saved)}. Reason: {reason}")
-}
-
-pub fn insert(edit db: State, edit tx: Tx, added: Package) {
-  db.packages.insert(tx.new_id(), state.for_supervisors(added))
-  history.record(edit db, tx, "Registered {summary(added)}.")
 }
 
 pub fn tidied(db: State, details: Details) -> Package {

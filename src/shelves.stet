@@ -18,7 +18,8 @@ export mutation add(_: Staff, edit db: State, edit tx: Tx, name: ShelfName) {
     fail calls.invalid("There's already a shelf named {existing}.", field: "name")
   }
 
-  create(edit db, tx, name)
+  added = create(edit db, name)
+  history.record(edit db, tx, "Added shelf {added}.")
 }
 
 export mutation remove(_: Staff, edit db: State, edit tx: Tx, name: ShelfName) {
@@ -31,11 +32,11 @@ export mutation remove(_: Staff, edit db: State, edit tx: Tx, name: ShelfName) {
   history.record(edit db, tx, "Removed shelf {shelf}.")
 }
 
-pub fn create(edit db: State, tx: Tx, name: Str) {
+pub fn create(edit db: State, name: Str) -> ShelfName {
   trimmed = ShelfName.of(unicode.trim(name))
     else fail calls.invalid("That can't be a shelf's name.", field: "name")
   db.shelves.insert(unicode.name_key(trimmed), trimmed)
-  history.record(edit db, tx, "Added shelf {trimmed}.")
+  trimmed
 }
 
 // Returns the shelf's name as it's saved, whatever case it was typed in.
