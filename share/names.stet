@@ -13,3 +13,6 @@ pub type Description = Text where it.char_count() <= 200, "Keep the description 
 
 pub type Reason = Text
   where not it.is_blank() and it.char_count() <= 500, "Give a reason of up to 500 characters."
+
+pub type Title = Text
+  where not it.is_blank() and it.char_count() <= 80, "Enter a title of up to 80 characters."

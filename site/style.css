@@ -12,6 +12,8 @@
 .me { display: inline-flex; align-items: center; gap: 0.5rem; color: inherit; text-decoration: none }
 dialog.roomy { width: 44rem }
 .pasted { min-height: 10rem; max-height: 40vh; white-space: pre; tab-size: 16 }
+.steps { display: grid; gap: 0.9rem; padding-block: 1rem }
+.steps li::marker { font-family: var(--font-heading); font-weight: 700; color: var(--primary-text) }
 .short-form { max-width: 26rem }
 .top-aligned { align-items: start }
 

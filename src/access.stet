@@ -1,12 +1,12 @@
 // Who may see what. Only a supervisor's call has a `Staff`, so a counter's query can't use the
 // functions that take one.
 import calls
-import sha256
 import extra/text_order
 import server/backend { Staff }
 import server/private_rows { Private }
 import ../share/names { ShelfName }
-import ./state { Package, State }
+import ./records { Inventory, Package }
+import ./state { State }
 
 // A supervisor may look inside any row.
 pub fn as_supervisor<T: Copy + Owned>(_: Staff, stored: Private<T>) -> T {
@@ -34,6 +34,16 @@ pub fn package(db: State, staff: Staff, id: Str) -> Package {
 }
 
 pub fn id_of_label(db: State, _: Staff, label: Str) -> Text? {
-  (id, _) = try db.packages.find(it => it.label_hash, sha256.sha256(label))
+  (id, _) = try db.packages.find(it => it.label_hash, records.hash_of(label))
   id
+}
+
+pub fn check_unlocked(db: State) {
+  if db.open_inventory() is not none {
+    fail calls.invalid("The register is locked until the open inventory has ended.")
+  }
+}
+
+pub fn inventory(db: State, _: Staff, number: Int) -> Inventory {
+  db.inventories.get(number) else fail calls.not_found("There's no such inventory.")
 }

@@ -3,7 +3,7 @@
 import ../share/categories { Category }
 import ./near_match { Placed }
 import ./sightings { Count, Sightings, is_right }
-import ./state { Package }
+import ./records { Package }
 
 // `elsewhere` is the other shelves on which the package's exact label was typed, and `suggestion`
 // is a label that may be a slip for it.

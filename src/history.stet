@@ -2,7 +2,8 @@
 import server/backend { Staff, Tx }
 import ./access
 import ./account
-import ./state { Event, State }
+import ./records { Event, Stamp }
+import ./state { State }
 
 pub data LogEntry { key number: Int, at: Moment, person: Text, text: Text }
 
@@ -11,12 +12,11 @@ pub data LogPage { entries: List<LogEntry>, older: Int? }
 
 const page_size = 100
 
+pub fn stamp(tx: Tx) -> Stamp { Stamp { user_id: tx.user_id, at: tx.now } }
+
 pub fn record(edit db: State, tx: Tx, text: Str) {
-  db.log.insert(db.log.size() + 1, state.for_supervisors(Event {
-    at: tx.now,
-    user_id: tx.user_id,
-    text,
-  }))
+  event = Event { stamp: stamp(tx), text }
+  db.log.insert(db.log.size() + 1, records.for_supervisors(event))
 }
 
 // Gives the newest entries first.
@@ -24,8 +24,8 @@ export query list(staff: Staff, db: State, before: Int?) -> LogPage {
   end = (before else Int.max_value()).clamp(1, db.log.size() + 1)
   entries = db.log.all().before(end).reversed().limit(page_size).map(row => {
     event = access.as_supervisor(staff, row.value())
-    person = account.name_of(db, event.user_id)
-    LogEntry { number: row.key(), at: event.at, person, text: event.text }
+    person = account.name_of(db, event.stamp.user_id)
+    LogEntry { number: row.key(), at: event.stamp.at, person, text: event.text }
   })
 
   LogPage { entries, older: if end - page_size > 1 { end - page_size } else { none } }

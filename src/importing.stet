@@ -3,6 +3,7 @@ import calls
 import server/backend { Staff, Tx }
 import ./access
 import ./history
+import ./records
 import ./register { Details }
 import ./shelves
 import ./spreadsheet
@@ -11,6 +12,7 @@ import ./state { State }
 pub data Imported { added: Int, already_there: Int, new_shelves: Int }
 
 export mutation add_all(staff: Staff, edit db: State, edit tx: Tx, text: Text) -> Imported {
+  access.check_unlocked(db)
   (packages_before, shelves_before) = (db.packages.size(), db.shelves.size())
   var first_rows = Map<Text, Int>()
   rows = spreadsheet.read_rows(text)
@@ -49,6 +51,6 @@ fn add_unless_there(staff: Staff, edit db: State, edit tx: Tx, details: Details)
     fail calls.invalid("{wanted.label} is already registered, with other details.")
   }
 
-  db.packages.insert(tx.new_id(), state.for_supervisors(wanted))
+  db.packages.insert(tx.new_id(), records.for_supervisors(wanted))
   wanted.label
 }

@@ -7,8 +7,9 @@ import ../share/labels { Label }
 import ../share/names { CaseNumber, Description, Reason, ShelfName }
 import ./access
 import ./history
+import ./records { Package }
 import ./shelves
-import ./state { Package, State }
+import ./state { State }
 
 pub data Details {
   label: Label,
@@ -32,9 +33,10 @@ export query list(staff: Staff, db: State) -> List<Listed> {
 }
 
 export mutation add(staff: Staff, edit db: State, edit tx: Tx, details: Details) {
+  access.check_unlocked(db)
   added = tidied(db, details)
   check_label_is_free(staff, db, added.label)
-  db.packages.insert(tx.new_id(), state.for_supervisors(added))
+  db.packages.insert(tx.new_id(), records.for_supervisors(added))
   history.record(edit db, tx, "Registered {summary(added)}.")
 }
 
@@ -45,11 +47,12 @@ export mutation update(
   id: Text,
   change: Edit<Details>,
 ) -> Details {
+  access.check_unlocked(db)
   saved = access.package(db, staff, id)
   edited = tidied(db, change.over(Details(saved)))
   if edited.label != saved.label { check_label_is_free(staff, db, edited.label) }
   if edited != saved {
-    db.packages.put(id, state.for_supervisors(edited))
+    db.packages.put(id, records.for_supervisors(edited))
     history.record(edit db, tx, "Changed {summary(saved)} to {summary(edited)}.")
   }
 
@@ -64,6 +67,7 @@ export mutation remove(
   seen: Seen<Listed>,
   reason: Reason,
 ) {
+  access.check_unlocked(db)
   id = seen.value.id
   saved = access.package(db, staff, id)
   seen.check_unchanged(Listed { id, details: Details(saved) })

@@ -5,6 +5,7 @@ import ./account
 import ./account_mail
 import ./history
 import ./importing
+import ./inventories
 import ./people
 import ./register
 import ./reset
@@ -22,6 +23,7 @@ pub fn add(edit router: backend.Router) {
   account.add_routes(edit router)
   history.add_routes(edit router)
   importing.add_routes(edit router)
+  inventories.add_routes(edit router)
   people.add_routes(edit router)
   register.add_routes(edit router)
   reset.add_routes(edit router)

@@ -14,6 +14,7 @@ export query list(staff: Staff, db: State) -> List<Shelf> {
 }
 
 export mutation add(_: Staff, edit db: State, edit tx: Tx, name: ShelfName) {
+  access.check_unlocked(db)
   if find(db, name) is some(existing) {
     fail calls.invalid("There's already a shelf named {existing}.", field: "name")
   }
@@ -23,6 +24,7 @@ export mutation add(_: Staff, edit db: State, edit tx: Tx, name: ShelfName) {
 }
 
 export mutation remove(_: Staff, edit db: State, edit tx: Tx, name: ShelfName) {
+  access.check_unlocked(db)
   shelf = named(db, name)
   if package_count(db, shelf) > 0 {
     fail calls.invalid("{shelf} still has packages. Move them to another shelf first.")

@@ -1,6 +1,6 @@
 // The latest counts, arranged for looking up a label, and the category that they give a package.
 import ../share/categories { Category }
-import ./state { Package }
+import ./records { Package }
 
 // What one counter typed for one shelf.
 pub data Count { shelf: Text, counter_id: Text, labels: List<Text> }
@@ -22,8 +22,13 @@ spec fn was_typed(counts: [Count], label: Str, shelf: Str) -> Bool {
   any count in counts { count.shelf == shelf and count.labels.has(label) }
 }
 
-pub type Sightings { pub readonly counts: List<Count>, pub readonly shelves_by_label: ShelvesByLabel }
-  claim every label: Text, shelf: Text { lists(@shelves_by_label, label, shelf) == was_typed(@counts, label, shelf) }
+pub type Sightings {
+  pub readonly counts: List<Count>,
+  pub readonly shelves_by_label: ShelvesByLabel,
+}
+  claim every label: Text, shelf: Text {
+    lists(@shelves_by_label, label, shelf) == was_typed(@counts, label, shelf)
+  }
 
 pub type ShelvesByLabel = Map<Text, List<Text>>
 
@@ -36,7 +41,9 @@ pub fn Sightings.new(counts: [Count]) -> Sightings {
 
   var index = Map<Text, List<Text>>()
   for done, count in counts {
-    invariant every label: Text, shelf: Text { lists(index, label, shelf) == was_typed(counts[..done], label, shelf) }
+    invariant every label: Text, shelf: Text {
+      lists(index, label, shelf) == was_typed(counts[..done], label, shelf)
+    }
 
     add_count(edit index, count)
   }
@@ -46,19 +53,24 @@ pub fn Sightings.new(counts: [Count]) -> Sightings {
 
 fn add_count(edit index: ShelvesByLabel, count: Count) {
   claim every label: Text, shelf: Text {
-    lists(index, label, shelf) == (lists(old index, label, shelf) or (shelf == count.shelf and count.labels.has(label)))
+    lists(index, label, shelf)
+      == (lists(old index, label, shelf) or (shelf == count.shelf and count.labels.has(label)))
   }
 
   for done, typed in count.labels {
     invariant every label: Text, shelf: Text {
-      lists(index, label, shelf) == (lists(old index, label, shelf) or (shelf == count.shelf and count.labels[..done].has(label)))
+      lists(index, label, shelf)
+        == (lists(old index, label, shelf)
+          or (shelf == count.shelf and count.labels[..done].has(label)))
     }
 
     index.get_or_insert(typed, []).push(count.shelf)
   }
 }
 
-pub fn Sightings.shelves_with(self, label: Str) -> List<Text> { @shelves_by_label.get(label) else [] }
+pub fn Sightings.shelves_with(self, label: Str) -> List<Text> {
+  @shelves_by_label.get(label) else []
+}
 
 // `is_near` says whether some typed label may be a slip for this package's.
 pub fn Sightings.category(self, package: Package, is_near: Bool) -> Category {

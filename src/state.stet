@@ -1,46 +1,30 @@
 // What the server saves, and the rules that every change has to follow. NOTES.md has the same rules
 // in a user's words.
-import sha256
 import unicode
 import server/members
 import server/private_rows { Private }
 import server/saved_state
 import server/store
-import ../share/labels { Label }
-import ../share/names { CaseNumber, Description, ShelfName, UserName }
+import ../share/names { ShelfName, UserName }
+import ./records { Event, Inventory, Package, PackageIndexes }
 import ./roles { Role }
-
-pub data Package {
-  label: Label,
-  shelf: ShelfName,
-  case_number: CaseNumber,
-  description: Description,
-}
-
-// Any code can walk an index, so this one has a label's hash in place of the label.
-pub data PackageIndexes { label_hash: store.Index<[u8; 32]>, shelf: store.Index<Text> }
-
-pub PackageIndexes is store.Indexes<Text, Private<Package>> {
-  fn add_keys(edit self, _id: Text, stored: Private<Package>) {
-    @label_hash.add_unique(sha256.sha256(stored.read_for_index(@label_hash).label))
-    @shelf.add(stored.read_for_index(@shelf).shelf)
-  }
-}
-
-pub data Event { at: Moment, user_id: Text, text: Text }
 
 // Only access.stet can look inside a Private row.
 pub type State {
   pub names: store.Table<Text, UserName> = store.Table(),     // by user id
   pub shelves: store.Table<Text, ShelfName> = store.Table(),  // by the name's `unicode.name_key`
   pub packages: store.Table<Text, Private<Package>, store.InMemory, PackageIndexes> = store.Table(),
-  pub log: store.Table<Int, Private<Event>> = store.Table(),  // numbered from 1
+  pub inventories: store.Table<Int, Inventory> = store.Table(),  // numbered from 1
+  pub log: store.Table<Int, Private<Event>> = store.Table(),     // numbered from 1
 }
 
 pub State is store.Tables
 
-// Wraps a row that no counter may read. Its owner isn't any account's id.
-pub fn for_supervisors<T>(take row: T) -> Private<T> { Private("supervisors", row) }
+// Only the newest inventory can be open.
+pub fn State.open_inventory(self) -> Int? {
+  newest = @inventories.size()
+  if @inventories.get(newest)?.status == :open { newest } else { none }
+}
 
 pub const database = saved_state.Database<State>.new()
 
@@ -61,7 +45,7 @@ pub State is saved_state.Stored {
   // This runs after every change, whichever mutation made it. If a rule is broken, nothing is
   // saved. Each `proved require` has `stet prove` show that no mutation can break its rule.
   fn rules(before: State, after: State, edit tx: saved_state.Tx) {
-    State { names, shelves, packages, log } = after
+    State { names, shelves, packages, inventories, log } = after
     by_supervisor = roles.is_supervisor(tx.role)
 
     only_own_name = names.all_changes(before.names, (member_id, _, _) => member_id == tx.user_id)
@@ -76,12 +60,33 @@ pub State is saved_state.Stored {
       tx.keeps_rule("only a supervisor changes the register", is_register_same or by_supervisor)
     proved require kept_register
 
+    is_unlocked =
+      is_register_same or (before.open_inventory() is none and after.open_inventory() is none)
+    kept_lock = tx.keeps_rule("the register doesn't change during an inventory", is_unlocked)
+    proved require kept_lock
+
     is_logged = is_register_same or log.size() > before.log.size()
     kept_logged = tx.keeps_rule("each change to the register is logged", is_logged)
     proved require kept_logged
 
     kept_log = tx.keeps_rule("the log is never rewritten", log.all_old_rows(before.log, _ => false))
     proved require kept_log
+
+    is_in_turn = inventories.all_changes(before.inventories, (number, old_row, new_row) => {
+      may_change = if old_row is none {
+        before.open_inventory() is none and number == before.inventories.size() + 1
+      } else {
+        before.open_inventory() == number
+      }
+
+      by_supervisor and may_change and new_row is not none
+    })
+
+    kept_turns = tx.keeps_rule(
+      "a supervisor runs one inventory at a time, and one that has ended stays so",
+      is_in_turn,
+    )
+    proved require kept_turns
   }
 
   // These hold for all the rows, and are tested when a new release starts too.

@@ -1,6 +1,10 @@
 // These tests break each rule in `State.rules` on purpose. The mutations never do, so nothing else
 // would notice if a rule were weakened or removed.
 
+import ./records { Stamp, Status, for_supervisors }
+
+const stamp = Stamp { user_id: "sue", at: Moment.epoch() }
+
 // Returns whether the rules let someone make this edit. Sue is a supervisor, and the rest count.
 fn is_allowed(before: State, user_id: Str, make_edit: fn(edit State)) -> Bool {
   role: Role = if user_id == "sue" { :supervisor } else { :counter }
@@ -16,7 +20,7 @@ test "only a supervisor can set someone else's name" {
 }
 
 fn log_event(edit db: State, number: Int, text: Str = "Did something.") {
-  db.log.put(number, for_supervisors(Event { at: Moment.epoch(), user_id: "sue", text }))
+  db.log.put(number, for_supervisors(Event { stamp, text }))
 }
 
 fn add_shelf(edit db: State) {
@@ -67,4 +71,35 @@ test "every package is on a shelf that exists" {
     add_shelf(edit db)
     put_package(edit db, "B-1")
   })
+}
+
+fn put_inventory(edit db: State, number: Int, status: Status) {
+  db.inventories.put(number, Inventory { title: "Spring", started: stamp, status })
+}
+
+fn with_inventory(status: Status) -> State {
+  var db = stocked()
+  put_inventory(edit db, 1, status)
+  db
+}
+
+test "the register doesn't change during an inventory" {
+  expect is_allowed(with_inventory(:closed), "sue", db => add_shelf(edit db))
+  expect not is_allowed(with_inventory(:open), "sue", db => add_shelf(edit db))
+  expect not is_allowed(with_inventory(:open), "sue", db => {
+    db.packages.remove("1")
+    log_event(edit db, 2)
+  })
+}
+
+test "a supervisor runs one inventory at a time, and one that has ended stays so" {
+  expect is_allowed(with_inventory(:closed), "sue", db => put_inventory(edit db, 2, :open))
+  expect not is_allowed(with_inventory(:closed), "ann", db => put_inventory(edit db, 2, :open))
+  expect not is_allowed(with_inventory(:open), "sue", db => put_inventory(edit db, 2, :open))
+  expect not is_allowed(with_inventory(:closed), "sue", db => put_inventory(edit db, 1, :open))
+  expect not is_allowed(
+    with_inventory(each(Status.open, :closed)),
+    "sue",
+    db => db.inventories.remove(1),
+  )
 }

@@ -1,9 +1,10 @@
-// The first screen.
+// The first screen, which depends on who is signed in.
 import ../../src/account
+import ./inventory_list { InventoryList }
 import ./layout { Shell }
 
 view HomeScreen() at "/" in Shell {
   live me = await Server.account.me()
 
-  <h1>"Welcome, {@me.name}"</h1>
+  if @me.role is :counter { <h1>"Your shelves"</h1> } else { <InventoryList/> }
 }

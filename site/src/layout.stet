@@ -37,6 +37,9 @@ pub view Shell(children: view()) in Layout {
       <a class="brand" href="/"><Icon name={icons.scale}/>"Evidence Count"</a>
       if @me.role is not :counter {
         <nav aria-label="Main">
+          <a href="/" aria-current={if @section is "" | "inventories" { "page" }}>
+            <Icon name={icons.clipboard_check}/>"Inventories"
+          </a>
           <a href="/register" aria-current={if @section == "register" { "page" }}>
             <Icon name={icons.book_lock}/>"Register"
           </a>
@@ -66,3 +69,9 @@ pub view Shell(children: view()) in Layout {
 // An input and its label. If what's typed is refused, Stet puts the reason after the label, inside
 // the div.
 pub view Field(label: Str, ...input) {<div><label>{label} <input .../></label></div>}
+
+pub view LockedNotice() {
+  <p class="alert">
+    <Icon name={icons.lock}/>"The register is locked until the open inventory has ended."
+  </p>
+}

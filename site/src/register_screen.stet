@@ -1,15 +1,17 @@
 // The register, as a table to search and edit.
 import icons { Icon }
 import extra/data_table { DataTable }
+import ../../src/inventories
 import ../../src/register { Listed }
 import ../../src/shelves
 import ./import_dialog { ImportDialog }
-import ./layout { Shell }
+import ./layout { LockedNotice, Shell }
 import ./package_dialogs { AddDialog, EditDialog }
 
 view RegisterScreen() at "/register" in Shell {
   live packages = await Server.register.list()
   live all_shelves = await Server.shelves.list()
+  live is_locked = await Server.inventories.is_one_open()
   var is_adding = false
   var is_importing = false
   var editing_id: Text? = none
@@ -22,14 +24,17 @@ view RegisterScreen() at "/register" in Shell {
         "{@packages.size.with_noun("package", "packages")} on {@all_shelves.size.with_noun("shelf", "shelves")}. Counters never see this."
       </p>
     </hgroup>
-    <div class="row">
-      <button on.click={@is_importing = true}><Icon name={icons.file_up}/>"Import"</button>
-      <button class="primary" on.click={@is_adding = true}>
-        <Icon name={icons.plus}/>"Add a package"
-      </button>
-    </div>
+    if not @is_locked {
+      <div class="row">
+        <button on.click={@is_importing = true}><Icon name={icons.file_up}/>"Import"</button>
+        <button class="primary" on.click={@is_adding = true}>
+          <Icon name={icons.plus}/>"Add a package"
+        </button>
+      </div>
+    }
   </header>
-  <PackageTable packages={@packages} on.edit={@editing_id = value}/>
+  if @is_locked { <LockedNotice/> }
+  <PackageTable packages={@packages} is_locked={@is_locked} on.edit={@editing_id = value}/>
 
   if @is_importing { <ImportDialog on.close={@is_importing = false}/> }
   if @is_adding {
@@ -45,7 +50,7 @@ view RegisterScreen() at "/register" in Shell {
   }
 }
 
-view PackageTable(packages: List<Listed>, on.edit: Text) {
+view PackageTable(packages: List<Listed>, is_locked: Bool, on.edit: Text) {
   live columns = [
     data_table.column("details.label", "Label"),
     data_table.column("details.description", "Description", cell_class: "wrap"),
@@ -60,6 +65,7 @@ view PackageTable(packages: List<Listed>, on.edit: Text) {
       label = listed.details.label
       match field {
         "details.label" => <span class="tag">{label}</span>
+        "actions" if is_locked => {}
         "actions" => <button
           class="ghost icon small"
           aria-label="Edit {label}"

@@ -1,9 +1,11 @@
 // The room's shelves, for a supervisor.
+import ../../src/inventories
 import ../../src/shelves { Shelf }
-import ./layout { Shell }
+import ./layout { LockedNotice, Shell }
 
 view ShelvesScreen() at "/shelves" in Shell {
   live all_shelves = await Server.shelves.list()
+  live is_locked = await Server.inventories.is_one_open()
 
   <title>"Shelves"</title>
   <header>
@@ -12,6 +14,32 @@ view ShelvesScreen() at "/shelves" in Shell {
       <p>"List the empty ones too, since a misplaced package can be anywhere."</p>
     </hgroup>
   </header>
+  if @is_locked { <LockedNotice/> } else { <NewShelfForm/> }
+  if @all_shelves.is_empty() { <p class="empty">"There are no shelves yet."</p> }
+  <ul class="list shelf-list">
+    for shelf in @all_shelves { <ShelfRow shelf={shelf} is_locked={@is_locked}/> }
+  </ul>
+}
+
+view ShelfRow(shelf: Shelf, is_locked: Bool) {
+  <li>
+    <div>
+      <strong>{shelf.name}</strong>
+      <small>{shelf.package_count.with_noun("package", "packages")}</small>
+    </div>
+    if shelf.package_count == 0 and not is_locked {
+      <button
+        class="ghost small"
+        aria-label="Remove {shelf.name}"
+        on.click={await Server.shelves.remove(shelf.name)}
+      >
+        "Remove"
+      </button>
+    }
+  </li>
+}
+
+view NewShelfForm() {
   <form
     class="row"
     on.submit={
@@ -24,26 +52,4 @@ view ShelvesScreen() at "/shelves" in Shell {
     </div>
     <button class="primary">"Add shelf"</button>
   </form>
-  if @all_shelves.is_empty() { <p class="empty">"There are no shelves yet."</p> }
-  <ul class="list shelf-list">
-    for shelf in @all_shelves { <ShelfRow shelf={shelf}/> }
-  </ul>
-}
-
-view ShelfRow(shelf: Shelf) {
-  <li>
-    <div>
-      <strong>{shelf.name}</strong>
-      <small>{shelf.package_count.with_noun("package", "packages")}</small>
-    </div>
-    if shelf.package_count == 0 {
-      <button
-        class="ghost small"
-        aria-label="Remove {shelf.name}"
-        on.click={await Server.shelves.remove(shelf.name)}
-      >
-        "Remove"
-      </button>
-    }
-  </li>
 }

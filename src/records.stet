@@ -1,0 +1,39 @@
+// The rows that the server saves. state.stet has their tables and their rules.
+import sha256
+import server/private_rows { Private }
+import server/store
+import ../share/labels { Label }
+import ../share/names { CaseNumber, Description, ShelfName, Title }
+
+// Wraps a row that no counter may read. Its owner isn't any account's id.
+pub fn for_supervisors<T>(take row: T) -> Private<T> { Private("supervisors", row) }
+
+// Who did something, and when.
+pub data Stamp { user_id: Text, at: Moment }
+
+pub data Event { stamp: Stamp, text: Text }
+
+pub data Package {
+  label: Label,
+  shelf: ShelfName,
+  case_number: CaseNumber,
+  description: Description,
+}
+
+// Any code can walk a table's keys and indexes, so those have a label's hash in place of the label.
+pub type LabelHash = [u8; 32]
+
+pub fn hash_of(label: Str) -> LabelHash { sha256.sha256(label) }
+
+pub data PackageIndexes { label_hash: store.Index<LabelHash>, shelf: store.Index<Text> }
+
+pub PackageIndexes is store.Indexes<Text, Private<Package>> {
+  fn add_keys(edit self, _id: Text, stored: Private<Package>) {
+    @label_hash.add_unique(hash_of(stored.read_for_index(@label_hash).label))
+    @shelf.add(stored.read_for_index(@shelf).shelf)
+  }
+}
+
+pub type Status = open | closed | abandoned
+
+pub data Inventory { title: Title, started: Stamp, status: Status = :open }

@@ -1,0 +1,39 @@
+// The evidence room in which most scenes take place.
+import server/scenarios { TestClient }
+import ./account { signed_in }
+import ./importing
+import ./inventories
+import ./people { invited }
+
+pub const register_text = """
+  EV-1100,A-1,Folding knife,CR-7
+  EV-2200,A-1,Wallet,CR-7
+  EV-3312,A-1,Phone,CR-8
+  EV-4400,A-1,Ring,CR-9
+  EV-5500,B-1,Laptop,CR-9
+  EV-6600,B-1,Ledger,CR-10
+  EV-7700,Vault,Revolver,CR-11
+  """
+
+pub type Counter { pub client: TestClient, pub id: Text }
+
+pub type Room { pub admin: TestClient, pub ann: Counter, pub bo: Counter }
+
+pub fn counter(name: Str) -> Counter {
+  (client, id) = invited(name)
+  Counter { client, id }
+}
+
+// Seven packages on three shelves, two counters, and no inventory yet.
+pub fn stocked_room() -> Room {
+  admin = signed_in("admin")
+  _ = admin.send(Server.importing.add_all(register_text))
+  Room { admin, ann: counter("ann"), bo: counter("bo") }
+}
+
+// The same, with inventory 1 open.
+pub fn open_room() -> Room {
+  room = stocked_room()
+  _ = room.admin.send(Server.inventories.start("Spring"))
+  room
+}
