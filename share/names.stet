@@ -16,3 +16,5 @@ pub type Reason = Text
 
 pub type Title = Text
   where not it.is_blank() and it.char_count() <= 80, "Enter a title of up to 80 characters."
+
+pub type Remarks = Text where it.char_count() <= 2_000, "Keep it to 2,000 characters."

@@ -23,6 +23,18 @@ dialog.roomy { width: 44rem }
 /* A package's label, in a face that tells O from 0. */
 .tag { font-family: ui-monospace, "SF Mono", Consolas, "DejaVu Sans Mono", monospace; font-weight: 600 }
 
+/* An inventory's shelves */
+.board { display: grid; grid-template-columns: repeat(auto-fill, minmax(16rem, 1fr)); gap: 1rem; padding: 0; list-style: none }
+.board > li { display: flex; flex-direction: column; gap: 0.75rem; margin: 0; padding: 1rem }
+.board header { display: flex; align-items: baseline; justify-content: space-between; gap: 0.5rem }
+.board header small { flex: none }
+.board button { margin-top: auto; align-self: start }
+.turns { display: grid; gap: 0.25rem; padding: 0; list-style: none; font-size: 0.9em }
+.turns li { display: flex; align-items: center; gap: 0.4rem; margin: 0 }
+.choices { display: grid; gap: 0.25rem }
+.choices label { display: flex; align-items: center; gap: 0.6rem; padding-block: 0.4rem }
+.choices small { margin-inline-start: auto }
+
 /* Signing in */
 .doorway { padding-top: 12vh }
 .sign-in { width: 100%; max-width: 26rem; margin-inline: auto }

@@ -5,7 +5,7 @@ import extra/text_order
 import server/backend { Staff }
 import server/private_rows { Private }
 import ../share/names { ShelfName }
-import ./records { Inventory, Package }
+import ./records { Inventory, Package, Writing }
 import ./state { State }
 
 // A supervisor may look inside any row.
@@ -46,4 +46,31 @@ pub fn check_unlocked(db: State) {
 
 pub fn inventory(db: State, _: Staff, number: Int) -> Inventory {
   db.inventories.get(number) else fail calls.not_found("There's no such inventory.")
+}
+
+pub fn check_open(db: State, inventory: Int) {
+  if db.open_inventory() != inventory { fail calls.invalid("That inventory has ended.") }
+}
+
+// A sheet as a supervisor may see it. They can't read one until it's handed in, so they can't take
+// back a count because of what it says.
+pub data Turn { number: Int, counter_id: Text, label_count: Int, handed_in: HandedIn? }
+
+pub data HandedIn { at: Moment, writing: Writing }
+
+// A shelf's counts, from first to last.
+pub fn turns(db: State, staff: Staff, inventory: Int, shelf: Str) -> List<Turn> {
+  unordered = db.sheets.all().under((inventory, shelf)).map(row => {
+    sheet = row.value()
+    writing = as_supervisor(staff, sheet.writing)
+    handed_in = sheet.handed_in_at.map(at => HandedIn { at, writing })
+    Turn {
+      number: sheet.turn,
+      counter_id: row.key().2,
+      label_count: writing.labels.size,
+      handed_in,
+    }
+  })
+
+  unordered.sorted_by(turn => turn.number)
 }

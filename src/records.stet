@@ -3,7 +3,7 @@ import sha256
 import server/private_rows { Private }
 import server/store
 import ../share/labels { Label }
-import ../share/names { CaseNumber, Description, ShelfName, Title }
+import ../share/names { CaseNumber, Description, Remarks, ShelfName, Title }
 
 // Wraps a row that no counter may read. Its owner isn't any account's id.
 pub fn for_supervisors<T>(take row: T) -> Private<T> { Private("supervisors", row) }
@@ -37,3 +37,24 @@ pub PackageIndexes is store.Indexes<Text, Private<Package>> {
 pub type Status = open | closed | abandoned
 
 pub data Inventory { title: Title, started: Stamp, status: Status = :open }
+
+// The inventory's number, the shelf's name and the counter's id. So a counter has at most one sheet
+// for a shelf, and a recount is always someone else's.
+pub type SheetKey = (Int, Text, Text)
+
+// One counter's count of one shelf. `turn` is 1 for the first count, and higher for a recount.
+pub data Sheet { turn: Int, handed_in_at: Moment? = none, writing: Private<Writing> }
+
+// What the counter has typed. The labels are in the order that they were entered.
+pub data Writing { labels: List<Label> = [], remarks: Remarks = "" }
+
+pub fn blank_writing(counter_id: Str) -> Private<Writing> { Private(counter_id, Writing {}) }
+
+pub data SheetIndexes { being_counted: store.Index<(Int, Text)> }
+
+pub SheetIndexes is store.Indexes<SheetKey, Sheet> {
+  // The store refuses a second key, so one counter has a shelf at a time.
+  fn add_keys(edit self, key: SheetKey, sheet: Sheet) {
+    if sheet.handed_in_at is none { @being_counted.add_unique((key.0, key.1)) }
+  }
+}

@@ -3,9 +3,11 @@ import server/backend
 import server/http
 import ./account
 import ./account_mail
+import ./assigning
 import ./history
 import ./importing
 import ./inventories
+import ./overview
 import ./people
 import ./register
 import ./reset
@@ -21,9 +23,11 @@ pub fn config() -> http.Config {
 // A file's add_routes serves its queries and mutations.
 pub fn add(edit router: backend.Router) {
   account.add_routes(edit router)
+  assigning.add_routes(edit router)
   history.add_routes(edit router)
   importing.add_routes(edit router)
   inventories.add_routes(edit router)
+  overview.add_routes(edit router)
   people.add_routes(edit router)
   register.add_routes(edit router)
   reset.add_routes(edit router)

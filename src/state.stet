@@ -6,7 +6,7 @@ import server/private_rows { Private }
 import server/saved_state
 import server/store
 import ../share/names { ShelfName, UserName }
-import ./records { Event, Inventory, Package, PackageIndexes }
+import ./records { Event, Inventory, Package, PackageIndexes, Sheet, SheetIndexes, SheetKey }
 import ./roles { Role }
 
 // Only access.stet can look inside a Private row.
@@ -15,7 +15,8 @@ pub type State {
   pub shelves: store.Table<Text, ShelfName> = store.Table(),  // by the name's `unicode.name_key`
   pub packages: store.Table<Text, Private<Package>, store.InMemory, PackageIndexes> = store.Table(),
   pub inventories: store.Table<Int, Inventory> = store.Table(),  // numbered from 1
-  pub log: store.Table<Int, Private<Event>> = store.Table(),     // numbered from 1
+  pub sheets: store.Table<SheetKey, Sheet, store.InMemory, SheetIndexes> = store.Table(),
+  pub log: store.Table<Int, Private<Event>> = store.Table(),  // numbered from 1
 }
 
 pub State is store.Tables
@@ -45,7 +46,7 @@ pub State is saved_state.Stored {
   // This runs after every change, whichever mutation made it. If a rule is broken, nothing is
   // saved. Each `proved require` has `stet prove` show that no mutation can break its rule.
   fn rules(before: State, after: State, edit tx: saved_state.Tx) {
-    State { names, shelves, packages, inventories, log } = after
+    State { names, shelves, packages, inventories, sheets, log } = after
     by_supervisor = roles.is_supervisor(tx.role)
 
     only_own_name = names.all_changes(before.names, (member_id, _, _) => member_id == tx.user_id)
@@ -87,6 +88,20 @@ pub State is saved_state.Stored {
       is_in_turn,
     )
     proved require kept_turns
+
+    is_assigned = sheets.all_changes(before.sheets, (key, old_sheet, new_sheet) => {
+      if old_sheet is not none and new_sheet is not none { return true }
+      sheet = new_sheet else return by_supervisor
+      by_supervisor and sheet.handed_in_at is none and sheet.writing == records.blank_writing(key.2)
+    })
+
+    kept_assigned =
+      tx.keeps_rule("only a supervisor gives out a sheet, blank, or takes one back", is_assigned)
+    proved require kept_assigned
+
+    is_current = sheets.all_changes(before.sheets, (key, _, _) => before.open_inventory() == key.0)
+    kept_current = tx.keeps_rule("only the open inventory's sheets change", is_current)
+    proved require kept_current
   }
 
   // These hold for all the rows, and are tested when a new release starts too.

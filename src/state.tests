@@ -1,7 +1,8 @@
 // These tests break each rule in `State.rules` on purpose. The mutations never do, so nothing else
 // would notice if a rule were weakened or removed.
 
-import ./records { Stamp, Status, for_supervisors }
+import ../share/labels { Label }
+import ./records { Stamp, Status, Writing, for_supervisors }
 
 const stamp = Stamp { user_id: "sue", at: Moment.epoch() }
 
@@ -102,4 +103,24 @@ test "a supervisor runs one inventory at a time, and one that has ended stays so
     "sue",
     db => db.inventories.remove(1),
   )
+}
+
+fn put_sheet(edit db: State, counter_id: Str, labels: [Str], is_handed_in: Bool = false) {
+  db.sheets.put((1, "A-1", counter_id), Sheet {
+    turn: 1,
+    handed_in_at: if is_handed_in { Moment.epoch() } else { none },
+    writing: Private(counter_id, Writing { labels: labels.map(label => Label(label)) }),
+  })
+}
+
+test "only a supervisor gives out a sheet, blank, in the open inventory" {
+  expect is_allowed(with_inventory(:open), "sue", db => put_sheet(edit db, "ann", []))
+  expect not is_allowed(with_inventory(:open), "ann", db => put_sheet(edit db, "ann", []))
+  expect not is_allowed(with_inventory(:open), "sue", db => put_sheet(edit db, "ann", ["EV-1"]))
+  expect not is_allowed(
+    with_inventory(:open),
+    "sue",
+    db => put_sheet(edit db, "ann", [], is_handed_in: true),
+  )
+  expect not is_allowed(with_inventory(:closed), "sue", db => put_sheet(edit db, "ann", []))
 }

@@ -3,6 +3,7 @@ import calls { CallError }
 import site
 import ./layout { Doorway }
 import ./account_screen
+import ./board_screen
 import ./home_screen
 import ./log_screen
 import ./people_screen
