@@ -35,6 +35,17 @@ dialog.roomy { width: 44rem }
 .choices label { display: flex; align-items: center; gap: 0.6rem; padding-block: 0.4rem }
 .choices small { margin-inline-start: auto }
 
+/* A counter's screens, which are used standing up, with one hand */
+.counter-column { width: 100%; max-width: 34rem; margin-inline: auto }
+.job { display: flex; align-items: center; gap: 0.75rem; padding: 1.1rem 1.25rem; color: inherit; text-decoration: none }
+.job:hover { border-color: var(--primary) }
+.job .end { margin-inline-start: auto }
+.label-entry { display: flex; flex-direction: row; gap: 0.5rem }
+.label-entry > * { height: 3.25rem; font-size: 1.2rem }
+.label-entry input { flex: 1; min-width: 0; text-transform: uppercase }
+.label-entry input::placeholder { font-family: var(--font-sans); font-weight: 400; text-transform: none }
+.typed-labels .tag { font-size: 1.1rem; overflow-wrap: anywhere }
+
 /* Signing in */
 .doorway { padding-top: 12vh }
 .sign-in { width: 100%; max-width: 26rem; margin-inline: auto }

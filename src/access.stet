@@ -2,11 +2,38 @@
 // functions that take one.
 import calls
 import extra/text_order
-import server/backend { Staff }
+import server/backend { Staff, User }
 import server/private_rows { Private }
 import ../share/names { ShelfName }
-import ./records { Inventory, Package, Writing }
+import ./records { Inventory, Package, Sheet, Writing }
+import ./roles
 import ./state { State }
+
+// ## Counters
+
+// Returns the user's sheet for a shelf in the open inventory, and what they've typed on it. Someone
+// who has been promoted no longer has one, since they can now see the register.
+pub fn own_sheet(db: State, user: User, inventory: Int, shelf: Str) -> (Sheet, Writing)? {
+  claim if result is some((sheet, _)) { sheet.writing.owner == user.id }
+
+  if roles.is_supervisor(user.role) or db.open_inventory() != inventory { return none }
+  sheet = try db.sheets.get((inventory, shelf, user.id))
+  writing = copy try sheet.writing.read(private_rows.read_as(user.id))
+  (sheet, writing)
+}
+
+pub fn sheet_to_write_on(db: State, user: User, inventory: Int, shelf: Str) -> (Sheet, Writing) {
+  (sheet, writing) = own_sheet(db, user, inventory, shelf) else fail not_assigned()
+  if sheet.handed_in_at is not none { fail calls.invalid("You've already handed in {shelf}.") }
+  (sheet, writing)
+}
+
+// It's the same whether the shelf is someone else's or doesn't exist.
+pub fn not_assigned() -> calls.CallError {
+  calls.not_found("That shelf isn't assigned to you, or its inventory has ended.")
+}
+
+// ## Supervisors
 
 // A supervisor may look inside any row.
 pub fn as_supervisor<T: Copy + Owned>(_: Staff, stored: Private<T>) -> T {

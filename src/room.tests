@@ -1,6 +1,8 @@
 // The evidence room in which most scenes take place.
+import calls { Seen }
 import server/scenarios { TestClient }
 import ./account { signed_in }
+import ./counting
 import ./importing
 import ./inventories
 import ./people { invited }
@@ -36,4 +38,15 @@ pub fn open_room() -> Room {
   room = stocked_room()
   _ = room.admin.send(Server.inventories.start("Spring"))
   room
+}
+
+// Types labels, which are separated by spaces, on a shelf that they've been given, and hands it in.
+pub fn Counter.hand_in(self, shelf: Str, labels: Str, remarks: Str = "") {
+  inventory = @client.send(Server.counting.my_shelves())[0].inventory
+  for label in labels.words() {
+    @client.send(Server.counting.add_label(inventory, shelf, label))
+  }
+
+  typed = @client.send(Server.counting.my_labels(inventory, shelf)) else panic("it's handed in")
+  @client.send(Server.counting.hand_in(inventory, shelf, Seen.of(typed), remarks))
 }

@@ -4,6 +4,7 @@ import server/http
 import ./account
 import ./account_mail
 import ./assigning
+import ./counting
 import ./history
 import ./importing
 import ./inventories
@@ -24,6 +25,7 @@ pub fn config() -> http.Config {
 pub fn add(edit router: backend.Router) {
   account.add_routes(edit router)
   assigning.add_routes(edit router)
+  counting.add_routes(edit router)
   history.add_routes(edit router)
   importing.add_routes(edit router)
   inventories.add_routes(edit router)

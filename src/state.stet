@@ -99,6 +99,17 @@ pub State is saved_state.Stored {
       tx.keeps_rule("only a supervisor gives out a sheet, blank, or takes one back", is_assigned)
     proved require kept_assigned
 
+    is_own_writing = sheets.all_changes(before.sheets, (key, old_sheet, new_sheet) => {
+      old_sheet is none or new_sheet is none or (key.2 == tx.user_id and not by_supervisor)
+    })
+
+    kept_writing = tx.keeps_rule("only its own counter writes on a sheet", is_own_writing)
+    proved require kept_writing
+
+    was_unfinished = sheets.all_old_rows(before.sheets, sheet => sheet.handed_in_at is none)
+    kept_handed_in = tx.keeps_rule("a sheet that's handed in never changes", was_unfinished)
+    proved require kept_handed_in
+
     is_current = sheets.all_changes(before.sheets, (key, _, _) => before.open_inventory() == key.0)
     kept_current = tx.keeps_rule("only the open inventory's sheets change", is_current)
     proved require kept_current

@@ -124,3 +124,30 @@ test "only a supervisor gives out a sheet, blank, in the open inventory" {
   )
   expect not is_allowed(with_inventory(:closed), "sue", db => put_sheet(edit db, "ann", []))
 }
+
+fn with_anns_sheet(is_handed_in: Bool) -> State {
+  var db = with_inventory(:open)
+  put_sheet(edit db, "ann", ["EV-1"], is_handed_in)
+  db
+}
+
+test "only its own counter writes on a sheet" {
+  before = with_anns_sheet(is_handed_in: false)
+  expect is_allowed(before, "ann", db => put_sheet(edit db, "ann", ["EV-2"]))
+  expect not is_allowed(before, each("bo", "sue"), db => put_sheet(edit db, "ann", ["EV-2"]))
+  expect not is_allowed(before, "ann", db => db.sheets.remove((1, "A-1", "ann")))
+
+  var promoted = with_inventory(:open)
+  put_sheet(edit promoted, "sue", [])
+  expect not is_allowed(promoted, "sue", db => put_sheet(edit db, "sue", ["EV-1"]))
+}
+
+test "a sheet that's handed in never changes" {
+  before = with_anns_sheet(is_handed_in: true)
+  expect not is_allowed(
+    before,
+    "ann",
+    db => put_sheet(edit db, "ann", ["EV-2"], is_handed_in: true),
+  )
+  expect not is_allowed(before, "sue", db => db.sheets.remove((1, "A-1", "ann")))
+}
