@@ -23,7 +23,28 @@ dialog.roomy { width: 44rem }
 /* A package's label, in a face that tells O from 0. */
 .tag { font-family: ui-monospace, "SF Mono", Consolas, "DejaVu Sans Mono", monospace; font-weight: 600 }
 
+/* Each result has one color, wherever it's shown. */
+.is-found { --tone: light-dark(#1d6b45, #6fcf9c) }
+.is-misplaced { --tone: light-dark(#1f5fae, #8ab8f5) }
+.is-possibly_mistyped { --tone: light-dark(#945a00, #f0b95a) }
+.is-missing { --tone: light-dark(#b3261e, #f7948c) }
+.is-unknown { --tone: light-dark(#6f42a8, #c4a5f0) }
+.is-not_counted { --tone: var(--muted-foreground) }
+.badge[class*="is-"] { color: var(--tone); background: color-mix(in srgb, var(--tone) 13%, transparent) }
+
+/* An inventory's totals */
+.figures { display: grid; grid-template-columns: repeat(auto-fit, minmax(5.5rem, 1fr)); gap: 1rem }
+.figure { display: grid; align-content: start; color: inherit; text-decoration: none }
+.figure strong { color: var(--tone); font: 600 2.1rem / 1.15 var(--font-heading); font-variant-numeric: lining-nums }
+.figure:hover span { text-decoration: underline }
+.figure.is-unknown { padding-inline-start: 1rem; border-inline-start: 1px solid var(--border) }
+.bar { display: flex; gap: 2px; height: 0.7rem; overflow: hidden; border-radius: 1rem; print-color-adjust: exact }
+.bar span { min-width: 4px; background: var(--tone) }
+.bar .is-not_counted { background: var(--border) }
+
 /* An inventory's shelves */
+.chips { display: flex; flex-wrap: wrap; gap: 0.35rem }
+.chips:empty { display: none }
 .board { display: grid; grid-template-columns: repeat(auto-fill, minmax(16rem, 1fr)); gap: 1rem; padding: 0; list-style: none }
 .board > li { display: flex; flex-direction: column; gap: 0.75rem; margin: 0; padding: 1rem }
 .board header { display: flex; align-items: baseline; justify-content: space-between; gap: 0.5rem }

@@ -1,25 +1,72 @@
-// How far an inventory has got, shelf by shelf.
+// An inventory's totals, and how far it has got on each shelf.
 import server/backend { Staff }
 import ./access { Turn }
 import ./account
+import ./compare { Finding }
 import ./inventories { Heading }
+import ./situation
 import ./state { State }
+import ./tally { Tally }
 
 pub data TurnSummary { key counter_id: Text, counter: Text, label_count: Int, is_handed_in: Bool }
 
-pub data ShelfProgress { key name: Text, registered: Int, turns: List<TurnSummary> }
+// `tally` is of the packages that are registered on this shelf. `strays` is how many labels were
+// typed here that point to another shelf's package, and `unknown` how many point to none.
+pub data ShelfProgress {
+  key name: Text,
+  registered: Int,
+  turns: List<TurnSummary>,
+  tally: Tally,
+  strays: Int,
+  unknown: Int,
+}
 
-pub data Overview { heading: Heading, shelves: List<ShelfProgress> }
+pub data Overview {
+  heading: Heading,
+  registered: Int,
+  tally: Tally,
+  unknown: Int,
+  shelves: List<ShelfProgress>,
+}
 
 export query of(staff: Staff, db: State, inventory: Int) -> Overview {
-  heading = inventories.heading(db, staff, inventory)
-  shelves = access.shelves(db, staff).map(name => ShelfProgress {
-    name,
-    registered: db.packages.count_by(it => it.shelf, name),
-    turns: access.turns(db, staff, inventory, name).map(turn => summary(db, turn)),
+  now = situation.load(db, staff, inventory)
+  (findings, unknown) = (now.comparison.findings, now.comparison.unknown)
+  var by_shelf = Map<Text, List<Finding>>()
+  for finding in findings {
+    by_shelf.get_or_insert(finding.package.shelf, []).push(finding)
+  }
+
+  stray_shelves = findings.flat_map(finding => shelves_strayed_to(finding))
+
+  shelves = now.turns.map((name, turns) => {
+    own = by_shelf.get(name) else []
+    ShelfProgress {
+      name,
+      registered: own.size,
+      turns: turns.map(turn => summary(db, turn)),
+      tally: Tally(own),
+      strays: stray_shelves.count(shelf => shelf == name),
+      unknown: unknown.count(typed => typed.shelf == name),
+    }
   })
 
-  Overview { heading, shelves }
+  heading = inventories.heading(db, staff, inventory)
+  Overview {
+    heading,
+    registered: findings.size,
+    tally: Tally(findings),
+    unknown: unknown.size,
+    shelves,
+  }
+}
+
+fn shelves_strayed_to(finding: Finding) -> List<Text> {
+  if finding.suggestion is some(near) and near.shelf != finding.package.shelf {
+    return [near.shelf]
+  }
+
+  finding.elsewhere
 }
 
 fn summary(db: State, turn: Turn) -> TurnSummary {

@@ -2,7 +2,9 @@
 import calls { Seen }
 import server/scenarios { TestClient }
 import ./account { signed_in }
+import ./assigning
 import ./counting
+import ./overview
 import ./importing
 import ./inventories
 import ./people { invited }
@@ -49,4 +51,22 @@ pub fn Counter.hand_in(self, shelf: Str, labels: Str, remarks: Str = "") {
 
   typed = @client.send(Server.counting.my_labels(inventory, shelf)) else panic("it's handed in")
   @client.send(Server.counting.hand_in(inventory, shelf, Seen.of(typed), remarks))
+}
+
+// Has a counter make the next count of a shelf in inventory 1.
+pub fn Room.count(self, counter: Counter, shelf: Str, labels: Str, remarks: Str = "") {
+  shelves = @admin.send(Server.overview.of(1)).shelves
+  earlier = (shelves.first_where(it => it.name == shelf) else panic("no such shelf")).turns.size
+  @admin.send(Server.assigning.assign(1, shelf, earlier + 1, counter.id))
+  counter.hand_in(shelf, labels, remarks)
+}
+
+// Every shelf has had one count. The wallet is on B-1, the phone's label is mistyped, the ring is
+// gone, and two labels are unknown.
+pub fn counted_room() -> Room {
+  room = open_room()
+  room.count(room.ann, "A-1", "EV-1100 EV-3321", remarks: "The knife's seal is torn.")
+  room.count(room.bo, "B-1", "EV-5500 EV-6600 EV-2200 OLD-98 OLD-99")
+  room.count(room.ann, "Vault", "EV-7700")
+  room
 }

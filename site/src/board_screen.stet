@@ -1,10 +1,12 @@
 // An inventory's shelves, with who is counting each.
 import icons { Icon }
 import widgets/dialog
+import ../../share/categories { Category }
 import ../../src/assigning { Counter }
 import ../../src/overview { ShelfProgress, TurnSummary }
 import ./assign_dialogs { AssignDialog, Order, ShareOutDialog }
 import ./inventory_layout { InventoryLayout }
+import ./totals { number_in }
 
 view BoardScreen(number: Int) at "/inventories/{number}" in InventoryLayout {
   live summary = await Server.overview.of(number)
@@ -74,6 +76,7 @@ view ShelfCard(
         />
       }
     </ul>
+    <Discrepancies shelf={shelf}/>
     if is_open {
       if @holder is some(holder) {
         <button
@@ -104,4 +107,25 @@ view TurnLine(turn: TurnSummary, is_recount: Bool, can_count: Bool) {
   } else {
     <li class="danger"><Icon name={icons.user_x}/>"{turn.counter} can no longer count"</li>
   }
+}
+
+view Discrepancies(shelf: ShelfProgress) {
+  live is_counted = shelf.turns.any(turn => turn.is_handed_in)
+  live is_clean = shelf.tally.found == shelf.registered and shelf.strays == 0 and shelf.unknown == 0
+
+  <div class="chips">
+    for category in [Category.misplaced, :possibly_mistyped, :missing] key category {
+      amount = number_in(shelf.tally, category)
+      if amount > 0 {
+        <span class="badge is-{category.name}">"{amount} {category.title.lower_ascii()}"</span>
+      }
+    }
+    if shelf.strays > 0 {
+      <span class="badge is-misplaced">"{shelf.strays} from another shelf"</span>
+    }
+    if shelf.unknown > 0 {
+      <span class="badge is-unknown">"{shelf.unknown} unknown"</span>
+    }
+    if @is_counted and @is_clean { <span class="badge is-found">"Matches the register"</span> }
+  </div>
 }

@@ -2,6 +2,7 @@
 import ../../src/overview
 import ./inventory_list { StatusBadge, started }
 import ./layout { Shell }
+import ./totals { Totals }
 
 pub view InventoryLayout(number: Int, children: view()) at "/inventories/{number}" in Shell {
   live summary = await Server.overview.of(number)
@@ -14,5 +15,6 @@ pub view InventoryLayout(number: Int, children: view()) at "/inventories/{number
       <p>{started(@heading)}</p>
     </hgroup>
   </header>
+  <Totals summary={@summary}/>
   children()
 }

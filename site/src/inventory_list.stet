@@ -3,8 +3,10 @@ import icons { Icon }
 import locale
 import router
 import ../../src/inventories { Heading }
+import ../../src/overview
 import ../../src/records { Status }
 import ./layout { Field }
+import ./totals { Totals }
 
 pub view InventoryList() {
   live loaded = Server.inventories.list()
@@ -39,7 +41,9 @@ pub view InventoryList() {
 }
 
 view OpenInventory(heading: Heading) {
-  <article class="card stack">
+  live summary = Server.overview.of(heading.number)
+
+  <article class="stack">
     <header class="row">
       <hgroup>
         <h2>{heading.title} " " <StatusBadge status={heading.status}/></h2>
@@ -49,6 +53,7 @@ view OpenInventory(heading: Heading) {
         "Go to the count"<Icon name={icons.arrow_right}/>
       </a>
     </header>
+    if @summary is some(summary) { <Totals summary={summary}/> }
   </article>
 }
 

@@ -1,0 +1,41 @@
+import test_tabs { css }
+import server/scenarios { becomes_true }
+import ./assigning
+import ./counting
+import ./main { play }
+import ./room { counted_room, open_room }
+
+with scenarios
+
+test "the totals, the bar and each shelf show what the counts found" with test_tabs {
+  play(() => {
+    tab = counted_room().admin.open_tab("/inventories/1")
+    expect tab.texts(css(".figure span"))
+      == ["Found", "Misplaced", "Possibly mistyped", "Missing", "Unknown labels"]
+    expect tab.texts(css(".figure strong")) == ["4", "1", "1", "1", "2"]
+    expect tab.attribute(css(".bar .is-found"), "style") is some(style)
+      and style.contains("flex-grow: 4")
+    expect tab.count(css(".bar span")) == 4
+    expect tab.is_visible("3 of 3 shelves counted · 7 packages registered")
+    expect tab.texts(css("[aria-label='Shelf A-1'] .badge"))
+      == ["1 misplaced", "1 possibly mistyped", "1 missing"]
+    expect tab.texts(css("[aria-label='Shelf B-1'] .badge"))
+      == ["1 from another shelf", "2 unknown"]
+    expect tab.texts(css("[aria-label='Shelf Vault'] .badge")) == ["Matches the register"]
+  })
+}
+
+test "a sheet counts only once it's handed in, and the screen follows by itself" with test_tabs {
+  play(() => {
+    room = open_room()
+    room.admin.send(Server.assigning.assign(1, "A-1", 1, room.ann.id))
+    room.ann.client.send(Server.counting.add_label(1, "A-1", "EV-1100"))
+    tab = room.admin.open_tab("/")
+    expect tab.texts(css(".figure strong")) == ["0", "0", "0", "0", "0"]
+    expect tab.is_visible("0 of 3 shelves counted · 7 packages registered · 7 not counted yet")
+
+    room.ann.hand_in("A-1", "EV-5500 EV-6600")
+    expect becomes_true(5s, () => tab.texts(css(".figure strong")) == ["1", "2", "0", "3", "0"])
+    expect tab.is_visible("1 of 3 shelves counted · 7 packages registered · 1 not counted yet")
+  })
+}
