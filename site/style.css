@@ -42,6 +42,15 @@ dialog.roomy { width: 44rem }
 .bar span { min-width: 4px; background: var(--tone) }
 .bar .is-not_counted { background: var(--border) }
 
+.sections { display: flex; gap: 1.5rem; border-bottom: 1px solid var(--border) }
+.sections a { padding: 0.5rem 0; margin-bottom: -1px; border-bottom: 2px solid transparent; color: var(--muted-foreground); font-weight: 500; text-decoration: none }
+.sections a[aria-current] { border-color: var(--primary); color: var(--foreground) }
+
+/* Results */
+.package-name, .explanation { display: grid; gap: 0.1rem }
+.package-name .tag { white-space: nowrap }
+.near-match { font-weight: 400 }
+
 /* An inventory's shelves */
 .chips { display: flex; flex-wrap: wrap; gap: 0.35rem }
 .chips:empty { display: none }

@@ -12,6 +12,7 @@ import ./overview
 import ./people
 import ./register
 import ./reset
+import ./results
 import ./shelves
 import ./state { database }
 
@@ -33,6 +34,7 @@ pub fn add(edit router: backend.Router) {
   people.add_routes(edit router)
   register.add_routes(edit router)
   reset.add_routes(edit router)
+  results.add_routes(edit router)
   shelves.add_routes(edit router)
   backend.add_sign_out(edit router, database)
   router.background(() => account_mail.send_links(database))

@@ -9,6 +9,7 @@ import ./log_screen
 import ./people_screen
 import ./register_screen
 import ./reset_screens
+import ./results_screen
 import ./sheet_screen
 import ./shelves_screen
 import ./sign_in { SignInForm }

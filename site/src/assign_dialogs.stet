@@ -2,15 +2,8 @@
 import widgets/dialog
 import widgets/toasts
 import ../../src/assigning { Counter }
-import ../../src/overview { Overview, ShelfProgress }
-
-// A count that the supervisor is about to order, as things stood when they opened the dialog.
-pub data Order { shelf: Text, turn: Int, earlier_counter_ids: List<Text> }
-
-pub fn Order.new(shelf: ShelfProgress) -> Order {
-  earlier_counter_ids = shelf.turns.map(turn => turn.counter_id)
-  Order { shelf: shelf.name, turn: shelf.turns.size + 1, earlier_counter_ids }
-}
+import ../../src/overview { Overview }
+import ./ordering { Order }
 
 pub view AssignDialog(summary: Overview, counters: List<Counter>, order: Order, on.close) {
   live has_choice = counters.any(it => not order.earlier_counter_ids.has(it.id))
@@ -20,7 +13,7 @@ pub view AssignDialog(summary: Overview, counters: List<Counter>, order: Order, 
     <h2>{@title}</h2>
     <form
       on.submit={
-        await Server.assigning.assign(summary.heading.number, order.shelf, order.turn, form)
+        await Server.assigning.assign(order.inventory, order.shelf, order.turn, form)
         toasts.show("{order.shelf} is on their list.", kind: :success)
         on.close()
       }

@@ -4,8 +4,9 @@ import widgets/dialog
 import ../../share/categories { Category }
 import ../../src/assigning { Counter }
 import ../../src/overview { ShelfProgress, TurnSummary }
-import ./assign_dialogs { AssignDialog, Order, ShareOutDialog }
+import ./assign_dialogs { ShareOutDialog }
 import ./inventory_layout { InventoryLayout }
+import ./ordering
 import ./totals { number_in }
 
 view BoardScreen(number: Int) at "/inventories/{number}" in InventoryLayout {
@@ -13,7 +14,6 @@ view BoardScreen(number: Int) at "/inventories/{number}" in InventoryLayout {
   live counters = await Server.assigning.counters()
   live is_open = @summary.heading.status is :open
   live unassigned = @summary.shelves.count(shelf => shelf.turns.is_empty())
-  var order: Order? = none
   var is_sharing = false
 
   if @is_open and @unassigned > 0 {
@@ -26,31 +26,16 @@ view BoardScreen(number: Int) at "/inventories/{number}" in InventoryLayout {
   }
   <ul class="board">
     for shelf in @summary.shelves {
-      <ShelfCard
-        number={number}
-        shelf={shelf}
-        counters={@counters}
-        is_open={@is_open}
-        on.order={@order = Order(shelf)}
-      />
+      <ShelfCard number={number} shelf={shelf} counters={@counters} is_open={@is_open}/>
     }
   </ul>
 
-  if @order is some(order) {
-    <AssignDialog summary={@summary} counters={@counters} order={order} on.close={@order = none}/>
-  }
   if @is_sharing {
     <ShareOutDialog number={number} counters={@counters} on.close={@is_sharing = false}/>
   }
 }
 
-view ShelfCard(
-  number: Int,
-  shelf: ShelfProgress,
-  counters: List<Counter>,
-  is_open: Bool,
-  on.order,
-) {
+view ShelfCard(number: Int, shelf: ShelfProgress, counters: List<Counter>, is_open: Bool) {
   live holder = shelf.turns.first_where(turn => not turn.is_handed_in)
 
   fn take_back(turn: TurnSummary) {
@@ -88,7 +73,13 @@ view ShelfCard(
         </button>
       } else {
         verb = if shelf.turns.is_empty() { "Assign" } else { "Recount" }
-        <button class="small" aria-label="{verb} {shelf.name}" on.click={on.order()}>{verb}</button>
+        <button
+          class="small"
+          aria-label="{verb} {shelf.name}"
+          on.click={ordering.begin(number, shelf)}
+        >
+          {verb}
+        </button>
       }
     }
   </li>

@@ -1,0 +1,83 @@
+// Each package's result, and the labels that belong to no package.
+import fields
+import server/backend { Staff }
+import ../share/categories { Category }
+import ./account
+import ./compare { Finding }
+import ./situation { Situation }
+import ./state { State }
+import ./trail { Trail }
+
+// `near_label` is the suggestion, if there's one. `shelf_to_recount` is where a recount would tell
+// the most, and is none if nothing is in doubt.
+pub data Result {
+  key label: Text,
+  description: Text,
+  case_number: Text,
+  shelf: Text,
+  category: Category,
+  explanation: Text,
+  near_label: Text?,
+  shelf_to_recount: Text?,
+}
+
+pub data Unknown { label: Text, shelf: Text, typed_by: Text }
+
+// The worst results come first.
+pub data Results { packages: List<Result>, unknown: List<Unknown> }
+
+pub Result is fields.Fields
+pub Unknown is fields.Fields
+
+export query of(staff: Staff, db: State, inventory: Int) -> Results { all(db, staff, inventory) }
+
+pub fn all(db: State, staff: Staff, inventory: Int) -> Results {
+  now = situation.load(db, staff, inventory)
+  evidence = trail_of(db, now)
+  packages = now.comparison.findings.map(finding => result_for(finding, evidence))
+  unknown = now.comparison.unknown.map(typed => Unknown {
+    label: typed.label,
+    shelf: typed.shelf,
+    typed_by: evidence.who_typed(typed),
+  })
+
+  Results {
+    packages: packages.sorted_by(it => urgency(it.category, it.shelf_to_recount is not none)),
+    unknown,
+  }
+}
+
+fn trail_of(db: State, now: Situation) -> Trail {
+  register = now.comparison.findings.map(finding => finding.package)
+  counts = now.turns.map((shelf, turns) => situation.counts_among(shelf, turns))
+  Trail(register, counts, id => account.name_of(db, id))
+}
+
+fn result_for(finding: Finding, evidence: Trail) -> Result {
+  package = finding.package
+  Result {
+    label: package.label,
+    description: package.description,
+    case_number: package.case_number,
+    shelf: package.shelf,
+    category: finding.category,
+    explanation: evidence.explain(finding),
+    near_label: finding.suggestion?.label,
+    shelf_to_recount: shelf_to_recount(finding),
+  }
+}
+
+fn shelf_to_recount(finding: Finding) -> Text? {
+  if finding.suggestion is some(near) { return near.shelf }
+  if finding.category is :missing { return finding.package.shelf }
+  finding.elsewhere.first()
+}
+
+table urgency(category: Category, is_in_doubt: Bool) -> Int {
+  :missing           | _     => 0
+  :possibly_mistyped | _     => 1
+  :misplaced         | _     => 2
+  :found             | true  => 3
+  :found             | false => 4
+  :not_counted       | _     => 5
+}

@@ -1,0 +1,118 @@
+import test_tabs { css }
+import server/scenarios
+import ./assigning
+import ./main { play }
+import ./room { Room, counted_room, counter, open_room }
+
+with scenarios
+
+pub fn result_of(room: Room, label: Str, inventory: Int = 1) -> (Category, Text) {
+  packages = room.admin.send(Server.results.of(inventory)).packages
+  found = packages.first_where(it => it.label == label) else panic("it has no result")
+  (found.category, copy found.explanation)
+}
+
+test "each package is listed once, worst first, and unknown labels are listed apart"
+    with test_tabs {
+  play(() => {
+    tab = counted_room().admin.open_tab("/inventories/1/results")
+    expect tab.texts(css(".package-name .tag"))
+      == ["EV-4400", "EV-3312", "EV-2200", "EV-1100", "EV-5500", "EV-6600", "EV-7700"]
+    expect tab.texts(css("tbody .badge"))
+      == ["Missing", "Possibly mistyped", "Misplaced", "Found", "Found", "Found", "Found"]
+    expect tab.texts(css(".explanation > span"))[..3] == [
+      "It isn't in ann's count of A-1, or on any other counted shelf.",
+      "ann typed EV-3321 on A-1. No recount has confirmed the match.",
+      "bo found it on B-1.",
+    ]
+    expect tab.texts(css("mark")) == ["12", "21"]
+    expect tab.texts(css("tbody button")) == ["Recount A-1", "Recount A-1", "Recount B-1"]
+
+    tab.click(css(".figure.is-misplaced"))
+    expect tab.texts(css(".package-name .tag")) == ["EV-2200"]
+    tab.click(css(".figure.is-unknown"))
+    expect tab.texts(css("tbody td"))
+      == ["OLD-98", "B-1", "bo", "Recount B-1", "OLD-99", "B-1", "bo", "Recount B-1"]
+  })
+}
+
+test "a near match is a suggestion until a different counter's recount confirms it" with test_tabs {
+  play(() => {
+    room = counted_room()
+    tab = room.admin.open_tab("/inventories/1/results")
+    tab.click("Recount A-1 for EV-3312")
+    expect tab.is_disabled("ann")
+    expect room.admin.send(Server.assigning.assign(1, "A-1", 2, room.ann.id)) fails e
+      and e.message == "ann has already counted A-1. A recount needs a different counter."
+
+    tab.click("bo")
+    tab.click("Send them")
+    expect tab.count(css("small", text: "Being recounted")) == 2
+    expect result_of(room, "EV-3312").0 is :possibly_mistyped
+    room.bo.hand_in("A-1", "EV-1100 EV-3312")
+    expect result_of(room, "EV-3312")
+      == (:found, "ann typed EV-3321, and bo's recount confirmed that it was a slip.")
+    expect result_of(room, "EV-4400")
+      == (:missing, "It isn't in bo's recount of A-1, or on any other counted shelf.")
+  })
+}
+
+test "a recount that has the same odd label doesn't confirm the match" {
+  play(() => {
+    room = counted_room()
+    room.count(room.bo, "A-1", "EV-1100 EV-3321")
+    expect result_of(room, "EV-3312")
+      == (
+        :possibly_mistyped,
+        "ann and bo each typed EV-3321 on A-1, so look at that package yourself.",
+      )
+  })
+}
+
+test "a recount takes the place of the count before it, which is still mentioned" {
+  play(() => {
+    room = counted_room()
+    room.count(room.bo, "A-1", "EV-4400")
+    expect result_of(room, "EV-4400") == (:found, "")
+    expect result_of(room, "EV-3312").0 is :missing
+    expect result_of(room, "EV-1100") is (:missing, why)
+      and why.ends_with("ann had it on A-1 in an earlier count.")
+    expect room.admin.send(Server.results.of(1)).unknown.map(it => it.label) == ["OLD-98", "OLD-99"]
+
+    // Al's name sorts first, and their count is the latest all the same.
+    room.count(counter("al"), "A-1", "EV-1100")
+    expect result_of(room, "EV-1100").0 is :found and result_of(room, "EV-4400").0 is :missing
+  })
+}
+
+test "a confirmed slip on the wrong shelf is a misplaced package" {
+  play(() => {
+    room = open_room()
+    room.count(room.ann, "Vault", "")
+    expect result_of(room, "EV-7700").1.ends_with("It may be on a shelf that hasn't been counted.")
+    room.count(room.ann, "B-1", "EV-77OO")
+    expect result_of(room, "EV-7700").0 is :possibly_mistyped
+    room.count(room.bo, "B-1", "EV-7700")
+    expect result_of(room, "EV-7700")
+      == (
+        :misplaced,
+        "bo found it on B-1. ann typed EV-77OO, and bo's recount confirmed that it was a slip.",
+      )
+  })
+}
+
+test "a label on two shelves is pointed out" {
+  play(() => {
+    room = counted_room()
+    room.count(room.bo, "Vault", "EV-7700 EV-1100")
+    expect result_of(room, "EV-1100") == (:found, "bo typed this label on Vault too.")
+  })
+}
+
+test "a screen that's behind can't order a recount by accident" {
+  play(() => {
+    room = counted_room()
+    expect room.admin.send(Server.assigning.assign(1, "A-1", 1, room.bo.id)) fails e
+      and e.message.starts_with("A-1 has been counted since you opened this.")
+  })
+}

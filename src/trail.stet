@@ -1,0 +1,125 @@
+// Says in words why a package has its result. This is the only code that looks at the counts which
+// a recount has replaced, and it never changes a category.
+import ./compare { Finding }
+import ./near_match { Placed }
+import ./records { Package }
+import ./sightings { Count }
+
+// A label that one counter typed, where another's recount had the registered one instead.
+data Slip { typed: Text, by: Text, confirmed_by: Text }
+
+// Counters are known here by their names.
+pub type Trail {
+  counters: Map<Text, List<Text>> = Map(),  // by shelf, from first to last
+  typed_by: Map<Placed, List<Text>> = Map(),
+  replaced: Map<Text, List<Placed>> = Map(),  // by label, where a later count doesn't have it
+  slips: Map<Text, Slip> = Map(),             // by the registered label
+  has_uncounted_shelf: Bool = false,
+}
+
+// `shelves` has each shelf's counts, from first to last.
+pub fn Trail.new(register: [Package], shelves: [List<Count>], name_of: fn(Str) -> Text) -> Trail {
+  homes = Map.of(register, package => (Text(package.label), Text(package.shelf)))
+  var trail = Trail { has_uncounted_shelf: shelves.any(counts => counts.is_empty()) }
+  for counts in shelves {
+    latest = counts.last() else continue
+    for count in counts {
+      trail.add(count, name_of(count.counter_id), only_in(count, latest))
+      for (label, typed) in confirmed_slips(homes, count, latest) {
+        slip = Slip {
+          typed,
+          by: name_of(count.counter_id),
+          confirmed_by: name_of(latest.counter_id),
+        }
+
+        _ = trail.slips.get_or_insert(label, slip)
+      }
+    }
+  }
+
+  trail
+}
+
+fn Trail.add(edit self, count: Count, counter: Str, dropped: [Placed]) {
+  @counters.get_or_insert(count.shelf, []).push(counter)
+  for label in count.labels {
+    @typed_by.get_or_insert(Placed { label, shelf: count.shelf }, []).push(counter)
+  }
+
+  for typed in dropped { @replaced.get_or_insert(typed.label, []).push(typed) }
+}
+
+fn only_in(count: Count, other: Count) -> List<Placed> {
+  theirs = Set.of(other.labels)
+  count.labels
+    .filter(label => not theirs.has(label))
+    .map(label => Placed { label, shelf: count.shelf })
+}
+
+// Pairs each registered label that's new in the recount with a near one that it no longer has.
+fn confirmed_slips(homes: Map<Text, Text>, earlier: Count, recount: Count) -> List<(Text, Text)> {
+  claim if earlier.counter_id == recount.counter_id { result.is_empty() }
+
+  if earlier.counter_id == recount.counter_id { return [] }
+  appeared = only_in(recount, earlier).filter(it => homes.has(it.label))
+  vanished = only_in(earlier, recount).filter(it => homes.get(it.label) != it.shelf)
+  var pairs = List<(Text, Text)>()
+  for i, choice in near_match.pair_up(appeared, vanished) {
+    if choice is some(at) { pairs.push((appeared[i].label, vanished[at].label)) }
+  }
+
+  pairs
+}
+
+// Everyone who has typed this label on this shelf, as in "Ann and Bo".
+pub fn Trail.who_typed(self, typed: Placed) -> Text { listed(@typed_by.get(typed) else []) }
+
+pub fn Trail.explain(self, finding: Finding) -> Text {
+  (label, home) = (finding.package.label, finding.package.shelf)
+  var sentences = List<Text>()
+  for shelf in finding.elsewhere { sentences.push(@sighting(Placed { label, shelf }, finding)) }
+  if finding.suggestion is some(near) { sentences.push(@suggestion(near)) }
+  if finding.category is :missing { sentences.push(@absence(home)) }
+
+  if finding.category is :found | :misplaced {
+    if @slips.get(label) is some(slip) {
+      sentences.push(
+        "{slip.by} typed {slip.typed}, and {slip.confirmed_by}'s recount confirmed that it was a slip."
+      )
+    }
+  } else {
+    for earlier in Set.of(@replaced.get(label) else []) {
+      sentences.push("{@who_typed(earlier)} had it on {earlier.shelf} in an earlier count.")
+    }
+  }
+
+  sentences.join(" ")
+}
+
+fn Trail.sighting(self, typed: Placed, finding: Finding) -> Text {
+  if finding.category is :found {
+    "{@who_typed(typed)} typed this label on {typed.shelf} too."
+  } else {
+    "{@who_typed(typed)} found it on {typed.shelf}."
+  }
+}
+
+fn Trail.suggestion(self, near: Placed) -> Text {
+  if (@typed_by.get(near) else []).size > 1 {
+    "{@who_typed(near)} each typed {near.label} on {near.shelf}, so look at that package yourself."
+  } else {
+    "{@who_typed(near)} typed {near.label} on {near.shelf}. No recount has confirmed the match."
+  }
+}
+
+fn Trail.absence(self, home: Str) -> Text {
+  counters = @counters.get(home) else []
+  kind = if counters.size > 1 { "recount" } else { "count" }
+  hope = if @has_uncounted_shelf { " It may be on a shelf that hasn't been counted." } else { "" }
+  "It isn't in {counters.last() else ""}'s {kind} of {home}, or on any other counted shelf.{hope}"
+}
+
+fn listed(names: [Text]) -> Text {
+  last = names.last() else return ""
+  if names.size == 1 { last } else { "{names[..names.size - 1].join(", ")} and {last}" }
+}
