@@ -8,6 +8,7 @@
   --font-heading: "Iowan Old Style", "Palatino Linotype", Charter, Georgia, "DejaVu Serif", serif;
 }
 
+h1 .badge, h2 .badge { font-family: var(--font-sans); letter-spacing: 0; vertical-align: middle }
 .brand { font-family: var(--font-heading) }
 .me { display: inline-flex; align-items: center; gap: 0.5rem; color: inherit; text-decoration: none }
 dialog.roomy { width: 44rem }
@@ -49,7 +50,11 @@ dialog.roomy { width: 44rem }
 /* Results */
 .package-name, .explanation { display: grid; gap: 0.1rem }
 .package-name .tag { white-space: nowrap }
+.package-name { min-width: min(19rem, 50vw) }
 .near-match { font-weight: 400 }
+.near-match mark { font-weight: 700; color: inherit; background: color-mix(in srgb, goldenrod 35%, transparent) }
+.tick, .back { display: inline-flex; align-items: center; gap: 0.35rem }
+.remarks { display: block; margin-top: 0.25rem; font-style: italic; white-space: pre-line; overflow-wrap: anywhere }
 
 /* An inventory's shelves */
 .chips { display: flex; flex-wrap: wrap; gap: 0.35rem }
@@ -57,9 +62,10 @@ dialog.roomy { width: 44rem }
 .board { display: grid; grid-template-columns: repeat(auto-fill, minmax(16rem, 1fr)); gap: 1rem; padding: 0; list-style: none }
 .board > li { display: flex; flex-direction: column; gap: 0.75rem; margin: 0; padding: 1rem }
 .board header { display: flex; align-items: baseline; justify-content: space-between; gap: 0.5rem }
+.board h3 { margin: 0; font-size: 1.15rem; overflow-wrap: anywhere }
 .board header small { flex: none }
 .board button { margin-top: auto; align-self: start }
-.turns { display: grid; gap: 0.25rem; padding: 0; list-style: none; font-size: 0.9em }
+.turns { display: grid; gap: 0.25rem; margin: 0; padding: 0; list-style: none; font-size: 0.9em }
 .turns li { display: flex; align-items: center; gap: 0.4rem; margin: 0 }
 .choices { display: grid; gap: 0.25rem }
 .choices label { display: flex; align-items: center; gap: 0.6rem; padding-block: 0.4rem }

@@ -8,7 +8,13 @@ import ./situation
 import ./state { State }
 import ./tally { Tally }
 
-pub data TurnSummary { key counter_id: Text, counter: Text, label_count: Int, is_handed_in: Bool }
+pub data TurnSummary {
+  key counter_id: Text,
+  counter: Text,
+  label_count: Int,
+  is_handed_in: Bool,
+  has_remarks: Bool,
+}
 
 // `tally` is of the packages that are registered on this shelf. `strays` is how many labels were
 // typed here that point to another shelf's package, and `unknown` how many point to none.
@@ -75,5 +81,6 @@ fn summary(db: State, turn: Turn) -> TurnSummary {
     counter: account.name_of(db, turn.counter_id),
     label_count: turn.label_count,
     is_handed_in: turn.handed_in is not none,
+    has_remarks: turn.handed_in is some(handed_in) and not handed_in.writing.remarks.is_blank(),
   }
 }

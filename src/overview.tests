@@ -17,11 +17,11 @@ test "the totals, the bar and each shelf show what the counts found" with test_t
       and style.contains("flex-grow: 4")
     expect tab.count(css(".bar span")) == 4
     expect tab.is_visible("3 of 3 shelves counted · 7 packages registered")
-    expect tab.texts(css("[aria-label='Shelf A-1'] .badge"))
+    expect tab.texts(css("[aria-label='Shelf A-1'] .chips .badge"))
       == ["1 misplaced", "1 possibly mistyped", "1 missing"]
-    expect tab.texts(css("[aria-label='Shelf B-1'] .badge"))
+    expect tab.texts(css("[aria-label='Shelf B-1'] .chips .badge"))
       == ["1 from another shelf", "2 unknown"]
-    expect tab.texts(css("[aria-label='Shelf Vault'] .badge")) == ["Matches the register"]
+    expect tab.texts(css("[aria-label='Shelf Vault'] .chips .badge")) == ["Matches the register"]
   })
 }
 

@@ -11,6 +11,7 @@ import ./register_screen
 import ./reset_screens
 import ./results_screen
 import ./sheet_screen
+import ./shelf_record_screen
 import ./shelves_screen
 import ./sign_in { SignInForm }
 

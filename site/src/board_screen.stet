@@ -48,7 +48,7 @@ view ShelfCard(number: Int, shelf: ShelfProgress, counters: List<Counter>, is_op
 
   <li class="card" aria-label="Shelf {shelf.name}">
     <header>
-      <h3>{shelf.name}</h3>
+      <h3><a href="/inventories/{number}/shelves/{shelf.name}">{shelf.name}</a></h3>
       <small class="muted">"{shelf.registered} registered"</small>
     </header>
     <ul class="turns">
@@ -65,7 +65,7 @@ view ShelfCard(number: Int, shelf: ShelfProgress, counters: List<Counter>, is_op
     if is_open {
       if @holder is some(holder) {
         <button
-          class="small ghost"
+          class="small"
           aria-label="Take back {shelf.name}"
           on.click={await take_back(holder)}
         >
@@ -89,7 +89,11 @@ view TurnLine(turn: TurnSummary, is_recount: Bool, can_count: Bool) {
   live prefix = if is_recount { "re" } else { "" }
 
   if turn.is_handed_in {
-    <li><Icon name={icons.check}/>"{turn.counter} {@prefix}counted {turn.label_count}"</li>
+    <li>
+      <Icon name={icons.check}/>
+      "{turn.counter} {@prefix}counted {turn.label_count}"
+      if turn.has_remarks { <span class="badge">"Remarks"</span> }
+    </li>
   } else if can_count {
     <li class="primary">
       <Icon name={icons.pencil_line}/>

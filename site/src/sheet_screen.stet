@@ -12,8 +12,8 @@ view SheetScreen(inventory: Int, shelf: Text) at "/count/{inventory}/{shelf}" in
 
   <title>"Count {shelf}"</title>
   <div class="stack counter-column">
-    <a href="/"><Icon name={icons.arrow_left}/>" Your shelves"</a>
-    <h1>"Shelf {shelf}"</h1>
+    <a class="back" href="/"><Icon name={icons.arrow_left}/>"Your shelves"</a>
+    <h1>"Count {shelf}"</h1>
     if @saved is some(saved) {
       <CountSheet inventory={inventory} shelf={shelf} saved={saved}/>
     } else {
