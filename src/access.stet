@@ -5,7 +5,7 @@ import extra/text_order
 import server/backend { Staff, User }
 import server/private_rows { Private }
 import ../share/names { ShelfName }
-import ./records { Inventory, Package, Sheet, Writing }
+import ./records { Inventory, Package, Report, Sheet, Writing }
 import ./roles
 import ./state { State }
 
@@ -73,6 +73,11 @@ pub fn check_unlocked(db: State) {
 
 pub fn inventory(db: State, _: Staff, number: Int) -> Inventory {
   db.inventories.get(number) else fail calls.not_found("There's no such inventory.")
+}
+
+// Returns none while the inventory is open.
+pub fn report(db: State, staff: Staff, inventory: Int) -> Report? {
+  db.reports.get(inventory).map(stored => as_supervisor(staff, stored))
 }
 
 pub fn check_open(db: State, inventory: Int) {

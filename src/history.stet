@@ -19,6 +19,9 @@ pub fn record(edit db: State, tx: Tx, text: Str) {
   db.log.insert(db.log.size() + 1, records.for_supervisors(event))
 }
 
+// Whatever changes a result is logged, so this goes up whenever one may have changed.
+pub fn revision(db: State) -> Int { db.log.size() }
+
 // Gives the newest entries first.
 export query list(staff: Staff, db: State, before: Int?) -> LogPage {
   end = (before else Int.max_value()).clamp(1, db.log.size() + 1)

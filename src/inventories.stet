@@ -14,7 +14,10 @@ pub data Heading {
   status: Status,
   started_by: Text,
   started_at: Moment,
+  ending: Ending?,
 }
+
+pub data Ending { ended_by: Text, ended_at: Moment, remarks: Text }
 
 // Gives the newest first.
 export query list(staff: Staff, db: State) -> List<Heading> {
@@ -45,5 +48,10 @@ pub fn heading(db: State, staff: Staff, number: Int) -> Heading {
     status,
     started_by: account.name_of(db, started.user_id),
     started_at: started.at,
+    ending: access.report(db, staff, number).map(report => Ending {
+      ended_by: account.name_of(db, report.ended.user_id),
+      ended_at: report.ended.at,
+      remarks: report.remarks,
+    }),
   }
 }

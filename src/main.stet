@@ -21,6 +21,7 @@ import ./state { database }
 claim never uses private_rows.read_as except [
   access.own_sheet,
   access.as_supervisor,
+  state.State.rules,
   state.State.invariants,
 ]
 

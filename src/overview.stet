@@ -3,6 +3,7 @@ import server/backend { Staff }
 import ./access { Turn }
 import ./account
 import ./compare { Finding }
+import ./history
 import ./inventories { Heading }
 import ./situation
 import ./state { State }
@@ -29,6 +30,7 @@ pub data ShelfProgress {
 
 pub data Overview {
   heading: Heading,
+  revision: Int,
   registered: Int,
   tally: Tally,
   unknown: Int,
@@ -60,6 +62,7 @@ export query of(staff: Staff, db: State, inventory: Int) -> Overview {
   heading = inventories.heading(db, staff, inventory)
   Overview {
     heading,
+    revision: history.revision(db),
     registered: findings.size,
     tally: Tally(findings),
     unknown: unknown.size,

@@ -4,6 +4,7 @@ import server/private_rows { Private }
 import server/store
 import ../share/labels { Label }
 import ../share/names { CaseNumber, Description, Remarks, ShelfName, Title }
+import ./compare { Comparison }
 
 // Wraps a row that no counter may read. Its owner isn't any account's id.
 pub fn for_supervisors<T>(take row: T) -> Private<T> { Private("supervisors", row) }
@@ -57,4 +58,16 @@ pub SheetIndexes is store.Indexes<SheetKey, Sheet> {
   fn add_keys(edit self, key: SheetKey, sheet: Sheet) {
     if sheet.handed_in_at is none { @being_counted.add_unique((key.0, key.1)) }
   }
+}
+
+// An inventory's results as they stood when it ended. The register is free to change after that.
+pub data Report { ended: Stamp, remarks: Remarks, shelves: List<Text>, comparison: Comparison }
+
+// Whether each of these packages has exactly one result, which is final if the inventory is closed.
+pub fn Report.covers(self, register: [Package], status: Status) -> Bool {
+  findings = @comparison.findings
+  reported = Map.of(findings, finding => (finding.package.label, finding.package))
+  findings.size == register.size
+    and register.all(package => reported.get(package.label) == package)
+    and (status is :abandoned or findings.all(finding => finding.category is not :not_counted))
 }

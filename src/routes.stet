@@ -5,6 +5,7 @@ import ./account
 import ./account_mail
 import ./assigning
 import ./counting
+import ./ending
 import ./history
 import ./importing
 import ./inventories
@@ -28,6 +29,7 @@ pub fn add(edit router: backend.Router) {
   account.add_routes(edit router)
   assigning.add_routes(edit router)
   counting.add_routes(edit router)
+  ending.add_routes(edit router)
   history.add_routes(edit router)
   importing.add_routes(edit router)
   inventories.add_routes(edit router)

@@ -11,6 +11,13 @@ pub data Situation { turns: Map<Text, List<Turn>>, comparison: Comparison }
 
 pub fn load(db: State, staff: Staff, inventory: Int) -> Situation {
   _ = access.inventory(db, staff, inventory)
+  if access.report(db, staff, inventory) is some(report) {
+    return Situation {
+      turns: turns_by_shelf(db, staff, inventory, report.shelves),
+      comparison: report.comparison,
+    }
+  }
+
   turns = turns_by_shelf(db, staff, inventory, access.shelves(db, staff))
   var register = access.packages(db, staff).values()
   text_order.sort_by(edit register, package => package.label)

@@ -6,7 +6,9 @@ import server/private_rows { Private }
 import server/saved_state
 import server/store
 import ../share/names { ShelfName, UserName }
-import ./records { Event, Inventory, Package, PackageIndexes, Sheet, SheetIndexes, SheetKey }
+import ./records {
+  Event, Inventory, Package, PackageIndexes, Report, Sheet, SheetIndexes, SheetKey,
+}
 import ./roles { Role }
 
 // Only access.stet can look inside a Private row.
@@ -16,7 +18,8 @@ pub type State {
   pub packages: store.Table<Text, Private<Package>, store.InMemory, PackageIndexes> = store.Table(),
   pub inventories: store.Table<Int, Inventory> = store.Table(),  // numbered from 1
   pub sheets: store.Table<SheetKey, Sheet, store.InMemory, SheetIndexes> = store.Table(),
-  pub log: store.Table<Int, Private<Event>> = store.Table(),  // numbered from 1
+  pub reports: store.Table<Int, Private<Report>> = store.Table(),  // by inventory
+  pub log: store.Table<Int, Private<Event>> = store.Table(),       // numbered from 1
 }
 
 pub State is store.Tables
@@ -46,7 +49,7 @@ pub State is saved_state.Stored {
   // This runs after every change, whichever mutation made it. If a rule is broken, nothing is
   // saved. Each `proved require` has `stet prove` show that no mutation can break its rule.
   fn rules(before: State, after: State, edit tx: saved_state.Tx) {
-    State { names, shelves, packages, inventories, sheets, log } = after
+    State { names, shelves, packages, inventories, sheets, reports, log } = after
     by_supervisor = roles.is_supervisor(tx.role)
 
     only_own_name = names.all_changes(before.names, (member_id, _, _) => member_id == tx.user_id)
@@ -113,6 +116,21 @@ pub State is saved_state.Stored {
     is_current = sheets.all_changes(before.sheets, (key, _, _) => before.open_inventory() == key.0)
     kept_current = tx.keeps_rule("only the open inventory's sheets change", is_current)
     proved require kept_current
+
+    kept_reports =
+      tx.keeps_rule("a report never changes", reports.all_old_rows(before.reports, _ => false))
+    proved require kept_reports
+
+    is_reported = inventories.all_changes(before.inventories, (number, _, new_row) => {
+      status = new_row?.status else return true
+      stored = reports.get(number) else return status is :open
+      report = stored.read(private_rows.read_as(stored.owner)) else return false
+      register =
+        packages.all().values().filter_map(it => copy it.read(private_rows.read_as(it.owner)))
+      report.covers(register, status)
+    })
+
+    tx.guard_rule("an inventory ends with one result for every package", is_reported)
   }
 
   // These hold for all the rows, and are tested when a new release starts too.

@@ -1,7 +1,9 @@
 // These tests break each rule in `State.rules` on purpose. The mutations never do, so nothing else
 // would notice if a rule were weakened or removed.
 
+import ../share/categories { Category }
 import ../share/labels { Label }
+import ./compare { Comparison, Finding }
 import ./records { Stamp, Status, Writing, for_supervisors }
 
 const stamp = Stamp { user_id: "sue", at: Moment.epoch() }
@@ -150,4 +152,40 @@ test "a sheet that's handed in never changes" {
     db => put_sheet(edit db, "ann", ["EV-2"], is_handed_in: true),
   )
   expect not is_allowed(before, "sue", db => db.sheets.remove((1, "A-1", "ann")))
+}
+
+fn end_with(edit db: State, status: Status, results: [(Str, Category)]) {
+  findings = results.map(((label, category)) => {
+    package = Package { label, shelf: "A-1", case_number: "", description: "" }
+    Finding { package, category, elsewhere: [], suggestion: none }
+  })
+
+  comparison = Comparison { findings, unknown: [] }
+  put_inventory(edit db, 1, status)
+  db.reports.put(1, for_supervisors(Report {
+    ended: stamp,
+    remarks: "",
+    shelves: ["A-1"],
+    comparison,
+  }))
+}
+
+test "an inventory ends with one result for every package" {
+  before = with_inventory(:open)
+  expect is_allowed(before, "sue", db => end_with(edit db, :closed, [("EV-1", :missing)]))
+  expect is_allowed(before, "sue", db => end_with(edit db, :abandoned, [("EV-1", :not_counted)]))
+  expect not is_allowed(before, "sue", db => put_inventory(edit db, 1, :closed))
+  expect not is_allowed(before, "sue", db => end_with(edit db, :closed, []))
+  expect not is_allowed(before, "sue", db => end_with(edit db, :closed, [("EV-2", :found)]))
+  expect not is_allowed(before, "sue", db => end_with(edit db, :closed, [("EV-1", :not_counted)]))
+  expect not is_allowed(before, "sue", db => end_with(edit db, :closed, [
+    ("EV-1", :found), ("EV-1", :missing),
+  ]))
+}
+
+test "a report never changes" {
+  var closed = with_inventory(:open)
+  end_with(edit closed, :closed, [("EV-1", :missing)])
+  expect not is_allowed(closed, "sue", db => end_with(edit db, :closed, [("EV-1", :found)]))
+  expect not is_allowed(closed, "sue", db => db.reports.remove(1))
 }

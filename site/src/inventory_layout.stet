@@ -1,9 +1,11 @@
 // Goes around the screens of one inventory.
+import icons { Icon }
 import router
 import ../../src/assigning
 import ../../src/overview
 import ./assign_dialogs { AssignDialog }
-import ./inventory_list { StatusBadge, started }
+import ./ending_dialogs { AbandonDialog, CloseDialog }
+import ./inventory_list { StatusBadge, dates }
 import ./layout { Shell }
 import ./ordering
 import ./totals { Totals }
@@ -13,14 +15,25 @@ pub view InventoryLayout(number: Int, children: view()) at "/inventories/{number
   live counters = await Server.assigning.counters()
   live heading = @summary.heading
   live section = router.segments().get(2) else "shelves"
+  var is_closing = false
+  var is_abandoning = false
 
   <title>{@heading.title}</title>
   <header>
     <hgroup>
       <h1>{@heading.title} " " <StatusBadge status={@heading.status}/></h1>
-      <p>{started(@heading)}</p>
+      <p>{dates(@heading)}</p>
     </hgroup>
+    if @heading.status is :open {
+      <div class="row">
+        <button class="ghost" on.click={@is_abandoning = true}>"Abandon"</button>
+        <button on.click={@is_closing = true}><Icon name={icons.stamp}/>"Close inventory"</button>
+      </div>
+    }
   </header>
+  if @heading.ending is some(ending) and not ending.remarks.is_blank() {
+    <q class="remarks">{ending.remarks}</q>
+  }
   <Totals summary={@summary}/>
   <nav class="sections" aria-label="This inventory">
     <a href="/inventories/{number}" aria-current={if @section == "shelves" { "page" }}>
@@ -34,6 +47,13 @@ pub view InventoryLayout(number: Int, children: view()) at "/inventories/{number
     </a>
   </nav>
   children()
+
+  if @is_closing {
+    <CloseDialog summary={@summary} on.close={@is_closing = false}/>
+  }
+  if @is_abandoning {
+    <AbandonDialog number={number} on.close={@is_abandoning = false}/>
+  }
   if ordering.order is some(order) and order.inventory == number {
     <AssignDialog summary={@summary} counters={@counters} order={order} on.close={ordering.end()}/>
   }

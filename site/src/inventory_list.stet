@@ -31,7 +31,7 @@ pub view InventoryList() {
         <li>
           <div>
             <a href="/inventories/{heading.number}">{heading.title}</a>
-            <small>{started(heading)}</small>
+            <small>{dates(heading)}</small>
           </div>
           <StatusBadge status={heading.status}/>
         </li>
@@ -47,7 +47,7 @@ view OpenInventory(heading: Heading) {
     <header class="row">
       <hgroup>
         <h2>{heading.title} " " <StatusBadge status={heading.status}/></h2>
-        <p>{started(heading)}</p>
+        <p>{dates(heading)}</p>
       </hgroup>
       <a class="button primary end" href="/inventories/{heading.number}">
         "Go to the count"<Icon name={icons.arrow_right}/>
@@ -92,6 +92,9 @@ pub view StatusBadge(status: Status) {
   }
 }
 
-pub fn started(heading: Heading) -> Text {
-  "Started by {heading.started_by} on {locale.moment_date(heading.started_at)}"
+pub fn dates(heading: Heading) -> Text {
+  started = "Started by {heading.started_by} on {locale.moment_date(heading.started_at)}"
+  ending = heading.ending else return started
+  verb = if heading.status is :closed { "Closed" } else { "Abandoned" }
+  "{started} · {verb} by {ending.ended_by} on {locale.moment_date(ending.ended_at)}"
 }

@@ -1,0 +1,62 @@
+// Closing an inventory, or abandoning it. Either one fixes its results and unlocks the register.
+import calls { Seen }
+import server/backend { Staff, Tx }
+import ../share/names { Reason, Remarks }
+import ./access
+import ./history
+import ./records { Report, Status }
+import ./situation { Situation }
+import ./state { State }
+
+// `revision` is from the overview that the supervisor is signing off.
+export mutation close(
+  staff: Staff,
+  edit db: State,
+  edit tx: Tx,
+  inventory: Int,
+  revision: Seen<Int>,
+  remarks: Remarks,
+) {
+  access.check_open(db, inventory)
+  revision.check_unchanged(
+    history.revision(db),
+    message: "The inventory has just changed. Look again before you close it.",
+  )
+  now = situation.load(db, staff, inventory)
+  for shelf, turns in now.turns {
+    if turns.is_empty() { fail calls.invalid("{shelf} hasn't been counted yet.") }
+    if turns.any(turn => turn.handed_in is none) {
+      fail calls.invalid("{shelf} is still being counted.")
+    }
+  }
+
+  end(staff, edit db, tx, inventory, :closed, report_of(now, tx, remarks))
+}
+
+export mutation abandon(staff: Staff, edit db: State, edit tx: Tx, inventory: Int, reason: Reason) {
+  access.check_open(db, inventory)
+  report = report_of(situation.load(db, staff, inventory), tx, reason)
+  for key in db.sheets.all().under(inventory).keys() {
+    if db.sheets.get(key) is some(sheet) and sheet.handed_in_at is none { db.sheets.remove(key) }
+  }
+
+  end(staff, edit db, tx, inventory, :abandoned, report)
+}
+
+fn report_of(now: Situation, tx: Tx, remarks: Remarks) -> Report {
+  Report {
+    ended: history.stamp(tx),
+    remarks,
+    shelves: now.turns.keys(),
+    comparison: now.comparison,
+  }
+}
+
+fn end(staff: Staff, edit db: State, tx: Tx, number: Int, status: Status, report: Report) {
+  var inventory = access.inventory(db, staff, number)
+  inventory.status = status
+  db.inventories.put(number, inventory)
+  db.reports.insert(number, records.for_supervisors(report))
+  verb = if status is :closed { "Closed" } else { "Abandoned" }
+  history.record(edit db, tx, "{verb} “{inventory.title}”.")
+}

@@ -1,0 +1,121 @@
+import test_tabs { css }
+import server/scenarios { TestClient, kill, start }
+import ./assigning
+import ./counting
+import ./inventories
+import ./main { play }
+import ./overview
+import ./register { listed }
+import ./results { result_of }
+import ./room { counted_room, open_room }
+import ./shelves
+
+with scenarios
+
+pub fn close_now(supervisor: TestClient) {
+  revision = supervisor.send(Server.overview.of(1)).revision
+  supervisor.send(Server.ending.close(1, Seen.of(revision), ""))
+}
+
+test "a supervisor closes an inventory, and a suggestion stays one" with test_tabs {
+  play(() => {
+    tab = counted_room().admin.open_tab("/inventories/1/results")
+    tab.click("Close inventory")
+    expect tab.has_text(
+      css("dialog"),
+      "4 found, 1 misplaced, 1 possibly mistyped and 1 missing, with 2 unknown labels.",
+    )
+    tab.type("Closing remarks", "Ring reported to the clerk.")
+    tab.click("Close it")
+    expect tab.has_text(css("hgroup"), "Closed by Admin on Mar 1, 2027")
+    expect tab.is_visible("Ring reported to the clerk.")
+    expect tab.texts(css(".figure strong")) == ["4", "1", "1", "1", "2"]
+    expect not tab.is_visible(each("Close inventory", "Recount A-1 for EV-3312"))
+    tab.click("Inventories")
+    expect tab.texts(css(".list .badge")) == ["Closed"] and tab.is_visible("Start counting")
+  })
+}
+
+test "an inventory can't be closed until every shelf is handed in" with test_tabs {
+  play(() => {
+    room = open_room()
+    room.count(room.ann, "A-1", "EV-1100")
+    room.count(room.ann, "B-1", "")
+    expect close_now(room.admin) fails e and e.message == "Vault hasn't been counted yet."
+    room.admin.send(Server.assigning.assign(1, "A-1", 2, room.bo.id))
+    expect close_now(room.admin) fails e and e.message == "A-1 is still being counted."
+    tab = room.admin.open_tab("/inventories/1")
+    tab.click("Close inventory")
+    expect tab.has_text(css("dialog"), "Still to come: A-1, Vault.") and tab.is_disabled("Close it")
+  })
+}
+
+test "an inventory isn't closed on results that the supervisor hasn't seen" {
+  play(() => {
+    room = counted_room()
+    seen = room.admin.send(Server.overview.of(1)).revision
+    room.count(room.bo, "Vault", "")
+    expect room.admin.send(Server.ending.close(1, Seen.of(seen), "")) fails e
+      and e.message.starts_with("The inventory has just changed.")
+  })
+}
+
+test "a closed inventory's results outlast a restart, a new register and the next count" {
+  play(() => {
+    room = counted_room()
+    close_now(room.admin)
+    (results, summary) =
+      (room.admin.send(Server.results.of(1)), room.admin.send(Server.overview.of(1)))
+    expect room.admin.send(Server.assigning.assign(1, "A-1", 2, room.bo.id)) fails e
+      and e.message == "That inventory has ended."
+    expect room.admin.send(Server.ending.abandon(1, "Oops")) fails e
+      and e.message == "That inventory has ended."
+
+    for label in ["EV-4400", "EV-7700"] {
+      room.admin.send(Server.register.remove(Seen.of(listed(room.admin, label)), "Released"))
+    }
+
+    room.admin.send(Server.shelves.remove("Vault"))
+    expect room.admin.send(Server.inventories.start("Fall")) == 2
+    room.admin.send(Server.assigning.assign(2, "A-1", 1, room.ann.id))
+    room.ann.hand_in("A-1", "EV-3312")
+    kill()
+    start([])
+    expect room.admin.send(Server.results.of(1)) == results
+    expect room.admin.send(Server.overview.of(1)).shelves == summary.shelves
+    expect result_of(room, "EV-3312", inventory: 2) == (:found, "")
+    expect result_of(room, "EV-1100", inventory: 2).0 is :missing
+  })
+}
+
+test "abandoning an inventory keeps what was handed in, and stops the counters" with test_tabs {
+  play(() => {
+    room = open_room()
+    room.count(room.ann, "Vault", "EV-7700")
+    room.admin.send(Server.assigning.assign(1, "A-1", 1, room.bo.id))
+    (tab, phone) = (room.admin.open_tab("/inventories/1"), room.bo.client.open_tab("/count/1/A-1"))
+    tab.click("Abandon")
+    tab.type("Reason", "The room flooded.")
+    tab.click("Abandon it")
+    expect tab.texts(css(".turns li")) == ["Not assigned", "Not assigned", "ann counted 1"]
+    expect tab.has_text(css("hgroup"), "Abandoned by Admin") and not tab.is_visible("Assign A-1")
+    expect scenarios.becomes_true(5s, () => phone.has_text(css("body"), "its inventory has ended"))
+    expect room.bo.client.send(Server.counting.add_label(1, "A-1", "X1")) fails e
+      and e.kind is :not_found
+  })
+}
+
+test "a count is handed in once, even if the server crashes or its disk fails" {
+  play(() => {
+    room = open_room()
+    room.admin.send(Server.assigning.assign(1, "Vault", 1, room.ann.id))
+    room.ann.client.send(Server.counting.add_label(1, "Vault", "EV-7700"))
+    same_call = room.ann.client.with_header("idempotency-key", "vault")
+    handing_in = Server.counting.hand_in(1, "Vault", Seen.of(["EV-7700"]), "")
+    _ = simulate(() => same_call.post_call(handing_in))
+    same_call.send(handing_in)
+    expect result_of(room, "EV-7700").0 is :found
+    entries = room.admin.send(Server.history.list(none)).entries
+    expect entries.count(entry => entry.text == "Handed in Vault, with 1 label.") == 1
+  })
+}
