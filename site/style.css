@@ -53,6 +53,8 @@ dialog.roomy { width: 44rem }
 .package-name { min-width: min(19rem, 50vw) }
 .near-match { font-weight: 400 }
 .near-match mark { font-weight: 700; color: inherit; background: color-mix(in srgb, goldenrod 35%, transparent) }
+.row-actions { display: flex; align-items: center; justify-content: end; gap: 0.25rem }
+dialog.in-cell { text-align: start; white-space: normal }
 .tick, .back { display: inline-flex; align-items: center; gap: 0.35rem }
 .remarks { display: block; margin-top: 0.25rem; font-style: italic; white-space: pre-line; overflow-wrap: anywhere }
 

@@ -5,7 +5,7 @@ import extra/text_order
 import server/backend { Staff, User }
 import server/private_rows { Private }
 import ../share/names { ShelfName }
-import ./records { Inventory, Package, Report, Sheet, Writing }
+import ./records { Inventory, Package, Report, Review, Sheet, Writing }
 import ./roles
 import ./state { State }
 
@@ -78,6 +78,16 @@ pub fn inventory(db: State, _: Staff, number: Int) -> Inventory {
 // Returns none while the inventory is open.
 pub fn report(db: State, staff: Staff, inventory: Int) -> Report? {
   db.reports.get(inventory).map(stored => as_supervisor(staff, stored))
+}
+
+// A label that nobody has reviewed has an empty review.
+pub fn review(db: State, staff: Staff, inventory: Int, label: Str) -> Review {
+  stored = db.reviews.get((inventory, records.hash_of(label))) else return Review { label }
+  as_supervisor(staff, stored)
+}
+
+pub fn reviews(db: State, staff: Staff, inventory: Int) -> List<Review> {
+  db.reviews.all().under(inventory).map(row => as_supervisor(staff, row.value()))
 }
 
 pub fn check_open(db: State, inventory: Int) {

@@ -28,9 +28,9 @@ test "only a supervisor can tell what someone's email address is" with scenarios
 }
 
 const only_for_supervisors: List<Text> = [
-  "/_calls/assigning/*", "/_calls/overview/*", "/_calls/results/*", "/_calls/ending/*",
-  "/_calls/shelf_record/*", "/_calls/history/*", "/_calls/importing/*", "/_calls/inventories/*",
-  "/_calls/people/*", "/_calls/register/*", "/_calls/shelves/*",
+  "/_calls/assigning/*", "/_calls/overview/*", "/_calls/results/*", "/_calls/reviewing/*",
+  "/_calls/ending/*", "/_calls/shelf_record/*", "/_calls/history/*", "/_calls/importing/*",
+  "/_calls/inventories/*", "/_calls/people/*", "/_calls/register/*", "/_calls/shelves/*",
 ]
 
 // List what a lower role may use after `except`, so that a route that's added later is refused too.

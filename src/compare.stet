@@ -1,7 +1,7 @@
 // Compares the register with what the counters typed. This is the heart of the app, and it knows
 // nothing of the store or of who is asking.
 import ../share/categories { Category }
-import ./near_match { Placed }
+import ./near_match { Placed, RuledOut }
 import ./sightings { Count, Sightings, is_right }
 import ./records { Package }
 
@@ -18,7 +18,7 @@ pub data Finding {
 pub data Comparison { findings: List<Finding>, unknown: List<Placed> }
 
 // `counts` has the latest count of each shelf that has one.
-pub fn compare(register: [Package], counts: [Count]) -> Comparison {
+pub fn compare(register: [Package], counts: [Count], ruled_out: RuledOut = Set()) -> Comparison {
   // Every registered package has exactly one finding, and so exactly one category.
   claim result.findings.map(finding => finding.package) == register
   claim every finding in result.findings { is_right(finding.package, finding.category, counts) }
@@ -26,7 +26,7 @@ pub fn compare(register: [Package], counts: [Count]) -> Comparison {
   sightings = Sightings(counts)
   unseen = register.filter(package => sightings.category(package, is_near: false) is :missing)
   spare = spare_labels(register, sightings)
-  suggestions = suggest(unseen, spare)
+  suggestions = suggest(unseen, spare, ruled_out)
   findings =
     register.map(package => finding_for(sightings, package, suggestions.get(package.label)))
 
@@ -61,10 +61,10 @@ fn spare_labels(register: [Package], sightings: Sightings) -> List<Placed> {
 }
 
 // Returns the suggestions by the package's label.
-fn suggest(unseen: [Package], spare: [Placed]) -> Map<Text, Placed> {
+fn suggest(unseen: [Package], spare: [Placed], ruled_out: RuledOut) -> Map<Text, Placed> {
   wanted = unseen.map(package => Placed { label: package.label, shelf: package.shelf })
   var suggestions = Map<Text, Placed>()
-  for i, choice in near_match.pair_up(wanted, spare) {
+  for i, choice in near_match.pair_up(wanted, spare, ruled_out) {
     if choice is some(at) { suggestions[wanted[i].label] = spare[at] }
   }
 

@@ -5,12 +5,15 @@ import unicode
 // A label, and the shelf where it's registered or where it was typed.
 pub data Placed { label: Text, shelf: Text }
 
+// Pairs of a wanted label and a typed one that are known to be on different packages.
+pub type RuledOut = Set<(Text, Text)>
+
 // `wanted` and `typed` are positions in the two lists.
 data Candidate { wanted: Size, typed: Size, is_same_shelf: Bool, slips: Int }
 
 // For each wanted label, returns the position of the typed one that it's paired with. A match on
 // the label's own shelf comes first, and then the closest.
-pub fn pair_up(wanted: [Placed], typed: [Placed]) -> List<Size?> {
+pub fn pair_up(wanted: [Placed], typed: [Placed], ruled_out: RuledOut = Set()) -> List<Size?> {
   claim result.size == wanted.size
   claim every choice in result {
     if choice is some(at) { at < typed.size }
@@ -20,6 +23,7 @@ pub fn pair_up(wanted: [Placed], typed: [Placed]) -> List<Size?> {
   claim are_distinct(result)
 
   var candidates = all_candidates(wanted, typed)
+  candidates.retain(it => not ruled_out.has((wanted[it.wanted].label, typed[it.typed].label)))
   candidates.sort_by(it => (not it.is_same_shelf, it.slips, it.wanted, it.typed))
   var choices = List<Size?>.filled(wanted.size, none), is_taken = List.filled(typed.size, false)
   for candidate in candidates {

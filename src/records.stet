@@ -71,3 +71,7 @@ pub fn Report.covers(self, register: [Package], status: Status) -> Bool {
     and register.all(package => reported.get(package.label) == package)
     and (status is :abandoned or findings.all(finding => finding.category is not :not_counted))
 }
+
+// What supervisors have added to one label's result. `ruled_out` has near matches that turned out
+// to be other packages.
+pub data Review { label: Text, note: Remarks = "", ruled_out: List<Text> = [] }

@@ -2,8 +2,11 @@
 import fields
 import server/backend { Staff }
 import ../share/categories { Category }
+import ../share/names { Remarks }
+import ./access
 import ./account
 import ./compare { Finding }
+import ./records { Review }
 import ./situation { Situation }
 import ./state { State }
 import ./trail { Trail }
@@ -17,14 +20,16 @@ pub data Result {
   shelf: Text,
   category: Category,
   explanation: Text,
+  note: Remarks,
   near_label: Text?,
+  may_rule_out: Bool,
   shelf_to_recount: Text?,
 }
 
-pub data Unknown { label: Text, shelf: Text, typed_by: Text }
+pub data Unknown { label: Text, shelf: Text, typed_by: Text, note: Remarks }
 
 // The worst results come first.
-pub data Results { packages: List<Result>, unknown: List<Unknown> }
+pub data Results { is_open: Bool, packages: List<Result>, unknown: List<Unknown> }
 
 pub Result is fields.Fields
 pub Unknown is fields.Fields
@@ -34,14 +39,21 @@ export query of(staff: Staff, db: State, inventory: Int) -> Results { all(db, st
 pub fn all(db: State, staff: Staff, inventory: Int) -> Results {
   now = situation.load(db, staff, inventory)
   evidence = trail_of(db, now)
-  packages = now.comparison.findings.map(finding => result_for(finding, evidence))
+  reviews = Map.of(access.reviews(db, staff, inventory), review => (review.label, review))
+  packages = now.comparison.findings.map(finding => {
+    label = finding.package.label
+    result_for(finding, evidence, reviews.get(label) else Review { label })
+  })
+
   unknown = now.comparison.unknown.map(typed => Unknown {
     label: typed.label,
     shelf: typed.shelf,
     typed_by: evidence.who_typed(typed),
+    note: reviews.get(typed.label)?.note else "",
   })
 
   Results {
+    is_open: db.open_inventory() == inventory,
     packages: packages.sorted_by(it => urgency(it.category, it.shelf_to_recount is not none)),
     unknown,
   }
@@ -53,7 +65,7 @@ fn trail_of(db: State, now: Situation) -> Trail {
   Trail(register, counts, id => account.name_of(db, id))
 }
 
-fn result_for(finding: Finding, evidence: Trail) -> Result {
+fn result_for(finding: Finding, evidence: Trail, review: Review) -> Result {
   package = finding.package
   Result {
     label: package.label,
@@ -61,8 +73,10 @@ fn result_for(finding: Finding, evidence: Trail) -> Result {
     case_number: package.case_number,
     shelf: package.shelf,
     category: finding.category,
-    explanation: evidence.explain(finding),
+    explanation: evidence.explain(finding, review.ruled_out),
+    note: review.note,
     near_label: finding.suggestion?.label,
+    may_rule_out: finding.suggestion is some(near) and evidence.is_repeated(near),
     shelf_to_recount: shelf_to_recount(finding),
   }
 }

@@ -26,13 +26,14 @@ test "each package is listed once, worst first, and unknown labels are listed ap
       "bo found it on B-1.",
     ]
     expect tab.texts(css("mark")) == ["12", "21"]
-    expect tab.texts(css("tbody button")) == ["Recount A-1", "Recount A-1", "Recount B-1"]
+    expect tab.texts(css("tbody button:not(.icon)"))
+      == ["Recount A-1", "Recount A-1", "Recount B-1"]
 
     tab.click(css(".figure.is-misplaced"))
     expect tab.texts(css(".package-name .tag")) == ["EV-2200"]
     tab.click(css(".figure.is-unknown"))
     expect tab.texts(css("tbody td"))
-      == ["OLD-98", "B-1", "bo", "Recount B-1", "OLD-99", "B-1", "bo", "Recount B-1"]
+      == ["OLD-98", "B-1", "bo", "", "Recount B-1", "OLD-99", "B-1", "bo", "", "Recount B-1"]
   })
 }
 

@@ -14,6 +14,7 @@ import ./people
 import ./register
 import ./reset
 import ./results
+import ./reviewing
 import ./shelf_record
 import ./shelves
 import ./state { database }
@@ -38,6 +39,7 @@ pub fn add(edit router: backend.Router) {
   register.add_routes(edit router)
   reset.add_routes(edit router)
   results.add_routes(edit router)
+  reviewing.add_routes(edit router)
   shelf_record.add_routes(edit router)
   shelves.add_routes(edit router)
   backend.add_sign_out(edit router, database)

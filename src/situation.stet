@@ -24,7 +24,9 @@ pub fn load(db: State, staff: Staff, inventory: Int) -> Situation {
 
   // A recount takes the place of the counts before it.
   latest = turns.map((shelf, all) => counts_among(shelf, all).last()).filter_map(count => count)
-  Situation { turns, comparison: compare.compare(register, latest) }
+  ruled_out = access.reviews(db, staff, inventory)
+    .flat_map(review => review.ruled_out.map(near => (review.label, near)))
+  Situation { turns, comparison: compare.compare(register, latest, Set.of(ruled_out)) }
 }
 
 fn turns_by_shelf(

@@ -7,7 +7,8 @@ import server/saved_state
 import server/store
 import ../share/names { ShelfName, UserName }
 import ./records {
-  Event, Inventory, Package, PackageIndexes, Report, Sheet, SheetIndexes, SheetKey,
+  Event, Inventory, LabelHash, Review, Package, PackageIndexes, Report, Sheet, SheetIndexes,
+  SheetKey,
 }
 import ./roles { Role }
 
@@ -18,8 +19,9 @@ pub type State {
   pub packages: store.Table<Text, Private<Package>, store.InMemory, PackageIndexes> = store.Table(),
   pub inventories: store.Table<Int, Inventory> = store.Table(),  // numbered from 1
   pub sheets: store.Table<SheetKey, Sheet, store.InMemory, SheetIndexes> = store.Table(),
-  pub reports: store.Table<Int, Private<Report>> = store.Table(),  // by inventory
-  pub log: store.Table<Int, Private<Event>> = store.Table(),       // numbered from 1
+  pub reviews: store.Table<(Int, LabelHash), Private<Review>> = store.Table(),  // by inventory
+  pub reports: store.Table<Int, Private<Report>> = store.Table(),               // by inventory
+  pub log: store.Table<Int, Private<Event>> = store.Table(),                    // numbered from 1
 }
 
 pub State is store.Tables
@@ -49,7 +51,7 @@ pub State is saved_state.Stored {
   // This runs after every change, whichever mutation made it. If a rule is broken, nothing is
   // saved. Each `proved require` has `stet prove` show that no mutation can break its rule.
   fn rules(before: State, after: State, edit tx: saved_state.Tx) {
-    State { names, shelves, packages, inventories, sheets, reports, log } = after
+    State { names, shelves, packages, inventories, sheets, reviews, reports, log } = after
     by_supervisor = roles.is_supervisor(tx.role)
 
     only_own_name = names.all_changes(before.names, (member_id, _, _) => member_id == tx.user_id)
@@ -116,6 +118,14 @@ pub State is saved_state.Stored {
     is_current = sheets.all_changes(before.sheets, (key, _, _) => before.open_inventory() == key.0)
     kept_current = tx.keeps_rule("only the open inventory's sheets change", is_current)
     proved require kept_current
+
+    is_reviewable = reviews.all_changes(
+      before.reviews,
+      (key, _, _) => by_supervisor and before.open_inventory() == key.0,
+    )
+    kept_reviews =
+      tx.keeps_rule("only a supervisor writes notes, in the open inventory", is_reviewable)
+    proved require kept_reviews
 
     kept_reports =
       tx.keeps_rule("a report never changes", reports.all_old_rows(before.reports, _ => false))

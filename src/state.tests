@@ -189,3 +189,16 @@ test "a report never changes" {
   expect not is_allowed(closed, "sue", db => end_with(edit db, :closed, [("EV-1", :found)]))
   expect not is_allowed(closed, "sue", db => db.reports.remove(1))
 }
+
+fn add_note(edit db: State) {
+  db.reviews.put((1, records.hash_of("EV-1")), for_supervisors(Review {
+    label: "EV-1",
+    note: "Hm",
+  }))
+}
+
+test "only a supervisor writes notes, in the open inventory" {
+  expect is_allowed(with_inventory(:open), "sue", db => add_note(edit db))
+  expect not is_allowed(with_inventory(:open), "ann", db => add_note(edit db))
+  expect not is_allowed(with_inventory(:closed), "sue", db => add_note(edit db))
+}

@@ -74,7 +74,10 @@ fn confirmed_slips(homes: Map<Text, Text>, earlier: Count, recount: Count) -> Li
 // Everyone who has typed this label on this shelf, as in "Ann and Bo".
 pub fn Trail.who_typed(self, typed: Placed) -> Text { listed(@typed_by.get(typed) else []) }
 
-pub fn Trail.explain(self, finding: Finding) -> Text {
+// Whether a recount has typed it too.
+pub fn Trail.is_repeated(self, typed: Placed) -> Bool { (@typed_by.get(typed) else []).size > 1 }
+
+pub fn Trail.explain(self, finding: Finding, ruled_out: [Text]) -> Text {
   (label, home) = (finding.package.label, finding.package.shelf)
   var sentences = List<Text>()
   for shelf in finding.elsewhere { sentences.push(@sighting(Placed { label, shelf }, finding)) }
@@ -93,6 +96,7 @@ pub fn Trail.explain(self, finding: Finding) -> Text {
     }
   }
 
+  for near in ruled_out { sentences.push("A supervisor ruled out {near}.") }
   sentences.join(" ")
 }
 
@@ -105,7 +109,7 @@ fn Trail.sighting(self, typed: Placed, finding: Finding) -> Text {
 }
 
 fn Trail.suggestion(self, near: Placed) -> Text {
-  if (@typed_by.get(near) else []).size > 1 {
+  if @is_repeated(near) {
     "{@who_typed(near)} each typed {near.label} on {near.shelf}, so look at that package yourself."
   } else {
     "{@who_typed(near)} typed {near.label} on {near.shelf}. No recount has confirmed the match."

@@ -1,9 +1,12 @@
 // Every registered package's result, and the unknown labels on a screen of their own.
 import extra/data_table { DataTable, FilterOption, Query }
 import ../../share/categories { Category }
-import ../../src/results { Result }
+import ../../share/names { Remarks }
+import ../../src/results
 import ./inventory_layout { InventoryLayout }
 import ./ordering { RecountButton }
+import ./result_cells { Explanation, Note, PackageName }
+import ./review_controls { NoteButton, RuleOutButton }
 
 view ResultsScreen(
   number: Int,
@@ -30,7 +33,7 @@ view ResultsScreen(
     data_table.column("shelf", "Shelf", filter: true),
     data_table.column("category", "Result", options: @options),
     data_table.column("explanation", "Why", sortable: false, cell_class: "wrap"),
-    data_table.actions_column("Recount", width: 150),
+    data_table.actions_column("Actions", width: 170),
   ]
   live table = data_table.table(
     @all.packages,
@@ -45,9 +48,14 @@ view ResultsScreen(
       match field {
         "label" => <PackageName row={row}/>
         "category" => <span class="badge is-{row.category.name}">{row.category.title}</span>
-        "explanation" => <Explanation row={row}/>
-        "actions" => if row.shelf_to_recount is some(shelf) {
-          <RecountButton number={number} shelf={shelf} about={row.label}/>
+        "explanation" => {
+          <Explanation row={row}/>
+          if @all.is_open and row.may_rule_out and row.near_label is some(near) {
+            <RuleOutButton number={number} label={row.label} near_label={near}/>
+          }
+        }
+        "actions" => if @all.is_open {
+          <Actions number={number} label={row.label} note={row.note} shelf={row.shelf_to_recount}/>
         }
         else => "{@table.cell_text(row, field)}"
       }
@@ -61,7 +69,8 @@ view UnknownScreen(number: Int) at "/inventories/{number}/unknown" in InventoryL
     data_table.column("label", "Label"),
     data_table.column("shelf", "Shelf", filter: true),
     data_table.column("typed_by", "Typed by"),
-    data_table.actions_column("Recount", width: 150),
+    data_table.column("note", "Note", sortable: false, cell_class: "wrap"),
+    data_table.actions_column("Actions", width: 170),
   ]
   live table =
     data_table.table(@all.unknown, it => "{it.shelf}\n{it.label}", @columns, default_sort: "shelf")
@@ -73,53 +82,21 @@ view UnknownScreen(number: Int) at "/inventories/{number}/unknown" in InventoryL
     view cell(row, field) {
       match field {
         "label" => <span class="tag">{row.label}</span>
-        "actions" => <RecountButton number={number} shelf={row.shelf} about={row.label}/>
+        "note" => <Note text={row.note}/>
+        "actions" => if @all.is_open {
+          <Actions number={number} label={row.label} note={row.note} shelf={row.shelf}/>
+        }
         else => "{@table.cell_text(row, field)}"
       }
     }
   </DataTable>
 }
 
-pub view PackageName(row: Result) {
-  live about =
-    [row.description[..], row.case_number[..]].filter(part => not part.is_empty()).join(" · ")
-
-  <div class="package-name">
-    <span class="tag">{row.label}</span><small class="muted">{@about}</small>
-  </div>
-}
-
-pub view Explanation(row: Result) {
-  <div class="explanation">
-    if row.near_label is some(near) {
-      <div class="near-match tag" aria-hidden="true">
-        <Marked label={row.label} other={near}/>" ≈ "<Marked label={near} other={row.label}/>
-      </div>
+view Actions(number: Int, label: Str, note: Remarks, shelf: Text?) {
+  <div class="row-actions">
+    if shelf is some(name) {
+      <RecountButton number={number} shelf={name} about={label}/>
     }
-    <span>{row.explanation}</span>
+    <NoteButton number={number} label={label} note={note}/>
   </div>
 }
-
-// Marks the part of a label that's between what it shares with the other at each end.
-view Marked(label: Str, other: Str) {
-  live parts = split_at_difference(label.chars.list(), other.chars.list())
-
-  <span>{@parts.0}<mark>{@parts.1}</mark>{@parts.2}</span>
-}
-
-fn split_at_difference(label: [Char], other: [Char]) -> (Text, Text, Text) {
-  shortest = min(label.size, other.size)
-  var head = 0, tail = 0
-  while head < shortest and label[head] == other[head] { head += 1 }
-  while head + tail < shortest and label[label.size - 1 - tail] == other[other.size - 1 - tail] {
-    tail += 1
-  }
-
-  (
-    joined(label[..head]),
-    joined(label[head..label.size - tail]),
-    joined(label[label.size - tail..]),
-  )
-}
-
-fn joined(chars: [Char]) -> Text { chars.map(c => "{c}").join("") }

@@ -1,0 +1,59 @@
+import test_tabs { css }
+import server/scenarios
+import ./ending { close_now }
+import ./main { play }
+import ./results { result_of }
+import ./room { counted_room }
+
+with scenarios
+
+test "a note is shown with its result, and doesn't change it" with test_tabs {
+  play(() => {
+    room = counted_room()
+    tab = room.admin.open_tab("/inventories/1/results")
+    tab.click("Note on EV-4400")
+    tab.type(css("textarea"), "In Courtroom 4.")
+    tab.click("Save")
+    expect tab.texts(css(".note")) == ["Note: In Courtroom 4."]
+    expect result_of(room, "EV-4400").0 is :missing
+
+    _ = room.admin.send(Server.reviewing.set_note(1, "OLD-98", Edit.of("", "From 1998.")))
+    tab.click("Unknown")
+    expect tab.texts(css(".note")) == ["Note: From 1998."]
+  })
+}
+
+test "a note is refused if it's behind, is about nothing, or comes after closing" with test_tabs {
+  play(() => {
+    admin = counted_room().admin
+    _ = admin.send(Server.reviewing.set_note(1, "EV-4400", Edit.of("", "First")))
+    expect admin.send(Server.reviewing.set_note(1, "EV-4400", Edit.of("", "Second"))) fails e
+      and e.code == "changed_elsewhere"
+    expect admin.send(Server.reviewing.set_note(1, "EV-9", Edit.of("", "What?"))) fails e
+      and e.kind is :not_found
+    close_now(admin)
+    expect admin.send(Server.reviewing.set_note(1, "EV-4400", Edit.of("First", ""))) fails e
+      and e.message == "That inventory has ended."
+    tab = admin.open_tab("/inventories/1/results")
+    expect tab.is_visible("Note: First") and not tab.is_visible("Note on EV-4400")
+  })
+}
+
+test "a near match can be ruled out, but only after a recount has repeated it" with test_tabs {
+  play(() => {
+    room = counted_room()
+    expect not room.admin.open_tab("/inventories/1/results").is_visible("Rule out EV-3321")
+    ruling_out = Server.reviewing.rule_out(1, "EV-3312", "EV-3321")
+    expect room.admin.send(ruling_out) fails e
+      and e.message.starts_with("A near match stays a suggestion")
+
+    room.count(room.bo, "A-1", "EV-1100 EV-3321")
+    tab = room.admin.open_tab("/inventories/1/results")
+    tab.click("Rule out EV-3321")
+    tab.click("Rule it out")
+    expect tab.texts(css(".figure strong")) == ["4", "1", "0", "2", "3"]
+    expect result_of(room, "EV-3312") is (:missing, why)
+      and why.ends_with("A supervisor ruled out EV-3321.")
+    expect room.admin.send(ruling_out) fails e and e.message.contains("is no longer suggested")
+  })
+}
