@@ -58,6 +58,23 @@ dialog.in-cell { text-align: start; white-space: normal }
 .tick, .back { display: inline-flex; align-items: center; gap: 0.35rem }
 .remarks { display: block; margin-top: 0.25rem; font-style: italic; white-space: pre-line; overflow-wrap: anywhere }
 
+/* The report */
+.report > ul { margin-block: 0.5rem 0; padding: 0; list-style: none }
+.report li { display: grid; grid-template-columns: 3fr 2fr 5fr; gap: 0.25rem 1rem; margin: 0; padding-block: 0.45rem; break-inside: avoid }
+.report .package-name { min-width: 0 }
+.report .who-counted li { padding-block: 0.15rem }
+.signatures { display: none }
+
+@media screen and (max-width: 40rem) {
+  .report ul:not(.who-counted) li { grid-template-columns: 1fr }
+}
+
+@media print {
+  .screen-only { display: none }
+  .signatures { display: flex; gap: 2rem; margin-top: 5rem; break-inside: avoid }
+  .signatures span { flex: 1; padding-top: 0.25rem; border-top: 1px solid }
+}
+
 /* An inventory's shelves */
 .chips { display: flex; flex-wrap: wrap; gap: 0.35rem }
 .chips:empty { display: none }

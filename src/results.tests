@@ -1,3 +1,4 @@
+import csv
 import test_tabs { css }
 import server/scenarios
 import ./assigning
@@ -115,5 +116,32 @@ test "a screen that's behind can't order a recount by accident" {
     room = counted_room()
     expect room.admin.send(Server.assigning.assign(1, "A-1", 1, room.bo.id)) fails e
       and e.message.starts_with("A-1 has been counted since you opened this.")
+  })
+}
+
+test "the report has what needs attention, and its spreadsheet has everything" with test_tabs {
+  play(() => {
+    room = counted_room()
+    room.count(room.bo, "A-1", "EV-1100 EV-3312 =SUM(1)")
+    tab = room.admin.open_tab("/inventories/1/report")
+    expect tab.has_text(css(".alert"), "This is a draft.")
+    expect tab.texts(css(".report h2")) == [
+      "Missing (1)",
+      "Misplaced (1)",
+      "Found, with remarks (1)",
+      "Unknown labels (3)",
+      "Who counted",
+    ]
+    expect tab.texts(css(".report .tag"))
+      == ["EV-4400", "EV-2200", "EV-3312", "=SUM(1)", "OLD-98", "OLD-99"]
+    expect tab.texts(css(".who-counted span:last-child"))
+      == ["ann (2), then bo (3)", "bo (5)", "ann (1)"]
+
+    tab.click("Download CSV")
+    file = copy tab.downloads()[0]
+    rows = csv.rows(file.text(), ',')
+    expect file.name == "inventory-1-open.csv" and rows.size == 1 + 7 + 3
+    expect rows[2] == ["EV-2200", "Wallet", "CR-7", "A-1", "Misplaced", "bo found it on B-1.", ""]
+    expect rows[8] == ["'=SUM(1)", "", "", "A-1", "Unknown label", "Typed by bo.", ""]
   })
 }

@@ -8,6 +8,7 @@ import ./home_screen
 import ./log_screen
 import ./people_screen
 import ./register_screen
+import ./report_screen
 import ./reset_screens
 import ./results_screen
 import ./sheet_screen

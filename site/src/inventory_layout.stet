@@ -25,7 +25,7 @@ pub view InventoryLayout(number: Int, children: view()) at "/inventories/{number
       <p>{dates(@heading)}</p>
     </hgroup>
     if @heading.status is :open {
-      <div class="row">
+      <div class="row screen-only">
         <button class="ghost" on.click={@is_abandoning = true}>"Abandon"</button>
         <button on.click={@is_closing = true}><Icon name={icons.stamp}/>"Close inventory"</button>
       </div>
@@ -35,7 +35,7 @@ pub view InventoryLayout(number: Int, children: view()) at "/inventories/{number
     <q class="remarks">{ending.remarks}</q>
   }
   <Totals summary={@summary}/>
-  <nav class="sections" aria-label="This inventory">
+  <nav class="sections screen-only" aria-label="This inventory">
     <a href="/inventories/{number}" aria-current={if @section == "shelves" { "page" }}>
       "By shelf"
     </a>
@@ -44,6 +44,9 @@ pub view InventoryLayout(number: Int, children: view()) at "/inventories/{number
     </a>
     <a href="/inventories/{number}/unknown" aria-current={if @section == "unknown" { "page" }}>
       "Unknown"
+    </a>
+    <a href="/inventories/{number}/report" aria-current={if @section == "report" { "page" }}>
+      "Report"
     </a>
   </nav>
   children()
