@@ -13,13 +13,14 @@ h1 .badge, h2 .badge { font-family: var(--font-sans); letter-spacing: 0; vertica
 .me { display: inline-flex; align-items: center; gap: 0.5rem; color: inherit; text-decoration: none }
 dialog.roomy { width: 44rem }
 .pasted { min-height: 10rem; max-height: 40vh; white-space: pre; tab-size: 16 }
+.log span { overflow-wrap: anywhere }
 .steps { display: grid; gap: 0.9rem; padding-block: 1rem }
 .steps li::marker { font-family: var(--font-heading); font-weight: 700; color: var(--primary-text) }
 .short-form { max-width: 26rem }
 .top-aligned { align-items: start }
 
 .shelf-list { display: grid; grid-template-columns: repeat(auto-fill, minmax(14rem, 1fr)); gap: 0.75rem }
-.shelf-list > li { padding: 0.75rem 1rem; border: 1px solid var(--border); border-radius: var(--radius) }
+.shelf-list > li { padding: 0.75rem 1rem; border: 1px solid var(--border); border-radius: var(--radius); background: var(--card) }
 
 /* A package's label, in a face that tells O from 0. */
 .tag { font-family: ui-monospace, "SF Mono", Consolas, "DejaVu Sans Mono", monospace; font-weight: 600 }
@@ -48,7 +49,8 @@ dialog.roomy { width: 44rem }
 .sections a[aria-current] { border-color: var(--primary); color: var(--foreground) }
 
 /* Results */
-.package-name, .explanation { display: grid; gap: 0.1rem }
+.package-name, .explanation { display: grid; align-content: start; gap: 0.1rem }
+td .package-name, td .explanation { padding-block: 0.3rem }
 .package-name .tag { white-space: nowrap }
 .package-name { min-width: min(19rem, 50vw) }
 .near-match { font-weight: 400 }
@@ -80,7 +82,7 @@ dialog.in-cell { text-align: start; white-space: normal }
 .chips:empty { display: none }
 .board { display: grid; grid-template-columns: repeat(auto-fill, minmax(16rem, 1fr)); gap: 1rem; padding: 0; list-style: none }
 .board > li { display: flex; flex-direction: column; gap: 0.75rem; margin: 0; padding: 1rem }
-.board header { display: flex; align-items: baseline; justify-content: space-between; gap: 0.5rem }
+.board header { margin: 0; display: flex; align-items: baseline; justify-content: space-between; gap: 0.5rem }
 .board h3 { margin: 0; font-size: 1.15rem; overflow-wrap: anywhere }
 .board header small { flex: none }
 .board button { margin-top: auto; align-self: start }
@@ -93,6 +95,7 @@ dialog.in-cell { text-align: start; white-space: normal }
 /* A counter's screens, which are used standing up, with one hand */
 .counter-column { width: 100%; max-width: 34rem; margin-inline: auto }
 .job { display: flex; align-items: center; gap: 0.75rem; padding: 1.1rem 1.25rem; color: inherit; text-decoration: none }
+.job h2 { margin: 0 }
 .job:hover { border-color: var(--primary) }
 .job .end { margin-inline-start: auto }
 .label-entry { display: flex; flex-direction: row; gap: 0.5rem }
@@ -102,7 +105,7 @@ dialog.in-cell { text-align: start; white-space: normal }
 .typed-labels .tag { font-size: 1.1rem; overflow-wrap: anywhere }
 
 /* Signing in */
-.doorway { padding-top: 12vh }
+.doorway { padding: 12vh 1rem 2rem }
 .sign-in { width: 100%; max-width: 26rem; margin-inline: auto }
 .sign-in h1 { display: flex; align-items: center; gap: 0.6rem; color: var(--primary-text) }
 .signed-out { visibility: hidden }

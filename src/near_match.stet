@@ -100,10 +100,13 @@ fn look_alike(c: Char) -> Char {
 // returns none if it would take more than one.
 fn slips_between(a: [Char], b: [Char]) -> Int? {
   if a == b { return 0 }
-  if a.size < b.size { return slips_between(b, a) }
 
   var at = 0
-  while at < b.size and a[at] == b[at] { at += 1 }
+  while at < min(a.size, b.size) and a[at] == b[at] { at += 1 }
+  if a.size < b.size {
+    return if a[at..] == b[at + 1..] { 1 } else { none }
+  }
+
   if a.size > b.size {
     return if a[at + 1..] == b[at..] { 1 } else { none }
   }

@@ -66,7 +66,7 @@ test "a recount that has the same odd label doesn't confirm the match" {
     expect result_of(room, "EV-3312")
       == (
         :possibly_mistyped,
-        "ann and bo each typed EV-3321 on A-1, so look at that package yourself.",
+        "ann and bo each typed EV-3321 on A-1, so that package needs inspecting.",
       )
   })
 }

@@ -110,7 +110,7 @@ fn Trail.sighting(self, typed: Placed, finding: Finding) -> Text {
 
 fn Trail.suggestion(self, near: Placed) -> Text {
   if @is_repeated(near) {
-    "{@who_typed(near)} each typed {near.label} on {near.shelf}, so look at that package yourself."
+    "{@who_typed(near)} each typed {near.label} on {near.shelf}, so that package needs inspecting."
   } else {
     "{@who_typed(near)} typed {near.label} on {near.shelf}. No recount has confirmed the match."
   }

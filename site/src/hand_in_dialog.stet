@@ -1,5 +1,5 @@
 // The dialog in which a counter vouches for their sheet.
-import calls { Seen }
+import calls
 import router
 import widgets/dialog
 import widgets/toasts
@@ -7,11 +7,13 @@ import ../../share/labels { Label }
 import ../../src/counting
 
 pub view HandInDialog(inventory: Int, shelf: Str, saved: List<Label>, on.close) {
+  live decision = calls.deciding_on(saved)
+
   <dialog.Dialog aria-label="Hand in the shelf" on.close={on.close()}>
     <h2>"Hand in {shelf}?"</h2>
     <form
       on.submit={
-        await Server.counting.hand_in(inventory, shelf, Seen.of(saved), form)
+        await Server.counting.hand_in(inventory, shelf, @decision.seen, form)
         toasts.show("{shelf} is handed in.", kind: :success)
         router.push("/")
       }

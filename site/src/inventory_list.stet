@@ -2,10 +2,12 @@
 import icons { Icon }
 import locale
 import router
+import ../../src/history
 import ../../src/inventories { Heading }
 import ../../src/overview
 import ../../src/records { Status }
 import ./layout { Field }
+import ./log_screen { LogEntries }
 import ./totals { Totals }
 
 pub view InventoryList() {
@@ -42,6 +44,7 @@ pub view InventoryList() {
 
 view OpenInventory(heading: Heading) {
   live summary = Server.overview.of(heading.number)
+  live log = Server.history.list(none)
 
   <article class="stack">
     <header class="row">
@@ -54,6 +57,10 @@ view OpenInventory(heading: Heading) {
       </a>
     </header>
     if @summary is some(summary) { <Totals summary={summary}/> }
+    if @log is some(log) {
+      <h3>"Latest activity"</h3>
+      <LogEntries entries={log.entries[..min(5, log.entries.size)]}/>
+    }
   </article>
 }
 

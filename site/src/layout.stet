@@ -54,7 +54,7 @@ pub view Shell(children: view()) in Layout {
           </a>
         </nav>
       }
-      <div class="row end">
+      <div class="row end screen-only">
         <a class="me" href="/account" aria-label="Your account">
           <Avatar name={@me.name}/>
           <span class="wide-only">{@me.name}</span>

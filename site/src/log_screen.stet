@@ -1,6 +1,6 @@
 // Who did what, and when.
 import locale
-import ../../src/history
+import ../../src/history { LogEntry }
 import ./layout { Shell }
 
 view LogScreen(before: Int? = none) at "/log" in Shell {
@@ -14,8 +14,18 @@ view LogScreen(before: Int? = none) at "/log" in Shell {
     </hgroup>
   </header>
   if @page.entries.is_empty() { <p class="empty">"Nothing has happened yet."</p> }
+  <LogEntries entries={@page.entries}/>
+  <nav class="row" aria-label="Pages">
+    if before is not none { <a href="/log">"Newest entries"</a> }
+    if @page.older is some(older) {
+      <a href="/log?before={older}" class="end">"Older entries"</a>
+    }
+  </nav>
+}
+
+pub view LogEntries(entries: List<LogEntry>) {
   <ul class="list log">
-    for entry in @page.entries {
+    for entry in entries {
       <li>
         <div>
           <span>{entry.text}</span><small>"{entry.person} · {locale.date_time(entry.at)}"</small>
@@ -23,10 +33,4 @@ view LogScreen(before: Int? = none) at "/log" in Shell {
       </li>
     }
   </ul>
-  <nav class="row" aria-label="Pages">
-    if before is not none { <a href="/log">"Newest entries"</a> }
-    if @page.older is some(older) {
-      <a href="/log?before={older}" class="end">"Older entries"</a>
-    }
-  </nav>
 }

@@ -25,7 +25,7 @@ view ReportScreen(number: Int) at "/inventories/{number}/report" in InventoryLay
     </p>
   }
 
-  for category in [Category.missing, :possibly_mistyped, :misplaced, :not_counted] key category {
+  for category in [Category.missing, :possibly_mistyped, :misplaced] key category {
     <PackageSection
       title={category.title}
       rows={@all.packages.filter(it => it.category == category)}

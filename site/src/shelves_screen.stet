@@ -41,7 +41,7 @@ view ShelfRow(shelf: Shelf, is_locked: Bool) {
 
 view NewShelfForm() {
   <form
-    class="row"
+    class="row short-form"
     on.submit={
       await Server.shelves.add(form)
       form.reset()
