@@ -1,56 +1,194 @@
+import calls { Edit, Seen }
+import test_tabs
 import server/access_test { Customer }
-import server/scenarios { anonymous }
+import server/scenarios { TestClient, anonymous }
 import server/two_worlds
 import ./account { signed_in }
+import ./assigning
+import ./counting
+import ./ending
+import ./importing
+import ./inventories
 import ./main { play }
 import ./people { invited }
+import ./register { Listed, details }
+import ./reviewing
+import ./room { counted_room, counter, open_room, stocked_room }
+import ./shelves
+
+with scenarios
 
 // This finds each export by itself, and fails if a counter can see or change what's another's, or
 // use what's only for supervisors.
-test "each route keeps users apart" with scenarios {
+test "each route keeps users apart" {
   set_time_limit(5m)
-  access_test.run(play, set_up_users, [:shared("/_calls/reset/*")])
-}
-
-// This plays a scene twice, changing only a secret, and fails if any route then sends an outsider
-// something different.
-test "only a supervisor can tell what someone's email address is" with scenarios {
-  set_time_limit(5m)
-  two_worlds.run(play, worlds => {
-    (admin, (bo, _)) = (signed_in("admin"), invited("bo"))
-    _ = worlds.secretly_either(
-      owner: admin,
-      outsiders: [bo, anonymous()],
-      () => admin.post_call(Server.people.invite("Ann", "ann@example.com", :counter)),
-      () => admin.post_call(Server.people.invite("Ann", "amy@example.com", :counter)),
-    )
-  })
+  access_test.run(play_in_inventory, set_up_users, [:shared("/_calls/reset/*")])
 }
 
 const only_for_supervisors: List<Text> = [
-  "/_calls/assigning/*", "/_calls/overview/*", "/_calls/results/*", "/_calls/reviewing/*",
-  "/_calls/ending/*", "/_calls/shelf_record/*", "/_calls/history/*", "/_calls/importing/*",
-  "/_calls/inventories/*", "/_calls/people/*", "/_calls/register/*", "/_calls/shelves/*",
+  "/_calls/assigning/*", "/_calls/ending/*", "/_calls/history/*", "/_calls/importing/*",
+  "/_calls/inventories/*", "/_calls/overview/*", "/_calls/people/*", "/_calls/register/*",
+  "/_calls/results/*", "/_calls/reviewing/*", "/_calls/shelf_record/*", "/_calls/shelves/*",
 ]
 
-// List what a lower role may use after `except`, so that a route that's added later is refused too.
+// These list what a lower role may use, so that a route that's added later is refused too.
+const not_for_counters = """
+  /_calls/* except /_calls/counting/* /_calls/account/* /_calls/reset/* /_calls/session
+  /_calls/sign_out /_calls/live
+  """
+
 const only_for_admins = """
   /_calls/people/* except /_calls/people/list /_calls/people/invite /_calls/people/withdraw
   /_calls/people/set_disabled
   """
 
-// This is called for each of two users, on one server. If the test can't make an export work, it
-// prints a line to add here, and a release waits for that.
+// This is called for each of two counters, on one server. Each has a shelf that's handed in, and
+// another that they're counting.
 fn set_up_users(name: Str) -> Customer {
-  (user, signed_out, admin) = (invited(name).0, invited("old-{name}").0, signed_in("admin"))
+  (user, leaver, signed_out) = (counter(name), counter("left-{name}"), counter("old-{name}").client)
+  (admin, (clerk, _)) = (signed_in("admin"), invited("clerk-{name}", :supervisor))
   expect signed_out.post("/_calls/sign_out", "").status() == 204
-  ((clerk, _), (leaver, leaver_id)) =
-    (invited("clerk-{name}", :supervisor), invited("left-{name}", :supervisor))
-  Customer {
-    people: [user],
-    staff: [copy admin, copy clerk],  // They may see every user's data.
-    staff_only: only_for_supervisors,
-    refused: [(signed_out, "/_calls/account/me"), (clerk, only_for_admins)],
-    leavers: [(leaver, admin.new_call(Server.people.set_disabled(leaver_id, true)))],
+
+  for shelf in ["{name}-1", "{name}-2"] {
+    admin.send(Server.assigning.assign(1, shelf, 1, user.id))
   }
+
+  user.hand_in("{name}-1", "{name}-typed", remarks: "From {name}.")
+  user.client.send(Server.counting.add_label(1, "{name}-2", "{name}-draft"))
+  admin.send(Server.assigning.assign(1, "{name}-1", 2, leaver.id))
+  leaver.client.send(Server.counting.add_label(1, "{name}-1", "{name}-left"))
+  Customer {
+    people: [copy user.client],
+    staff: [copy admin, copy clerk],
+    staff_only: only_for_supervisors,
+    refused: [
+      (signed_out, "/_calls/account/me"),
+      (copy user.client, not_for_counters),
+      (clerk, only_for_admins),
+    ],
+    leavers: [(copy leaver.client, admin.new_call(Server.people.set_disabled(leaver.id, true)))],
+  }
+}
+
+fn play_in_inventory(scene: fn()) {
+  play(() => {
+    admin = signed_in("admin")
+    for name in access_test.names {
+      _ = admin.send(
+        Server.importing.add_all("P1-{name},{name}-1,{name}'s knife\nP2-{name},{name}-2")
+      )
+    }
+
+    _ = admin.send(Server.inventories.start("Spring"))
+    scene()
+  })
+}
+
+// ## Secrets
+// Each of these plays a scene twice, changing only a secret, and fails if any route then sends an
+// outsider something different.
+
+test "nothing that a counter reads or does tells them what's in the register" {
+  set_time_limit(5m)
+  two_worlds.run(play, worlds => {
+    room = stocked_room()
+    _ = worlds.secretly(
+      owner: room.admin,
+      outsiders: [copy room.ann.client, anonymous()],
+      () => room.admin.post_call(Server.register.add(details("EV-8800", "A-1"))),
+    )
+
+    _ = room.admin.send(Server.inventories.start("Spring"))
+    room.admin.send(Server.assigning.share_out(1, [copy room.ann.id]))
+    room.ann.hand_in("A-1", "EV-8800 EV-8801")
+    room.ann.client.send(Server.counting.add_label(1, "B-1", "EV-8800"))
+    for outsider in [copy room.ann.client, anonymous()] {
+      expect_no_supervising(outsider, room.ann.id)
+    }
+  })
+}
+
+test "nothing tells a counter what another has typed, even on the shelf that they recount" {
+  set_time_limit(5m)
+  two_worlds.run(play, worlds => {
+    room = open_room()
+    room.admin.send(Server.assigning.assign(1, "A-1", 1, room.ann.id))
+    _ = worlds.secretly(
+      owner: room.ann.client,
+      outsiders: [copy room.bo.client, anonymous()],
+      () => room.ann.client.post_call(Server.counting.add_label(1, "A-1", "EV-3321")),
+    )
+
+    room.ann.hand_in("A-1", "EV-1100")
+    room.admin.send(Server.assigning.assign(1, "A-1", 2, room.bo.id))
+    room.bo.client.send(Server.counting.add_label(1, "A-1", "EV-3321"))
+    for outsider in [copy room.bo.client, anonymous()] {
+      expect_no_supervising(outsider, room.bo.id)
+    }
+  })
+}
+
+test "a counter can't tell a recount from a first count" {
+  play(() => {
+    room = open_room()
+    room.count(room.ann, "A-1", "EV-1100")
+    room.admin.send(Server.assigning.assign(1, "A-1", 2, room.bo.id))
+    room.admin.send(Server.assigning.assign(1, "B-1", 1, room.bo.id))
+    [recount, first] = room.bo.client.send(Server.counting.my_shelves()) else panic("there are two")
+    expect counting.Job { ..recount, shelf: "B-1" } == first
+    expect room.bo.client.send(Server.counting.my_labels(1, each("A-1", "B-1"))) == some([])
+  })
+}
+
+test "only a supervisor can tell what someone's email address is" {
+  set_time_limit(5m)
+  two_worlds.run(play, worlds => {
+    (admin, (bo, bo_id)) = (signed_in("admin"), invited("bo"))
+    _ = worlds.secretly_either(
+      owner: admin,
+      outsiders: [copy bo, anonymous()],
+      () => admin.post_call(Server.people.invite("Ann", "ann@example.com", :counter)),
+      () => admin.post_call(Server.people.invite("Ann", "amy@example.com", :counter)),
+    )
+
+    for outsider in [copy bo, anonymous()] { expect_no_supervising(outsider, bo_id) }
+  })
+}
+
+// Makes each of a supervisor's changes, with arguments that would otherwise get a telling answer.
+fn expect_no_supervising(outsider: TestClient, counter_id: Str) {
+  guess = details("EV-8800", "A-1")
+  replies = [
+    outsider.post_call(Server.register.add(guess)),
+    outsider.post_call(Server.register.update("1", Edit.of(guess, guess))),
+    outsider.post_call(Server.register.remove(Seen.of(Listed { id: "1", details: guess }), "Gone")),
+    outsider.post_call(Server.importing.add_all("EV-8800,A-1")),
+    outsider.post_call(Server.shelves.add("A-1")),
+    outsider.post_call(Server.shelves.remove("A-1")),
+    outsider.post_call(Server.inventories.start("Mine")),
+    outsider.post_call(Server.assigning.assign(1, "A-1", 2, counter_id)),
+    outsider.post_call(Server.assigning.share_out(1, [counter_id])),
+    outsider.post_call(Server.assigning.take_back(1, "A-1", counter_id)),
+    outsider.post_call(Server.reviewing.set_note(1, "EV-8800", Edit.of("", "Hm"))),
+    outsider.post_call(Server.reviewing.rule_out(1, "EV-3312", "EV-3321")),
+    outsider.post_call(Server.ending.close(1, Seen.of(0), "")),
+    outsider.post_call(Server.ending.abandon(1, "Bored")),
+    outsider.post_call(Server.people.withdraw(counter_id)),
+  ]
+
+  expect replies.all(reply => reply.status() is 401 | 403)
+}
+
+test "a counter who opens a supervisor's screen is told so, and is sent none of it" with test_tabs {
+  play(() => {
+    screen = each(
+      "/register",
+      "/log",
+      "/inventories/1",
+      "/inventories/1/results",
+      "/inventories/1/shelves/A-1",
+    )
+    tab = counted_room().bo.client.open_tab(screen)
+    expect tab.is_visible("Back to the start") and not tab.received_text().contains("EV-1100")
+  })
 }
