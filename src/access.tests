@@ -10,10 +10,10 @@ import ./ending
 import ./importing
 import ./inventories
 import ./main { play }
-import ./people { invited }
+import ./people { id_of, invited }
 import ./register { Listed, details }
 import ./reviewing
-import ./room { counted_room, counter, open_room, stocked_room }
+import ./room { Counter, counted_room, counter, open_room, stocked_room }
 import ./shelves
 
 with scenarios
@@ -22,7 +22,26 @@ with scenarios
 // use what's only for supervisors.
 test "each route keeps users apart" {
   set_time_limit(5m)
-  access_test.run(play_in_inventory, set_up_users, [:shared("/_calls/reset/*")])
+  access_test.run(play_in_inventory, set_up_users, [
+    :shared("/_calls/reset/*"),
+    :untested("/_calls/register/*"),  // It's locked here, so the next test has these.
+  ])
+}
+
+test "only a supervisor can use the register between inventories" {
+  set_time_limit(5m)
+  others = [
+    "assigning", "counting", "ending", "overview", "people", "reset", "results", "reviewing",
+    "shelf_record",
+  ]
+  access_test.run(play, set_up_register, others.map(area => :untested("/_calls/{area}/*")))
+}
+
+fn set_up_register(name: Str) -> Customer {
+  admin = signed_in("admin")
+  _ = admin.send(Server.importing.add_all("P1-{name},{name}-1,{name}'s knife"))
+  admin.send(Server.register.add(details("P2-{name}", "{name}-1")))
+  Customer { people: [counter(name).client], staff: [admin], staff_only: only_for_supervisors }
 }
 
 const only_for_supervisors: List<Text> = [
@@ -57,6 +76,9 @@ fn set_up_users(name: Str) -> Customer {
   user.client.send(Server.counting.add_label(1, "{name}-2", "{name}-draft"))
   admin.send(Server.assigning.assign(1, "{name}-1", 2, leaver.id))
   leaver.client.send(Server.counting.add_label(1, "{name}-1", "{name}-left"))
+  admin.send(Server.people.invite("new-{name}", "new-{name}@example.com", :counter))
+  admin.send(Server.people.withdraw(id_of(admin, "new-{name}")))
+  rule_out_a_match(admin, name, [copy user, copy leaver])
   Customer {
     people: [copy user.client],
     staff: [copy admin, copy clerk],
@@ -70,12 +92,24 @@ fn set_up_users(name: Str) -> Customer {
   }
 }
 
+fn rule_out_a_match(admin: TestClient, name: Str, counters: [Counter]) {
+  (label, near_label) = ("P333-{name}".upper_ascii(), "P334-{name}".upper_ascii())
+  for i, person in counters {
+    admin.send(Server.assigning.assign(1, "{name}-3", i + 1, person.id))
+    person.hand_in("{name}-3", near_label)
+  }
+
+  admin.send(Server.reviewing.rule_out(1, label, near_label))
+}
+
 fn play_in_inventory(scene: fn()) {
   play(() => {
     admin = signed_in("admin")
     for name in access_test.names {
       _ = admin.send(
-        Server.importing.add_all("P1-{name},{name}-1,{name}'s knife\nP2-{name},{name}-2")
+        Server.importing.add_all(
+          "P1-{name},{name}-1,{name}'s knife\nP2-{name},{name}-2\nP333-{name},{name}-3"
+        )
       )
     }
 
