@@ -1,0 +1,104 @@
+#!/usr/bin/env python3
+"""Runs a whole inventory of 20,000 packages through the built server, and prints what was slow."""
+import http.client
+import json
+import os
+import pathlib
+import re
+import subprocess
+import time
+
+SHELVES, PER_SHELF = 200, 100
+PASSWORD = "a-long-test-password"
+PORT = int(os.environ["PORT"])
+LOG = pathlib.Path("server.log")
+slowest = {}
+
+
+class Person:
+    def __init__(self):
+        self.cookies = ""
+
+    def call(self, route, **arguments):
+        connection = http.client.HTTPConnection("127.0.0.1", PORT, timeout=60)
+        headers = {"Content-Type": "application/json", "Cookie": self.cookies, "Origin": os.environ["URL"]}
+        started = time.monotonic()
+        connection.request("POST", f"/_calls/{route}", json.dumps(arguments), headers)
+        reply = connection.getresponse()
+        body = reply.read()
+        slowest[route] = max(slowest.get(route, 0), time.monotonic() - started)
+        assert reply.status == 200, (route, reply.status, body[:300])
+        if cookies := reply.headers.get_all("Set-Cookie"):
+            self.cookies = "; ".join(cookie.split(";")[0] for cookie in cookies)
+        return json.loads(body)
+
+
+def signed_in(email):
+    person = Person()
+    person.call("account/sign_in", email=email, password=PASSWORD)
+    return person
+
+
+def wait_for(attempt):
+    for _ in range(300):
+        try:
+            if found := attempt():
+                return found
+        except ConnectionError:
+            pass
+        time.sleep(0.1)
+    raise TimeoutError(LOG.read_text()[-2000:])
+
+
+def label(shelf, position):
+    return f"EV-{shelf * PER_SHELF + position:06}"
+
+
+def invite_counter(admin):
+    admin.call("people/invite", name="Ann", email="ann@example.com", role="counter")
+    code = wait_for(lambda: re.search(r"/reset#([\w-]+)", LOG.read_text()))[1]
+    Person().call("reset/set_password", code=code, password=PASSWORD)
+    return signed_in("ann@example.com"), admin.call("assigning/counters")[0]["id"]
+
+
+def run_inventory():
+    admin = wait_for(lambda: signed_in("admin@example.com"))
+    ann, ann_id = invite_counter(admin)
+    rows = [
+        f"{label(shelf, position)},S-{shelf},Sealed bag with a phone and its charger,CR-26-{position}"
+        for shelf in range(SHELVES)
+        for position in range(PER_SHELF)
+    ]
+    admin.call("importing/add_all", text="\n".join(rows))
+    assert len(admin.call("register/list")) == SHELVES * PER_SHELF
+    admin.call("inventories/start", title="Large")
+    admin.call("assigning/share_out", inventory=1, counter_ids=[ann_id])
+
+    # On each shelf Ann finds two packages and mistypes a third. The rest are missing, which gives
+    # the search for near matches the most to do.
+    for shelf in range(SHELVES):
+        typed = [label(shelf, 0), label(shelf, 1), label(shelf, 2).replace("-", "")]
+        for one in typed:
+            ann.call("counting/add_label", inventory=1, shelf=f"S-{shelf}", label=one)
+        ann.call("counting/hand_in", inventory=1, shelf=f"S-{shelf}", seen=typed, remarks="")
+
+    overview = admin.call("overview/of", inventory=1)
+    expected = {"found": 400, "misplaced": 0, "possibly_mistyped": 200, "missing": 19_400, "not_counted": 0}
+    assert overview["tally"] == expected, overview["tally"]
+    results = admin.call("results/of", inventory=1)["packages"]
+    admin.call("ending/close", inventory=1, revision=overview["revision"], remarks="")
+    assert admin.call("results/of", inventory=1)["packages"] == results
+    assert admin.call("inventories/list")[0]["status"] == "closed"
+
+
+settings = {"ADMIN_EMAIL": "admin@example.com", "ADMIN_PASSWORD": PASSWORD, "SMTP": "log"}
+with LOG.open("w") as log:
+    server = subprocess.Popen([os.environ["PROGRAM"]], env=os.environ | settings, stdout=log, stderr=log)
+try:
+    run_inventory()
+finally:
+    server.terminate()
+    server.wait()
+
+for route, seconds in slowest.items():
+    print(f"{route}: {seconds * 1000:.0f} ms")
