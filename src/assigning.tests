@@ -2,7 +2,7 @@ import tasks
 import test_tabs { css }
 import server/scenarios
 import ./main { play }
-import ./people { invited }
+import ./people { id_of, invited }
 import ./room { open_room }
 
 with scenarios
@@ -58,5 +58,20 @@ test "a shelf can't go to a supervisor, to someone who has left, or to nobody" w
 
     expect room.admin.open_tab("/inventories/1").texts(css(".turns li"))
       == ["Not assigned", "bo can no longer count", "Not assigned"]
+  })
+}
+
+test "a shelf can be taken back from someone whose invitation was withdrawn" with test_tabs {
+  play(() => {
+    admin = open_room().admin
+    admin.send(Server.people.invite("cy", "cy@example.com", :counter))
+    cy_id = id_of(admin, "cy")
+    admin.send(Server.assigning.assign(1, "A-1", 1, cy_id))
+    admin.send(Server.people.withdraw(cy_id))
+    tab = admin.open_tab("/inventories/1")
+    expect tab.is_visible("cy can no longer count")
+    tab.click("Take back A-1")
+    tab.click("Take it back")
+    expect tab.is_visible("Assign A-1")
   })
 }

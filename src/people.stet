@@ -5,7 +5,9 @@
 // Nothing here sets a password or an address, since whoever can do that can sign in as anyone, and
 // read what's private to them. People choose their own passwords, by a link that's mailed to them.
 import calls
+import settings
 import server/backend { After, Staff, Tx }
+import server/config
 import server/members
 import server/password_reset
 import ../share/names { UserName }
@@ -18,12 +20,14 @@ import ./state { database, State }
 // If the role went to whoever joined first, a stranger could take over a new server. If no admin
 // can sign in, a new ADMIN_EMAIL adds another, who can then disable the old ones.
 pub fn add_first_admin() {
+  name = UserName.of("{settings.text("ADMIN_NAME") else "Admin"}")
+    else fail config.invalid("ADMIN_NAME", "set it to a name of up to 100 characters")
   members.add_admin_from_env_with(
     "ADMIN_EMAIL",
     "ADMIN_PASSWORD",
     database,
     Role.admin.rank(),
-    (draft, admin) => { draft.state.names.insert(admin.id, "Admin") },
+    (draft, admin) => { draft.state.names.insert(admin.id, name) },
   )
 }
 
@@ -69,10 +73,10 @@ Invitation is backend.Change {
   }
 }
 
-// Removes someone who hasn't accepted, which ends their link and frees their address.
-export mutation withdraw(staff: Staff, edit db: State, edit tx: Tx, id: Text) {
+// Removes someone who hasn't accepted, which ends their link and frees their address. Their name
+// stays, since they may have been given a shelf that still has to be taken back.
+export mutation withdraw(staff: Staff, edit _db: State, edit tx: Tx, id: Text) {
   members.withdraw_invitation(edit tx, id, members.as_staff(staff), database)
-  db.names.remove(id)
 }
 
 export mutation set_role(staff: Staff, edit _db: State, edit tx: Tx, id: Text, role: Role) {
