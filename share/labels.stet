@@ -18,10 +18,16 @@ pub fn tidy(typed: Str) -> Label {
     }
   }
 
-  Label.of(visible.words().list().join(" "))
+  Label.of(unicode.nfc(visible).words().list().join(" "))
     else fail calls.invalid("Enter a label of up to 40 characters.", field: "label")
 }
 
 expect tidy("  ev-24  0113\t") == "EV-24 0113"
 expect tidy("EV\u{2013}24\u{a0}01\u{200b}13") == "EV-24 0113"
 expect tidy("\u{200b}") fails _
+
+// The page tidies a counter's label, and then the server does.
+test "tidying a label again changes nothing" (typed: Text) {
+  once = tidy(each(copy typed, "\u{390}", "e\u{200b}\u{301}")) catch _ { return }
+  expect tidy(once) == once
+}

@@ -98,8 +98,9 @@ dialog.in-cell { text-align: start; white-space: normal }
 .job h2 { margin: 0 }
 .job:hover { border-color: var(--primary) }
 .job .end { margin-inline-start: auto }
-.label-entry { display: flex; flex-direction: row; gap: 0.5rem }
-.label-entry > * { height: 3.25rem; font-size: 1.2rem }
+.label-entry { display: flex; flex-flow: row wrap; gap: 0.5rem }
+.label-entry :is(.field-error, .form-error) { flex-basis: 100% }
+.label-entry :is(input, button) { height: 3.25rem; font-size: 1.2rem }
 .label-entry input { flex: 1; min-width: 0; text-transform: uppercase }
 .label-entry input::placeholder { font-family: var(--font-sans); font-weight: 400; text-transform: none }
 .typed-labels .tag { font-size: 1.1rem; overflow-wrap: anywhere }

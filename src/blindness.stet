@@ -24,7 +24,13 @@ fn replies(user: User, db: State, inventory: Int, shelf: Text) -> Replies {
 }
 
 // The register, the notes, the reports and the log could be any others.
-pub fn register_is_hidden(edit db: State, other: State, user: User, inventory: Int, shelf: Text) -> ProofOnly<Bool> fails nothing {
+pub fn register_is_hidden(
+  edit db: State,
+  other: State,
+  user: User,
+  inventory: Int,
+  shelf: Text,
+) -> ProofOnly<Bool> fails nothing {
   claim result
 
   before = replies(user, db, inventory, shelf)
@@ -36,7 +42,14 @@ pub fn register_is_hidden(edit db: State, other: State, user: User, inventory: I
 }
 
 // Someone else's sheet could say anything, or not be there at all.
-pub fn other_sheets_are_hidden(edit db: State, key: SheetKey, sheet: Sheet?, user: User, inventory: Int, shelf: Text) -> ProofOnly<Bool> fails nothing {
+pub fn other_sheets_are_hidden(
+  edit db: State,
+  key: SheetKey,
+  sheet: Sheet?,
+  user: User,
+  inventory: Int,
+  shelf: Text,
+) -> ProofOnly<Bool> fails nothing {
   claim result
 
   if key.2 == user.id { return proof_only(true) }

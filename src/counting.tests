@@ -151,3 +151,12 @@ test "if a sheet is handed in just as it's taken back, one of the two is refused
     })
   })
 }
+
+test "a label that's too long is explained, and stays in the field" with test_tabs {
+  play(() => {
+    tab = ann_has_a_shelf().ann.client.open_tab("/count/1/A-1")
+    enter(tab, "X".repeat(41))
+    expect tab.has_text(css("body"), "Enter a label of up to 40 characters.")
+    expect tab.value("Label").size == 41 and tab.is_disabled("Hand in")
+  })
+}

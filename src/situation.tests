@@ -4,7 +4,6 @@ import ../share/categories { Category }
 import ./assigning
 import ./counting
 import ./main { play }
-import ./overview
 import ./results { result_of }
 import ./room { open_room }
 
