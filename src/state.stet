@@ -6,13 +6,14 @@ import server/private_rows { Private }
 import server/saved_state
 import server/store
 import ../share/names { ShelfName, UserName }
+import ./changes
 import ./records {
-  Event, Inventory, LabelHash, Review, Package, PackageIndexes, Report, Sheet, SheetIndexes,
+  Event, Inventory, LabelHash, Package, PackageIndexes, Report, Review, Sheet, SheetIndexes,
   SheetKey,
 }
 import ./roles { Role }
 
-// Only access.stet can look inside a Private row.
+// Only access.stet and the rules below can look inside a Private row, as main.stet claims.
 pub type State {
   pub names: store.Table<Text, UserName> = store.Table(),     // by user id
   pub shelves: store.Table<Text, ShelfName> = store.Table(),  // by the name's `unicode.name_key`
@@ -51,7 +52,7 @@ pub State is saved_state.Stored {
   // This runs after every change, whichever mutation made it. If a rule is broken, nothing is
   // saved. Each `proved require` has `stet prove` show that no mutation can break its rule.
   fn rules(before: State, after: State, edit tx: saved_state.Tx) {
-    State { names, shelves, packages, inventories, sheets, reviews, reports, log } = after
+    State { names, shelves: _, packages, inventories, sheets, reviews: _, reports, log } = after
     by_supervisor = roles.is_supervisor(tx.role)
 
     only_own_name = names.all_changes(before.names, (member_id, _, _) => member_id == tx.user_id)
@@ -60,8 +61,7 @@ pub State is saved_state.Stored {
     nobody_made_counter = tx.members.new_roles().all(given => roles.is_supervisor(given.role))
     tx.guard_rule("a supervisor is never made a counter", nobody_made_counter)
 
-    is_register_same = shelves.all_changes(before.shelves, (_, _, _) => false)
-      and packages.all_changes(before.packages, (_, _, _) => false)
+    is_register_same = changes.leaves_register_alone(before, after)
     kept_register =
       tx.keeps_rule("only a supervisor changes the register", is_register_same or by_supervisor)
     proved require kept_register
@@ -78,30 +78,12 @@ pub State is saved_state.Stored {
     kept_log = tx.keeps_rule("the log is never rewritten", log.all_old_rows(before.log, _ => false))
     proved require kept_log
 
-    is_in_turn = inventories.all_changes(before.inventories, (number, old_row, new_row) => {
-      may_change = if old_row is none {
-        before.open_inventory() is none and number == before.inventories.size() + 1
-      } else {
-        before.open_inventory() == number
-      }
-
-      by_supervisor and may_change and new_row is not none
-    })
-
-    kept_turns = tx.keeps_rule(
-      "a supervisor runs one inventory at a time, and one that has ended stays so",
-      is_in_turn,
-    )
+    is_in_turn = changes.takes_inventories_in_turn(before, after, by_supervisor)
+    kept_turns = tx.keeps_rule("a supervisor runs one inventory at a time", is_in_turn)
     proved require kept_turns
 
-    is_assigned = sheets.all_changes(before.sheets, (key, old_sheet, new_sheet) => {
-      if old_sheet is not none and new_sheet is not none { return true }
-      sheet = new_sheet else return by_supervisor
-      by_supervisor and sheet.handed_in_at is none and sheet.writing == records.blank_writing(key.2)
-    })
-
-    kept_assigned =
-      tx.keeps_rule("only a supervisor gives out a sheet, blank, or takes one back", is_assigned)
+    is_assigned = changes.assigns_sheets_fairly(before, after, by_supervisor)
+    kept_assigned = tx.keeps_rule("only a supervisor gives out or takes back a sheet", is_assigned)
     proved require kept_assigned
 
     is_own_writing = sheets.all_changes(before.sheets, (key, old_sheet, new_sheet) => {
@@ -119,12 +101,8 @@ pub State is saved_state.Stored {
     kept_current = tx.keeps_rule("only the open inventory's sheets change", is_current)
     proved require kept_current
 
-    is_reviewable = reviews.all_changes(
-      before.reviews,
-      (key, _, _) => by_supervisor and before.open_inventory() == key.0,
-    )
-    kept_reviews =
-      tx.keeps_rule("only a supervisor writes notes, in the open inventory", is_reviewable)
+    is_reviewable = changes.reviews_only_open_inventory(before, after, by_supervisor)
+    kept_reviews = tx.keeps_rule("only a supervisor reviews an open inventory", is_reviewable)
     proved require kept_reviews
 
     kept_reports =
