@@ -27,6 +27,7 @@ pub fn pair_up(wanted: [Placed], typed: [Placed], ruled_out: RuledOut = Set()) -
   candidates.sort_by(it => (not it.is_same_shelf, it.slips, it.wanted, it.typed))
   var choices = List<Size?>.filled(wanted.size, none), is_taken = List.filled(typed.size, false)
   for candidate in candidates {
+    // A typed label is marked as it's chosen, and so is never chosen again.
     invariant every choice in choices {
       if choice is some(at) { at < typed.size and is_taken[at] }
     }

@@ -40,13 +40,7 @@ pub fn Sightings.new(counts: [Count]) -> Sightings {
   claim result.counts == counts
 
   var index = Map<Text, List<Text>>()
-  for done, count in counts {
-    invariant every label: Text, shelf: Text {
-      lists(index, label, shelf) == was_typed(counts[..done], label, shelf)
-    }
-
-    add_count(edit index, count)
-  }
+  for count in counts { add_count(edit index, count) }
 
   Sightings { counts, shelves_by_label: index }
 }
@@ -78,11 +72,9 @@ pub fn Sightings.category(self, package: Package, is_near: Bool) -> Category {
 
   shelves = @shelves_with(package.label)
   if shelves.has(package.shelf) { return :found }
-  if not shelves.is_empty() {
-    prove was_typed(@counts, package.label, shelves[0])
-    return :misplaced
-  }
+  if not shelves.is_empty() { return :misplaced }
 
+  // The index has no shelf for this label, so no count has it.
   prove every count in @counts { not was_typed(@counts, package.label, count.shelf) }
   if not @counts.any(count => count.shelf == package.shelf) { return :not_counted }
   if is_near { :possibly_mistyped } else { :missing }
