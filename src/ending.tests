@@ -71,6 +71,9 @@ test "a closed inventory's results outlast a restart, a new register and the nex
     expect room.admin.send(Server.ending.abandon(1, "Oops")) fails e
       and e.message == "That inventory has ended."
 
+    expect room.ann.client.send(Server.counting.my_labels(1, "A-1")) fails e
+      and e.kind is :not_found
+
     for label in ["EV-4400", "EV-7700"] {
       room.admin.send(Server.register.remove(Seen.of(listed(room.admin, label)), "Released"))
     }
@@ -117,5 +120,20 @@ test "a count is handed in once, even if the server crashes or its disk fails" {
     expect result_of(room, "EV-7700").0 is :found
     entries = room.admin.send(Server.history.list(none)).entries
     expect entries.count(entry => entry.text == "Handed in Vault, with 1 label.") == 1
+  })
+}
+
+test "the question before closing gives each total in its place" with test_tabs {
+  play(() => {
+    room = open_room()
+    room.count(room.ann, "A-1", "EV-1100 EV-5500")
+    room.count(room.ann, "B-1", "")
+    room.count(room.ann, "Vault", "EV-2200")
+    tab = room.admin.open_tab("/inventories/1")
+    tab.click("Close inventory")
+    expect tab.has_text(
+      css("dialog"),
+      "1 found, 2 misplaced, 0 possibly mistyped and 4 missing, with 0 unknown labels.",
+    )
   })
 }

@@ -39,3 +39,22 @@ test "a sheet counts only once it's handed in, and the screen follows by itself"
     expect tab.is_visible("1 of 3 shelves counted · 7 packages registered · 1 not counted yet")
   })
 }
+
+test "a shelf with all of its own packages doesn't match if it has another's too" with test_tabs {
+  play(() => {
+    room = open_room()
+    room.count(room.ann, "B-1", "EV-5500")
+    room.count(room.ann, "Vault", "EV-7700 EV-66OO")
+    tab = room.admin.open_tab("/inventories/1")
+    expect tab.texts(css(".chips .badge")) == ["1 possibly mistyped", "1 from another shelf"]
+
+    // It's the shelf with the odd label that needs a recount, and Ann has finished both of hers.
+    tab.click("By package")
+    tab.click("Recount Vault for EV-6600")
+    expect tab.texts(css(".choices small")) == ["Already counted it", "Free"]
+    tab.click("Cancel")
+    tab.click("By shelf")
+    tab.click("Assign A-1")
+    expect tab.texts(css(".choices small")) == ["Free", "Free"]
+  })
+}

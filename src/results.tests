@@ -2,8 +2,10 @@ import csv
 import test_tabs { css }
 import server/scenarios
 import ./assigning
+import ./importing
+import ./inventories
 import ./main { play }
-import ./room { Room, counted_room, counter, open_room }
+import ./room { Room, counted_room, counter, open_room, stocked_room }
 
 with scenarios
 
@@ -81,7 +83,6 @@ test "a recount takes the place of the count before it, which is still mentioned
       and why.ends_with("ann had it on A-1 in an earlier count.")
     expect room.admin.send(Server.results.of(1)).unknown.map(it => it.label) == ["OLD-98", "OLD-99"]
 
-    // Al's name sorts first, and their count is the latest all the same.
     room.count(counter("al"), "A-1", "EV-1100")
     expect result_of(room, "EV-1100").0 is :found and result_of(room, "EV-4400").0 is :missing
   })
@@ -137,11 +138,33 @@ test "the report has what needs attention, and its spreadsheet has everything" w
     expect tab.texts(css(".who-counted span:last-child"))
       == ["ann (2), then bo (3)", "bo (5)", "ann (1)"]
 
+    expect tab.texts(css(".who-counted strong + span"))
+      == ["4 registered", "2 registered", "1 registered"]
+
     tab.click("Download CSV")
     file = copy tab.downloads()[0]
     rows = csv.rows(file.text(), ',')
     expect file.name == "inventory-1-open.csv" and rows.size == 1 + 7 + 3
     expect rows[2] == ["EV-2200", "Wallet", "CR-7", "A-1", "Misplaced", "bo found it on B-1.", ""]
     expect rows[8] == ["'=SUM(1)", "", "", "A-1", "Unknown label", "Typed by bo.", ""]
+  })
+}
+
+test "the latest count stands, whichever counter joined first" {
+  play(() => {
+    room = counted_room()
+    room.count(room.ann, "B-1", "EV-5500")
+    expect result_of(room, "EV-6600").0 is :missing
+  })
+}
+
+test "a package that a recount overlooked isn't called a slip for its neighbor" {
+  play(() => {
+    room = stocked_room()
+    _ = room.admin.send(Server.importing.add_all("EV-7701,Vault"))
+    _ = room.admin.send(Server.inventories.start("Spring"))
+    room.count(room.ann, "Vault", "EV-7700")
+    room.count(room.bo, "Vault", "EV-7701")
+    expect result_of(room, "EV-7701") == (:found, "")
   })
 }
