@@ -11,7 +11,7 @@ pub view NoteButton(number: Int, label: Str, note: Remarks) {
   <button
     class="ghost icon small"
     aria-label="Note on {label}"
-    title="Write a note"
+    data-tip="Write a note"
     on.click={@is_editing = true}
   >
     <Icon name={icons.message_square_text}/>
