@@ -3,15 +3,16 @@
 ## Open questions
 The brief is loose here. Each has the answer that the app gives today.
 
-- **What confirms a near match?** Another counter recounts the shelf and types the registered label exactly. If they type the same odd label as the first counter, the package may be mislabeled or may be another package, so it stays a suggestion. If they type neither, the package is missing.
+- **What confirms a near match?** Another counter recounts the shelf and types the registered label exactly. If they type the same odd label as the first counter, the package may be mislabeled or may be another package, so it stays a suggestion, which the supervisor may then rule out. If they type neither, the package is missing.
 - **Which count stands when two disagree?** The latest one of that shelf, in full. The earlier ones stay on record, and a result says when one of them had the package.
+- **Who may recount?** Only someone who hasn't counted that shelf in this inventory. So a room with two counters gets one recount of each shelf.
 - **May the register change during a count?** No. A package that arrives meanwhile is registered afterward, and the supervisor can explain a result with a note.
 - **May an inventory be closed with discrepancies?** Yes, since a real loss never goes away. An unconfirmed near match is then reported as possibly mistyped.
 
 ## Rules that always hold
 A **counter** sees the names of the shelves assigned to them, and the labels on their own sheet until they hand it in. A **supervisor** keeps the register, runs inventories, sees every count that's been handed in, and invites counters. An **admin** is a supervisor who also gives out roles. Nobody joins without an invitation.
 
-1. A counter never sees the register, another counter's count or a result. Nothing that the app tells them depends on any of those, not even whether theirs is a recount.
+1. A counter never sees the register, another counter's count or a result. They get no hint of whether a label is right, and aren't told whether theirs is a recount.
 2. Nobody who has been able to see the register counts. A supervisor can't write on a sheet, and can't be made a counter.
 3. Only a supervisor changes the register, and never while an inventory is open. Each change is logged, and the log is never rewritten.
 4. No two packages have the same label, and every package is on a shelf that exists.
@@ -22,3 +23,18 @@ A **counter** sees the names of the shelves assigned to them, and the labels on 
 9. One typed label accounts for at most one package, so one slip can't hide two losses.
 10. Every registered package ends up in exactly one category: found, misplaced, possibly mistyped or missing. Until its shelf is counted it may be "not counted yet", and an inventory can't be closed while any shelf is uncounted.
 11. Once an inventory has ended, its counts, results and notes never change.
+
+## Other rules that a user would notice
+- Labels are the same if they differ only in case, in the kind of dash, or in extra or invisible spaces. They're shown in capitals.
+- Two labels are near if they're at most one slip apart: a wrong, missing or extra character, or two neighbors swapped. Punctuation doesn't count, and nor do O for 0, I or L for 1, Z for 2, S for 5 and B for 8.
+- A near match is offered only for a package that's typed nowhere, once its own shelf is counted. One on that shelf comes first, then the closest, and then the package whose label sorts first.
+- A package that's typed on its own shelf and on another is found, with a remark. The second sighting may be suggested as a slip for another package.
+- A label that's suggested for a package isn't also listed as unknown.
+- A near match can be ruled out only after two counters have typed it on the same shelf, and that can't be undone. A note never changes a result.
+- A supervisor sees how many labels are on an unfinished sheet, but not which. Taking the shelf back discards them.
+- A sheet takes each label once, and holds up to 5,000. A counter reports a duplicate or unreadable label in their remarks.
+- Sharing out deals the shelves in turn, whatever their size.
+- Someone who is invited can be given a shelf before they join. A counter who is promoted or disabled can't finish theirs, and it waits to be taken back.
+- Every shelf has to be counted before closing, even one with nothing registered. An abandoned inventory needs a reason, and its uncounted packages stay "not counted yet".
+- An import is all or nothing. It adds new shelves, skips a package that's registered with the same details, and refuses one whose details differ.
+- Removing a package needs a reason. A shelf can be removed only when it's empty, and can't be renamed.
