@@ -23,7 +23,7 @@ To check it, run `stet prove --thorough` and `stet test --thorough --scripts`. O
 | A package is found just when its exact label is in its own shelf's count, and misplaced just when it's only in another's. A near match is never enough | Proved for the counts that the comparison is given. Picking each shelf's latest count, and telling possibly mistyped from missing, are only tested |
 | One typed label is suggested for at most one package | Proved for the function that pairs them. What's near, and which labels it's offered, are only tested |
 | Only its own counter writes on a sheet, a supervisor never does, and one that's handed in never changes | Proved for every mutation |
-| A recount is by a different counter | Follows from the last rule, since a counter has one sheet for a shelf. The refusal, and the words that say a slip was confirmed, are tested |
+| A recount is by a different counter | Follows from the rule above, since a counter has one sheet for a shelf. The refusal, and the words that say a slip was confirmed, are tested |
 | Only a supervisor changes the register, never during an inventory, and never without a new log entry. The log is never rewritten | Proved for every mutation. What an entry says is only tested |
 | An inventory starts only when none is open. Once it has ended, its sheets, notes and saved results never change | Proved for every mutation |
 | A supervisor is never made a counter, labels are unique, and each package's shelf exists | Checked on every save |

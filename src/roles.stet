@@ -15,7 +15,14 @@ pub fn with_rank(rank: Int) -> Role {
   Role.all.filter(role => role.rank() <= rank).max_by(role => role.rank()) else :counter
 }
 
-pub fn is_supervisor(rank: Int) -> Bool { rank >= Role.supervisor.rank() }
+pub fn is_supervisor(rank: Int) -> Bool {
+  // The rules and the mutations both ask this, so only this claim would notice a mistake in it.
+  claim every role: Role {
+    if rank == role.rank() { result == (role is not :counter) }
+  }
+
+  rank >= Role.supervisor.rank()
+}
 
 pub fn check_at_least(rank: Int, least: Role) {
   if rank < least.rank() { fail calls.forbidden("You aren't allowed to do that.") }

@@ -29,6 +29,10 @@ pub State is store.Tables
 
 // Only the newest inventory can be open.
 pub fn State.open_inventory(self) -> Int? {
+  // The rules and the mutations both ask this, so only these claims would notice a mistake in it.
+  claim if result is some(number) { @inventories.row(number)?.status == :open }
+  claim (result is none) == (@inventories.row(@inventories.size())?.status != :open)
+
   newest = @inventories.size()
   if @inventories.get(newest)?.status == :open { newest } else { none }
 }
