@@ -92,3 +92,20 @@ test "a screen that's behind can't overwrite or remove a package that has change
       and e.code == "changed_elsewhere"
   })
 }
+
+test "several packages go on one shelf, with only their labels typed" with test_tabs {
+  play(() => {
+    admin = with_two_shelves()
+    tab = admin.open_tab("/register")
+    tab.click("Add a package")
+    tab.type(css("dialog select"), "A-2")
+    for label in ["EV-1", "EV-2", "ev-1"] {
+      tab.type(css("#label-field"), label)
+      tab.press("enter")
+    }
+
+    expect tab.is_visible("EV-1 is already in the register.")
+    expect admin.send(Server.register.list()).map(it => it.details)
+      == [details("EV-1", "A-2"), details("EV-2", "A-2")]
+  })
+}
