@@ -65,6 +65,7 @@ dialog.in-cell { text-align: start; white-space: normal }
 .report li { display: grid; grid-template-columns: 3fr 2fr 5fr; gap: 0.25rem 1rem; margin: 0; padding-block: 0.45rem; break-inside: avoid }
 .report .package-name { min-width: 0 }
 .report .who-counted li { padding-block: 0.15rem }
+.who-counted .remarks { grid-column: 3; margin: 0 }
 .signatures { display: none }
 
 @media screen and (max-width: 40rem) {

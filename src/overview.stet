@@ -14,7 +14,7 @@ pub data TurnSummary {
   counter: Text,
   label_count: Int,
   is_handed_in: Bool,
-  has_remarks: Bool,
+  remarks: Text,
 }
 
 // `tally` is of the packages that are registered on this shelf. `strays` is how many labels were
@@ -84,6 +84,6 @@ fn summary(db: State, turn: Turn) -> TurnSummary {
     counter: account.name_of(db, turn.counter_id),
     label_count: turn.label_count,
     is_handed_in: turn.handed_in is not none,
-    has_remarks: turn.handed_in is some(handed_in) and not handed_in.writing.remarks.is_blank(),
+    remarks: turn.handed_in?.writing.remarks else "",
   }
 }

@@ -135,11 +135,13 @@ test "the report has what needs attention, and its spreadsheet has everything" w
     ]
     expect tab.texts(css(".report .tag"))
       == ["EV-4400", "EV-2200", "EV-3312", "=SUM(1)", "OLD-98", "OLD-99"]
-    expect tab.texts(css(".who-counted span:last-child"))
+    expect tab.texts(css(".who-counted span:last-of-type"))
       == ["ann (2), then bo (3)", "bo (5)", "ann (1)"]
 
     expect tab.texts(css(".who-counted strong + span"))
       == ["4 registered", "2 registered", "1 registered"]
+
+    expect tab.texts(css(".who-counted .remarks")) == ["ann: The knife's seal is torn."]
 
     tab.click("Download CSV")
     file = copy tab.downloads()[0]

@@ -92,7 +92,7 @@ view TurnLine(turn: TurnSummary, is_recount: Bool, can_count: Bool) {
     <li>
       <Icon name={icons.check}/>
       "{turn.counter} {@prefix}counted {turn.label_count}"
-      if turn.has_remarks { <span class="badge">"Remarks"</span> }
+      if not turn.remarks.is_blank() { <span class="badge">"Remarks"</span> }
     </li>
   } else if can_count {
     <li class="primary">

@@ -85,6 +85,9 @@ view CountersSection(shelves: List<ShelfProgress>) {
           <span>
             {if counts.is_empty() { "Nobody" } else { counts.join(", then ") }}
           </span>
+          for turn in shelf.turns if not turn.remarks.is_blank() {
+            <em class="remarks">"{turn.counter}: {turn.remarks}"</em>
+          }
         </li>
       }
     </ul>
