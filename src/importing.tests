@@ -1,5 +1,5 @@
-import test_tabs { css }
-import server/scenarios
+import test_tabs { BrowserTab, css }
+import server/scenarios { TestClient }
 import ./account { signed_in }
 import ./main { play }
 
@@ -36,4 +36,87 @@ test "one bad row stops the whole import" {
     expect admin.send(Server.history.list(none)).entries.map(it => it.text)
       == ["Imported 1 package into the register."]
   })
+}
+
+// ## The first row
+
+test "unknown headings are refused, and can be corrected in the same dialog" with test_tabs {
+  play(() => {
+    admin = signed_in("admin")
+    text = "Barcode,Location,Description,Case\nEV-1000,A-1,Knife,CR-1"
+    tab = paste_and_import(admin, text)
+    expect packages(admin) == []
+    expect shelf_names(admin) == []
+    expect log_texts(admin) == []
+    expect tab.is_visible(looks_like_headings(1))
+    expect tab.value(css("textarea")) == text
+
+    tab.type(css("textarea"), text.replace("Barcode", "Label"))
+    tab.click("Import them")
+    expect tab.is_visible("Added 1 package and 1 shelf.")
+    expect packages(admin) == ["EV-1000|A-1|Knife|CR-1"]
+    expect shelf_names(admin) == ["A-1"]
+  })
+}
+
+test "a first row that's neither headings nor a package is named" {
+  play(() => {
+    admin = signed_in("admin")
+    for (text, row_number) in [
+      (",,\nItem No,Description,Bin\nEV-1000,Knife,A-1", 2),
+      ("Label,Bin\nEV-1000,A-1", 1),
+      ("Barcode,Description,Location\nEV-1000,Knife,A-1", 1),
+      ("SAFE,Vault,Cash box", 1),
+    ] {
+      expect admin.send(Server.importing.add_all(text)) fails e
+        and e.message == looks_like_headings(row_number)
+      expect packages(admin) == [] and shelf_names(admin) == [] and log_texts(admin) == []
+    }
+  })
+}
+
+test "a label with no digit is imported below a package" {
+  play(() => {
+    admin = signed_in("admin")
+    _ = admin.send(Server.importing.add_all("EV-1000,A-1,Case,CR-1\nSAFE,A-1,Cash box,CR-2"))
+    expect packages(admin) == ["EV-1000|A-1|Case|CR-1", "SAFE|A-1|Cash box|CR-2"]
+    expect shelf_names(admin) == ["A-1"]
+  })
+}
+
+test "a label with no digit is imported below headings" {
+  play(() => {
+    admin = signed_in("admin")
+    _ = admin.send(Server.importing.add_all("Label,Shelf,Description\nSAFE,Vault,Cash box"))
+    expect packages(admin) == ["SAFE|Vault|Cash box|"]
+  })
+}
+
+// ## Helpers
+
+fn looks_like_headings(row_number: Int) -> Text {
+  "Row {row_number}: It looks like headings, but doesn't name both the label and the shelf column. "
+    + "The app knows these headings: Label, Shelf or Location, Description, and Case or Case Number. "
+    + "If it's a package, put headings above it. Nothing was imported."
+}
+
+fn paste_and_import(admin: TestClient, text: Str) -> BrowserTab {
+  tab = admin.open_tab("/register")
+  tab.click("Import")
+  tab.type(css("textarea"), text)
+  tab.click("Import them")
+  tab
+}
+
+fn packages(admin: TestClient) -> List<Text> {
+  details = admin.send(Server.register.list()).map(it => it.details)
+  details.map(it => "{it.label}|{it.shelf}|{it.description}|{it.case_number}").sorted()
+}
+
+fn shelf_names(admin: TestClient) -> List<Text> {
+  admin.send(Server.shelves.list()).map(it => it.name)
+}
+
+fn log_texts(admin: TestClient) -> List<Text> {
+  admin.send(Server.history.list(none)).entries.map(it => it.text)
 }
