@@ -92,6 +92,56 @@ test "a label with no digit is imported below headings" {
   })
 }
 
+// "²" and "٣" aren't among the digits 0 to 9.
+table Cell    | text: Str {
+  blank       | " "
+  label       | " LABEL"
+  shelf       | "Shelf"
+  location    | "location"
+  word        | "Item No"
+  other_digit | "m²٣"
+  zero        | "0-A"
+  nine        | "BIN 9"
+}
+
+test "a first row is headings, or is a package with a digit, or else nothing changes" (
+  cells: [Cell; 3],
+  has_blank_row: Bool,
+  has_tabs: Bool,
+) {
+  set_time_limit(5m)
+  separator = if has_tabs { "\t" } else { "," }
+  above = if has_blank_row { " {separator}{separator}\n" } else { "" }
+  first_row = cells.map(cell => cell.text).join(separator)
+
+  // The second row is the same package whichever columns it's read from.
+  text = "{above}{first_row}\nSAFE{separator}SAFE{separator}SAFE"
+  play(() => {
+    admin = signed_in("admin")
+    _ = admin.send(Server.importing.add_all("EV-1,A-1"))
+    before = (packages(admin), shelf_names(admin), log_texts(admin))
+    var refusal: Text? = none
+    _ = admin.send(Server.importing.add_all(text)) catch problem { refusal = problem.message }
+    labels = admin.send(Server.register.list()).map(it => "{it.details.label}").sorted()
+
+    if cells.has(:label) and (cells.has(:shelf) or cells.has(:location)) {
+      expect labels == ["EV-1", "SAFE"]
+      expect shelf_names(admin) == ["A-1", "SAFE"]
+    } else if cells[0] is not (:zero | :nine) {
+      blank_rows = [has_blank_row, cells.all(cell => cell is :blank)].count(it => it)
+      expect refusal == looks_like_headings(blank_rows + 1)
+    } else if cells[1] is :blank {
+      expect refusal is some(message) and message.contains("It needs a shelf's name")
+    } else {
+      expect labels == [cells[0].text, "EV-1", "SAFE"]
+    }
+
+    if refusal is not none {
+      expect (packages(admin), shelf_names(admin), log_texts(admin)) == before
+    }
+  })
+}
+
 // ## Helpers
 
 fn looks_like_headings(row_number: Int) -> Text {

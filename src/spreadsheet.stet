@@ -15,6 +15,13 @@ data Columns { label: Int, shelf: Int, description: Int?, case_number: Int? }
 const usual_columns = Columns { label: 0, shelf: 1, description: 2, case_number: 3 }
 
 pub fn read_rows(text: Str) -> List<Row> {
+  // A row with no digit in its first cell is read as a package only below headings or a package.
+  claim before read_row(_, cells, _) {
+    headings returned some(_)
+      or read_row returned _
+      or (cells.size > 0 and any byte in cells[0].bytes { '0' <= byte <= '9' })
+  }
+
   var reader = csv.reader(text, csv.guess_separator(text)), rows = List<Row>()
   var columns: Columns? = none
   while next_row(edit reader) {
