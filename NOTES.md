@@ -23,6 +23,8 @@ A **counter** sees the names of the shelves assigned to them, and the labels on 
 9. One typed label accounts for at most one package, so one slip can't hide two losses.
 10. Every registered package ends up in exactly one category: found, misplaced, possibly mistyped or missing. Until its shelf is counted it may be "not counted yet", and an inventory can't be closed while any shelf is uncounted.
 11. Once an inventory has ended, its counts, results and notes never change.
+12. An import's first row never becomes a package or a shelf if its first cell has no digit, 0 to 9. Blank rows above it don't count.
+13. A refused import changes nothing in the register, the shelves or the log.
 
 ## Other rules that a user would notice
 - Labels are the same if they differ only in case, in the kind of dash, or in extra or invisible spaces. They're shown in capitals.
@@ -36,5 +38,5 @@ A **counter** sees the names of the shelves assigned to them, and the labels on 
 - Sharing out deals the shelves in turn, whatever their size.
 - Someone who is invited can be given a shelf before they join. A counter who is promoted or disabled can't finish theirs, and it waits to be taken back.
 - Every shelf has to be counted before closing, even one with nothing registered. An abandoned inventory needs a reason, and its uncounted packages stay "not counted yet".
-- An import is all or nothing. It adds new shelves, skips a package that's registered with the same details, and refuses one whose details differ.
+- An import adds new shelves, skips a package that's registered with the same details, and refuses one whose details differ.
 - Removing a package needs a reason. A shelf can be removed only when it's empty, and can't be renamed.

@@ -15,6 +15,14 @@ Sign in at http://127.0.0.1:8081. The server starts without those settings too, 
 
 To check it, run `stet prove --thorough` and `stet test --thorough --scripts`. One script needs Python 3.
 
+## Importing a spreadsheet
+The app knows the headings Label, Shelf or Location, Description, and Case or Case Number, in any order and whatever their capitals. The first row that isn't blank decides how the spreadsheet is read:
+- If it names both the label and the shelf column, it's the headings.
+- Otherwise it's a package if its first cell has a digit, 0 to 9. The columns are then label, shelf, description and case number.
+- Otherwise nothing is imported, and the text stays in the dialog to be corrected.
+
+The rule has two limits. Unknown headings with a digit in the first cell, such as `Column 1,Column 2`, still pass for a package. And a list whose first label has no digit, such as SAFE, needs headings.
+
 ## What's proved, and what's tested
 | Rule | How it's checked |
 |-|-|
@@ -26,6 +34,8 @@ To check it, run `stet prove --thorough` and `stet test --thorough --scripts`. O
 | A recount is by a different counter | Follows from the rule above, since a counter has one sheet for a shelf. The refusal, and the words that say a slip was confirmed, are tested |
 | Only a supervisor changes the register, never during an inventory, and never without a new log entry. The log is never rewritten | Proved for every mutation. What an entry says is only tested |
 | An inventory starts only when none is open. Once it has ended, its sheets, notes and saved results never change | Proved for every mutation |
+| An import's first row never becomes a package or a shelf unless its first cell has a digit | Proved for the function that reads the rows: it never reads a package from such a row. Splitting the text into cells, recognizing headings, accepting a good first row and saving just the rows that were read are only tested |
+| A refused import changes nothing in the register, the shelves or the log | Tested |
 | A supervisor is never made a counter, labels are unique, and each package's shelf exists | Checked on every save |
 
 Nothing about the page is proved. Its tests read back the totals, lists and reports, and others cover stale screens, races, lost replies and crashes. test/large_room.py runs an inventory of 20,000 packages through the built server.

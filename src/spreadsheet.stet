@@ -25,10 +25,17 @@ pub fn read_rows(text: Str) -> List<Row> {
   var reader = csv.reader(text, csv.guess_separator(text)), rows = List<Row>()
   var columns: Columns? = none
   while next_row(edit reader) {
+    invariant columns is none or headings returned some(_) or read_row returned _
     if reader.row.all(cell => cell.is_blank()) { continue }
     if columns is none {
       columns = headings(reader.row)
       if columns is not none { continue }
+
+      // Headings that aren't known would otherwise be registered, and later reported as missing.
+      if not reader.row[0].bytes.any(byte => byte.is_digit()) {
+        fail refusal(reader.row_number, unknown_headings)
+      }
+
       columns = usual_columns
     }
 
@@ -48,6 +55,11 @@ fn next_row(edit reader: csv.Reader) -> Bool {
     fail refusal(problem.line, "It can't be read, since {problem.kind.message()}.")
   }
 }
+
+const unknown_headings =
+  "It looks like headings, but doesn't name both the label and the shelf column. "
+    + "The app knows these headings: Label, Shelf or Location, Description, and Case or Case Number. "
+    + "If it's a package, put headings above it."
 
 // Returns none if these cells aren't headings.
 fn headings(cells: [Text]) -> Columns? {
