@@ -1,4 +1,4 @@
-import test_tabs { BrowserTab, css }
+import test_tabs { BrowserTab, css, wait }
 import server/scenarios { TestClient }
 import ./account { signed_in }
 import ./main { play }
@@ -139,6 +139,20 @@ test "a first row is headings, or is a package with a digit, or else nothing cha
     if refusal is not none {
       expect (packages(admin), shelf_names(admin), log_texts(admin)) == before
     }
+  })
+}
+
+// ## Columns that are left out
+
+test "an import names the columns that it left out, until that's dismissed" with test_tabs {
+  play(() => {
+    admin = signed_in("admin")
+    tab = paste_and_import(admin, "Officer,Label,Location,Case No,\nLi,EV-1000,A-1,CR-1,")
+    expect packages(admin) == ["EV-1000|A-1||"]
+    message = "Added 1 package and 1 shelf. Left out 2 columns: “Officer”, “Case No”."
+    expect tab.is_visible(message)
+    wait(1m)
+    expect tab.is_visible(message)
   })
 }
 
