@@ -156,6 +156,46 @@ test "an import names the columns that it left out, until that's dismissed" with
   })
 }
 
+table Heading | text: Str {
+  blank       | " "
+  label       | "Label"
+  shelf       | "Shelf"
+  location    | "LOCATION"
+  description | "Description"
+  case        | "case"
+  case_number | "Case Number"
+  unknown     | " Case No "
+}
+
+type Headings = List<Heading> where it.size <= 4
+
+test "each column with a heading is either saved or named as left out" (
+  before: Headings,
+  after: Headings,
+) with test_tabs {
+  set_time_limit(5m)
+  titles = (before + [Heading.shelf, :label] + after).map(heading => heading.text)
+  cells = List.filled_by(titles.size, column => "CELL-{column}")
+  play(() => {
+    admin = signed_in("admin")
+    tab = paste_and_import(admin, "{titles.join(",")}\n{cells.join(",")}")
+    [saved] = packages(admin) else panic("it should add one package")
+    var lost = List<Text>()
+    for column, title in titles {
+      if not title.is_blank() and not saved.contains(cells[column]) {
+        lost.push("“{title.trim()}”")
+      }
+    }
+
+    var message = "Added 1 package and 1 shelf."
+    if not lost.is_empty() {
+      message.add(" Left out {lost.size.with_noun("column", "columns")}: {lost.join(", ")}.")
+    }
+
+    expect tab.is_visible(message)
+  })
+}
+
 // ## Helpers
 
 fn looks_like_headings(row_number: Int) -> Text {
