@@ -17,7 +17,7 @@ To check it, run `stet prove --thorough` and `stet test --thorough --scripts`. O
 
 ## Importing a spreadsheet
 The app knows the headings Label, Shelf or Location, Description, and Case or Case Number, in any order and whatever their capitals. The first row that isn't blank decides how the spreadsheet is read:
-- If it names both the label and the shelf column, it's the headings.
+- If it names both the label and the shelf column, it's the headings. The import's message then names each column that it left out, apart from those with a blank heading.
 - Otherwise it's a package if its first cell has a digit, 0 to 9. The columns are then label, shelf, description and case number.
 - Otherwise nothing is imported, and the text stays in the dialog to be corrected.
 
@@ -35,7 +35,7 @@ The rule has two limits. Unknown headings with a digit in the first cell, such a
 | Only a supervisor changes the register, never during an inventory, and never without a new log entry. The log is never rewritten | Proved for every mutation. What an entry says is only tested |
 | An inventory starts only when none is open. Once it has ended, its sheets, notes and saved results never change | Proved for every mutation |
 | An import's first row never becomes a package or a shelf unless its first cell has a digit | Proved for the function that reads the rows: it never reads a package from such a row. Splitting the text into cells, recognizing headings, accepting a good first row and saving just the rows that were read are only tested |
-| A refused import changes nothing in the register, the shelves or the log | Tested |
+| A refused import changes nothing in the register, the shelves or the log, and one that succeeds names each column with a heading that it left out | Tested |
 | A supervisor is never made a counter, labels are unique, and each package's shelf exists | Checked on every save |
 
 Nothing about the page is proved. Its tests read back the totals, lists and reports, and others cover stale screens, races, lost replies and crashes. test/large_room.py runs an inventory of 20,000 packages through the built server.

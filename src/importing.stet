@@ -6,16 +6,17 @@ import ./history
 import ./records
 import ./register { Details }
 import ./shelves
-import ./spreadsheet
+import ./spreadsheet { Contents }
 import ./state { State }
 
-pub data Imported { added: Int, already_there: Int, new_shelves: Int }
+// `left_out` has the heading of each column that wasn't imported.
+pub data Imported { added: Int, already_there: Int, new_shelves: Int, left_out: List<Text> }
 
 export mutation add_all(staff: Staff, edit db: State, edit tx: Tx, text: Text) -> Imported {
   access.check_unlocked(db)
   (packages_before, shelves_before) = (db.packages.size(), db.shelves.size())
   var first_rows = Map<Text, Int>()
-  rows = spreadsheet.read_rows(text)
+  Contents { rows, left_out } = spreadsheet.read_rows(text)
   for row in rows {
     label = add_unless_there(staff, edit db, edit tx, row.details) catch problem {
       fail spreadsheet.refusal(row.number, problem.message)
@@ -38,6 +39,7 @@ export mutation add_all(staff: Staff, edit db: State, edit tx: Tx, text: Text) -
     added,
     already_there: rows.size - added,
     new_shelves: db.shelves.size() - shelves_before,
+    left_out,
   }
 }
 

@@ -9,12 +9,15 @@ import ./register { Details }
 // `number` is the one that the spreadsheet shows beside the row.
 pub data Row { number: Int, details: Details }
 
+// `left_out` has the heading of each column that wasn't read.
+pub data Contents { rows: List<Row>, left_out: List<Text> }
+
 data Columns { label: Int, shelf: Int, description: Int?, case_number: Int? }
 
 // With no headings, the columns are in this order.
 const usual_columns = Columns { label: 0, shelf: 1, description: 2, case_number: 3 }
 
-pub fn read_rows(text: Str) -> List<Row> {
+pub fn read_rows(text: Str) -> Contents {
   // A row with no digit in its first cell is read as a package only below headings or a package.
   claim before read_row(_, cells, _) {
     headings returned some(_)
@@ -23,13 +26,17 @@ pub fn read_rows(text: Str) -> List<Row> {
   }
 
   var reader = csv.reader(text, csv.guess_separator(text)), rows = List<Row>()
-  var columns: Columns? = none
+  var columns: Columns? = none, left_out = List<Text>()
   while next_row(edit reader) {
     invariant columns is none or headings returned some(_) or read_row returned _
+
     if reader.row.all(cell => cell.is_blank()) { continue }
     if columns is none {
       columns = headings(reader.row)
-      if columns is not none { continue }
+      if columns is some(named) {
+        left_out = unread_headings(reader.row, named)
+        continue
+      }
 
       // Headings that aren't known would otherwise be registered, and later reported as missing.
       if not reader.row[0].bytes.any(byte => byte.is_digit()) {
@@ -43,7 +50,7 @@ pub fn read_rows(text: Str) -> List<Row> {
   }
 
   if rows.is_empty() { fail calls.invalid("There are no packages in that.") }
-  rows
+  Contents { rows, left_out }
 }
 
 pub fn refusal(row_number: Int, problem: Str) -> calls.CallError {
@@ -72,6 +79,18 @@ fn headings(cells: [Text]) -> Columns? {
   }
 }
 
+// This goes by position, since of two columns with the same heading only the first is read.
+fn unread_headings(cells: [Text], columns: Columns) -> List<Text> {
+  Columns { label, shelf, description, case_number } = columns
+  used = [some(label), some(shelf), description, case_number]
+  var unread = List<Text>()
+  for column, cell in cells {
+    if not used.has(column) and not cell.is_blank() { unread.push(unicode.trim(cell)) }
+  }
+
+  unread
+}
+
 fn read_row(number: Int, cells: [Text], columns: Columns) -> Row {
   details = Details {
     label: Label.of(cell_at(cells, columns.label))
@@ -96,10 +115,10 @@ fn cell_at(cells: [Text], column: Int?) -> Text {
 
 test "columns are found by their headings, or else by their order" {
   knife = Details { label: "EV-1", shelf: "A-1", case_number: "CR-7", description: "Knife, 8 in" }
-  expect read_rows("EV-1\tA-1\tKnife, 8 in\tCR-7\n") == [Row { number: 1, details: knife }]
+  expect read_rows("EV-1\tA-1\tKnife, 8 in\tCR-7\n").rows == [Row { number: 1, details: knife }]
   with_headings =
     "Case Number,Officer,Location,Label,Description\n,,,,\nCR-7,Li,A-1,EV-1,\"Knife, 8 in\""
-  expect read_rows(with_headings) == [Row { number: 3, details: knife }]
+  expect read_rows(with_headings).rows == [Row { number: 3, details: knife }]
 }
 
 test "a row that can't be read is named" {

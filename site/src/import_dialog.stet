@@ -19,7 +19,13 @@ pub view ImportDialog(on.close) {
     <form
       on.submit={
         imported = await Server.importing.add_all(@text)
-        toasts.show(summary(imported), kind: :success)
+        if imported.left_out.is_empty() {
+          toasts.show(summary(imported), kind: :success)
+        } else {
+          // This stays until it's dismissed, since nothing else says what was left out.
+          toasts.show(summary(imported), kind: :warning, duration: 0s)
+        }
+
         on.close()
       }
     >
@@ -62,6 +68,11 @@ fn summary(imported: Imported) -> Text {
 
   if imported.already_there > 0 {
     text.add(", and skipped {imported.already_there} already registered")
+  }
+
+  if not imported.left_out.is_empty() {
+    names = imported.left_out.map(heading => "“{heading}”")
+    text.add(". Left out {names.size.with_noun("column", "columns")}: {names.join(", ")}")
   }
 
   "{text}."

@@ -17,7 +17,7 @@ pub view Layout(children: view()) {
   // share a device, so nothing that's typed is stored on it.
   <div class.signed-out={Server.session_ended} data-never-store="">children()</div>
   <dialog.ConfirmDialog/>
-  <toasts.ToastList/>
+  <toasts.ToastList class="screen-only"/>
   <tooltips.Tooltips/>
 
   // The last title wins, and the screen's may be private.
