@@ -121,6 +121,19 @@ test "columns are found by their headings, or else by their order" {
   expect read_rows(with_headings).rows == [Row { number: 3, details: knife }]
 }
 
+test "pasted cells aren't split at the commas in a description" {
+  expect read_rows("SAFE\tA-1\tCash, keys, cards, ID") fails e
+    and e.message.starts_with("Row 1: It looks like headings")
+  rows = read_rows("EV-1\tA-1\tCash, keys, cards, ID\nEV-2\tA-1\tKnife, 8 in").rows
+  expect rows.map(row => "{row.details.label} on {row.details.shelf}")
+    == ["EV-1 on A-1", "EV-2 on A-1"]
+}
+
+test "a CSV file isn't split at a tab in one of its cells" {
+  text = each("\tEV-1\t,A-1,Knife,CR-7", "\"EV\t1\",A-1", "EV-1,A-1,Knife\t8 in")
+  expect read_rows(text).rows[0].details.shelf == "A-1"
+}
+
 test "a row that can't be read is named" {
   expect read_rows("EV-1,A-1\nEV-2\n") fails e and e.message.starts_with("Row 2: It needs a shelf")
   expect read_rows("EV-1,A-1\n\"EV-2,A-1") fails e and e.message.starts_with("Row 2: It can't be")
