@@ -129,6 +129,28 @@ test "pasted cells aren't split at the commas in a description" {
     == ["EV-1 on A-1", "EV-2 on A-1"]
 }
 
+table Mark  | text: Str {
+  comma     | ", "
+  semicolon | "; "
+  bar       | " | "
+}
+
+type Marks = List<Mark> where it.size <= 8
+
+test "pasted rows read back as they were, however they're punctuated" (
+  first: Marks,
+  later: List<Marks>,
+) {
+  var text = "", wanted = List<Details>()
+  for i, marks in [first] + later {
+    description = marks.map(mark => "key{mark.text}").join("") + "ring"
+    text.add("EV-{i}\tA-1\t{description}\n")
+    wanted.push(Details { label: "EV-{i}", shelf: "A-1", case_number: "", description })
+  }
+
+  expect read_rows(text).rows.map(row => row.details) == wanted
+}
+
 test "a CSV file isn't split at a tab in one of its cells" {
   text = each("\tEV-1\t,A-1,Knife,CR-7", "\"EV\t1\",A-1", "EV-1,A-1,Knife\t8 in")
   expect read_rows(text).rows[0].details.shelf == "A-1"
