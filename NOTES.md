@@ -39,5 +39,6 @@ A **counter** sees the names of the shelves assigned to them, and the labels on 
 - Someone who is invited can be given a shelf before they join. A counter who is promoted or disabled can't finish theirs, and it waits to be taken back.
 - Every shelf has to be counted before closing, even one with nothing registered. An abandoned inventory needs a reason, and its uncounted packages stay "not counted yet".
 - An import adds new shelves, skips a package that's registered with the same details, and refuses one whose details differ.
+- An import guesses whether commas, semicolons, tabs or bars separate its cells. If the guess would leave a tab in the middle of an unquoted first cell, it's tabs.
 - If two headings mean the same, such as Shelf and Location, an import reads the first and names the other as left out. A message that names left-out columns stays until it's dismissed.
 - Removing a package needs a reason. A shelf can be removed only when it's empty, and can't be renamed.

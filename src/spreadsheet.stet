@@ -25,7 +25,7 @@ pub fn read_rows(text: Str) -> Contents {
       or (cells.size > 0 and any byte in cells[0].bytes { '0' <= byte <= '9' })
   }
 
-  var reader = csv.reader(text, csv.guess_separator(text)), rows = List<Row>()
+  var reader = csv.reader(text, separator_of(text)), rows = List<Row>()
   var columns: Columns? = none, left_out = List<Text>()
   while next_row(edit reader) {
     invariant columns is none or headings returned some(_) or read_row returned _
@@ -55,6 +55,14 @@ pub fn read_rows(text: Str) -> Contents {
 
 pub fn refusal(row_number: Int, problem: Str) -> calls.CallError {
   calls.invalid("Row {row_number}: {problem} Nothing was imported.")
+}
+
+// The commas in a pasted description can outnumber the tabs, and mislead the guess. That shows as a
+// tab in the middle of a first cell that isn't quoted.
+fn separator_of(text: Str) -> csv.Separator {
+  guess = csv.guess_separator(text)
+  first_cell = unicode.trim(text.cut(guess).0)
+  if first_cell.has('\t') and not first_cell.starts_with("\"") { '\t' } else { guess }
 }
 
 fn next_row(edit reader: csv.Reader) -> Bool {
