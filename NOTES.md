@@ -1,13 +1,16 @@
 # Notes
 
 ## Open questions
-The brief is loose here. Each has the answer that the app gives today.
+- **Should an import ask for its separator when two would fit?** Today it guesses. `SAFE;A-1;Cash, keys, cards, ID` alone is split at its commas, so its first cell is `SAFE;A-1;Cash`, which has a digit and becomes a label. A row of headings above it avoids that.
 
+## Rules that the owner has decided
 - **What confirms a near match?** Another counter recounts the shelf and types the registered label exactly. If they type the same odd label as the first counter, the package may be mislabeled or may be another package, so it stays a suggestion, which the supervisor may then rule out. If they type neither, the package is missing.
 - **Which count stands when two disagree?** The latest one of that shelf, in full. The earlier ones stay on record, and a result says when one of them had the package.
 - **Who may recount?** Only someone who hasn't counted that shelf in this inventory. So a room with two counters gets one recount of each shelf.
 - **May the register change during a count?** No. A package that arrives meanwhile is registered afterward, and the supervisor can explain a result with a note.
 - **May an inventory be closed with discrepancies?** Yes, since a real loss never goes away. An unconfirmed near match is then reported as possibly mistyped.
+- **Can a shelf be renamed?** No.
+- **Does the app know people?** No, only accounts. So it can't tell when one person has two.
 
 ## Rules that always hold
 A **counter** sees the names of the shelves assigned to them, and the labels on their own sheet until they hand it in. A **supervisor** keeps the register, runs inventories, sees every count that's been handed in, and invites counters. An **admin** is a supervisor who also gives out roles. Nobody joins without an invitation.
@@ -41,4 +44,4 @@ A **counter** sees the names of the shelves assigned to them, and the labels on 
 - An import adds new shelves, skips a package that's registered with the same details, and refuses one whose details differ.
 - An import guesses whether commas, semicolons, tabs or bars separate its cells. If the guess would leave a tab in the middle of an unquoted first cell, it's tabs.
 - If two headings mean the same, such as Shelf and Location, an import reads the first and names the other as left out. A message that names left-out columns stays until it's dismissed.
-- Removing a package needs a reason. A shelf can be removed only when it's empty, and can't be renamed.
+- Removing a package needs a reason. A shelf can be removed only when it's empty.
