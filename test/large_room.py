@@ -70,6 +70,8 @@ def run_inventory():
         for position in range(PER_SHELF)
     ]
     admin.call("importing/add_all", text="\n".join(rows))
+    again = admin.call("importing/add_all", text="\n".join(["Label,Shelf,Description,Case,Officer"] + rows))
+    assert again == {"added": 0, "already_there": len(rows), "new_shelves": 0, "left_out": ["Officer"]}, again
     assert len(admin.call("register/list")) == SHELVES * PER_SHELF
     admin.call("inventories/start", title="Large")
     admin.call("assigning/share_out", inventory=1, counter_ids=[ann_id])
