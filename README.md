@@ -34,7 +34,7 @@ The rule has two limits. Unknown headings with a digit in the first cell, such a
 | A recount is by a different counter | Follows from the rule above, since a counter has one sheet for a shelf. The refusal, and the words that say a slip was confirmed, are tested |
 | Only a supervisor changes the register, never during an inventory, and never without a new log entry. The log is never rewritten | Proved for every mutation. What an entry says is only tested |
 | An inventory starts only when none is open. Once it has ended, its sheets, notes and saved results never change | Proved for every mutation |
-| An import's first row never becomes a package or a shelf unless its first cell has a digit | Proved for the function that reads the rows: it never reads a package from such a row. Splitting the text into cells, recognizing headings, accepting a good first row and saving just the rows that were read are only tested |
+| An import's first row never becomes a package or a shelf unless its first cell has a digit | Proved for the function that reads the rows, when it finds no headings that it knows. Splitting the text into cells, recognizing and skipping known headings, accepting a good first row and saving just the rows that were read are only tested |
 | A refused import changes nothing in the register, the shelves or the log, and one that succeeds names each column with a heading that it left out | Tested |
 | A supervisor is never made a counter, labels are unique, and each package's shelf exists | Checked on every save |
 
