@@ -1,5 +1,7 @@
 // Finds typed labels that may be slips for registered ones. What it finds is only ever a
 // suggestion.
+part proofs/near_match
+
 import unicode
 
 // A label, and the shelf where it's registered or where it was typed.
@@ -11,28 +13,88 @@ pub type RuledOut = Set<(Text, Text)>
 // `wanted` and `typed` are positions in the two lists.
 data Candidate { wanted: Size, typed: Size, is_same_shelf: Bool, slips: Int }
 
+// What "near" means. The code below finds the same pairs in a faster way.
+pub spec fn are_near(a: Str, b: Str) -> Bool { is_within_a_slip(as_read(a), as_read(b)) }
+
+// Punctuation doesn't count, and nor do the letters that are misread as digits.
+spec fn as_read(label: Str) -> [Char] {
+  label.chars.list().filter(c => unicode.is_letter(c) or unicode.is_digit(c)).map(c => match c {
+    'O' => '0'
+    'I' | 'L' => '1'
+    'Z' => '2'
+    'S' => '5'
+    'B' => '8'
+    else => c
+  })
+}
+
+spec fn is_within_a_slip(a: [Char], b: [Char]) -> Bool {
+  a == b or any at in 0..max(a.size, b.size) { slips_at(a, b, at) }
+}
+
+// The two agree apart from a character at this place that's wrong, missing or extra, or is swapped
+// with the next.
+spec fn slips_at(a: [Char], b: [Char], at: Int) -> Bool {
+  if not (0 <= at <= min(a.size, b.size) and a[..at] == b[..at]) { return false }
+  is_wrong = at < a.size and at < b.size and a[at + 1..] == b[at + 1..]
+  is_missing = at < a.size and a[at + 1..] == b[at..]
+  is_extra = at < b.size and a[at..] == b[at + 1..]
+  is_swapped = at + 1 < a.size
+    and at + 1 < b.size
+    and a[at] == b[at + 1]
+    and a[at + 1] == b[at]
+    and a[at + 2..] == b[at + 2..]
+  is_wrong or is_missing or is_extra or is_swapped
+}
+
+pub spec fn may_pair(wanted: Placed, typed: Placed, ruled_out: RuledOut) -> Bool {
+  are_near(wanted.label, typed.label) and not ruled_out.has((wanted.label, typed.label))
+}
+
 // For each wanted label, returns the position of the typed one that it's paired with. A match on
 // the label's own shelf comes first, and then the closest.
 pub fn pair_up(wanted: [Placed], typed: [Placed], ruled_out: RuledOut = Set()) -> List<Size?> {
   claim result.size == wanted.size
-  claim every choice in result {
-    if choice is some(at) { at < typed.size }
+  claim every i, choice in result {
+    if choice is some(at) {
+      at < typed.size and may_pair(wanted[i], typed[at], ruled_out)
+    }
   }
 
   // One typed label never stands for two packages.
   claim are_distinct(result)
 
+  // A label goes without a match only if all those that would do have been given to others.
+  claim every i, choice in result {
+    every at, other in typed {
+      if choice is none and may_pair(wanted[i], other, ruled_out) { result.has(some(at)) }
+    }
+  }
+
   var candidates = all_candidates(wanted, typed)
   candidates.retain(it => not ruled_out.has((wanted[it.wanted].label, typed[it.typed].label)))
   candidates.sort_by(it => (not it.is_same_shelf, it.slips, it.wanted, it.typed))
   var choices = List<Size?>.filled(wanted.size, none), is_taken = List.filled(typed.size, false)
-  for candidate in candidates {
+  prove every i, a in wanted {
+    every j, b in typed {
+      if may_pair(a, b, ruled_out) { has_pair(candidates, i, j) }
+    }
+  }
+
+  for done, candidate in candidates {
     // A typed label is marked as it's chosen, and so is never chosen again.
     invariant every choice in choices {
       if choice is some(at) { at < typed.size and is_taken[at] }
     }
 
     invariant are_distinct(choices)
+    invariant every at in 0..typed.size {
+      if is_taken[at] { choices.has(some(at)) }
+    }
+
+    invariant every it in candidates[..done] {
+      choices[it.wanted] is not none or is_taken[it.typed]
+    }
 
     if choices[candidate.wanted] is not none or is_taken[candidate.typed] { continue }
     choices[candidate.wanted] = candidate.typed
@@ -51,15 +113,38 @@ spec fn are_distinct(choices: [Size?]) -> Bool {
 // Two outlines that are one slip apart are equal once at most a character is left out of each. So
 // this looks those up, and needn't compare every label with every other.
 fn all_candidates(wanted: [Placed], typed: [Placed]) -> List<Candidate> {
-  typed_outlines = typed.map(it => outline(it.label))
-  var positions = Map<List<Char>, List<Size>>(), candidates = List<Candidate>()
-  for at, whole in typed_outlines {
-    for part in shortenings(whole) { positions.get_or_insert(part, []).push(at) }
+  claim every it in result {
+    it.wanted < wanted.size
+      and it.typed < typed.size
+      and are_near(wanted[it.wanted].label, typed[it.typed].label)
   }
 
+  claim has_near_pairs(result, wanted, typed)
+
+  typed_outlines = typed.map(it => outline(it.label))
+  positions = positions_by_shortening(typed_outlines)
+  var candidates = List<Candidate>()
   for wanted_at, placed in wanted {
+    invariant has_near_pairs(candidates, wanted[..wanted_at], typed)
+
     whole = outline(placed.label)
-    for typed_at in Set.of(shortenings(whole).flat_map(part => positions.get(part) else [])) {
+    nearby = look_up(whole, positions)
+    prove every j, other in typed_outlines {
+      if is_within_a_slip(whole, other) {
+        any it in nearby { it == j }
+      }
+    } by {
+      near_outlines_share_a_shortening(whole, other)
+    }
+
+    for done, typed_at in nearby {
+      invariant has_near_pairs(candidates, wanted[..wanted_at], typed)
+      invariant every j in nearby[..done] {
+        if j < typed.size and is_within_a_slip(whole, typed_outlines[j]) {
+          has_pair(candidates, wanted_at, j)
+        }
+      }
+
       slips = slips_between(whole, typed_outlines[typed_at]) else continue
       is_same_shelf = placed.shelf == typed[typed_at].shelf
       candidates.push(Candidate { wanted: wanted_at, typed: typed_at, is_same_shelf, slips })
@@ -69,8 +154,42 @@ fn all_candidates(wanted: [Placed], typed: [Placed]) -> List<Candidate> {
   candidates
 }
 
+type Positions = Map<List<Char>, List<Size>>
+
+fn positions_by_shortening(outlines: [List<Char>]) -> Positions {
+  claim lists_all(result, outlines)
+
+  var positions = Positions()
+  for at, whole in outlines {
+    invariant lists_all(positions, outlines[..at])
+
+    for done, part in shortenings(whole) {
+      invariant lists_all(positions, outlines[..at])
+      invariant every cut in 0..done { lists(positions, without(whole, cut), at) }
+
+      positions.get_or_insert(part, []).push(at)
+    }
+  }
+
+  positions
+}
+
+// The positions of the outlines that have a shortening in common with this one.
+fn look_up(whole: [Char], positions: Positions) -> List<Size> {
+  claim every cut in 0..=whole.size {
+    every at: Size {
+      if lists(positions, without(whole, cut), at) { result.has(at) }
+    }
+  }
+
+  Set.of(shortenings(whole).flat_map(part => positions.get(part) else [])).keys()
+}
+
 // The outline itself, and each way to leave one character out of it.
 fn shortenings(whole: [Char]) -> List<List<Char>> {
+  claim result.size == whole.size + 1
+  claim every cut, part in result { part == without(whole, cut) }
+
   var parts = List.filled_by(whole.size, at => whole[..at] + whole[at + 1..])
   parts.push(whole)
   parts
@@ -78,6 +197,8 @@ fn shortenings(whole: [Char]) -> List<List<Char>> {
 
 // A label's letters and digits, with those that are misread for each other made the same.
 fn outline(label: Str) -> List<Char> {
+  claim result == as_read(label)
+
   var kept = List<Char>()
   for c in label.chars {
     if unicode.is_letter(c) or unicode.is_digit(c) { kept.push(look_alike(c)) }
@@ -100,6 +221,8 @@ fn look_alike(c: Char) -> Char {
 // A slip is one character that's wrong, missing or extra, or two neighbors that are swapped. This
 // returns none if it would take more than one.
 fn slips_between(a: [Char], b: [Char]) -> Int? {
+  claim (result is not none) == is_within_a_slip(a, b)
+
   if a == b { return 0 }
 
   var at = 0

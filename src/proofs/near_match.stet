@@ -1,0 +1,49 @@
+// Why looking up shortenings misses no near match.
+part of near_match
+
+spec fn has_pair(candidates: [Candidate], wanted: Int, typed: Int) -> Bool {
+  any it in candidates { it.wanted == wanted and it.typed == typed }
+}
+
+spec fn has_near_pairs(candidates: [Candidate], wanted: [Placed], typed: [Placed]) -> Bool {
+  every i, a in wanted {
+    every j, b in typed {
+      if are_near(a.label, b.label) { has_pair(candidates, i, j) }
+    }
+  }
+}
+
+spec fn lists_all(positions: Positions, outlines: [List<Char>]) -> Bool {
+  every at, whole in outlines {
+    every cut in 0..=whole.size { lists(positions, without(whole, cut), at) }
+  }
+}
+
+spec fn lists(positions: Positions, part: [Char], at: Int) -> Bool {
+  positions.get(part) is some(found) and any it in found { it == at }
+}
+
+// The outline with one character left out, or all of it if `cut` is past its end.
+spec fn without(whole: [Char], cut: Int) -> [Char] {
+  if 0 <= cut < whole.size { whole[..cut] + whole[cut + 1..] } else { whole }
+}
+
+spec fn share_a_shortening(a: [Char], b: [Char]) -> Bool {
+  any i in 0..=a.size {
+    any j in 0..=b.size { without(a, i) == without(b, j) }
+  }
+}
+
+proof fn near_outlines_share_a_shortening(a: [Char], b: [Char]) {
+  claim if is_within_a_slip(a, b) { share_a_shortening(a, b) }
+
+  prove without(a, a.size) == a and without(b, b.size) == b
+  prove every at in 0..max(a.size, b.size) {
+    if slips_at(a, b, at) {
+      without(a, at) == without(b, at)
+        or without(a, at) == without(b, b.size)
+        or without(a, a.size) == without(b, at)
+        or (at + 1 < b.size and without(a, at) == without(b, at + 1))
+    }
+  }
+}
