@@ -1,8 +1,11 @@
 // Compares the register with what the counters typed. This is the heart of the app, and it knows
 // nothing of the store or of who is asking.
+part proofs/compare
+
 import ../share/categories { Category }
-import ./near_match { Placed, RuledOut }
-import ./sightings { Count, Sightings, is_right }
+import ./meaning
+import ./near_match { Placed, RuledOut, may_pair }
+import ./sightings { Count, Sightings, was_typed }
 import ./records { Package }
 
 // `elsewhere` is the other shelves on which the package's exact label was typed, and `suggestion`
@@ -19,24 +22,84 @@ pub data Comparison { findings: List<Finding>, unknown: List<Placed> }
 
 // `counts` has the latest count of each shelf that has one.
 pub fn compare(register: [Package], counts: [Count], ruled_out: RuledOut = Set()) -> Comparison {
-  // Every registered package has exactly one finding, and so exactly one category.
-  claim result.findings.map(finding => finding.package) == register
-  claim every finding in result.findings { is_right(finding.package, finding.category, counts) }
+  claim meaning.is_sound(result, register, counts, ruled_out)
 
   sightings = Sightings(counts)
-  unseen = register.filter(package => sightings.category(package, is_near: false) is :missing)
-  spare = spare_labels(register, sightings)
+  (unseen, spare) = (unseen_packages(register, sightings), spare_labels(register, sightings))
   suggestions = suggest(unseen, spare, ruled_out)
-  findings =
-    register.map(package => finding_for(sightings, package, suggestions.get(package.label)))
+  comparison = Comparison {
+    findings: findings_for(register, sightings, suggestions),
+    unknown: unknown_labels(register, spare, suggestions),
+  }
 
-  registered = Set.of(register.map(package => package.label))
-  suggested = Set.of(suggestions.values())
-  unknown = spare.filter(typed => not registered.has(typed.label) and not suggested.has(typed))
-  Comparison { findings, unknown }
+  proof steps_are_sound(register, sightings, unseen, spare, suggestions, ruled_out, comparison)
+  comparison
 }
 
-fn finding_for(sightings: Sightings, package: Package, suggestion: Placed?) -> Finding {
+fn placed(package: Package) -> Placed { Placed { label: package.label, shelf: package.shelf } }
+
+// The packages whose shelves have been counted, but whose labels weren't typed anywhere.
+fn unseen_packages(register: [Package], sightings: Sightings) -> Set<Placed> {
+  claim are_unseen(result, register, sightings)
+
+  unseen = register.filter(package => sightings.category(package, is_near: false) is :missing)
+  Set.of(unseen.map(placed))
+}
+
+// The typed labels that don't account for a package. A registered label is among them if it was
+// typed on a second shelf, since a slip in a numbered series often gives another package's label.
+fn spare_labels(register: [Package], sightings: Sightings) -> Set<Placed> {
+  claim are_spare(result, register, sightings)
+
+  accounted = Set.of(register.filter_map(package => exact_match(sightings, package)))
+  Set.of(sightings.all_typed().filter(typed => not accounted.has(typed)))
+}
+
+// Where the package's exact label was typed. Its own shelf comes first.
+fn exact_match(sightings: Sightings, package: Package) -> Placed? {
+  claim if result is some(typed) { typed.label == package.label }
+
+  shelves = sightings.shelves_with(package.label)
+  if shelves.has(package.shelf) { return placed(package) }
+  Placed { label: package.label, shelf: try shelves.first() }
+}
+
+// The typed label that's suggested for each package that has one.
+type Suggestions = Map<Placed, Placed>
+
+fn suggest(unseen: Set<Placed>, spare: Set<Placed>, ruled_out: RuledOut) -> Suggestions {
+  claim are_paired(result, unseen, spare, ruled_out)
+
+  (wanted, typed) = (unseen.keys(), spare.keys())
+  choices = near_match.pair_up(wanted, typed, ruled_out)
+  var suggestions = Suggestions()
+  for i, choice in choices {
+    invariant every key, _ in suggestions { wanted[..i].has(key) }
+    invariant every j in 0..i {
+      suggestions.get(wanted[j]) == choices[j].map(at => typed[at])
+    }
+
+    if choice is some(at) { suggestions[wanted[i]] = typed[at] }
+  }
+
+  suggestions
+}
+
+fn findings_for(
+  register: [Package],
+  sightings: Sightings,
+  suggestions: Suggestions,
+) -> List<Finding> {
+  claim result.map(finding => finding.package) == register
+  claim every finding in result { is_built_from(finding, sightings, suggestions) }
+
+  register.map(package => finding_for(sightings, package, suggestions))
+}
+
+fn finding_for(sightings: Sightings, package: Package, suggestions: Suggestions) -> Finding {
+  claim result.package == package and is_built_from(result, sightings, suggestions)
+
+  suggestion = suggestions.get(placed(package))
   Finding {
     package,
     category: sightings.category(package, is_near: suggestion is not none),
@@ -45,28 +108,14 @@ fn finding_for(sightings: Sightings, package: Package, suggestion: Placed?) -> F
   }
 }
 
-// The typed labels that don't account for a package. A registered label is among them if it was
-// typed on a second shelf, since a slip in a numbered series often gives another package's label.
-fn spare_labels(register: [Package], sightings: Sightings) -> List<Placed> {
-  homes = Map.of(register, package => (package.label, package.shelf))
-  var spare = List<Placed>()
-  for label, shelves in sightings.shelves_by_label {
-    accounted_at = homes.get(label).map(home => shelves.find(home) else 0)
-    for at, shelf in shelves {
-      if at != accounted_at { spare.push(Placed { label, shelf }) }
-    }
-  }
+fn unknown_labels(
+  register: [Package],
+  spare: Set<Placed>,
+  suggestions: Suggestions,
+) -> List<Placed> {
+  claim are_left_over(result, register, spare, suggestions)
 
-  spare
-}
-
-// Returns the suggestions by the package's label.
-fn suggest(unseen: [Package], spare: [Placed], ruled_out: RuledOut) -> Map<Text, Placed> {
-  wanted = unseen.map(package => Placed { label: package.label, shelf: package.shelf })
-  var suggestions = Map<Text, Placed>()
-  for i, choice in near_match.pair_up(wanted, spare, ruled_out) {
-    if choice is some(at) { suggestions[wanted[i].label] = spare[at] }
-  }
-
-  suggestions
+  registered = Set.of(register.map(package => package.label))
+  suggested = Set.of(suggestions.values())
+  spare.keys().filter(typed => not registered.has(typed.label) and not suggested.has(typed))
 }

@@ -19,8 +19,8 @@ pub fn register_of(text: Str) -> List<Package> {
   }))
 }
 
-fn results(register: Str, typed: Str) -> Text {
-  comparison = compare(register_of(register), counts_of(typed))
+fn results(register: Str, typed: Str, ruled_out: [(Text, Text)] = []) -> Text {
+  comparison = compare(register_of(register), counts_of(typed), Set.of(ruled_out))
   var words = comparison.findings.map(finding => {
     hint = if finding.suggestion is some(near) { " as {near.label} on {near.shelf}" } else { "" }
     "{finding.category.name}{hint}{finding.elsewhere.map(shelf => " @{shelf}").join("")}"
@@ -53,6 +53,19 @@ test "a label near one that was typed exactly is unknown" {
 
 test "one slip doesn't hide two losses" {
   expect results("A: X100 X102", "A: X101") == "possibly_mistyped as X101 on A, missing"
+}
+
+test "a label that a count has twice still accounts for one package" {
+  expect results("A: X100 X102", "A: X101 X101") == "possibly_mistyped as X101 on A, missing"
+  expect results("A: X100 X101", "A: X100 X100") == "found, missing"
+}
+
+test "a label that's ruled out for one package may still be suggested for another" {
+  ruled_out: List<(Text, Text)> = [("X100", "X101")]
+  expect results("A: X100", "A: X101", ruled_out) == "missing, unknown X101 on A"
+  expect results("A: X100 X102", "A: X101", ruled_out) == "missing, possibly_mistyped as X101 on A"
+  expect results("A: X100", "A: X101 X103", ruled_out)
+    == "possibly_mistyped as X103 on A, unknown X101 on A"
 }
 
 test "a label that's typed on two shelves may be a slip for another package" {

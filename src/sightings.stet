@@ -1,36 +1,21 @@
 // The latest counts, arranged for looking up a label, and the category that they give a package.
 import ../share/categories { Category }
+import ./near_match { Placed }
 import ./records { Package }
 
 // What one counter typed for one shelf.
 pub data Count { shelf: Text, counter_id: Text, labels: List<Text> }
 
-// What each category means. A near match is never enough for a package to be found or misplaced.
-pub spec fn is_right(package: Package, category: Category, counts: [Count]) -> Bool {
-  is_counted = any count in counts { count.shelf == package.shelf }
-  is_typed = any count in counts { count.labels.has(package.label) }
-  is_home = was_typed(counts, package.label, package.shelf)
-  match category {
-    :found => is_home
-    :misplaced => is_typed and not is_home
-    :possibly_mistyped | :missing => is_counted and not is_typed
-    :not_counted => not is_counted and not is_typed
-  }
-}
-
-spec fn was_typed(counts: [Count], label: Str, shelf: Str) -> Bool {
+pub spec fn was_typed(counts: [Count], label: Str, shelf: Str) -> Bool {
   any count in counts { count.shelf == shelf and count.labels.has(label) }
 }
 
-pub type Sightings {
-  pub readonly counts: List<Count>,
-  pub readonly shelves_by_label: ShelvesByLabel,
-}
+pub type Sightings { pub readonly counts: List<Count>, shelves_by_label: ShelvesByLabel }
   claim every label: Text, shelf: Text {
     lists(@shelves_by_label, label, shelf) == was_typed(@counts, label, shelf)
   }
 
-pub type ShelvesByLabel = Map<Text, List<Text>>
+type ShelvesByLabel = Map<Text, List<Text>>
 
 spec fn lists(index: ShelvesByLabel, label: Str, shelf: Str) -> Bool {
   index.get(label) is some(shelves) and shelves.has(shelf)
@@ -63,12 +48,33 @@ fn add_count(edit index: ShelvesByLabel, count: Count) {
 }
 
 pub fn Sightings.shelves_with(self, label: Str) -> List<Text> {
+  claim every shelf: Text { result.has(shelf) == was_typed(@counts, label, shelf) }
+
   @shelves_by_label.get(label) else []
+}
+
+// Each label with each shelf that it was typed on.
+pub fn Sightings.all_typed(self) -> List<Placed> {
+  claim every typed: Placed {
+    result.has(typed) == was_typed(@counts, typed.label, typed.shelf)
+  }
+
+  @shelves_by_label.keys()
+    .flat_map(label => @shelves_with(label).map(shelf => Placed { label, shelf }))
 }
 
 // `is_near` says whether some typed label may be a slip for this package's.
 pub fn Sightings.category(self, package: Package, is_near: Bool) -> Category {
-  claim is_right(package, result, @counts)
+  spec is_counted = any count in @counts { count.shelf == package.shelf }
+  spec is_typed = any count in @counts { count.labels.has(package.label) }
+  spec is_home = was_typed(@counts, package.label, package.shelf)
+  claim match result {
+    :found => is_home
+    :misplaced => is_typed and not is_home
+    :possibly_mistyped => is_counted and not is_typed and is_near
+    :missing => is_counted and not is_typed and not is_near
+    :not_counted => not is_counted and not is_typed
+  }
 
   shelves = @shelves_with(package.label)
   if shelves.has(package.shelf) { return :found }
