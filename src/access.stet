@@ -7,6 +7,7 @@ import server/private_rows { Private }
 import ../share/names { ShelfName }
 import ./records { Inventory, Package, Report, Review, Sheet, Writing }
 import ./roles
+import ./standing
 import ./state { State }
 
 // ## Counters
@@ -37,13 +38,22 @@ pub fn not_assigned() -> calls.CallError {
 
 // A supervisor may look inside any row.
 pub fn as_supervisor<T: Copy + Owned>(_: Staff, stored: Private<T>) -> T {
+  claim identical(standing.inside(stored), some(result))
+
   stored.read(private_rows.read_as(stored.owner)) else panic("an owner can read their row")
 }
 
 // The shelves in the order that people expect, with A-2 before A-10.
 pub fn shelves(db: State, _: Staff) -> List<ShelfName> {
+  claim every name in result { standing.has_shelf(db, name) }
+  claim every (_, name) in db.shelves.entries() { result.has(name) }
+
   var shelf_names = db.shelves.all().values()
+  spec unsorted = shelf_names
+  prove unsorted == db.shelves.entries().map(entry => entry.1)
   text_order.sort_by(edit shelf_names, name => name)
+  prove every name in shelf_names { unsorted.has(name) }
+  prove every name in unsorted { shelf_names.has(name) }
   shelf_names
 }
 
@@ -51,6 +61,15 @@ pub fn shelves(db: State, _: Staff) -> List<ShelfName> {
 pub fn packages(db: State, staff: Staff) -> Map<Text, Package> {
   var register = Map<Text, Package>()
   for row in db.packages.all() { register[row.key()] = as_supervisor(staff, row.value()) }
+  register
+}
+
+// The same, in the order of their labels.
+pub fn packages_in_order(db: State, staff: Staff) -> List<Package> {
+  claim standing.is_register(result, db)
+
+  var register = db.packages.all().values().map(stored => as_supervisor(staff, stored))
+  text_order.sort_by(edit register, package => package.label)
   register
 }
 
@@ -87,7 +106,11 @@ pub fn review(db: State, staff: Staff, inventory: Int, label: Str) -> Review {
 }
 
 pub fn reviews(db: State, staff: Staff, inventory: Int) -> List<Review> {
-  db.reviews.all().under(inventory).map(row => as_supervisor(staff, row.value()))
+  claim every review: Review {
+    result.has(review) == standing.has_review(db, inventory, review)
+  }
+
+  db.reviews.all().under(inventory).to_list().map(((_, stored)) => as_supervisor(staff, stored))
 }
 
 pub fn check_open(db: State, inventory: Int) {
@@ -102,17 +125,43 @@ pub data HandedIn { at: Moment, writing: Writing }
 
 // A shelf's counts, from first to last.
 pub fn turns(db: State, staff: Staff, inventory: Int, shelf: Str) -> List<Turn> {
-  unordered = db.sheets.all().under((inventory, shelf)).map(row => {
-    sheet = row.value()
-    writing = as_supervisor(staff, sheet.writing)
-    handed_in = sheet.handed_in_at.map(at => HandedIn { at, writing })
-    Turn {
-      number: sheet.turn,
-      counter_id: row.key().2,
-      label_count: writing.labels.size,
-      handed_in,
-    }
-  })
+  claim are_turns(result, db, inventory, shelf)
 
-  unordered.sorted_by(turn => turn.number)
+  sheets = db.sheets.all().under((inventory, shelf)).to_list()
+  prove every (key, sheet) in sheets {
+    key.0 == inventory and key.1 == shelf and db.sheets.row(key) == sheet
+  }
+
+  sheets.map(((key, sheet)) => turn_of(staff, key.2, sheet)).sorted_by(turn => turn.number)
+}
+
+fn turn_of(staff: Staff, counter_id: Str, sheet: Sheet) -> Turn {
+  claim result.counter_id == counter_id and shows(result, sheet)
+
+  writing = as_supervisor(staff, sheet.writing)
+  handed_in = sheet.handed_in_at.map(at => HandedIn { at, writing })
+  Turn { number: sheet.turn, counter_id, label_count: writing.labels.size, handed_in }
+}
+
+// One turn for each of the shelf's sheets, in order.
+pub spec fn are_turns(all: [Turn], db: State, inventory: Int, shelf: Str) -> Bool {
+  adds_none = every turn in all {
+    db.sheets.row((inventory, shelf, turn.counter_id)) is some(sheet) and shows(turn, sheet)
+  }
+
+  misses_none = every id: Text {
+    db.sheets.row((inventory, shelf, id)) is none or any turn in all { turn.counter_id == id }
+  }
+
+  is_sorted = every i in 0..all.size {
+    every j in i..all.size { all[i].number <= all[j].number }
+  }
+
+  adds_none and misses_none and is_sorted
+}
+
+spec fn shows(turn: Turn, sheet: Sheet) -> Bool {
+  turn.number == sheet.turn
+    and turn.handed_in?.at == sheet.handed_in_at
+    and if turn.handed_in is some(handed_in) { standing.inside(sheet.writing) == handed_in.writing }
 }

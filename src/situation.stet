@@ -1,15 +1,31 @@
 // Gathers what a supervisor's screens need to know about one inventory.
-import extra/text_order
+part proofs/situation
+
 import server/backend { Staff }
 import ./access { Turn }
 import ./compare { Comparison }
+import ./meaning
+import ./near_match { RuledOut }
+import ./records { Package }
 import ./sightings { Count }
+import ./standing
 import ./state { State }
 
 // `turns` has every shelf, in order.
 pub data Situation { turns: Map<Text, List<Turn>>, comparison: Comparison }
 
 pub fn load(db: State, staff: Staff, inventory: Int) -> Situation {
+  claim succeeds == (db.inventories.row(inventory) is not none)
+
+  // The results follow the sheets until the inventory ends, and are then the ones that were saved.
+  claim if succeeds and db.reports.row(inventory) is none {
+    standing.is_current(result.comparison, db, inventory)
+  }
+
+  claim if succeeds and db.reports.row(inventory) is some(stored) {
+    standing.inside(stored)?.comparison == result.comparison
+  }
+
   _ = access.inventory(db, staff, inventory)
   if access.report(db, staff, inventory) is some(report) {
     return Situation {
@@ -19,14 +35,32 @@ pub fn load(db: State, staff: Staff, inventory: Int) -> Situation {
   }
 
   turns = turns_by_shelf(db, staff, inventory, access.shelves(db, staff))
-  var register = access.packages(db, staff).values()
-  text_order.sort_by(edit register, package => package.label)
+  register = access.packages_in_order(db, staff)
+  (counts, ruled_out) = (latest_counts(turns), ruled_out_in(db, staff, inventory))
+  comparison = compare.compare(register, counts, ruled_out)
+  proof counts_are_latest(counts, turns, db, inventory)
+  proof comparison_is_current(comparison, register, counts, ruled_out, db, inventory)
+  Situation { turns, comparison }
+}
 
-  // A recount takes the place of the counts before it.
-  latest = turns.map((shelf, all) => counts_among(shelf, all).last()).filter_map(count => count)
-  ruled_out = access.reviews(db, staff, inventory)
-    .flat_map(review => review.ruled_out.map(near => (review.label, near)))
-  Situation { turns, comparison: compare.compare(register, latest, Set.of(ruled_out)) }
+// A recount takes the place of the counts before it.
+fn latest_counts(turns: Map<Text, List<Turn>>) -> List<Count> {
+  claim are_last_in(result, turns)
+
+  turns.map((shelf, all) => latest_count(shelf, all)).filter_map(count => count)
+}
+
+fn latest_count(shelf: Str, turns: [Turn]) -> Count? {
+  claim if result is some(count) { count.shelf == shelf }
+
+  count_in(shelf, try turns.last_where(turn => turn.handed_in is not none))
+}
+
+fn ruled_out_in(db: State, staff: Staff, inventory: Int) -> RuledOut {
+  claim standing.is_ruled_out(result, db, inventory)
+
+  reviews = access.reviews(db, staff, inventory)
+  Set.of(reviews.flat_map(review => review.ruled_out.map(near => (review.label, near))))
 }
 
 fn turns_by_shelf(
@@ -35,17 +69,22 @@ fn turns_by_shelf(
   inventory: Int,
   shelves: [Text],
 ) -> Map<Text, List<Turn>> {
+  claim every shelf: Text { result.has(shelf) == shelves.has(shelf) }
+  claim every shelf, turns in result { access.are_turns(turns, db, inventory, shelf) }
+
   Map.of(shelves, shelf => (shelf, access.turns(db, staff, inventory, shelf)))
 }
 
 // The counts of a shelf that have been handed in, from first to last.
 pub fn counts_among(shelf: Str, turns: [Turn]) -> List<Count> {
-  turns.filter_map(turn => {
-    handed_in = try turn.handed_in
-    Count {
-      shelf,
-      counter_id: turn.counter_id,
-      labels: handed_in.writing.labels.map(label => Text(label)),
-    }
-  })
+  turns.filter_map(turn => count_in(shelf, turn))
+}
+
+fn count_in(shelf: Str, turn: Turn) -> Count? {
+  handed_in = try turn.handed_in
+  Count {
+    shelf,
+    counter_id: turn.counter_id,
+    labels: handed_in.writing.labels.map(label => Text(label)),
+  }
 }

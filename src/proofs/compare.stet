@@ -2,17 +2,19 @@
 part of compare
 
 spec fn is_unseen(wanted: Placed, sightings: Sightings) -> Bool {
-  (any count in sightings.counts { count.shelf == wanted.shelf })
-    and not any count in sightings.counts { count.labels.has(wanted.label) }
+  is_counted = any count in sightings.counts { count.shelf == wanted.shelf }
+  is_typed = any count in sightings.counts { count.labels.has(wanted.label) }
+  is_counted and not is_typed
 }
 
 spec fn are_unseen(unseen: Set<Placed>, register: [Package], sightings: Sightings) -> Bool {
-  (every package in register {
+  are_registered = every wanted in unseen {
+    any package in register { placed(package) == wanted }
+  }
+
+  are_registered and every package in register {
     unseen.has(placed(package)) == is_unseen(placed(package), sightings)
-  })
-    and every wanted in unseen {
-      any package in register { placed(package) == wanted }
-    }
+  }
 }
 
 spec fn are_spare(spare: Set<Placed>, register: [Package], sightings: Sightings) -> Bool {

@@ -1,0 +1,87 @@
+// What the saved rows say about an inventory, in the terms that meaning.stet uses. Only proofs use
+// these.
+import server/private_rows { Private }
+import ./compare { Comparison }
+import ./meaning
+import ./near_match { RuledOut }
+import ./records { LabelHash, Package, Review, Sheet }
+import ./sightings { Count }
+import ./state { State }
+
+// Whether this is a sound comparison of the register with each shelf's latest count, allowing for
+// just the matches that have been ruled out.
+pub spec fn is_current(comparison: Comparison, db: State, inventory: Int) -> Bool {
+  register = comparison.findings.map(finding => finding.package)
+  is_register(register, db) and any counts: List<Count>, ruled_out: RuledOut {
+    are_latest(counts, db, inventory)
+      and is_ruled_out(ruled_out, db, inventory)
+      and meaning.is_sound(comparison, register, counts, ruled_out)
+  }
+}
+
+pub spec fn inside<T: Copy + Owned>(stored: Private<T>) -> T? {
+  copy stored.read(private_rows.read_as(stored.owner))
+}
+
+pub spec fn is_register(register: [Package], db: State) -> Bool {
+  saved = db.packages.entries()
+  adds_none = every package in register {
+    any (_, stored) in saved { inside(stored) == package }
+  }
+
+  misses_none = every (_, stored) in saved {
+    any package in register { inside(stored) == package }
+  }
+
+  register.size == saved.size and adds_none and misses_none
+}
+
+// One count for each shelf that has had one handed in, which is its latest.
+pub spec fn are_latest(counts: [Count], db: State, inventory: Int) -> Bool {
+  is_each_latest = every count in counts {
+    has_shelf(db, count.shelf) and is_latest(count, db, inventory)
+  }
+
+  is_one_each = every a in counts {
+    every b in counts { a.shelf != b.shelf or a == b }
+  }
+
+  misses_none = every (_, shelf) in db.shelves.entries() {
+    every id: Text {
+      handed_in(db, inventory, shelf, id) is none or any count in counts { count.shelf == shelf }
+    }
+  }
+
+  is_each_latest and is_one_each and misses_none
+}
+
+pub spec fn has_shelf(db: State, name: Str) -> Bool {
+  any (_, shelf) in db.shelves.entries() { shelf == name }
+}
+
+pub spec fn is_latest(count: Count, db: State, inventory: Int) -> Bool {
+  sheet = handed_in(db, inventory, count.shelf, count.counter_id) else return false
+  writing = inside(sheet.writing) else return false
+  count.labels == writing.labels.map(label => Text(label)) and every id: Text {
+    if handed_in(db, inventory, count.shelf, id) is some(other) { other.turn <= sheet.turn }
+  }
+}
+
+pub spec fn handed_in(db: State, inventory: Int, shelf: Str, counter_id: Str) -> Sheet? {
+  sheet = try db.sheets.row((inventory, shelf, counter_id))
+  if sheet.handed_in_at is none { none } else { sheet }
+}
+
+pub spec fn is_ruled_out(ruled_out: RuledOut, db: State, inventory: Int) -> Bool {
+  every label: Text, near: Text {
+    ruled_out.has((label, near)) == any review: Review {
+      has_review(db, inventory, review) and review.label == label and review.ruled_out.has(near)
+    }
+  }
+}
+
+pub spec fn has_review(db: State, inventory: Int, review: Review) -> Bool {
+  any hash: LabelHash {
+    db.reviews.row((inventory, hash)) is some(stored) and inside(stored) == review
+  }
+}
