@@ -8,18 +8,24 @@ import ./records { Stamp, Status, Writing, for_supervisors }
 
 const stamp = Stamp { user_id: "sue", at: Moment.epoch() }
 
-// Returns whether the rules let someone make this edit. Sue is a supervisor, and the rest count.
-fn is_allowed(before: State, user_id: Str, make_edit: fn(edit State)) -> Bool {
+// Returns the first rule that this edit breaks. Sue is a supervisor, and the rest count. The tests
+// name the rule, since otherwise one could hide the loss of another.
+fn broken_by(before: State, user_id: Str, make_edit: fn(edit State)) -> Text? {
   role: Role = if user_id == "sue" { :supervisor } else { :counter }
   var after = copy before, tx = saved_state.fake_tx(user_id, Moment.epoch(), role.rank())
   make_edit(edit after)
   saved_state.run_rules(before, after, edit tx)
-  tx.broken_rule is none
+  tx.broken_rule.map(rule => "{rule.text()}")
+}
+
+fn is_allowed(before: State, user_id: Str, make_edit: fn(edit State)) -> Bool {
+  broken_by(before, user_id, make_edit) is none
 }
 
 test "only a supervisor can set someone else's name" {
   expect is_allowed(State {}, each("ann", "sue"), db => db.names.put("ann", "Ann"))
-  expect not is_allowed(State {}, "bo", db => db.names.put("ann", "Ann"))
+  expect broken_by(State {}, "bo", db => db.names.put("ann", "Ann"))
+    == "only a supervisor can set someone else's name"
 }
 
 fn log_event(edit db: State, number: Int, text: Str = "Did something.") {
@@ -33,15 +39,18 @@ fn add_shelf(edit db: State) {
 
 test "only a supervisor changes the register, and each change is logged" {
   expect is_allowed(State {}, "sue", db => add_shelf(edit db))
-  expect not is_allowed(State {}, "ann", db => add_shelf(edit db))
-  expect not is_allowed(State {}, "sue", db => db.shelves.put("b-1", "B-1"))
+  expect broken_by(State {}, "ann", db => add_shelf(edit db))
+    == "only a supervisor changes the register"
+  expect broken_by(State {}, "sue", db => db.shelves.put("b-1", "B-1"))
+    == "each change to the register is logged"
 }
 
 test "the log is never rewritten" {
   var logged = State {}
   log_event(edit logged, 1)
-  expect not is_allowed(logged, "sue", db => log_event(edit db, 1, text: "Did nothing."))
-  expect not is_allowed(logged, "sue", db => db.log.remove(1))
+  expect broken_by(logged, "sue", db => log_event(edit db, 1, text: "Did nothing."))
+    == "the log is never rewritten"
+  expect broken_by(logged, "sue", db => db.log.remove(1)) == "the log is never rewritten"
 }
 
 fn put_package(edit db: State, shelf: Str) {
@@ -64,11 +73,12 @@ fn stocked() -> State {
 }
 
 test "every package is on a shelf that exists" {
-  expect not is_allowed(stocked(), "sue", db => put_package(edit db, "B-1"))
-  expect not is_allowed(stocked(), "sue", db => {
+  expect broken_by(stocked(), "sue", db => put_package(edit db, "B-1"))
+    == "every package is on a shelf that exists"
+  expect broken_by(stocked(), "sue", db => {
     db.shelves.remove("a-1")
     log_event(edit db, 2)
-  })
+  }) == "a shelf that has packages isn't removed"
 
   expect is_allowed(stocked(), "sue", db => {
     add_shelf(edit db)
@@ -88,23 +98,27 @@ fn with_inventory(status: Status) -> State {
 
 test "the register doesn't change during an inventory" {
   expect is_allowed(with_inventory(:closed), "sue", db => add_shelf(edit db))
-  expect not is_allowed(with_inventory(:open), "sue", db => add_shelf(edit db))
-  expect not is_allowed(with_inventory(:open), "sue", db => {
+  expect broken_by(with_inventory(:open), "sue", db => add_shelf(edit db))
+    == "the register doesn't change during an inventory"
+  expect broken_by(with_inventory(:open), "sue", db => {
     db.packages.remove("1")
     log_event(edit db, 2)
-  })
+  }) == "the register doesn't change during an inventory"
 }
 
 test "a supervisor runs one inventory at a time, and one that has ended stays so" {
   expect is_allowed(with_inventory(:closed), "sue", db => put_inventory(edit db, 2, :open))
-  expect not is_allowed(with_inventory(:closed), "ann", db => put_inventory(edit db, 2, :open))
-  expect not is_allowed(with_inventory(:open), "sue", db => put_inventory(edit db, 2, :open))
-  expect not is_allowed(with_inventory(:closed), "sue", db => put_inventory(edit db, 1, :open))
-  expect not is_allowed(
+  expect broken_by(with_inventory(:closed), "ann", db => put_inventory(edit db, 2, :open))
+    == "a supervisor runs one inventory at a time"
+  expect broken_by(with_inventory(:open), "sue", db => put_inventory(edit db, 2, :open))
+    == "a supervisor runs one inventory at a time"
+  expect broken_by(with_inventory(:closed), "sue", db => put_inventory(edit db, 1, :open))
+    == "a supervisor runs one inventory at a time"
+  expect broken_by(
     with_inventory(each(Status.open, :closed)),
     "sue",
     db => db.inventories.remove(1),
-  )
+  ) == "a supervisor runs one inventory at a time"
 }
 
 fn put_sheet(edit db: State, counter_id: Str, labels: [Str], is_handed_in: Bool = false) {
@@ -117,14 +131,17 @@ fn put_sheet(edit db: State, counter_id: Str, labels: [Str], is_handed_in: Bool 
 
 test "only a supervisor gives out a sheet, blank, in the open inventory" {
   expect is_allowed(with_inventory(:open), "sue", db => put_sheet(edit db, "ann", []))
-  expect not is_allowed(with_inventory(:open), "ann", db => put_sheet(edit db, "ann", []))
-  expect not is_allowed(with_inventory(:open), "sue", db => put_sheet(edit db, "ann", ["EV-1"]))
-  expect not is_allowed(
+  expect broken_by(with_inventory(:open), "ann", db => put_sheet(edit db, "ann", []))
+    == "only a supervisor gives out or takes back a sheet"
+  expect broken_by(with_inventory(:open), "sue", db => put_sheet(edit db, "ann", ["EV-1"]))
+    == "only a supervisor gives out or takes back a sheet"
+  expect broken_by(
     with_inventory(:open),
     "sue",
     db => put_sheet(edit db, "ann", [], is_handed_in: true),
-  )
-  expect not is_allowed(with_inventory(:closed), "sue", db => put_sheet(edit db, "ann", []))
+  ) == "only a supervisor gives out or takes back a sheet"
+  expect broken_by(with_inventory(:closed), "sue", db => put_sheet(edit db, "ann", []))
+    == "only the open inventory's sheets change"
 }
 
 fn with_anns_sheet(is_handed_in: Bool) -> State {
@@ -136,22 +153,23 @@ fn with_anns_sheet(is_handed_in: Bool) -> State {
 test "only its own counter writes on a sheet" {
   before = with_anns_sheet(is_handed_in: false)
   expect is_allowed(before, "ann", db => put_sheet(edit db, "ann", ["EV-2"]))
-  expect not is_allowed(before, each("bo", "sue"), db => put_sheet(edit db, "ann", ["EV-2"]))
-  expect not is_allowed(before, "ann", db => db.sheets.remove((1, "A-1", "ann")))
+  expect broken_by(before, each("bo", "sue"), db => put_sheet(edit db, "ann", ["EV-2"]))
+    == "only its own counter writes on a sheet"
+  expect broken_by(before, "ann", db => db.sheets.remove((1, "A-1", "ann")))
+    == "only a supervisor gives out or takes back a sheet"
 
   var promoted = with_inventory(:open)
   put_sheet(edit promoted, "sue", [])
-  expect not is_allowed(promoted, "sue", db => put_sheet(edit db, "sue", ["EV-1"]))
+  expect broken_by(promoted, "sue", db => put_sheet(edit db, "sue", ["EV-1"]))
+    == "only its own counter writes on a sheet"
 }
 
 test "a sheet that's handed in never changes" {
   before = with_anns_sheet(is_handed_in: true)
-  expect not is_allowed(
-    before,
-    "ann",
-    db => put_sheet(edit db, "ann", ["EV-2"], is_handed_in: true),
-  )
-  expect not is_allowed(before, "sue", db => db.sheets.remove((1, "A-1", "ann")))
+  expect broken_by(before, "ann", db => put_sheet(edit db, "ann", ["EV-2"], is_handed_in: true))
+    == "a sheet that's handed in never changes"
+  expect broken_by(before, "sue", db => db.sheets.remove((1, "A-1", "ann")))
+    == "a sheet that's handed in never changes"
 }
 
 fn end_with(edit db: State, status: Status, results: [(Str, Category)]) {
@@ -174,20 +192,25 @@ test "an inventory ends with one result for every package" {
   before = with_inventory(:open)
   expect is_allowed(before, "sue", db => end_with(edit db, :closed, [("EV-1", :missing)]))
   expect is_allowed(before, "sue", db => end_with(edit db, :abandoned, [("EV-1", :not_counted)]))
-  expect not is_allowed(before, "sue", db => put_inventory(edit db, 1, :closed))
-  expect not is_allowed(before, "sue", db => end_with(edit db, :closed, []))
-  expect not is_allowed(before, "sue", db => end_with(edit db, :closed, [("EV-2", :found)]))
-  expect not is_allowed(before, "sue", db => end_with(edit db, :closed, [("EV-1", :not_counted)]))
-  expect not is_allowed(before, "sue", db => end_with(edit db, :closed, [
+  expect broken_by(before, "sue", db => put_inventory(edit db, 1, :closed))
+    == "an inventory ends with one result for every package"
+  expect broken_by(before, "sue", db => end_with(edit db, :closed, []))
+    == "an inventory ends with one result for every package"
+  expect broken_by(before, "sue", db => end_with(edit db, :closed, [("EV-2", :found)]))
+    == "an inventory ends with one result for every package"
+  expect broken_by(before, "sue", db => end_with(edit db, :closed, [("EV-1", :not_counted)]))
+    == "an inventory ends with one result for every package"
+  expect broken_by(before, "sue", db => end_with(edit db, :closed, [
     ("EV-1", :found), ("EV-1", :missing),
-  ]))
+  ])) == "an inventory ends with one result for every package"
 }
 
 test "a report never changes" {
   var closed = with_inventory(:open)
   end_with(edit closed, :closed, [("EV-1", :missing)])
-  expect not is_allowed(closed, "sue", db => end_with(edit db, :closed, [("EV-1", :found)]))
-  expect not is_allowed(closed, "sue", db => db.reports.remove(1))
+  expect broken_by(closed, "sue", db => end_with(edit db, :closed, [("EV-1", :found)]))
+    == "a report never changes"
+  expect broken_by(closed, "sue", db => db.reports.remove(1)) == "a report never changes"
 }
 
 fn add_note(edit db: State) {
@@ -199,6 +222,8 @@ fn add_note(edit db: State) {
 
 test "only a supervisor writes notes, in the open inventory" {
   expect is_allowed(with_inventory(:open), "sue", db => add_note(edit db))
-  expect not is_allowed(with_inventory(:open), "ann", db => add_note(edit db))
-  expect not is_allowed(with_inventory(:closed), "sue", db => add_note(edit db))
+  expect broken_by(with_inventory(:open), "ann", db => add_note(edit db))
+    == "only a supervisor reviews an open inventory"
+  expect broken_by(with_inventory(:closed), "sue", db => add_note(edit db))
+    == "only a supervisor reviews an open inventory"
 }
