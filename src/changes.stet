@@ -1,6 +1,7 @@
 // Questions about one change to the store, which State's rules are made of. No mutation calls
 // these, so a mistake in one can't be in both a mutation and the rule that checks it.
 import ./records
+import ./standing
 import ./state { State }
 
 pub fn leaves_register_alone(before: State, after: State) -> Bool {
@@ -35,4 +36,28 @@ pub fn reviews_only_open_inventory(before: State, after: State, by_supervisor: B
     before.reviews,
     (key, _, _) => by_supervisor and before.open_inventory() == key.0,
   )
+}
+
+// Even a shelf with nothing registered on it has to be counted, since a lost package may be there.
+pub fn closes_only_when_counted(before: State, after: State) -> Bool {
+  after.inventories.all_changes(before.inventories, (number, _, new_row) => {
+    new_row?.status != :closed or is_all_counted(after, number)
+  })
+}
+
+fn is_all_counted(db: State, inventory: Int) -> Bool {
+  claim result == standing.is_all_counted(db, inventory)
+
+  db.shelves.all().to_list().all(((_, shelf)) => is_counted(db, inventory, shelf))
+}
+
+fn is_counted(db: State, inventory: Int, shelf: Str) -> Bool {
+  claim result == standing.is_counted(db, inventory, shelf)
+
+  sheets = db.sheets.all().under((inventory, shelf)).to_list()
+  prove every (key, sheet) in sheets {
+    key.0 == inventory and key.1 == shelf and db.sheets.row(key) == sheet
+  }
+
+  not sheets.is_empty() and sheets.all(((_, sheet)) => sheet.handed_in_at is not none)
 }

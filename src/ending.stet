@@ -6,6 +6,7 @@ import ./access
 import ./history
 import ./records { Report, Status }
 import ./situation { Situation }
+import ./standing
 import ./state { State }
 
 // `revision` is from the overview that the supervisor is signing off.
@@ -17,23 +18,37 @@ export mutation close(
   revision: Seen<Int>,
   remarks: Remarks,
 ) {
+  claim if succeeds { standing.is_reported(old db, db, inventory) }
+  claim if succeeds { standing.is_all_counted(db, inventory) }
+  claim db.inventories.differs_only_at(old db.inventories, inventory)
+
   access.check_open(db, inventory)
   revision.check_unchanged(
     history.revision(db),
     message: "The inventory has just changed. Look again before you close it.",
   )
   now = situation.load(db, staff, inventory)
+  check_handed_in(now)
+  prove db.reports.has(inventory) or standing.is_all_counted(db, inventory)
+  end(staff, edit db, tx, inventory, :closed, report_of(now, tx, remarks))
+}
+
+fn check_handed_in(now: Situation) {
+  claim succeeds == every _, turns in now.turns {
+    not turns.is_empty() and every turn in turns { turn.handed_in is not none }
+  }
+
   for shelf, turns in now.turns {
     if turns.is_empty() { fail calls.invalid("{shelf} hasn't been counted yet.") }
     if turns.any(turn => turn.handed_in is none) {
       fail calls.invalid("{shelf} is still being counted.")
     }
   }
-
-  end(staff, edit db, tx, inventory, :closed, report_of(now, tx, remarks))
 }
 
 export mutation abandon(staff: Staff, edit db: State, edit tx: Tx, inventory: Int, reason: Reason) {
+  claim if succeeds { standing.is_reported(old db, db, inventory) }
+
   access.check_open(db, inventory)
   report = report_of(situation.load(db, staff, inventory), tx, reason)
   for key in db.sheets.all().under(inventory).keys() {

@@ -7,7 +7,7 @@ import ./main { play }
 import ./overview
 import ./register { listed }
 import ./results { result_of }
-import ./room { counted_room, open_room }
+import ./room { counted_room, open_room, stocked_room }
 import ./shelves
 
 with scenarios
@@ -47,6 +47,21 @@ test "an inventory can't be closed until every shelf is handed in" with test_tab
     tab = room.admin.open_tab("/inventories/1")
     tab.click("Close inventory")
     expect tab.has_text(css("dialog"), "Still to come: A-1, Vault.") and tab.is_disabled("Close it")
+  })
+}
+
+test "a shelf with nothing registered has to be counted too, and a lost package may be there" {
+  play(() => {
+    room = stocked_room()
+    room.admin.send(Server.shelves.add("Spare"))
+    _ = room.admin.send(Server.inventories.start("Spring"))
+    for shelf in ["A-1", "B-1", "Vault"] { room.count(room.ann, shelf, "") }
+    expect close_now(room.admin) fails e and e.message == "Spare hasn't been counted yet."
+    room.admin.send(Server.assigning.assign(1, "Spare", 1, room.bo.id))
+    expect close_now(room.admin) fails e and e.message == "Spare is still being counted."
+    room.bo.hand_in("Spare", "EV-7700")
+    close_now(room.admin)
+    expect result_of(room, "EV-7700").0 is :misplaced
   })
 }
 

@@ -26,6 +26,14 @@ pub fn load(db: State, staff: Staff, inventory: Int) -> Situation {
     standing.inside(stored)?.comparison == result.comparison
   }
 
+  claim if succeeds {
+    every shelf, turns in result.turns { access.are_turns(turns, db, inventory, shelf) }
+  }
+
+  claim if succeeds and db.reports.row(inventory) is none {
+    every (_, shelf) in db.shelves.entries() { result.turns.has(shelf) }
+  }
+
   _ = access.inventory(db, staff, inventory)
   if access.report(db, staff, inventory) is some(report) {
     return Situation {

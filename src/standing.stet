@@ -19,6 +19,13 @@ pub spec fn is_current(comparison: Comparison, db: State, inventory: Int) -> Boo
   }
 }
 
+// Whether a change saved a report that has the results as they stood.
+pub spec fn is_reported(before: State, after: State, inventory: Int) -> Bool {
+  after.reports.row(inventory) is some(stored)
+    and inside(stored) is some(report)
+    and is_current(report.comparison, before, inventory)
+}
+
 pub spec fn inside<T: Copy + Owned>(stored: Private<T>) -> T? {
   copy stored.read(private_rows.read_as(stored.owner))
 }
@@ -70,6 +77,18 @@ pub spec fn is_latest(count: Count, db: State, inventory: Int) -> Bool {
 pub spec fn handed_in(db: State, inventory: Int, shelf: Str, counter_id: Str) -> Sheet? {
   sheet = try db.sheets.row((inventory, shelf, counter_id))
   if sheet.handed_in_at is none { none } else { sheet }
+}
+
+pub spec fn is_all_counted(db: State, inventory: Int) -> Bool {
+  every (_, shelf) in db.shelves.entries() { is_counted(db, inventory, shelf) }
+}
+
+// The shelf has had a count, and nobody is still counting it.
+pub spec fn is_counted(db: State, inventory: Int, shelf: Str) -> Bool {
+  has_sheet = any id: Text { db.sheets.row((inventory, shelf, id)) is not none }
+  has_sheet and every id: Text {
+    if db.sheets.row((inventory, shelf, id)) is some(sheet) { sheet.handed_in_at is not none }
+  }
 }
 
 pub spec fn is_ruled_out(ruled_out: RuledOut, db: State, inventory: Int) -> Bool {

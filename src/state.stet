@@ -109,6 +109,10 @@ pub State is saved_state.Stored {
     kept_reviews = tx.keeps_rule("only a supervisor reviews an open inventory", is_reviewable)
     proved require kept_reviews
 
+    is_counted = changes.closes_only_when_counted(before, after)
+    kept_counted = tx.keeps_rule("closing needs every shelf to be handed in", is_counted)
+    proved require kept_counted
+
     kept_reports =
       tx.keeps_rule("a report never changes", reports.all_old_rows(before.reports, _ => false))
     proved require kept_reports

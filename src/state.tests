@@ -121,9 +121,17 @@ test "a supervisor runs one inventory at a time, and one that has ended stays so
   ) == "a supervisor runs one inventory at a time"
 }
 
-fn put_sheet(edit db: State, counter_id: Str, labels: [Str], is_handed_in: Bool = false) {
-  db.sheets.put((1, "A-1", counter_id), Sheet {
-    turn: 1,
+fn put_sheet(
+  edit db: State,
+  counter_id: Str,
+  labels: [Str],
+  is_handed_in: Bool = false,
+  shelf: Str = "A-1",
+  turn: Int = 1,
+  inventory: Int = 1,
+) {
+  db.sheets.put((inventory, shelf, counter_id), Sheet {
+    turn,
     handed_in_at: if is_handed_in { Moment.epoch() } else { none },
     writing: Private(counter_id, Writing { labels: labels.map(label => Label(label)) }),
   })
@@ -188,10 +196,43 @@ fn end_with(edit db: State, status: Status, results: [(Str, Category)]) {
   }))
 }
 
+// An open inventory, in which Ann has handed in these labels for A-1.
+fn counted(labels: [Str]) -> State {
+  var db = with_inventory(:open)
+  put_sheet(edit db, "ann", labels, is_handed_in: true)
+  db
+}
+
+test "closing needs every shelf to be handed in, even one with nothing registered" {
+  var before = counted(["EV-1"])
+  add_shelf(edit before)
+  match each("unassigned", "unfinished", "being recounted", "counted in another inventory") {
+    "unassigned" => {}
+    "unfinished" => put_sheet(edit before, "ann", [], shelf: "B-1")
+    "being recounted" => {
+      put_sheet(edit before, "ann", [], is_handed_in: true, shelf: "B-1")
+      put_sheet(edit before, "bo", [], shelf: "B-1", turn: 2)
+    }
+    else => put_sheet(edit before, "ann", [], is_handed_in: true, shelf: "B-1", inventory: 2)
+  }
+
+  expect broken_by(before, "sue", db => end_with(edit db, :closed, [("EV-1", :found)]))
+    == "closing needs every shelf to be handed in"
+  expect is_allowed(before, "sue", db => end_with(edit db, :abandoned, [("EV-1", :found)]))
+
+  for i, id in ["ann", "bo"] {
+    put_sheet(edit before, id, [], is_handed_in: true, shelf: "B-1", turn: i + 1)
+  }
+
+  expect is_allowed(before, "sue", db => end_with(edit db, :closed, [("EV-1", :found)]))
+}
+
 test "an inventory ends with one result for every package" {
-  before = with_inventory(:open)
+  before = counted([])
   expect is_allowed(before, "sue", db => end_with(edit db, :closed, [("EV-1", :missing)]))
-  expect is_allowed(before, "sue", db => end_with(edit db, :abandoned, [("EV-1", :not_counted)]))
+  expect is_allowed(with_inventory(:open), "sue", db => end_with(edit db, :abandoned, [
+    ("EV-1", :not_counted),
+  ]))
   expect broken_by(before, "sue", db => put_inventory(edit db, 1, :closed))
     == "an inventory ends with one result for every package"
   expect broken_by(before, "sue", db => end_with(edit db, :closed, []))
@@ -206,7 +247,7 @@ test "an inventory ends with one result for every package" {
 }
 
 test "a report never changes" {
-  var closed = with_inventory(:open)
+  var closed = counted([])
   end_with(edit closed, :closed, [("EV-1", :missing)])
   expect broken_by(closed, "sue", db => end_with(edit db, :closed, [("EV-1", :found)]))
     == "a report never changes"
