@@ -61,3 +61,10 @@ fn is_counted(db: State, inventory: Int, shelf: Str) -> Bool {
 
   not sheets.is_empty() and sheets.all(((_, sheet)) => sheet.handed_in_at is not none)
 }
+
+// A report takes the place of the live results, so an open inventory mustn't have one.
+pub fn reports_only_on_ending(before: State, after: State) -> Bool {
+  after.reports.all_changes(before.reports, (number, _, _) => {
+    before.open_inventory() == number and after.inventories.get(number)?.status != :open
+  })
+}

@@ -51,6 +51,12 @@ pub spec fn may_pair(wanted: Placed, typed: Placed, ruled_out: RuledOut) -> Bool
   are_near(wanted.label, typed.label) and not ruled_out.has((wanted.label, typed.label))
 }
 
+pub fn is_near(a: Str, b: Str) -> Bool {
+  claim result == are_near(a, b)
+
+  slips_between(outline(a), outline(b)) is not none
+}
+
 // For each wanted label, returns the position of the typed one that it's paired with. A match on
 // the label's own shelf comes first, and then the closest.
 pub fn pair_up(wanted: [Placed], typed: [Placed], ruled_out: RuledOut = Set()) -> List<Size?> {

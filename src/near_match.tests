@@ -2,16 +2,16 @@ fn on_shelf(shelf: Str, labels: [Str]) -> List<Placed> {
   labels.map(label => Placed { label, shelf })
 }
 
-fn is_near(registered: Str, typed: Str) -> Bool {
+fn is_paired(registered: Str, typed: Str) -> Bool {
   pair_up(on_shelf("A", [registered]), on_shelf("A", [typed]))[0] is not none
 }
 
 test "one slip is near, however it's punctuated and whichever look-alikes it has" {
-  expect is_near(
+  expect is_paired(
     "EV-1034",
     each("EV-1043", "EV-1035", "EV-134", "EV-10344", "V-1034", "EV 1034", "EVIO34", "EVIO43"),
   )
-  expect not is_near("EV-1034", each("EV-1099", "EV-4031", "EV-0143", "1034", "EV-103455", "-"))
+  expect not is_paired("EV-1034", each("EV-1099", "EV-4031", "EV-0143", "1034", "EV-103455", "-"))
 }
 
 test "a match on the label's own shelf comes first, and then the closest" {
@@ -46,5 +46,5 @@ fn with_one_slip(digits: [Digit]) -> List<List<Digit>> {
 
 test "two labels are near just when one slip turns one into the other" (a: Digits, b: Digits) {
   (first, second) = (a.map(digit => "{digit}").join(""), b.map(digit => "{digit}").join(""))
-  expect is_near(first, second) == with_one_slip(a).has(b)
+  expect is_paired(first, second) == with_one_slip(a).has(b)
 }

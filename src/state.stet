@@ -6,12 +6,14 @@ import server/private_rows { Private }
 import server/saved_state
 import server/store
 import ../share/names { ShelfName, UserName }
+import ./audit
 import ./changes
 import ./records {
   Event, Inventory, LabelHash, Package, PackageIndexes, Report, Review, Sheet, SheetIndexes,
   SheetKey,
 }
 import ./roles { Role }
+import ./standing
 
 // Only access.stet and the rules below can look inside a Private row, as main.stet claims.
 pub type State {
@@ -117,6 +119,10 @@ pub State is saved_state.Stored {
       tx.keeps_rule("a report never changes", reports.all_old_rows(before.reports, _ => false))
     proved require kept_reports
 
+    is_ending = changes.reports_only_on_ending(before, after)
+    kept_ending = tx.keeps_rule("a report is only saved as its inventory ends", is_ending)
+    proved require kept_ending
+
     is_reported = inventories.all_changes(before.inventories, (number, _, new_row) => {
       status = new_row?.status else return true
       stored = reports.get(number) else return status is :open
@@ -127,6 +133,16 @@ pub State is saved_state.Stored {
     })
 
     tx.guard_rule("an inventory ends with one result for every package", is_reported)
+    tx.guard_rule("a report agrees with the sheets", audit.reports_agree_with_sheets(before, after))
+
+    // That guard only looks at the categories. This proves all that meaning.stet asks of a report.
+    if not tx.skips_proof {
+      proved require every number: Int {
+        if before.reports.row(number) is none and reports.row(number) is not none {
+          standing.is_reported(before, after, number)
+        }
+      }
+    }
   }
 
   // These hold for all the rows, and are tested when a new release starts too.

@@ -4,6 +4,7 @@
 import ../share/categories { Category }
 import ../share/labels { Label }
 import ./compare { Comparison, Finding }
+import ./near_match { Placed }
 import ./records { Stamp, Status, Writing, for_supervisors }
 
 const stamp = Stamp { user_id: "sue", at: Moment.epoch() }
@@ -180,10 +181,15 @@ test "a sheet that's handed in never changes" {
     == "a sheet that's handed in never changes"
 }
 
-fn end_with(edit db: State, status: Status, results: [(Str, Category)]) {
+fn end_with(
+  edit db: State,
+  status: Status,
+  results: [(Str, Category)],
+  suggestion: Placed? = none,
+) {
   findings = results.map(((label, category)) => {
     package = Package { label, shelf: "A-1", case_number: "", description: "" }
-    Finding { package, category, elsewhere: [], suggestion: none }
+    Finding { package, category, elsewhere: [], suggestion }
   })
 
   comparison = Comparison { findings, unknown: [] }
@@ -244,6 +250,58 @@ test "an inventory ends with one result for every package" {
   expect broken_by(before, "sue", db => end_with(edit db, :closed, [
     ("EV-1", :found), ("EV-1", :missing),
   ])) == "an inventory ends with one result for every package"
+}
+
+// The categories that EV-1 may be saved with.
+fn allowed_categories(before: State, suggestion: Placed? = none) -> List<Category> {
+  Category.all.filter(category => {
+    broken = broken_by(
+      before,
+      "sue",
+      db => end_with(edit db, :abandoned, [("EV-1", category)], suggestion),
+    )
+    expect broken is none | some("a report agrees with the sheets")
+    broken is none
+  })
+}
+
+test "a report has the category that the latest sheets give" {
+  expect allowed_categories(with_anns_sheet(is_handed_in: false)) == [:not_counted]
+  expect allowed_categories(counted([])) == [:missing]
+
+  var db = counted(["EV-1"])
+  add_shelf(edit db)
+  put_sheet(edit db, "al", [], turn: 2)
+  expect allowed_categories(db) == [:found]
+  put_sheet(edit db, "al", [], is_handed_in: true, turn: 2)
+  expect allowed_categories(db) == [:missing]
+  put_sheet(edit db, "ann", ["EV-1"], is_handed_in: true, shelf: "B-1")
+  expect allowed_categories(db) == [:misplaced]
+}
+
+fn put_review(edit db: State, ruled_out: [Text], note: Str = "") {
+  db.reviews.put((1, records.hash_of("EV-1")), for_supervisors(Review {
+    label: "EV-1",
+    note,
+    ruled_out,
+  }))
+
+  log_event(edit db, db.log.size() + 1)
+}
+
+test "a report only suggests a label that was typed, is near, and isn't ruled out" {
+  var db = counted(["EV-2", "EV-3", "XY-99"])
+  put_review(edit db, ["EV-3"])
+  expect allowed_categories(db, Placed { label: "EV-2", shelf: "A-1" }) == [:possibly_mistyped]
+  expect allowed_categories(db, Placed { label: "EV-2", shelf: "B-1" }) == []
+  expect allowed_categories(db, Placed { label: each("EV-3", "EV-4", "XY-99"), shelf: "A-1" }) == []
+  expect allowed_categories(counted(["EV-1", "EV-2"]), Placed { label: "EV-2", shelf: "A-1" }) == []
+}
+
+test "a report is only saved as its inventory ends" {
+  expect broken_by(counted([]), each("sue", "ann"), db => end_with(edit db, :open, [
+    ("EV-1", :missing),
+  ])) == "a report is only saved as its inventory ends"
 }
 
 test "a report never changes" {
