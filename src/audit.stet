@@ -1,6 +1,6 @@
 // Checks a report against the sheets as it's saved, for State's rules. It works from the rows, and
 // not through situation.stet or compare.stet, so that a mistake there can't hide itself.
-import server/private_rows { Private }
+import ./changes { opened }
 import ./compare { Finding }
 import ./meaning
 import ./near_match { Placed, RuledOut }
@@ -61,9 +61,4 @@ fn have_right_categories(findings: [Finding], counts: [Count], ruled_out: RuledO
       else => false
     }
   })
-}
-
-// main.stet's claim stops anything but the rules from calling this.
-pub fn opened<T: Copy + Owned>(stored: Private<T>) -> T {
-  stored.read(private_rows.read_as(stored.owner)) else panic("an owner can read their row")
 }

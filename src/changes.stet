@@ -1,6 +1,7 @@
 // Questions about one change to the store, which State's rules are made of. No mutation calls
 // these, so a mistake in one can't be in both a mutation and the rule that checks it.
-import ./records
+import server/private_rows { Private }
+import ./records { Review, SheetKey }
 import ./standing
 import ./state { State }
 
@@ -38,6 +39,58 @@ pub fn reviews_only_open_inventory(before: State, after: State, by_supervisor: B
   )
 }
 
+pub fn rules_out_only_repeated(before: State, after: State) -> Bool {
+  after.reviews.all_changes(before.reviews, (key, old_row, new_row) => {
+    earlier = ruled_out_by(old_row)
+    ruled_out_by(new_row).all(near => earlier.has(near) or is_repeated(before, key.0, near))
+  })
+}
+
+pub fn keeps_ruled_out(before: State, after: State) -> Bool {
+  after.reviews.all_changes(before.reviews, (_, old_row, new_row) => {
+    earlier = old_row else return true
+    new_row is some(later) and carries_over(opened(earlier), opened(later))
+  })
+}
+
+fn carries_over(earlier: Review, later: Review) -> Bool {
+  claim result
+    == (later.label == earlier.label
+      and every near in earlier.ruled_out { later.ruled_out.has(near) })
+
+  later.label == earlier.label and earlier.ruled_out.all(near => later.ruled_out.has(near))
+}
+
+fn ruled_out_by(row: Private<Review>?) -> List<Text> { opened(row else return []).ruled_out }
+
+fn is_repeated(db: State, inventory: Int, label: Str) -> Bool {
+  claim result == standing.is_repeated(db, inventory, label)
+
+  keys = sheets_with(db, inventory, label)
+  keys.any(a => keys.any(b => a.1 == b.1 and a.2 != b.2))
+}
+
+fn sheets_with(db: State, inventory: Int, label: Str) -> List<SheetKey> {
+  claim every key: SheetKey {
+    result.has(key)
+      == (key.0 == inventory and standing.has_typed(db, inventory, key.1, key.2, label))
+  }
+
+  keys = db.sheets.all().under(inventory).keys()
+  prove every key: SheetKey {
+    keys.has(key) == (key.0 == inventory and db.sheets.row(key) is not none)
+  }
+
+  keys.filter(key => has_typed(db, key, label))
+}
+
+fn has_typed(db: State, key: SheetKey, label: Str) -> Bool {
+  claim result == standing.has_typed(db, key.0, key.1, key.2, label)
+
+  sheet = db.sheets.get(key) else return false
+  sheet.handed_in_at is not none and opened(sheet.writing).labels.any(typed => typed == label)
+}
+
 // Even a shelf with nothing registered on it has to be counted, since a lost package may be there.
 pub fn closes_only_when_counted(before: State, after: State) -> Bool {
   after.inventories.all_changes(before.inventories, (number, _, new_row) => {
@@ -67,4 +120,11 @@ pub fn reports_only_on_ending(before: State, after: State) -> Bool {
   after.reports.all_changes(before.reports, (number, _, _) => {
     before.open_inventory() == number and after.inventories.get(number)?.status != :open
   })
+}
+
+// main.stet's claim stops anything but the rules from calling this.
+pub fn opened<T: Copy + Owned>(stored: Private<T>) -> T {
+  claim identical(standing.inside(stored), some(result))
+
+  stored.read(private_rows.read_as(stored.owner)) else panic("an owner can read their row")
 }

@@ -6,6 +6,8 @@ import ./access
 import ./history
 import ./records { Review }
 import ./results
+import ./situation
+import ./standing
 import ./state { State }
 
 // The label is a package's, or an unknown one.
@@ -27,7 +29,7 @@ export mutation set_note(
   review = access.review(db, staff, inventory, label)
   note = change.over(review.note)
   if note != review.note {
-    save(edit db, inventory, Review { ..review, note })
+    save(edit db, inventory, label, Review { ..review, note })
     history.record(
       edit db,
       tx,
@@ -49,21 +51,41 @@ export mutation rule_out(
   near_label: Text,
 ) {
   access.check_open(db, inventory)
-  packages = results.all(db, staff, inventory).packages
-  suggested = packages.first_where(it => it.label == label and it.near_label == near_label)
+  check_may_rule_out(db, staff, inventory, label, near_label)
+  review = access.review(db, staff, inventory, label)
+  save(edit db, inventory, label, Review { ..review, ruled_out: review.ruled_out + [near_label] })
+  history.record(edit db, tx, "Ruled out {near_label} as a match for {label}.")
+}
+
+fn check_may_rule_out(db: State, staff: Staff, inventory: Int, label: Str, near_label: Str) {
+  claim if succeeds { standing.is_repeated(db, inventory, near_label) }
+
+  findings = situation.load(db, staff, inventory).comparison.findings
+  suggestions = findings.filter(it => it.package.label == label).filter_map(it => it.suggestion)
+  near = suggestions.first_where(it => it.label == near_label)
     else fail calls.invalid("{near_label} is no longer suggested for {label}.")
-  if not suggested.may_rule_out {
+  if not is_repeated(db, staff, inventory, near.shelf, near_label) {
     fail calls.invalid(
       "A near match stays a suggestion until a different counter has recounted it."
     )
   }
-
-  var review = access.review(db, staff, inventory, label)
-  review.ruled_out.push(near_label)
-  save(edit db, inventory, review)
-  history.record(edit db, tx, "Ruled out {near_label} as a match for {label}.")
 }
 
-fn save(edit db: State, inventory: Int, review: Review) {
-  db.reviews.put((inventory, records.hash_of(review.label)), records.for_supervisors(review))
+// Whether two counters have handed in this label for the shelf.
+fn is_repeated(db: State, staff: Staff, inventory: Int, shelf: Str, label: Str) -> Bool {
+  claim if result { standing.is_repeated(db, inventory, label) }
+
+  turns = access.turns(db, staff, inventory, shelf)
+  typists = turns.filter(
+    turn => turn.handed_in is some(count) and count.writing.labels.any(it => it == label)
+  )
+  prove every turn in typists {
+    standing.has_typed(db, inventory, shelf, turn.counter_id, label)
+  }
+
+  typists.any(turn => turn.counter_id != typists[0].counter_id)
+}
+
+fn save(edit db: State, inventory: Int, label: Str, review: Review) {
+  db.reviews.put((inventory, records.hash_of(label)), records.for_supervisors(review))
 }

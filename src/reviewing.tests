@@ -1,5 +1,7 @@
 import test_tabs { css }
 import server/scenarios
+import ./assigning
+import ./counting
 import ./ending { close_now }
 import ./main { play }
 import ./results { result_of }
@@ -55,5 +57,25 @@ test "a near match can be ruled out, but only after a recount has repeated it" w
     expect result_of(room, "EV-3312") is (:missing, why)
       and why.ends_with("A supervisor ruled out EV-3321.")
     expect room.admin.send(ruling_out) fails e and e.message.contains("is no longer suggested")
+  })
+}
+
+test "neither another shelf's count nor an unfinished recount lets a match be ruled out" {
+  play(() => {
+    room = counted_room()
+    room.count(room.bo, "Vault", "EV-7700 EV-3321")
+    room.admin.send(Server.assigning.assign(1, "A-1", 2, room.bo.id))
+    room.bo.client.send(Server.counting.add_label(1, "A-1", "EV-3321"))
+    ruling_out = Server.reviewing.rule_out(1, "EV-3312", "EV-3321")
+    expect not room.admin.send(Server.results.of(1)).packages.any(it => it.may_rule_out)
+    expect room.admin.send(ruling_out) fails e
+      and e.message.starts_with("A near match stays a suggestion")
+
+    // It then stays ruled out on every shelf, through a note and in the report.
+    room.bo.hand_in("A-1", "")
+    room.admin.send(ruling_out)
+    _ = room.admin.send(Server.reviewing.set_note(1, "EV-3312", Edit.of("", "It's another phone.")))
+    close_now(room.admin)
+    expect result_of(room, "EV-3312").0 is :missing
   })
 }

@@ -91,6 +91,20 @@ pub spec fn is_counted(db: State, inventory: Int, shelf: Str) -> Bool {
   }
 }
 
+// Two counters have handed in this label for the same shelf.
+pub spec fn is_repeated(db: State, inventory: Int, label: Str) -> Bool {
+  any shelf: Text, first: Text, second: Text {
+    first != second
+      and has_typed(db, inventory, shelf, first, label)
+      and has_typed(db, inventory, shelf, second, label)
+  }
+}
+
+pub spec fn has_typed(db: State, inventory: Int, shelf: Str, counter_id: Str, label: Str) -> Bool {
+  sheet = handed_in(db, inventory, shelf, counter_id) else return false
+  inside(sheet.writing) is some(writing) and any typed in writing.labels { typed == label }
+}
+
 pub spec fn is_ruled_out(ruled_out: RuledOut, db: State, inventory: Int) -> Bool {
   every label: Text, near: Text {
     ruled_out.has((label, near)) == any review: Review {

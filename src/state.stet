@@ -111,6 +111,14 @@ pub State is saved_state.Stored {
     kept_reviews = tx.keeps_rule("only a supervisor reviews an open inventory", is_reviewable)
     proved require kept_reviews
 
+    is_repeated = changes.rules_out_only_repeated(before, after)
+    kept_repeated = tx.keeps_rule("ruling out a near match needs two counters", is_repeated)
+    proved require kept_repeated
+
+    kept_ruled_out =
+      tx.keeps_rule("ruling out is never undone", changes.keeps_ruled_out(before, after))
+    proved require kept_ruled_out
+
     is_counted = changes.closes_only_when_counted(before, after)
     kept_counted = tx.keeps_rule("closing needs every shelf to be handed in", is_counted)
     proved require kept_counted

@@ -326,3 +326,33 @@ test "only a supervisor writes notes, in the open inventory" {
   expect broken_by(with_inventory(:closed), "sue", db => add_note(edit db))
     == "only a supervisor reviews an open inventory"
 }
+
+test "ruling out a near match needs two counters to have handed it in for the same shelf" {
+  var before = counted(["EV-2"])
+  match each("no recount", "unfinished", "another label", "another shelf", "another inventory") {
+    "no recount" => {}
+    "unfinished" => put_sheet(edit before, "bo", ["EV-2"], turn: 2)
+    "another label" => put_sheet(edit before, "bo", ["EV-3"], is_handed_in: true, turn: 2)
+    "another shelf" => put_sheet(edit before, "bo", ["EV-2"], is_handed_in: true, shelf: "B-1")
+    else => put_sheet(edit before, "bo", ["EV-2"], is_handed_in: true, inventory: 2)
+  }
+
+  expect broken_by(before, "sue", db => put_review(edit db, ["EV-2"]))
+    == "ruling out a near match needs two counters"
+  put_sheet(edit before, "cy", ["EV-2"], is_handed_in: true, turn: 3)
+  expect is_allowed(before, "sue", db => put_review(edit db, ["EV-2"]))
+  expect broken_by(before, "sue", db => put_review(edit db, ["EV-2", "EV-3"]))
+    == "ruling out a near match needs two counters"
+}
+
+test "ruling out is never undone, or moved to another package" {
+  var before = counted([])
+  put_review(edit before, ["EV-2"])
+  key = (1, records.hash_of("EV-1"))
+  moved = for_supervisors(Review { label: "EV-9", ruled_out: ["EV-2"] })
+  expect is_allowed(before, "sue", db => put_review(edit db, ["EV-2"], note: "Hm"))
+  expect broken_by(before, "sue", db => put_review(edit db, [], note: "Hm"))
+    == "ruling out is never undone"
+  expect broken_by(before, "sue", db => db.reviews.remove(key)) == "ruling out is never undone"
+  expect broken_by(before, "sue", db => db.reviews.put(key, moved)) == "ruling out is never undone"
+}
