@@ -5,7 +5,7 @@ import server/members { Member }
 import ./access
 import ./account
 import ./history
-import ./records { Sheet }
+import ./records { Sheet, SheetKey }
 import ./roles
 import ./shelves
 import ./state { database, State }
@@ -64,6 +64,11 @@ export mutation share_out(
     access.shelves(db, staff).filter(shelf => db.sheets.count_under((inventory, shelf)) == 0)
   if waiting.is_empty() { fail calls.invalid("Every shelf has already been assigned.") }
   for i, shelf in waiting {
+    // It only adds sheets.
+    invariant every key: SheetKey {
+      (old db).sheets.row(key) is none or identical(db.sheets.row(key), (old db).sheets.row(key))
+    }
+
     give_sheet(edit db, tx, inventory, shelf, 1, counter_ids[i % counter_ids.size])
   }
 }

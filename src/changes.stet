@@ -32,6 +32,31 @@ pub fn assigns_sheets_fairly(before: State, after: State, by_supervisor: Bool) -
   })
 }
 
+// Whoever writes on a sheet can't make it a later count than it is, or give it to someone else.
+pub fn keeps_turns_and_counters(before: State, after: State) -> Bool {
+  after.sheets.all_changes(before.sheets, (key, old_sheet, new_sheet) => {
+    (some(earlier), some(later)) = (old_sheet, new_sheet) else return true
+    later.turn == earlier.turn and later.writing.owner == key.2
+  })
+}
+
+// So the count with the highest turn really is the latest, and there's never a tie.
+pub fn adds_sheets_last(before: State, after: State) -> Bool {
+  after.sheets.all_changes(before.sheets, (key, old_sheet, new_sheet) => {
+    if old_sheet is not none { return true }
+    sheet = new_sheet else return true
+    others = after.sheets.all().under((key.0, key.1)).to_list().filter(entry => entry.0 != key)
+    others.all(((_, other)) => other.turn < sheet.turn and other.handed_in_at is not none)
+  })
+}
+
+// Closing goes by the log's length to tell that the supervisor has seen the results as they are.
+pub fn leaves_results_alone(before: State, after: State) -> Bool {
+  after.sheets.all_changes(before.sheets, (_, _, new_sheet) => new_sheet?.handed_in_at is none)
+    and after.reviews.all_changes(before.reviews, (_, _, _) => false)
+    and after.inventories.all_changes(before.inventories, (_, _, _) => false)
+}
+
 pub fn reviews_only_open_inventory(before: State, after: State, by_supervisor: Bool) -> Bool {
   after.reviews.all_changes(
     before.reviews,

@@ -107,6 +107,13 @@ pub State is saved_state.Stored {
     kept_current = tx.keeps_rule("only the open inventory's sheets change", is_current)
     proved require kept_current
 
+    is_same_count = changes.keeps_turns_and_counters(before, after)
+    kept_count = tx.keeps_rule("a sheet keeps its turn and its counter", is_same_count)
+    proved require kept_count
+
+    is_last = changes.adds_sheets_last(before, after)
+    tx.guard_rule("a new sheet comes after its shelf's others, which are handed in", is_last)
+
     is_reviewable = changes.reviews_only_open_inventory(before, after, by_supervisor)
     kept_reviews = tx.keeps_rule("only a supervisor reviews an open inventory", is_reviewable)
     proved require kept_reviews
@@ -118,6 +125,10 @@ pub State is saved_state.Stored {
     kept_ruled_out =
       tx.keeps_rule("ruling out is never undone", changes.keeps_ruled_out(before, after))
     proved require kept_ruled_out
+
+    is_noticed = changes.leaves_results_alone(before, after) or log.size() > before.log.size()
+    kept_noticed = tx.keeps_rule("whatever can change a result is logged", is_noticed)
+    proved require kept_noticed
 
     is_counted = changes.closes_only_when_counted(before, after)
     kept_counted = tx.keeps_rule("closing needs every shelf to be handed in", is_counted)

@@ -89,6 +89,7 @@ test "every package is on a shelf that exists" {
 
 fn put_inventory(edit db: State, number: Int, status: Status) {
   db.inventories.put(number, Inventory { title: "Spring", started: stamp, status })
+  log_event(edit db, db.log.size() + 1)
 }
 
 fn with_inventory(status: Status) -> State {
@@ -171,6 +172,45 @@ test "only its own counter writes on a sheet" {
   put_sheet(edit promoted, "sue", [])
   expect broken_by(promoted, "sue", db => put_sheet(edit db, "sue", ["EV-1"]))
     == "only its own counter writes on a sheet"
+}
+
+test "a sheet keeps its turn and its counter" {
+  before = with_anns_sheet(is_handed_in: false)
+  for_bo = Sheet { turn: 1, writing: records.blank_writing("bo") }
+  expect broken_by(before, "ann", db => put_sheet(edit db, "ann", ["EV-1"], turn: 2))
+    == "a sheet keeps its turn and its counter"
+  expect broken_by(before, "ann", db => db.sheets.put((1, "A-1", "ann"), for_bo))
+    == "a sheet keeps its turn and its counter"
+}
+
+test "a new sheet comes after its shelf's others" {
+  before = with_anns_sheet(is_handed_in: true)
+  expect is_allowed(before, "sue", db => put_sheet(edit db, "bo", [], turn: 2))
+  expect broken_by(before, "sue", db => put_sheet(edit db, "bo", [], turn: each(0, 1)))
+    == "a new sheet comes after its shelf's others, which are handed in"
+  expect broken_by(
+    with_anns_sheet(is_handed_in: false),
+    "sue",
+    db => put_sheet(edit db, "bo", [], turn: 2),
+  ) == "a new sheet comes after its shelf's others, which are handed in"
+}
+
+test "whatever can change a result is logged" {
+  (before, rule) = (with_anns_sheet(is_handed_in: false), "whatever can change a result is logged")
+  review = for_supervisors(Review { label: "EV-1", note: "Hm" })
+  expect broken_by(before, "ann", db => put_sheet(edit db, "ann", ["EV-1"], is_handed_in: true))
+    == rule
+  expect broken_by(before, "sue", db => db.reviews.put((1, records.hash_of("EV-1")), review))
+    == rule
+  expect broken_by(stocked(), "sue", db => db.inventories.put(1, Inventory {
+    title: "Spring",
+    started: stamp,
+  })) == rule
+
+  expect is_allowed(before, "ann", db => {
+    put_sheet(edit db, "ann", ["EV-1"], is_handed_in: true)
+    log_event(edit db, db.log.size() + 1)
+  })
 }
 
 test "a sheet that's handed in never changes" {
@@ -312,12 +352,7 @@ test "a report never changes" {
   expect broken_by(closed, "sue", db => db.reports.remove(1)) == "a report never changes"
 }
 
-fn add_note(edit db: State) {
-  db.reviews.put((1, records.hash_of("EV-1")), for_supervisors(Review {
-    label: "EV-1",
-    note: "Hm",
-  }))
-}
+fn add_note(edit db: State) { put_review(edit db, [], note: "Hm") }
 
 test "only a supervisor writes notes, in the open inventory" {
   expect is_allowed(with_inventory(:open), "sue", db => add_note(edit db))
