@@ -1,59 +1,115 @@
-// Proofs that a counter is blind. Each function makes the counter's two queries, changes something
-// that they mustn't know, and asks again. Nothing calls these: `stet prove` shows that they're true
-// for every state of the store.
-import calls { CallError }
-import server/backend { User }
+// Proofs that a counter is blind. They make one of the counter's calls in two stores, which may
+// differ in all that the counter mustn't know. The replies are the same, and the stores still look
+// alike afterward, so no series of calls tells them apart. Nothing calls these: `stet prove` shows
+// that they're true for every such pair of stores.
+import calls { Seen }
+import server/backend { Tx, User }
 import ../share/labels { Label }
-import ./counting { Job }
-import ./records { Sheet, SheetKey }
+import ../share/names { Remarks }
+import ./counting
+import ./records { Sheet }
 import ./state { State }
 
-// A refusal could give something away too.
-type Replies = shown(List<Job>, List<Label>?) | refused(List<Job>, CallError) | failed
+// The register, the notes, the reports, the log and everyone else's sheets could be any others. So
+// could the turn of the counter's own sheet, which says whether it's a recount.
+spec fn look_alike(a: State, b: State, user: User) -> Bool {
+  identical(a.shelves, b.shelves)
+    and identical(a.inventories, b.inventories)
+    and every inventory: Int, shelf: Text {
+      key = (inventory, shelf, user.id)
+      identical(without_turn(a.sheets.row(key)), without_turn(b.sheets.row(key)))
+    }
+}
 
-fn replies(user: User, db: State, inventory: Int, shelf: Text) -> Replies {
-  jobs = counting.my_shelves(user, db) catch _ { return :failed }
-  labels = counting.my_labels(user, db, inventory, shelf) catch failure {
-    match failure {
-      CallError(refusal) => return :refused(jobs, refusal)
-      else => return :failed
+spec fn without_turn(sheet: Sheet?) -> Sheet? { sheet.map(it => Sheet { ..it, turn: 0 }) }
+
+// A refusal could give something away too.
+type Outcome<T, E> = replied(T) | refused(E)
+
+fn outcome<T, E>(call: fn() -> T fails E) -> Outcome<T, E> {
+  :replied(call() catch refusal { return :refused(refusal) })
+}
+
+pub fn my_shelves_is_blind(a: State, b: State, user: User) -> ProofOnly<Bool> fails nothing {
+  claim result
+
+  prove every inventory: Int, shelf: Text {
+    if look_alike(a, b, user) {
+      identical(
+        counting.job_at(user, a, inventory, shelf),
+        counting.job_at(user, b, inventory, shelf),
+      )
     }
   }
 
-  :shown(jobs, labels)
+  first = outcome(() => counting.my_shelves(user, a))
+  second = outcome(() => counting.my_shelves(user, b))
+  proof_only(if look_alike(a, b, user) { identical(first, second) })
 }
 
-// The register, the notes, the reports and the log could be any others.
-pub fn register_is_hidden(
-  edit db: State,
-  other: State,
+pub fn my_labels_is_blind(
+  a: State,
+  b: State,
   user: User,
   inventory: Int,
   shelf: Text,
 ) -> ProofOnly<Bool> fails nothing {
   claim result
 
-  before = replies(user, db, inventory, shelf)
-  db.packages = copy other.packages
-  db.reviews = copy other.reviews
-  db.reports = copy other.reports
-  db.log = copy other.log
-  proof_only(identical(before, replies(user, db, inventory, shelf)))
+  first = outcome(() => counting.my_labels(user, a, inventory, shelf))
+  second = outcome(() => counting.my_labels(user, b, inventory, shelf))
+  proof_only(if look_alike(a, b, user) { identical(first, second) })
 }
 
-// Someone else's sheet could say anything, or not be there at all.
-pub fn other_sheets_are_hidden(
-  edit db: State,
-  key: SheetKey,
-  sheet: Sheet?,
+pub fn add_label_is_blind(
+  edit a: State,
+  edit b: State,
   user: User,
   inventory: Int,
   shelf: Text,
+  label: Label,
 ) -> ProofOnly<Bool> fails nothing {
   claim result
 
-  if key.2 == user.id { return proof_only(true) }
-  before = replies(user, db, inventory, shelf)
-  if sheet is some(changed) { db.sheets.put(key, changed) } else { db.sheets.remove(key) }
-  proof_only(identical(before, replies(user, db, inventory, shelf)))
+  first = outcome(() => counting.add_label(user, edit a, inventory, shelf, label))
+  second = outcome(() => counting.add_label(user, edit b, inventory, shelf, label))
+  proof_only(
+    if look_alike(old a, old b, user) { identical(first, second) and look_alike(a, b, user) }
+  )
+}
+
+pub fn remove_label_is_blind(
+  edit a: State,
+  edit b: State,
+  user: User,
+  inventory: Int,
+  shelf: Text,
+  label: Label,
+) -> ProofOnly<Bool> fails nothing {
+  claim result
+
+  first = outcome(() => counting.remove_label(user, edit a, inventory, shelf, label))
+  second = outcome(() => counting.remove_label(user, edit b, inventory, shelf, label))
+  proof_only(
+    if look_alike(old a, old b, user) { identical(first, second) and look_alike(a, b, user) }
+  )
+}
+
+pub fn hand_in_is_blind(
+  edit a: State,
+  edit b: State,
+  edit tx: Tx,
+  user: User,
+  inventory: Int,
+  shelf: Text,
+  seen: Seen<List<Label>>,
+  remarks: Remarks,
+) -> ProofOnly<Bool> fails nothing {
+  claim result
+
+  first = outcome(() => counting.hand_in(user, edit a, edit tx, inventory, shelf, seen, remarks))
+  second = outcome(() => counting.hand_in(user, edit b, edit tx, inventory, shelf, seen, remarks))
+  proof_only(
+    if look_alike(old a, old b, user) { identical(first, second) and look_alike(a, b, user) }
+  )
 }

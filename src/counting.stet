@@ -27,7 +27,7 @@ export query my_shelves(user: User, db: State) -> List<Job> {
   jobs
 }
 
-fn job_at(user: User, db: State, inventory: Int, shelf: Str) -> Job? {
+pub fn job_at(user: User, db: State, inventory: Int, shelf: Str) -> Job? {
   (sheet, writing) = try access.own_sheet(db, user, inventory, shelf)
   Job {
     inventory,
