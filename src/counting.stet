@@ -44,6 +44,15 @@ export query my_labels(user: User, db: State, inventory: Int, shelf: Text) -> Li
 }
 
 export mutation add_label(user: User, edit db: State, inventory: Int, shelf: Text, label: Label) {
+  // Any label is taken, once, while there's room, and what's saved is what was typed.
+  claim if labels.tidy(label) returns added
+      and typed_so_far(old db, user, inventory, shelf) is some(earlier) {
+    succeeds == (not earlier.has(added) and earlier.size < 5_000)
+      and if succeeds {
+        typed_so_far(db, user, inventory, shelf) == earlier + [added]
+      }
+  }
+
   (sheet, writing) = access.sheet_to_write_on(db, user, inventory, shelf)
   added = labels.tidy(label)
   if writing.labels.has(added) {
@@ -103,4 +112,10 @@ export mutation hand_in(
 
 fn save(edit db: State, user: User, inventory: Int, shelf: Str, sheet: Sheet, writing: Writing) {
   db.sheets.put((inventory, shelf, user.id), Sheet { ..sheet, writing: Private(user.id, writing) })
+}
+
+// The labels on the user's sheet, if it's one that they may still write on.
+spec fn typed_so_far(db: State, user: User, inventory: Int, shelf: Str) -> List<Label>? {
+  (sheet, writing) = try access.own_sheet(db, user, inventory, shelf)
+  if sheet.handed_in_at is none { writing.labels } else { none }
 }

@@ -4,7 +4,7 @@ import server/backend { Staff, Tx }
 import ../share/names { Reason, Remarks }
 import ./access
 import ./history
-import ./records { Report, Status }
+import ./records { Report, SheetKey, Status }
 import ./situation { Situation }
 import ./standing
 import ./state { State }
@@ -52,6 +52,10 @@ export mutation abandon(staff: Staff, edit db: State, edit tx: Tx, inventory: In
   access.check_open(db, inventory)
   report = report_of(situation.load(db, staff, inventory), tx, reason)
   for key in db.sheets.all().under(inventory).keys() {
+    invariant every other: SheetKey {
+      other.0 == inventory or identical(db.sheets.row(other), (old db).sheets.row(other))
+    }
+
     if db.sheets.get(key) is some(sheet) and sheet.handed_in_at is none { db.sheets.remove(key) }
   }
 

@@ -37,6 +37,11 @@ pub Unknown is fields.Fields
 export query of(staff: Staff, db: State, inventory: Int) -> Results { all(db, staff, inventory) }
 
 pub fn all(db: State, staff: Staff, inventory: Int) -> Results {
+  // What's sent has a result for each finding, with its category and its suggestion.
+  claim if succeeds {
+    are_results_of(result.packages, situation.load(db, staff, inventory).comparison.findings)
+  }
+
   now = situation.load(db, staff, inventory)
   evidence = trail_of(db, now)
   reviews = Map.of(access.reviews(db, staff, inventory), review => (review.label, review))
@@ -45,6 +50,7 @@ pub fn all(db: State, staff: Staff, inventory: Int) -> Results {
     result_for(finding, evidence, reviews.get(label) else Review { label })
   })
 
+  prove are_results_of(packages, now.comparison.findings)
   unknown = now.comparison.unknown.map(typed => Unknown {
     label: typed.label,
     shelf: typed.shelf,
@@ -59,6 +65,24 @@ pub fn all(db: State, staff: Staff, inventory: Int) -> Results {
   }
 }
 
+spec fn are_results_of(results: [Result], findings: [Finding]) -> Bool {
+  adds_none = every it in results {
+    any finding in findings { is_result_of(it, finding) }
+  }
+
+  misses_none = every finding in findings {
+    any it in results { is_result_of(it, finding) }
+  }
+
+  results.size == findings.size and adds_none and misses_none
+}
+
+spec fn is_result_of(it: Result, finding: Finding) -> Bool {
+  it.label == finding.package.label
+    and it.category == finding.category
+    and it.near_label == finding.suggestion?.label
+}
+
 fn trail_of(db: State, now: Situation) -> Trail {
   register = now.comparison.findings.map(finding => finding.package)
   counts = now.turns.map((shelf, turns) => situation.counts_among(shelf, turns))
@@ -66,6 +90,8 @@ fn trail_of(db: State, now: Situation) -> Trail {
 }
 
 fn result_for(finding: Finding, evidence: Trail, review: Review) -> Result {
+  claim is_result_of(result, finding)
+
   package = finding.package
   Result {
     label: package.label,
