@@ -15,6 +15,7 @@ import ./register { Listed, details }
 import ./reviewing
 import ./room { Counter, counted_room, counter, open_room, stocked_room }
 import ./shelves
+import ./overview
 
 with scenarios
 
@@ -159,6 +160,24 @@ test "nothing tells a counter what another has typed, even on the shelf that the
     for outsider in [copy room.bo.client, anonymous()] {
       expect_no_supervising(outsider, room.bo.id)
     }
+  })
+}
+
+test "nothing tells a supervisor which labels are on an unfinished sheet" {
+  set_time_limit(5m)
+  two_worlds.run(play, worlds => {
+    room = open_room()
+    room.admin.send(Server.assigning.assign(1, "A-1", 1, room.ann.id))
+    _ = worlds.secretly_either(
+      owner: room.ann.client,
+      outsiders: [copy room.admin],
+      () => room.ann.client.post_call(Server.counting.add_label(1, "A-1", "EV-1100")),
+      () => room.ann.client.post_call(Server.counting.add_label(1, "A-1", "EV-3321")),
+    )
+
+    revision = room.admin.send(Server.overview.of(1)).revision
+    _ = room.admin.post_call(Server.reviewing.rule_out(1, "EV-3312", "EV-3321"))
+    _ = room.admin.post_call(Server.ending.close(1, Seen.of(revision), ""))
   })
 }
 

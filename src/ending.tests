@@ -1,3 +1,4 @@
+import tasks
 import test_tabs { css }
 import server/scenarios { TestClient, kill, start }
 import ./assigning
@@ -72,6 +73,23 @@ test "an inventory isn't closed on results that the supervisor hasn't seen" {
     room.count(room.bo, "Vault", "")
     expect room.admin.send(Server.ending.close(1, Seen.of(seen), "")) fails e
       and e.message.starts_with("The inventory has just changed.")
+  })
+}
+
+test "if a recount is ordered just as the inventory is closed, one of the two is refused" {
+  set_time_limit(5m)
+  play(() => {
+    room = counted_room()
+    seen = Seen.of(room.admin.send(Server.overview.of(1)).revision)
+    replies = simulate(only: [], () => tasks.map_index(2, i => if i == 0 {
+      room.admin.post_call(Server.ending.close(1, seen, ""))
+    } else {
+      room.admin.post_call(Server.assigning.assign(1, "A-1", 2, room.bo.id))
+    }))
+
+    expect replies.count(reply => reply.status() == 200) == 1
+    expect replies.all(reply => reply.status() < 500)
+    expect room.admin.send(Server.inventories.is_one_open()) == (replies[1].status() == 200)
   })
 }
 

@@ -3,6 +3,7 @@ import server/scenarios
 import ../share/categories { Category }
 import ./assigning
 import ./counting
+import ./ending { close_now }
 import ./main { play }
 import ./results { result_of }
 import ./room { open_room }
@@ -58,8 +59,18 @@ test "the results follow the latest count of each shelf, through any run of reco
       }
     }
 
-    for package in 0..homes.size {
-      expect result_of(room, labels[package]).0 == modeled(handed_in, package)
+    expected = List.filled_by(homes.size, package => modeled(handed_in, package))
+    expect labels[..homes.size].map(label => result_of(room, label).0) == expected
+
+    // The store's rules take whatever report this leads to, and it says the same.
+    room.count(room.ann, "Vault", "")
+    if Set.of(handed_in.map(visit => visit.is_first_shelf)).size == 2 {
+      close_now(room.admin)
+    } else {
+      expect close_now(room.admin) fails e and e.message.ends_with("hasn't been counted yet.")
+      room.admin.send(Server.ending.abandon(1, "Out of time"))
     }
+
+    expect labels[..homes.size].map(label => result_of(room, label).0) == expected
   })
 }

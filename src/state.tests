@@ -1,6 +1,7 @@
 // These tests break each rule in `State.rules` on purpose. The mutations never do, so nothing else
 // would notice if a rule were weakened or removed.
 
+import server/password_reset
 import ../share/categories { Category }
 import ../share/labels { Label }
 import ./compare { Comparison, Finding }
@@ -27,6 +28,18 @@ test "only a supervisor can set someone else's name" {
   expect is_allowed(State {}, each("ann", "sue"), db => db.names.put("ann", "Ann"))
   expect broken_by(State {}, "bo", db => db.names.put("ann", "Ann"))
     == "only a supervisor can set someone else's name"
+}
+
+test "a supervisor is never made a counter" {
+  var tx = saved_state.fake_tx("sue", Moment.epoch(), Role.admin.rank())
+  member = password_reset.invite(edit tx, "bo@example.com", members.allowed_by_app(), database)
+  members.set_role(edit tx, member.id, Role.supervisor.rank(), members.allowed_by_app(), database)
+  saved_state.run_rules(State {}, State {}, edit tx)
+  expect tx.broken_rule is none
+
+  members.set_role(edit tx, member.id, Role.counter.rank(), members.allowed_by_app(), database)
+  saved_state.run_rules(State {}, State {}, edit tx)
+  expect tx.broken_rule.map(rule => "{rule.text()}") == "a supervisor is never made a counter"
 }
 
 fn log_event(edit db: State, number: Int, text: Str = "Did something.") {
@@ -85,6 +98,13 @@ test "every package is on a shelf that exists" {
     add_shelf(edit db)
     put_package(edit db, "B-1")
   })
+}
+
+test "the store refuses a second package with the same label" {
+  twin = Package { label: "EV-1", shelf: "B-1", case_number: "CR-2", description: "Knife" }
+  expect stocked().packages.has_conflict("2", for_supervisors(twin))
+  expect not stocked().packages
+    .has_conflict("2", for_supervisors(Package { ..twin, label: "EV-2" }))
 }
 
 fn put_inventory(edit db: State, number: Int, status: Status) {
