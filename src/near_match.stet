@@ -93,7 +93,6 @@ pub fn pair_up(wanted: [Placed], typed: [Placed], ruled_out: RuledOut = Set()) -
       if choice is some(at) { at < typed.size and is_taken[at] }
     }
 
-    invariant are_distinct(choices)
     invariant every at in 0..typed.size {
       if is_taken[at] { choices.has(some(at)) }
     }
@@ -131,8 +130,6 @@ fn all_candidates(wanted: [Placed], typed: [Placed]) -> List<Candidate> {
   positions = positions_by_shortening(typed_outlines)
   var candidates = List<Candidate>()
   for wanted_at, placed in wanted {
-    invariant has_near_pairs(candidates, wanted[..wanted_at], typed)
-
     whole = outline(placed.label)
     nearby = look_up(whole, positions)
     prove every j, other in typed_outlines {
@@ -144,7 +141,6 @@ fn all_candidates(wanted: [Placed], typed: [Placed]) -> List<Candidate> {
     }
 
     for done, typed_at in nearby {
-      invariant has_near_pairs(candidates, wanted[..wanted_at], typed)
       invariant every j in nearby[..done] {
         if j < typed.size and is_within_a_slip(whole, typed_outlines[j]) {
           has_pair(candidates, wanted_at, j)

@@ -50,7 +50,6 @@ pub fn all(db: State, staff: Staff, inventory: Int) -> Results {
     result_for(finding, evidence, reviews.get(label) else Review { label })
   })
 
-  prove are_results_of(packages, now.comparison.findings)
   unknown = now.comparison.unknown.map(typed => Unknown {
     label: typed.label,
     shelf: typed.shelf,

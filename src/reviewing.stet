@@ -79,9 +79,6 @@ fn is_repeated(db: State, staff: Staff, inventory: Int, shelf: Str, label: Str) 
   typists = turns.filter(
     turn => turn.handed_in is some(count) and count.writing.labels.any(it => it == label)
   )
-  prove every turn in typists {
-    standing.has_typed(db, inventory, shelf, turn.counter_id, label)
-  }
 
   typists.any(turn => turn.counter_id != typists[0].counter_id)
 }

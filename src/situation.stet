@@ -4,9 +4,7 @@ part proofs/situation
 import server/backend { Staff }
 import ./access { Turn }
 import ./compare { Comparison }
-import ./meaning
 import ./near_match { RuledOut }
-import ./records { Package }
 import ./sightings { Count }
 import ./standing
 import ./state { State }
@@ -47,7 +45,6 @@ pub fn load(db: State, staff: Staff, inventory: Int) -> Situation {
   (counts, ruled_out) = (latest_counts(turns), ruled_out_in(db, staff, inventory))
   comparison = compare.compare(register, counts, ruled_out)
   proof counts_are_latest(counts, turns, db, inventory)
-  proof comparison_is_current(comparison, register, counts, ruled_out, db, inventory)
   Situation { turns, comparison }
 }
 

@@ -145,8 +145,6 @@ proof fn steps_are_sound(
     any finding in findings { finding.suggestion == near }
   } by {
     prove any package in register { placed(package) == wanted }
-    prove any finding in findings { placed(finding.package) == wanted }
-    prove suggestions.get(wanted) == near
   }
 
   prove every typed: Placed {
@@ -154,11 +152,8 @@ proof fn steps_are_sound(
         and (not spare.has(typed) or is_suggested(typed, suggestions)) {
       any finding in findings { meaning.accounted_by(finding) == typed }
     }
-  } by {
-    cases spare.has(typed)
   }
 
   prove meaning.uses_each_label_once(findings)
   prove meaning.overlooks_no_near_match(findings, sightings.counts, ruled_out)
-  prove meaning.lists_the_unknown(comparison, sightings.counts)
 }

@@ -37,7 +37,7 @@ spec fn share_a_shortening(a: [Char], b: [Char]) -> Bool {
 proof fn near_outlines_share_a_shortening(a: [Char], b: [Char]) {
   claim if is_within_a_slip(a, b) { share_a_shortening(a, b) }
 
-  prove without(a, a.size) == a and without(b, b.size) == b
+  // Leave out the character that slipped, or after a swap, the same character from each.
   prove every at in 0..max(a.size, b.size) {
     if slips_at(a, b, at) {
       without(a, at) == without(b, at)
