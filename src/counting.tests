@@ -160,3 +160,19 @@ test "a label that's too long is explained, and stays in the field" with test_ta
     expect tab.value("Label").size == 41 and tab.is_disabled("Hand in")
   })
 }
+
+// A scanner presses keys wherever the focus happens to be.
+fn scan(tab: BrowserTab, label: Str) {
+  for c in label.chars { tab.press("{c}") }
+  tab.press("enter")
+}
+
+test "a label that's scanned just after a correction is saved" with test_tabs {
+  play(() => {
+    tab = ann_has_a_shelf().ann.client.open_tab("/count/1/A-1")
+    scan(tab, "ev-11")
+    tab.click("Remove EV-11")
+    scan(tab, "ev-12")
+    expect tab.texts(css(".saved .tag")) == ["EV-12"]
+  })
+}
