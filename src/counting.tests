@@ -176,3 +176,47 @@ test "a label that's scanned just after a correction is saved" with test_tabs {
     expect tab.texts(css(".saved .tag")) == ["EV-12"]
   })
 }
+
+type Detour = remove | retry | discard | keep_counting | escape | tap_heading | tab_away
+type Detours = List<Detour> where it.size <= 4
+
+fn take_detour(tab: BrowserTab, detour: Detour) {
+  match detour {
+    :remove => {
+      enter(tab, "OOPS")
+      tab.click("Remove OOPS")
+    }
+    :retry | :discard => {
+      tab.set_network(:offline)
+      enter(tab, "FIRST")
+      wait(1m)
+      tab.set_network(:ok)
+      tab.click(if detour is :retry { "Try FIRST again" } else { "Discard FIRST" })
+      wait(10s)
+    }
+    :keep_counting | :escape => {
+      tab.click("Hand in")
+      if detour is :escape { tab.press("escape") } else { tab.click("Keep counting") }
+    }
+    :tap_heading => tab.click(css("h1"))
+    :tab_away => tab.focus("Remove FIRST")
+  }
+}
+
+test "the sheet has just what was scanned, whatever the counter did in between" (detours: Detours)
+    with test_tabs {
+  set_time_limit(5m)
+  play(() => {
+    ann = ann_has_a_shelf().ann.client
+    tab = ann.open_tab("/count/1/A-1")
+    scan(tab, "first")
+    var scanned: List<Label> = ["FIRST"]
+    for i, detour in detours {
+      take_detour(tab, detour)
+      scan(tab, "ev-{i}")
+      scanned.push("EV-{i}")
+    }
+
+    expect ann.send(Server.counting.my_labels(1, "A-1")) == scanned
+  })
+}
