@@ -38,6 +38,7 @@ A **counter** sees the names of the shelves assigned to them, and the labels on 
 - A label that's ruled out for a package isn't suggested for it from any shelf, but may be suggested for another package. A note never changes a result.
 - A supervisor sees how many labels are on an unfinished sheet, but not which. Taking the shelf back discards them.
 - A sheet takes each label once, and holds up to 5,000. A counter reports a duplicate or unreadable label in their remarks.
+- On a counter's sheet, whatever is typed or scanned goes to the label's field, even if that doesn't have the focus, unless a dialog is open.
 - Sharing out deals the shelves in turn, whatever their size.
 - Someone who is invited can be given a shelf before they join. A counter who is promoted or disabled can't finish theirs, and it waits to be taken back.
 - An abandoned inventory needs a reason, and its uncounted packages stay "not counted yet".

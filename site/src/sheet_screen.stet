@@ -9,13 +9,23 @@ import ./layout { Shell }
 
 view SheetScreen(inventory: Int, shelf: Text) at "/count/{inventory}/{shelf}" in Shell {
   live saved = await Server.counting.my_labels(inventory, shelf)
+  var typed = ""
+
+  // A scanner types wherever the focus is, and beeps whether or not the field had it.
+  fn redirect_to_field(event: KeyEvent) {
+    is_character = event.key.char_count() == 1 and event.key != " "
+    if event.in_text_field or not is_character or event.ctrl or event.alt or event.meta { return }
+    event.prevent_default()
+    @typed.add(event.key)
+    Window.focus("label-field")
+  }
 
   <title>"Count {shelf}"</title>
-  <div class="stack counter-column">
+  <div class="stack counter-column" on.keydown={redirect_to_field(event)}>
     <a class="back" href="/"><Icon name={icons.arrow_left}/>"Your shelves"</a>
     <h1>"Count {shelf}"</h1>
     if @saved is some(saved) {
-      <CountSheet inventory={inventory} shelf={shelf} saved={saved}/>
+      <CountSheet inventory={inventory} shelf={shelf} saved={saved} typed={edit @typed}/>
     } else {
       <p class="alert success">"You've handed in this shelf. Thank you."</p>
     }
@@ -26,8 +36,7 @@ view SheetScreen(inventory: Int, shelf: Text) at "/count/{inventory}/{shelf}" in
 // would be reported as a missing package, so it stays on the screen until it's dealt with.
 data Unsaved { key id: Int, label: Label, problem: Text? = none }
 
-view CountSheet(inventory: Int, shelf: Str, saved: List<Label>) {
-  var typed = ""
+view CountSheet(inventory: Int, shelf: Str, saved: List<Label>, edit typed: Text) {
   var unsaved: List<Unsaved> = []
   var last_id = 0
   var is_handing_in = false
