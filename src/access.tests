@@ -1,5 +1,5 @@
 import calls { Edit, Seen }
-import test_tabs
+import test_tabs { css, wait }
 import server/access_test { Customer }
 import server/scenarios { TestClient, anonymous }
 import server/two_worlds
@@ -243,5 +243,23 @@ test "a counter who opens a supervisor's screen is told so, and is sent none of 
     )
     tab = counted_room().bo.client.open_tab(screen)
     expect tab.is_visible("Back to the start") and not tab.received_text().contains("EV-1100")
+  })
+}
+
+// ## A browser that people share
+
+test "Back doesn't show a counter what a supervisor searched for" with test_tabs {
+  play(() => {
+    tab = counted_room().admin.open_tab("/inventories/1/results")
+    tab.type("Search", "EV-4400")
+    wait(2s)
+    expect tab.texts(css(".package-name .tag")) == ["EV-4400"]
+    tab.click("By shelf")
+    tab.click("Sign out")
+    tab.type("Email", "bo@example.com")
+    tab.type("Password", "a-password")
+    tab.click("Sign in")
+    tab.back()
+    expect tab.address() == "/inventories/1/results"
   })
 }
