@@ -263,3 +263,37 @@ test "Back doesn't show a counter what a supervisor searched for" with test_tabs
     expect tab.address() == "/inventories/1/results"
   })
 }
+
+test "no label that's typed in a field is left in the address, the title or the storage"
+    with test_tabs {
+  set_time_limit(5m)
+  play(() => {
+    (screen, button) = each(
+      ("/inventories/1/results", ""),
+      ("/inventories/1/results", "Note on EV-4400"),
+      ("/inventories/1/unknown", ""),
+      ("/inventories/1", "Close inventory"),
+      ("/inventories/1", "Abandon"),
+      ("/register", ""),
+      ("/register", "Import"),
+    )
+
+    room = if screen == "/register" { stocked_room() } else { counted_room() }
+    tab = room.admin.open_tab(screen)
+    if button.is_empty() {
+      tab.type("Search", "EV-4400")
+    } else {
+      tab.click(button)
+      tab.type(css("dialog textarea, dialog [name=reason]"), "EV-4400")
+    }
+
+    wait(5s)
+    tab.hide()
+    var traces: List<Text> = [tab.address(), tab.title()]
+    for area in test_tabs.TabStorageArea.all {
+      for key in tab.stored_keys(area) { traces.push("{key} {tab.stored(area, key) else ""}") }
+    }
+
+    expect traces.filter(it => it.contains("4400")) == []
+  })
+}
