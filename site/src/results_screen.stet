@@ -10,13 +10,16 @@ import ./review_controls { NoteButton, RuleOutButton }
 
 view ResultsScreen(
   number: Int,
-  edit search: Text = "",
   edit filter: Text = "",
   edit sort: Text = "",
   edit page: Int = 1,
   edit page_size: Int = 25,
 ) at "/inventories/{number}/results" in InventoryLayout {
   live all = await Server.results.of(number)
+
+  // This isn't in the address, where a counter could find it in a shared browser's history.
+  var search = ""
+
   live query = Query {
     search: @search,
     filter: @filter,
