@@ -79,3 +79,14 @@ test "neither another shelf's count nor an unfinished recount lets a match be ru
     expect result_of(room, "EV-3312").0 is :missing
   })
 }
+
+test "ruling out a package on one shelf doesn't dismiss a near match on another" {
+  play(() => {
+    room = counted_room()
+    room.count(room.bo, "A-1", "EV-1100 EV-3321")
+    room.admin.send(Server.reviewing.rule_out(1, "EV-3312", "EV-3321"))
+    room.count(room.bo, "Vault", "EV-7700 EV-3321")
+    expect result_of(room, "EV-3312") is (:possibly_mistyped, why)
+      and why.starts_with("bo typed EV-3321 on Vault. No recount has confirmed the match.")
+  })
+}
