@@ -5,7 +5,7 @@ import ./counting
 import ./ending { close_now }
 import ./main { play }
 import ./results { result_of }
-import ./room { counted_room }
+import ./room { counted_room, open_room }
 
 with scenarios
 
@@ -88,5 +88,39 @@ test "ruling out a package on one shelf doesn't dismiss a near match on another"
     room.count(room.bo, "Vault", "EV-7700 EV-3321")
     expect result_of(room, "EV-3312") is (:possibly_mistyped, why)
       and why.starts_with("bo typed EV-3321 on Vault. No recount has confirmed the match.")
+  })
+}
+
+type Shelves = List<OddShelf> where it.size <= 6
+
+table OddShelf | title: Str {
+  home         | "A-1"
+  other        | "B-1"
+  vault        | "Vault"
+}
+
+test "a package is missing only once each of its near matches was recounted and ruled out" (
+  visits: Shelves,
+) {
+  set_time_limit(5m)
+  play(() => {
+    room = open_room()
+    var counted = List<OddShelf>()
+    for shelf in [OddShelf.home, :home] + visits {
+      earlier = counted.count(it => it == shelf)
+      if earlier == 2 { continue }
+      room.count(if earlier == 0 { room.ann } else { room.bo }, shelf.title, "EV-3321")
+      counted.push(shelf)
+    }
+
+    var rulings = 0
+    while room.admin.send(Server.results.of(1)).packages.any(it => it.may_rule_out) {
+      room.admin.send(Server.reviewing.rule_out(1, "EV-3312", "EV-3321"))
+      rulings += 1
+    }
+
+    expect rulings <= OddShelf.all.count(shelf => counted.count(it => it == shelf) == 2)
+    expect result_of(room, "EV-3312").0
+      == if rulings == Set.of(counted).size { :missing } else { :possibly_mistyped }
   })
 }
