@@ -22,7 +22,7 @@ A **counter** sees the names of the shelves assigned to them, and the labels on 
 5. One inventory is open at a time, and one counter has a shelf at a time.
 6. Only its own counter writes on a sheet. Once it's handed in, nobody changes or removes it.
 7. Nobody counts the same shelf twice in one inventory.
-8. A near match stays a suggestion until a different counter's recount confirms it. It can be ruled out only after two counters have handed it in for the same shelf, and that can't be undone. A package is never found or misplaced unless its exact label was typed.
+8. A near match stays a suggestion until a different counter's recount confirms it. It can be ruled out on a shelf only after two counters have handed it in for that shelf, and that can't be undone. A package is never found or misplaced unless its exact label was typed.
 9. One typed label accounts for at most one package, so one slip can't hide two losses.
 10. Every registered package ends up in exactly one category: found, misplaced, possibly mistyped or missing. Until its shelf is counted it may be "not counted yet", and an inventory can't be closed until every shelf has been handed in, even one with nothing registered.
 11. Once an inventory has ended, its counts, results and notes never change.
@@ -35,7 +35,7 @@ A **counter** sees the names of the shelves assigned to them, and the labels on 
 - A near match is offered only for a package that's typed nowhere, once its own shelf is counted. One on that shelf comes first, then the closest, and then the package whose label sorts first.
 - A package that's typed on its own shelf and on another is found, with a remark. The second sighting may be suggested as a slip for another package.
 - A label that's suggested for a package isn't also listed as unknown.
-- A label that's ruled out for a package isn't suggested for it from any shelf, but may be suggested for another package. A note never changes a result.
+- A label is ruled out for one package, on one shelf. It may still be suggested for another package, or from another shelf. A ruling that the first release saved names no shelf, and holds on all of them. A note never changes a result.
 - A supervisor sees how many labels are on an unfinished sheet, but not which. Taking the shelf back discards them.
 - A sheet takes each label once, and holds up to 5,000. A counter reports a duplicate or unreadable label in their remarks.
 - On a counter's sheet, whatever is typed or scanned goes to the label's field, even if that doesn't have the focus, unless a dialog is open.

@@ -36,7 +36,7 @@ The rule has two limits. Unknown headings with a digit in the first cell, such a
 | One typed label accounts for at most one package, and is unknown just when it's neither registered nor suggested | Proved for the whole comparison, given that registered labels are unique. A label that's typed on two shelves counts as two |
 | A report has the results as they stood, and is only saved as its inventory ends | Proved for every mutation. Separate code also checks each category and suggestion against the sheets as it's saved, and that every package is there |
 | Closing needs every shelf to be handed in, even one with nothing registered | Proved for every mutation. That a finished inventory can be closed is tested |
-| A near match is ruled out only after two counters have handed it in for the same shelf, and that's never undone | Proved for every mutation. That it has to be the current suggestion, and that a supervisor can then rule it out, are tested |
+| A near match is ruled out only on a shelf where two counters have handed it in, and that's never undone | Proved for every mutation. That it has to be the current suggestion, and that a supervisor can then rule it out, are tested |
 | Only its own counter writes on a sheet, a supervisor never does, and one that's handed in never changes | Proved for every mutation |
 | A recount is by a different counter | Follows from the rule above, since a counter has one sheet for a shelf. The refusal, and the words that explain a result or say that a slip was confirmed, are tested |
 | Only a supervisor changes the register, never during an inventory, and never without a new log entry. Handing in, notes, ruling out, starting and ending are logged too, and the log is never rewritten | Proved for every mutation. What an entry says, and that closing is refused if the log has grown, are only tested |

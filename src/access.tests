@@ -10,10 +10,11 @@ import ./ending
 import ./importing
 import ./inventories
 import ./main { play }
+import ./near_match { Placed }
 import ./people { id_of, invited }
 import ./register { Listed, details }
 import ./reviewing
-import ./room { Counter, counted_room, counter, open_room, stocked_room }
+import ./room { Counter, counted_room, counter, odd_phone, open_room, stocked_room }
 import ./shelves
 import ./overview
 
@@ -100,7 +101,8 @@ fn rule_out_a_match(admin: TestClient, name: Str, counters: [Counter]) {
     person.hand_in("{name}-3", near_label)
   }
 
-  admin.send(Server.reviewing.rule_out(1, label, near_label))
+  near = Placed { label: near_label, shelf: "{name}-3" }
+  admin.send(Server.reviewing.rule_out(1, label, near))
 }
 
 fn play_in_inventory(scene: fn()) {
@@ -176,7 +178,7 @@ test "nothing tells a supervisor which labels are on an unfinished sheet" {
     )
 
     revision = room.admin.send(Server.overview.of(1)).revision
-    _ = room.admin.post_call(Server.reviewing.rule_out(1, "EV-3312", "EV-3321"))
+    _ = room.admin.post_call(Server.reviewing.rule_out(1, "EV-3312", odd_phone))
     _ = room.admin.post_call(Server.ending.close(1, Seen.of(revision), ""))
   })
 }
@@ -223,7 +225,7 @@ fn expect_no_supervising(outsider: TestClient, counter_id: Str) {
     outsider.post_call(Server.assigning.share_out(1, [counter_id])),
     outsider.post_call(Server.assigning.take_back(1, "A-1", counter_id)),
     outsider.post_call(Server.reviewing.set_note(1, "EV-8800", Edit.of("", "Hm"))),
-    outsider.post_call(Server.reviewing.rule_out(1, "EV-3312", "EV-3321")),
+    outsider.post_call(Server.reviewing.rule_out(1, "EV-3312", odd_phone)),
     outsider.post_call(Server.ending.close(1, Seen.of(0), "")),
     outsider.post_call(Server.ending.abandon(1, "Bored")),
     outsider.post_call(Server.people.withdraw(counter_id)),

@@ -55,7 +55,7 @@ fn have_right_categories(findings: [Finding], counts: [Count], ruled_out: RuledO
       (:possibly_mistyped, some(near)) => is_unseen
         and typed.has(near)
         and near_match.is_near(label, near.label)
-        and not ruled_out.has((label, near.label))
+        and not near_match.is_ruled_out(ruled_out, label, near)
       (:missing, none) => is_unseen
       (:not_counted, none) => not counted.has(shelf) and not labels.has(label)
       else => false

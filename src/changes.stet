@@ -1,6 +1,7 @@
 // Questions about one change to the store, which State's rules are made of. No mutation calls
 // these, so a mistake in one can't be in both a mutation and the rule that checks it.
 import server/private_rows { Private }
+import ./near_match { Ruling }
 import ./records { Review, SheetKey }
 import ./standing
 import ./state { State }
@@ -67,7 +68,10 @@ pub fn reviews_only_open_inventory(before: State, after: State, by_supervisor: B
 pub fn rules_out_only_repeated(before: State, after: State) -> Bool {
   after.reviews.all_changes(before.reviews, (key, old_row, new_row) => {
     earlier = ruled_out_by(old_row)
-    ruled_out_by(new_row).all(near => earlier.has(near) or is_repeated(before, key.0, near))
+    ruled_out_by(new_row).all(near => {
+      earlier.has(near)
+        or (near.shelf is some(shelf) and is_repeated(before, key.0, shelf, near.label))
+    })
   })
 }
 
@@ -86,13 +90,13 @@ fn carries_over(earlier: Review, later: Review) -> Bool {
   later.label == earlier.label and earlier.ruled_out.all(near => later.ruled_out.has(near))
 }
 
-fn ruled_out_by(row: Private<Review>?) -> List<Text> { opened(row else return []).ruled_out }
+fn ruled_out_by(row: Private<Review>?) -> List<Ruling> { opened(row else return []).ruled_out }
 
-fn is_repeated(db: State, inventory: Int, label: Str) -> Bool {
-  claim result == standing.is_repeated(db, inventory, label)
+fn is_repeated(db: State, inventory: Int, shelf: Str, label: Str) -> Bool {
+  claim result == standing.is_repeated(db, inventory, shelf, label)
 
   keys = sheets_with(db, inventory, label)
-  keys.any(a => keys.any(b => a.1 == b.1 and a.2 != b.2))
+  keys.any(a => keys.any(b => a.1 == shelf and b.1 == shelf and a.2 != b.2))
 }
 
 fn sheets_with(db: State, inventory: Int, label: Str) -> List<SheetKey> {

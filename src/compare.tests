@@ -1,3 +1,5 @@
+import ./near_match { Ruling }
+
 // Reads "A: X1 X2; B: X3" as two shelves and their labels.
 pub fn counts_of(text: Str, counter_id: Str = "ann") -> List<Count> {
   var counts = List<Count>()
@@ -19,7 +21,7 @@ pub fn register_of(text: Str) -> List<Package> {
   }))
 }
 
-fn results(register: Str, typed: Str, ruled_out: [(Text, Text)] = []) -> Text {
+fn results(register: Str, typed: Str, ruled_out: [(Text, Ruling)] = []) -> Text {
   comparison = compare(register_of(register), counts_of(typed), Set.of(ruled_out))
   var words = comparison.findings.map(finding => {
     hint = if finding.suggestion is some(near) { " as {near.label} on {near.shelf}" } else { "" }
@@ -61,11 +63,16 @@ test "a label that a count has twice still accounts for one package" {
 }
 
 test "a label that's ruled out for one package may still be suggested for another" {
-  ruled_out: List<(Text, Text)> = [("X100", "X101")]
+  ruled_out: List<(Text, Ruling)> = [("X100", Ruling { label: "X101", shelf: "A" })]
   expect results("A: X100", "A: X101", ruled_out) == "missing, unknown X101 on A"
   expect results("A: X100 X102", "A: X101", ruled_out) == "missing, possibly_mistyped as X101 on A"
   expect results("A: X100", "A: X101 X103", ruled_out)
     == "possibly_mistyped as X103 on A, unknown X101 on A"
+}
+
+test "a ruling from the first release, which has no shelf, holds on all of them" {
+  expect results("A: X100", "A: X101; B: X101", [("X100", Ruling { label: "X101", shelf: none })])
+    == "missing, unknown X101 on A, unknown X101 on B"
 }
 
 test "a label that's typed on two shelves may be a slip for another package" {

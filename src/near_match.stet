@@ -7,8 +7,23 @@ import unicode
 // A label, and the shelf where it's registered or where it was typed.
 pub data Placed { label: Text, shelf: Text }
 
-// Pairs of a wanted label and a typed one that are known to be on different packages.
-pub type RuledOut = Set<(Text, Text)>
+// A near match that turned out to be another package. Rulings from the first release have no shelf,
+// and hold on all of them.
+pub data Ruling { label: Text, shelf: Text? }
+
+// Each ruling, after the wanted label that it's about.
+pub type RuledOut = Set<(Text, Ruling)>
+
+pub fn is_ruled_out(ruled_out: RuledOut, wanted: Str, typed: Placed) -> Bool {
+  claim result == any ruling: Ruling {
+    ruled_out.has((wanted, ruling))
+      and ruling.label == typed.label
+      and (ruling.shelf is none or ruling.shelf == typed.shelf)
+  }
+
+  ruled_out.has((wanted, Ruling { label: typed.label, shelf: typed.shelf }))
+    or ruled_out.has((wanted, Ruling { label: typed.label, shelf: none }))
+}
 
 // `wanted` and `typed` are positions in the two lists.
 data Candidate { wanted: Size, typed: Size, is_same_shelf: Bool, slips: Int }
@@ -48,7 +63,7 @@ spec fn slips_at(a: [Char], b: [Char], at: Int) -> Bool {
 }
 
 pub spec fn may_pair(wanted: Placed, typed: Placed, ruled_out: RuledOut) -> Bool {
-  are_near(wanted.label, typed.label) and not ruled_out.has((wanted.label, typed.label))
+  are_near(wanted.label, typed.label) and not is_ruled_out(ruled_out, wanted.label, typed)
 }
 
 pub fn is_near(a: Str, b: Str) -> Bool {
@@ -78,7 +93,7 @@ pub fn pair_up(wanted: [Placed], typed: [Placed], ruled_out: RuledOut = Set()) -
   }
 
   var candidates = all_candidates(wanted, typed)
-  candidates.retain(it => not ruled_out.has((wanted[it.wanted].label, typed[it.typed].label)))
+  candidates.retain(it => not is_ruled_out(ruled_out, wanted[it.wanted].label, typed[it.typed]))
   candidates.sort_by(it => (not it.is_same_shelf, it.slips, it.wanted, it.typed))
   var choices = List<Size?>.filled(wanted.size, none), is_taken = List.filled(typed.size, false)
   prove every i, a in wanted {

@@ -5,6 +5,7 @@ import server/store
 import ../share/labels { Label }
 import ../share/names { CaseNumber, Description, Remarks, ShelfName, Title }
 import ./compare { Comparison }
+import ./near_match { Ruling }
 
 // Wraps a row that no counter may read. Its owner isn't any account's id.
 pub fn for_supervisors<T>(take row: T) -> Private<T> { Private("supervisors", row) }
@@ -74,4 +75,21 @@ pub fn Report.covers(self, register: [Package], status: Status) -> Bool {
 
 // What supervisors have added to one label's result. `ruled_out` has near matches that turned out
 // to be other packages.
-pub data Review { label: Text, note: Remarks = "", ruled_out: List<Text> = [] }
+pub data Review { label: Text, note: Remarks = "", ruled_out: List<Ruling> = [] }
+
+pub Review is store.Row {
+  version = 2
+
+  fn upgrade(take old: ReviewV1) -> Review {
+    ruled_out = old.ruled_out.map(label => Ruling { label, shelf: none })
+    Review { label: old.label, note: old.note, ruled_out }
+  }
+}
+
+data ReviewV1 { label: Text, note: Remarks = "", ruled_out: List<Text> = [] }
+pub ReviewV1 is store.Row
+
+test "a review from the first release keeps its note and its rulings" {
+  expect Review.upgrade(ReviewV1 { label: "EV-1", note: "Hm", ruled_out: ["EV-2"] })
+    == Review { label: "EV-1", note: "Hm", ruled_out: [Ruling { label: "EV-2", shelf: none }] }
+}

@@ -6,13 +6,13 @@ import ../share/names { Remarks }
 import ./access
 import ./account
 import ./compare { Finding }
+import ./near_match { Placed }
 import ./records { Review }
 import ./situation { Situation }
 import ./state { State }
 import ./trail { Trail }
 
-// `near_label` is the suggestion, if there's one. `shelf_to_recount` is where a recount would tell
-// the most, and is none if nothing is in doubt.
+// `shelf_to_recount` is where a recount would tell the most, and is none if nothing is in doubt.
 pub data Result {
   key label: Text,
   description: Text,
@@ -21,7 +21,7 @@ pub data Result {
   category: Category,
   explanation: Text,
   note: Remarks,
-  near_label: Text?,
+  suggestion: Placed?,
   may_rule_out: Bool,
   shelf_to_recount: Text?,
 }
@@ -79,7 +79,7 @@ spec fn are_results_of(results: [Result], findings: [Finding]) -> Bool {
 spec fn is_result_of(it: Result, finding: Finding) -> Bool {
   it.label == finding.package.label
     and it.category == finding.category
-    and it.near_label == finding.suggestion?.label
+    and it.suggestion == finding.suggestion
 }
 
 fn trail_of(db: State, now: Situation) -> Trail {
@@ -100,7 +100,7 @@ fn result_for(finding: Finding, evidence: Trail, review: Review) -> Result {
     category: finding.category,
     explanation: evidence.explain(finding, review.ruled_out),
     note: review.note,
-    near_label: finding.suggestion?.label,
+    suggestion: finding.suggestion,
     may_rule_out: finding.suggestion is some(near) and evidence.is_repeated(near),
     shelf_to_recount: shelf_to_recount(finding),
   }

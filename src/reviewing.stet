@@ -4,6 +4,7 @@ import server/backend { Staff, Tx }
 import ../share/names { Remarks }
 import ./access
 import ./history
+import ./near_match { Placed, Ruling }
 import ./records { Review }
 import ./results
 import ./situation
@@ -48,23 +49,25 @@ export mutation rule_out(
   edit tx: Tx,
   inventory: Int,
   label: Text,
-  near_label: Text,
+  near: Placed,
 ) {
   access.check_open(db, inventory)
-  check_may_rule_out(db, staff, inventory, label, near_label)
+  check_may_rule_out(db, staff, inventory, label, near)
   review = access.review(db, staff, inventory, label)
-  save(edit db, inventory, label, Review { ..review, ruled_out: review.ruled_out + [near_label] })
-  history.record(edit db, tx, "Ruled out {near_label} as a match for {label}.")
+  ruling = Ruling { label: near.label, shelf: near.shelf }
+  save(edit db, inventory, label, Review { ..review, ruled_out: review.ruled_out + [ruling] })
+  history.record(edit db, tx, "Ruled out {near.label} on {near.shelf} as a match for {label}.")
 }
 
-fn check_may_rule_out(db: State, staff: Staff, inventory: Int, label: Str, near_label: Str) {
-  claim if succeeds { standing.is_repeated(db, inventory, near_label) }
+fn check_may_rule_out(db: State, staff: Staff, inventory: Int, label: Str, near: Placed) {
+  claim if succeeds { standing.is_repeated(db, inventory, near.shelf, near.label) }
 
   findings = situation.load(db, staff, inventory).comparison.findings
-  suggestions = findings.filter(it => it.package.label == label).filter_map(it => it.suggestion)
-  near = suggestions.first_where(it => it.label == near_label)
-    else fail calls.invalid("{near_label} is no longer suggested for {label}.")
-  if not is_repeated(db, staff, inventory, near.shelf, near_label) {
+  if not findings.any(it => it.package.label == label and it.suggestion == near) {
+    fail calls.invalid("{near.label} on {near.shelf} is no longer suggested for {label}.")
+  }
+
+  if not is_repeated(db, staff, inventory, near.shelf, near.label) {
     fail calls.invalid(
       "A near match stays a suggestion until a different counter has recounted it."
     )
@@ -73,7 +76,7 @@ fn check_may_rule_out(db: State, staff: Staff, inventory: Int, label: Str, near_
 
 // Whether two counters have handed in this label for the shelf.
 fn is_repeated(db: State, staff: Staff, inventory: Int, shelf: Str, label: Str) -> Bool {
-  claim if result { standing.is_repeated(db, inventory, label) }
+  claim if result { standing.is_repeated(db, inventory, shelf, label) }
 
   turns = access.turns(db, staff, inventory, shelf)
   typists = turns.filter(

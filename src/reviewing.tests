@@ -5,7 +5,7 @@ import ./counting
 import ./ending { close_now }
 import ./main { play }
 import ./results { result_of }
-import ./room { counted_room, open_room }
+import ./room { counted_room, odd_phone, open_room }
 
 with scenarios
 
@@ -45,7 +45,7 @@ test "a near match can be ruled out, but only after a recount has repeated it" w
   play(() => {
     room = counted_room()
     expect not room.admin.open_tab("/inventories/1/results").is_visible("Rule out EV-3321")
-    ruling_out = Server.reviewing.rule_out(1, "EV-3312", "EV-3321")
+    ruling_out = Server.reviewing.rule_out(1, "EV-3312", odd_phone)
     expect room.admin.send(ruling_out) fails e
       and e.message.starts_with("A near match stays a suggestion")
 
@@ -55,7 +55,7 @@ test "a near match can be ruled out, but only after a recount has repeated it" w
     tab.click("Rule it out")
     expect tab.texts(css(".figure strong")) == ["4", "1", "0", "2", "3"]
     expect result_of(room, "EV-3312") is (:missing, why)
-      and why.ends_with("A supervisor ruled out EV-3321.")
+      and why.ends_with("A supervisor ruled out EV-3321 on A-1.")
     expect room.admin.send(ruling_out) fails e and e.message.contains("is no longer suggested")
   })
 }
@@ -66,17 +66,19 @@ test "neither another shelf's count nor an unfinished recount lets a match be ru
     room.count(room.bo, "Vault", "EV-7700 EV-3321")
     room.admin.send(Server.assigning.assign(1, "A-1", 2, room.bo.id))
     room.bo.client.send(Server.counting.add_label(1, "A-1", "EV-3321"))
-    ruling_out = Server.reviewing.rule_out(1, "EV-3312", "EV-3321")
+    ruling_out = Server.reviewing.rule_out(1, "EV-3312", odd_phone)
     expect not room.admin.send(Server.results.of(1)).packages.any(it => it.may_rule_out)
     expect room.admin.send(ruling_out) fails e
       and e.message.starts_with("A near match stays a suggestion")
 
-    // It then stays ruled out on every shelf, through a note and in the report.
+    // It then stays ruled out on that shelf, through a note and in the report.
     room.bo.hand_in("A-1", "")
     room.admin.send(ruling_out)
     _ = room.admin.send(Server.reviewing.set_note(1, "EV-3312", Edit.of("", "It's another phone.")))
     close_now(room.admin)
-    expect result_of(room, "EV-3312").0 is :missing
+    expect result_of(room, "EV-3312") is (:possibly_mistyped, why)
+      and why.starts_with("bo typed EV-3321 on Vault.")
+      and why.ends_with("A supervisor ruled out EV-3321 on A-1.")
   })
 }
 
@@ -84,7 +86,7 @@ test "ruling out a package on one shelf doesn't dismiss a near match on another"
   play(() => {
     room = counted_room()
     room.count(room.bo, "A-1", "EV-1100 EV-3321")
-    room.admin.send(Server.reviewing.rule_out(1, "EV-3312", "EV-3321"))
+    room.admin.send(Server.reviewing.rule_out(1, "EV-3312", odd_phone))
     room.count(room.bo, "Vault", "EV-7700 EV-3321")
     expect result_of(room, "EV-3312") is (:possibly_mistyped, why)
       and why.starts_with("bo typed EV-3321 on Vault. No recount has confirmed the match.")
@@ -114,8 +116,10 @@ test "a package is missing only once each of its near matches was recounted and 
     }
 
     var rulings = 0
-    while room.admin.send(Server.results.of(1)).packages.any(it => it.may_rule_out) {
-      room.admin.send(Server.reviewing.rule_out(1, "EV-3312", "EV-3321"))
+    loop {
+      packages = room.admin.send(Server.results.of(1)).packages
+      near = packages.first_where(it => it.may_rule_out)?.suggestion else break
+      room.admin.send(Server.reviewing.rule_out(1, "EV-3312", near))
       rulings += 1
     }
 

@@ -7,6 +7,7 @@ import ./counting
 import ./overview
 import ./importing
 import ./inventories
+import ./near_match { Placed }
 import ./people { invited }
 
 pub const register_text = """
@@ -60,6 +61,9 @@ pub fn Room.count(self, counter: Counter, shelf: Str, labels: Str, remarks: Str 
   @admin.send(Server.assigning.assign(1, shelf, earlier + 1, counter.id))
   counter.hand_in(shelf, labels, remarks)
 }
+
+// The near match for EV-3312 in `counted_room`.
+pub const odd_phone = Placed { label: "EV-3321", shelf: "A-1" }
 
 // Every shelf has had one count. The wallet is on B-1, the phone's label is mistyped, the ring is
 // gone, and two labels are unknown.

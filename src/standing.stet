@@ -3,7 +3,7 @@
 import server/private_rows { Private }
 import ./compare { Comparison }
 import ./meaning
-import ./near_match { RuledOut }
+import ./near_match { RuledOut, Ruling }
 import ./records { LabelHash, Package, Review, Sheet }
 import ./sightings { Count }
 import ./state { State }
@@ -91,9 +91,9 @@ pub spec fn is_counted(db: State, inventory: Int, shelf: Str) -> Bool {
   }
 }
 
-// Two counters have handed in this label for the same shelf.
-pub spec fn is_repeated(db: State, inventory: Int, label: Str) -> Bool {
-  any shelf: Text, first: Text, second: Text {
+// Two counters have handed in this label for this shelf.
+pub spec fn is_repeated(db: State, inventory: Int, shelf: Str, label: Str) -> Bool {
+  any first: Text, second: Text {
     first != second
       and has_typed(db, inventory, shelf, first, label)
       and has_typed(db, inventory, shelf, second, label)
@@ -106,7 +106,7 @@ pub spec fn has_typed(db: State, inventory: Int, shelf: Str, counter_id: Str, la
 }
 
 pub spec fn is_ruled_out(ruled_out: RuledOut, db: State, inventory: Int) -> Bool {
-  every label: Text, near: Text {
+  every label: Text, near: Ruling {
     ruled_out.has((label, near)) == any review: Review {
       has_review(db, inventory, review) and review.label == label and review.ruled_out.has(near)
     }

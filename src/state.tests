@@ -5,7 +5,7 @@ import server/password_reset
 import ../share/categories { Category }
 import ../share/labels { Label }
 import ./compare { Comparison, Finding }
-import ./near_match { Placed }
+import ./near_match { Placed, Ruling }
 import ./records { Stamp, Status, Writing, for_supervisors }
 
 const stamp = Stamp { user_id: "sue", at: Moment.epoch() }
@@ -339,11 +339,11 @@ test "a report has the category that the latest sheets give" {
   expect allowed_categories(db) == [:misplaced]
 }
 
-fn put_review(edit db: State, ruled_out: [Text], note: Str = "") {
+fn put_review(edit db: State, ruled_out: [Text], note: Str = "", shelf: Text? = "A-1") {
   db.reviews.put((1, records.hash_of("EV-1")), for_supervisors(Review {
     label: "EV-1",
     note,
-    ruled_out,
+    ruled_out: ruled_out.map(label => Ruling { label, shelf }),
   }))
 
   log_event(edit db, db.log.size() + 1)
@@ -382,7 +382,7 @@ test "only a supervisor writes notes, in the open inventory" {
     == "only a supervisor reviews an open inventory"
 }
 
-test "ruling out a near match needs two counters to have handed it in for the same shelf" {
+test "ruling out a near match needs two counters to have handed it in for its shelf" {
   var before = counted(["EV-2"])
   match each("no recount", "unfinished", "another label", "another shelf", "another inventory") {
     "no recount" => {}
@@ -396,6 +396,9 @@ test "ruling out a near match needs two counters to have handed it in for the sa
     == "ruling out a near match needs two counters"
   put_sheet(edit before, "cy", ["EV-2"], is_handed_in: true, turn: 3)
   expect is_allowed(before, "sue", db => put_review(edit db, ["EV-2"]))
+  shelf: Text? = each(some("B-1"), none)
+  expect broken_by(before, "sue", db => put_review(edit db, ["EV-2"], shelf: shelf))
+    == "ruling out a near match needs two counters"
   expect broken_by(before, "sue", db => put_review(edit db, ["EV-2", "EV-3"]))
     == "ruling out a near match needs two counters"
 }
@@ -404,7 +407,8 @@ test "ruling out is never undone, or moved to another package" {
   var before = counted([])
   put_review(edit before, ["EV-2"])
   key = (1, records.hash_of("EV-1"))
-  moved = for_supervisors(Review { label: "EV-9", ruled_out: ["EV-2"] })
+  moved =
+    for_supervisors(Review { label: "EV-9", ruled_out: [Ruling { label: "EV-2", shelf: "A-1" }] })
   expect is_allowed(before, "sue", db => put_review(edit db, ["EV-2"], note: "Hm"))
   expect broken_by(before, "sue", db => put_review(edit db, [], note: "Hm"))
     == "ruling out is never undone"

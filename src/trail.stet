@@ -1,7 +1,7 @@
 // Says in words why a package has its result. This is the only code that looks at the counts which
 // a recount has replaced, and it never changes a category.
 import ./compare { Finding }
-import ./near_match { Placed }
+import ./near_match { Placed, Ruling }
 import ./records { Package }
 import ./sightings { Count }
 
@@ -77,7 +77,7 @@ pub fn Trail.who_typed(self, typed: Placed) -> Text { listed(@typed_by.get(typed
 // Whether a recount has typed it too.
 pub fn Trail.is_repeated(self, typed: Placed) -> Bool { (@typed_by.get(typed) else []).size > 1 }
 
-pub fn Trail.explain(self, finding: Finding, ruled_out: [Text]) -> Text {
+pub fn Trail.explain(self, finding: Finding, ruled_out: [Ruling]) -> Text {
   (label, home) = (finding.package.label, finding.package.shelf)
   var sentences = List<Text>()
   for shelf in finding.elsewhere { sentences.push(@sighting(Placed { label, shelf }, finding)) }
@@ -96,7 +96,11 @@ pub fn Trail.explain(self, finding: Finding, ruled_out: [Text]) -> Text {
     }
   }
 
-  for near in ruled_out { sentences.push("A supervisor ruled out {near}.") }
+  for near in ruled_out {
+    place = near.shelf.map(shelf => " on {shelf}") else ""
+    sentences.push("A supervisor ruled out {near.label}{place}.")
+  }
+
   sentences.join(" ")
 }
 

@@ -16,7 +16,7 @@ pub view PackageName(row: Result) {
 
 pub view Explanation(row: Result) {
   <div class="explanation">
-    if row.near_label is some(near) {
+    if row.suggestion?.label is some(near) {
       <div class="near-match tag" aria-hidden="true">
         <Marked label={row.label} other={near}/>" ≈ "<Marked label={near} other={row.label}/>
       </div>

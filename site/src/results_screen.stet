@@ -53,8 +53,8 @@ view ResultsScreen(
         "category" => <span class="badge is-{row.category.name}">{row.category.title}</span>
         "explanation" => {
           <Explanation row={row}/>
-          if @all.is_open and row.may_rule_out and row.near_label is some(near) {
-            <RuleOutButton number={number} label={row.label} near_label={near}/>
+          if @all.is_open and row.may_rule_out and row.suggestion is some(near) {
+            <RuleOutButton number={number} label={row.label} near={near}/>
           }
         }
         "actions" => if @all.is_open {

@@ -3,6 +3,7 @@ import editing { Draft }
 import icons { Icon }
 import widgets/dialog
 import ../../share/names { Remarks }
+import ../../src/near_match { Placed }
 import ../../src/reviewing
 
 pub view NoteButton(number: Int, label: Str, note: Remarks) {
@@ -51,16 +52,16 @@ view NoteDialog(number: Int, label: Str, note: Remarks, on.close) {
   </dialog.Dialog>
 }
 
-pub view RuleOutButton(number: Int, label: Str, near_label: Str) {
+pub view RuleOutButton(number: Int, label: Str, near: Placed) {
   fn rule_out() {
-    question = "Is {near_label} a different package?"
+    question = "Is {near.label} on {near.shelf} a different package?"
     outcome = "It will never be suggested for {label} again, which may leave that missing. This can't be undone."
     if await dialog.confirm(question, outcome, accept: "Rule it out", is_destructive: true) {
-      await Server.reviewing.rule_out(number, label, near_label)
+      await Server.reviewing.rule_out(number, label, near)
     }
   }
 
-  <button class="link" aria-label="Rule out {near_label}" on.click={await rule_out()}>
+  <button class="link" aria-label="Rule out {near.label}" on.click={await rule_out()}>
     "It's a different package"
   </button>
 }
