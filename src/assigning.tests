@@ -75,3 +75,17 @@ test "a shelf can be taken back from someone whose invitation was withdrawn" wit
     expect tab.is_visible("Assign A-1")
   })
 }
+
+test "a shelf is only taken back from the counter whom the question named" with test_tabs {
+  play(() => {
+    room = open_room()
+    room.admin.send(Server.assigning.assign(1, "A-1", 1, room.ann.id))
+    tab = room.admin.open_tab("/inventories/1")
+    tab.click("Take back A-1")
+    room.admin.send(Server.assigning.take_back(1, "A-1", room.ann.id))
+    room.admin.send(Server.assigning.assign(1, "A-1", 1, room.bo.id))
+    expect scenarios.becomes_true(1m, () => tab.screen().contains("bo is counting"))
+    tab.click("Take it back")
+    expect tab.is_visible("bo is counting, 0 so far")
+  })
+}

@@ -68,3 +68,15 @@ test "a supervisor can't be made a counter, even by a second invitation" with sc
     expect sue.send(Server.account.me()).role is not :counter
   })
 }
+
+test "two admins who promote the same counter make them a supervisor" with scenarios, test_tabs {
+  play(() => {
+    (admin, (ann, ann_id)) = (signed_in("admin"), invited("ann"))
+    tab = admin.open_tab("/people")
+    tab.click("Make ann@example.com supervisor")
+    invited("al", :admin).0.send(Server.people.set_role(ann_id, :supervisor))
+    expect scenarios.becomes_true(1m, () => tab.screen().contains("ann@example.com · supervisor"))
+    tab.click("Promote")
+    expect ann.send(Server.account.me()).role is :supervisor
+  })
+}

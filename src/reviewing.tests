@@ -128,3 +128,16 @@ test "a package is missing only once each of its near matches was recounted and 
       == if rulings == Set.of(counted).size { :missing } else { :possibly_mistyped }
   })
 }
+
+test "only the near match that the question named is ruled out" with test_tabs {
+  play(() => {
+    room = open_room()
+    for counter in [copy room.ann, copy room.bo] { room.count(counter, "A-1", "EV-3321 EV-3912") }
+    tab = room.admin.open_tab("/inventories/1/results")
+    tab.click("Rule out EV-3321")
+    room.admin.send(Server.reviewing.rule_out(1, "EV-3312", odd_phone))
+    expect scenarios.becomes_true(1m, () => tab.screen().contains("each typed EV-3912"))
+    tab.click("Rule it out")
+    expect result_of(room, "EV-3312").0 is :possibly_mistyped
+  })
+}
