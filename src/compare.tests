@@ -57,6 +57,11 @@ test "one slip doesn't hide two losses" {
   expect results("A: X100 X102", "A: X101") == "possibly_mistyped as X101 on A, missing"
 }
 
+test "two slips in a numbered series are both suggested, whichever was typed first" {
+  expect results("A: X1023 X1024", each("A: X1032 X1029", "A: X1029 X1032"))
+    == "possibly_mistyped as X1032 on A, possibly_mistyped as X1029 on A"
+}
+
 test "a label that a count has twice still accounts for one package" {
   expect results("A: X100 X102", "A: X101 X101") == "possibly_mistyped as X101 on A, missing"
   expect results("A: X100 X101", "A: X100 X100") == "found, missing"
