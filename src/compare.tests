@@ -95,18 +95,17 @@ fn count_of(shelf: Shelf, room: Room) -> Count {
   Count { shelf: shelf.name, counter_id: "ann", labels: labels.keys() }
 }
 
+fn register_in(room: Room) -> List<Package> {
+  Map.of(room, it => ("{it.1}", it.0)).map((label, shelf) => {
+    Package { label, shelf: shelf.name, case_number: "", description: "" }
+  })
+}
+
 test "each typed label is used once: for a package, as a suggestion, or as unknown" (
   registered: Room,
   typed: Room,
 ) {
-  homes = Map.of(registered, it => ("{it.1}", it.0))
-  register = homes.map((label, shelf) => Package {
-    label,
-    shelf: shelf.name,
-    case_number: "",
-    description: "",
-  })
-
+  register = register_in(registered)
   counts = Shelf.all.map(shelf => count_of(shelf, typed))
   Comparison { findings, unknown } = compare(register, counts)
   suggested = findings.filter_map(it => it.suggestion)
@@ -118,11 +117,21 @@ test "each typed label is used once: for a package, as a suggestion, or as unkno
   for count in counts {
     for label in count.labels {
       uses = (suggested + unknown).count(it => it == Placed { label, shelf: count.shelf })
-      expect if homes.has(label) { uses <= 1 } else { uses == 1 }
+      expect if register.any(it => it.label == label) { uses <= 1 } else { uses == 1 }
     }
   }
 
   // No more packages are accounted for than the counters held in their hands.
   held = counts.sum(count => count.labels.size)
   expect findings.count(it => it.category is not :missing) + unknown.size <= held
+}
+
+test "no result depends on the order in which a shelf's labels were typed" (
+  registered: Room,
+  typed: Room,
+) {
+  register = register_in(registered)
+  reordered = each(typed.reversed(), typed.sorted_by(it => it.1))
+  expect compare(register, Shelf.all.map(shelf => count_of(shelf, typed))).findings
+    == compare(register, Shelf.all.map(shelf => count_of(shelf, reordered))).findings
 }
