@@ -72,8 +72,7 @@ pub fn is_near(a: Str, b: Str) -> Bool {
   slips_between(outline(a), outline(b)) is not none
 }
 
-// For each wanted label, returns the position of the typed one that it's paired with. A match on
-// the label's own shelf comes first, and then the closest.
+// For each wanted label, returns the position of the typed one that it's paired with.
 pub fn pair_up(wanted: [Placed], typed: [Placed], ruled_out: RuledOut = Set()) -> List<Size?> {
   claim result.size == wanted.size
   claim every i, choice in result {
@@ -94,7 +93,7 @@ pub fn pair_up(wanted: [Placed], typed: [Placed], ruled_out: RuledOut = Set()) -
 
   var candidates = all_candidates(wanted, typed)
   candidates.retain(it => not is_ruled_out(ruled_out, wanted[it.wanted].label, typed[it.typed]))
-  candidates.sort_by(it => (not it.is_same_shelf, it.slips, it.wanted, it.typed))
+  sort_best_first(edit candidates, typed)
   var choices = List<Size?>.filled(wanted.size, none), is_taken = List.filled(typed.size, false)
   prove every i, a in wanted {
     every j, b in typed {
@@ -122,6 +121,19 @@ pub fn pair_up(wanted: [Placed], typed: [Placed], ruled_out: RuledOut = Set()) -
   }
 
   choices
+}
+
+// A match on the label's own shelf comes first, and then the closest. Of two typed labels that are
+// as good, it's the one that fewer packages could use, which leaves the other for a neighbor.
+fn sort_best_first(edit candidates: List<Candidate>, typed: [Placed]) {
+  claim is_permutation(candidates, old candidates)
+
+  var demand = List.filled(typed.size, 0)
+  for candidate in candidates { demand[candidate.typed] += 1 }
+  candidates.sort_by(it => {
+    near = typed[it.typed]
+    (not it.is_same_shelf, it.slips, it.wanted, (demand[it.typed], near.label[..], near.shelf[..]))
+  })
 }
 
 spec fn are_distinct(choices: [Size?]) -> Bool {
