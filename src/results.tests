@@ -170,3 +170,15 @@ test "a package that a recount overlooked isn't called a slip for its neighbor" 
     expect result_of(room, "EV-7701") == (:found, "")
   })
 }
+
+test "a package that's found or misplaced says where an earlier count had it" {
+  play(() => {
+    room = open_room()
+    room.count(room.ann, "A-1", "EV-1100 EV-5500")
+    room.count(room.bo, "A-1", "")
+    room.count(room.bo, "B-1", "EV-1100 EV-5500")
+    expect result_of(room, "EV-1100")
+      == (:misplaced, "bo found it on B-1. ann had it on A-1 in an earlier count.")
+    expect result_of(room, "EV-5500") == (:found, "ann had it on A-1 in an earlier count.")
+  })
+}
