@@ -84,16 +84,14 @@ pub fn Trail.explain(self, finding: Finding, ruled_out: [Ruling]) -> Text {
   if finding.suggestion is some(near) { sentences.push(@suggestion(near)) }
   if finding.category is :missing { sentences.push(@absence(home)) }
 
-  if finding.category is :found | :misplaced {
-    if @slips.get(label) is some(slip) {
-      sentences.push(
-        "{slip.by} typed {slip.typed}, and {slip.confirmed_by}'s recount confirmed that it was a slip."
-      )
-    }
-  } else {
-    for earlier in Set.of(@replaced.get(label) else []) {
-      sentences.push("{@who_typed(earlier)} had it on {earlier.shelf} in an earlier count.")
-    }
+  if @slips.get(label) is some(slip) {
+    sentences.push(
+      "{slip.by} typed {slip.typed}, and {slip.confirmed_by}'s recount confirmed that it was a slip."
+    )
+  }
+
+  for earlier in Set.of(@replaced.get(label) else []) {
+    sentences.push("{@who_typed(earlier)} had it on {earlier.shelf} in an earlier count.")
   }
 
   for near in ruled_out {
