@@ -5,7 +5,7 @@ import ./counting
 import ./ending { close_now }
 import ./main { play }
 import ./results { result_of }
-import ./room { counted_room, odd_phone, open_room }
+import ./room { counted_room, counter, odd_phone, open_room }
 
 with scenarios
 
@@ -132,12 +132,22 @@ test "a package is missing only once each of its near matches was recounted and 
 test "only the near match that the question named is ruled out" with test_tabs {
   play(() => {
     room = open_room()
-    for counter in [copy room.ann, copy room.bo] { room.count(counter, "A-1", "EV-3321 EV-3912") }
+    for person in [copy room.ann, copy room.bo] { room.count(person, "A-1", "EV-3321 EV-3912") }
     tab = room.admin.open_tab("/inventories/1/results")
     tab.click("Rule out EV-3321")
     room.admin.send(Server.reviewing.rule_out(1, "EV-3312", odd_phone))
     expect scenarios.becomes_true(1m, () => tab.screen().contains("each typed EV-3912"))
     tab.click("Rule it out")
     expect result_of(room, "EV-3312").0 is :possibly_mistyped
+  })
+}
+
+test "a label that's known to be another package is never called a confirmed slip" {
+  play(() => {
+    room = counted_room()
+    room.count(room.bo, "A-1", "EV-1100 EV-3321")
+    room.admin.send(Server.reviewing.rule_out(1, "EV-3312", odd_phone))
+    room.count(counter("cy"), "A-1", "EV-1100 EV-3312")
+    expect result_of(room, "EV-3312") == (:found, "A supervisor ruled out EV-3321 on A-1.")
   })
 }
