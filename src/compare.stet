@@ -21,7 +21,7 @@ pub data Finding {
 pub data Comparison { findings: List<Finding>, unknown: List<Placed> }
 
 // `counts` has the latest count of each shelf that has one.
-pub fn compare(register: [Package], counts: [Count], ruled_out: RuledOut = Set()) -> Comparison {
+pub fn compare(register: [Package], counts: [Count], ruled_out: RuledOut) -> Comparison {
   claim meaning.is_sound(result, register, counts, ruled_out)
 
   sightings = Sightings(counts)

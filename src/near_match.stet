@@ -73,7 +73,7 @@ pub fn is_near(a: Str, b: Str) -> Bool {
 }
 
 // For each wanted label, returns the position of the typed one that it's paired with.
-pub fn pair_up(wanted: [Placed], typed: [Placed], ruled_out: RuledOut = Set()) -> List<Size?> {
+pub fn pair_up(wanted: [Placed], typed: [Placed], ruled_out: RuledOut) -> List<Size?> {
   claim result.size == wanted.size
   claim every i, choice in result {
     if choice is some(at) {
