@@ -107,7 +107,7 @@ test "each typed label is used once: for a package, as a suggestion, or as unkno
 ) {
   register = register_in(registered)
   counts = Shelf.all.map(shelf => count_of(shelf, typed))
-  Comparison { findings, unknown } = compare(register, counts)
+  Comparison { findings, unknown } = compare(register, counts, Set())
   suggested = findings.filter_map(it => it.suggestion)
   for finding in findings {
     expect finding.category is not :not_counted
@@ -132,6 +132,6 @@ test "no result depends on the order in which a shelf's labels were typed" (
 ) {
   register = register_in(registered)
   reordered = each(typed.reversed(), typed.sorted_by(it => it.1))
-  expect compare(register, Shelf.all.map(shelf => count_of(shelf, typed))).findings
-    == compare(register, Shelf.all.map(shelf => count_of(shelf, reordered))).findings
+  expect compare(register, Shelf.all.map(shelf => count_of(shelf, typed)), Set()).findings
+    == compare(register, Shelf.all.map(shelf => count_of(shelf, reordered)), Set()).findings
 }

@@ -3,7 +3,7 @@ fn on_shelf(shelf: Str, labels: [Str]) -> List<Placed> {
 }
 
 fn is_paired(registered: Str, typed: Str) -> Bool {
-  pair_up(on_shelf("A", [registered]), on_shelf("A", [typed]))[0] is not none
+  pair_up(on_shelf("A", [registered]), on_shelf("A", [typed]), Set())[0] is not none
 }
 
 test "one slip is near, however it's punctuated and whichever look-alikes it has" {
@@ -16,12 +16,13 @@ test "one slip is near, however it's punctuated and whichever look-alikes it has
 
 test "a match on the label's own shelf comes first, and then the closest" {
   wanted = on_shelf("A", ["EV-10"])
-  expect pair_up(wanted, on_shelf("B", ["EV10"]) + on_shelf("A", ["EV-19"])) == [some(1)]
-  expect pair_up(wanted, on_shelf("A", ["EV-19", "EV10"])) == [some(1)]
+  expect pair_up(wanted, on_shelf("B", ["EV10"]) + on_shelf("A", ["EV-19"]), Set()) == [some(1)]
+  expect pair_up(wanted, on_shelf("A", ["EV-19", "EV10"]), Set()) == [some(1)]
 }
 
 test "a typed label that's near two packages stands for one" {
-  expect pair_up(on_shelf("A", ["EV-11", "EV-12"]), on_shelf("A", ["EV-13"])) == [some(0), none]
+  expect pair_up(on_shelf("A", ["EV-11", "EV-12"]), on_shelf("A", ["EV-13"]), Set())
+    == [some(0), none]
 }
 
 // Few digits and short labels make near misses common.

@@ -6,7 +6,7 @@ import ../share/names { Remarks }
 import ./access
 import ./account
 import ./compare { Finding }
-import ./near_match { Placed }
+import ./near_match { Placed, RuledOut }
 import ./records { Review }
 import ./situation { Situation }
 import ./state { State }
@@ -43,7 +43,7 @@ pub fn all(db: State, staff: Staff, inventory: Int) -> Results {
   }
 
   now = situation.load(db, staff, inventory)
-  evidence = trail_of(db, now)
+  evidence = trail_of(db, now, situation.ruled_out_in(db, staff, inventory))
   reviews = Map.of(access.reviews(db, staff, inventory), review => (review.label, review))
   packages = now.comparison.findings.map(finding => {
     label = finding.package.label
@@ -82,10 +82,10 @@ spec fn is_result_of(it: Result, finding: Finding) -> Bool {
     and it.suggestion == finding.suggestion
 }
 
-fn trail_of(db: State, now: Situation) -> Trail {
+fn trail_of(db: State, now: Situation, ruled_out: RuledOut) -> Trail {
   register = now.comparison.findings.map(finding => finding.package)
   counts = now.turns.map((shelf, turns) => situation.counts_among(shelf, turns))
-  Trail(register, counts, id => account.name_of(db, id))
+  Trail(register, counts, ruled_out, id => account.name_of(db, id))
 }
 
 fn result_for(finding: Finding, evidence: Trail, review: Review) -> Result {

@@ -61,7 +61,7 @@ fn latest_count(shelf: Str, turns: [Turn]) -> Count? {
   count_in(shelf, try turns.last_where(turn => turn.handed_in is not none))
 }
 
-fn ruled_out_in(db: State, staff: Staff, inventory: Int) -> RuledOut {
+pub fn ruled_out_in(db: State, staff: Staff, inventory: Int) -> RuledOut {
   claim standing.is_ruled_out(result, db, inventory)
 
   reviews = access.reviews(db, staff, inventory)

@@ -1,7 +1,7 @@
 // Says in words why a package has its result. This is the only code that looks at the counts which
 // a recount has replaced, and it never changes a category.
 import ./compare { Finding }
-import ./near_match { Placed, Ruling }
+import ./near_match { Placed, RuledOut, Ruling }
 import ./records { Package }
 import ./sightings { Count }
 
@@ -18,14 +18,19 @@ pub type Trail {
 }
 
 // `shelves` has each shelf's counts, from first to last.
-pub fn Trail.new(register: [Package], shelves: [List<Count>], name_of: fn(Str) -> Text) -> Trail {
+pub fn Trail.new(
+  register: [Package],
+  shelves: [List<Count>],
+  ruled_out: RuledOut,
+  name_of: fn(Str) -> Text,
+) -> Trail {
   homes = Map.of(register, package => (Text(package.label), Text(package.shelf)))
   var trail = Trail { has_uncounted_shelf: shelves.any(counts => counts.is_empty()) }
   for counts in shelves {
     latest = counts.last() else continue
     for count in counts {
       trail.add(count, name_of(count.counter_id), only_in(count, latest))
-      for (label, typed) in confirmed_slips(homes, count, latest) {
+      for (label, typed) in confirmed_slips(homes, count, latest, ruled_out) {
         slip = Slip {
           typed,
           by: name_of(count.counter_id),
@@ -57,14 +62,19 @@ fn only_in(count: Count, other: Count) -> List<Placed> {
 }
 
 // Pairs each registered label that's new in the recount with a near one that it no longer has.
-fn confirmed_slips(homes: Map<Text, Text>, earlier: Count, recount: Count) -> List<(Text, Text)> {
+fn confirmed_slips(
+  homes: Map<Text, Text>,
+  earlier: Count,
+  recount: Count,
+  ruled_out: RuledOut,
+) -> List<(Text, Text)> {
   claim if earlier.counter_id == recount.counter_id { result.is_empty() }
 
   if earlier.counter_id == recount.counter_id { return [] }
   appeared = only_in(recount, earlier).filter(it => homes.has(it.label))
   vanished = only_in(earlier, recount).filter(it => homes.get(it.label) != it.shelf)
   var pairs = List<(Text, Text)>()
-  for i, choice in near_match.pair_up(appeared, vanished) {
+  for i, choice in near_match.pair_up(appeared, vanished, ruled_out) {
     if choice is some(at) { pairs.push((appeared[i].label, vanished[at].label)) }
   }
 

@@ -16,8 +16,8 @@ fn counts_in(sheets: Sheets) -> List<List<Count>> {
 
 test "a result names every shelf whose recount dropped the package, and no other" (sheets: Sheets) {
   (register, shelves) = (register_of("A-1: X1100; B-1: X3344"), counts_in(sheets))
-  trail = Trail(register, shelves, id => id)
-  for finding in compare.compare(register, shelves.map(counts => copy counts[2])).findings {
+  trail = Trail(register, shelves, Set(), id => id)
+  for finding in compare.compare(register, shelves.map(counts => copy counts[2]), Set()).findings {
     for counts in shelves {
       had_it = counts.map(count => count.labels.has(finding.package.label))
       expect trail.explain(finding, []).contains("on {counts[0].shelf} in an earlier count.")
