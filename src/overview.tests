@@ -2,8 +2,10 @@ import test_tabs { css }
 import server/scenarios { becomes_true }
 import ./assigning
 import ./counting
+import ./importing
+import ./inventories
 import ./main { play }
-import ./room { counted_room, open_room }
+import ./room { counted_room, open_room, stocked_room }
 
 with scenarios
 
@@ -56,5 +58,18 @@ test "a shelf with all of its own packages doesn't match if it has another's too
     tab.click("By shelf")
     tab.click("Assign A-1")
     expect tab.texts(css(".choices small")) == ["Free", "Free"]
+  })
+}
+
+test "a label that points to two other shelves' packages is one stray" with test_tabs {
+  play(() => {
+    room = stocked_room()
+    _ = room.admin.send(Server.importing.add_all("EV-7701,Vault"))
+    _ = room.admin.send(Server.inventories.start("Spring"))
+    room.count(room.ann, "Vault", "EV-7700")
+    room.count(room.ann, "B-1", "EV-5500 EV-6600 EV-7700")
+    expect room.admin.open_tab("/inventories/1")
+        .texts(css("[aria-label='Shelf B-1'] .chips .badge"))
+      == ["1 from another shelf"]
   })
 }
