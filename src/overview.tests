@@ -6,6 +6,7 @@ import ./importing
 import ./inventories
 import ./main { play }
 import ./room { counted_room, open_room, stocked_room }
+import ./shelves
 
 with scenarios
 
@@ -71,5 +72,27 @@ test "a label that points to two other shelves' packages is one stray" with test
     expect room.admin.open_tab("/inventories/1")
         .texts(css("[aria-label='Shelf B-1'] .chips .badge"))
       == ["1 from another shelf"]
+  })
+}
+
+// Any two of these labels are near each other.
+const series: List<Text> = ["N-1", "N-3", "N-4"]
+
+test "each label on a shelf with nothing registered is one stray" (
+  at_home: [Bool; 3],
+  astray: [Bool; 3],
+) {
+  set_time_limit(5m)
+  play(() => {
+    room = stocked_room()
+    _ = room.admin.send(Server.importing.add_all(series.map(it => "{it},Vault").join("\n")))
+    room.admin.send(Server.shelves.add("Spare"))
+    _ = room.admin.send(Server.inventories.start("Spring"))
+    for (shelf, sees) in [("Vault", at_home), ("Spare", astray)] {
+      room.count(room.ann, shelf, [0, 1, 2].filter(i => sees[i]).map(i => copy series[i]).join(" "))
+    }
+
+    spare = room.admin.send(Server.overview.of(1)).shelves.first_where(it => it.name == "Spare")
+    expect spare?.strays == astray.count(it => it)
   })
 }
