@@ -5,6 +5,7 @@ import ./account
 import ./compare { Finding }
 import ./history
 import ./inventories { Heading }
+import ./near_match { Placed }
 import ./situation
 import ./state { State }
 import ./tally { Tally }
@@ -45,7 +46,8 @@ export query of(staff: Staff, db: State, inventory: Int) -> Overview {
     by_shelf.get_or_insert(finding.package.shelf, []).push(finding)
   }
 
-  stray_shelves = findings.flat_map(finding => shelves_strayed_to(finding))
+  // One label can be a second sighting of its own package, and a near match for another.
+  strays = Set.of(findings.flat_map(finding => strays_of(finding))).keys()
 
   shelves = now.turns.map((name, turns) => {
     own = by_shelf.get(name) else []
@@ -54,7 +56,7 @@ export query of(staff: Staff, db: State, inventory: Int) -> Overview {
       registered: own.size,
       turns: turns.map(turn => summary(db, turn)),
       tally: Tally(own),
-      strays: stray_shelves.count(shelf => shelf == name),
+      strays: strays.count(typed => typed.shelf == name),
       unknown: unknown.count(typed => typed.shelf == name),
     }
   })
@@ -70,12 +72,10 @@ export query of(staff: Staff, db: State, inventory: Int) -> Overview {
   }
 }
 
-fn shelves_strayed_to(finding: Finding) -> List<Text> {
-  if finding.suggestion is some(near) and near.shelf != finding.package.shelf {
-    return [near.shelf]
-  }
+fn strays_of(finding: Finding) -> List<Placed> {
+  if finding.suggestion is some(near) and near.shelf != finding.package.shelf { return [near] }
 
-  finding.elsewhere
+  finding.elsewhere.map(shelf => Placed { label: finding.package.label, shelf })
 }
 
 fn summary(db: State, turn: Turn) -> TurnSummary {
