@@ -151,3 +151,14 @@ test "a label that's known to be another package is never called a confirmed sli
     expect result_of(room, "EV-3312") == (:found, "A supervisor ruled out EV-3321 on A-1.")
   })
 }
+
+test "a note on an unknown label is in the report, though a recount drops the label"
+    with test_tabs {
+  play(() => {
+    room = counted_room()
+    _ = room.admin.send(Server.reviewing.set_note(1, "OLD-98", Edit.of("", "Sent to the clerk.")))
+    room.count(room.ann, "B-1", "EV-5500 EV-6600")
+    close_now(room.admin)
+    expect room.admin.open_tab("/inventories/1/report").is_visible("Note: Sent to the clerk.")
+  })
+}
