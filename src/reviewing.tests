@@ -162,3 +162,26 @@ test "a note on an unknown label is in the report, though a recount drops the la
     expect room.admin.open_tab("/inventories/1/report").is_visible("Note: Sent to the clerk.")
   })
 }
+
+test "every note is in the report and its spreadsheet, whatever is counted later" with test_tabs {
+  set_time_limit(5m)
+  play(() => {
+    room = open_room()
+    room.count(room.ann, "B-1", "EV-5500 EV-2200 EV-3321 OLD-98")
+    labels = ["EV-2200", "EV-3312", "EV-3321", "EV-5500", "EV-6600", "EV-7700", "OLD-98"]
+    for label in labels {
+      _ = room.admin.send(Server.reviewing.set_note(1, label, Edit.of("", "About {label}.")))
+    }
+
+    if each(true, false) { room.count(room.ann, "A-1", "") }
+    if each(false, true) { room.count(room.bo, "B-1", "EV-6600") }
+    if each(true, false) { room.count(room.bo, "Vault", "EV-7700") }
+    room.admin.send(Server.ending.abandon(1, "Out of time"))
+
+    tab = room.admin.open_tab("/inventories/1/report")
+    expect tab.texts(css(".note")).sorted() == labels.map(label => "Note: About {label}.")
+    tab.click("Download CSV")
+    spreadsheet = tab.downloads()[0].text()
+    expect labels.all(label => spreadsheet.contains("About {label}."))
+  })
+}
