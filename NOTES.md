@@ -35,7 +35,8 @@ A **counter** sees the names of the shelves assigned to them, and the labels on 
 - A near match is offered only for a package that's typed nowhere, once its own shelf is counted. One on that shelf comes first, then the closest, and then the package whose label sorts first. Of two labels that are as good, a package gets the one that fewer packages could use. The order of typing never matters.
 - A package that's typed on its own shelf and on another is found, with a remark. The second sighting may be suggested as a slip for another package.
 - A label that's suggested for a package isn't also listed as unknown.
-- A label is ruled out for one package, on one shelf. It may still be suggested for another package, or from another shelf. A ruling that the first release saved names no shelf, and holds on all of them. A note never changes a result.
+- A label is ruled out for one package, on one shelf. It may still be suggested for another package, or from another shelf. A ruling that the first release saved names no shelf, and holds on all of them.
+- A note never changes a result, and is always in the report. If its label is no longer listed as unknown, it's under Other notes, where it can be edited until the inventory ends.
 - A supervisor sees how many labels are on an unfinished sheet, but not which. Taking the shelf back discards them.
 - A sheet takes each label once, and holds up to 5,000. A counter reports a duplicate or unreadable label in their remarks.
 - On a counter's sheet, whatever is typed or scanned goes to the label's field, even if that doesn't have the focus, unless a dialog is open.

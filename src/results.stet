@@ -28,8 +28,16 @@ pub data Result {
 
 pub data Unknown { label: Text, shelf: Text, typed_by: Text, note: Remarks }
 
+// A note on a label that was unknown, until it became a suggestion or a recount dropped it.
+pub data OtherNote { key label: Text, note: Remarks }
+
 // The worst results come first.
-pub data Results { is_open: Bool, packages: List<Result>, unknown: List<Unknown> }
+pub data Results {
+  is_open: Bool,
+  packages: List<Result>,
+  unknown: List<Unknown>,
+  other_notes: List<OtherNote>,
+}
 
 pub Result is fields.Fields
 pub Unknown is fields.Fields
@@ -57,10 +65,15 @@ pub fn all(db: State, staff: Staff, inventory: Int) -> Results {
     note: reviews.get(typed.label)?.note else "",
   })
 
+  listed = Set.of(packages.map(it => it.label) + unknown.map(it => it.label))
+  unlisted = reviews.values().filter(it => not listed.has(it.label) and not it.note.is_blank())
   Results {
     is_open: db.open_inventory() == inventory,
     packages: packages.sorted_by(it => urgency(it.category, it.shelf_to_recount is not none)),
     unknown,
+    other_notes: unlisted
+      .map(it => OtherNote { label: it.label, note: it.note })
+      .sorted_by(it => copy it.label),
   }
 }
 

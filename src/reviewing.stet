@@ -11,7 +11,7 @@ import ./situation
 import ./standing
 import ./state { State }
 
-// The label is a package's, or an unknown one.
+// The label is a package's, an unknown one, or one that already has a note.
 export mutation set_note(
   staff: Staff,
   edit db: State,
@@ -23,7 +23,8 @@ export mutation set_note(
   access.check_open(db, inventory)
   all = results.all(db, staff, inventory)
   if not all.packages.any(it => it.label == label)
-      and not all.unknown.any(it => it.label == label) {
+      and not all.unknown.any(it => it.label == label)
+      and not all.other_notes.any(it => it.label == label) {
     fail calls.not_found("{label} is no longer in the results.")
   }
 

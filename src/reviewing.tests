@@ -163,6 +163,20 @@ test "a note on an unknown label is in the report, though a recount drops the la
   })
 }
 
+test "a note whose label has gone can be removed from the draft report" with test_tabs {
+  play(() => {
+    room = counted_room()
+    _ = room.admin.send(Server.reviewing.set_note(1, "OLD-98", Edit.of("", "A misreading?")))
+    room.count(room.ann, "B-1", "EV-5500 EV-6600")
+    tab = room.admin.open_tab("/inventories/1/report")
+    expect tab.is_visible("Other notes (1)")
+    tab.click("Note on OLD-98")
+    tab.type(css("textarea"), "")
+    tab.click("Save")
+    expect not tab.is_visible("OLD-98")
+  })
+}
+
 test "every note is in the report and its spreadsheet, whatever is counted later" with test_tabs {
   set_time_limit(5m)
   play(() => {

@@ -4,9 +4,10 @@ import icons { Icon }
 import ../../share/categories { Category }
 import ../../src/overview { ShelfProgress }
 import ../../src/records { Status }
-import ../../src/results { Result, Results, Unknown }
+import ../../src/results { OtherNote, Result, Results, Unknown }
 import ./inventory_layout { InventoryLayout }
 import ./result_cells { Explanation, Note, PackageName }
+import ./review_controls { NoteButton }
 
 view ReportScreen(number: Int) at "/inventories/{number}/report" in InventoryLayout {
   live summary = await Server.overview.of(number)
@@ -31,11 +32,16 @@ view ReportScreen(number: Int) at "/inventories/{number}/report" in InventoryLay
       rows={@all.packages.filter(it => it.category == category)}
     />
   }
-  <PackageSection
-    title="Found, with remarks"
-    rows={@all.packages.filter(it => it.category is :found and has_remarks(it))}
-  />
+  for category in [Category.found, :not_counted] key category {
+    <PackageSection
+      title="{category.title}, with remarks"
+      rows={@all.packages.filter(it => it.category == category and has_remarks(it))}
+    />
+  }
   if not @all.unknown.is_empty() { <UnknownSection rows={@all.unknown}/> }
+  if not @all.other_notes.is_empty() {
+    <OtherNotesSection number={number} rows={@all.other_notes} is_open={@all.is_open}/>
+  }
   <CountersSection shelves={@summary.shelves}/>
   <div class="signatures"><span>"Supervisor"</span><span>"Witness"</span><span>"Date"</span></div>
 }
@@ -71,6 +77,28 @@ view UnknownSection(rows: List<Unknown>) {
     </ul>
   </section>
 }
+
+view OtherNotesSection(number: Int, rows: List<OtherNote>, is_open: Bool) {
+  <section class="report">
+    <h2>"Other notes ({rows.size})"</h2>
+    <ul>
+      for row in rows {
+        <li>
+          <span class="tag">{row.label}</span>
+          <span>{once_unknown}</span>
+          <div class="row">
+            <Note text={row.note}/>
+            if is_open {
+              <div class="screen-only"><NoteButton number={number} label={row.label} note={row.note}/></div>
+            }
+          </div>
+        </li>
+      }
+    </ul>
+  </section>
+}
+
+const once_unknown = "Listed as unknown earlier"
 
 view CountersSection(shelves: List<ShelfProgress>) {
   <section class="report">
@@ -120,6 +148,8 @@ fn download(number: Int, status: Status, all: Results) {
       it.note,
     ])
   }
+
+  for it in all.other_notes { sheet.write_row([it.label, "", "", "", once_unknown, "", it.note]) }
 
   // Excel needs the byte-order mark to read accents.
   text = "\u{feff}{sheet.take_text()}"
