@@ -30,7 +30,7 @@ A **counter** sees the names of the shelves assigned to them, and the labels on 
 13. A refused import changes nothing in the register, the shelves or the log.
 
 ## Other rules that a user would notice
-- Labels are the same if they differ only in case, in the kind of dash, or in extra or invisible spaces. They're shown in capitals.
+- Labels are the same if they differ only in case, in the kind of dash, or in extra or invisible spaces. They're shown in capitals. Shelves' names are matched in the same way, and shown as they were first typed. Look-alike shelves that the first release saved stay apart until one is emptied and removed.
 - Two labels are near if they're at most one slip apart: a wrong, missing or extra character, or two neighbors swapped. Punctuation doesn't count, and nor do O for 0, I or L for 1, Z for 2, S for 5 and B for 8.
 - A near match is offered only for a package that's typed nowhere, once its own shelf is counted. One on that shelf comes first, then the closest, and then the package whose label sorts first. Of two labels that are as good, a package gets the one that fewer packages could use. The order of typing never matters.
 - A package that's typed on its own shelf and on another is found, with a remark. The second sighting may be suggested as a slip for another package.

@@ -5,9 +5,14 @@ import unicode
 pub type Label = Text
   where not it.is_blank() and it.char_count() <= 40, "Enter a label of up to 40 characters."
 
-// Every label is saved in this form, so two are the same only if they're equal. It removes the
-// differences that nobody could see on a package, and those of case.
+// Every label is saved in this form, so two are the same only if they're equal.
 pub fn tidy(typed: Str) -> Label {
+  Label.of(plain(typed))
+    else fail calls.invalid("Enter a label of up to 40 characters.", field: "label")
+}
+
+// Removes the differences that nobody could see on a package or a shelf, and those of case.
+pub fn plain(typed: Str) -> Text {
   var visible = ""
   for c in unicode.upper(unicode.nfkc(typed)).chars {
     match c {
@@ -18,8 +23,7 @@ pub fn tidy(typed: Str) -> Label {
     }
   }
 
-  Label.of(unicode.nfc(visible).words().list().join(" "))
-    else fail calls.invalid("Enter a label of up to 40 characters.", field: "label")
+  unicode.nfc(visible).words().list().join(" ")
 }
 
 expect tidy("  ev-24  0113\t") == "EV-24 0113"

@@ -15,6 +15,13 @@ pub data Stamp { user_id: Text, at: Moment }
 
 pub data Event { stamp: Stamp, text: Text }
 
+pub data ShelfIndexes { plain_name: store.Index<Text> }
+
+pub ShelfIndexes is store.Indexes<Text, ShelfName> {
+  // It isn't unique, since the first release could save shelves that look alike.
+  fn add_keys(edit self, _key: Text, name: ShelfName) { @plain_name.add(labels.plain(name)) }
+}
+
 pub data Package {
   label: Label,
   shelf: ShelfName,

@@ -2,6 +2,7 @@
 import calls
 import unicode
 import server/backend { Staff, Tx }
+import ../share/labels
 import ../share/names { ShelfName }
 import ./access
 import ./history
@@ -41,8 +42,12 @@ pub fn create(edit db: State, name: Str) -> ShelfName {
   trimmed
 }
 
-// Returns the shelf's name as it's saved, whatever case it was typed in.
-pub fn find(db: State, name: Str) -> ShelfName? { db.shelves.get(unicode.name_key(name)) }
+// Returns the shelf's name as it's saved, whatever case, spaces or dashes it was typed with. If
+// several shelves look alike, each is found by its own name.
+pub fn find(db: State, name: Str) -> ShelfName? {
+  if db.shelves.get(unicode.name_key(name)) is some(exact) { return exact }
+  db.shelves.all_with_key(it => it.plain_name, labels.plain(name)).values().first()
+}
 
 pub fn named(db: State, name: Str) -> ShelfName {
   find(db, name) else fail calls.invalid("There's no shelf named {name}.", field: "shelf")

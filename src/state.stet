@@ -10,7 +10,7 @@ import ./audit
 import ./changes
 import ./records {
   Event, Inventory, LabelHash, Package, PackageIndexes, Report, Review, Sheet, SheetIndexes,
-  SheetKey,
+  SheetKey, ShelfIndexes,
 }
 import ./roles { Role }
 import ./standing
@@ -18,7 +18,9 @@ import ./standing
 // Only access.stet and the rules below can look inside a Private row, as main.stet claims.
 pub type State {
   pub names: store.Table<Text, UserName> = store.Table(),     // by user id
-  pub shelves: store.Table<Text, ShelfName> = store.Table(),  // by the name's `unicode.name_key`
+
+  // The key is the name's `unicode.name_key`.
+  pub shelves: store.Table<Text, ShelfName, store.InMemory, ShelfIndexes> = store.Table(),
   pub packages: store.Table<Text, Private<Package>, store.InMemory, PackageIndexes> = store.Table(),
   pub inventories: store.Table<Int, Inventory> = store.Table(),  // numbered from 1
   pub sheets: store.Table<SheetKey, Sheet, store.InMemory, SheetIndexes> = store.Table(),
