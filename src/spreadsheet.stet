@@ -137,6 +137,11 @@ test "pasted cells aren't split at the commas in a description" {
     == ["EV-1 on A-1", "EV-2 on A-1"]
 }
 
+test "a first row isn't imported with several of its cells as one label" {
+  expect read_rows(each("SAFE;A-1;Cash, keys, cards, ID", "EV-1,A-1,Cash; keys; cards; ID")) fails e
+    and e.message.starts_with("Row 1: It isn't clear what separates its cells.")
+}
+
 table Mark  | text: Str {
   comma     | ", "
   semicolon | "; "
