@@ -164,6 +164,27 @@ test "pasted rows read back as they were, however they're punctuated" (
   expect read_rows(text).rows.map(row => row.details) == wanted
 }
 
+test "with any separator, rows read back as they were, or else do under headings" (
+  separator: Mark,
+  first: Marks,
+  later: List<Marks>,
+) {
+  var text = "", wanted = List<Details>()
+  for i, marks in [first] + later {
+    others = marks.filter(mark => mark != separator)
+    description = others.map(mark => "key{mark.text}").join("") + "ring"
+    text.add("EV-{i}{separator.text}A-1{separator.text}{description}\n")
+    wanted.push(Details { label: "EV-{i}", shelf: "A-1", case_number: "", description })
+  }
+
+  contents = read_rows(text) catch problem {
+    expect problem.message.starts_with("Row 1: It isn't clear what separates its cells.")
+    read_rows("Label{separator.text}Shelf{separator.text}Description\n{text}")
+  }
+
+  expect contents.rows.map(row => row.details) == wanted
+}
+
 test "a CSV file isn't split at a tab in one of its cells" {
   text = each("\tEV-1\t,A-1,Knife,CR-7", "\"EV\t1\",A-1", "EV-1,A-1,Knife\t8 in")
   expect read_rows(text).rows[0].details.shelf == "A-1"
