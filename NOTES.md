@@ -1,7 +1,7 @@
 # Notes
 
 ## Open questions
-- **Should an import ask for its separator when two would fit?** Today it guesses. `SAFE;A-1;Cash, keys, cards, ID` alone is split at its commas, so its first cell is `SAFE;A-1;Cash`, which has a digit and becomes a label. A row of headings above it avoids that.
+- **Should an import ask for its separator when two would fit?** Today it refuses, and asks for a row of headings. The alternative is a choice of separator in the dialog.
 
 ## Rules that the owner has decided
 - **What confirms a near match?** Another counter recounts the shelf and types the registered label exactly. If they type the same odd label as the first counter, the package may be mislabeled or may be another package, so it stays a suggestion, which the supervisor may then rule out. If they type neither, the package is missing.

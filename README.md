@@ -21,7 +21,9 @@ The app knows the headings Label, Shelf or Location, Description, and Case or Ca
 - Otherwise it's a package if its first cell has a digit, 0 to 9. The columns are then label, shelf, description and case number.
 - Otherwise nothing is imported, and the text stays in the dialog to be corrected.
 
-The rule has two limits. Unknown headings with a digit in the first cell, such as `Column 1,Column 2`, still pass for a package. And a list whose first label has no digit, such as SAFE, needs headings.
+Headings are also needed if the separator is unclear, which is when the best guess leaves a different one (a comma, semicolon or bar) in the first cell.
+
+The rule for the first row has two limits. Unknown headings with a digit in the first cell, such as `Column 1,Column 2`, still pass for a package. And a list whose first label has no digit, such as SAFE, needs headings.
 
 ## What's proved, and what's tested
 | Rule | How it's checked |

@@ -25,7 +25,8 @@ pub fn read_rows(text: Str) -> Contents {
       or (cells.size > 0 and any byte in cells[0].bytes { '0' <= byte <= '9' })
   }
 
-  var reader = csv.reader(text, separator_of(text)), rows = List<Row>()
+  separator = separator_of(text)
+  var reader = csv.reader(text, separator), rows = List<Row>()
   var columns: Columns? = none, left_out = List<Text>()
   while next_row(edit reader) {
     invariant columns is none or headings returned some(_) or read_row returned _
@@ -41,6 +42,11 @@ pub fn read_rows(text: Str) -> Contents {
       // Headings that aren't known would otherwise be registered, and later reported as missing.
       if not reader.row[0].bytes.any(byte => byte.is_digit()) {
         fail refusal(reader.row_number, unknown_headings)
+      }
+
+      // A wrong guess leaves the real separator inside the first cell.
+      if reader.row[0].bytes.any(byte => byte != separator and byte is ',' | ';' | '|') {
+        fail refusal(reader.row_number, unclear_separator)
       }
 
       columns = usual_columns
@@ -75,6 +81,9 @@ const unknown_headings =
   "It looks like headings, but doesn't name both the label and the shelf column. "
     + "The app knows these headings: Label, Shelf or Location, Description, and Case or Case Number. "
     + "If it's a package, put headings above it."
+
+const unclear_separator = "It isn't clear what separates its cells. "
+  + "Put headings such as Label, Shelf, Description and Case above it, separated in the same way."
 
 // Returns none if these cells aren't headings.
 fn headings(cells: [Text]) -> Columns? {
