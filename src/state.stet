@@ -17,7 +17,7 @@ import ./standing
 
 // Only access.stet and the rules below can look inside a Private row, as main.stet claims.
 pub type State {
-  pub names: store.Table<Text, UserName> = store.Table(),     // by user id
+  pub names: store.Table<Text, UserName> = store.Table(),  // by user id
 
   // The key is the name's `unicode.name_key`.
   pub shelves: store.Table<Text, ShelfName, store.InMemory, ShelfIndexes> = store.Table(),

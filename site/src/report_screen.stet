@@ -89,7 +89,9 @@ view OtherNotesSection(number: Int, rows: List<OtherNote>, is_open: Bool) {
           <div class="row">
             <Note text={row.note}/>
             if is_open {
-              <div class="screen-only"><NoteButton number={number} label={row.label} note={row.note}/></div>
+              <div class="screen-only">
+                <NoteButton number={number} label={row.label} note={row.note}/>
+              </div>
             }
           </div>
         </li>
@@ -149,7 +151,9 @@ fn download(number: Int, status: Status, all: Results) {
     ])
   }
 
-  for it in all.other_notes { sheet.write_row([it.label, "", "", "", once_unknown, "", it.note]) }
+  for it in all.other_notes {
+    sheet.write_row([it.label, "", "", "", once_unknown, "", it.note])
+  }
 
   // Excel needs the byte-order mark to read accents.
   text = "\u{feff}{sheet.take_text()}"
