@@ -17,6 +17,12 @@ import ./state { State }
 pub fn own_sheet(db: State, user: User, inventory: Int, shelf: Str) -> (Sheet, Writing)? {
   claim if result is some((sheet, _)) { sheet.writing.owner == user.id }
 
+  // The claim about adding a label goes by this, and would be true if nobody ever got their sheet.
+  claim (result is not none)
+    == (not roles.is_supervisor(user.role)
+      and db.open_inventory() == inventory
+      and db.sheets.row((inventory, shelf, user.id))?.writing.owner == user.id)
+
   if roles.is_supervisor(user.role) or db.open_inventory() != inventory { return none }
   sheet = try db.sheets.get((inventory, shelf, user.id))
   writing = copy try sheet.writing.read(private_rows.read_as(user.id))

@@ -45,9 +45,14 @@ pub Unknown is fields.Fields
 export query of(staff: Staff, db: State, inventory: Int) -> Results { all(db, staff, inventory) }
 
 pub fn all(db: State, staff: Staff, inventory: Int) -> Results {
-  // What's sent has a result for each finding, with its category and its suggestion.
+  // What's sent has a result for each finding, with its shelf, category and suggestion.
   claim if succeeds {
     are_results_of(result.packages, situation.load(db, staff, inventory).comparison.findings)
+  }
+
+  claim if succeeds {
+    result.unknown.map(it => Placed { label: it.label, shelf: it.shelf })
+      == situation.load(db, staff, inventory).comparison.unknown
   }
 
   now = situation.load(db, staff, inventory)
@@ -91,6 +96,7 @@ spec fn are_results_of(results: [Result], findings: [Finding]) -> Bool {
 
 spec fn is_result_of(it: Result, finding: Finding) -> Bool {
   it.label == finding.package.label
+    and it.shelf == finding.package.shelf
     and it.category == finding.category
     and it.suggestion == finding.suggestion
 }
