@@ -2,6 +2,10 @@
 
 ## Open questions
 - **Should an import ask for its separator when two would fit?** Today it refuses, and asks for a row of headings. The alternative is a choice of separator in the dialog.
+- **Should an import refuse a later row that looks wrong?** The owner asked that later rows be read as before, so it doesn't. Headings that are repeated lower down become a package LABEL on a shelf called Shelf. And `EV-2,A-1,Knife, 8 in,CR-7` gets the case number `8 in`, and loses its last cell without a word. The alternative is to refuse repeated headings, and rows with more cells than there are headings.
+- **When one label is near two lost packages, should both results say so?** Today one is possibly mistyped, and the other is missing with no mention of it. The pairing also takes the best matches first, and not the most: with X1023 and X1024 registered on A, X1029 typed on A and X1032 on B, X1024 is missing though both could have had a suggestion.
+- **Should a report's wording be saved too?** Its categories, suggestions, counts and notes are. The sentences that explain them are worked out when it's opened, so a new release can word an old report differently.
+- **Should the log have changes to accounts?** Today it doesn't say who invited, promoted or disabled anyone. Two counters can also have the same name, and a report can't tell them apart.
 
 ## Rules that the owner has decided
 - **What confirms a near match?** Another counter recounts the shelf and types the registered label exactly. If they type the same odd label as the first counter, the package may be mislabeled or may be another package, so it stays a suggestion, which the supervisor may then rule out. If they type neither, the package is missing.
@@ -44,6 +48,7 @@ A **counter** sees the names of the shelves assigned to them, and the labels on 
 - Someone who is invited can be given a shelf before they join. A counter who is promoted or disabled can't finish theirs, and it waits to be taken back.
 - An abandoned inventory needs a reason, and its uncounted packages stay "not counted yet".
 - An import adds new shelves, skips a package that's registered with the same details, and refuses one whose details differ.
+- One import takes up to 2 MB of text. A larger register goes in as several.
 - An import guesses whether commas, semicolons, tabs or bars separate its cells. If the guess would leave a tab in the middle of an unquoted first cell, it's tabs.
 - If two headings mean the same, such as Shelf and Location, an import reads the first and names the other as left out. A message that names left-out columns stays until it's dismissed.
 - Removing a package needs a reason. A shelf can be removed only when it's empty.

@@ -34,22 +34,23 @@ The rule for the first row has two limits. Unknown headings with a digit in the 
 | The results compare the whole register with each shelf's latest handed-in count, and no other | Proved, where the latest is the one with the highest turn. That a new sheet has its shelf's highest turn is checked on every save, and that its turn then stays is proved for every mutation |
 | Every registered package has exactly one category, and the totals add up to the register | Proved, as far as the list of results that the server sends. Which total is which, and the figures for each shelf, are only tested |
 | A package is found just when its exact label is in its own shelf's count, and misplaced just when it's only in another's. A near match is never enough | Proved |
-| A package is possibly mistyped only if its shelf is counted, its label is typed nowhere, and its suggestion was typed, is near and isn't ruled out. It's missing only if every such label accounts for another package | Proved, with "near" as NOTES.md has it. Which package gets a label that's near two, and which label a package gets, are only tested |
-| One typed label accounts for at most one package, and is unknown just when it's neither registered nor suggested | Proved for the whole comparison, given that registered labels are unique. A label that's typed on two shelves counts as two |
+| A package is possibly mistyped only if its shelf is counted, its label is typed nowhere, and its suggestion was typed, is near and isn't ruled out. It's missing only if every such label accounts for another package | Proved, with "near" as NOTES.md has it. Which package gets a label that's near two, which label a package gets, and that the order of typing doesn't matter, are only tested |
+| One typed label accounts for at most one package, and is unknown just when it's neither registered nor suggested | Proved for the whole comparison, given that registered labels are unique, and for the list of unknown labels that the server sends. A label that's typed on two shelves counts as two |
 | A report has the results as they stood, and is only saved as its inventory ends | Proved for every mutation. Separate code also checks each category and suggestion against the sheets as it's saved, and that every package is there |
 | Closing needs every shelf to be handed in, even one with nothing registered | Proved for every mutation. That a finished inventory can be closed is tested |
 | A near match is ruled out only on a shelf where two counters have handed it in, and that's never undone | Proved for every mutation. That it has to be the current suggestion, and that a supervisor can then rule it out, are tested |
 | Only its own counter writes on a sheet, a supervisor never does, and one that's handed in never changes | Proved for every mutation |
-| A recount is by a different counter | Follows from the rule above, since a counter has one sheet for a shelf. The refusal, and the words that explain a result or say that a slip was confirmed, are tested |
+| A recount is by a different counter | Follows from the rule above, since a counter has one sheet for a shelf. The refusal, and the words that explain a result, recall an earlier count or say that a slip was confirmed, are tested |
+| Every note is in the report and its spreadsheet | Tested |
 | Only a supervisor changes the register, never during an inventory, and never without a new log entry. Handing in, notes, ruling out, starting and ending are logged too, and the log is never rewritten | Proved for every mutation. What an entry says, and that closing is refused if the log has grown, are only tested |
-| An inventory starts only when none is open. Once it has ended, its sheets, notes and saved results never change | Proved for every mutation |
+| An inventory starts only when none is open. Once it has ended, its sheets, notes and saved results never change | Proved for every mutation. The sentences that explain the results aren't saved, so they aren't covered |
 | An import's first row never becomes a package or a shelf unless its first cell has a digit | Proved for the function that reads the rows, when it finds no headings that it knows. Splitting the text into cells, recognizing and skipping known headings, accepting a good first row and saving just the rows that were read are only tested |
 | A refused import changes nothing in the register, the shelves or the log, and one that succeeds names each column with a heading that it left out | Tested |
 | A supervisor is never made a counter, labels are unique, each package's shelf exists, and one counter has a shelf at a time | Checked on every save |
 
 The proofs are about calls that return, and take the store's word for what its tables do. Those for every mutation don't cover rows that an earlier release saved.
 
-Nothing about the page is proved. Its tests read back the totals, lists and reports, and others cover stale screens, races, lost replies and crashes. test/large_room.py runs an inventory of 20,000 packages through the built server.
+Nothing about the page is proved. Its tests read back the totals, lists and reports, and others cover scanners, what's left in a shared browser, stale screens, races, lost replies and crashes. test/large_room.py runs an inventory of 20,000 packages through the built server.
 
 The app knows accounts, and not people. It can't stop a supervisor from showing a counter the register, or from inviting a second address of their own. Admins can demote or disable each other.
 
