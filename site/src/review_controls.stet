@@ -55,7 +55,7 @@ view NoteDialog(number: Int, label: Str, note: Remarks, on.close) {
 pub view RuleOutButton(number: Int, label: Str, near: Placed) {
   fn rule_out() {
     question = "Is {near.label} on {near.shelf} a different package?"
-    outcome = "It will never be suggested for {label} again, which may leave that missing. This can't be undone."
+    outcome = "It will never again be suggested from that shelf, which may leave {label} missing. This can't be undone."
     if await dialog.confirm(question, outcome, accept: "Rule it out", is_destructive: true) {
       await Server.reviewing.rule_out(number, label, near)
     }
