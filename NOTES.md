@@ -1,11 +1,7 @@
 # Notes
 
 ## Open questions
-- **Should an import ask for its separator when two would fit?** Today it refuses, and asks for a row of headings. The alternative is a choice of separator in the dialog.
-- **Should an import refuse a later row that looks wrong?** The owner asked that later rows be read as before, so it doesn't. Headings that are repeated lower down become a package LABEL on a shelf called Shelf. And `EV-2,A-1,Knife, 8 in,CR-7` gets the case number `8 in`, and loses its last cell without a word. The alternative is to refuse repeated headings, and rows with more cells than there are headings.
-- **When one label is near two lost packages, should both results say so?** Today one is possibly mistyped, and the other is missing with no mention of it. The pairing also takes the best matches first, and not the most: with X1023 and X1024 registered on A, X1029 typed on A and X1032 on B, X1024 is missing though both could have had a suggestion.
-- **Should a report's wording be saved too?** Its categories, suggestions, counts and notes are. The sentences that explain them are worked out when it's opened, so a new release can word an old report differently.
-- **Should the log have changes to accounts?** Today it doesn't say who invited, promoted or disabled anyone. Two counters can also have the same name, and a report can't tell them apart.
+None.
 
 ## Rules that the owner has decided
 - **What confirms a near match?** Another counter recounts the shelf and types the registered label exactly. If they type the same odd label as the first counter, the package may be mislabeled or may be another package, so it stays a suggestion, which the supervisor may then rule out. If they type neither, the package is missing.
@@ -14,6 +10,8 @@
 - **May the register change during a count?** No. A package that arrives meanwhile is registered afterward, and the supervisor can explain a result with a note.
 - **May an inventory be closed with discrepancies?** Yes, since a real loss never goes away. An unconfirmed near match is then reported as possibly mistyped.
 - **Can a shelf be renamed?** No.
+- **Does the import dialog offer a choice of separator?** No. When it's unclear, the import asks for a row of headings.
+- **Are near matches paired to give the most suggestions?** No, the best matches come first.
 - **Does the app know people?** No, only accounts. So it can't tell when one person has two.
 
 ## Rules that always hold
@@ -29,14 +27,16 @@ A **counter** sees the names of the shelves assigned to them, and the labels on 
 8. A near match stays a suggestion until a different counter's recount confirms it. It can be ruled out on a shelf only after two counters have handed it in for that shelf, and that can't be undone. A package is never found or misplaced unless its exact label was typed.
 9. One typed label accounts for at most one package, so one slip can't hide two losses.
 10. Every registered package ends up in exactly one category: found, misplaced, possibly mistyped or missing. Until its shelf is counted it may be "not counted yet", and an inventory can't be closed until every shelf has been handed in, even one with nothing registered.
-11. Once an inventory has ended, its counts, results and notes never change.
+11. Once an inventory has ended, its counts, results and notes never change, and nor does what its report says: each explanation, name, note and figure.
 12. An import's first row never becomes a package or a shelf if its first cell has no digit, 0 to 9. Blank rows above it don't count.
 13. A refused import changes nothing in the register, the shelves or the log.
+14. Nobody signed in changes another person's access without a new log entry.
 
 ## Other rules that a user would notice
 - Labels are the same if they differ only in case, in the kind of dash, or in extra or invisible spaces. They're shown in capitals. Shelves' names are matched in the same way, and shown as they were first typed. Look-alike shelves that the first release saved stay apart until one is emptied and removed.
 - Two labels are near if they're at most one slip apart: a wrong, missing or extra character, or two neighbors swapped. Punctuation doesn't count, and nor do O for 0, I or L for 1, Z for 2, S for 5 and B for 8.
 - A near match is offered only for a package that's typed nowhere, once its own shelf is counted. One on that shelf comes first, then the closest, and then the package whose label sorts first. Of two labels that are as good, a package gets the one that fewer packages could use. The order of typing never matters.
+- A missing package's explanation names each typed label that's near it, isn't ruled out for it and is suggested for another package, with the shelf where it was typed and that package. The other package's explanation names the missing one. Each names the first three in label order, and says how many more there are.
 - A package that's typed on its own shelf and on another is found, with a remark. The second sighting may be suggested as a slip for another package.
 - A label that's suggested for a package isn't also listed as unknown.
 - A label is ruled out for one package, on one shelf. It may still be suggested for another package, or from another shelf. A ruling that the first release saved names no shelf, and holds on all of them.
@@ -46,6 +46,9 @@ A **counter** sees the names of the shelves assigned to them, and the labels on 
 - On a counter's sheet, whatever is typed or scanned goes to the label's field, even if that doesn't have the focus, unless a dialog is open.
 - Sharing out deals the shelves in turn, whatever their size.
 - Someone who is invited can be given a shelf before they join. A counter who is promoted or disabled can't finish theirs, and it waits to be taken back.
+- The log has each invitation, also one sent again, and each withdrawal, change of role, disabling and enabling. The entry has who did it, when, the other person's name and address, and any role given, and never a link or a password. A request that's refused or changes nothing logs nothing.
+- Closing is refused if a step of the inventory has been logged since the supervisor looked. An entry about an account doesn't hold it up.
+- An invitation is refused if its name is another account's, whether that's invited, active or disabled. Names are matched as shelves' are. An address can be invited again under its own name, and withdrawing an invitation frees its name.
 - An abandoned inventory needs a reason, and its uncounted packages stay "not counted yet".
 - An import adds new shelves, skips a package that's registered with the same details, and refuses one whose details differ.
 - One import takes up to 2 MB of text. A larger register goes in as several.
