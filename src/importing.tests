@@ -142,6 +142,51 @@ test "a first row is headings, or is a package with a digit, or else nothing cha
   })
 }
 
+// ## Rows that would be misread
+
+test "headings that come again are refused, and nothing changes" {
+  play(() => {
+    admin = signed_in("admin")
+    for (text, row_number) in [
+      ("Label,Shelf,Description,Case\nEV-1,A-1,Cash,CR-6\nLOCATION,label\nEV-2,A-1,Knife,CR-7", 3),
+      ("EV-1,A-1\nLabel,Shelf", 2),
+
+      // Each of two exported files that are joined starts with a byte-order mark.
+      ("\u{feff}Label,Shelf\nEV-1,A-1\n\n\u{feff}Label,Shelf,Case\nEV-2,A-1,CR-7", 4),
+    ] {
+      expect admin.send(Server.importing.add_all(text)) fails e
+        and e.message == repeats_headings(row_number)
+      expect packages(admin) == [] and shelf_names(admin) == [] and log_texts(admin) == []
+    }
+  })
+}
+
+test "a cell past the last heading is refused, and quotes correct it" with test_tabs {
+  play(() => {
+    admin = signed_in("admin")
+    text = "Label,Description,Shelf\nEV-1,Cash,A-1\nEV-2,Knife, 8 in,A-1"
+    tab = paste_and_import(admin, text)
+    expect packages(admin) == [] and shelf_names(admin) == [] and log_texts(admin) == []
+    expect tab.is_visible(has_extra_cell(3, columns: 3))
+
+    tab.type(css("textarea"), text.replace("Knife, 8 in", "\"Knife, 8 in\""))
+    tab.click("Import them")
+    expect packages(admin) == ["EV-1|A-1|Cash|", "EV-2|A-1|Knife, 8 in|"]
+    expect shelf_names(admin) == ["A-1"]
+  })
+}
+
+test "with no headings, a fifth cell is refused unless it's blank" {
+  play(() => {
+    admin = signed_in("admin")
+    text = each("EV-1,A-1,Cash,CR-6,Li", "EV-2,A-1,Knife, 8 in,CR-7")
+    expect admin.send(Server.importing.add_all(text)) fails e
+      and e.message == has_extra_cell(1, columns: 4)
+    expect admin.send(Server.importing.add_all("EV-1,A-1,Cash,CR-6,, \nEV-2,A-1")).added == 2
+    expect packages(admin) == ["EV-1|A-1|Cash|CR-6", "EV-2|A-1||"]
+  })
+}
+
 // ## Columns that are left out
 
 test "an import names the columns that it left out, until that's dismissed" with test_tabs {
@@ -202,6 +247,18 @@ fn looks_like_headings(row_number: Int) -> Text {
   "Row {row_number}: It looks like headings, but doesn't name both the label and the shelf column. "
     + "The app knows these headings: Label, Shelf or Location, Description, and Case or Case Number. "
     + "If it's a package, put headings above it. Nothing was imported."
+}
+
+fn repeats_headings(row_number: Int) -> Text {
+  "Row {row_number}: It names the label and the shelf column, as headings do, and only the first "
+    + "row can be headings. Remove it, or import the list that it heads separately. "
+    + "If it's a package, reword the cell that says Label. Nothing was imported."
+}
+
+fn has_extra_cell(row_number: Int, columns: Int) -> Text {
+  "Row {row_number}: It has something beyond column {columns}, which is the last. "
+    + "If a cell has a comma or another separator in it, put that cell in double quotes. "
+    + "Otherwise remove what's extra, or give every column a heading. Nothing was imported."
 }
 
 fn paste_and_import(admin: TestClient, text: Str) -> BrowserTab {
