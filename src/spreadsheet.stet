@@ -205,3 +205,66 @@ test "a row that can't be read is named" {
   expect read_rows(each("", "label,shelf")) fails e
     and e.message == "There are no packages in that."
 }
+
+table Title   | text: Str {
+  blank       | ""
+  location    | "Location"
+  description | "DESCRIPTION"
+  case        | "Case"
+  unknown     | "Officer"
+}
+
+// The titles that follow Label and Shelf, and whether each cell after those two has anything in it.
+type Titles = List<Title> where it.size <= 4
+type Filled = List<Bool> where it.size <= 5
+type Line = package(Filled) | titles(Titles, is_reversed: Bool)
+type Lines = List<Line> where it.size <= 4
+
+fn Line.cells(self, row_number: Int) -> List<Text> {
+  match self {
+    :package(filled) => List.filled_by(2 + filled.size, column => {
+      if column < 2 or filled[column - 2] { "R{row_number}C{column}" } else { " " }
+    })
+
+    :titles(others, is_reversed) => {
+      cells: List<Text> = ["Label", "shelf"] + others.map(title => Text(title.text))
+      if is_reversed { cells.reversed() } else { cells }
+    }
+  }
+}
+
+test "a spreadsheet is read with no cell lost, or else its first bad row is named" (
+  first_titles: Titles?,
+  first_package: Filled,
+  later: Lines,
+) {
+  var lines: List<Line> = [Line.package(first_package)] + later
+  if first_titles is some(others) { lines.insert(0, :titles(others, is_reversed: false)) }
+  grid = List.filled_by(lines.size, at => lines[at].cells(at + 1))
+  separator = each(",", "\t", ";", "|")
+  text = grid.map(cells => cells.join(separator)).join("\n")
+  titles: List<Text> = if first_titles is none {
+    ["Label", "Shelf", "Description", "Case"]
+  } else {
+    copy grid[0]
+  }
+
+  for at, cells in grid {
+    is_too_long = cells[min(titles.size, cells.size)..].any(cell => not cell.is_blank())
+    if is_too_long or (at > 0 and lines[at] is :titles(_, _)) {
+      expect read_rows(text) fails e and e.message.starts_with("Row {at + 1}: ")
+      return
+    }
+  }
+
+  Contents { rows, left_out } = read_rows(text)
+  expect rows.size == lines.count(line => line is :package(_))
+  for row in rows {
+    Details { label, shelf, case_number, description } = row.details
+    kept = [label[..], shelf[..], case_number[..], description[..]]
+    for column, cell in grid[row.number - 1] {
+      if cell.is_blank() or kept.has(cell) { continue }
+      expect titles[column].is_blank() or left_out.has(titles[column])
+    }
+  }
+}
