@@ -30,7 +30,8 @@ A **counter** sees the names of the shelves assigned to them, and the labels on 
 11. Once an inventory has ended, its counts, results and notes never change, and nor does what its report says: each explanation, name, note and figure.
 12. An import's first row never becomes a package or a shelf if its first cell has no digit, 0 to 9. Blank rows above it don't count.
 13. A refused import changes nothing in the register, the shelves or the log.
-14. Nobody signed in changes another person's access without a new log entry.
+14. An import that succeeds has dropped no cell with something in it, except from a column that it names as left out or whose heading is blank.
+15. Nobody signed in changes another person's access without a new log entry.
 
 ## Other rules that a user would notice
 - Labels are the same if they differ only in case, in the kind of dash, or in extra or invisible spaces. They're shown in capitals. Shelves' names are matched in the same way, and shown as they were first typed. Look-alike shelves that the first release saved stay apart until one is emptied and removed.
@@ -51,6 +52,7 @@ A **counter** sees the names of the shelves assigned to them, and the labels on 
 - An invitation is refused if its name is another account's, whether that's invited, active or disabled. Names are matched as shelves' are. An address can be invited again under its own name, and withdrawing an invitation frees its name.
 - An abandoned inventory needs a reason, and its uncounted packages stay "not counted yet".
 - An import adds new shelves, skips a package that's registered with the same details, and refuses one whose details differ.
+- A refused import names one row: the first that can't be read, or if they all can, the first that clashes with the register or with an earlier row.
 - One import takes up to 2 MB of text. A larger register goes in as several.
 - An import guesses whether commas, semicolons, tabs or bars separate its cells. If the guess would leave a tab in the middle of an unquoted first cell, it's tabs.
 - If two headings mean the same, such as Shelf and Location, an import reads the first and names the other as left out. A message that names left-out columns stays until it's dismissed.

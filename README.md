@@ -25,6 +25,8 @@ Headings are also needed if the separator is unclear, which is when the best gue
 
 The rule for the first row has two limits. Unknown headings with a digit in the first cell, such as `Column 1,Column 2`, still pass for a package. And a list whose first label has no digit, such as SAFE, needs headings.
 
+Nothing is imported if a later row names both the label and the shelf column, as when two lists are joined, or if any row has something beyond the heading row's last cell, or beyond the fourth when there are no headings. Blank extra cells are ignored, and a row may leave off its last cells. So a stray separator that pushes nothing past the end can't be noticed: `EV-2,A-1,Knife, 8 in` gets the case number `8 in`. Put such a cell in double quotes.
+
 ## What's proved, and what's tested
 | Rule | How it's checked |
 |-|-|
@@ -45,6 +47,7 @@ The rule for the first row has two limits. Unknown headings with a digit in the 
 | Only a supervisor changes the register, never during an inventory, and never without a new log entry. Handing in, notes, ruling out, starting and ending are logged too, and the log is never rewritten | Proved for every mutation. What an entry says, and that closing is refused if the log has grown, are only tested |
 | An inventory starts only when none is open. Once it has ended, its sheets, notes and saved results never change | Proved for every mutation. The sentences that explain the results aren't saved, so they aren't covered |
 | An import's first row never becomes a package or a shelf unless its first cell has a digit | Proved for the function that reads the rows, when it finds no headings that it knows. Splitting the text into cells, recognizing and skipping known headings, accepting a good first row and saving just the rows that were read are only tested |
+| A later row that names the label and the shelf column never becomes a package, and nor does a row with something beyond the last column | Proved for the function that reads one row, given the number of columns. Recognizing headings, counting the columns, naming the first bad row, and that every other cell is saved or is in a column that's left out, are only tested |
 | A refused import changes nothing in the register, the shelves or the log, and one that succeeds names each column with a heading that it left out | Tested |
 | A supervisor is never made a counter, labels are unique, each package's shelf exists, and one counter has a shelf at a time | Checked on every save |
 

@@ -12,10 +12,11 @@ pub data Row { number: Int, details: Details }
 // `left_out` has the heading of each column that wasn't read.
 pub data Contents { rows: List<Row>, left_out: List<Text> }
 
-data Columns { label: Int, shelf: Int, description: Int?, case_number: Int? }
+// `count` includes the columns that aren't read.
+data Columns { label: Int, shelf: Int, description: Int?, case_number: Int?, count: Int }
 
 // With no headings, the columns are in this order.
-const usual_columns = Columns { label: 0, shelf: 1, description: 2, case_number: 3 }
+const usual_columns = Columns { label: 0, shelf: 1, description: 2, case_number: 3, count: 4 }
 
 pub fn read_rows(text: Str) -> Contents {
   // A row with no digit in its first cell is read as a package only below headings or a package.
@@ -85,6 +86,16 @@ const unknown_headings =
 const unclear_separator = "It isn't clear what separates its cells. "
   + "Put headings such as Label, Shelf, Description and Case above it, separated in the same way."
 
+const repeated_headings = "It names the label and the shelf column, as headings do, and only the first row can be headings. "
+  + "Remove it, or import the list that it heads separately. "
+  + "If it's a package, reword the cell that says Label."
+
+fn extra_cell(column_count: Int) -> Text {
+  "It has something beyond column {column_count}, which is the last. "
+    + "If a cell has a comma or another separator in it, put that cell in double quotes. "
+    + "Otherwise remove what's extra, or give every column a heading."
+}
+
 // Returns none if these cells aren't headings.
 fn headings(cells: [Text]) -> Columns? {
   titles = cells.map(cell => unicode.name_key(cell))
@@ -93,12 +104,13 @@ fn headings(cells: [Text]) -> Columns? {
     shelf: try titles.find_where(title => title is "shelf" | "location"),
     description: titles.find_where(title => title == "description"),
     case_number: titles.find_where(title => title is "case" | "case number"),
+    count: cells.size,
   }
 }
 
 // This goes by position, since of two columns with the same heading only the first is read.
 fn unread_headings(cells: [Text], columns: Columns) -> List<Text> {
-  Columns { label, shelf, description, case_number } = columns
+  Columns { label, shelf, description, case_number, count: _ } = columns
   used = [some(label), some(shelf), description, case_number]
   var unread = List<Text>()
   for column, cell in cells {
@@ -109,6 +121,17 @@ fn unread_headings(cells: [Text], columns: Columns) -> List<Text> {
 }
 
 fn read_row(number: Int, cells: [Text], columns: Columns) -> Row {
+  // Headings never become a package, and no cell that's outside the columns is lost.
+  claim if succeeds { headings(cells) is none }
+  claim if succeeds {
+    every column, cell in cells { column < columns.count or cell.is_blank() }
+  }
+
+  if headings(cells) is not none { fail refusal(number, repeated_headings) }
+  if cells.find_last_where(cell => not cell.is_blank()) is some(last) and last >= columns.count {
+    fail refusal(number, extra_cell(columns.count))
+  }
+
   details = Details {
     label: Label.of(cell_at(cells, columns.label))
       else fail refusal(number, "It needs a label of up to 40 characters."),
