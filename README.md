@@ -59,7 +59,7 @@ The app knows accounts, and not people. It can't stop a supervisor from showing 
 
 ## Finding your way
 - src/state.stet has the tables and their rules, which changes.stet and audit.stet work out. src/records.stet has the rows, and src/access.stet who may read them.
-- src/compare.stet, sightings.stet and near_match.stet sort the packages, and trail.stet explains each result.
+- src/compare.stet, sightings.stet and near_match.stet sort the packages, and trail.stet explains each result, with rivals.stet.
 - src/meaning.stet says what a comparison has to be, and standing.stet ties that to the saved rows. Read those two to see what's proved of the results. The proofs' steps are in src/proofs/.
 - src/counting.stet is all that a counter can do to an inventory. The other exports in src/ are a supervisor's, or are for accounts.
 - site/src/ has the screens, and share/ what both sides use. src/room.tests sets the scene for most tests.

@@ -72,6 +72,24 @@ pub fn is_near(a: Str, b: Str) -> Bool {
   slips_between(outline(a), outline(b)) is not none
 }
 
+// The positions of each wanted label and each typed one that could be paired, in order.
+pub fn all_pairs(wanted: [Placed], typed: [Placed], ruled_out: RuledOut) -> List<(Size, Size)> {
+  claim every (i, j) in result {
+    i < wanted.size and j < typed.size and may_pair(wanted[i], typed[j], ruled_out)
+  }
+
+  claim every i, a in wanted {
+    every j, b in typed {
+      if may_pair(a, b, ruled_out) { result.has((i, j)) }
+    }
+  }
+
+  all_candidates(wanted, typed)
+    .filter(it => not is_ruled_out(ruled_out, wanted[it.wanted].label, typed[it.typed]))
+    .map(it => (it.wanted, it.typed))
+    .sorted()
+}
+
 // For each wanted label, returns the position of the typed one that it's paired with.
 pub fn pair_up(wanted: [Placed], typed: [Placed], ruled_out: RuledOut) -> List<Size?> {
   claim result.size == wanted.size

@@ -102,9 +102,8 @@ spec fn is_result_of(it: Result, finding: Finding) -> Bool {
 }
 
 fn trail_of(db: State, now: Situation, ruled_out: RuledOut) -> Trail {
-  register = now.comparison.findings.map(finding => finding.package)
   counts = now.turns.map((shelf, turns) => situation.counts_among(shelf, turns))
-  Trail(register, counts, ruled_out, id => account.name_of(db, id))
+  Trail(now.comparison.findings, counts, ruled_out, id => account.name_of(db, id))
 }
 
 fn result_for(finding: Finding, evidence: Trail, review: Review) -> Result {

@@ -5,7 +5,8 @@ import ./assigning
 import ./importing
 import ./inventories
 import ./main { play }
-import ./room { Room, counted_room, counter, open_room, stocked_room }
+import ./reviewing
+import ./room { Room, counted_room, counter, open_room, room_with_one_label, stocked_room }
 
 with scenarios
 
@@ -180,5 +181,58 @@ test "a package that's found or misplaced says where an earlier count had it" {
     expect result_of(room, "EV-1100")
       == (:misplaced, "bo found it on B-1. ann had it on A-1 in an earlier count.")
     expect result_of(room, "EV-5500") == (:found, "ann had it on A-1 in an earlier count.")
+  })
+}
+
+test "two lost packages that are near one label name each other, until a recount" {
+  play(() => {
+    room = open_room("EV-1023,A-1\nEV-1024,A-1\nEV-5570,A-1")
+    room.count(room.ann, "A-1", "EV-1029 EV-5570")
+    expect result_of(room, "EV-1023")
+      == (
+        :possibly_mistyped,
+        "ann typed EV-1029 on A-1. No recount has confirmed the match. "
+          + "That label is also near EV-1024, which is missing.",
+      )
+    expect result_of(room, "EV-1024")
+      == (
+        :missing,
+        "It isn't in ann's count of A-1, or on any other counted shelf. "
+          + "Its label is near EV-1029 on A-1 (suggested for EV-1023).",
+      )
+
+    room.count(room.bo, "A-1", "EV-1024 EV-5570")
+    expect result_of(room, "EV-1024").0 is :found
+    expect result_of(room, "EV-1023")
+      == (:missing, "It isn't in bo's recount of A-1, or on any other counted shelf.")
+  })
+}
+
+test "a label that's near six lost packages names three, and each names it" with test_tabs {
+  play(() => {
+    tab = room_with_one_label().admin.open_tab("/inventories/1/report")
+    expect tab.texts(css(".report h2")) == ["Missing (5)", "Possibly mistyped (1)", "Who counted"]
+    missing = "It isn't in ann's count of A-1, or on any other counted shelf. "
+      + "Its label is near EV-1029 on A-1 (suggested for EV-1021)."
+    mistyped = "ann typed EV-1029 on A-1. No recount has confirmed the match. "
+      + "That label is also near EV-1022, EV-1023, EV-1024 and 2 more, which are missing."
+    expect tab.texts(css(".explanation > span")) == List.filled(5, missing) + [mistyped]
+  })
+}
+
+test "a package that a label is ruled out for isn't a rival for it" {
+  play(() => {
+    room = open_room("EV-1023,A-1\nEV-1024,A-1")
+    for person in [copy room.ann, copy room.bo] { room.count(person, "A-1", "EV-1029") }
+    room.admin.send(Server.reviewing.rule_out(1, "EV-1023", Placed {
+      label: "EV-1029",
+      shelf: "A-1",
+    }))
+
+    expect result_of(room, "EV-1023").1
+      == "It isn't in bo's recount of A-1, or on any other counted shelf. "
+        + "A supervisor ruled out EV-1029 on A-1."
+    expect result_of(room, "EV-1024").1
+      == "ann and bo each typed EV-1029 on A-1, so that package needs inspecting."
   })
 }

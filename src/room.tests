@@ -30,15 +30,15 @@ pub fn counter(name: Str) -> Counter {
 }
 
 // Seven packages on three shelves, two counters, and no inventory yet.
-pub fn stocked_room() -> Room {
+pub fn stocked_room(register: Str = register_text) -> Room {
   admin = signed_in("admin")
-  _ = admin.send(Server.importing.add_all(register_text))
+  _ = admin.send(Server.importing.add_all(register))
   Room { admin, ann: counter("ann"), bo: counter("bo") }
 }
 
 // The same, with inventory 1 open.
-pub fn open_room() -> Room {
-  room = stocked_room()
+pub fn open_room(register: Str = register_text) -> Room {
+  room = stocked_room(register)
   _ = room.admin.send(Server.inventories.start("Spring"))
   room
 }
@@ -72,5 +72,12 @@ pub fn counted_room() -> Room {
   room.count(room.ann, "A-1", "EV-1100 EV-3321", remarks: "The knife's seal is torn.")
   room.count(room.bo, "B-1", "EV-5500 EV-6600 EV-2200 OLD-98 OLD-99")
   room.count(room.ann, "Vault", "EV-7700")
+  room
+}
+
+// EV-1021 to EV-1026 are on A-1, where Ann has handed in one label, which is near all six.
+pub fn room_with_one_label() -> Room {
+  room = open_room([6, 5, 4, 3, 2, 1].map(last => "EV-102{last},A-1").join("\n"))
+  room.count(room.ann, "A-1", "EV-1029")
   room
 }

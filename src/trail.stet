@@ -2,7 +2,7 @@
 // a recount has replaced, and it never changes a category.
 import ./compare { Finding }
 import ./near_match { Placed, RuledOut, Ruling }
-import ./records { Package }
+import ./rivals { Rivalry }
 import ./sightings { Count }
 
 // A label that one counter typed, where another's recount had the registered one instead.
@@ -12,19 +12,20 @@ data Slip { typed: Text, by: Text, confirmed_by: Text }
 pub type Trail {
   counters: Map<Text, List<Text>> = Map(),  // by shelf, from first to last
   typed_by: Map<Placed, List<Text>> = Map(),
-  replaced: Map<Text, List<Placed>> = Map(),  // by label, where a later count doesn't have it
-  slips: Map<Text, Slip> = Map(),             // by the registered label
+  replaced: Map<Text, List<Placed>> = Map(),    // by label, where a later count doesn't have it
+  slips: Map<Text, Slip> = Map(),               // by the registered label
+  rivalries: Map<Text, List<Rivalry>> = Map(),  // by each of the two packages' labels
   has_uncounted_shelf: Bool = false,
 }
 
 // `shelves` has each shelf's counts, from first to last.
 pub fn Trail.new(
-  register: [Package],
+  findings: [Finding],
   shelves: [List<Count>],
   ruled_out: RuledOut,
   name_of: fn(Str) -> Text,
 ) -> Trail {
-  homes = Map.of(register, package => (Text(package.label), Text(package.shelf)))
+  homes = Map.of(findings, it => (Text(it.package.label), Text(it.package.shelf)))
   var trail = Trail { has_uncounted_shelf: shelves.any(counts => counts.is_empty()) }
   for counts in shelves {
     latest = counts.last() else continue
@@ -40,6 +41,11 @@ pub fn Trail.new(
         _ = trail.slips.get_or_insert(label, slip)
       }
     }
+  }
+
+  for rivalry in rivals.among(findings, ruled_out) {
+    trail.rivalries.get_or_insert(rivalry.missing, []).push(rivalry)
+    trail.rivalries.get_or_insert(rivalry.suggested_for, []).push(rivalry)
   }
 
   trail
@@ -93,6 +99,7 @@ pub fn Trail.explain(self, finding: Finding, ruled_out: [Ruling]) -> Text {
   for shelf in finding.elsewhere { sentences.push(@sighting(Placed { label, shelf }, finding)) }
   if finding.suggestion is some(near) { sentences.push(@suggestion(near)) }
   if finding.category is :missing { sentences.push(@absence(home)) }
+  if @rivalries.get(label) is some(shared) { sentences.push(shared_matches(finding, shared)) }
 
   if @slips.get(label) is some(slip) {
     sentences.push(
@@ -133,6 +140,27 @@ fn Trail.absence(self, home: Str) -> Text {
   kind = if counters.size > 1 { "recount" } else { "count" }
   hope = if @has_uncounted_shelf { " It may be on a shelf that hasn't been counted." } else { "" }
   "It isn't in {counters.last() else ""}'s {kind} of {home}, or on any other counted shelf.{hope}"
+}
+
+fn shared_matches(finding: Finding, shared: [Rivalry]) -> Text {
+  if finding.category is :missing {
+    near = first_few(
+      shared,
+      it => "{it.typed.label} on {it.typed.shelf} (suggested for {it.suggested_for})",
+    )
+    "Its label is near {near}."
+  } else {
+    verb = if shared.size == 1 { "is" } else { "are" }
+    "That label is also near {first_few(shared, it => it.missing)}, which {verb} missing."
+  }
+}
+
+const max_named = 3
+
+fn first_few(shared: [Rivalry], name_of: fn(Rivalry) -> Text) -> Text {
+  var names = shared[..min(max_named, shared.size)].map(it => name_of(it))
+  if shared.size > max_named { names.push("{shared.size - max_named} more") }
+  listed(names)
 }
 
 fn listed(names: [Text]) -> Text {
