@@ -38,6 +38,7 @@ Nothing is imported if a later row names both the label and the shelf column, as
 | A package is found just when its exact label is in its own shelf's count, and misplaced just when it's only in another's. A near match is never enough | Proved |
 | A package is possibly mistyped only if its shelf is counted, its label is typed nowhere, and its suggestion was typed, is near and isn't ruled out. It's missing only if every such label accounts for another package | Proved, with "near" as NOTES.md has it. Which package gets a label that's near two, which label a package gets, and that the order of typing doesn't matter, are only tested |
 | One typed label accounts for at most one package, and is unknown just when it's neither registered nor suggested | Proved for the whole comparison, given that registered labels are unique, and for the list of unknown labels that the server sends. A label that's typed on two shelves counts as two |
+| When a label that's suggested for one package is near another that's missing, and isn't ruled out for it, each result names the other | That just those pairs are found is proved. Putting them into words, their order and stopping at three are only tested |
 | A report has the results as they stood, and is only saved as its inventory ends | Proved for every mutation. Separate code also checks each category and suggestion against the sheets as it's saved, and that every package is there |
 | Closing needs every shelf to be handed in, even one with nothing registered | Proved for every mutation. That a finished inventory can be closed is tested |
 | A near match is ruled out only on a shelf where two counters have handed it in, and that's never undone | Proved for every mutation. That it has to be the current suggestion, and that a supervisor can then rule it out, are tested |

@@ -44,7 +44,7 @@ pub fn Trail.new(
   }
 
   for rivalry in rivals.among(findings, ruled_out) {
-    trail.rivalries.get_or_insert(rivalry.missing, []).push(rivalry)
+    trail.rivalries.get_or_insert(rivalry.missing.label, []).push(rivalry)
     trail.rivalries.get_or_insert(rivalry.suggested_for, []).push(rivalry)
   }
 
@@ -151,7 +151,7 @@ fn shared_matches(finding: Finding, shared: [Rivalry]) -> Text {
     "Its label is near {near}."
   } else {
     verb = if shared.size == 1 { "is" } else { "are" }
-    "That label is also near {first_few(shared, it => it.missing)}, which {verb} missing."
+    "That label is also near {first_few(shared, it => it.missing.label)}, which {verb} missing."
   }
 }
 
