@@ -50,6 +50,7 @@ Nothing is imported if a later row names both the label and the shelf column, as
 | An import's first row never becomes a package or a shelf unless its first cell has a digit | Proved for the function that reads the rows, when it finds no headings that it knows. Splitting the text into cells, recognizing and skipping known headings, accepting a good first row and saving just the rows that were read are only tested |
 | A later row that names the label and the shelf column never becomes a package, and nor does a row with something beyond the last column | Proved for the function that reads one row, given the number of columns. Recognizing headings, counting the columns, naming the first bad row, and that every other cell is saved or is in a column that's left out, are only tested |
 | A refused import changes nothing in the register, the shelves or the log, and one that succeeds names each column with a heading that it left out | Tested |
+| An invitation is refused if its name is another account's | Tested |
 | A supervisor is never made a counter, labels are unique, each package's shelf exists, and one counter has a shelf at a time | Checked on every save |
 
 The proofs are about calls that return, and take the store's word for what its tables do. Those for every mutation don't cover rows that an earlier release saved.
@@ -57,6 +58,8 @@ The proofs are about calls that return, and take the store's word for what its t
 Nothing about the page is proved. Its tests read back the totals, lists and reports, and others cover scanners, what's left in a shared browser, stale screens, races, lost replies and crashes. test/large_room.py runs an inventory of 20,000 packages through the built server.
 
 The app knows accounts, and not people. It can't stop a supervisor from showing a counter the register, or from inviting a second address of their own. Admins can demote or disable each other.
+
+An invitation can't take another account's name, but two accounts can still share one. Those that already did keep working, and an admin who is added at startup is never refused for their name.
 
 ## Finding your way
 - src/state.stet has the tables and their rules, which changes.stet and audit.stet work out. src/records.stet has the rows, and src/access.stet who may read them.

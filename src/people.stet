@@ -6,10 +6,12 @@
 // read what's private to them. People choose their own passwords, by a link that's mailed to them.
 import calls
 import settings
+import unicode
 import server/backend { After, Staff, Tx }
 import server/config
 import server/members
 import server/password_reset
+import ../share/labels
 import ../share/names { UserName }
 import ./account
 import ./account_mail
@@ -68,9 +70,32 @@ Invitation is backend.Change {
   fn save(self, staff: Staff, edit db: State, edit tx: Tx) {
     if @role is not :counter { roles.check_at_least(staff.role, :admin) }
     member = password_reset.invite(edit tx, @email, members.as_staff(staff), database)
+    check_name_is_free(db, tx, member.id, @name)
     give_role(staff, edit tx, member.id, @role)
     db.names.put(member.id, @name)
   }
+}
+
+// A report knows people only by their names. Someone who is invited again may keep theirs, even if
+// it's shared.
+fn check_name_is_free(db: State, tx: Tx, id: Str, name: Str) {
+  if db.names.get(id) is some(own) and look_alike(own, name) { return }
+
+  // This goes by the accounts, since `names` still has those whose invitations were withdrawn.
+  for other in tx.members.list().items {
+    taken = account.name_of(db, other.id)
+    if look_alike(taken, name) {
+      fail calls.invalid(
+        "There's already someone named {taken}. Add an initial to tell them apart.",
+        field: "name",
+      )
+    }
+  }
+}
+
+// These are the two ways in which `shelves.find` matches a name.
+fn look_alike(a: Str, b: Str) -> Bool {
+  unicode.name_key(a) == unicode.name_key(b) or labels.plain(a) == labels.plain(b)
 }
 
 // Removes someone who hasn't accepted, which ends their link and frees their address. Their name

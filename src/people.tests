@@ -1,10 +1,13 @@
-import test_tabs { open_tab }
+import tasks
+import test_tabs { css, open_tab }
 import server/scenarios { TestClient, anonymous, checkpoint }
 import ./account { mailed_code, signed_in }
+import ./history
 import ./main { play }
 import ./people
 import ./reset
 import ./roles { Role }
+import ./shelves
 
 // Returns someone whom the admin has invited, and their account's id.
 pub fn invited(name: Str, role: Role = :counter) -> (TestClient, Text) {
@@ -78,5 +81,105 @@ test "two admins who promote the same counter make them a supervisor" with scena
     expect scenarios.becomes_true(1m, () => tab.screen().contains("ann@example.com · supervisor"))
     tab.click("Promote")
     expect ann.send(Server.account.me()).role is :supervisor
+  })
+}
+
+// ## Names
+
+fn invite_at(staff: TestClient, name: Str, mailbox: Str) {
+  staff.send(Server.people.invite(name, "{mailbox}@example.com", :counter))
+}
+
+fn names_of_all(staff: TestClient) -> List<Text> {
+  staff.send(Server.people.list()).map(it => it.name)
+}
+
+test "a name is taken until its invitation is withdrawn" with scenarios, test_tabs {
+  play(() => {
+    (admin, at_first) = (signed_in("admin"), checkpoint())
+    invite_at(admin, "Ann Lee", "ann")
+    first_code = mailed_code("ann", at_first)
+
+    (tab, since, log) =
+      (admin.open_tab("/people"), checkpoint(), admin.send(Server.history.list(none)))
+    tab.type("Their name", "ann  lee")
+    tab.type("Their email", "ann2@example.com")
+    tab.click("Invite")
+    expect tab.is_visible(
+      "There's already someone named Ann Lee. Add an initial to tell them apart."
+    )
+    scenarios.wait(1m)
+    expect names_of_all(admin) == ["Admin", "Ann Lee"]
+    expect since.outgoing_calls("MAIL ann2@example.com").is_empty()
+    expect admin.send(Server.history.list(none)) == log
+
+    invite_at(admin, "Ann Lee", "ann")
+    expect mailed_code("ann", since) != first_code
+    admin.send(Server.people.withdraw(id_of(admin, "ann")))
+    invite_at(admin, "Ann Lee", "ann2")
+    expect admin.send(Server.people.list()).map(it => it.email)
+      == ["admin@example.com", "ann2@example.com"]
+  })
+}
+
+test "an active or a disabled account keeps its name, even from someone who is invited again"
+    with scenarios {
+  play(() => {
+    (admin, (_, ann_id), since) = (signed_in("admin"), invited("ann"), checkpoint())
+    admin.send(Server.people.set_disabled(ann_id, each(false, true)))
+    invite_at(admin, "Bo", "bo")
+    code = mailed_code("bo", since)
+    expect invite_at(admin, each("Ann", "ADMIN"), each("cy", "bo")) fails e
+      and e.message.ends_with("Add an initial to tell them apart.")
+    expect names_of_all(admin) == ["Admin", "ann", "Bo"]
+
+    // The refusal hasn't ended the link that Bo already had.
+    anonymous().send(Server.reset.set_password(code, "a-password"))
+  })
+}
+
+test "two people's names clash just when two shelves' would" with scenarios {
+  play(() => {
+    admin = signed_in("admin")
+    (first, second) = each(
+      ("Ann Lee-Li", " ANN\u{a0}lee\u{2013}li"),
+      ("Ann Lee-Li", "Ann Le\u{200b}e-Li"),
+      ("Ann Lee-Li", "Ann B. Lee-Li"),
+      ("René", "Rene\u{301}"),
+      ("René", "Rene"),
+      ("Weiß", "WEIẞ"),
+    )
+
+    admin.send(Server.shelves.add(first))
+    invite_at(admin, first, "one")
+    expect admin.post_call(Server.people.invite(second, "two@example.com", :counter)).status()
+      == admin.post_call(Server.shelves.add(second)).status()
+  })
+}
+
+test "of two people who are invited under one name at once, one is refused" with scenarios {
+  play(() => {
+    staff = [signed_in("admin"), invited("sue", :supervisor).0]
+    replies = simulate(only: [], () => tasks.map_index(2, i => {
+      staff[i].post_call(Server.people.invite("Ann", "ann{i}@example.com", :counter))
+    }))
+
+    expect replies.map(reply => reply.status()).sorted() == [200, 400]
+    expect names_of_all(staff[0]) == ["Admin", "sue", "Ann"]
+  })
+}
+
+test "an admin who is added at startup may share a name, and both accounts work" with scenarios {
+  play(() => {
+    invite_at(signed_in("admin"), "Dana", "dana")
+    scenarios.start(["ADMIN_NAME=Dana", "ADMIN_EMAIL=boss@example.com"])
+    scenarios.wait(1m)
+    (boss, since) = (signed_in("boss"), checkpoint())
+    expect names_of_all(boss) == ["Admin", "Dana", "Dana"]
+    expect invite_at(boss, "Dana", "third") fails e and e.message.contains("Add an initial")
+
+    invite_at(boss, "Dana", "dana")
+    anonymous().send(Server.reset.set_password(mailed_code("dana", since), "a-password"))
+    expect signed_in("dana").send(Server.account.me()).name == "Dana"
   })
 }
