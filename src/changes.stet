@@ -51,7 +51,13 @@ pub fn adds_sheets_last(before: State, after: State) -> Bool {
   })
 }
 
-// Closing goes by the log's length to tell that the supervisor has seen the results as they are.
+// Closing goes by such entries to tell that the supervisor has seen the results as they are.
+pub fn logs_a_step(before: State, after: State) -> Bool {
+  after.log.size() > before.log.size()
+    and after.log.get(after.log.size()) is some(newest)
+    and opened(newest).account_id is none
+}
+
 pub fn leaves_results_alone(before: State, after: State) -> Bool {
   after.sheets.all_changes(before.sheets, (_, _, new_sheet) => new_sheet?.handed_in_at is none)
     and after.reviews.all_changes(before.reviews, (_, _, _) => false)

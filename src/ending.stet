@@ -24,7 +24,7 @@ export mutation close(
 
   access.check_open(db, inventory)
   revision.check_unchanged(
-    history.revision(db),
+    history.revision(db, staff),
     message: "The inventory has just changed. Look again before you close it.",
   )
   now = situation.load(db, staff, inventory)

@@ -6,6 +6,7 @@ import ./counting
 import ./inventories
 import ./main { play }
 import ./overview
+import ./people
 import ./register { listed }
 import ./results { result_of }
 import ./room { counted_room, open_room, stocked_room }
@@ -73,6 +74,18 @@ test "an inventory isn't closed on results that the supervisor hasn't seen" {
     room.count(room.bo, "Vault", "")
     expect room.admin.send(Server.ending.close(1, Seen.of(seen), "")) fails e
       and e.message.starts_with("The inventory has just changed.")
+  })
+}
+
+test "a change to an account neither holds up closing nor hides a change to the results" {
+  play(() => {
+    room = counted_room()
+    seen = Seen.of(room.admin.send(Server.overview.of(1)).revision)
+    has_recount = each(false, true)
+    if has_recount { room.count(room.bo, "Vault", "") }
+    room.admin.send(Server.people.set_disabled(room.ann.id, true))
+    _ = room.admin.post_call(Server.ending.close(1, seen, ""))
+    expect room.admin.send(Server.inventories.is_one_open()) == has_recount
   })
 }
 

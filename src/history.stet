@@ -14,13 +14,20 @@ const page_size = 100
 
 pub fn stamp(tx: Tx) -> Stamp { Stamp { user_id: tx.user_id, at: tx.now } }
 
-pub fn record(edit db: State, tx: Tx, text: Str) {
-  event = Event { stamp: stamp(tx), text }
+pub fn record(edit db: State, tx: Tx, text: Str, take account_id: Text? = none) {
+  event = Event { stamp: stamp(tx), text, account_id }
   db.log.insert(db.log.size() + 1, records.for_supervisors(event))
 }
 
-// Whatever changes a result is logged, so this goes up whenever one may have changed.
-pub fn revision(db: State) -> Int { db.log.size() }
+// The number of the newest entry that isn't about an account. Whatever changes a result is logged,
+// so this goes up whenever one may have changed.
+pub fn revision(db: State, staff: Staff) -> Int {
+  for row in db.log.all().reversed() {
+    if access.as_supervisor(staff, row.value()).account_id is none { return row.key() }
+  }
+
+  0
+}
 
 // Gives the newest entries first.
 export query list(staff: Staff, db: State, before: Int?) -> LogPage {

@@ -64,7 +64,7 @@ export query of(staff: Staff, db: State, inventory: Int) -> Overview {
   heading = inventories.heading(db, staff, inventory)
   Overview {
     heading,
-    revision: history.revision(db),
+    revision: history.revision(db, staff),
     registered: findings.size,
     tally: Tally(findings),
     unknown: unknown.size,

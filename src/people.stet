@@ -9,12 +9,13 @@ import settings
 import unicode
 import server/backend { After, Staff, Tx }
 import server/config
-import server/members
+import server/members { Member }
 import server/password_reset
 import ../share/labels
 import ../share/names { UserName }
 import ./account
 import ./account_mail
+import ./history
 import ./roles
 import ./roles { Role }
 import ./state { database, State }
@@ -71,8 +72,11 @@ Invitation is backend.Change {
     if @role is not :counter { roles.check_at_least(staff.role, :admin) }
     member = password_reset.invite(edit tx, @email, members.as_staff(staff), database)
     check_name_is_free(db, tx, member.id, @name)
-    give_role(staff, edit tx, member.id, @role)
+    if member.role != @role.rank() { change_role(staff, edit tx, member.id, @role) }
+    again = if db.names.has(member.id) { " again" } else { "" }
     db.names.put(member.id, @name)
+    entry = "Invited {named(db, member)}{again} as {@role.with_article()}."
+    history.record(edit db, tx, entry, account_id: member.id)
   }
 }
 
@@ -98,20 +102,26 @@ fn look_alike(a: Str, b: Str) -> Bool {
   unicode.name_key(a) == unicode.name_key(b) or labels.plain(a) == labels.plain(b)
 }
 
-// Removes someone who hasn't accepted, which ends their link and frees their address. Their name
-// stays, since they may have been given a shelf that still has to be taken back.
-export mutation withdraw(staff: Staff, edit _db: State, edit tx: Tx, id: Text) {
+// Removes someone who hasn't accepted, which ends their link and frees their address and their
+// name. Their row in `names` stays, since they may have been given a shelf that has to be taken
+// back.
+export mutation withdraw(staff: Staff, edit db: State, edit tx: Tx, id: Text) {
+  before = tx.members.get(id)
   members.withdraw_invitation(edit tx, id, members.as_staff(staff), database)
+  if before is some(member) {
+    history.record(edit db, tx, "Withdrew the invitation to {named(db, member)}.", account_id: id)
+  }
 }
 
-export mutation set_role(staff: Staff, edit _db: State, edit tx: Tx, id: Text, role: Role) {
+export mutation set_role(staff: Staff, edit db: State, edit tx: Tx, id: Text, role: Role) {
   roles.check_at_least(staff.role, :admin)
-  give_role(staff, edit tx, id, role)
-}
-
-fn give_role(staff: Staff, edit tx: Tx, id: Str, role: Role) {
   member = tx.members.get(id) else fail calls.not_found("That account has been removed.")
   if member.role == role.rank() { return }
+  change_role(staff, edit tx, id, role)
+  history.record(edit db, tx, "Made {named(db, member)} {role.with_article()}.", account_id: id)
+}
+
+fn change_role(staff: Staff, edit tx: Tx, id: Str, role: Role) {
   if role is :counter {
     fail calls.forbidden("Someone who has had access to the register can't be made a counter.")
   }
@@ -122,14 +132,23 @@ fn give_role(staff: Staff, edit tx: Tx, id: Str, role: Role) {
 // For someone who has left. They're signed out and can't sign in, and their rows stay.
 export mutation set_disabled(
   staff: Staff,
-  edit _db: State,
+  edit db: State,
   edit tx: Tx,
   id: Text,
   is_disabled: Bool,
 ) {
+  before = tx.members.get(id)
   if is_disabled {
     members.disable(edit tx, id, members.as_staff(staff), database)
   } else {
     members.enable(edit tx, id, members.as_staff(staff), database)
   }
+
+  if before is some(member) and member.disabled != is_disabled {
+    verb = if is_disabled { "Disabled" } else { "Enabled" }
+    history.record(edit db, tx, "{verb} {named(db, member)}.", account_id: id)
+  }
 }
+
+// How the log refers to someone. A member's `name` is their address.
+fn named(db: State, member: Member) -> Text { "{account.name_of(db, member.id)} ({member.name})" }

@@ -183,3 +183,94 @@ test "an admin who is added at startup may share a name, and both accounts work"
     expect signed_in("dana").send(Server.account.me()).name == "Dana"
   })
 }
+
+// ## The log
+
+// Gives the oldest first.
+fn log_of(staff: TestClient) -> List<Text> {
+  staff.send(Server.history.list(none)).entries.reversed().map(it => "{it.person}: {it.text}")
+}
+
+test "the log says who gave and took away access, and when" with scenarios, test_tabs {
+  play(() => {
+    (dana, since) = (invited("dana", :admin).0, checkpoint())
+    invite_at(dana, "Cy", "cy")
+    anonymous().send(Server.reset.set_password(mailed_code("cy", since), "a-password"))
+    cy_id = id_of(dana, "cy")
+    scenarios.wait(24h)
+    dana.send(Server.people.set_role(cy_id, :supervisor))
+    for is_disabled in [true, false, false] {
+      dana.send(Server.people.set_disabled(cy_id, is_disabled))
+    }
+
+    expect dana.send(Server.people.set_role(cy_id, :counter)) fails _
+    tab = dana.open_tab("/log")
+    expect tab.texts(css(".log span")) == [
+      "Enabled Cy (cy@example.com).",
+      "Disabled Cy (cy@example.com).",
+      "Made Cy (cy@example.com) a supervisor.",
+      "Invited Cy (cy@example.com) as a counter.",
+      "Invited dana (dana@example.com) as an admin.",
+    ]
+    expect tab.texts(css(".log small")).map(it => Text(it.cut(',').0))
+      == ["dana · Mar 2", "dana · Mar 2", "dana · Mar 2", "dana · Mar 1", "Admin · Mar 1"]
+  })
+}
+
+test "an invitation that's sent again or withdrawn is logged" with scenarios {
+  play(() => {
+    admin = signed_in("admin")
+    for _ in 0..2 { invite_at(admin, "Cy", "cy") }
+    admin.send(Server.people.invite("Cy Lee", "cy@example.com", :supervisor))
+    withdrawing = Server.people.withdraw(id_of(admin, "cy"))
+    admin.send(withdrawing)
+    expect admin.send(withdrawing) fails _
+    invite_at(admin, "Cy", "cy")
+    expect log_of(admin) == [
+      "Admin: Invited Cy (cy@example.com) as a counter.",
+      "Admin: Invited Cy (cy@example.com) again as a counter.",
+      "Admin: Invited Cy Lee (cy@example.com) again as a supervisor.",
+      "Admin: Withdrew the invitation to Cy Lee (cy@example.com).",
+      "Admin: Invited Cy (cy@example.com) as a counter.",
+    ]
+  })
+}
+
+type Request = invite(Role) | withdraw | set_role(Role) | set_disabled(Bool)
+data Step { is_by_admin: Bool, is_about_ann: Bool, request: Request }
+type Steps = List<Step> where it.size <= 8
+
+test "each request that invites someone or changes their access logs one entry, and no other does" (
+  steps: Steps,
+) with scenarios {
+  set_time_limit(5m)
+  play(() => {
+    // Ann has joined, and Cy never does.
+    (admin, (sue, _), _) = (signed_in("admin"), invited("sue", :supervisor), invited("ann"))
+    invite_at(admin, "cy", "cy")
+    for step in steps {
+      (staff, author) = if step.is_by_admin { (copy admin, "Admin") } else { (copy sue, "sue") }
+      name = if step.is_about_ann { "ann" } else { "cy" }
+      (before, earlier) = (admin.send(Server.people.list()), log_of(admin))
+      id = before.first_where(it => it.name == name)?.id else "gone"
+      reply = match step.request {
+        :invite(role) => staff.post_call(Server.people.invite(name, "{name}@example.com", role))
+        :withdraw => staff.post_call(Server.people.withdraw(id))
+        :set_role(role) => staff.post_call(Server.people.set_role(id, role))
+        :set_disabled(is_disabled) => staff.post_call(Server.people.set_disabled(id, is_disabled))
+      }
+
+      expect reply.status() < 500
+      (after, added) = (admin.send(Server.people.list()), log_of(admin)[earlier.size..])
+      has_invited = step.request is :invite(_) and reply.status() == 200
+      expect added.size == if has_invited or after != before { 1 } else { 0 }
+      for entry in added {
+        expect entry.starts_with("{author}: ") and entry.contains("{name} ({name}@example.com)")
+        if after.first_where(it => it.name == name) is some(person)
+            and step.request is :invite(_) | :set_role(_) {
+          expect entry.ends_with(" {person.role.name}.")
+        }
+      }
+    }
+  })
+}

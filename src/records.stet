@@ -13,7 +13,8 @@ pub fn for_supervisors<T>(take row: T) -> Private<T> { Private("supervisors", ro
 // Who did something, and when.
 pub data Stamp { user_id: Text, at: Moment }
 
-pub data Event { stamp: Stamp, text: Text }
+// `account_id` is whose access changed, if that's what the entry is about.
+pub data Event { stamp: Stamp, text: Text, account_id: Text? = none }
 
 pub data ShelfIndexes { plain_name: store.Index<Text> }
 

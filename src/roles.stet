@@ -11,6 +11,12 @@ pub table Role.rank(self) -> Int {
   :admin      => 5
 }
 
+pub table Role.with_article(self) -> Str {
+  :counter    => "a counter"
+  :supervisor => "a supervisor"
+  :admin      => "an admin"
+}
+
 pub fn with_rank(rank: Int) -> Role {
   Role.all.filter(role => role.rank() <= rank).max_by(role => role.rank()) else :counter
 }

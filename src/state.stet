@@ -128,7 +128,7 @@ pub State is saved_state.Stored {
       tx.keeps_rule("ruling out is never undone", changes.keeps_ruled_out(before, after))
     proved require kept_ruled_out
 
-    is_noticed = changes.leaves_results_alone(before, after) or log.size() > before.log.size()
+    is_noticed = changes.leaves_results_alone(before, after) or changes.logs_a_step(before, after)
     kept_noticed = tx.keeps_rule("whatever can change a result is logged", is_noticed)
     proved require kept_noticed
 

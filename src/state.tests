@@ -227,6 +227,12 @@ test "whatever can change a result is logged" {
     started: stamp,
   })) == rule
 
+  // Closing passes over an entry that's about an account.
+  expect broken_by(before, "sue", db => {
+    db.reviews.put((1, records.hash_of("EV-1")), review)
+    db.log.put(db.log.size() + 1, for_supervisors(Event { stamp, text: "Hm.", account_id: "bo" }))
+  }) == rule
+
   expect is_allowed(before, "ann", db => {
     put_sheet(edit db, "ann", ["EV-1"], is_handed_in: true)
     log_event(edit db, db.log.size() + 1)
