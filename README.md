@@ -45,7 +45,8 @@ Nothing is imported if a later row names both the label and the shelf column, as
 | Only its own counter writes on a sheet, a supervisor never does, and one that's handed in never changes | Proved for every mutation |
 | A recount is by a different counter | Follows from the rule above, since a counter has one sheet for a shelf. The refusal, and the words that explain a result, recall an earlier count or say that a slip was confirmed, are tested |
 | Every note is in the report and its spreadsheet | Tested |
-| Only a supervisor changes the register, never during an inventory, and never without a new log entry. Handing in, notes, ruling out, starting and ending are logged too, and the log is never rewritten | Proved for every mutation. What an entry says, and that closing is refused if the log has grown, are only tested |
+| Only a supervisor changes the register, never during an inventory, and never without a new log entry. Handing in, notes, ruling out, starting and ending are logged too, and the log is never rewritten | Proved for every mutation. What an entry says, and that closing is refused if one has been added since the supervisor looked, are only tested |
+| Inviting someone, withdrawing their invitation, changing their role, and disabling or enabling them each add one log entry, which is by the caller and about that account | Proved for each of those four calls, and the compiler checks that no other uses a supervisor's authority over accounts. What the entry says, and that a request which is refused or changes nothing logs nothing, are only tested |
 | An inventory starts only when none is open. Once it has ended, its sheets, notes and saved results never change | Proved for every mutation. The sentences that explain the results aren't saved, so they aren't covered |
 | An import's first row never becomes a package or a shelf unless its first cell has a digit | Proved for the function that reads the rows, when it finds no headings that it knows. Splitting the text into cells, recognizing and skipping known headings, accepting a good first row and saving just the rows that were read are only tested |
 | A later row that names the label and the shelf column never becomes a package, and nor does a row with something beyond the last column | Proved for the function that reads one row, given the number of columns. Recognizing headings, counting the columns, naming the first bad row, and that every other cell is saved or is in a column that's left out, are only tested |
@@ -57,7 +58,7 @@ The proofs are about calls that return, and take the store's word for what its t
 
 Nothing about the page is proved. Its tests read back the totals, lists and reports, and others cover scanners, what's left in a shared browser, stale screens, races, lost replies and crashes. test/large_room.py runs an inventory of 20,000 packages through the built server.
 
-The app knows accounts, and not people. It can't stop a supervisor from showing a counter the register, or from inviting a second address of their own. Admins can demote or disable each other.
+The app knows accounts, and not people. It can't stop a supervisor from showing a counter the register, or from inviting a second address of their own. Admins can demote or disable each other. The log doesn't have an admin who is added at startup, or a link that's asked for by "Forgot your password?", since neither takes anyone's signing in.
 
 An invitation can't take another account's name, but two accounts can still share one. Those that already did keep working, and an admin who is added at startup is never refused for their name.
 

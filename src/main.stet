@@ -10,6 +10,7 @@ import server/compression
 import server/config
 import server/earlier_pages
 import server/http
+import server/members
 import server/private_rows
 import server/saved_state
 import ./access
@@ -24,6 +25,14 @@ claim never uses private_rows.read_as except [
   access.as_supervisor,
   state.State.rules,
   state.State.invariants,
+]
+
+// Changing another person's account takes this permission, and each of these claims that it logs.
+claim never uses members.as_staff except [
+  people.Invitation.save,
+  people.withdraw,
+  people.set_role,
+  people.set_disabled,
 ]
 
 fn main() {

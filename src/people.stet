@@ -18,6 +18,7 @@ import ./account_mail
 import ./history
 import ./roles
 import ./roles { Role }
+import ./standing
 import ./state { database, State }
 
 // If the role went to whoever joined first, a stranger could take over a new server. If no admin
@@ -69,6 +70,10 @@ data Invitation { name: UserName, email: Text, role: Role }
 
 Invitation is backend.Change {
   fn save(self, staff: Staff, edit db: State, edit tx: Tx) {
+    claim if succeeds {
+      any password_reset.invite(_, _, _, _) returned member { is_logged(old db, db, tx, member.id) }
+    }
+
     if @role is not :counter { roles.check_at_least(staff.role, :admin) }
     member = password_reset.invite(edit tx, @email, members.as_staff(staff), database)
     check_name_is_free(db, tx, member.id, @name)
@@ -106,6 +111,8 @@ fn look_alike(a: Str, b: Str) -> Bool {
 // name. Their row in `names` stays, since they may have been given a shelf that has to be taken
 // back.
 export mutation withdraw(staff: Staff, edit db: State, edit tx: Tx, id: Text) {
+  claim if succeeds { is_logged(old db, db, tx, id) }
+
   before = tx.members.get(id)
   members.withdraw_invitation(edit tx, id, members.as_staff(staff), database)
   if before is some(member) {
@@ -114,6 +121,8 @@ export mutation withdraw(staff: Staff, edit db: State, edit tx: Tx, id: Text) {
 }
 
 export mutation set_role(staff: Staff, edit db: State, edit tx: Tx, id: Text, role: Role) {
+  claim if succeeds and members.set_role called { is_logged(old db, db, tx, id) }
+
   roles.check_at_least(staff.role, :admin)
   member = tx.members.get(id) else fail calls.not_found("That account has been removed.")
   if member.role == role.rank() { return }
@@ -137,6 +146,10 @@ export mutation set_disabled(
   id: Text,
   is_disabled: Bool,
 ) {
+  claim if succeeds and (old tx).members.get(id)?.disabled != is_disabled {
+    is_logged(old db, db, tx, id)
+  }
+
   before = tx.members.get(id)
   if is_disabled {
     members.disable(edit tx, id, members.as_staff(staff), database)
@@ -148,6 +161,15 @@ export mutation set_disabled(
     verb = if is_disabled { "Disabled" } else { "Enabled" }
     history.record(edit db, tx, "{verb} {named(db, member)}.", account_id: id)
   }
+}
+
+// Whether the log has one more entry, which is by the caller and about this account.
+spec fn is_logged(before: State, after: State, tx: Tx, id: Str) -> Bool {
+  after.log.size() == before.log.size() + 1
+    and after.log.row(after.log.size()) is some(stored)
+    and standing.inside(stored) is some(event)
+    and event.stamp.user_id == tx.user_id
+    and event.account_id == id
 }
 
 // How the log refers to someone. A member's `name` is their address.

@@ -10,7 +10,9 @@ view LogScreen(before: Int? = none) at "/log" in Shell {
   <header>
     <hgroup>
       <h1>"Log"</h1>
-      <p>"Every change to the register or to someone's access, and each step of every inventory. Nobody can edit it."</p>
+      <p>
+        "Every change to the register or to someone's access, and each step of every inventory. Nobody can edit it."
+      </p>
     </hgroup>
   </header>
   if @page.entries.is_empty() { <p class="empty">"Nothing has happened yet."</p> }
