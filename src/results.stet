@@ -26,7 +26,7 @@ pub data Result {
   shelf_to_recount: Text?,
 }
 
-pub data Unknown { label: Text, shelf: Text, typed_by: Text, note: Remarks }
+pub data Unknown { label: Text, shelf: Text, typed_by: Text, explanation: Text, note: Remarks }
 
 // A note on a label that was unknown, until it became a suggestion or a recount dropped it.
 pub data OtherNote { key label: Text, note: Remarks }
@@ -67,6 +67,7 @@ pub fn all(db: State, staff: Staff, inventory: Int) -> Results {
     label: typed.label,
     shelf: typed.shelf,
     typed_by: evidence.who_typed(typed),
+    explanation: "Typed by {evidence.who_typed(typed)}.",
     note: reviews.get(typed.label)?.note else "",
   })
 

@@ -71,7 +71,7 @@ view UnknownSection(rows: List<Unknown>) {
         <li>
           <span class="tag">{row.label}</span>
           <span>"Seen on {row.shelf}"</span>
-          <div>"Typed by {row.typed_by}." <Note text={row.note}/></div>
+          <div>{row.explanation} <Note text={row.note}/></div>
         </li>
       }
     </ul>
@@ -146,7 +146,7 @@ fn download(number: Int, status: Status, all: Results) {
       "",
       it.shelf,
       "Unknown label",
-      "Typed by {it.typed_by}.",
+      it.explanation,
       it.note,
     ])
   }
