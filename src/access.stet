@@ -5,7 +5,9 @@ import extra/text_order
 import server/backend { Staff, User }
 import server/private_rows { Private }
 import ../share/names { ShelfName }
+import ./overview { Overview }
 import ./records { Inventory, Package, Report, Review, Sheet, Writing }
+import ./results { Results }
 import ./roles
 import ./standing
 import ./state { State }
@@ -103,6 +105,15 @@ pub fn inventory(db: State, _: Staff, number: Int) -> Inventory {
 // Returns none while the inventory is open.
 pub fn report(db: State, staff: Staff, inventory: Int) -> Report? {
   db.reports.get(inventory).map(stored => as_supervisor(staff, stored))
+}
+
+// These two also return none for an inventory that ended before its words were saved.
+pub fn final_overview(db: State, staff: Staff, inventory: Int) -> Overview? {
+  db.final_overviews.get(inventory).map(stored => as_supervisor(staff, stored))
+}
+
+pub fn final_results(db: State, staff: Staff, inventory: Int) -> Results? {
+  db.final_results.get(inventory).map(stored => as_supervisor(staff, stored))
 }
 
 // A label that nobody has reviewed has an empty review.

@@ -157,6 +157,24 @@ pub fn reports_only_on_ending(before: State, after: State) -> Bool {
   })
 }
 
+pub fn saves_words_with_reports(before: State, after: State) -> Bool {
+  after.reports.all_changes(before.reports, (number, _, _) => {
+    after.final_overviews.has(number) and after.final_results.has(number)
+  })
+    and after.final_overviews.all_changes(
+      before.final_overviews,
+      (number, _, _) => adds_report(before, after, number),
+    )
+    and after.final_results.all_changes(
+      before.final_results,
+      (number, _, _) => adds_report(before, after, number),
+    )
+}
+
+fn adds_report(before: State, after: State, inventory: Int) -> Bool {
+  after.reports.has(inventory) and not before.reports.has(inventory)
+}
+
 // main.stet's claim stops anything but the rules from calling this.
 pub fn opened<T: Copy + Owned>(stored: Private<T>) -> T {
   claim identical(standing.inside(stored), some(result))

@@ -1,10 +1,12 @@
-// Closing an inventory, or abandoning it. Either one fixes its results and unlocks the register.
+// Closing an inventory, or abandoning it. Either one fixes its report and unlocks the register.
 import calls { Seen }
 import server/backend { Staff, Tx }
 import ../share/names { Reason, Remarks }
 import ./access
 import ./history
+import ./overview
 import ./records { Report, SheetKey, Status }
+import ./results
 import ./situation { Situation }
 import ./standing
 import ./state { State }
@@ -78,4 +80,9 @@ fn end(staff: Staff, edit db: State, tx: Tx, number: Int, status: Status, report
   db.reports.insert(number, records.for_supervisors(report))
   verb = if status is :closed { "Closed" } else { "Abandoned" }
   history.record(edit db, tx, "{verb} “{inventory.title}”.")
+
+  // These come last, so that they describe the inventory as one that has ended.
+  (summary, all) = (overview.work_out(db, staff, number), results.work_out(db, staff, number))
+  db.final_overviews.insert(number, records.for_supervisors(summary))
+  db.final_results.insert(number, records.for_supervisors(all))
 }

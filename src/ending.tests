@@ -4,12 +4,12 @@ import server/scenarios { TestClient, kill, start }
 import ./assigning
 import ./counting
 import ./inventories
-import ./main { play }
+import ./main { play, play_with_renaming, rename_everyone }
 import ./overview
 import ./people
 import ./register { listed }
 import ./results { result_of }
-import ./room { counted_room, open_room, stocked_room }
+import ./room { counted_room, open_room, room_with_one_label, stocked_room }
 import ./shelves
 
 with scenarios
@@ -181,5 +181,54 @@ test "the question before closing gives each total in its place" with test_tabs 
       css("dialog"),
       "1 found, 2 misplaced, 0 possibly mistyped and 4 missing, with 0 unknown labels.",
     )
+  })
+}
+
+// ## A report's words
+
+// The text of each of inventory 1's screens, and its spreadsheet.
+fn all_that_is_said(supervisor: TestClient) -> List<Text> {
+  tab = supervisor.open_tab("/inventories/1")
+  var said = List<Text>()
+  for screen in ["", "/results", "/unknown", "/shelves/A-1", "/report"] {
+    tab.visit("/inventories/1{screen}")
+    said.push(tab.texts(css("main"))[0])
+  }
+
+  tab.click("Download CSV")
+  said.push(tab.downloads()[0].text())
+  tab.close()
+  said
+}
+
+test "a report keeps its words through changes to the register and to a counter" with test_tabs {
+  play(() => {
+    room = room_with_one_label()
+    close_now(room.admin)
+    on_closing = all_that_is_said(room.admin)
+    expect on_closing[4].contains("EV-1022, EV-1023, EV-1024 and 2 more")
+    room.admin.send(Server.register.remove(Seen.of(listed(room.admin, "EV-1022")), "Released"))
+    room.admin.send(Server.people.set_disabled(room.ann.id, true))
+    kill()
+    start([])
+    expect all_that_is_said(room.admin) == on_closing
+  })
+}
+
+test "a report keeps its words when a later release would work out others" with test_tabs {
+  play_with_renaming(() => {
+    room = counted_room()
+    if each(true, false) {
+      close_now(room.admin)
+    } else {
+      room.admin.send(Server.ending.abandon(1, "Out of time"))
+    }
+
+    (on_ending, headings) =
+      (all_that_is_said(room.admin), room.admin.send(Server.inventories.list()))
+    rename_everyone()
+    expect room.admin.send(Server.people.list())[1].name == "Renamed"
+    expect all_that_is_said(room.admin) == on_ending
+    expect room.admin.send(Server.inventories.list()) == headings
   })
 }

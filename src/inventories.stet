@@ -41,6 +41,8 @@ export mutation start(_: Staff, edit db: State, edit tx: Tx, title: Title) -> In
 }
 
 pub fn heading(db: State, staff: Staff, number: Int) -> Heading {
+  if access.final_overview(db, staff, number) is some(saved) { return saved.heading }
+
   Inventory { title, started, status } = access.inventory(db, staff, number)
   Heading {
     number,

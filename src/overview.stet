@@ -1,4 +1,5 @@
 // An inventory's totals, and how far it has got on each shelf.
+import json { Json }
 import server/backend { Staff }
 import ./access { Turn }
 import ./account
@@ -7,6 +8,7 @@ import ./history
 import ./inventories { Heading }
 import ./near_match { Placed }
 import ./situation
+import ./standing
 import ./state { State }
 import ./tally { Tally }
 
@@ -38,7 +40,18 @@ pub data Overview {
   shelves: List<ShelfProgress>,
 }
 
+// An inventory that has ended is sent just as it was saved.
+pub Overview is Json
+
 export query of(staff: Staff, db: State, inventory: Int) -> Overview {
+  claim if db.final_overviews.row(inventory) is some(stored) {
+    succeeds and standing.inside(stored) == result
+  }
+
+  access.final_overview(db, staff, inventory) else work_out(db, staff, inventory)
+}
+
+pub fn work_out(db: State, staff: Staff, inventory: Int) -> Overview {
   now = situation.load(db, staff, inventory)
   (findings, unknown) = (now.comparison.findings, now.comparison.unknown)
   var by_shelf = Map<Text, List<Finding>>()

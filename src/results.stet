@@ -1,14 +1,16 @@
 // Each package's result, and the labels that belong to no package.
 import fields
+import json { Json }
 import server/backend { Staff }
 import ../share/categories { Category }
 import ../share/names { Remarks }
 import ./access
 import ./account
-import ./compare { Finding }
+import ./compare { Comparison, Finding }
 import ./near_match { Placed, RuledOut }
 import ./records { Review }
 import ./situation { Situation }
+import ./standing
 import ./state { State }
 import ./trail { Trail }
 
@@ -42,17 +44,22 @@ pub data Results {
 pub Result is fields.Fields
 pub Unknown is fields.Fields
 
-export query of(staff: Staff, db: State, inventory: Int) -> Results { all(db, staff, inventory) }
+// An inventory that has ended is sent just as it was saved.
+pub Results is Json
 
-pub fn all(db: State, staff: Staff, inventory: Int) -> Results {
-  // What's sent has a result for each finding, with its shelf, category and suggestion.
-  claim if succeeds {
-    are_results_of(result.packages, situation.load(db, staff, inventory).comparison.findings)
+export query of(staff: Staff, db: State, inventory: Int) -> Results {
+  claim if db.final_results.row(inventory) is some(stored) {
+    succeeds and standing.inside(stored) == result
+  } else if succeeds {
+    are_from(result, situation.load(db, staff, inventory).comparison)
   }
 
+  access.final_results(db, staff, inventory) else work_out(db, staff, inventory)
+}
+
+pub fn work_out(db: State, staff: Staff, inventory: Int) -> Results {
   claim if succeeds {
-    result.unknown.map(it => Placed { label: it.label, shelf: it.shelf })
-      == situation.load(db, staff, inventory).comparison.unknown
+    are_from(result, situation.load(db, staff, inventory).comparison)
   }
 
   now = situation.load(db, staff, inventory)
@@ -81,6 +88,21 @@ pub fn all(db: State, staff: Staff, inventory: Int) -> Results {
       .map(it => OtherNote { label: it.label, note: it.note })
       .sorted_by(it => copy it.label),
   }
+}
+
+pub spec fn are_saved_as_reported(db: State, inventory: Int) -> Bool {
+  (some(saved), some(reported)) =
+    (db.final_results.row(inventory), db.reports.row(inventory)) else return false
+  standing.inside(saved) is some(all)
+    and standing.inside(reported) is some(report)
+    and are_from(all, report.comparison)
+}
+
+// There's a result for each finding, with its shelf, category and suggestion, and the unknown
+// labels are the same.
+spec fn are_from(all: Results, comparison: Comparison) -> Bool {
+  are_results_of(all.packages, comparison.findings)
+    and all.unknown.map(it => Placed { label: it.label, shelf: it.shelf }) == comparison.unknown
 }
 
 spec fn are_results_of(results: [Result], findings: [Finding]) -> Bool {

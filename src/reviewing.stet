@@ -21,7 +21,7 @@ export mutation set_note(
   change: Edit<Remarks>,
 ) -> Remarks {
   access.check_open(db, inventory)
-  all = results.all(db, staff, inventory)
+  all = results.work_out(db, staff, inventory)
   if not all.packages.any(it => it.label == label)
       and not all.unknown.any(it => it.label == label)
       and not all.other_notes.any(it => it.label == label) {

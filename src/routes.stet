@@ -30,7 +30,9 @@ pub fn add(edit router: backend.Router) {
   account.add_routes(edit router)
   assigning.add_routes(edit router)
   counting.add_routes(edit router)
-  ending.add_routes(edit router)
+
+  // Saving a report's words takes about as much memory again as saving its categories.
+  router.with(http.Options { memory: 512 << 20 }, group => ending.add_routes(edit group))
   history.add_routes(edit router)
   importing.add_routes(edit router)
   inventories.add_routes(edit router)

@@ -35,14 +35,16 @@ export query of(staff: Staff, db: State, inventory: Int, shelf: Text) -> ShelfRe
 
   text_order.sort_by(edit lines, line => line.label)
   lines.sort_by(line => line.home == shelf and not line.typed_in.has(false))
-  ShelfRecord { counts: turns.filter_map(turn => hand_in_of(db, turn)), lines }
+  saved = access.final_overview(db, staff, inventory)?.shelves else []
+  saved_names = Map.of(saved.flat_map(it => it.turns), turn => (turn.counter_id, turn.counter))
+  ShelfRecord { counts: turns.filter_map(turn => hand_in_of(db, saved_names, turn)), lines }
 }
 
-fn hand_in_of(db: State, turn: Turn) -> HandIn? {
+fn hand_in_of(db: State, saved_names: Map<Text, Text>, turn: Turn) -> HandIn? {
   handed_in = try turn.handed_in
   HandIn {
     counter_id: turn.counter_id,
-    counter: account.name_of(db, turn.counter_id),
+    counter: saved_names.get(turn.counter_id) else account.name_of(db, turn.counter_id),
     handed_in_at: handed_in.at,
     remarks: handed_in.writing.remarks,
   }

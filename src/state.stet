@@ -8,10 +8,12 @@ import server/store
 import ../share/names { ShelfName, UserName }
 import ./audit
 import ./changes
+import ./overview { Overview }
 import ./records {
   Event, Inventory, LabelHash, Package, PackageIndexes, Report, Review, Sheet, SheetIndexes,
   SheetKey, ShelfIndexes,
 }
+import ./results { Results }
 import ./roles { Role }
 import ./standing
 
@@ -27,6 +29,11 @@ pub type State {
   pub reviews: store.Table<(Int, LabelHash), Private<Review>> = store.Table(),  // by inventory
   pub reports: store.Table<Int, Private<Report>> = store.Table(),               // by inventory
   pub log: store.Table<Int, Private<Event>> = store.Table(),                    // numbered from 1
+
+  // What the screens said of each inventory as it ended, word for word. Those that ended before
+  // these tables were added have only a report.
+  pub final_overviews: store.Table<Int, Private<Overview>> = store.Table(),
+  pub final_results: store.Table<Int, Private<Results>> = store.Table(),
 }
 
 pub State is store.Tables
@@ -50,6 +57,7 @@ pub const store_options: saved_state.Options = saved_state.Options {
     names: :confirmed_emails,
     top_role: Role.admin.rank(),  // so that an admin who leaves can be removed by another
   },
+  max_change_bytes: 128 << 20,  // Ending an inventory saves two large rows, of up to 64 MiB each.
 }
 
 pub State is saved_state.Stored {
@@ -60,7 +68,19 @@ pub State is saved_state.Stored {
   // This runs after every change, whichever mutation made it. If a rule is broken, nothing is
   // saved. Each `proved require` has `stet prove` show that no mutation can break its rule.
   fn rules(before: State, after: State, edit tx: saved_state.Tx) {
-    State { names, shelves: _, packages, inventories, sheets, reviews: _, reports, log } = after
+    State {
+      names,
+      shelves: _,
+      packages,
+      inventories,
+      sheets,
+      reviews: _,
+      reports,
+      log,
+      final_overviews,
+      final_results,
+    } = after
+
     by_supervisor = roles.is_supervisor(tx.role)
 
     only_own_name = names.all_changes(before.names, (member_id, _, _) => member_id == tx.user_id)
@@ -144,6 +164,15 @@ pub State is saved_state.Stored {
     kept_ending = tx.keeps_rule("a report is only saved as its inventory ends", is_ending)
     proved require kept_ending
 
+    is_unreworded = final_overviews.all_old_rows(before.final_overviews, _ => false)
+      and final_results.all_old_rows(before.final_results, _ => false)
+    kept_words = tx.keeps_rule("a report's words never change", is_unreworded)
+    proved require kept_words
+
+    is_worded = changes.saves_words_with_reports(before, after)
+    kept_worded = tx.keeps_rule("a report and its words are saved together", is_worded)
+    proved require kept_worded
+
     is_reported = inventories.all_changes(before.inventories, (number, _, new_row) => {
       status = new_row?.status else return true
       stored = reports.get(number) else return status is :open
@@ -161,6 +190,12 @@ pub State is saved_state.Stored {
       proved require every number: Int {
         if before.reports.row(number) is none and reports.row(number) is not none {
           standing.is_reported(before, after, number)
+        }
+      }
+
+      proved require every number: Int {
+        if before.final_results.row(number) is none and final_results.row(number) is not none {
+          results.are_saved_as_reported(after, number)
         }
       }
     }

@@ -5,8 +5,11 @@ import server/password_reset
 import ../share/categories { Category }
 import ../share/labels { Label }
 import ./compare { Comparison, Finding }
+import ./inventories { Heading }
 import ./near_match { Placed, Ruling }
 import ./records { Stamp, Status, Writing, for_supervisors }
+import ./results { OtherNote }
+import ./tally { Tally }
 
 const stamp = Stamp { user_id: "sue", at: Moment.epoch() }
 
@@ -266,6 +269,40 @@ fn end_with(
     shelves: ["A-1"],
     comparison,
   }))
+
+  put_overview(edit db, "Spring")
+  put_results(edit db, [])
+}
+
+fn put_overview(edit db: State, title: Str) {
+  heading = Heading {
+    number: 1,
+    title,
+    status: :closed,
+    started_by: "Sue",
+    started_at: stamp.at,
+    ending: none,
+  }
+
+  overview = Overview {
+    heading,
+    revision: 1,
+    registered: 0,
+    tally: Tally([]),
+    unknown: 0,
+    shelves: [],
+  }
+
+  db.final_overviews.put(1, for_supervisors(overview))
+}
+
+fn put_results(edit db: State, other_notes: [OtherNote]) {
+  db.final_results.put(1, for_supervisors(Results {
+    is_open: false,
+    packages: [],
+    unknown: [],
+    other_notes,
+  }))
 }
 
 // An open inventory, in which Ann has handed in these labels for A-1.
@@ -376,6 +413,29 @@ test "a report never changes" {
   expect broken_by(closed, "sue", db => end_with(edit db, :closed, [("EV-1", :found)]))
     == "a report never changes"
   expect broken_by(closed, "sue", db => db.reports.remove(1)) == "a report never changes"
+}
+
+test "a report's words never change" {
+  var closed = counted([])
+  end_with(edit closed, :closed, [("EV-1", :missing)])
+  rule = "a report's words never change"
+  expect broken_by(closed, "sue", db => put_overview(edit db, "Fall")) == rule
+  expect broken_by(closed, "sue", db => put_results(edit db, [
+    OtherNote { label: "X1", note: "Hm" },
+  ])) == rule
+  expect broken_by(closed, "sue", db => db.final_overviews.remove(1)) == rule
+  expect broken_by(closed, "sue", db => db.final_results.remove(1)) == rule
+}
+
+test "a report and its words are saved together" {
+  rule = "a report and its words are saved together"
+  expect broken_by(counted([]), "sue", db => put_overview(edit db, "Spring")) == rule
+  expect broken_by(counted([]), "sue", db => put_results(edit db, [])) == rule
+  forgets_results = each(true, false)
+  expect broken_by(counted([]), "sue", db => {
+    end_with(edit db, :closed, [("EV-1", :missing)])
+    if forgets_results { db.final_results.remove(1) } else { db.final_overviews.remove(1) }
+  }) == rule
 }
 
 fn add_note(edit db: State) { put_review(edit db, [], note: "Hm") }

@@ -140,15 +140,7 @@ fn download(number: Int, status: Status, all: Results) {
   }
 
   for it in all.unknown {
-    sheet.write_row([
-      it.label,
-      "",
-      "",
-      it.shelf,
-      "Unknown label",
-      it.explanation,
-      it.note,
-    ])
+    sheet.write_row([it.label, "", "", it.shelf, "Unknown label", it.explanation, it.note])
   }
 
   for it in all.other_notes {
