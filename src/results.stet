@@ -2,13 +2,14 @@
 import fields
 import json { Json }
 import server/backend { Staff }
+import server/private_rows { Private }
 import ../share/categories { Category }
 import ../share/names { Remarks }
 import ./access
 import ./account
 import ./compare { Comparison, Finding }
 import ./near_match { Placed, RuledOut }
-import ./records { Review }
+import ./records { Report, Review }
 import ./situation { Situation }
 import ./standing
 import ./state { State }
@@ -62,6 +63,10 @@ pub fn work_out(db: State, staff: Staff, inventory: Int) -> Results {
     are_from(result, situation.load(db, staff, inventory).comparison)
   }
 
+  claim if succeeds and db.reports.row(inventory) is some(stored) {
+    are_from_report(result, stored)
+  }
+
   now = situation.load(db, staff, inventory)
   evidence = trail_of(db, now, situation.ruled_out_in(db, staff, inventory))
   reviews = Map.of(access.reviews(db, staff, inventory), review => (review.label, review))
@@ -93,9 +98,11 @@ pub fn work_out(db: State, staff: Staff, inventory: Int) -> Results {
 pub spec fn are_saved_as_reported(db: State, inventory: Int) -> Bool {
   (some(saved), some(reported)) =
     (db.final_results.row(inventory), db.reports.row(inventory)) else return false
-  standing.inside(saved) is some(all)
-    and standing.inside(reported) is some(report)
-    and are_from(all, report.comparison)
+  standing.inside(saved) is some(all) and are_from_report(all, reported)
+}
+
+spec fn are_from_report(all: Results, stored: Private<Report>) -> Bool {
+  standing.inside(stored) is some(report) and are_from(all, report.comparison)
 }
 
 // There's a result for each finding, with its shelf, category and suggestion, and the unknown
