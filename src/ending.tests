@@ -1,3 +1,5 @@
+import calls { Edit }
+import csv
 import tasks
 import test_tabs { css }
 import server/scenarios { TestClient, kill, start }
@@ -11,6 +13,7 @@ import ./register { listed }
 import ./results { result_of }
 import ./room { counted_room, open_room, room_with_one_label, stocked_room }
 import ./shelves
+import ./reviewing
 
 with scenarios
 
@@ -230,5 +233,69 @@ test "a report keeps its words when a later release would work out others" with 
     expect room.admin.send(Server.people.list())[1].name == "Renamed"
     expect all_that_is_said(room.admin) == on_ending
     expect room.admin.send(Server.inventories.list()) == headings
+  })
+}
+
+// The page's own headings and labels aren't saved. Reports that were signed have these, so a change
+// to the page has to keep them for inventories that have ended.
+test "the page puts the same words around a saved report" with test_tabs {
+  play(() => {
+    room = open_room()
+    room.count(room.ann, "A-1", "EV-1100 OLD-97", remarks: "It's dark.")
+    for label in ["OLD-97", "EV-7700"] {
+      _ = room.admin.send(Server.reviewing.set_note(1, label, Edit.of("", "Ask Li.")))
+    }
+
+    room.count(room.bo, "A-1", "EV-3321 EV-4400")
+    room.count(room.bo, "B-1", "EV-5500 EV-6600 EV-2200 EV-4400 OLD-98")
+    room.admin.send(Server.ending.abandon(1, "Out of time"))
+    tab = room.admin.open_tab("/inventories/1/report")
+    tab.click("Download CSV")
+    expect tab.texts(css("hgroup h1, hgroup p, .figure, .totals small")) == [
+      "Spring Abandoned",
+      "Started by Admin on Mar 1, 2027 · Abandoned by Admin on Mar 1, 2027",
+      "3 Found",
+      "1 Misplaced",
+      "1 Possibly mistyped",
+      "1 Missing",
+      "1 Unknown labels",
+      "2 of 3 shelves counted · 7 packages registered · 1 not counted yet",
+    ]
+
+    all = room.admin.send(Server.results.of(1))
+    why = all.packages.map(it => it.explanation)
+    expect tab.texts(css(".report h2, .report li")) == [
+      "Missing (1)",
+      "EV-1100 Folding knife · CR-7 Registered on A-1 {why[0]}",
+      "Possibly mistyped (1)",
+      "EV-3312 Phone · CR-8 Registered on A-1 EV-3312 ≈ EV-3321 {why[1]}",
+      "Misplaced (1)",
+      "EV-2200 Wallet · CR-7 Registered on A-1 {why[2]}",
+      "Found, with remarks (1)",
+      "EV-4400 Ring · CR-9 Registered on A-1 {why[3]}",
+      "Not counted yet, with remarks (1)",
+      "EV-7700 Revolver · CR-11 Registered on Vault Note: Ask Li.",
+      "Unknown labels (1)",
+      "OLD-98 Seen on B-1 {all.unknown[0].explanation}",
+      "Other notes (1)",
+      "OLD-97 Listed as unknown earlier Note: Ask Li.",
+      "Who counted",
+      "A-1 4 registered ann (2), then bo (2) ann: It's dark.",
+      "B-1 2 registered bo (5)",
+      "Vault 1 registered Nobody",
+    ]
+
+    expect csv.rows(tab.downloads()[0].text(), ',').map(cells => cells.join("|")) == [
+      "Label|Description|Case|Shelf|Result|Why|Note",
+      "EV-1100|Folding knife|CR-7|A-1|Missing|{why[0]}|",
+      "EV-3312|Phone|CR-8|A-1|Possibly mistyped|{why[1]}|",
+      "EV-2200|Wallet|CR-7|A-1|Misplaced|{why[2]}|",
+      "EV-4400|Ring|CR-9|A-1|Found|{why[3]}|",
+      "EV-5500|Laptop|CR-9|B-1|Found||",
+      "EV-6600|Ledger|CR-10|B-1|Found||",
+      "EV-7700|Revolver|CR-11|Vault|Not counted yet||Ask Li.",
+      "OLD-98|||B-1|Unknown label|{all.unknown[0].explanation}|",
+      "OLD-97||||Listed as unknown earlier||Ask Li.",
+    ]
   })
 }
