@@ -1,7 +1,8 @@
 # Notes
 
 ## Open questions
-None.
+- **Should a report fix the page's own headings and its dates too?** Everything that it says of the inventory is saved. Headings and labels such as "Missing" come from the page, where a test holds them as they are. Dates are in the reader's time zone, so a closing near midnight can show as either day. The alternative is to save the finished document, in one time zone for the court.
+- **Should inventories that ended earlier be fixed as they read now?** They aren't, so they've gained the sentences about one label that's near two packages.
 
 ## Rules that the owner has decided
 - **What confirms a near match?** Another counter recounts the shelf and types the registered label exactly. If they type the same odd label as the first counter, the package may be mislabeled or may be another package, so it stays a suggestion, which the supervisor may then rule out. If they type neither, the package is missing.
@@ -27,7 +28,7 @@ A **counter** sees the names of the shelves assigned to them, and the labels on 
 8. A near match stays a suggestion until a different counter's recount confirms it. It can be ruled out on a shelf only after two counters have handed it in for that shelf, and that can't be undone. A package is never found or misplaced unless its exact label was typed.
 9. One typed label accounts for at most one package, so one slip can't hide two losses.
 10. Every registered package ends up in exactly one category: found, misplaced, possibly mistyped or missing. Until its shelf is counted it may be "not counted yet", and an inventory can't be closed until every shelf has been handed in, even one with nothing registered.
-11. Once an inventory has ended, its counts, results and notes never change, and nor does what its report says: each explanation, name, note and figure.
+11. Once an inventory has ended, its counts, results and notes never change, and nor does what its report says: each explanation, name, note and figure. The wording isn't fixed for those that ended before it was saved.
 12. An import's first row never becomes a package or a shelf if its first cell has no digit, 0 to 9. Blank rows above it don't count.
 13. A refused import changes nothing in the register, the shelves or the log.
 14. An import that succeeds has dropped no cell with something in it, except from a column that it names as left out or whose heading is blank.

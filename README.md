@@ -27,6 +27,11 @@ The rule for the first row has two limits. Unknown headings with a digit in the 
 
 Nothing is imported if a later row names both the label and the shelf column, as when two lists are joined, or if any row has something beyond the heading row's last cell, or beyond the fourth when there are no headings. Blank extra cells are ignored, and a row may leave off its last cells. So a stray separator that pushes nothing past the end can't be noticed: `EV-2,A-1,Knife, 8 in` gets the case number `8 in`. Put such a cell in double quotes.
 
+## What a report fixes
+Closing or abandoning an inventory saves its results word for word: each category, explanation, name, note and shelf's figures. Its screens, report and spreadsheet are drawn from those from then on, whatever a later release would work out. The page adds only its fixed headings and labels, such as "Missing" and "Registered on", and shows dates as the reader's browser does.
+
+The wording isn't fixed for inventories that ended before the app saved it. They keep their categories, totals and notes, but their explanations, names and shelves' figures are worked out when they're opened, so a new release can change those.
+
 ## What's proved, and what's tested
 | Rule | How it's checked |
 |-|-|
@@ -34,7 +39,7 @@ Nothing is imported if a later row names both the label and the shelf column, as
 | A sheet takes any label once, up to 5,000, and saves it as it was tidied | Proved. Tidying, removing a label and hiding a sheet once it's handed in are only tested |
 | A supervisor can't see which labels are on an unfinished sheet | Tested |
 | The results compare the whole register with each shelf's latest handed-in count, and no other | Proved, where the latest is the one with the highest turn. That a new sheet has its shelf's highest turn is checked on every save, and that its turn then stays is proved for every mutation |
-| Every registered package has exactly one category, and the totals add up to the register | Proved, as far as the list of results that the server sends. Which total is which, and the figures for each shelf, are only tested |
+| Every registered package has exactly one category, and the totals add up to the register | Proved, as far as the list of results that the server sends or saves. Which total is which, and the figures for each shelf, are only tested |
 | A package is found just when its exact label is in its own shelf's count, and misplaced just when it's only in another's. A near match is never enough | Proved |
 | A package is possibly mistyped only if its shelf is counted, its label is typed nowhere, and its suggestion was typed, is near and isn't ruled out. It's missing only if every such label accounts for another package | Proved, with "near" as NOTES.md has it. Which package gets a label that's near two, which label a package gets, and that the order of typing doesn't matter, are only tested |
 | One typed label accounts for at most one package, and is unknown just when it's neither registered nor suggested | Proved for the whole comparison, given that registered labels are unique, and for the list of unknown labels that the server sends. A label that's typed on two shelves counts as two |
@@ -47,7 +52,8 @@ Nothing is imported if a later row names both the label and the shelf column, as
 | Every note is in the report and its spreadsheet | Tested |
 | Only a supervisor changes the register, never during an inventory, and never without a new log entry. Handing in, notes, ruling out, starting and ending are logged too, and the log is never rewritten | Proved for every mutation. What an entry says, and that closing is refused if one has been added since the supervisor looked, are only tested |
 | Inviting someone, withdrawing their invitation, changing their role, and disabling or enabling them each add one log entry, which is by the caller and about that account | Proved for each of those four calls, and the compiler checks that no other uses a supervisor's authority over accounts. What the entry says, and that a request which is refused or changes nothing logs nothing, are only tested |
-| An inventory starts only when none is open. Once it has ended, its sheets, notes and saved results never change | Proved for every mutation. The sentences that explain the results aren't saved, so they aren't covered |
+| An inventory starts only when none is open. Once it has ended, its sheets, notes and saved results never change | Proved for every mutation |
+| An inventory's explanations, names and figures are saved as it ends, never change, and are what the server then sends as its results and overview | Proved for every mutation and those two queries, and so is that the saved results have the report's categories, suggestions and unknown labels. The names in the list of inventories and in a shelf's counts, and the words that the page puts around a report, are only tested |
 | An import's first row never becomes a package or a shelf unless its first cell has a digit | Proved for the function that reads the rows, when it finds no headings that it knows. Splitting the text into cells, recognizing and skipping known headings, accepting a good first row and saving just the rows that were read are only tested |
 | A later row that names the label and the shelf column never becomes a package, and nor does a row with something beyond the last column | Proved for the function that reads one row, given the number of columns. Recognizing headings, counting the columns, naming the first bad row, and that every other cell is saved or is in a column that's left out, are only tested |
 | A refused import changes nothing in the register, the shelves or the log, and one that succeeds names each column with a heading that it left out | Tested |

@@ -88,6 +88,7 @@ def run_inventory():
     expected = {"found": 400, "misplaced": 0, "possibly_mistyped": 200, "missing": 19_400, "not_counted": 0}
     assert overview["tally"] == expected, overview["tally"]
     results = admin.call("results/of", inventory=1)["packages"]
+    assert any("(suggested for " in result["explanation"] for result in results)
     admin.call("ending/close", inventory=1, revision=overview["revision"], remarks="")
     assert admin.call("results/of", inventory=1)["packages"] == results
     assert admin.call("inventories/list")[0]["status"] == "closed"
