@@ -8,13 +8,27 @@ import ./sightings { Count }
 // A label that one counter typed, where another's recount had the registered one instead.
 data Slip { typed: Text, by: Text, confirmed_by: Text }
 
+// The first few items of a list, and how many it has in all.
+data Few { named: List<Text> = [], count: Int = 0 }
+
+const max_named = 3
+
+fn Few.add(edit self, item: Str) {
+  if @count < max_named { @named.push(item) }
+  @count += 1
+}
+
+fn Few.text(self) -> Text {
+  listed(if @count > max_named { @named + ["{@count - max_named} more"] } else { copy @named })
+}
+
 // Counters are known here by their names.
 pub type Trail {
   counters: Map<Text, List<Text>> = Map(),  // by shelf, from first to last
   typed_by: Map<Placed, List<Text>> = Map(),
-  replaced: Map<Text, List<Placed>> = Map(),    // by label, where a later count doesn't have it
-  slips: Map<Text, Slip> = Map(),               // by the registered label
-  rivalries: Map<Text, List<Rivalry>> = Map(),  // by each of the two packages' labels
+  replaced: Map<Text, List<Placed>> = Map(),  // by label, where a later count doesn't have it
+  slips: Map<Text, Slip> = Map(),             // by the registered label
+  rivals: Map<Text, Few> = Map(),             // by the registered label
   has_uncounted_shelf: Bool = false,
 }
 
@@ -43,9 +57,10 @@ pub fn Trail.new(
     }
   }
 
-  for rivalry in rivals.among(findings, ruled_out) {
-    trail.rivalries.get_or_insert(rivalry.missing.label, []).push(rivalry)
-    trail.rivalries.get_or_insert(rivalry.suggested_for, []).push(rivalry)
+  for Rivalry { missing, typed, suggested_for } in rivals.among(findings, ruled_out) {
+    near = "{typed.label} on {typed.shelf} (suggested for {suggested_for})"
+    trail.rivals.get_or_insert(missing.label, Few {}).add(near)
+    trail.rivals.get_or_insert(suggested_for, Few {}).add(missing.label)
   }
 
   trail
@@ -99,7 +114,7 @@ pub fn Trail.explain(self, finding: Finding, ruled_out: [Ruling]) -> Text {
   for shelf in finding.elsewhere { sentences.push(@sighting(Placed { label, shelf }, finding)) }
   if finding.suggestion is some(near) { sentences.push(@suggestion(near)) }
   if finding.category is :missing { sentences.push(@absence(home)) }
-  if @rivalries.get(label) is some(shared) { sentences.push(shared_matches(finding, shared)) }
+  if @rivals.get(label) is some(shared) { sentences.push(shared_matches(finding, shared)) }
 
   if @slips.get(label) is some(slip) {
     sentences.push(
@@ -142,25 +157,10 @@ fn Trail.absence(self, home: Str) -> Text {
   "It isn't in {counters.last() else ""}'s {kind} of {home}, or on any other counted shelf.{hope}"
 }
 
-fn shared_matches(finding: Finding, shared: [Rivalry]) -> Text {
-  if finding.category is :missing {
-    near = first_few(
-      shared,
-      it => "{it.typed.label} on {it.typed.shelf} (suggested for {it.suggested_for})",
-    )
-    "Its label is near {near}."
-  } else {
-    verb = if shared.size == 1 { "is" } else { "are" }
-    "That label is also near {first_few(shared, it => it.missing.label)}, which {verb} missing."
-  }
-}
-
-const max_named = 3
-
-fn first_few(shared: [Rivalry], name_of: fn(Rivalry) -> Text) -> Text {
-  var names = shared[..min(max_named, shared.size)].map(it => name_of(it))
-  if shared.size > max_named { names.push("{shared.size - max_named} more") }
-  listed(names)
+fn shared_matches(finding: Finding, shared: Few) -> Text {
+  if finding.category is :missing { return "Its label is near {shared.text()}." }
+  verb = if shared.count == 1 { "is" } else { "are" }
+  "That label is also near {shared.text()}, which {verb} missing."
 }
 
 fn listed(names: [Text]) -> Text {
