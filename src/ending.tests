@@ -6,7 +6,7 @@ import server/scenarios { TestClient, kill, start }
 import ./assigning
 import ./counting
 import ./inventories
-import ./main { play, play_with_renaming, rename_everyone }
+import ./main { main_with_renaming, play, test_settings }
 import ./overview
 import ./people
 import ./register { listed }
@@ -219,7 +219,7 @@ test "a report keeps its words through changes to the register and to a counter"
 }
 
 test "a report keeps its words when a later release would work out others" with test_tabs {
-  play_with_renaming(() => {
+  scenarios.run(main_with_renaming, settings: test_settings().map(it => it[..]), () => {
     room = counted_room()
     if each(true, false) {
       close_now(room.admin)
@@ -229,7 +229,7 @@ test "a report keeps its words when a later release would work out others" with 
 
     (on_ending, headings) =
       (all_that_is_said(room.admin), room.admin.send(Server.inventories.list()))
-    rename_everyone()
+    start(["RENAMER=renamer@example.com"])
     expect room.admin.send(Server.people.list())[1].name == "Renamed"
     expect all_that_is_said(room.admin) == on_ending
     expect room.admin.send(Server.inventories.list()) == headings

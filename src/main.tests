@@ -8,7 +8,7 @@ pub fn play(scene: fn()) {
   scenarios.run(main, settings: test_settings().map(it => it[..]), scene)
 }
 
-fn test_settings() -> List<Text> {
+pub fn test_settings() -> List<Text> {
   [
     "ADMIN_EMAIL=admin@example.com",
     "ADMIN_PASSWORD=a-password",
@@ -18,15 +18,9 @@ fn test_settings() -> List<Text> {
   ]
 }
 
-// Like `play`, for a scene that calls `rename_everyone`.
-pub fn play_with_renaming(scene: fn()) {
-  scenarios.run(main_with_renaming, settings: test_settings().map(it => it[..]), scene)
-}
-
-// No route renames someone who has joined, so this stands in for a later release that does.
-pub fn rename_everyone() { scenarios.start(["RENAMER=renamer@example.com"]) }
-
-fn main_with_renaming() -> u8 {
+// No route renames someone who has joined, so this stands in for a later release that does. It
+// calls everyone Renamed if it's started with RENAMER, which is a new admin's address.
+pub fn main_with_renaming() -> u8 {
   rename_if_asked() catch _ { return 1 }
   main()
 }
