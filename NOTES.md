@@ -54,6 +54,7 @@ A **counter** sees the names of the shelves assigned to them, and the labels on 
 - An abandoned inventory needs a reason, and its uncounted packages stay "not counted yet".
 - An import adds new shelves, skips a package that's registered with the same details, and refuses one whose details differ.
 - A refused import names one row: the first that can't be read, or if they all can, the first that clashes with the register or with an earlier row.
+- Ending an inventory saves it in one change, which has room for about 240,000 packages with short descriptions.
 - One import takes up to 2 MB of text. A larger register goes in as several.
 - An import guesses whether commas, semicolons, tabs or bars separate its cells. If the guess would leave a tab in the middle of an unquoted first cell, it's tabs.
 - If two headings mean the same, such as Shelf and Location, an import reads the first and names the other as left out. A message that names left-out columns stays until it's dismissed.

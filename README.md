@@ -60,11 +60,11 @@ The wording isn't fixed for inventories that ended before the app saved it. They
 | An invitation is refused if its name is another account's | Tested |
 | A supervisor is never made a counter, labels are unique, each package's shelf exists, and one counter has a shelf at a time | Checked on every save |
 
-The proofs are about calls that return, and take the store's word for what its tables do. Those for every mutation don't cover rows that an earlier release saved.
+The proofs are about calls that return, and take the store's word for what its tables do. Those for every mutation don't cover rows that an earlier release saved. That an inventory which ended under one still opens was tried by hand.
 
 Nothing about the page is proved. Its tests read back the totals, lists and reports, and others cover scanners, what's left in a shared browser, stale screens, races, lost replies and crashes. test/large_room.py runs an inventory of 20,000 packages through the built server.
 
-The app knows accounts, and not people. It can't stop a supervisor from showing a counter the register, or from inviting a second address of their own. Admins can demote or disable each other. The log doesn't have an admin who is added at startup, or a link that's asked for by "Forgot your password?", since neither takes anyone's signing in.
+The app knows accounts, and not people. It can't stop a supervisor from showing a counter the register, or from inviting a second address of their own. Admins can demote or disable each other. The log doesn't have an admin who is added at startup, or a link that's sent by "Forgot your password?", since nobody has to be signed in for either.
 
 An invitation can't take another account's name, but two accounts can still share one. Those that already did keep working, and an admin who is added at startup is never refused for their name.
 
