@@ -25,7 +25,7 @@ Headings are also needed if the separator is unclear, which is when the best gue
 
 The rule for the first row has two limits. Unknown headings with a digit in the first cell, such as `Column 1,Column 2`, still pass for a package. And a list whose first label has no digit, such as SAFE, needs headings.
 
-Nothing is imported if a later row names both the label and the shelf column, as when two lists are joined, or if any row has something beyond the heading row's last cell, or beyond the fourth when there are no headings. Blank extra cells are ignored, and a row may leave off its last cells. So a stray separator that pushes nothing past the end can't be noticed: `EV-2,A-1,Knife, 8 in` gets the case number `8 in`. Put such a cell in double quotes.
+Nothing is imported if a later row names both the label and the shelf column, as when two lists are joined, or if any row has something beyond the heading row's last cell, or beyond the fourth when there are no headings. Blank extra cells are ignored, and a row may leave off its last cells. So a stray separator that pushes nothing past the end can't be noticed: `EV-2,A-1,Knife, 8 in` gets the case number `8 in`. Put such a cell in double quotes, with no spaces outside them.
 
 ## What a report fixes
 Closing or abandoning an inventory saves its results word for word: each category, explanation, name, note and shelf's figures. Its screens, report and spreadsheet are drawn from those from then on, whatever a later release would work out. The page adds only its fixed headings and labels, such as "Missing" and "Registered on", and shows dates as the reader's browser does.

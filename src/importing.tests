@@ -257,7 +257,8 @@ fn repeats_headings(row_number: Int) -> Text {
 
 fn has_extra_cell(row_number: Int, columns: Int) -> Text {
   "Row {row_number}: It has something beyond column {columns}, which is the last. "
-    + "If a cell has a comma or another separator in it, put that cell in double quotes. "
+    + "If a cell has a comma or another separator in it, put that cell in double quotes, "
+    + "with no spaces outside them. "
     + "Otherwise remove what's extra, or give every column a heading. Nothing was imported."
 }
 

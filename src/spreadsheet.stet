@@ -92,7 +92,8 @@ const repeated_headings = "It names the label and the shelf column, as headings 
 
 fn extra_cell(column_count: Int) -> Text {
   "It has something beyond column {column_count}, which is the last. "
-    + "If a cell has a comma or another separator in it, put that cell in double quotes. "
+    + "If a cell has a comma or another separator in it, put that cell in double quotes, "
+    + "with no spaces outside them. "
     + "Otherwise remove what's extra, or give every column a heading."
 }
 
