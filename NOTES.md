@@ -1,12 +1,12 @@
 # Notes
 
 ## Open questions
-- **Should a report fix the page's own headings and its dates too?** Everything that it says of the inventory is saved. Headings and labels such as "Missing" come from the page, where a test holds them as they are. Dates are in the reader's time zone, so a closing near midnight can show as either day. The alternative is to save the finished document, in one time zone for the court.
-- **Should inventories that ended earlier be fixed as they read now?** They aren't, so they've gained the sentences about one label that's near two packages.
+- **Does a slip stay confirmed after a third count?** It does, as far as disputes go, unless a later count has that label again. So if Ann types EV-1029, Bo EV-1023 and Cy neither, only EV-1023 is in dispute. An explanation still mentions only a slip that the latest count confirms.
+- **Does a package rest on a check if a latest count has it on the wrong shelf?** No, since with no checks at all it would be misplaced. That's so even if the wrong shelf's label has been struck off.
 
 ## Rules that the owner has decided
 - **What confirms a near match?** Another counter recounts the shelf and types the registered label exactly. If they type the same odd label as the first counter, the package may be mislabeled or may be another package, so it stays a suggestion, which the supervisor may then rule out. If they type neither, the package is missing.
-- **Which count stands when two disagree?** The latest one of that shelf, in full. The earlier ones stay on record, and a result says when one of them had the package.
+- **Which count stands when two disagree?** The latest one of that shelf, plus the labels that a supervisor has checked as there, less those checked as not there. The earlier ones stay on record, and a result says when one of them had the package.
 - **Who may recount?** Only someone who hasn't counted that shelf in this inventory. So a room with two counters gets one recount of each shelf.
 - **May the register change during a count?** No. A package that arrives meanwhile is registered afterward, and the supervisor can explain a result with a note.
 - **May an inventory be closed with discrepancies?** Yes, since a real loss never goes away. An unconfirmed near match is then reported as possibly mistyped.
@@ -14,11 +14,13 @@
 - **Does the import dialog offer a choice of separator?** No. When it's unclear, the import asks for a row of headings.
 - **Are near matches paired to give the most suggestions?** No, the best matches come first.
 - **Does the app know people?** No, only accounts. So it can't tell when one person has two.
+- **Does a report fix the page's own headings and its dates?** No. Headings and labels such as "Missing" come from the page, and dates are in the reader's time zone.
+- **Are reports that ended before their words were saved fixed now?** No.
 
 ## Rules that always hold
-A **counter** sees the names of the shelves assigned to them, and the labels on their own sheet until they hand it in. A **supervisor** keeps the register, runs inventories, sees every count that's been handed in, and invites counters. An **admin** is a supervisor who also gives out roles. Nobody joins without an invitation.
+A **counter** sees the names of the shelves assigned to them, and the labels on their own sheet until they hand it in. A **supervisor** keeps the register, runs inventories, sees every count that's been handed in, checks disputes at the shelf, and invites counters. An **admin** is a supervisor who also gives out roles. Nobody joins without an invitation.
 
-1. A counter never sees the register, another counter's count or a result. They get no hint of whether a label is right, and aren't told whether theirs is a recount.
+1. A counter never sees the register, another counter's count or a result. They get no hint of whether a label is right, and aren't told whether theirs is a recount. Nothing that they're sent depends on a dispute or a check.
 2. Nobody who has been able to see the register counts. A supervisor can't write on a sheet, and can't be made a counter.
 3. Only a supervisor changes the register, and never while an inventory is open. Each change is logged, and the log is never rewritten.
 4. No two packages have the same label, and every package is on a shelf that exists.
@@ -28,11 +30,15 @@ A **counter** sees the names of the shelves assigned to them, and the labels on 
 8. A near match stays a suggestion until a different counter's recount confirms it. It can be ruled out on a shelf only after two counters have handed it in for that shelf, and that can't be undone. A package is never found or misplaced unless its exact label was typed.
 9. One typed label accounts for at most one package, so one slip can't hide two losses.
 10. Every registered package ends up in exactly one category: found, misplaced, possibly mistyped or missing. Until its shelf is counted it may be "not counted yet", and an inventory can't be closed until every shelf has been handed in, even one with nothing registered.
-11. Once an inventory has ended, its counts, results and notes never change, and nor does what its report says: each explanation, name, note and figure. The wording isn't fixed for those that ended before it was saved.
+11. Once an inventory has ended, its counts, results and notes never change, and nor does what its report says: each explanation, name, note, dispute and figure. The wording isn't fixed for those that ended before it was saved.
 12. An import's first row never becomes a package or a shelf if its first cell has no digit, 0 to 9. Blank rows above it don't count.
 13. A refused import changes nothing in the register, the shelves or the log.
 14. An import that succeeds has dropped no cell with something in it, except from a column that it names as left out or whose heading is blank.
 15. Nobody signed in changes another person's access without a new log entry.
+16. A check adds only a label that a counter handed in for that shelf, and strikes off only one that another count of that shelf lacks. So no supervisor can make a package found that no counter typed there.
+17. A check never changes a sheet, and never outlasts a later count of its shelf.
+18. A check isn't a count. It never confirms a near match, and isn't a second counter for ruling one out.
+19. No explanation says that a counter typed what they didn't, or left out what they typed.
 
 ## Other rules that a user would notice
 - Labels are the same if they differ only in case, in the kind of dash, or in extra or invisible spaces. They're shown in capitals. Shelves' names are matched in the same way, and shown as they were first typed. Look-alike shelves that the first release saved stay apart until one is emptied and removed.
@@ -42,6 +48,14 @@ A **counter** sees the names of the shelves assigned to them, and the labels on 
 - A package that's typed on its own shelf and on another is found, with a remark. The second sighting may be suggested as a slip for another package.
 - A label that's suggested for a package isn't also listed as unknown.
 - A label is ruled out for one package, on one shelf. It may still be suggested for another package, or from another shelf. A ruling that the first release saved names no shelf, and holds on all of them.
+- Once a shelf has two counts handed in, a label is in dispute there if an earlier count has it and the latest doesn't, unless a recount has confirmed it as a slip. So is one that only the latest has, if it isn't registered on that shelf. Disputes and confirmed slips go by the counts as handed in, whatever has been checked.
+- Ruling out a near match can change which label a recount confirmed as a slip. A dispute that has been answered then stays listed, so that its answer can still be seen and changed.
+- To check lists the disputes by shelf and then label. A supervisor answers there or on the result concerned, which is the label's own or that of the package it's suggested for. An unanswered dispute changes nothing.
+- Any supervisor may change an answer, and each is logged with its label and shelf. Repeating one logs nothing, and leaves it under the name and time that it had.
+- A check is refused if the label isn't in dispute on that shelf, if a count of the shelf has been handed in since the supervisor looked, or if the inventory has ended.
+- Handing in another count of a shelf ends its checks, and any dispute that remains is unanswered again. Ordering a recount, or taking one back, ends none.
+- The explanation of a package or an unknown label gives each standing check of its label, with who made it and the shelf. A package's also gives the check of a label that's suggested for it.
+- Unanswered disputes don't prevent closing, and the dialog says how many there are. The report and the spreadsheet give every dispute, with its standing answer, who gave it and when. A report with disputes says how many found or misplaced packages would be neither without a check. Inventories that ended before there were checks have no disputes.
 - A note never changes a result, and is always in the report. If its label is no longer listed as unknown, it's under Other notes, where it can be edited until the inventory ends.
 - A supervisor sees how many labels are on an unfinished sheet, but not which. Taking the shelf back discards them.
 - A sheet takes each label once, and holds up to 5,000. A counter reports a duplicate or unreadable label in their remarks.
