@@ -1,6 +1,6 @@
-// Says in words why a package has its result. This is the only code that looks at the counts which
-// a recount has replaced, and it never changes a category.
+// Says in words why a package has its result. It never changes a category.
 import ./compare { Finding }
+import ./disputes { confirmed_slips, only_in }
 import ./near_match { Placed, RuledOut, Ruling }
 import ./rivals { Rivalry }
 import ./sightings { Count }
@@ -73,33 +73,6 @@ fn Trail.add(edit self, count: Count, counter: Str, dropped: [Placed]) {
   }
 
   for typed in dropped { @replaced.get_or_insert(typed.label, []).push(typed) }
-}
-
-fn only_in(count: Count, other: Count) -> List<Placed> {
-  theirs = Set.of(other.labels)
-  count.labels
-    .filter(label => not theirs.has(label))
-    .map(label => Placed { label, shelf: count.shelf })
-}
-
-// Pairs each registered label that's new in the recount with a near one that it no longer has.
-fn confirmed_slips(
-  homes: Map<Text, Text>,
-  earlier: Count,
-  recount: Count,
-  ruled_out: RuledOut,
-) -> List<(Text, Text)> {
-  claim if earlier.counter_id == recount.counter_id { result.is_empty() }
-
-  if earlier.counter_id == recount.counter_id { return [] }
-  appeared = only_in(recount, earlier).filter(it => homes.has(it.label))
-  vanished = only_in(earlier, recount).filter(it => homes.get(it.label) != it.shelf)
-  var pairs = List<(Text, Text)>()
-  for i, choice in near_match.pair_up(appeared, vanished, ruled_out) {
-    if choice is some(at) { pairs.push((appeared[i].label, vanished[at].label)) }
-  }
-
-  pairs
 }
 
 // Everyone who has typed this label on this shelf, as in "Ann and Bo".
