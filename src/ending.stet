@@ -70,6 +70,7 @@ fn report_of(now: Situation, tx: Tx, remarks: Remarks) -> Report {
     remarks,
     shelves: now.turns.keys(),
     comparison: now.comparison,
+    disputes: now.disputes,
   }
 }
 

@@ -5,6 +5,7 @@ import server/store
 import ../share/labels { Label }
 import ../share/names { CaseNumber, Description, Remarks, ShelfName, Title }
 import ./compare { Comparison }
+import ./disputes { Dispute }
 import ./near_match { Ruling }
 
 // Wraps a row that no counter may read. Its owner isn't any account's id.
@@ -70,7 +71,13 @@ pub SheetIndexes is store.Indexes<SheetKey, Sheet> {
 }
 
 // An inventory's results as they stood when it ended. The register is free to change after that.
-pub data Report { ended: Stamp, remarks: Remarks, shelves: List<Text>, comparison: Comparison }
+pub data Report {
+  ended: Stamp,
+  remarks: Remarks,
+  shelves: List<Text>,
+  comparison: Comparison,
+  disputes: List<Dispute> = [],  // One that ended before there were checks has none.
+}
 
 // Whether each of these packages has exactly one result, which is final if the inventory is closed.
 pub fn Report.covers(self, register: [Package], status: Status) -> Bool {

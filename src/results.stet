@@ -1,4 +1,4 @@
-// Each package's result, and the labels that belong to no package.
+// Each package's result, the labels that belong to no package, and those that are in dispute.
 import fields
 import json { Json }
 import server/backend { Staff }
@@ -34,12 +34,25 @@ pub data Unknown { label: Text, shelf: Text, typed_by: Text, explanation: Text, 
 // A note on a label that was unknown, until it became a suggestion or a recount dropped it.
 pub data OtherNote { key label: Text, note: Remarks }
 
+// `home` is where the label is registered, if it is, and `turn` is that of the shelf's latest
+// count.
+pub data Disputed {
+  label: Text,
+  shelf: Text,
+  description: Text,
+  case_number: Text,
+  home: Text?,
+  explanation: Text,
+  turn: Int,
+}
+
 // The worst results come first.
 pub data Results {
   is_open: Bool,
   packages: List<Result>,
   unknown: List<Unknown>,
   other_notes: List<OtherNote>,
+  disputes: List<Disputed> = [],
 }
 
 pub Result is fields.Fields
@@ -92,7 +105,26 @@ pub fn work_out(db: State, staff: Staff, inventory: Int) -> Results {
     other_notes: unlisted
       .map(it => OtherNote { label: it.label, note: it.note })
       .sorted_by(it => copy it.label),
+    disputes: disputed_in(now, evidence),
   }
+}
+
+fn disputed_in(now: Situation, evidence: Trail) -> List<Disputed> {
+  labels = Set.of(now.disputes.map(it => it.label))
+  findings = now.comparison.findings.filter(it => labels.has(it.package.label))
+  register = Map.of(findings, it => (Text(it.package.label), it.package))
+  now.disputes.map(it => {
+    (typed, package) = (Placed { label: it.label, shelf: it.shelf }, register.get(it.label))
+    Disputed {
+      label: it.label,
+      shelf: it.shelf,
+      description: package?.description else "",
+      case_number: package?.case_number else "",
+      home: package?.shelf,
+      explanation: "Typed by {evidence.who_typed(typed)}, but not by {evidence.who_left_out(typed)}.",
+      turn: situation.latest_turn(now.turns.get(it.shelf) else panic("it's on a shelf")),
+    }
+  })
 }
 
 pub spec fn are_saved_as_reported(db: State, inventory: Int) -> Bool {

@@ -2,6 +2,7 @@ import csv
 import test_tabs { css }
 import server/scenarios
 import ./assigning
+import ./counting
 import ./importing
 import ./inventories
 import ./main { play }
@@ -234,5 +235,38 @@ test "a package that a label is ruled out for isn't a rival for it" {
         + "A supervisor ruled out EV-1029 on A-1."
     expect result_of(room, "EV-1024").1
       == "ann and bo each typed EV-1029 on A-1, so that package needs inspecting."
+  })
+}
+
+// ## Disputes
+
+test "the disputes are listed by shelf and label, with who typed each" with test_tabs {
+  play(() => {
+    room = open_room("EV-1100,A-10,Knife,CR-7\nEV-2200,A-2,Wallet")
+    tab = room.admin.open_tab("/inventories/1")
+    room.count(room.ann, "A-10", "EV-1100")
+    room.count(room.ann, "A-2", "Q-10 Q-9 EV-2200")
+    tab.click("To check")
+    expect tab.is_visible("There are no disputes.")
+
+    room.count(room.bo, "A-10", "")
+    room.count(room.bo, "A-2", "Q-10 EV-2200")
+    room.count(counter("cy"), "A-2", "EV-2200 EV-1100")
+    tab.reload()
+    expect tab.texts(css(".disputes li > :not(.check)")).chunks(3).map(it => it.join("|")) == [
+      "A-2|EV-1100 Knife · CR-7|Typed by cy, but not by ann and bo. Registered on A-10",
+      "A-2|Q-9|Typed by ann, but not by bo and cy. Not registered",
+      "A-2|Q-10|Typed by ann and bo, but not by cy. Not registered",
+      "A-10|EV-1100 Knife · CR-7|Typed by ann, but not by bo. Registered on A-10",
+    ]
+  })
+}
+
+test "a recount that isn't handed in brings no dispute" {
+  play(() => {
+    room = counted_room()
+    room.admin.send(Server.assigning.assign(1, "A-1", 2, room.bo.id))
+    room.bo.client.send(Server.counting.add_label(1, "A-1", "Q-9"))
+    expect room.admin.send(Server.results.of(1)).disputes == []
   })
 }

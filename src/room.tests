@@ -81,3 +81,30 @@ pub fn room_with_one_label() -> Room {
   room.count(room.ann, "A-1", "EV-1029")
   room
 }
+
+// ## A room for disputes
+
+pub type Trial { pub room: Room, pub cy: Counter, pub dana: TestClient }
+
+// Cy has handed in `on_b` for B-1, Ann has counted A-1, and Bo has recounted it. Dana supervises.
+pub fn trial(by_ann: Str, by_bo: Str?, on_b: Str = "EV-3306", also: Str = "") -> Trial {
+  room = open_room("EV-1023,A-1\nEV-5570,A-1,Wallet,CR-7\nEV-8841,A-1\nEV-3306,B-1,Laptop\n{also}")
+  (cy, (dana, _)) = (counter("cy"), invited("dana", :supervisor))
+  room.count(cy, "B-1", on_b)
+  room.count(room.ann, "A-1", by_ann)
+  if by_bo is some(labels) { room.count(room.bo, "A-1", labels) }
+  Trial { room, cy, dana }
+}
+
+// Bo has overlooked EV-5570.
+pub fn overlooked() -> Trial { trial("EV-1023 EV-5570", "EV-1023 EV-8841") }
+
+// Bo has typed EV-1029, which is near both EV-1023, which Ann typed, and EV-1024, which nobody did.
+pub fn slip_in_recount() -> Trial {
+  trial("EV-1023 EV-5570 EV-8841", "EV-1029 EV-5570 EV-8841", also: "EV-1024,A-1")
+}
+
+// Ann has typed B-1's package and an unknown label on A-1, and nobody else has either.
+pub fn two_strays() -> Trial {
+  trial("EV-1023 EV-5570 EV-8841 EV-3306 ZZ-77", "EV-1023 EV-5570 EV-8841", on_b: "")
+}

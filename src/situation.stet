@@ -4,13 +4,15 @@ part proofs/situation
 import server/backend { Staff }
 import ./access { Turn }
 import ./compare { Comparison }
+import ./disputes { Dispute }
 import ./near_match { RuledOut }
+import ./records { Package }
 import ./sightings { Count }
 import ./standing
 import ./state { State }
 
-// `turns` has every shelf, in order.
-pub data Situation { turns: Map<Text, List<Turn>>, comparison: Comparison }
+// `turns` has every shelf, in order, and the disputes follow that order.
+pub data Situation { turns: Map<Text, List<Turn>>, comparison: Comparison, disputes: List<Dispute> }
 
 pub fn load(db: State, staff: Staff, inventory: Int) -> Situation {
   claim succeeds == (db.inventories.row(inventory) is not none)
@@ -37,6 +39,7 @@ pub fn load(db: State, staff: Staff, inventory: Int) -> Situation {
     return Situation {
       turns: turns_by_shelf(db, staff, inventory, report.shelves),
       comparison: report.comparison,
+      disputes: report.disputes,
     }
   }
 
@@ -45,7 +48,18 @@ pub fn load(db: State, staff: Staff, inventory: Int) -> Situation {
   (counts, ruled_out) = (latest_counts(turns), ruled_out_in(db, staff, inventory))
   comparison = compare.compare(register, counts, ruled_out)
   proof counts_are_latest(counts, turns, db, inventory)
-  Situation { turns, comparison }
+  Situation { turns, comparison, disputes: disputes_in(turns, register, ruled_out) }
+}
+
+fn disputes_in(
+  turns: Map<Text, List<Turn>>,
+  register: [Package],
+  ruled_out: RuledOut,
+) -> List<Dispute> {
+  homes = Map.of(register, package => (Text(package.label), Text(package.shelf)))
+  turns
+    .map((shelf, all) => disputes.among(counts_among(shelf, all), homes, ruled_out))
+    .flat_map(on_shelf => on_shelf)
 }
 
 // A recount takes the place of the counts before it.
@@ -78,6 +92,11 @@ fn turns_by_shelf(
   claim every shelf, turns in result { access.are_turns(turns, db, inventory, shelf) }
 
   Map.of(shelves, shelf => (shelf, access.turns(db, staff, inventory, shelf)))
+}
+
+// The turn of a shelf's latest count, or 0 if none has been handed in.
+pub fn latest_turn(turns: [Turn]) -> Int {
+  turns.last_where(turn => turn.handed_in is not none)?.number else 0
 }
 
 // The counts of a shelf that have been handed in, from first to last.

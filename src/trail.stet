@@ -78,6 +78,16 @@ fn Trail.add(edit self, count: Count, counter: Str, dropped: [Placed]) {
 // Everyone who has typed this label on this shelf, as in "Ann and Bo".
 pub fn Trail.who_typed(self, typed: Placed) -> Text { listed(@typed_by.get(typed) else []) }
 
+// Everyone who has counted the shelf and left this label out. Two counters may share a name.
+pub fn Trail.who_left_out(self, typed: Placed) -> Text {
+  var others: List<Text> = @counters.get(typed.shelf) else []
+  for name in @typed_by.get(typed) else [] {
+    _ = others.remove(others.find(name) else panic("whoever typed it counted the shelf"))
+  }
+
+  listed(others)
+}
+
 // Whether a recount has typed it too.
 pub fn Trail.is_repeated(self, typed: Placed) -> Bool { (@typed_by.get(typed) else []).size > 1 }
 

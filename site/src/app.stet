@@ -4,6 +4,7 @@ import site
 import ./layout { Layout }
 import ./account_screen
 import ./board_screen
+import ./check_screen
 import ./home_screen
 import ./log_screen
 import ./people_screen

@@ -45,6 +45,9 @@ pub view InventoryLayout(number: Int, children: view()) at "/inventories/{number
     <a href="/inventories/{number}/unknown" aria-current={if @section == "unknown" { "page" }}>
       "Unknown"
     </a>
+    <a href="/inventories/{number}/check" aria-current={if @section == "check" { "page" }}>
+      "To check"
+    </a>
     <a href="/inventories/{number}/report" aria-current={if @section == "report" { "page" }}>
       "Report"
     </a>

@@ -6,11 +6,14 @@ pub view Note(text: Str) {
 }
 
 pub view PackageName(row: Result) {
-  live about =
-    [row.description[..], row.case_number[..]].filter(part => not part.is_empty()).join(" · ")
+  <Named label={row.label} description={row.description} case_number={row.case_number}/>
+}
+
+pub view Named(label: Str, description: Str, case_number: Str) {
+  live about = [description, case_number].filter(part => not part.is_empty()).join(" · ")
 
   <div class="package-name">
-    <span class="tag">{row.label}</span><small class="muted">{@about}</small>
+    <span class="tag">{label}</span><small class="muted">{@about}</small>
   </div>
 }
 
