@@ -6,7 +6,7 @@ import server/backend { Staff, User }
 import server/private_rows { Private }
 import ../share/names { ShelfName }
 import ./overview { Overview }
-import ./records { Inventory, Package, Report, Review, Sheet, Writing }
+import ./records { Check, Inventory, Package, Report, Review, Sheet, Writing }
 import ./results { Results }
 import ./roles
 import ./standing
@@ -128,6 +128,16 @@ pub fn reviews(db: State, staff: Staff, inventory: Int) -> List<Review> {
   }
 
   db.reviews.all().under(inventory).to_list().map(((_, stored)) => as_supervisor(staff, stored))
+}
+
+// The checks that were made while the count with this turn was the shelf's latest.
+pub fn checks(db: State, staff: Staff, inventory: Int, shelf: Str, turn: Int) -> List<Check> {
+  claim every check: Check {
+    result.has(check) == standing.has_check(db, inventory, shelf, turn, check)
+  }
+
+  rows = db.checks.all().under((inventory, shelf, turn)).to_list()
+  rows.map(((_, stored)) => as_supervisor(staff, stored))
 }
 
 pub fn check_open(db: State, inventory: Int) {

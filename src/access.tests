@@ -5,6 +5,7 @@ import server/scenarios { TestClient, anonymous }
 import server/two_worlds
 import ./account { signed_in }
 import ./assigning
+import ./checking
 import ./counting
 import ./ending
 import ./importing
@@ -33,8 +34,8 @@ test "each route keeps users apart" {
 test "only a supervisor can use the register between inventories" {
   set_time_limit(5m)
   others = [
-    "assigning", "counting", "ending", "overview", "people", "reset", "results", "reviewing",
-    "shelf_record",
+    "assigning", "checking", "counting", "ending", "overview", "people", "reset", "results",
+    "reviewing", "shelf_record",
   ]
   access_test.run(play, set_up_register, others.map(area => :untested("/_calls/{area}/*")))
 }
@@ -47,9 +48,10 @@ fn set_up_register(name: Str) -> Customer {
 }
 
 const only_for_supervisors: List<Text> = [
-  "/_calls/assigning/*", "/_calls/ending/*", "/_calls/history/*", "/_calls/importing/*",
-  "/_calls/inventories/*", "/_calls/overview/*", "/_calls/people/*", "/_calls/register/*",
-  "/_calls/results/*", "/_calls/reviewing/*", "/_calls/shelf_record/*", "/_calls/shelves/*",
+  "/_calls/assigning/*", "/_calls/checking/*", "/_calls/ending/*", "/_calls/history/*",
+  "/_calls/importing/*", "/_calls/inventories/*", "/_calls/overview/*", "/_calls/people/*",
+  "/_calls/register/*", "/_calls/results/*", "/_calls/reviewing/*", "/_calls/shelf_record/*",
+  "/_calls/shelves/*",
 ]
 
 // These list what a lower role may use, so that a route that's added later is refused too.
@@ -80,7 +82,7 @@ fn set_up_users(name: Str) -> Customer {
   leaver.client.send(Server.counting.add_label(1, "{name}-1", "{name}-left"))
   admin.send(Server.people.invite("new-{name}", "new-{name}@example.com", :counter))
   admin.send(Server.people.withdraw(id_of(admin, "new-{name}")))
-  rule_out_a_match(admin, name, [copy user, copy leaver])
+  review_a_recount(admin, name, [copy user, copy leaver])
   Customer {
     people: [copy user.client],
     staff: [copy admin, copy clerk],
@@ -94,12 +96,14 @@ fn set_up_users(name: Str) -> Customer {
   }
 }
 
-fn rule_out_a_match(admin: TestClient, name: Str, counters: [Counter]) {
+fn review_a_recount(admin: TestClient, name: Str, counters: [Counter]) {
   (label, near_label) = ("P333-{name}".upper_ascii(), "P334-{name}".upper_ascii())
   for i, person in counters {
     admin.send(Server.assigning.assign(1, "{name}-3", i + 1, person.id))
-    person.hand_in("{name}-3", near_label)
+    person.hand_in("{name}-3", "{near_label} Q{i}-{name}")
   }
+
+  admin.send(Server.checking.answer(1, "{name}-3", "Q0-{name}".upper_ascii(), Seen.of(2), true))
 
   near = Placed { label: near_label, shelf: "{name}-3" }
   admin.send(Server.reviewing.rule_out(1, label, near))
@@ -226,6 +230,7 @@ fn expect_no_supervising(outsider: TestClient, counter_id: Str) {
     outsider.post_call(Server.assigning.take_back(1, "A-1", counter_id)),
     outsider.post_call(Server.reviewing.set_note(1, "EV-8800", Edit.of("", "Hm"))),
     outsider.post_call(Server.reviewing.rule_out(1, "EV-3312", odd_phone)),
+    outsider.post_call(Server.checking.answer(1, "A-1", "EV-3321", Seen.of(2), true)),
     outsider.post_call(Server.ending.close(1, Seen.of(0), "")),
     outsider.post_call(Server.ending.abandon(1, "Bored")),
     outsider.post_call(Server.people.withdraw(counter_id)),
@@ -241,6 +246,7 @@ test "a counter who opens a supervisor's screen is told so, and is sent none of 
       "/log",
       "/inventories/1",
       "/inventories/1/results",
+      "/inventories/1/check",
       "/inventories/1/shelves/A-1",
     )
     tab = counted_room().bo.client.open_tab(screen)

@@ -1,5 +1,6 @@
-// Checks a report against the sheets as it's saved, for State's rules. It works from the rows, and
-// not through situation.stet or compare.stet, so that a mistake there can't hide itself.
+// Checks a report against the sheets and the checks as it's saved, for State's rules. It works from
+// the rows, and not through situation.stet or compare.stet, so that a mistake there can't hide
+// itself.
 import ./changes { opened }
 import ./compare { Finding }
 import ./meaning
@@ -11,18 +12,25 @@ import ./state { State }
 pub fn reports_agree_with_sheets(before: State, after: State) -> Bool {
   after.reports.all_changes(before.reports, (inventory, _, new_row) => {
     stored = new_row else return true
-    counts = after.shelves.all().values().filter_map(shelf => latest_count(after, inventory, shelf))
+    counts =
+      after.shelves.all().values().filter_map(shelf => standing_count(after, inventory, shelf))
     reviews = after.reviews.all().under(inventory).map(row => opened(row.value()))
     ruled_out = reviews.flat_map(review => review.ruled_out.map(near => (review.label, near)))
     have_right_categories(opened(stored).comparison.findings, counts, Set.of(ruled_out))
   })
 }
 
-fn latest_count(db: State, inventory: Int, shelf: Str) -> Count? {
+fn standing_count(db: State, inventory: Int, shelf: Str) -> Count? {
   sheets = db.sheets.all().under((inventory, shelf)).to_list()
   handed_in = sheets.filter(((_, sheet)) => sheet.handed_in_at is not none)
   (key, sheet) = try handed_in.max_by(((_, other)) => other.turn)
-  Count { shelf, counter_id: key.2, labels: opened(sheet.writing).labels.map(it => Text(it)) }
+  var labels = Set.of(opened(sheet.writing).labels.map(it => Text(it)))
+  for stored in db.checks.all().under((inventory, shelf, sheet.turn)).values() {
+    check = opened(stored)
+    if check.is_there { labels.add(check.label) } else { _ = labels.swap_remove(check.label) }
+  }
+
+  Count { shelf, counter_id: key.2, labels: labels.keys() }
 }
 
 fn have_right_categories(findings: [Finding], counts: [Count], ruled_out: RuledOut) -> Bool {

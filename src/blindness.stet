@@ -10,8 +10,8 @@ import ./counting
 import ./records { Sheet }
 import ./state { State }
 
-// The register, the notes, the reports, the log and everyone else's sheets could be any others. So
-// could the turn of the counter's own sheet, which says whether it's a recount.
+// The register, the notes, the checks, the reports, the log and everyone else's sheets could be any
+// others. So could the turn of the counter's own sheet, which says whether it's a recount.
 spec fn look_alike(a: State, b: State, user: User) -> Bool {
   identical(a.shelves, b.shelves)
     and identical(a.inventories, b.inventories)

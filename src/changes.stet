@@ -60,6 +60,7 @@ pub fn logs_a_step(before: State, after: State) -> Bool {
 
 pub fn leaves_results_alone(before: State, after: State) -> Bool {
   after.sheets.all_changes(before.sheets, (_, _, new_sheet) => new_sheet?.handed_in_at is none)
+    and after.checks.all_changes(before.checks, (_, _, _) => false)
     and after.reviews.all_changes(before.reviews, (_, _, _) => false)
     and after.inventories.all_changes(before.inventories, (_, _, _) => false)
 }
@@ -124,6 +125,38 @@ fn has_typed(db: State, key: SheetKey, label: Str) -> Bool {
 
   sheet = db.sheets.get(key) else return false
   sheet.handed_in_at is not none and opened(sheet.writing).labels.any(typed => typed == label)
+}
+
+// An answer can be changed, but isn't removed.
+pub fn checks_only_open_inventory(before: State, after: State, by_supervisor: Bool) -> Bool {
+  after.checks.all_changes(before.checks, (key, _, new_row) => {
+    by_supervisor and before.open_inventory() == key.0 and new_row is not none
+  })
+}
+
+pub fn checks_only_where_counts_differ(before: State, after: State) -> Bool {
+  after.checks.all_changes(before.checks, (key, _, new_row) => {
+    stored = new_row else return true
+    may_check(before, key.0, key.1, key.2, opened(stored).label)
+  })
+}
+
+fn may_check(db: State, inventory: Int, shelf: Str, turn: Int, label: Str) -> Bool {
+  claim result
+    == (standing.is_latest_turn(db, inventory, shelf, turn)
+      and standing.counts_differ(db, inventory, shelf, label))
+
+  sheets = db.sheets.all().under((inventory, shelf)).to_list()
+  counts = sheets.filter(((_, sheet)) => sheet.handed_in_at is not none)
+  counts.any(((_, sheet)) => sheet.turn == turn)
+    and counts.all(((_, sheet)) => sheet.turn <= turn)
+    and counts.any(((key, _)) => has_typed(db, key, label))
+    and counts.any(((key, _)) => not has_typed(db, key, label))
+}
+
+pub fn checks_without_counting(before: State, after: State) -> Bool {
+  after.checks.all_changes(before.checks, (_, _, _) => false)
+    or after.sheets.all_changes(before.sheets, (_, _, _) => false)
 }
 
 // Even a shelf with nothing registered on it has to be counted, since a lost package may be there.

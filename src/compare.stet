@@ -20,7 +20,7 @@ pub data Finding {
 // `unknown` has the typed labels that are neither registered nor suggested for a package.
 pub data Comparison { findings: List<Finding>, unknown: List<Placed> }
 
-// `counts` has the latest count of each shelf that has one.
+// `counts` has what stands for each shelf that has been counted.
 pub fn compare(register: [Package], counts: [Count], ruled_out: RuledOut) -> Comparison {
   claim meaning.is_sound(result, register, counts, ruled_out)
 

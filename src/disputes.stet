@@ -1,25 +1,51 @@
-// Finds the labels that a shelf's counts disagree on. It goes by the counts as they were handed in.
+// Finds the labels that a shelf's counts disagree on, going by the counts as they were handed in,
+// and works out what stands once a supervisor has checked them.
 import extra/text_order
 import ./near_match { Placed, RuledOut }
+import ./records { Check }
 import ./sightings { Count }
 
-pub data Dispute { label: Text, shelf: Text }
+// `check` is its standing answer.
+pub data Dispute { label: Text, shelf: Text, check: Check? }
 
 // Each registered label's shelf.
 pub type Homes = Map<Text, Text>
 
 // `counts` are one shelf's, from first to last. The disputes are in the order of their labels.
-pub fn among(counts: [Count], homes: Homes, ruled_out: RuledOut) -> List<Dispute> {
+pub fn among(counts: [Count], checks: [Check], homes: Homes, ruled_out: RuledOut) -> List<Dispute> {
   if counts.size < 2 { return [] }
   latest = counts[counts.size - 1]
   in_earlier = Set.of(counts[..counts.size - 1].flat_map(count => count.labels))
   (in_latest, slips) = (Set.of(latest.labels), settled_slips(counts, homes, ruled_out))
-  dropped = in_earlier.keys().filter(label => not in_latest.has(label) and not slips.has(label))
+  answers = Map.of(checks, check => (check.label, check))
+
+  // A ruling can change which labels pair up as slips, and mustn't hide an answer that stands.
+  dropped = in_earlier.keys()
+    .filter(label => not in_latest.has(label) and (not slips.has(label) or answers.has(label)))
   strays =
     latest.labels.filter(label => not in_earlier.has(label) and homes.get(label) != latest.shelf)
   var labels = dropped + strays
   text_order.sort_by(edit labels, label => label)
-  labels.map(label => Dispute { label, shelf: latest.shelf })
+  labels.map(label => Dispute { label, shelf: latest.shelf, check: answers.get(label) })
+}
+
+// `typed` has every label that any counter has handed in for the shelf.
+pub fn amended(latest: Count, typed: [Text], checks: [Check]) -> Count {
+  claim result.shelf == latest.shelf and result.counter_id == latest.counter_id
+  claim every label: Text {
+    result.labels.has(label)
+      == if latest.labels.has(label) {
+        not any check in checks { check.label == label and not check.is_there }
+      } else {
+        typed.has(label) and any check in checks { check.label == label and check.is_there }
+      }
+  }
+
+  there = Set.of(checks.filter(check => check.is_there).map(check => check.label))
+  not_there = Set.of(checks.filter(check => not check.is_there).map(check => check.label))
+  in_latest = Set.of(latest.labels)
+  added = Set.of(typed.filter(label => there.has(label) and not in_latest.has(label)))
+  Count { ..latest, labels: latest.labels.filter(label => not not_there.has(label)) + added.keys() }
 }
 
 // The labels that a recount has confirmed as slips, and that nobody has typed since.

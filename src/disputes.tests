@@ -1,5 +1,6 @@
 import ./compare { counts_of }
 import ./near_match { Ruling }
+import ./records { Stamp }
 
 // These are A-1's counts, from first to last, and `/` separates them.
 fn counts_in(typed: Str) -> List<Count> {
@@ -15,11 +16,11 @@ fn homes() -> Homes {
 }
 
 fn disputed(typed: Str, ruled_out: RuledOut = Set()) -> Text {
-  among(counts_in(typed), homes(), ruled_out).map(it => it.label).join(" ")
+  among(counts_in(typed), [], homes(), ruled_out).map(it => it.label).join(" ")
 }
 
 test "a shelf needs two counts that differ to have a dispute" {
-  expect among([], homes(), Set()) == []
+  expect among([], [], homes(), Set()) == []
   expect disputed(each("", "X1023 X3306 Q7", "/", "X1023 X3306 Q7 / Q7 X3306 X1023")) == ""
 }
 
@@ -54,4 +55,15 @@ test "a label that's been ruled out as a slip is in dispute" {
     )
   )
   expect disputed("X1029 / X1029 / X1023", ruled_out) == "X1029"
+}
+
+test "a dispute keeps its answer when a ruling makes its label the confirmed slip" {
+  counts = counts_in("X1028 X1029 / X1023 / X1028")
+  expect among(counts, [], homes(), Set()).map(it => it.label) == ["X1023", "X1029"]
+
+  ruled_out = Set.of([(Text("X1023"), Ruling { label: "X1028", shelf: "A-1" })])
+  check = Check { label: "X1029", is_there: true, stamp: Stamp { user_id: "", at: Moment.epoch() } }
+  expect among(counts, [], homes(), ruled_out).map(it => it.label) == ["X1023"]
+  expect among(counts, [check], homes(), ruled_out)[1..]
+    == [Dispute { label: "X1029", shelf: "A-1", check }]
 }

@@ -70,6 +70,13 @@ pub SheetIndexes is store.Indexes<SheetKey, Sheet> {
   }
 }
 
+// The inventory's number, the shelf's name, the turn of its latest count and the label's hash. So a
+// later count leaves a shelf's checks behind, and a counter's hand-in never has to touch them.
+pub type CheckKey = (Int, Text, Int, LabelHash)
+
+// What a supervisor saw when they looked for a disputed label at the shelf.
+pub data Check { label: Text, is_there: Bool, stamp: Stamp }
+
 // An inventory's results as they stood when it ended. The register is free to change after that.
 pub data Report {
   ended: Stamp,

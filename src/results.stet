@@ -34,6 +34,8 @@ pub data Unknown { label: Text, shelf: Text, typed_by: Text, explanation: Text, 
 // A note on a label that was unknown, until it became a suggestion or a recount dropped it.
 pub data OtherNote { key label: Text, note: Remarks }
 
+pub data Answer { is_there: Bool, by: Text, at: Moment }
+
 // `home` is where the label is registered, if it is, and `turn` is that of the shelf's latest
 // count.
 pub data Disputed {
@@ -44,6 +46,7 @@ pub data Disputed {
   home: Text?,
   explanation: Text,
   turn: Int,
+  answer: Answer?,
 }
 
 // The worst results come first.
@@ -105,11 +108,11 @@ pub fn work_out(db: State, staff: Staff, inventory: Int) -> Results {
     other_notes: unlisted
       .map(it => OtherNote { label: it.label, note: it.note })
       .sorted_by(it => copy it.label),
-    disputes: disputed_in(now, evidence),
+    disputes: disputed_in(db, now, evidence),
   }
 }
 
-fn disputed_in(now: Situation, evidence: Trail) -> List<Disputed> {
+fn disputed_in(db: State, now: Situation, evidence: Trail) -> List<Disputed> {
   labels = Set.of(now.disputes.map(it => it.label))
   findings = now.comparison.findings.filter(it => labels.has(it.package.label))
   register = Map.of(findings, it => (Text(it.package.label), it.package))
@@ -123,6 +126,11 @@ fn disputed_in(now: Situation, evidence: Trail) -> List<Disputed> {
       home: package?.shelf,
       explanation: "Typed by {evidence.who_typed(typed)}, but not by {evidence.who_left_out(typed)}.",
       turn: situation.latest_turn(now.turns.get(it.shelf) else panic("it's on a shelf")),
+      answer: it.check.map(check => Answer {
+        is_there: check.is_there,
+        by: account.name_of(db, check.stamp.user_id),
+        at: check.stamp.at,
+      }),
     }
   })
 }

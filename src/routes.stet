@@ -4,6 +4,7 @@ import server/http
 import ./account
 import ./account_mail
 import ./assigning
+import ./checking
 import ./counting
 import ./ending
 import ./history
@@ -29,6 +30,7 @@ pub fn config() -> http.Config {
 pub fn add(edit router: backend.Router) {
   account.add_routes(edit router)
   assigning.add_routes(edit router)
+  checking.add_routes(edit router)
   counting.add_routes(edit router)
 
   // Saving a report's words takes about as much memory again as saving its categories.

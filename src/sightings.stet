@@ -1,9 +1,10 @@
-// The latest counts, arranged for looking up a label, and the category that they give a package.
+// The counts that stand, arranged for looking up a label, and the category that they give a
+// package.
 import ../share/categories { Category }
 import ./near_match { Placed }
 import ./records { Package }
 
-// What one counter typed for one shelf.
+// What one counter typed for one shelf. In the count that stands, checks may have amended that.
 pub data Count { shelf: Text, counter_id: Text, labels: List<Text> }
 
 pub spec fn was_typed(counts: [Count], label: Str, shelf: Str) -> Bool {

@@ -1,6 +1,4 @@
 // Gathers what a supervisor's screens need to know about one inventory.
-part proofs/situation
-
 import server/backend { Staff }
 import ./access { Turn }
 import ./compare { Comparison }
@@ -45,34 +43,49 @@ pub fn load(db: State, staff: Staff, inventory: Int) -> Situation {
 
   turns = turns_by_shelf(db, staff, inventory, access.shelves(db, staff))
   register = access.packages_in_order(db, staff)
-  (counts, ruled_out) = (latest_counts(turns), ruled_out_in(db, staff, inventory))
-  comparison = compare.compare(register, counts, ruled_out)
-  proof counts_are_latest(counts, turns, db, inventory)
-  Situation { turns, comparison, disputes: disputes_in(turns, register, ruled_out) }
+  counts = standing_counts(db, staff, inventory, turns)
+  ruled_out = ruled_out_in(db, staff, inventory)
+  Situation {
+    comparison: compare.compare(register, counts, ruled_out),
+    disputes: disputes_in(db, staff, inventory, turns, register, ruled_out),
+    turns,
+  }
+}
+
+fn standing_counts(
+  db: State,
+  staff: Staff,
+  inventory: Int,
+  turns: Map<Text, List<Turn>>,
+) -> List<Count> {
+  turns
+    .map((shelf, all) => standing_count(db, staff, inventory, shelf, all))
+    .filter_map(count => count)
+}
+
+// A recount takes the place of the counts before it, and of their checks.
+fn standing_count(db: State, staff: Staff, inventory: Int, shelf: Str, turns: [Turn]) -> Count? {
+  latest = try count_in(shelf, try turns.last_where(turn => turn.handed_in is not none))
+  checks = access.checks(db, staff, inventory, shelf, latest_turn(turns))
+  if checks.is_empty() { return latest }
+  disputes.amended(latest, counts_among(shelf, turns).flat_map(count => count.labels), checks)
 }
 
 fn disputes_in(
+  db: State,
+  staff: Staff,
+  inventory: Int,
   turns: Map<Text, List<Turn>>,
   register: [Package],
   ruled_out: RuledOut,
 ) -> List<Dispute> {
   homes = Map.of(register, package => (Text(package.label), Text(package.shelf)))
-  turns
-    .map((shelf, all) => disputes.among(counts_among(shelf, all), homes, ruled_out))
-    .flat_map(on_shelf => on_shelf)
-}
+  by_shelf = turns.map((shelf, all) => {
+    checks = access.checks(db, staff, inventory, shelf, latest_turn(all))
+    disputes.among(counts_among(shelf, all), checks, homes, ruled_out)
+  })
 
-// A recount takes the place of the counts before it.
-fn latest_counts(turns: Map<Text, List<Turn>>) -> List<Count> {
-  claim are_last_in(result, turns)
-
-  turns.map((shelf, all) => latest_count(shelf, all)).filter_map(count => count)
-}
-
-fn latest_count(shelf: Str, turns: [Turn]) -> Count? {
-  claim if result is some(count) { count.shelf == shelf }
-
-  count_in(shelf, try turns.last_where(turn => turn.handed_in is not none))
+  by_shelf.flat_map(on_shelf => on_shelf)
 }
 
 pub fn ruled_out_in(db: State, staff: Staff, inventory: Int) -> RuledOut {

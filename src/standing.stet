@@ -4,16 +4,16 @@ import server/private_rows { Private }
 import ./compare { Comparison }
 import ./meaning
 import ./near_match { RuledOut, Ruling }
-import ./records { LabelHash, Package, Review, Sheet }
+import ./records { Check, LabelHash, Package, Review, Sheet }
 import ./sightings { Count }
 import ./state { State }
 
-// Whether this is a sound comparison of the register with each shelf's latest count, allowing for
+// Whether this is a sound comparison of the register with what stands for each shelf, allowing for
 // just the matches that have been ruled out.
 pub spec fn is_current(comparison: Comparison, db: State, inventory: Int) -> Bool {
   register = comparison.findings.map(finding => finding.package)
   is_register(register, db) and any counts: List<Count>, ruled_out: RuledOut {
-    are_latest(counts, db, inventory)
+    are_standing(counts, db, inventory)
       and is_ruled_out(ruled_out, db, inventory)
       and meaning.is_sound(comparison, register, counts, ruled_out)
   }
@@ -43,10 +43,10 @@ pub spec fn is_register(register: [Package], db: State) -> Bool {
   register.size == saved.size and adds_none and misses_none
 }
 
-// One count for each shelf that has had one handed in, which is its latest.
-pub spec fn are_latest(counts: [Count], db: State, inventory: Int) -> Bool {
-  is_each_latest = every count in counts {
-    has_shelf(db, count.shelf) and is_latest(count, db, inventory)
+// One count for each shelf that has had one handed in, which is its latest, as it's been checked.
+pub spec fn are_standing(counts: [Count], db: State, inventory: Int) -> Bool {
+  does_each_stand = every count in counts {
+    has_shelf(db, count.shelf) and is_standing(count, db, inventory)
   }
 
   is_one_each = every a in counts {
@@ -59,19 +59,67 @@ pub spec fn are_latest(counts: [Count], db: State, inventory: Int) -> Bool {
     }
   }
 
-  is_each_latest and is_one_each and misses_none
+  does_each_stand and is_one_each and misses_none
 }
 
 pub spec fn has_shelf(db: State, name: Str) -> Bool {
   any (_, shelf) in db.shelves.entries() { shelf == name }
 }
 
-pub spec fn is_latest(count: Count, db: State, inventory: Int) -> Bool {
-  sheet = handed_in(db, inventory, count.shelf, count.counter_id) else return false
-  writing = inside(sheet.writing) else return false
-  count.labels == writing.labels.map(label => Text(label)) and every id: Text {
-    if handed_in(db, inventory, count.shelf, id) is some(other) { other.turn <= sheet.turn }
+// The latest count's labels, less those checked as not there, plus those that an earlier count has
+// and are checked as there. Only the checks that were made since the latest count have a say.
+pub spec fn is_standing(count: Count, db: State, inventory: Int) -> Bool {
+  shelf = count.shelf
+  sheet = handed_in(db, inventory, shelf, count.counter_id) else return false
+  is_latest_turn(db, inventory, shelf, sheet.turn) and every label: Text {
+    count.labels.has(label)
+      == if has_typed(db, inventory, shelf, count.counter_id, label) {
+        not is_checked(db, inventory, shelf, sheet.turn, label, false)
+      } else {
+        is_checked(db, inventory, shelf, sheet.turn, label, true)
+          and has_anyone_typed(db, inventory, shelf, label)
+      }
   }
+}
+
+pub spec fn is_latest_turn(db: State, inventory: Int, shelf: Str, turn: Int) -> Bool {
+  is_handed_in = any id: Text { handed_in(db, inventory, shelf, id)?.turn == turn }
+  is_handed_in and every id: Text {
+    if handed_in(db, inventory, shelf, id) is some(other) { other.turn <= turn }
+  }
+}
+
+pub spec fn is_checked(
+  db: State,
+  inventory: Int,
+  shelf: Str,
+  turn: Int,
+  label: Str,
+  is_there: Bool,
+) -> Bool {
+  any check: Check {
+    has_check(db, inventory, shelf, turn, check)
+      and check.label == label
+      and check.is_there == is_there
+  }
+}
+
+pub spec fn has_check(db: State, inventory: Int, shelf: Str, turn: Int, check: Check) -> Bool {
+  any hash: LabelHash {
+    db.checks.row((inventory, shelf, turn, hash)) is some(stored) and inside(stored) == check
+  }
+}
+
+// One count that's been handed in for this shelf has the label, and another lacks it.
+pub spec fn counts_differ(db: State, inventory: Int, shelf: Str, label: Str) -> Bool {
+  has_anyone_typed(db, inventory, shelf, label) and any id: Text {
+    handed_in(db, inventory, shelf, id) is not none
+      and not has_typed(db, inventory, shelf, id, label)
+  }
+}
+
+pub spec fn has_anyone_typed(db: State, inventory: Int, shelf: Str, label: Str) -> Bool {
+  any id: Text { has_typed(db, inventory, shelf, id, label) }
 }
 
 pub spec fn handed_in(db: State, inventory: Int, shelf: Str, counter_id: Str) -> Sheet? {

@@ -10,8 +10,8 @@ import ./audit
 import ./changes
 import ./overview { Overview }
 import ./records {
-  Event, Inventory, LabelHash, Package, PackageIndexes, Report, Review, Sheet, SheetIndexes,
-  SheetKey, ShelfIndexes,
+  Check, CheckKey, Event, Inventory, LabelHash, Package, PackageIndexes, Report, Review, Sheet,
+  SheetIndexes, SheetKey, ShelfIndexes,
 }
 import ./results { Results }
 import ./roles { Role }
@@ -26,6 +26,7 @@ pub type State {
   pub packages: store.Table<Text, Private<Package>, store.InMemory, PackageIndexes> = store.Table(),
   pub inventories: store.Table<Int, Inventory> = store.Table(),  // numbered from 1
   pub sheets: store.Table<SheetKey, Sheet, store.InMemory, SheetIndexes> = store.Table(),
+  pub checks: store.Table<CheckKey, Private<Check>> = store.Table(),
   pub reviews: store.Table<(Int, LabelHash), Private<Review>> = store.Table(),  // by inventory
   pub reports: store.Table<Int, Private<Report>> = store.Table(),               // by inventory
   pub log: store.Table<Int, Private<Event>> = store.Table(),                    // numbered from 1
@@ -74,6 +75,7 @@ pub State is saved_state.Stored {
       packages,
       inventories,
       sheets,
+      checks: _,
       reviews: _,
       reports,
       log,
@@ -147,6 +149,19 @@ pub State is saved_state.Stored {
     kept_ruled_out =
       tx.keeps_rule("ruling out is never undone", changes.keeps_ruled_out(before, after))
     proved require kept_ruled_out
+
+    is_checkable = changes.checks_only_open_inventory(before, after, by_supervisor)
+    kept_checks = tx.keeps_rule("only a supervisor checks, in an open inventory", is_checkable)
+    proved require kept_checks
+
+    is_disputed = changes.checks_only_where_counts_differ(before, after)
+    kept_disputed =
+      tx.keeps_rule("a check follows the latest count, where the counts differ", is_disputed)
+    proved require kept_disputed
+
+    is_apart = changes.checks_without_counting(before, after)
+    kept_apart = tx.keeps_rule("a check never changes a sheet", is_apart)
+    proved require kept_apart
 
     is_noticed = changes.leaves_results_alone(before, after) or changes.logs_a_step(before, after)
     kept_noticed = tx.keeps_rule("whatever can change a result is logged", is_noticed)

@@ -481,3 +481,78 @@ test "ruling out is never undone, or moved to another package" {
   expect broken_by(before, "sue", db => db.reviews.remove(key)) == "ruling out is never undone"
   expect broken_by(before, "sue", db => db.reviews.put(key, moved)) == "ruling out is never undone"
 }
+
+fn put_check(edit db: State, label: Str, is_there: Bool, turn: Int = 2, shelf: Str = "A-1") {
+  check = for_supervisors(Check { label, is_there, stamp })
+  db.checks.put((1, shelf, turn, records.hash_of(label)), check)
+  log_event(edit db, db.log.size() + 1)
+}
+
+// Only Ann has EV-1, only Bo has EV-2, and both have EV-3.
+fn recounted() -> State {
+  var db = counted(["EV-1", "EV-3"])
+  put_sheet(edit db, "bo", ["EV-2", "EV-3"], is_handed_in: true, turn: 2)
+  db
+}
+
+test "only a supervisor checks, in an open inventory, and it's logged" {
+  rule = "only a supervisor checks, in an open inventory"
+  key = (1, "A-1", 2, records.hash_of("EV-1"))
+  var before = recounted()
+  expect broken_by(before, "ann", db => put_check(edit db, "EV-1", true)) == rule
+  expect broken_by(before, "sue", db => {
+    put_check(edit db, "EV-1", true)
+    db.log.remove(db.log.size())
+  }) == "whatever can change a result is logged"
+
+  put_check(edit before, "EV-1", true)
+  expect is_allowed(before, "sue", db => put_check(edit db, "EV-1", false))
+  expect broken_by(before, "sue", db => db.checks.remove(key)) == rule
+  put_inventory(edit before, 1, :closed)
+  expect broken_by(before, "sue", db => put_check(edit db, "EV-1", false)) == rule
+}
+
+test "a check follows the latest count, where the counts differ" {
+  rule = "a check follows the latest count, where the counts differ"
+  is_there = each(true, false)
+  var before = recounted()
+  put_sheet(edit before, "cy", ["EV-4"], turn: 3)
+  put_sheet(edit before, "ann", ["EV-4"], is_handed_in: true, shelf: "B-1")
+  for label in ["EV-1", "EV-2"] {
+    expect is_allowed(before, "sue", db => put_check(edit db, label, is_there))
+  }
+
+  for label in ["EV-3", "EV-4"] {
+    expect broken_by(before, "sue", db => put_check(edit db, label, is_there)) == rule
+  }
+
+  for turn in [1, 3] {
+    expect broken_by(before, "sue", db => put_check(edit db, "EV-1", is_there, turn)) == rule
+  }
+
+  expect broken_by(before, "sue", db => put_check(edit db, "EV-4", is_there, 1, "B-1")) == rule
+}
+
+test "a check never changes a sheet" {
+  expect broken_by(recounted(), "sue", db => {
+    put_check(edit db, "EV-1", true)
+    put_sheet(edit db, "cy", [], turn: 3)
+  }) == "a check never changes a sheet"
+}
+
+test "a report goes by the checks that were made since the latest count" {
+  var db = recounted()
+  put_check(edit db, "EV-1", false)
+  expect allowed_categories(db) == [:missing]
+  put_check(edit db, "EV-1", true)
+  expect allowed_categories(db) == [:found]
+  put_sheet(edit db, "cy", [], is_handed_in: true, turn: 3)
+  expect allowed_categories(db) == [:missing]
+
+  add_shelf(edit db)
+  put_sheet(edit db, "ann", [], is_handed_in: true, shelf: "B-1")
+  put_sheet(edit db, "bo", ["EV-1"], is_handed_in: true, shelf: "B-1", turn: 2)
+  expect allowed_categories(db) == [:misplaced]
+  put_check(edit db, "EV-1", false, shelf: "B-1")
+  expect allowed_categories(db) == [:missing]
+}

@@ -1,0 +1,184 @@
+import tasks
+import server/scenarios
+import ../share/categories { Category }
+import ./assigning
+import ./counting
+import ./main { play }
+import ./near_match { Placed }
+import ./overview
+import ./results { Results, result_of }
+import ./reviewing
+import ./room { Trial, overlooked, slip_in_recount, trial, two_strays }
+
+with scenarios
+
+// Dana answers from a screen that's up to date.
+pub fn check(scene: Trial, label: Str, is_there: Bool, shelf: Str = "A-1") {
+  turns = scene.dana.send(Server.overview.of(1)).shelves.first_where(it => it.name == shelf)?.turns
+  turn = (turns else []).count(it => it.is_handed_in)
+  scene.dana.send(Server.checking.answer(1, shelf, label, Seen.of(turn), is_there))
+}
+
+fn results_in(scene: Trial) -> Results { scene.dana.send(Server.results.of(1)) }
+
+fn answers(scene: Trial) -> List<Text> {
+  results_in(scene).disputes.map(it => {
+    answer = it.answer.map(given => if given.is_there { "there" } else { "not there" })
+    "{it.label} on {it.shelf}: {answer else "unanswered"}"
+  })
+}
+
+fn category_of(scene: Trial, label: Str) -> Category { result_of(scene.room, label).0 }
+
+fn found_count(scene: Trial) -> Int { scene.dana.send(Server.overview.of(1)).tally.found }
+
+fn logged_checks(scene: Trial) -> List<Text> {
+  entries = scene.dana.send(Server.history.list(none)).entries.reversed()
+  entries.filter(it => it.text.starts_with("Checked")).map(it => "{it.person}: {it.text}")
+}
+
+test "a check finds a package that the recount overlooked, and can be changed" {
+  play(() => {
+    scene = trial("EV-1023 EV-5570", none)
+    expect answers(scene) == []
+    scene.room.count(scene.room.bo, "A-1", "EV-1023 EV-8841")
+    expect answers(scene) == ["EV-5570 on A-1: unanswered"]
+    expect category_of(scene, "EV-5570") is :missing
+
+    check(scene, "EV-5570", true)
+    expect found_count(scene) == 4
+    expect scene.dana.send(Server.overview.of(1)).shelves[0].turns[1].label_count == 2
+
+    first = results_in(scene)
+    check(scene, "EV-5570", true)
+    scene.room.admin.send(Server.checking.answer(1, "A-1", "EV-5570", Seen.of(2), true))
+    expect results_in(scene) == first
+    expect logged_checks(scene) == ["dana: Checked A-1: EV-5570 is there."]
+
+    check(scene, "EV-5570", false)
+    expect category_of(scene, "EV-5570") is :missing
+    expect logged_checks(scene)[1..] == ["dana: Checked A-1: EV-5570 isn't there."]
+  })
+}
+
+test "a check moves a suggestion on, or strikes it off, and confirms no slip" {
+  play(() => {
+    scene = slip_in_recount()
+    expect answers(scene) == ["EV-1023 on A-1: unanswered", "EV-1029 on A-1: unanswered"]
+    expect category_of(scene, "EV-1023") is :possibly_mistyped
+    expect category_of(scene, "EV-1024") is :missing
+
+    check(scene, "EV-1023", true)
+    packages = results_in(scene).packages
+    expect category_of(scene, "EV-1023") is :found
+    expect not packages.any(it => it.explanation.contains("slip"))
+    expect packages[0].label == "EV-1024" and packages[0].suggestion?.label == "EV-1029"
+
+    check(scene, "EV-1029", false)
+    expect category_of(scene, "EV-1024") is :missing and results_in(scene).unknown == []
+    expect answers(scene) == ["EV-1023 on A-1: there", "EV-1029 on A-1: not there"]
+
+    label = each("EV-1024", "EV-5570")
+    expect check(scene, label, each(true, false)) fails e
+      and e.message == "{label} isn't in dispute on A-1."
+    expect logged_checks(scene).size == 2
+  })
+}
+
+test "a confirmed slip leaves nothing to check" {
+  play(() => {
+    scene = trial("EV-1029 EV-5570 EV-8841", "EV-1023 EV-5570 EV-8841")
+    expect found_count(scene) == 4 and answers(scene) == []
+    expect result_of(scene.room, "EV-1023").1.ends_with("confirmed that it was a slip.")
+    expect check(scene, each("EV-1029", "EV-1023"), true) fails e
+      and e.message.ends_with("isn't in dispute on A-1.")
+  })
+}
+
+test "a check can bring back a near match, but isn't a second counter" {
+  play(() => {
+    scene = trial("EV-1029 EV-5570 EV-8841", "EV-5570 EV-8841")
+    expect category_of(scene, "EV-1023") is :missing
+    expect answers(scene) == ["EV-1029 on A-1: unanswered"]
+    expect check(scene, "EV-1023", true) fails e and e.message == "EV-1023 isn't in dispute on A-1."
+
+    check(scene, "EV-1029", true)
+    expect result_of(scene.room, "EV-1023") is (:possibly_mistyped, why)
+      and why.starts_with("ann typed EV-1029 on A-1.")
+    expect not results_in(scene).packages[0].may_rule_out
+    near = Placed { label: "EV-1029", shelf: "A-1" }
+    expect scene.dana.send(Server.reviewing.rule_out(1, "EV-1023", near)) fails e
+      and e.message.starts_with("A near match stays a suggestion")
+  })
+}
+
+test "a check can make a package misplaced or a label unknown, on that shelf alone" {
+  play(() => {
+    scene = two_strays()
+    expect answers(scene) == ["EV-3306 on A-1: unanswered", "ZZ-77 on A-1: unanswered"]
+    for label in ["EV-3306", "ZZ-77"] { check(scene, label, true) }
+    all = results_in(scene)
+    expect category_of(scene, "EV-3306") is :misplaced
+    expect all.packages[0].shelf_to_recount == "A-1"
+    expect all.unknown.map(it => "{it.label} {it.shelf} {it.typed_by}") == ["ZZ-77 A-1 ann"]
+    shelf = each("B-1", "Nowhere")
+    expect check(scene, "EV-3306", true, shelf) fails e
+      and e.message == "EV-3306 isn't in dispute on {shelf}."
+  })
+}
+
+test "a check lasts until another count of its shelf is handed in" {
+  play(() => {
+    scene = overlooked()
+    check(scene, "EV-5570", true)
+    scene.room.count(scene.room.ann, "B-1", "EV-3306")
+    scene.dana.send(Server.assigning.assign(1, "A-1", 3, scene.cy.id))
+    expect category_of(scene, "EV-5570") is :found
+    scene.dana.send(Server.assigning.take_back(1, "A-1", scene.cy.id))
+    expect category_of(scene, "EV-5570") is :found
+    scene.dana.send(Server.assigning.assign(1, "A-1", 3, scene.cy.id))
+    expect category_of(scene, "EV-5570") is :found
+
+    seen = Seen.of(results_in(scene).disputes[0].turn)
+    scene.cy.hand_in("A-1", "EV-1023 EV-8841")
+    expect category_of(scene, "EV-5570") is :missing
+    expect answers(scene) == ["EV-5570 on A-1: unanswered"]
+    expect scene.dana.send(Server.checking.answer(1, "A-1", "EV-5570", seen, true)) fails e
+      and e.message == "A-1 has been counted again. Look before you answer."
+
+    check(scene, "EV-5570", true)
+    expect category_of(scene, "EV-5570") is :found and logged_checks(scene).size == 2
+  })
+}
+
+test "a check that races with a hand-in doesn't outlast it" {
+  set_time_limit(5m)
+  play(() => {
+    scene = overlooked()
+    scene.dana.send(Server.assigning.assign(1, "A-1", 3, scene.cy.id))
+    replies = simulate(only: [], () => tasks.map_index(2, i => if i == 0 {
+      scene.dana.post_call(Server.checking.answer(1, "A-1", "EV-5570", Seen.of(2), true))
+    } else {
+      scene.cy.client.post_call(Server.counting.hand_in(1, "A-1", Seen.of([]), ""))
+    }))
+
+    expect replies[1].status() == 200
+    expect replies[0].status() == 200 or replies[0].body.contains("has been counted again")
+    expect category_of(scene, "EV-5570") is :missing
+    expect logged_checks(scene).size == if replies[0].status() == 200 { 1 } else { 0 }
+  })
+}
+
+test "two supervisors who give the same answer at once log it once" {
+  set_time_limit(5m)
+  play(() => {
+    scene = overlooked()
+    (people, answering) = (
+      [copy scene.dana, copy scene.room.admin],
+      Server.checking.answer(1, "A-1", "EV-5570", Seen.of(2), true),
+    )
+
+    replies = simulate(only: [], () => tasks.map_index(2, i => people[i].post_call(answering)))
+    expect replies.all(reply => reply.status() == 200) and logged_checks(scene).size == 1
+  })
+}
