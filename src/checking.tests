@@ -47,6 +47,8 @@ test "a check finds a package that the recount overlooked, and can be changed" {
 
     check(scene, "EV-5570", true)
     expect found_count(scene) == 4
+    expect result_of(scene.room, "EV-5570").1
+      == "ann had it on A-1 in an earlier count. dana checked A-1, and EV-5570 is there."
     expect scene.dana.send(Server.overview.of(1)).shelves[0].turns[1].label_count == 2
 
     first = results_in(scene)
@@ -56,7 +58,12 @@ test "a check finds a package that the recount overlooked, and can be changed" {
     expect logged_checks(scene) == ["dana: Checked A-1: EV-5570 is there."]
 
     check(scene, "EV-5570", false)
-    expect category_of(scene, "EV-5570") is :missing
+    expect result_of(scene.room, "EV-5570")
+      == (
+        :missing,
+        "It isn't in bo's recount of A-1, or on any other counted shelf. "
+          + "ann had it on A-1 in an earlier count. dana checked A-1, and EV-5570 isn't there.",
+      )
     expect logged_checks(scene)[1..] == ["dana: Checked A-1: EV-5570 isn't there."]
   })
 }
@@ -103,8 +110,12 @@ test "a check can bring back a near match, but isn't a second counter" {
     expect check(scene, "EV-1023", true) fails e and e.message == "EV-1023 isn't in dispute on A-1."
 
     check(scene, "EV-1029", true)
-    expect result_of(scene.room, "EV-1023") is (:possibly_mistyped, why)
-      and why.starts_with("ann typed EV-1029 on A-1.")
+    expect result_of(scene.room, "EV-1023")
+      == (
+        :possibly_mistyped,
+        "ann typed EV-1029 on A-1. No recount has confirmed the match. "
+          + "dana checked A-1, and EV-1029 is there.",
+      )
     expect not results_in(scene).packages[0].may_rule_out
     near = Placed { label: "EV-1029", shelf: "A-1" }
     expect scene.dana.send(Server.reviewing.rule_out(1, "EV-1023", near)) fails e
@@ -118,12 +129,41 @@ test "a check can make a package misplaced or a label unknown, on that shelf alo
     expect answers(scene) == ["EV-3306 on A-1: unanswered", "ZZ-77 on A-1: unanswered"]
     for label in ["EV-3306", "ZZ-77"] { check(scene, label, true) }
     all = results_in(scene)
-    expect category_of(scene, "EV-3306") is :misplaced
+    expect result_of(scene.room, "EV-3306")
+      == (
+        :misplaced,
+        "ann had it on A-1 in an earlier count. dana checked A-1, and EV-3306 is there.",
+      )
+    expect all.unknown[0].explanation == "Typed by ann. dana checked A-1, and ZZ-77 is there."
     expect all.packages[0].shelf_to_recount == "A-1"
     expect all.unknown.map(it => "{it.label} {it.shelf} {it.typed_by}") == ["ZZ-77 A-1 ann"]
     shelf = each("B-1", "Nowhere")
     expect check(scene, "EV-3306", true, shelf) fails e
       and e.message == "EV-3306 isn't in dispute on {shelf}."
+  })
+}
+
+test "a label that's struck off is still said to have been typed" {
+  play(() => {
+    scene = trial("", "EV-3306 ZZ-77", on_b: "ZZ-77")
+    for label in ["EV-3306", "ZZ-77"] { check(scene, label, false) }
+    expect result_of(scene.room, "EV-3306")
+      == (
+        :missing,
+        "It isn't in cy's count of B-1. bo typed it on A-1. dana checked A-1, and EV-3306 isn't there.",
+      )
+    expect results_in(scene).unknown.map(it => "{it.shelf}: {it.explanation}")
+      == ["B-1: Typed by cy. bo typed it on A-1. dana checked A-1, and ZZ-77 isn't there."]
+  })
+}
+
+test "striking off a label leaves the slip that it confirmed" {
+  play(() => {
+    scene = trial("EV-3307", "EV-3306")
+    check(scene, "EV-3306", false)
+    expect answers(scene) == ["EV-3306 on A-1: not there"]
+    expect result_of(scene.room, "EV-3306") is (:found, why)
+      and why.starts_with("ann typed EV-3307, and bo's recount confirmed that it was a slip.")
   })
 }
 
@@ -141,7 +181,7 @@ test "a check lasts until another count of its shelf is handed in" {
 
     seen = Seen.of(results_in(scene).disputes[0].turn)
     scene.cy.hand_in("A-1", "EV-1023 EV-8841")
-    expect category_of(scene, "EV-5570") is :missing
+    expect result_of(scene.room, "EV-5570") is (:missing, why) and not why.contains("dana")
     expect answers(scene) == ["EV-5570 on A-1: unanswered"]
     expect scene.dana.send(Server.checking.answer(1, "A-1", "EV-5570", seen, true)) fails e
       and e.message == "A-1 has been counted again. Look before you answer."

@@ -95,7 +95,7 @@ pub fn work_out(db: State, staff: Staff, inventory: Int) -> Results {
     label: typed.label,
     shelf: typed.shelf,
     typed_by: evidence.who_typed(typed),
-    explanation: "Typed by {evidence.who_typed(typed)}.",
+    explanation: evidence.explain_unknown(typed),
     note: reviews.get(typed.label)?.note else "",
   })
 
@@ -173,7 +173,7 @@ spec fn is_result_of(it: Result, finding: Finding) -> Bool {
 
 fn trail_of(db: State, now: Situation, ruled_out: RuledOut) -> Trail {
   counts = now.turns.map((shelf, turns) => situation.counts_among(shelf, turns))
-  Trail(now.comparison.findings, counts, ruled_out, id => account.name_of(db, id))
+  Trail(now.comparison.findings, counts, now.disputes, ruled_out, id => account.name_of(db, id))
 }
 
 fn result_for(finding: Finding, evidence: Trail, review: Review) -> Result {

@@ -1,12 +1,15 @@
 // Says in words why a package has its result. It never changes a category.
 import ./compare { Finding }
-import ./disputes { confirmed_slips, only_in }
+import ./disputes { Dispute, confirmed_slips, only_in }
 import ./near_match { Placed, RuledOut, Ruling }
 import ./rivals { Rivalry }
 import ./sightings { Count }
 
 // A label that one counter typed, where another's recount had the registered one instead.
 data Slip { typed: Text, by: Text, confirmed_by: Text }
+
+// A supervisor's standing answer about a label on one shelf.
+data Checked { shelf: Text, by: Text, is_there: Bool }
 
 // The first few items of a list, and how many it has in all.
 data Few { named: List<Text> = [], count: Int = 0 }
@@ -29,6 +32,7 @@ pub type Trail {
   replaced: Map<Text, List<Placed>> = Map(),  // by label, where a later count doesn't have it
   slips: Map<Text, Slip> = Map(),             // by the registered label
   rivals: Map<Text, Few> = Map(),             // by the registered label
+  checks: Map<Text, List<Checked>> = Map(),   // by label
   has_uncounted_shelf: Bool = false,
 }
 
@@ -36,6 +40,7 @@ pub type Trail {
 pub fn Trail.new(
   findings: [Finding],
   shelves: [List<Count>],
+  disputed: [Dispute],
   ruled_out: RuledOut,
   name_of: fn(Str) -> Text,
 ) -> Trail {
@@ -55,6 +60,12 @@ pub fn Trail.new(
         _ = trail.slips.get_or_insert(label, slip)
       }
     }
+  }
+
+  for Dispute { label, shelf, check } in disputed {
+    answer = check else continue
+    checked = Checked { shelf, by: name_of(answer.stamp.user_id), is_there: answer.is_there }
+    trail.checks.get_or_insert(label, []).push(checked)
   }
 
   for Rivalry { missing, typed, suggested_for } in rivals.among(findings, ruled_out) {
@@ -94,9 +105,14 @@ pub fn Trail.is_repeated(self, typed: Placed) -> Bool { (@typed_by.get(typed) el
 pub fn Trail.explain(self, finding: Finding, ruled_out: [Ruling]) -> Text {
   (label, home) = (finding.package.label, finding.package.shelf)
   var sentences = List<Text>()
-  for shelf in finding.elsewhere { sentences.push(@sighting(Placed { label, shelf }, finding)) }
+  for shelf in finding.elsewhere {
+    // One that stands only by a check is given below, with the earlier counts.
+    typed = Placed { label, shelf }
+    if not @is_replaced(typed) { sentences.push(@sighting(typed, finding)) }
+  }
+
   if finding.suggestion is some(near) { sentences.push(@suggestion(near)) }
-  if finding.category is :missing { sentences.push(@absence(home)) }
+  if finding.category is :missing { sentences.push(@absence(label, home)) }
   if @rivals.get(label) is some(shared) { sentences.push(shared_matches(finding, shared)) }
 
   if @slips.get(label) is some(slip) {
@@ -109,12 +125,45 @@ pub fn Trail.explain(self, finding: Finding, ruled_out: [Ruling]) -> Text {
     sentences.push("{@who_typed(earlier)} had it on {earlier.shelf} in an earlier count.")
   }
 
+  sentences.extend(@checks_of(label))
+  if finding.suggestion is some(near) {
+    for checked in @checks.get(near.label) else [] {
+      if checked.shelf == near.shelf { sentences.push(checked.text(near.label)) }
+    }
+  }
+
   for near in ruled_out {
     place = near.shelf.map(shelf => " on {shelf}") else ""
     sentences.push("A supervisor ruled out {near.label}{place}.")
   }
 
   sentences.join(" ")
+}
+
+pub fn Trail.explain_unknown(self, typed: Placed) -> Text {
+  (["Typed by {@who_typed(typed)}."] + @checks_of(typed.label)).join(" ")
+}
+
+// Whether an earlier count of the shelf has it, and the latest doesn't.
+fn Trail.is_replaced(self, typed: Placed) -> Bool {
+  (@replaced.get(typed.label) else []).has(typed)
+}
+
+// Whether the check took this label off its shelf's latest count.
+fn Trail.strikes_off(self, checked: Checked, label: Str) -> Bool {
+  not checked.is_there and not @is_replaced(Placed { label, shelf: checked.shelf })
+}
+
+fn Trail.checks_of(self, label: Str) -> List<Text> {
+  (@checks.get(label) else []).map(checked => {
+    if not @strikes_off(checked, label) { return checked.text(label) }
+    typed = Placed { label, shelf: checked.shelf }
+    "{@who_typed(typed)} typed it on {checked.shelf}. {checked.text(label)}"
+  })
+}
+
+fn Checked.text(self, label: Str) -> Text {
+  "{@by} checked {@shelf}, and {label} {if @is_there { "is" } else { "isn't" }} there."
 }
 
 fn Trail.sighting(self, typed: Placed, finding: Finding) -> Text {
@@ -133,11 +182,13 @@ fn Trail.suggestion(self, near: Placed) -> Text {
   }
 }
 
-fn Trail.absence(self, home: Str) -> Text {
+fn Trail.absence(self, label: Str, home: Str) -> Text {
   counters = @counters.get(home) else []
   kind = if counters.size > 1 { "recount" } else { "count" }
   hope = if @has_uncounted_shelf { " It may be on a shelf that hasn't been counted." } else { "" }
-  "It isn't in {counters.last() else ""}'s {kind} of {home}, or on any other counted shelf.{hope}"
+  is_struck_off = (@checks.get(label) else []).any(checked => @strikes_off(checked, label))
+  others = if is_struck_off { "" } else { ", or on any other counted shelf" }
+  "It isn't in {counters.last() else ""}'s {kind} of {home}{others}.{hope}"
 }
 
 fn shared_matches(finding: Finding, shared: Few) -> Text {
