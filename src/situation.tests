@@ -1,12 +1,14 @@
 // Plays random inventories on the real server, and compares them with a slow and obvious model.
+import calls { Seen }
 import server/scenarios
 import ../share/categories { Category }
 import ./assigning
+import ./checking
 import ./counting
 import ./ending { close_now }
 import ./main { play }
 import ./results { result_of }
-import ./room { open_room }
+import ./room { Room, counter, open_room }
 
 with scenarios
 
@@ -72,5 +74,103 @@ test "the results follow the latest count of each shelf, through any run of reco
     }
 
     expect labels[..homes.size].map(label => result_of(room, label).0) == expected
+  })
+}
+
+// ## With checks
+
+// A count, and then the answers that a supervisor tries to give for its shelf.
+data Round { sees: [Bool; 4], answers: [Bool?; 4] }
+type Rounds = List<Round> where it.size <= 3
+
+// What has been handed in for a shelf, and the answers that were taken since its latest count.
+data ShelfModel { name: Text, counts: List<[Bool; 4]> = [], answers: [Bool?; 4] = [none; 4] }
+
+// A recount had EV-3312 in place of an earlier count's EV-3321, which nobody has typed since.
+fn ShelfModel.is_confirmed_slip(self, label: Int) -> Bool {
+  label == 3 and List.filled_by(@counts.size, at => at).any(at => {
+    @counts[at][1]
+      and @counts[..at].any(sees => sees[3] and not sees[1])
+      and not @counts[at..].any(sees => sees[3])
+  })
+}
+
+fn ShelfModel.is_disputed(self, label: Int) -> Bool {
+  if @counts.size < 2 { return false }
+  in_earlier = @counts[..@counts.size - 1].any(sees => sees[label])
+  if @counts[@counts.size - 1][label] {
+    not in_earlier and homes.get(label) != @name
+  } else {
+    in_earlier and not @is_confirmed_slip(label)
+  }
+}
+
+fn ShelfModel.stands(self) -> Visit? {
+  var sees = copy try @counts.last()
+  for i, answer in @answers {
+    if answer is some(is_there) { sees[i] = is_there }
+  }
+
+  Visit { is_ann: false, is_first_shelf: @name == "A-1", sees, is_taken_back: false }
+}
+
+fn expect_as_modeled(room: Room, shelves: [ShelfModel]) {
+  all = room.admin.send(Server.results.of(1))
+  var disputes = List<(Text, Text, Bool?)>()
+  for shelf in shelves {
+    for i in [0, 1, 3, 2] {
+      if shelf.is_disputed(i) { disputes.push((shelf.name, labels[i], shelf.answers[i])) }
+    }
+  }
+
+  expect all.disputes.map(it => (it.shelf, it.label, it.answer?.is_there)) == disputes
+
+  standing = shelves.filter_map(shelf => shelf.stands())
+  for i, label in labels[..homes.size] {
+    result = all.packages.first_where(it => it.label == label) else panic("it has no result")
+    expect result.category == modeled(standing, i)
+    for shelf in shelves {
+      said = "checked {shelf.name}, and {label}"
+      expect result.explanation.contains("{said} is there.") == (shelf.answers[i] == true)
+      expect result.explanation.contains("{said} isn't there.") == (shelf.answers[i] == false)
+
+      // Whatever was checked, it isn't said to be absent from a count that has it.
+      if shelf.counts.last() is some(sees) and sees[i] {
+        expect not result.explanation.contains("any other counted shelf")
+        expect not result.explanation.contains("count of {shelf.name}")
+      }
+    }
+  }
+}
+
+test "disputes and results follow the rules, through any run of recounts and checks" (
+  on_a: Rounds,
+  on_b: Rounds,
+) {
+  set_time_limit(5m)
+  play(() => {
+    room = open_room()
+    counters = [copy room.ann, copy room.bo, counter("cy")]
+    var shelves = [ShelfModel { name: "A-1" }, ShelfModel { name: "B-1" }]
+    for turn, person in counters {
+      for at, rounds in [copy on_a, copy on_b] {
+        (round, name) = (rounds.get(turn) else continue, copy shelves[at].name)
+        typed = [0, 1, 2, 3].filter(i => round.sees[i]).map(i => copy labels[i])
+        room.count(person, name, typed.join(" "))
+        shelves[at] = ShelfModel { name, counts: shelves[at].counts + [round.sees] }
+        for i, answer in round.answers {
+          is_there = answer else continue
+          answering = Server.checking.answer(1, name, labels[i], Seen.of(turn + 1), is_there)
+          expect room.admin.post_call(answering).status()
+            == if shelves[at].is_disputed(i) { 200 } else { 400 }
+          if shelves[at].is_disputed(i) { shelves[at].answers[i] = is_there }
+        }
+
+        expect_as_modeled(room, shelves)
+      }
+    }
+
+    room.admin.send(Server.ending.abandon(1, "Out of time"))
+    expect_as_modeled(room, shelves)
   })
 }
