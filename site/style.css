@@ -78,6 +78,18 @@ dialog.in-cell { text-align: start; white-space: normal }
   .signatures span { flex: 1; padding-top: 0.25rem; border-top: 1px solid }
 }
 
+/* Disputes */
+.report .disputes li { grid-template-columns: 1fr 3fr 4fr 4fr }
+.disputes strong { overflow-wrap: anywhere }
+.check { display: grid; align-content: start; justify-items: start; gap: 0.3rem }
+.check small { display: block }
+.question { display: flex; flex-wrap: wrap; align-items: center; gap: 0.25rem 0.6rem; padding-block: 0.2rem 0.4rem }
+.paper-only { white-space: pre-wrap }
+
+@media screen {
+  .paper-only { display: none }
+}
+
 /* An inventory's shelves */
 .chips { display: flex; flex-wrap: wrap; gap: 0.35rem }
 .chips:empty { display: none }

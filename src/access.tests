@@ -5,7 +5,7 @@ import server/scenarios { TestClient, anonymous }
 import server/two_worlds
 import ./account { signed_in }
 import ./assigning
-import ./checking
+import ./checking { check }
 import ./counting
 import ./ending
 import ./importing
@@ -14,8 +14,9 @@ import ./main { play }
 import ./near_match { Placed }
 import ./people { id_of, invited }
 import ./register { Listed, details }
+import ./results
 import ./reviewing
-import ./room { Counter, counted_room, counter, odd_phone, open_room, stocked_room }
+import ./room { Counter, counted_room, counter, odd_phone, open_room, overlooked, stocked_room }
 import ./shelves
 import ./overview
 
@@ -187,6 +188,46 @@ test "nothing tells a supervisor which labels are on an unfinished sheet" {
   })
 }
 
+test "nothing tells a counter how a dispute on their shelf was answered" {
+  set_time_limit(5m)
+  two_worlds.run(play, worlds => {
+    scene = overlooked()
+    _ = worlds.secretly_either(
+      owner: scene.dana,
+      outsiders: [copy scene.cy.client, copy scene.room.ann.client, anonymous()],
+      () => scene.dana.post_call(Server.checking.answer(1, "A-1", "EV-5570", Seen.of(2), true)),
+      () => scene.dana.post_call(Server.checking.answer(1, "A-1", "EV-5570", Seen.of(2), false)),
+    )
+
+    scene.dana.send(Server.assigning.assign(1, "A-1", 3, scene.cy.id))
+    for outsider in [copy scene.cy.client, copy scene.room.ann.client, anonymous()] {
+      expect_no_supervising(outsider, scene.cy.id)
+    }
+
+    scene.cy.hand_in("A-1", "EV-5570")
+  })
+}
+
+test "whoever recounts a checked shelf is refused its disputes, and sees no sign of them"
+    with test_tabs {
+  play(() => {
+    scene = overlooked()
+    scene.dana.send(Server.assigning.assign(1, "A-1", 3, scene.cy.id))
+    cy = scene.cy.client
+    expect cy.post_call(Server.results.of(1)).status() == 403
+    expect cy.post_call(Server.checking.answer(1, "A-1", "EV-5570", Seen.of(2), true)).status()
+      == 403
+
+    tab = cy.open_tab(each("/", "/count/1/A-1"))
+    unanswered = tab.screen()
+    for is_there in [true, false] {
+      check(scene, "EV-5570", is_there)
+      tab.reload()
+      expect tab.screen() == unanswered and not tab.received_text().contains("EV-5570")
+    }
+  })
+}
+
 test "a counter can't tell a recount from a first count" {
   play(() => {
     room = open_room()
@@ -230,7 +271,7 @@ fn expect_no_supervising(outsider: TestClient, counter_id: Str) {
     outsider.post_call(Server.assigning.take_back(1, "A-1", counter_id)),
     outsider.post_call(Server.reviewing.set_note(1, "EV-8800", Edit.of("", "Hm"))),
     outsider.post_call(Server.reviewing.rule_out(1, "EV-3312", odd_phone)),
-    outsider.post_call(Server.checking.answer(1, "A-1", "EV-3321", Seen.of(2), true)),
+    outsider.post_call(Server.checking.answer(1, "A-1", "EV-5570", Seen.of(2), true)),
     outsider.post_call(Server.ending.close(1, Seen.of(0), "")),
     outsider.post_call(Server.ending.abandon(1, "Bored")),
     outsider.post_call(Server.people.withdraw(counter_id)),

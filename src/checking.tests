@@ -1,4 +1,5 @@
 import tasks
+import test_tabs { css, wait }
 import server/scenarios
 import ../share/categories { Category }
 import ./assigning
@@ -220,5 +221,59 @@ test "two supervisors who give the same answer at once log it once" {
 
     replies = simulate(only: [], () => tasks.map_index(2, i => people[i].post_call(answering)))
     expect replies.all(reply => reply.status() == 200) and logged_checks(scene).size == 1
+  })
+}
+
+// ## The page
+
+test "a supervisor answers from the list, which counts what's unanswered" with test_tabs {
+  play(() => {
+    tab = slip_in_recount().dana.open_tab("/inventories/1/check")
+    expect tab.is_visible("2 disputes, 2 unanswered")
+    tab.click("It isn't there: EV-1023 on A-1")
+    expect tab.texts(css(".check > div:first-child"))[0].starts_with("Not there Checked by dana on")
+    tab.click("It's there: EV-1023 on A-1")
+    expect tab.is_visible("2 disputes, 1 unanswered")
+    expect tab.texts(css(".check > div:first-child")) is [first, "Unanswered"]
+      and first.starts_with("There Checked by dana on Mar 1, 2027")
+    expect tab.texts(css(".check [aria-pressed=true]")) == ["It's there"]
+    expect tab.texts(css(".figure strong")) == ["4", "0", "1", "0", "0"]
+  })
+}
+
+test "a supervisor answers from a package's result, about its label or its suggestion"
+    with test_tabs {
+  play(() => {
+    tab = slip_in_recount().dana.open_tab("/inventories/1/results")
+    expect tab.texts(css(".question small")) == ["Is EV-1023 on A-1?", "Is EV-1029 on A-1?"]
+    tab.click("It's there: EV-1023 on A-1")
+    expect tab.texts(css(".question small")) == ["Is EV-1029 on A-1?", "Is EV-1023 on A-1?"]
+    tab.click("It isn't there: EV-1029 on A-1")
+    expect tab.texts(css(".figure strong")) == ["4", "0", "0", "1", "0"]
+  })
+}
+
+test "a supervisor answers from an unknown label's result" with test_tabs {
+  play(() => {
+    tab = trial("", "ZZ-77").dana.open_tab("/inventories/1/unknown")
+    tab.click("It's there: ZZ-77 on A-1")
+    expect tab.has_text(css("tbody"), "Typed by bo. dana checked A-1, and ZZ-77 is there.")
+    tab.click("It isn't there: ZZ-77 on A-1")
+    expect tab.is_visible("There are no unknown labels.")
+  })
+}
+
+test "an answer from a screen that was opened before a hand-in is refused, once" with test_tabs {
+  play(() => {
+    scene = overlooked()
+    check(scene, "EV-5570", true)
+    tab = scene.dana.open_tab(each("/inventories/1/check", "/inventories/1/results"))
+    scene.room.count(scene.cy, "A-1", "EV-1023 EV-8841")
+    wait(5s)
+    tab.click("It's there: EV-5570 on A-1")
+    expect answers(scene) == ["EV-5570 on A-1: unanswered"]
+    wait(5s)
+    tab.click("It's there: EV-5570 on A-1")
+    expect answers(scene) == ["EV-5570 on A-1: there"]
   })
 }

@@ -2,7 +2,8 @@
 import extra/data_table { DataTable, FilterOption, Query }
 import ../../share/categories { Category }
 import ../../share/names { Remarks }
-import ../../src/results
+import ../../src/results { Disputed, Result }
+import ./dispute_cells { Questions }
 import ./inventory_layout { InventoryLayout }
 import ./ordering { RecountButton }
 import ./result_cells { Explanation, Note, PackageName }
@@ -56,6 +57,9 @@ view ResultsScreen(
           if @all.is_open and row.may_rule_out and row.suggestion is some(near) {
             <RuleOutButton number={number} label={row.label} near={near}/>
           }
+          if @all.is_open {
+            <Questions number={number} rows={@all.disputes.filter(it => bears_on(it, row))}/>
+          }
         }
         "actions" => if @all.is_open {
           <Actions number={number} label={row.label} note={row.note} shelf={row.shelf_to_recount}/>
@@ -66,12 +70,17 @@ view ResultsScreen(
   </DataTable>
 }
 
+fn bears_on(dispute: Disputed, row: Result) -> Bool {
+  dispute.label == row.label
+    or (row.suggestion?.label == dispute.label and row.suggestion?.shelf == dispute.shelf)
+}
+
 view UnknownScreen(number: Int) at "/inventories/{number}/unknown" in InventoryLayout {
   live all = await Server.results.of(number)
   live columns = [
     data_table.column("label", "Label"),
     data_table.column("shelf", "Shelf", filter: true),
-    data_table.column("typed_by", "Typed by"),
+    data_table.column("typed_by", "Typed by", cell_class: "wrap"),
     data_table.column("note", "Note", sortable: false, cell_class: "wrap"),
     data_table.actions_column("Actions", width: 170),
   ]
@@ -85,6 +94,13 @@ view UnknownScreen(number: Int) at "/inventories/{number}/unknown" in InventoryL
     view cell(row, field) {
       match field {
         "label" => <span class="tag">{row.label}</span>
+        "typed_by" => {
+          disputes = @all.disputes.filter(it => it.label == row.label)
+          {if disputes.any(it => it.answer is not none) { row.explanation } else { row.typed_by }}
+          if @all.is_open {
+            <Questions number={number} rows={disputes.filter(it => it.shelf == row.shelf)}/>
+          }
+        }
         "note" => <Note text={row.note}/>
         "actions" => if @all.is_open {
           <Actions number={number} label={row.label} note={row.note} shelf={row.shelf}/>
