@@ -4,6 +4,7 @@ import tasks
 import test_tabs { css }
 import server/scenarios { TestClient, kill, start }
 import ./assigning
+import ./checking { check }
 import ./counting
 import ./inventories
 import ./main { main_with_renaming, play, test_settings }
@@ -11,7 +12,9 @@ import ./overview
 import ./people
 import ./register { listed }
 import ./results { result_of }
-import ./room { counted_room, open_room, room_with_one_label, stocked_room }
+import ./room {
+  counted_room, open_room, room_with_one_label, slip_in_recount, stocked_room, two_strays,
+}
 import ./shelves
 import ./reviewing
 
@@ -193,11 +196,12 @@ test "the question before closing gives each total in its place" with test_tabs 
 fn all_that_is_said(supervisor: TestClient) -> List<Text> {
   tab = supervisor.open_tab("/inventories/1")
   var said = List<Text>()
-  for screen in ["", "/results", "/unknown", "/shelves/A-1", "/report"] {
+  for screen in ["", "/results", "/unknown", "/shelves/A-1", "/report", "/check"] {
     tab.visit("/inventories/1{screen}")
     said.push(tab.texts(css("main"))[0])
   }
 
+  tab.click("Report")
   tab.click("Download CSV")
   said.push(tab.downloads()[0].text())
   tab.close()
@@ -221,6 +225,8 @@ test "a report keeps its words through changes to the register and to a counter"
 test "a report keeps its words when a later release would work out others" with test_tabs {
   scenarios.run(main_with_renaming, settings: test_settings().map(it => it[..]), () => {
     room = counted_room()
+    room.count(room.ann, "B-1", "EV-5500 EV-2200 OLD-98")
+    room.admin.send(Server.checking.answer(1, "B-1", "EV-6600", Seen.of(2), true))
     if each(true, false) {
       close_now(room.admin)
     } else {
@@ -248,6 +254,8 @@ test "the page puts the same words around a saved report" with test_tabs {
 
     room.count(room.bo, "A-1", "EV-3321 EV-4400")
     room.count(room.bo, "B-1", "EV-5500 EV-6600 EV-2200 EV-4400 OLD-98")
+    room.admin.send(Server.checking.answer(1, "A-1", "EV-3321", Seen.of(2), true))
+    room.admin.send(Server.checking.answer(1, "A-1", "OLD-97", Seen.of(2), false))
     room.admin.send(Server.ending.abandon(1, "Out of time"))
     tab = room.admin.open_tab("/inventories/1/report")
     tab.click("Download CSV")
@@ -263,7 +271,8 @@ test "the page puts the same words around a saved report" with test_tabs {
     ]
 
     all = room.admin.send(Server.results.of(1))
-    why = all.packages.map(it => it.explanation)
+    (why, who) = (all.packages.map(it => it.explanation), all.disputes.map(it => it.explanation))
+    checked = "Checked by Admin on Mar 1, 2027, 9:00 AM"
     expect tab.texts(css(".report h2, .report li")) == [
       "Missing (1)",
       "EV-1100 Folding knife · CR-7 Registered on A-1 {why[0]}",
@@ -279,6 +288,10 @@ test "the page puts the same words around a saved report" with test_tabs {
       "OLD-98 Seen on B-1 {all.unknown[0].explanation}",
       "Other notes (1)",
       "OLD-97 Listed as unknown earlier Note: Ask Li.",
+      "Disputes (3)",
+      "A-1 EV-1100 Folding knife · CR-7 {who[0]} Registered on A-1 Unanswered",
+      "A-1 EV-3321 {who[1]} Not registered There {checked}",
+      "A-1 OLD-97 {who[2]} Not registered Not there {checked}",
       "Who counted",
       "A-1 4 registered ann (2), then bo (2) ann: It's dark.",
       "B-1 2 registered bo (5)",
@@ -296,6 +309,68 @@ test "the page puts the same words around a saved report" with test_tabs {
       "EV-7700|Revolver|CR-11|Vault|Not counted yet||Ask Li.",
       "OLD-98|||B-1|Unknown label|{all.unknown[0].explanation}|",
       "OLD-97||||Listed as unknown earlier||Ask Li.",
+      "EV-1100|Folding knife|CR-7|A-1|Dispute: Unanswered|{who[0]} Registered on A-1.|",
+      "EV-3321|||A-1|Dispute: There|{who[1]} Not registered. {checked}.|",
+      "OLD-97|||A-1|Dispute: Not there|{who[2]} Not registered. {checked}.|",
     ]
+  })
+}
+
+// ## Disputes
+
+test "closing counts the unanswered disputes, and fixes each with its answer" with test_tabs {
+  play(() => {
+    scene = slip_in_recount()
+    seen = Seen.of(scene.dana.send(Server.overview.of(1)).revision)
+    check(scene, "EV-1023", true)
+    expect scene.dana.send(Server.ending.close(1, seen, "")) fails e
+      and e.message.starts_with("The inventory has just changed.")
+
+    tab = scene.dana.open_tab("/inventories/1/report")
+    tab.click("Close inventory")
+    expect tab.has_text(css("dialog"), "1 dispute is unanswered")
+    tab.click("Close it")
+    expect tab.texts(css(".figure strong")) == ["4", "0", "1", "0", "0"]
+    expect tab.texts(css(".report > p"))
+      == ["1 package rests on a check, without which it would be neither found nor misplaced."]
+
+    checked = "Checked by dana on Mar 1, 2027, 9:00 AM"
+    expect tab.texts(css(".disputes li")) == [
+      "A-1 EV-1023 Typed by ann, but not by bo. Registered on A-1 There {checked}",
+      "A-1 EV-1029 Typed by bo, but not by ann. Not registered Unanswered",
+    ]
+
+    tab.click("Download CSV")
+    expect csv.rows(tab.downloads()[0].text(), ',')[6..].map(cells => cells.join("|")) == [
+      "EV-1023|||A-1|Dispute: There|Typed by ann, but not by bo. Registered on A-1. {checked}.|",
+      "EV-1029|||A-1|Dispute: Unanswered|Typed by bo, but not by ann. Not registered.|",
+    ]
+
+    tab.close()
+    on_closing = all_that_is_said(scene.dana)
+    expect not on_closing.any(screen => screen.contains("It's there"))
+    kill()
+    start([])
+    expect check(scene, "EV-1029", true) fails e and e.message == "That inventory has ended."
+    expect all_that_is_said(scene.dana) == on_closing
+  })
+}
+
+test "a package rests on a check only if no latest count has it" {
+  play(() => {
+    scene = two_strays()
+    scene.room.count(scene.room.ann, "B-1", "EV-1023 EV-3306")
+    scene.room.count(scene.cy, "A-1", "EV-8841")
+    check(scene, "ZZ-77", true)
+    check(scene, "EV-3306", true)
+    check(scene, "EV-1023", true)
+    check(scene, "EV-1023", each(true, false), shelf: "B-1")
+    expect scene.dana.send(Server.results.of(1)).reliance
+      == "No found or misplaced package rests on a check."
+
+    check(scene, "EV-5570", true)
+    scene.room.count(scene.room.bo, "B-1", "EV-1023")
+    expect scene.dana.send(Server.results.of(1)).reliance
+      == "2 packages rest on a check, without which they would be neither found nor misplaced."
   })
 }

@@ -38,6 +38,7 @@ pub data Overview {
   tally: Tally,
   unknown: Int,
   shelves: List<ShelfProgress>,
+  unanswered_disputes: Int = 0,
 }
 
 // An inventory that has ended is sent just as it was saved.
@@ -82,6 +83,7 @@ pub fn work_out(db: State, staff: Staff, inventory: Int) -> Overview {
     tally: Tally(findings),
     unknown: unknown.size,
     shelves,
+    unanswered_disputes: now.disputes.count(dispute => dispute.check is none),
   }
 }
 

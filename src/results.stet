@@ -49,13 +49,14 @@ pub data Disputed {
   answer: Answer?,
 }
 
-// The worst results come first.
+// The worst results come first. `reliance` says how many rest on a check, if there are disputes.
 pub data Results {
   is_open: Bool,
   packages: List<Result>,
   unknown: List<Unknown>,
   other_notes: List<OtherNote>,
   disputes: List<Disputed> = [],
+  reliance: Text = "",
 }
 
 pub Result is fields.Fields
@@ -109,7 +110,19 @@ pub fn work_out(db: State, staff: Staff, inventory: Int) -> Results {
       .map(it => OtherNote { label: it.label, note: it.note })
       .sorted_by(it => copy it.label),
     disputes: disputed_in(db, now, evidence),
+    reliance: if now.disputes.is_empty() {
+      ""
+    } else {
+      reliance(now.comparison.findings, evidence)
+    },
   }
+}
+
+fn reliance(findings: [Finding], evidence: Trail) -> Text {
+  count = findings.count(finding => evidence.rests_on_check(finding))
+  if count == 0 { return "No found or misplaced package rests on a check." }
+  (subject, pronoun) = if count == 1 { ("package rests", "it") } else { ("packages rest", "they") }
+  "{count.with_commas()} {subject} on a check, without which {pronoun} would be neither found nor misplaced."
 }
 
 fn disputed_in(db: State, now: Situation, evidence: Trail) -> List<Disputed> {

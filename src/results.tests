@@ -133,10 +133,11 @@ test "the report has what needs attention, and its spreadsheet has everything" w
       "Misplaced (1)",
       "Found, with remarks (1)",
       "Unknown labels (3)",
+      "Disputes (1)",
       "Who counted",
     ]
     expect tab.texts(css(".report .tag"))
-      == ["EV-4400", "EV-2200", "EV-3312", "=SUM(1)", "OLD-98", "OLD-99"]
+      == ["EV-4400", "EV-2200", "EV-3312", "=SUM(1)", "OLD-98", "OLD-99", "=SUM(1)"]
     expect tab.texts(css(".who-counted span:last-of-type"))
       == ["ann (2), then bo (3)", "bo (5)", "ann (1)"]
 
@@ -148,9 +149,10 @@ test "the report has what needs attention, and its spreadsheet has everything" w
     tab.click("Download CSV")
     file = copy tab.downloads()[0]
     rows = csv.rows(file.text(), ',')
-    expect file.name == "inventory-1-open.csv" and rows.size == 1 + 7 + 3
+    expect file.name == "inventory-1-open.csv" and rows.size == 1 + 7 + 3 + 1
     expect rows[2] == ["EV-2200", "Wallet", "CR-7", "A-1", "Misplaced", "bo found it on B-1.", ""]
     expect rows[8] == ["'=SUM(1)", "", "", "A-1", "Unknown label", "Typed by bo.", ""]
+    expect rows[11][..5] == ["'=SUM(1)", "", "", "A-1", "Dispute: Unanswered"]
   })
 }
 

@@ -173,7 +173,9 @@ test "a note whose label has gone can be removed from the draft report" with tes
     tab.click("Note on OLD-98")
     tab.type(css("textarea"), "")
     tab.click("Save")
-    expect not tab.is_visible("OLD-98")
+    expect not tab.is_visible("Other notes (1)")
+    expect tab.count(css(".tag", text: "OLD-98"))
+      == tab.count(css(".disputes .tag", text: "OLD-98"))
   })
 }
 

@@ -114,6 +114,8 @@ fn ShelfModel.stands(self) -> Visit? {
   Visit { is_ann: false, is_first_shelf: @name == "A-1", sees, is_taken_back: false }
 }
 
+fn is_seen(category: Category) -> Bool { category is :found | :misplaced }
+
 fn expect_as_modeled(room: Room, shelves: [ShelfModel]) {
   all = room.admin.send(Server.results.of(1))
   var disputes = List<(Text, Text, Bool?)>()
@@ -126,6 +128,12 @@ fn expect_as_modeled(room: Room, shelves: [ShelfModel]) {
   expect all.disputes.map(it => (it.shelf, it.label, it.answer?.is_there)) == disputes
 
   standing = shelves.filter_map(shelf => shelf.stands())
+  unchecked = shelves.filter_map(shelf => ShelfModel { ..shelf, answers: [none; 4] }.stands())
+  resting =
+    [0, 1, 2].count(i => is_seen(modeled(standing, i)) and not is_seen(modeled(unchecked, i)))
+  expect disputes.is_empty()
+    or all.reliance.starts_with(if resting == 0 { "No " } else { "{resting} " })
+
   for i, label in labels[..homes.size] {
     result = all.packages.first_where(it => it.label == label) else panic("it has no result")
     expect result.category == modeled(standing, i)

@@ -154,6 +154,19 @@ fn Trail.strikes_off(self, checked: Checked, label: Str) -> Bool {
   not checked.is_there and not @is_replaced(Placed { label, shelf: checked.shelf })
 }
 
+fn Trail.is_struck_off(self, label: Str) -> Bool {
+  (@checks.get(label) else []).any(checked => @strikes_off(checked, label))
+}
+
+// Whether the package is found or misplaced, though no shelf's latest count has it.
+pub fn Trail.rests_on_check(self, finding: Finding) -> Bool {
+  label = finding.package.label
+  if finding.category is not (:found | :misplaced) or not @checks.has(label) { return false }
+  var shelves = copy finding.elsewhere
+  if finding.category is :found { shelves.push(finding.package.shelf) }
+  shelves.all(shelf => @is_replaced(Placed { label, shelf })) and not @is_struck_off(label)
+}
+
 fn Trail.checks_of(self, label: Str) -> List<Text> {
   (@checks.get(label) else []).map(checked => {
     if not @strikes_off(checked, label) { return checked.text(label) }
@@ -186,8 +199,7 @@ fn Trail.absence(self, label: Str, home: Str) -> Text {
   counters = @counters.get(home) else []
   kind = if counters.size > 1 { "recount" } else { "count" }
   hope = if @has_uncounted_shelf { " It may be on a shelf that hasn't been counted." } else { "" }
-  is_struck_off = (@checks.get(label) else []).any(checked => @strikes_off(checked, label))
-  others = if is_struck_off { "" } else { ", or on any other counted shelf" }
+  others = if @is_struck_off(label) { "" } else { ", or on any other counted shelf" }
   "It isn't in {counters.last() else ""}'s {kind} of {home}{others}.{hope}"
 }
 

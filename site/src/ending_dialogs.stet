@@ -30,6 +30,12 @@ pub view CloseDialog(summary: Overview, on.close) {
             "A near match that no recount has confirmed stays in doubt, and isn't reported as found."
           </p>
         }
+        if summary.unanswered_disputes > 0 {
+          <p class="alert warning">
+            "{summary.unanswered_disputes.with_noun("dispute is", "disputes are")} unanswered, "
+            "which leaves the latest count standing."
+          </p>
+        }
         <label>"Closing remarks" <textarea name="remarks"></textarea></label>
       } else {
         <p class="alert warning">

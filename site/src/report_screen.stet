@@ -4,7 +4,8 @@ import icons { Icon }
 import ../../share/categories { Category }
 import ../../src/overview { ShelfProgress }
 import ../../src/records { Status }
-import ../../src/results { OtherNote, Result, Results, Unknown }
+import ../../src/results { Disputed, OtherNote, Result, Results, Unknown }
+import ./dispute_cells { DisputeCells, registration, signature, verdict }
 import ./inventory_layout { InventoryLayout }
 import ./result_cells { Explanation, Note, PackageName }
 import ./review_controls { NoteButton }
@@ -41,6 +42,9 @@ view ReportScreen(number: Int) at "/inventories/{number}/report" in InventoryLay
   if not @all.unknown.is_empty() { <UnknownSection rows={@all.unknown}/> }
   if not @all.other_notes.is_empty() {
     <OtherNotesSection number={number} rows={@all.other_notes} is_open={@all.is_open}/>
+  }
+  if not @all.disputes.is_empty() {
+    <DisputesSection number={number} rows={@all.disputes} reliance={@all.reliance}/>
   }
   <CountersSection shelves={@summary.shelves}/>
   <div class="signatures"><span>"Supervisor"</span><span>"Witness"</span><span>"Date"</span></div>
@@ -102,6 +106,18 @@ view OtherNotesSection(number: Int, rows: List<OtherNote>, is_open: Bool) {
 
 const once_unknown = "Listed as unknown earlier"
 
+view DisputesSection(number: Int, rows: List<Disputed>, reliance: Str) {
+  <section class="report">
+    <h2>"Disputes ({rows.size})"</h2>
+    <p>{reliance}</p>
+    <ul class="disputes">
+      for row in rows key (row.shelf, row.label) {
+        <li><DisputeCells number={number} row={row} may_answer={false}/></li>
+      }
+    </ul>
+  </section>
+}
+
 view CountersSection(shelves: List<ShelfProgress>) {
   <section class="report">
     <h2>"Who counted"</h2>
@@ -145,6 +161,20 @@ fn download(number: Int, status: Status, all: Results) {
 
   for it in all.other_notes {
     sheet.write_row([it.label, "", "", "", once_unknown, "", it.note])
+  }
+
+  for it in all.disputes {
+    checked = it.answer.map(answer => " {signature(answer)}.") else ""
+    why = "{it.explanation} {registration(it)}.{checked}"
+    sheet.write_row([
+      it.label,
+      it.description,
+      it.case_number,
+      it.shelf,
+      "Dispute: {verdict(it)}",
+      why,
+      "",
+    ])
   }
 
   // Excel needs the byte-order mark to read accents.
