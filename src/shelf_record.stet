@@ -14,7 +14,7 @@ pub data HandIn { key counter_id: Text, counter: Text, handed_in_at: Moment, rem
 pub data Line { key label: Text, description: Text, home: Text?, typed_in: List<Bool> }
 
 // The counts are from first to last. The lines on which they or the register disagree come first.
-pub data ShelfRecord { counts: List<HandIn>, lines: List<Line> }
+pub data ShelfRecord { counts: List<HandIn>, lines: List<Line>, check_count: Int }
 
 pub Line is fields.Fields
 
@@ -37,7 +37,11 @@ export query of(staff: Staff, db: State, inventory: Int, shelf: Text) -> ShelfRe
   lines.sort_by(line => line.home == shelf and not line.typed_in.has(false))
   saved = access.final_overview(db, staff, inventory)?.shelves else []
   saved_names = Map.of(saved.flat_map(it => it.turns), turn => (turn.counter_id, turn.counter))
-  ShelfRecord { counts: turns.filter_map(turn => hand_in_of(db, saved_names, turn)), lines }
+  ShelfRecord {
+    counts: turns.filter_map(turn => hand_in_of(db, saved_names, turn)),
+    lines,
+    check_count: now.disputes.count(it => it.shelf == shelf and it.check is not none),
+  }
 }
 
 fn hand_in_of(db: State, saved_names: Map<Text, Text>, turn: Turn) -> HandIn? {

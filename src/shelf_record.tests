@@ -1,9 +1,10 @@
 import test_tabs { css }
 import server/scenarios
 import ./assigning
+import ./checking { check }
 import ./counting
 import ./main { play }
-import ./room { counted_room }
+import ./room { counted_room, slip_in_recount }
 
 with scenarios
 
@@ -35,5 +36,19 @@ test "a supervisor can't read a sheet before it's handed in" {
     room.bo.client.send(Server.counting.add_label(1, "Vault", "X1"))
     record = room.admin.send(Server.shelf_record.of(1, "Vault"))
     expect record.counts.size == 1 and record.lines.map(line => line.label) == ["EV-7700"]
+  })
+}
+
+test "a check is mentioned beside the count that it amends, and changes no sheet" with test_tabs {
+  play(() => {
+    scene = slip_in_recount()
+    as_typed = scene.dana.send(Server.shelf_record.of(1, "A-1")).lines
+    check(scene, "EV-1023", true)
+    expect scene.dana.send(Server.shelf_record.of(1, "A-1")).lines == as_typed
+    tab = scene.dana.open_tab("/inventories/1/shelves/A-1")
+    expect tab.texts(css(".hand-ins .badge"))
+      == ["Replaced by a recount", "This count stands, with 1 check"]
+    tab.visit("/inventories/1/shelves/B-1")
+    expect tab.texts(css(".hand-ins .badge")) == ["This count stands"]
   })
 }

@@ -23,13 +23,16 @@ view ShelfRecordScreen(
   }
   <ul class="list hand-ins">
     for i, count in @record.counts {
-      <HandInRow count={count} stands={i == @record.counts.size - 1}/>
+      <HandInRow count={count} stands={i == @record.counts.size - 1} check_count={@record.check_count}/>
     }
   </ul>
   <SideBySide shelf={shelf} record={@record}/>
 }
 
-view HandInRow(count: HandIn, stands: Bool) {
+view HandInRow(count: HandIn, stands: Bool, check_count: Int) {
+  live amendment =
+    if check_count == 0 { "" } else { ", with {check_count.with_noun("check", "checks")}" }
+
   <li>
     <div>
       {count.counter}
@@ -37,7 +40,7 @@ view HandInRow(count: HandIn, stands: Bool) {
       if not count.remarks.is_blank() { <q class="remarks">{count.remarks}</q> }
     </div>
     <span class="badge" class.primary={stands}>
-      {if stands { "This count stands" } else { "Replaced by a recount" }}
+      {if stands { "This count stands{@amendment}" } else { "Replaced by a recount" }}
     </span>
   </li>
 }
