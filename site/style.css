@@ -69,6 +69,7 @@ dialog.in-cell { text-align: start; white-space: normal }
 .signatures { display: none }
 
 @media screen and (max-width: 40rem) {
+  .sections { gap: 0.8rem }
   .report ul:not(.who-counted) li { grid-template-columns: 1fr }
 }
 
@@ -80,6 +81,7 @@ dialog.in-cell { text-align: start; white-space: normal }
 
 /* Disputes */
 .report .disputes li { grid-template-columns: 1fr 3fr 4fr 4fr }
+.disputes li + li { border-top: 1px solid var(--border) }
 .disputes strong { overflow-wrap: anywhere }
 .check { display: grid; align-content: start; justify-items: start; gap: 0.3rem }
 .check small { display: block }
