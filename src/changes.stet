@@ -137,21 +137,41 @@ pub fn checks_only_open_inventory(before: State, after: State, by_supervisor: Bo
 pub fn checks_only_where_counts_differ(before: State, after: State) -> Bool {
   after.checks.all_changes(before.checks, (key, _, new_row) => {
     stored = new_row else return true
-    may_check(before, key.0, key.1, key.2, opened(stored).label)
+    is_latest_turn(before, key.0, key.1, key.2)
+      and counts_differ(before, key.0, key.1, opened(stored).label)
   })
 }
 
-fn may_check(db: State, inventory: Int, shelf: Str, turn: Int, label: Str) -> Bool {
-  claim result
-    == (standing.is_latest_turn(db, inventory, shelf, turn)
-      and standing.counts_differ(db, inventory, shelf, label))
+fn is_latest_turn(db: State, inventory: Int, shelf: Str, turn: Int) -> Bool {
+  claim result == standing.is_latest_turn(db, inventory, shelf, turn)
+
+  ids = counters_of(db, inventory, shelf)
+  ids.any(id => turn_of(db, (inventory, shelf, id)) == turn)
+    and ids.all(id => turn_of(db, (inventory, shelf, id)) is some(other) and other <= turn)
+}
+
+fn turn_of(db: State, key: SheetKey) -> Int? { db.sheets.get(key)?.turn }
+
+fn counts_differ(db: State, inventory: Int, shelf: Str, label: Str) -> Bool {
+  claim result == standing.counts_differ(db, inventory, shelf, label)
+
+  ids = counters_of(db, inventory, shelf)
+  ids.any(id => has_typed(db, (inventory, shelf, id), label))
+    and ids.any(id => not has_typed(db, (inventory, shelf, id), label))
+}
+
+// The ids of those who have handed in a count of the shelf.
+fn counters_of(db: State, inventory: Int, shelf: Str) -> List<Text> {
+  claim every id: Text {
+    result.has(id) == (standing.handed_in(db, inventory, shelf, id) is not none)
+  }
 
   sheets = db.sheets.all().under((inventory, shelf)).to_list()
-  counts = sheets.filter(((_, sheet)) => sheet.handed_in_at is not none)
-  counts.any(((_, sheet)) => sheet.turn == turn)
-    and counts.all(((_, sheet)) => sheet.turn <= turn)
-    and counts.any(((key, _)) => has_typed(db, key, label))
-    and counts.any(((key, _)) => not has_typed(db, key, label))
+  prove every (key, sheet) in sheets {
+    key.0 == inventory and key.1 == shelf and db.sheets.row(key) == sheet
+  }
+
+  sheets.filter(((_, sheet)) => sheet.handed_in_at is not none).map(((key, _)) => key.2)
 }
 
 pub fn checks_without_counting(before: State, after: State) -> Bool {

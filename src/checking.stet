@@ -5,6 +5,7 @@ import ./access
 import ./history
 import ./records { Check }
 import ./situation
+import ./standing
 import ./state { State }
 
 // `seen_turn` is that of the latest count of the shelf that the supervisor knows of.
@@ -18,14 +19,23 @@ export mutation answer(
   seen_turn: Seen<Int>,
   is_there: Bool,
 ) {
+  // An answer is only taken from someone who knows of the latest count.
+  claim if succeeds {
+    standing.is_latest_turn(old db, inventory, shelf, seen_turn.value)
+  }
+
   access.check_open(db, inventory)
   turn = situation.latest_turn(access.turns(db, staff, inventory, shelf))
   seen_turn.check_unchanged(
     turn,
     message: "{shelf} has been counted again. Look before you answer.",
   )
-  disputes = situation.load(db, staff, inventory).disputes
-  dispute = disputes.first_where(it => it.shelf == shelf and it.label == label)
+  prove if standing.counts_differ(db, inventory, shelf, label) {
+    standing.is_latest_turn(db, inventory, shelf, turn)
+  }
+
+  disputes = situation.disputes_on(db, staff, inventory, shelf)
+  dispute = disputes.first_where(it => it.label == label)
     else fail calls.invalid("{label} isn't in dispute on {shelf}.")
   if dispute.check?.is_there == is_there { return }
 

@@ -13,20 +13,64 @@ pub type Homes = Map<Text, Text>
 
 // `counts` are one shelf's, from first to last. The disputes are in the order of their labels.
 pub fn among(counts: [Count], checks: [Check], homes: Homes, ruled_out: RuledOut) -> List<Dispute> {
+  claim every it in result { differ_on(counts, it.label) }
+
   if counts.size < 2 { return [] }
-  latest = counts[counts.size - 1]
-  in_earlier = Set.of(counts[..counts.size - 1].flat_map(count => count.labels))
-  (in_latest, slips) = (Set.of(latest.labels), settled_slips(counts, homes, ruled_out))
+  (earlier, latest) = (counts[..counts.size - 1], counts[counts.size - 1])
   answers = Map.of(checks, check => (check.label, check))
 
   // A ruling can change which labels pair up as slips, and mustn't hide an answer that stands.
-  dropped = in_earlier.keys()
-    .filter(label => not in_latest.has(label) and (not slips.has(label) or answers.has(label)))
+  var slips = settled_slips(counts, homes, ruled_out)
+  for check in checks { _ = slips.swap_remove(check.label) }
+
+  labels = labels_in_dispute(earlier, latest, homes, slips)
+  prove every label in labels { differ_on(counts, label) }
+  labels.map(label => Dispute { label, shelf: latest.shelf, check: answers.get(label) })
+}
+
+pub spec fn differ_on(counts: [Count], label: Str) -> Bool {
+  is_typed = any count in counts { count.labels.has(label) }
+  is_typed and any count in counts { not count.labels.has(label) }
+}
+
+fn labels_in_dispute(
+  earlier: [Count],
+  latest: Count,
+  homes: Homes,
+  slips: Set<Text>,
+) -> List<Text> {
+  claim every label: Text {
+    was_typed = any count in earlier { count.labels.has(label) }
+    result.has(label)
+      == if latest.labels.has(label) {
+        not was_typed and homes.get(label) != latest.shelf
+      } else {
+        was_typed and not slips.has(label)
+      }
+  }
+
+  (in_earlier, in_latest) = (Set.of(earlier.flat_map(count => count.labels)), Set.of(latest.labels))
+  dropped = in_earlier.keys().filter(label => not in_latest.has(label) and not slips.has(label))
   strays =
     latest.labels.filter(label => not in_earlier.has(label) and homes.get(label) != latest.shelf)
-  var labels = dropped + strays
-  text_order.sort_by(edit labels, label => label)
-  labels.map(label => Dispute { label, shelf: latest.shelf, check: answers.get(label) })
+  prove every label: Text {
+    in_earlier.has(label) == any count in earlier { count.labels.has(label) }
+  }
+
+  prove every label: Text {
+    dropped.has(label)
+      == (in_earlier.has(label) and not in_latest.has(label) and not slips.has(label))
+  }
+
+  in_order(dropped + strays)
+}
+
+fn in_order(take labels: List<Text>) -> List<Text> {
+  claim every label: Text { result.has(label) == labels.has(label) }
+
+  var sorted = labels
+  text_order.sort_by(edit sorted, label => label)
+  sorted
 }
 
 // `typed` has every label that any counter has handed in for the shelf.

@@ -1,8 +1,10 @@
 // Gathers what a supervisor's screens need to know about one inventory.
+part proofs/situation
+
 import server/backend { Staff }
 import ./access { Turn }
 import ./compare { Comparison }
-import ./disputes { Dispute }
+import ./disputes { Dispute, Homes }
 import ./near_match { RuledOut }
 import ./records { Package }
 import ./sightings { Count }
@@ -22,6 +24,7 @@ pub fn load(db: State, staff: Staff, inventory: Int) -> Situation {
 
   claim if succeeds and db.reports.row(inventory) is some(stored) {
     standing.inside(stored)?.comparison == result.comparison
+      and standing.inside(stored)?.disputes == result.disputes
   }
 
   claim if succeeds {
@@ -45,11 +48,11 @@ pub fn load(db: State, staff: Staff, inventory: Int) -> Situation {
   register = access.packages_in_order(db, staff)
   counts = standing_counts(db, staff, inventory, turns)
   ruled_out = ruled_out_in(db, staff, inventory)
-  Situation {
-    comparison: compare.compare(register, counts, ruled_out),
-    disputes: disputes_in(db, staff, inventory, turns, register, ruled_out),
-    turns,
-  }
+  comparison = compare.compare(register, counts, ruled_out)
+  homes = homes_in(register)
+  by_shelf =
+    turns.map((shelf, all) => disputes_among(db, staff, inventory, shelf, all, homes, ruled_out))
+  Situation { turns, comparison, disputes: by_shelf.flat_map(on_shelf => on_shelf) }
 }
 
 fn standing_counts(
@@ -58,6 +61,13 @@ fn standing_counts(
   inventory: Int,
   turns: Map<Text, List<Turn>>,
 ) -> List<Count> {
+  proved require every shelf, all in turns {
+    standing.has_shelf(db, shelf) and access.are_turns(all, db, inventory, shelf)
+  }
+
+  proved require every (_, shelf) in db.shelves.entries() { turns.has(shelf) }
+  claim standing.are_standing(result, db, inventory)
+
   turns
     .map((shelf, all) => standing_count(db, staff, inventory, shelf, all))
     .filter_map(count => count)
@@ -65,27 +75,54 @@ fn standing_counts(
 
 // A recount takes the place of the counts before it, and of their checks.
 fn standing_count(db: State, staff: Staff, inventory: Int, shelf: Str, turns: [Turn]) -> Count? {
+  proved require access.are_turns(turns, db, inventory, shelf)
+  claim match result {
+    some(count) => count.shelf == shelf and standing.is_standing(count, db, inventory)
+    none => every id: Text { standing.handed_in(db, inventory, shelf, id) is none }
+  }
+
   latest = try count_in(shelf, try turns.last_where(turn => turn.handed_in is not none))
   checks = access.checks(db, staff, inventory, shelf, latest_turn(turns))
   if checks.is_empty() { return latest }
-  disputes.amended(latest, counts_among(shelf, turns).flat_map(count => count.labels), checks)
+  counts = counts_among(shelf, turns)
+  proof counts_are_handed_in(counts, turns, db, inventory, shelf)
+  typed = counts.flat_map(count => count.labels)
+  prove every label: Text {
+    typed.has(label) == standing.has_anyone_typed(db, inventory, shelf, label)
+  }
+
+  disputes.amended(latest, typed, checks)
 }
 
-fn disputes_in(
+// One shelf's disputes in the open inventory, without the work of comparing the whole room.
+pub fn disputes_on(db: State, staff: Staff, inventory: Int, shelf: Str) -> List<Dispute> {
+  claim every it in result { standing.counts_differ(db, inventory, shelf, it.label) }
+
+  turns = access.turns(db, staff, inventory, shelf)
+  homes = homes_in(access.packages(db, staff).values())
+  disputes_among(db, staff, inventory, shelf, turns, homes, ruled_out_in(db, staff, inventory))
+}
+
+fn disputes_among(
   db: State,
   staff: Staff,
   inventory: Int,
-  turns: Map<Text, List<Turn>>,
-  register: [Package],
+  shelf: Str,
+  turns: [Turn],
+  homes: Homes,
   ruled_out: RuledOut,
 ) -> List<Dispute> {
-  homes = Map.of(register, package => (Text(package.label), Text(package.shelf)))
-  by_shelf = turns.map((shelf, all) => {
-    checks = access.checks(db, staff, inventory, shelf, latest_turn(all))
-    disputes.among(counts_among(shelf, all), checks, homes, ruled_out)
-  })
+  proved require access.are_turns(turns, db, inventory, shelf)
+  claim every it in result { standing.counts_differ(db, inventory, shelf, it.label) }
 
-  by_shelf.flat_map(on_shelf => on_shelf)
+  checks = access.checks(db, staff, inventory, shelf, latest_turn(turns))
+  counts = counts_among(shelf, turns)
+  proof counts_are_handed_in(counts, turns, db, inventory, shelf)
+  disputes.among(counts, checks, homes, ruled_out)
+}
+
+fn homes_in(register: [Package]) -> Homes {
+  Map.of(register, package => (Text(package.label), Text(package.shelf)))
 }
 
 pub fn ruled_out_in(db: State, staff: Staff, inventory: Int) -> RuledOut {

@@ -1,7 +1,7 @@
 // What the saved rows say about an inventory, in the terms that meaning.stet uses. Only proofs use
 // these.
 import server/private_rows { Private }
-import ./compare { Comparison }
+import ./compare { Comparison, Finding }
 import ./meaning
 import ./near_match { RuledOut, Ruling }
 import ./records { Check, LabelHash, Package, Review, Sheet }
@@ -164,5 +164,38 @@ pub spec fn is_ruled_out(ruled_out: RuledOut, db: State, inventory: Int) -> Bool
 pub spec fn has_review(db: State, inventory: Int, review: Review) -> Bool {
   any hash: LabelHash {
     db.reviews.row((inventory, hash)) is some(stored) and inside(stored) == review
+  }
+}
+
+// Whatever a supervisor has checked, a package is only accounted for by a label that a counter
+// handed in for that shelf. `is_current` says that these conditions hold of each result.
+pub proof fn checks_invent_nothing(
+  finding: Finding,
+  counts: [Count],
+  ruled_out: RuledOut,
+  db: State,
+  inventory: Int,
+) {
+  require are_standing(counts, db, inventory), meaning.is_right(finding, counts, ruled_out)
+
+  spec label = finding.package.label
+  claim if finding.category is :found {
+    has_anyone_typed(db, inventory, finding.package.shelf, label)
+  }
+
+  claim if finding.category is :misplaced { not finding.elsewhere.is_empty() }
+  claim every shelf in finding.elsewhere { has_anyone_typed(db, inventory, shelf, label) }
+  claim if finding.suggestion is some(near) {
+    has_anyone_typed(db, inventory, near.shelf, near.label)
+  }
+
+  prove every count in counts {
+    every typed in count.labels { has_anyone_typed(db, inventory, count.shelf, typed) }
+  }
+
+  prove every count in counts {
+    if finding.category is :misplaced and count.labels.has(label) {
+      finding.elsewhere.has(count.shelf)
+    }
   }
 }

@@ -23,15 +23,22 @@ view ShelfRecordScreen(
   }
   <ul class="list hand-ins">
     for i, count in @record.counts {
-      <HandInRow count={count} stands={i == @record.counts.size - 1} check_count={@record.check_count}/>
+      <HandInRow
+        count={count}
+        stands={i == @record.counts.size - 1}
+        check_count={@record.check_count}
+      />
     }
   </ul>
   <SideBySide shelf={shelf} record={@record}/>
 }
 
 view HandInRow(count: HandIn, stands: Bool, check_count: Int) {
-  live amendment =
-    if check_count == 0 { "" } else { ", with {check_count.with_noun("check", "checks")}" }
+  live amendment = if check_count == 0 {
+    ""
+  } else {
+    ", with {check_count.with_noun("check", "checks")}"
+  }
 
   <li>
     <div>
