@@ -54,16 +54,24 @@ def label(shelf, position):
     return f"EV-{shelf * PER_SHELF + position:06}"
 
 
-def invite_counter(admin):
-    admin.call("people/invite", name="Ann", email="ann@example.com", role="counter")
-    code = wait_for(lambda: re.search(r"/reset#([\w-]+)", LOG.read_text()))[1]
+def invite_counter(admin, name):
+    email, since = f"{name.lower()}@example.com", len(LOG.read_text())
+    admin.call("people/invite", name=name, email=email, role="counter")
+    code = wait_for(lambda: re.search(r"/reset#([\w-]+)", LOG.read_text()[since:]))[1]
     Person().call("reset/set_password", code=code, password=PASSWORD)
-    return signed_in("ann@example.com"), admin.call("assigning/counters")[0]["id"]
+    return signed_in(email), next(it["id"] for it in admin.call("assigning/counters") if it["name"] == name)
+
+
+def hand_in(counter, shelf, typed):
+    for one in typed:
+        counter.call("counting/add_label", inventory=1, shelf=f"S-{shelf}", label=one)
+    counter.call("counting/hand_in", inventory=1, shelf=f"S-{shelf}", seen=typed, remarks="")
 
 
 def run_inventory():
     admin = wait_for(lambda: signed_in("admin@example.com"))
-    ann, ann_id = invite_counter(admin)
+    ann, ann_id = invite_counter(admin, "Ann")
+    bo, bo_id = invite_counter(admin, "Bo")
     rows = [
         f"{label(shelf, position)},S-{shelf},Sealed bag with a phone and its charger,CR-26-{position}"
         for shelf in range(SHELVES)
@@ -79,10 +87,17 @@ def run_inventory():
     # On each shelf Ann finds two packages and mistypes a third. The rest are missing, which gives
     # the search for near matches the most to do.
     for shelf in range(SHELVES):
-        typed = [label(shelf, 0), label(shelf, 1), label(shelf, 2).replace("-", "")]
-        for one in typed:
-            ann.call("counting/add_label", inventory=1, shelf=f"S-{shelf}", label=one)
-        ann.call("counting/hand_in", inventory=1, shelf=f"S-{shelf}", seen=typed, remarks="")
+        hand_in(ann, shelf, [label(shelf, 0), label(shelf, 1), label(shelf, 2).replace("-", "")])
+
+    # Bo recounts half of the shelves, and overlooks a package on each, which a check then finds.
+    for shelf in range(SHELVES // 2):
+        admin.call("assigning/assign", inventory=1, shelf=f"S-{shelf}", turn=2, counter_id=bo_id)
+        hand_in(bo, shelf, [label(shelf, 0), label(shelf, 2).replace("-", "")])
+    assert admin.call("overview/of", inventory=1)["unanswered_disputes"] == 100
+    for it in admin.call("results/of", inventory=1)["disputes"]:
+        admin.call(
+            "checking/answer", inventory=1, shelf=it["shelf"], label=it["label"], seen_turn=it["turn"], is_there=True
+        )
 
     overview = admin.call("overview/of", inventory=1)
     expected = {"found": 400, "misplaced": 0, "possibly_mistyped": 200, "missing": 19_400, "not_counted": 0}
@@ -91,6 +106,7 @@ def run_inventory():
     assert any("(suggested for " in result["explanation"] for result in results)
     admin.call("ending/close", inventory=1, revision=overview["revision"], remarks="")
     assert admin.call("results/of", inventory=1)["packages"] == results
+    assert admin.call("results/of", inventory=1)["reliance"].startswith("100 packages rest on a check")
     assert admin.call("inventories/list")[0]["status"] == "closed"
 
 
