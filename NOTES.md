@@ -43,7 +43,7 @@ A **counter** sees the names of the shelves assigned to them, and the labels on 
 ## Other rules that a user would notice
 - Labels are the same if they differ only in case, in the kind of dash, or in extra or invisible spaces. They're shown in capitals. Shelves' names are matched in the same way, and shown as they were first typed. Look-alike shelves that the first release saved stay apart until one is emptied and removed.
 - Two labels are near if they're at most one slip apart: a wrong, missing or extra character, or two neighbors swapped. Punctuation doesn't count, and nor do O for 0, I or L for 1, Z for 2, S for 5 and B for 8.
-- A near match is offered only for a package that's typed nowhere, once its own shelf is counted. One on that shelf comes first, then the closest, and then the package whose label sorts first. Of two labels that are as good, a package gets the one that fewer packages could use. The order of typing never matters.
+- A near match is offered only for a package whose label stands nowhere, once its own shelf is counted. One on that shelf comes first, then the closest, and then the package whose label sorts first. Of two labels that are as good, a package gets the one that fewer packages could use. The order of typing never matters.
 - A missing package's explanation names each typed label that's near it, isn't ruled out for it and is suggested for another package, with the shelf where it was typed and that package. The other package's explanation names the missing one. Each names the first three in label order, and says how many more there are.
 - A package that's typed on its own shelf and on another is found, with a remark. The second sighting may be suggested as a slip for another package.
 - A label that's suggested for a package isn't also listed as unknown.
@@ -56,7 +56,7 @@ A **counter** sees the names of the shelves assigned to them, and the labels on 
 - Handing in another count of a shelf ends its checks, and any dispute that remains is unanswered again. Ordering a recount, or taking one back, ends none.
 - The explanation of a package or an unknown label gives each standing check of its label, with who made it and the shelf. A package's also gives the check of a label that's suggested for it.
 - Unanswered disputes don't prevent closing, and the dialog says how many there are. The report and the spreadsheet give every dispute, with its standing answer, who gave it and when. A report with disputes says how many found or misplaced packages would be neither without a check. Inventories that ended before there were checks have no disputes.
-- A note never changes a result, and is always in the report. If its label is no longer listed as unknown, it's under Other notes, where it can be edited until the inventory ends.
+- A note never changes a result, and is always in the report. If its label is no longer listed as unknown, as after a recount or a check, it's under Other notes, where it can be edited until the inventory ends.
 - A supervisor sees how many labels are on an unfinished sheet, but not which. Taking the shelf back discards them.
 - A sheet takes each label once, and holds up to 5,000. A counter reports a duplicate or unreadable label in their remarks.
 - On a counter's sheet, whatever is typed or scanned goes to the label's field, even if that doesn't have the focus, unless a dialog is open.
@@ -68,7 +68,7 @@ A **counter** sees the names of the shelves assigned to them, and the labels on 
 - An abandoned inventory needs a reason, and its uncounted packages stay "not counted yet".
 - An import adds new shelves, skips a package that's registered with the same details, and refuses one whose details differ.
 - A refused import names one row: the first that can't be read, or if they all can, the first that clashes with the register or with an earlier row.
-- Ending an inventory saves it in one change, which has room for about 240,000 packages with short descriptions.
+- Ending an inventory saves it in one change, which has room for about 240,000 packages with short descriptions. Disputes take room too, and 10,000 fit beside that many.
 - One import takes up to 2 MB of text. A larger register goes in as several.
 - An import guesses whether commas, semicolons, tabs or bars separate its cells. If the guess would leave a tab in the middle of an unquoted first cell, it's tabs.
 - If two headings mean the same, such as Shelf and Location, an import reads the first and names the other as left out. A message that names left-out columns stays until it's dismissed.

@@ -1,6 +1,6 @@
 # Evidence Count
 
-Blind inventories of a court's evidence room. A supervisor keeps the register and assigns shelves. Counters, who never see the register, type or scan the labels that they find. The app sorts every package into found, misplaced, possibly mistyped or missing, and lists unknown labels apart. The supervisor orders recounts, and closes the inventory with a report to print or download. NOTES.md has the rules.
+Blind inventories of a court's evidence room. A supervisor keeps the register and assigns shelves. Counters, who never see the register, type or scan the labels that they find. The app sorts every package into found, misplaced, possibly mistyped or missing, and lists unknown labels apart. The supervisor orders recounts, settles what two counts disagree on by a check at the shelf, and closes the inventory with a report to print or download. NOTES.md has the rules.
 
 ## Starting it
 You need Stet, and Node 22.15 or later.
@@ -27,33 +27,43 @@ The rule for the first row has two limits. Unknown headings with a digit in the 
 
 Nothing is imported if a later row names both the label and the shelf column, as when two lists are joined, or if any row has something beyond the heading row's last cell, or beyond the fourth when there are no headings. Blank extra cells are ignored, and a row may leave off its last cells. So a stray separator that pushes nothing past the end can't be noticed: `EV-2,A-1,Knife, 8 in` gets the case number `8 in`. Put such a cell in double quotes, with no spaces outside them.
 
-## What a report fixes
-Closing or abandoning an inventory saves its results word for word: each category, explanation, name, note and shelf's figures. Its screens, report and spreadsheet are drawn from those from then on, whatever a later release would work out. The page adds only its fixed headings and labels, such as "Missing" and "Registered on", and shows dates as the reader's browser does.
+## Settling disputes
+When a recount disagrees with an earlier count, the labels concerned are listed under To check. Print the list, look at the shelves, and answer "It's there" or "It isn't there", on the list or on the result. The shelf's latest count then stands with those changes, until another count of it is handed in.
 
-The wording isn't fixed for inventories that ended before the app saved it. They keep their categories, totals and notes, but their explanations, names and shelves' figures are worked out when they're opened, so a new release can change those.
+The spreadsheet has a row for each dispute, after the others. Its Shelf is where the label is disputed, and its Result is "Dispute: There", "Dispute: Not there" or "Dispute: Unanswered".
+
+## What a report fixes
+Closing or abandoning an inventory saves its results word for word: each category, explanation, name, note, dispute and shelf's figures. Its screens, report and spreadsheet are drawn from those from then on, whatever a later release would work out. The page adds only its fixed headings and labels, such as "Missing" and "Registered on", and shows dates as the reader's browser does.
+
+The wording isn't fixed for inventories that ended before the app saved it. They keep their categories, totals and notes, but their explanations, names and shelves' figures are worked out when they're opened, so a new release can change those. Inventories that ended before there were checks have no disputes.
 
 ## What's proved, and what's tested
 | Rule | How it's checked |
 |-|-|
-| Nothing that a counter is sent depends on the packages, the notes, the reports, the log, anyone else's sheet, or whether theirs is a recount | Proved for the replies and refusals of all five counting calls, in any order (src/blindness.stet). The proof keeps the shelves' names and the list of inventories the same, and says nothing of timing. That the account calls and the store's own checks tell them nothing, and that a supervisor's calls refuse them, is tested |
+| Nothing that a counter is sent depends on the packages, the notes, the checks, the reports, the log, anyone else's sheet, or whether theirs is a recount | Proved for the replies and refusals of all five counting calls, in any order (src/blindness.stet). The proof keeps the shelves' names and the list of inventories the same, and says nothing of timing. That the account calls and the store's own checks tell them nothing, and that a supervisor's calls refuse them, is tested |
 | A sheet takes any label once, up to 5,000, and saves it as it was tidied | Proved. Tidying, removing a label and hiding a sheet once it's handed in are only tested |
 | A supervisor can't see which labels are on an unfinished sheet | Tested |
-| The results compare the whole register with each shelf's latest handed-in count, and no other | Proved, where the latest is the one with the highest turn. That a new sheet has its shelf's highest turn is checked on every save, and that its turn then stays is proved for every mutation |
+| The results compare the whole register with what stands: each shelf's latest handed-in count, plus the labels checked as there since, less those checked as not there | Proved, where the latest is the one with the highest turn. So no check outlasts a later count. That a new sheet has its shelf's highest turn is checked on every save, and that its turn then stays is proved for every mutation |
+| Whatever is checked, a package is only found, misplaced or suggested by a label that a counter handed in for that shelf | Proved |
+| Only a supervisor checks, in an open inventory, and only a label that one count of the shelf has and another lacks. A check never changes a sheet | Proved for every mutation |
+| An answer is refused if the shelf has been counted since the supervisor looked | Proved for the count that the page says they saw. That the page says the right one is tested |
+| The disputes are just those that NOTES.md describes, and each of them, but no other label, can be answered | Proved for the function that picks a shelf's disputed labels, given its confirmed slips. Finding those slips, the list's order and words, taking an answer, and that repeating one logs nothing, are only tested |
+| An explanation gives each standing check of its label, and is true to what was typed. The report gives every dispute, and how many packages rest on a check | Tested |
 | Every registered package has exactly one category, and the totals add up to the register | Proved, as far as the list of results that the server sends or saves. Which total is which, and the figures for each shelf, are only tested |
-| A package is found just when its exact label is in its own shelf's count, and misplaced just when it's only in another's. A near match is never enough | Proved |
-| A package is possibly mistyped only if its shelf is counted, its label is typed nowhere, and its suggestion was typed, is near and isn't ruled out. It's missing only if every such label accounts for another package | Proved, with "near" as NOTES.md has it. Which package gets a label that's near two, which label a package gets, and that the order of typing doesn't matter, are only tested |
-| One typed label accounts for at most one package, and is unknown just when it's neither registered nor suggested | Proved for the whole comparison, given that registered labels are unique, and for the list of unknown labels that the server sends. A label that's typed on two shelves counts as two |
+| A package is found just when its exact label stands on its own shelf, and misplaced just when it stands only on another. A near match is never enough | Proved |
+| A package is possibly mistyped only if its shelf is counted, its label stands nowhere, and its suggestion stands, is near and isn't ruled out. It's missing only if every such label accounts for another package | Proved, with "near" as NOTES.md has it. Which package gets a label that's near two, which label a package gets, and that the order of typing doesn't matter, are only tested |
+| One label that stands accounts for at most one package, and is unknown just when it's neither registered nor suggested | Proved for the whole comparison, given that registered labels are unique, and for the list of unknown labels that the server sends. A label that's typed on two shelves counts as two |
 | When a label that's suggested for one package is near another that's missing, and isn't ruled out for it, each result names the other | That just those pairs are found is proved. Putting them into words, their order and stopping at three are only tested |
-| A report has the results as they stood, and is only saved as its inventory ends | Proved for every mutation. Separate code also checks each category and suggestion against the sheets as it's saved, and that every package is there |
+| A report has the results as they stood, and is only saved as its inventory ends | Proved for every mutation. Separate code also checks each category and suggestion against the sheets and the checks as it's saved, and that every package is there |
 | Closing needs every shelf to be handed in, even one with nothing registered | Proved for every mutation. That a finished inventory can be closed is tested |
 | A near match is ruled out only on a shelf where two counters have handed it in, and that's never undone | Proved for every mutation. That it has to be the current suggestion, and that a supervisor can then rule it out, are tested |
 | Only its own counter writes on a sheet, a supervisor never does, and one that's handed in never changes | Proved for every mutation |
 | A recount is by a different counter | Follows from the rule above, since a counter has one sheet for a shelf. The refusal, and the words that explain a result, recall an earlier count or say that a slip was confirmed, are tested |
 | Every note is in the report and its spreadsheet | Tested |
-| Only a supervisor changes the register, never during an inventory, and never without a new log entry. Handing in, notes, ruling out, starting and ending are logged too, and the log is never rewritten | Proved for every mutation. What an entry says, and that closing is refused if one has been added since the supervisor looked, are only tested |
+| Only a supervisor changes the register, never during an inventory, and never without a new log entry. Handing in, checks, notes, ruling out, starting and ending are logged too, and the log is never rewritten | Proved for every mutation. What an entry says, and that closing is refused if one has been added since the supervisor looked, are only tested |
 | Inviting someone, withdrawing their invitation, changing their role, and disabling or enabling them each add one log entry, which is by the caller and about that account | Proved for each of those four calls, and the compiler checks that no other uses a supervisor's authority over accounts. What the entry says, and that a request which is refused or changes nothing logs nothing, are only tested |
-| An inventory starts only when none is open. Once it has ended, its sheets, notes and saved results never change | Proved for every mutation |
-| An inventory's explanations, names and figures are saved as it ends, never change, and are what the server then sends as its results and overview | Proved for every mutation and those two queries, and so is that the saved results have the report's categories, suggestions and unknown labels. The names in the list of inventories and in a shelf's counts, and the words that the page puts around a report, are only tested |
+| An inventory starts only when none is open. Once it has ended, its sheets, checks, notes and saved results never change | Proved for every mutation |
+| An inventory's explanations, names, disputes and figures are saved as it ends, never change, and are what the server then sends as its results and overview | Proved for every mutation and those two queries, and so is that the saved results have the report's categories, suggestions and unknown labels. The names in the list of inventories and in a shelf's counts, and the words that the page puts around a report, are only tested |
 | An import's first row never becomes a package or a shelf unless its first cell has a digit | Proved for the function that reads the rows, when it finds no headings that it knows. Splitting the text into cells, recognizing and skipping known headings, accepting a good first row and saving just the rows that were read are only tested |
 | A later row that names the label and the shelf column never becomes a package, and nor does a row with something beyond the last column | Proved for the function that reads one row, given the number of columns. Recognizing headings, counting the columns, naming the first bad row, and that every other cell is saved or is in a column that's left out, are only tested |
 | A refused import changes nothing in the register, the shelves or the log, and one that succeeds names each column with a heading that it left out | Tested |
@@ -71,6 +81,7 @@ An invitation can't take another account's name, but two accounts can still shar
 ## Finding your way
 - src/state.stet has the tables and their rules, which changes.stet and audit.stet work out. src/records.stet has the rows, and src/access.stet who may read them.
 - src/compare.stet, sightings.stet and near_match.stet sort the packages, and trail.stet explains each result, with rivals.stet.
+- src/disputes.stet finds what a shelf's counts disagree on, checking.stet saves an answer, and situation.stet gathers the counts that stand.
 - src/meaning.stet says what a comparison has to be, and standing.stet ties that to the saved rows. Read those two to see what's proved of the results. The proofs' steps are in src/proofs/.
 - src/counting.stet is all that a counter can do to an inventory. The other exports in src/ are a supervisor's, or are for accounts.
 - site/src/ has the screens, and share/ what both sides use. src/room.tests sets the scene for most tests.
@@ -79,7 +90,7 @@ The page uses Stet's look, data_table, dialog, toasts, tooltips, uploads, avatar
 - tabs, since an inventory's sections are links with addresses of their own.
 - combobox, since counters are few and are all shown with their workloads, and a label's field must never suggest anything.
 - diff_view, which compares lines and words, where a near match differs by a character.
-- data_table in the printed report and the log, which are lists to read in order, with no sorting or selecting.
+- data_table in the printed report, To check and the log, which are lists to read in order, with no sorting or selecting. To check also has to print whole, and not a page at a time.
 
 ## Putting it online
 Stet's pages are experimental. The data folder isn't encrypted, so keep counters away from it.
