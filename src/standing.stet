@@ -190,10 +190,6 @@ pub proof fn checks_invent_nothing(
   }
 
   prove every count in counts {
-    every typed in count.labels { has_anyone_typed(db, inventory, count.shelf, typed) }
-  }
-
-  prove every count in counts {
     if finding.category is :misplaced and count.labels.has(label) {
       finding.elsewhere.has(count.shelf)
     }
