@@ -1,8 +1,8 @@
 # Notes
 
 ## Open questions
-- **Does a slip stay confirmed after a third count?** It does, as far as disputes go, unless a later count has that label again. So if Ann types EV-1029, Bo EV-1023 and Cy neither, only EV-1023 is in dispute. An explanation still mentions only a slip that the latest count confirms.
-- **Does a package rest on a check if a latest count has it on the wrong shelf?** No, since with no checks at all it would be misplaced. That's so even if the wrong shelf's label has been struck off.
+- **Does a later inventory that's open or abandoned take away Update the register?** No, only a later one that's closed does. While one is open the list can be read, but nothing can be moved, since the register is locked.
+- **What if the shelf where a package was found has since been removed?** The package can't be ticked, and the list says why. It can be once a shelf of that name is added again.
 
 ## Rules that the owner has decided
 - **What confirms a near match?** Another counter recounts the shelf and types the registered label exactly. If they type the same odd label as the first counter, the package may be mislabeled or may be another package, so it stays a suggestion, which the supervisor may then rule out. If they type neither, the package is missing.
@@ -16,6 +16,8 @@
 - **Does the app know people?** No, only accounts. So it can't tell when one person has two.
 - **Does a report fix the page's own headings and its dates?** No. Headings and labels such as "Missing" come from the page, and dates are in the reader's time zone.
 - **Are reports that ended before their words were saved fixed now?** No.
+- **Does a slip stay confirmed after a third count?** It does, as far as disputes go, unless a later count has that label again. So if Ann types EV-1029, Bo EV-1023 and Cy neither, only EV-1023 is in dispute. An explanation still mentions only a slip that the latest count confirms.
+- **Does a package rest on a check if a latest count has it on the wrong shelf?** No, since with no checks at all it would be misplaced. That's so even if the wrong shelf's label has been struck off.
 
 ## Rules that always hold
 A **counter** sees the names of the shelves assigned to them, and the labels on their own sheet until they hand it in. A **supervisor** keeps the register, runs inventories, sees every count that's been handed in, checks disputes at the shelf, and invites counters. An **admin** is a supervisor who also gives out roles. Nobody joins without an invitation.
@@ -39,6 +41,8 @@ A **counter** sees the names of the shelves assigned to them, and the labels on 
 17. A check never changes a sheet, and never outlasts a later count of its shelf.
 18. A check isn't a count. It never confirms a near match, and isn't a second counter for ruling one out.
 19. No explanation says that a counter typed what they didn't, or left out what they typed.
+20. Updating the register from an inventory changes only the ticked packages, and only their shelves. All of them move, or none.
+21. It moves a package only to the one shelf where that inventory found it, and only from the shelf that its report gives.
 
 ## Other rules that a user would notice
 - Labels are the same if they differ only in case, in the kind of dash, or in extra or invisible spaces. They're shown in capitals. Shelves' names are matched in the same way, and shown as they were first typed. Look-alike shelves that the first release saved stay apart until one is emptied and removed.
@@ -55,6 +59,7 @@ A **counter** sees the names of the shelves assigned to them, and the labels on 
 - A check is refused if the label isn't in dispute on that shelf, if a count of the shelf has been handed in since the supervisor looked, or if the inventory has ended.
 - Handing in another count of a shelf ends its checks, and any dispute that remains is unanswered again. Ordering a recount, or taking one back, ends none.
 - The explanation of a package or an unknown label gives each standing check of its label, with who made it and the shelf. A package's also gives the check of a label that's suggested for it.
+- An explanation never says that someone had or typed "it", but names the label. A report that was saved with the earlier wording keeps it.
 - Unanswered disputes don't prevent closing, and the dialog says how many there are. The report and the spreadsheet give every dispute, with its standing answer, who gave it and when. A report with disputes says how many found or misplaced packages would be neither without a check. Inventories that ended before there were checks have no disputes.
 - A note never changes a result, and is always in the report. If its label is no longer listed as unknown, as after a recount or a check, it's under Other notes, where it can be edited until the inventory ends.
 - A supervisor sees how many labels are on an unfinished sheet, but not which. Taking the shelf back discards them.
@@ -66,6 +71,11 @@ A **counter** sees the names of the shelves assigned to them, and the labels on 
 - Closing is refused if a step of the inventory has been logged since the supervisor looked. An entry about an account doesn't hold it up.
 - An invitation is refused if its name is another account's, whether that's invited, active or disabled. Names are matched as shelves' are. An address can be invited again under its own name, and withdrawing an invitation frees its name.
 - An abandoned inventory needs a reason, and its uncounted packages stay "not counted yet".
+- The most recently closed inventory has Update the register if its report has misplaced packages, even once they've all been moved. Any other inventory's list and moves are refused.
+- That list is in label order, and goes by labels. It gives a package's description as it's now registered, or the report's if the label is no longer registered.
+- A package can't be ticked if it was found on several shelves, or if its label is no longer registered on the shelf that the report gives. The list says why, and says so if it's already registered where it was found.
+- Confirming needs a tick, and says how many packages moved. Each move has its own log entry, with the label, both shelves and the inventory's title.
+- If any ticked package can't be moved, the refusal names each such one. A package that someone else changes meanwhile keeps its tick until it's cleared, so it's never left out unnoticed.
 - An import adds new shelves, skips a package that's registered with the same details, and refuses one whose details differ.
 - A refused import names one row: the first that can't be read, or if they all can, the first that clashes with the register or with an earlier row.
 - Ending an inventory saves it in one change, which has room for about 240,000 packages with short descriptions. Disputes take room too, and 10,000 fit beside that many.
