@@ -49,7 +49,7 @@ test "a check finds a package that the recount overlooked, and can be changed" {
     check(scene, "EV-5570", true)
     expect found_count(scene) == 4
     expect result_of(scene.room, "EV-5570").1
-      == "ann had it on A-1 in an earlier count. dana checked A-1, and EV-5570 is there."
+      == "ann had EV-5570 on A-1 in an earlier count. dana checked A-1, and EV-5570 is there."
     expect scene.dana.send(Server.overview.of(1)).shelves[0].turns[1].label_count == 2
 
     first = results_in(scene)
@@ -63,7 +63,7 @@ test "a check finds a package that the recount overlooked, and can be changed" {
       == (
         :missing,
         "It isn't in bo's recount of A-1, or on any other counted shelf. "
-          + "ann had it on A-1 in an earlier count. dana checked A-1, and EV-5570 isn't there.",
+          + "ann had EV-5570 on A-1 in an earlier count. dana checked A-1, and EV-5570 isn't there.",
       )
     expect logged_checks(scene)[1..] == ["dana: Checked A-1: EV-5570 isn't there."]
   })
@@ -133,7 +133,7 @@ test "a check can make a package misplaced or a label unknown, on that shelf alo
     expect result_of(scene.room, "EV-3306")
       == (
         :misplaced,
-        "ann had it on A-1 in an earlier count. dana checked A-1, and EV-3306 is there.",
+        "ann had EV-3306 on A-1 in an earlier count. dana checked A-1, and EV-3306 is there.",
       )
     expect all.unknown[0].explanation == "Typed by ann. dana checked A-1, and ZZ-77 is there."
     expect all.packages[0].shelf_to_recount == "A-1"
@@ -151,10 +151,10 @@ test "a label that's struck off is still said to have been typed" {
     expect result_of(scene.room, "EV-3306")
       == (
         :missing,
-        "It isn't in cy's count of B-1. bo typed it on A-1. dana checked A-1, and EV-3306 isn't there.",
+        "It isn't in cy's count of B-1. bo typed EV-3306 on A-1. dana checked A-1, and EV-3306 isn't there.",
       )
     expect results_in(scene).unknown.map(it => "{it.shelf}: {it.explanation}")
-      == ["B-1: Typed by cy. bo typed it on A-1. dana checked A-1, and ZZ-77 isn't there."]
+      == ["B-1: Typed by cy. bo typed ZZ-77 on A-1. dana checked A-1, and ZZ-77 isn't there."]
   })
 }
 

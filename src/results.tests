@@ -7,7 +7,7 @@ import ./importing
 import ./inventories
 import ./main { play }
 import ./reviewing
-import ./room { Room, counted_room, counter, open_room, room_with_one_label, stocked_room }
+import ./room { Room, astray, counted_room, counter, open_room, room_with_one_label, stocked_room }
 
 with scenarios
 
@@ -82,7 +82,7 @@ test "a recount takes the place of the count before it, which is still mentioned
     expect result_of(room, "EV-4400") == (:found, "")
     expect result_of(room, "EV-3312").0 is :missing
     expect result_of(room, "EV-1100") is (:missing, why)
-      and why.ends_with("ann had it on A-1 in an earlier count.")
+      and why.ends_with("ann had EV-1100 on A-1 in an earlier count.")
     expect room.admin.send(Server.results.of(1)).unknown.map(it => it.label) == ["OLD-98", "OLD-99"]
 
     room.count(counter("al"), "A-1", "EV-1100")
@@ -182,8 +182,22 @@ test "a package that's found or misplaced says where an earlier count had it" {
     room.count(room.bo, "A-1", "")
     room.count(room.bo, "B-1", "EV-1100 EV-5500")
     expect result_of(room, "EV-1100")
-      == (:misplaced, "bo found it on B-1. ann had it on A-1 in an earlier count.")
-    expect result_of(room, "EV-5500") == (:found, "ann had it on A-1 in an earlier count.")
+      == (:misplaced, "bo found it on B-1. ann had EV-1100 on A-1 in an earlier count.")
+    expect result_of(room, "EV-5500") == (:found, "ann had EV-5500 on A-1 in an earlier count.")
+  })
+}
+
+test "an earlier count is said to have had the package's label, and not its rival's" {
+  play(() => {
+    room = astray(also: "EV-1024,A-1").room
+    room.count(room.bo, "A-1", "EV-1029")
+    expect result_of(room, "EV-1023")
+      == (
+        :possibly_mistyped,
+        "bo typed EV-1029 on A-1. No recount has confirmed the match. "
+          + "That label is also near EV-1024, which is missing. "
+          + "ann had EV-1023 on A-1 in an earlier count.",
+      )
   })
 }
 

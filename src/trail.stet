@@ -122,7 +122,7 @@ pub fn Trail.explain(self, finding: Finding, ruled_out: [Ruling]) -> Text {
   }
 
   for earlier in Set.of(@replaced.get(label) else []) {
-    sentences.push("{@who_typed(earlier)} had it on {earlier.shelf} in an earlier count.")
+    sentences.push("{@who_typed(earlier)} had {label} on {earlier.shelf} in an earlier count.")
   }
 
   sentences.extend(@checks_of(label))
@@ -171,7 +171,7 @@ fn Trail.checks_of(self, label: Str) -> List<Text> {
   (@checks.get(label) else []).map(checked => {
     if not @strikes_off(checked, label) { return checked.text(label) }
     typed = Placed { label, shelf: checked.shelf }
-    "{@who_typed(typed)} typed it on {checked.shelf}. {checked.text(label)}"
+    "{@who_typed(typed)} typed {label} on {checked.shelf}. {checked.text(label)}"
   })
 }
 
