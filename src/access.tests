@@ -50,7 +50,7 @@ fn set_up_register(name: Str) -> Customer {
 
 const only_for_supervisors: List<Text> = [
   "/_calls/assigning/*", "/_calls/checking/*", "/_calls/ending/*", "/_calls/history/*",
-  "/_calls/importing/*", "/_calls/inventories/*", "/_calls/overview/*", "/_calls/people/*",
+  "/_calls/importing/*", "/_calls/inventories/*", "/_calls/moving/*", "/_calls/overview/*", "/_calls/people/*",
   "/_calls/register/*", "/_calls/results/*", "/_calls/reviewing/*", "/_calls/shelf_record/*",
   "/_calls/shelves/*",
 ]

@@ -20,9 +20,9 @@ import ./reviewing
 
 with scenarios
 
-pub fn close_now(supervisor: TestClient) {
-  revision = supervisor.send(Server.overview.of(1)).revision
-  supervisor.send(Server.ending.close(1, Seen.of(revision), ""))
+pub fn close_now(supervisor: TestClient, inventory: Int = 1) {
+  revision = supervisor.send(Server.overview.of(inventory)).revision
+  supervisor.send(Server.ending.close(inventory, Seen.of(revision), ""))
 }
 
 test "a supervisor closes an inventory, and a suggestion stays one" with test_tabs {

@@ -10,6 +10,7 @@ import ./ending
 import ./history
 import ./importing
 import ./inventories
+import ./moving
 import ./overview
 import ./people
 import ./register
@@ -38,6 +39,7 @@ pub fn add(edit router: backend.Router) {
   history.add_routes(edit router)
   importing.add_routes(edit router)
   inventories.add_routes(edit router)
+  moving.add_routes(edit router)
   overview.add_routes(edit router)
   people.add_routes(edit router)
   register.add_routes(edit router)

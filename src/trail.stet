@@ -209,7 +209,7 @@ fn shared_matches(finding: Finding, shared: Few) -> Text {
   "That label is also near {shared.text()}, which {verb} missing."
 }
 
-fn listed(names: [Text]) -> Text {
+pub fn listed(names: [Text]) -> Text {
   last = names.last() else return ""
   if names.size == 1 { last } else { "{names[..names.size - 1].join(", ")} and {last}" }
 }

@@ -2,21 +2,26 @@
 import icons { Icon }
 import router
 import ../../src/assigning
+import ../../src/moving
 import ../../src/overview
 import ./assign_dialogs { AssignDialog }
 import ./ending_dialogs { AbandonDialog, CloseDialog }
 import ./inventory_list { StatusBadge, dates }
 import ./layout { Shell }
+import ./move_dialog { MoveDialog }
 import ./ordering
 import ./totals { Totals }
 
 pub view InventoryLayout(number: Int, children: view()) at "/inventories/{number}" in Shell {
   live summary = await Server.overview.of(number)
   live counters = await Server.assigning.counters()
+  live last_closed = await Server.moving.last_closed()
+  live may_move = @last_closed == number and @summary.tally.misplaced > 0
   live heading = @summary.heading
   live section = router.segments().get(2) else "shelves"
   var is_closing = false
   var is_abandoning = false
+  var is_moving = false
 
   <title>{@heading.title}</title>
   <header>
@@ -29,6 +34,11 @@ pub view InventoryLayout(number: Int, children: view()) at "/inventories/{number
         <button class="ghost" on.click={@is_abandoning = true}>"Abandon"</button>
         <button on.click={@is_closing = true}><Icon name={icons.stamp}/>"Close inventory"</button>
       </div>
+    }
+    if @may_move {
+      <button class="screen-only" on.click={@is_moving = true}>
+        <Icon name={icons.arrow_right_left}/>"Update the register"
+      </button>
     }
   </header>
   if @heading.ending is some(ending) and not ending.remarks.is_blank() {
@@ -59,6 +69,9 @@ pub view InventoryLayout(number: Int, children: view()) at "/inventories/{number
   }
   if @is_abandoning {
     <AbandonDialog number={number} on.close={@is_abandoning = false}/>
+  }
+  if @is_moving and @may_move {
+    <MoveDialog number={number} on.close={@is_moving = false}/>
   }
   if ordering.order is some(order) and order.inventory == number {
     <AssignDialog summary={@summary} counters={@counters} order={order} on.close={ordering.end()}/>
