@@ -2,11 +2,12 @@
 // found.
 import calls
 import fields
-import server/backend { Staff }
+import server/backend { Staff, Tx }
 import ../share/labels { Label }
 import ../share/names { ShelfName }
 import ./access
 import ./compare { Finding }
+import ./history
 import ./records { Package }
 import ./shelves
 import ./state { State }
@@ -45,6 +46,49 @@ export query list(staff: Staff, db: State, inventory: Int) -> List<Misplaced> {
       obstacle: if prospect(db, staff, finding) is :blocked(why) { why } else { none },
     }
   })
+}
+
+// Returns how many were moved.
+export mutation move_all(
+  staff: Staff,
+  edit db: State,
+  edit tx: Tx,
+  inventory: Int,
+  ticked: List<Label>,
+) -> Int {
+  access.check_unlocked(db)
+  if ticked.is_empty() { fail calls.invalid("Tick at least one package.") }
+  moves = plan(db, staff, inventory, ticked)
+  title = access.inventory(db, staff, inventory).title
+  for Move { id, package, to } in moves {
+    db.packages.put(id, records.for_supervisors(Package { ..package, shelf: to }))
+    history.record(
+      edit db,
+      tx,
+      "Moved {package.label} from {package.shelf} to {to}, where “{title}” found it.",
+    )
+  }
+
+  moves.size
+}
+
+// One move for each ticked label, or else a refusal that names all those that have none.
+fn plan(db: State, staff: Staff, inventory: Int, ticked: [Label]) -> List<Move> {
+  findings = Map.of(misplaced_in(db, staff, inventory), it => (it.package.label, it))
+  var moves = List<Move>(), refused = List<Text>()
+  for label in Set.of(ticked).keys() {
+    if findings.get(label) is some(finding) and prospect(db, staff, finding) is :movable(move) {
+      moves.push(move)
+    } else {
+      refused.push(label)
+    }
+  }
+
+  if not refused.is_empty() {
+    fail calls.invalid("Nothing was moved, since {listed(refused)} can't be.")
+  }
+
+  moves
 }
 
 fn misplaced_in(db: State, staff: Staff, inventory: Int) -> List<Finding> {

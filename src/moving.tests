@@ -1,14 +1,16 @@
 import calls { Edit, Seen }
+import tasks
 import test_tabs { css }
-import server/scenarios { TestClient }
+import server/scenarios { TestClient, kill, start }
 import ./assigning
 import ./ending { close_now }
 import ./inventories
 import ./main { play }
 import ./overview
-import ./register { Details, details }
+import ./register { Details, Listed, details }
 import ./room { Trial, astray, trial }
 import ./checking
+import ./results
 
 with scenarios
 
@@ -37,6 +39,27 @@ fn remove(supervisor: TestClient, label: Str) {
 fn obstacles(scene: Trial) -> List<Text> {
   scene.dana.send(Server.moving.list(1)).map(it => "{it.label}: {it.obstacle else "none"}")
 }
+
+fn move(scene: Trial, labels: Str) -> Int {
+  scene.dana.send(Server.moving.move_all(1, labels.words().list().map(it => Label(it))))
+}
+
+// The whole register, with its ids.
+fn packages(scene: Trial) -> List<Listed> { scene.dana.send(Server.register.list()) }
+
+fn shelf_of(scene: Trial, label: Str) -> Text { register.listed(scene.dana, label).details.shelf }
+
+// What's been logged since the last inventory was closed, from first to last.
+fn logged(scene: Trial) -> List<Text> {
+  entries = scene.dana.send(Server.history.list(none)).entries
+  closing = entries.find_where(it => it.text.starts_with("Closed")) else panic("none is closed")
+  entries[..closing].reversed().map(it => "{it.person}: {it.text}")
+}
+
+const both_moves: List<Text> = [
+  "dana: Moved EV-5570 from A-1 to B-1, where “Spring” found it.",
+  "dana: Moved EV-8841 from A-1 to C-1, where “Spring” found it.",
+]
 
 // ## The list
 
@@ -101,6 +124,134 @@ test "the list goes by checks" {
   })
 }
 
+// ## Moving
+
+test "moving changes only the shelves, logs each package once, and leaves the report" {
+  play(() => {
+    scene = closed()
+    var expected = packages(scene)
+    for edit it in expected {
+      if it.details.label == "EV-5570" { it.details.shelf = "B-1" }
+      if it.details.label == "EV-8841" { it.details.shelf = "C-1" }
+    }
+
+    report = scene.dana.send(Server.results.of(1))
+    expect move(scene, "EV-5570 EV-8841 EV-5570") == 2
+    expect packages(scene) == expected and logged(scene) == both_moves
+    expect scene.dana.send(Server.results.of(1)) == report
+  })
+}
+
+test "a package that isn't ticked stays, and can be moved after a restart" {
+  play(() => {
+    scene = closed()
+    expect move(scene, "EV-8841") == 1 and shelf_of(scene, "EV-5570") == "A-1"
+    kill()
+    start([])
+    expect obstacles(scene) == ["EV-5570: none", "EV-8841: It's already registered on C-1."]
+    expect move(scene, "EV-5570") == 1 and logged(scene) == both_moves.reversed()
+  })
+}
+
+test "a move keeps an edit that was made after closing" {
+  play(() => {
+    scene = closed()
+    change(scene.dana, "EV-5570", it => { it.description = "Brown wallet" })
+    remove(scene.dana, "EV-8841")
+    expect obstacles(scene) == ["EV-5570: none", "EV-8841: It's no longer registered."]
+    expect scene.dana.send(Server.moving.list(1))[0].description == "Brown wallet"
+    expect move(scene, "EV-5570") == 1
+    expect register.listed(scene.dana, "EV-5570").details == Details {
+      label: "EV-5570",
+      shelf: "B-1",
+      case_number: "CR-7",
+      description: "Brown wallet",
+    }
+  })
+}
+
+test "nothing moves if any ticked package can't, and each of those is named" {
+  play(() => {
+    scene = closed(on_c: "EV-8841 EV-5570 EV-1023 EV-4401 ZZ-77", also: "EV-4400,A-1")
+    before = packages(scene)
+
+    // These are on two shelves, at home, at home and elsewhere, missing, mistyped and unknown.
+    for label in ["EV-5570", "EV-3306", "EV-1023", "EV-7002", "EV-4400", "ZZ-77"] {
+      expect move(scene, "EV-8841 {label}") fails e
+        and e.message == "Nothing was moved, since {label} can't be."
+    }
+
+    expect move(scene, "EV-1023 EV-8841 EV-5570") fails e
+      and e.message == "Nothing was moved, since EV-1023 and EV-5570 can't be."
+    expect move(scene, "") fails e and e.message == "Tick at least one package."
+    expect packages(scene) == before and logged(scene) == []
+  })
+}
+
+test "a counter is refused the list and a move, and a package that's at home can't be moved" {
+  play(() => {
+    scene = closed()
+    ann = scene.room.ann.client
+    expect ann.post_call(Server.moving.list(1)).status() == 403
+    expect ann.post_call(Server.moving.move_all(1, ["EV-5570"])).status() == 403
+    expect move(scene, "EV-1023") fails e
+      and e.message == "Nothing was moved, since EV-1023 can't be."
+    expect logged(scene) == []
+  })
+}
+
+test "a package can't go to a shelf that's been removed, until it's added again" {
+  play(() => {
+    scene = closed()
+    remove(scene.dana, "EV-7002")
+    scene.dana.send(Server.shelves.remove("C-1"))
+    expect obstacles(scene) == ["EV-5570: none", "EV-8841: Shelf C-1 has been removed."]
+    expect move(scene, "EV-8841") fails e
+      and e.message == "Nothing was moved, since EV-8841 can't be."
+
+    name = each("C-1", "c-1", "C\u{2013}1")
+    scene.dana.send(Server.shelves.add(name))
+    expect move(scene, "EV-8841") == 1 and shelf_of(scene, "EV-8841") == name
+    expect obstacles(scene)[1] == "EV-8841: It's already registered on {name}."
+  })
+}
+
+test "of two supervisors who move a package at once, one is refused and moves nothing" {
+  set_time_limit(5m)
+  play(() => {
+    scene = closed()
+    replies = simulate(only: [], () => tasks.map_index(2, i => if i == 0 {
+      scene.dana.post_call(Server.moving.move_all(1, ["EV-5570", "EV-8841"]))
+    } else {
+      scene.room.admin.post_call(Server.moving.move_all(1, ["EV-8841"]))
+    }))
+
+    expect replies.map(reply => reply.status()).sorted() == [200, 400]
+    expect shelf_of(scene, "EV-8841") == "C-1"
+    if replies[0].status() == 200 {
+      expect shelf_of(scene, "EV-5570") == "B-1" and logged(scene) == both_moves
+    } else {
+      expect shelf_of(scene, "EV-5570") == "A-1" and logged(scene).size == 1
+    }
+  })
+}
+
+test "all the packages move or none, even if the server crashes or its disk fails" {
+  set_time_limit(5m)
+  play(() => {
+    scene = closed()
+    same_call = scene.dana.with_header("idempotency-key", "both")
+    moving_both = Server.moving.move_all(1, ["EV-5570", "EV-8841"])
+    _ = simulate(() => same_call.post_call(moving_both))
+    expect (shelf_of(scene, "EV-5570"), shelf_of(scene, "EV-8841"), logged(scene).size) is (
+      "A-1",
+      "A-1",
+      0,
+    ) | ("B-1", "C-1", 2)
+    expect same_call.send(moving_both) == 2 and logged(scene) == both_moves
+  })
+}
+
 // ## Which inventory has the button
 
 fn has_button(scene: Trial, inventory: Int) -> Bool {
@@ -127,6 +278,7 @@ test "an inventory that's open or abandoned can't update the register" with test
     if each(true, false) { scene.dana.send(Server.ending.abandon(1, "Out of time")) }
     expect not has_button(scene, 1)
     expect obstacles(scene) fails e and e.message == not_last_closed
+    expect move(scene, "EV-5570") fails e and e.kind is :invalid
   })
 }
 
@@ -135,7 +287,9 @@ test "the button stays through a later inventory that's abandoned" with test_tab
     scene = closed()
     count_autumn(scene)
     expect has_button(scene, 1) and not has_button(scene, 2)
+    expect move(scene, "EV-5570") fails e and e.message.starts_with("The register is locked")
     scene.dana.send(Server.ending.abandon(2, "Out of time"))
+    expect move(scene, "EV-5570 EV-8841") == 2
     expect has_button(scene, 1) and not has_button(scene, 2)
   })
 }
@@ -147,5 +301,6 @@ test "the button goes once a later inventory is closed" with test_tabs {
     close_now(scene.dana, inventory: 2)
     expect not has_button(scene, 1) and not has_button(scene, 2)
     expect obstacles(scene) fails e and e.message == not_last_closed
+    expect move(scene, "EV-5570") fails e and e.message == not_last_closed
   })
 }
