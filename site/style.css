@@ -92,6 +92,12 @@ dialog.in-cell { text-align: start; white-space: normal }
   .paper-only { display: none }
 }
 
+/* Updating the register */
+.moves { max-height: 50vh }
+.moves label { display: flex; flex-wrap: nowrap; align-items: center; gap: 0.6rem }
+.moves .package-name { min-width: 0 }
+.moves .explanation { padding-block: 0 }
+
 /* An inventory's shelves */
 .chips { display: flex; flex-wrap: wrap; gap: 0.35rem }
 .chips:empty { display: none }

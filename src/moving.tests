@@ -1,6 +1,6 @@
 import calls { Edit, Seen }
 import tasks
-import test_tabs { css }
+import test_tabs { BrowserTab, css, wait }
 import server/scenarios { TestClient, kill, start }
 import ./assigning
 import ./ending { close_now }
@@ -66,8 +66,7 @@ const both_moves: List<Text> = [
 test "the list has the misplaced packages, with the report's shelf and where each was found"
     with test_tabs {
   play(() => {
-    tab = closed(on_c: "EV-7002 EV-8841 EV-5570").dana.open_tab("/inventories/1")
-    tab.click("Update the register")
+    tab = open_list(closed(on_c: "EV-7002 EV-8841 EV-5570"))
     expect tab.texts(css("dialog td")) == [
       "EV-5570 Wallet",
       "A-1",
@@ -249,6 +248,106 @@ test "all the packages move or none, even if the server crashes or its disk fail
       0,
     ) | ("B-1", "C-1", 2)
     expect same_call.send(moving_both) == 2 and logged(scene) == both_moves
+  })
+}
+
+// ## Ticking
+
+const tick_all = "Tick all that can be moved"
+
+fn open_list(scene: Trial) -> BrowserTab {
+  tab = scene.dana.open_tab("/inventories/1")
+  tab.click("Update the register")
+  tab
+}
+
+test "nothing is ticked at first, and ticking all moves them all" with test_tabs {
+  play(() => {
+    scene = closed()
+    tab = open_list(scene)
+    expect tab.texts(css("dialog td")) == ["EV-5570 Wallet", "A-1", "B-1", "EV-8841", "A-1", "C-1"]
+    expect tab.has_text(css("dialog"), "2 packages were misplaced.")
+    expect tab.count(css("dialog :checked")) == 0 and tab.is_disabled("Move 0 packages")
+    tab.click(tick_all)
+    tab.click(tick_all)
+    expect tab.count(css("dialog :checked")) == 0
+    tab.click(tick_all)
+    expect tab.count(css("dialog :checked")) == 3
+    tab.click("Move 2 packages")
+    expect tab.is_visible("Moved 2 packages.") and logged(scene) == both_moves
+
+    tab.click("Update the register")
+    expect tab.is_disabled(tick_all) and tab.is_disabled("Move 0 packages")
+  })
+}
+
+test "only what's ticked is moved, and it can't be ticked again" with test_tabs {
+  play(() => {
+    scene = closed()
+    tab = open_list(scene)
+    tab.click(tick_all)
+    tab.click("Move EV-5570")
+    expect not tab.is_checked(tick_all)
+    tab.click("Move 1 package")
+    expect tab.is_visible("Moved 1 package.") and logged(scene) == both_moves[1..]
+
+    tab.click("Update the register")
+    expect tab.is_visible("It's already registered on C-1.") and tab.is_disabled("Move EV-8841")
+    expect not tab.is_disabled("Move EV-5570") and tab.count(css("dialog :checked")) == 0
+  })
+}
+
+test "ticking all leaves out a package that was found on two shelves" with test_tabs {
+  play(() => {
+    scene = closed(on_c: "EV-7002 EV-8841 EV-5570")
+    tab = open_list(scene)
+    tab.click(tick_all)
+    expect tab.is_disabled("Move EV-5570") and not tab.is_checked("Move EV-5570")
+    tab.click("Move 1 package")
+    expect logged(scene) == both_moves[1..] and shelf_of(scene, "EV-5570") == "A-1"
+  })
+}
+
+test "ticking all includes the rows that are out of view" with test_tabs {
+  play(() => {
+    many = List.filled_by(60, i => "X-{i}")
+    scene = closed(many.join(" "), also: many.map(label => "{label},A-1").join("\n"))
+    tab = open_list(scene)
+    tab.click(tick_all)
+    tab.click("Move 61 packages")
+    expect tab.is_visible("Moved 61 packages.") and shelf_of(scene, "X-59") == "C-1"
+  })
+}
+
+test "a ticked package that someone else edits stops the move, until its tick is cleared"
+    with test_tabs {
+  play(() => {
+    scene = closed()
+    tab = open_list(scene)
+    tab.click(tick_all)
+    reshelve(scene.room.admin, "EV-8841", "B-1")
+    wait(5s)
+    expect tab.is_visible("It's no longer registered on A-1, but on B-1.")
+    tab.click("Move 2 packages")
+    expect tab.is_visible("Nothing was moved, since EV-8841 can't be.")
+    expect shelf_of(scene, "EV-5570") == "A-1"
+    expect logged(scene) == ["Admin: Changed EV-8841 on A-1 to EV-8841 on B-1."]
+
+    tab.click("Move EV-8841")
+    expect tab.is_disabled("Move EV-8841")
+    tab.click("Move 1 package")
+    expect logged(scene)[1..] == both_moves[..1]
+  })
+}
+
+test "the list says that the register is locked while a later inventory is open" with test_tabs {
+  play(() => {
+    scene = closed()
+    _ = scene.dana.send(Server.inventories.start("Autumn"))
+    tab = open_list(scene)
+    tab.click(tick_all)
+    expect tab.has_text(css("dialog"), "The register is locked")
+    expect tab.is_disabled("Move 2 packages")
   })
 }
 
