@@ -51,9 +51,9 @@ fn set_up_register(name: Str) -> Customer {
 
 const only_for_supervisors: List<Text> = [
   "/_calls/assigning/*", "/_calls/checking/*", "/_calls/ending/*", "/_calls/history/*",
-  "/_calls/importing/*", "/_calls/inventories/*", "/_calls/moving/*", "/_calls/overview/*", "/_calls/people/*",
-  "/_calls/register/*", "/_calls/results/*", "/_calls/reviewing/*", "/_calls/shelf_record/*",
-  "/_calls/shelves/*",
+  "/_calls/importing/*", "/_calls/inventories/*", "/_calls/moving/*", "/_calls/overview/*",
+  "/_calls/people/*", "/_calls/register/*", "/_calls/results/*", "/_calls/reviewing/*",
+  "/_calls/shelf_record/*", "/_calls/shelves/*",
 ]
 
 // These list what a lower role may use, so that a route that's added later is refused too.

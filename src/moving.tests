@@ -6,7 +6,6 @@ import ./assigning
 import ./ending { close_now }
 import ./inventories
 import ./main { play }
-import ./overview
 import ./register { Details, Listed, details }
 import ./room { Trial, astray, trial }
 import ./checking

@@ -113,9 +113,8 @@ pub fn two_strays() -> Trial {
 
 // Cy has handed in `on_c` for C-1. So far EV-5570 is found on B-1, and EV-8841 on C-1.
 pub fn astray(on_c: Str = "EV-7002 EV-8841", also: Str = "") -> Trial {
-  room = open_room(
-    "EV-8841,A-1\nEV-5570,A-1,Wallet,CR-7\nEV-1023,A-1\nEV-3306,B-1\nEV-7002,C-1\n{also}"
-  )
+  room =
+    open_room("EV-8841,A-1\nEV-5570,A-1,Wallet,CR-7\nEV-1023,A-1\nEV-3306,B-1\nEV-7002,C-1\n{also}")
   (cy, (dana, _)) = (counter("cy"), invited("dana", :supervisor))
   room.count(room.ann, "A-1", "EV-1023")
   room.count(room.bo, "B-1", "EV-3306 EV-5570")

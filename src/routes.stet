@@ -39,7 +39,12 @@ pub fn add(edit router: backend.Router) {
   history.add_routes(edit router)
   importing.add_routes(edit router)
   inventories.add_routes(edit router)
-  moving.add_routes(edit router)
+
+  // Every package in the largest report may be ticked.
+  router.with(
+    http.Options { max_body: 16 << 20, memory: 512 << 20 },
+    group => moving.add_routes(edit group),
+  )
   overview.add_routes(edit router)
   people.add_routes(edit router)
   register.add_routes(edit router)

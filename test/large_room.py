@@ -68,6 +68,10 @@ def hand_in(counter, shelf, typed):
     counter.call("counting/hand_in", inventory=1, shelf=f"S-{shelf}", seen=typed, remarks="")
 
 
+def registered_shelves(admin):
+    return {it["details"]["label"]: it["details"]["shelf"] for it in admin.call("register/list")}
+
+
 def run_inventory():
     admin = wait_for(lambda: signed_in("admin@example.com"))
     ann, ann_id = invite_counter(admin, "Ann")
@@ -84,15 +88,16 @@ def run_inventory():
     admin.call("inventories/start", title="Large")
     admin.call("assigning/share_out", inventory=1, counter_ids=[ann_id])
 
-    # On each shelf Ann finds two packages and mistypes a third. The rest are missing, which gives
-    # the search for near matches the most to do.
+    # On each shelf Ann finds two packages, mistypes a third, and finds one of the next shelf's. The
+    # rest are missing, which gives the search for near matches the most to do.
+    strays = [label((shelf + 1) % SHELVES, 3) for shelf in range(SHELVES)]
     for shelf in range(SHELVES):
-        hand_in(ann, shelf, [label(shelf, 0), label(shelf, 1), label(shelf, 2).replace("-", "")])
+        hand_in(ann, shelf, [label(shelf, 0), label(shelf, 1), label(shelf, 2).replace("-", ""), strays[shelf]])
 
     # Bo recounts half of the shelves, and overlooks a package on each, which a check then finds.
     for shelf in range(SHELVES // 2):
         admin.call("assigning/assign", inventory=1, shelf=f"S-{shelf}", turn=2, counter_id=bo_id)
-        hand_in(bo, shelf, [label(shelf, 0), label(shelf, 2).replace("-", "")])
+        hand_in(bo, shelf, [label(shelf, 0), label(shelf, 2).replace("-", ""), strays[shelf]])
     assert admin.call("overview/of", inventory=1)["unanswered_disputes"] == 100
     for it in admin.call("results/of", inventory=1)["disputes"]:
         admin.call(
@@ -100,7 +105,7 @@ def run_inventory():
         )
 
     overview = admin.call("overview/of", inventory=1)
-    expected = {"found": 400, "misplaced": 0, "possibly_mistyped": 200, "missing": 19_400, "not_counted": 0}
+    expected = {"found": 400, "misplaced": 200, "possibly_mistyped": 200, "missing": 19_200, "not_counted": 0}
     assert overview["tally"] == expected, overview["tally"]
     results = admin.call("results/of", inventory=1)["packages"]
     assert any("(suggested for " in result["explanation"] for result in results)
@@ -108,6 +113,13 @@ def run_inventory():
     assert admin.call("results/of", inventory=1)["packages"] == results
     assert admin.call("results/of", inventory=1)["reliance"].startswith("100 packages rest on a check")
     assert admin.call("inventories/list")[0]["status"] == "closed"
+
+    assert [it["label"] for it in admin.call("moving/list", inventory=1)] == sorted(strays)
+    shelves = registered_shelves(admin)
+
+    # A label that's repeated is moved once, so this is as long a request as the largest report's.
+    assert admin.call("moving/move_all", inventory=1, ticked=strays * 1_200) == SHELVES
+    assert registered_shelves(admin) == shelves | {one: f"S-{shelf}" for shelf, one in enumerate(strays)}
 
 
 settings = {"ADMIN_EMAIL": "admin@example.com", "ADMIN_PASSWORD": PASSWORD, "SMTP": "log"}

@@ -19,7 +19,13 @@ pub view MoveDialog(number: Int, on.close) {
 
   live columns = [
     data_table.column("label", "Package", sortable: false, cell_class: "wrap"),
-    data_table.column("shelf", "Was registered on", sortable: false, width: 150, cell_class: "wrap"),
+    data_table.column(
+      "shelf",
+      "Was registered on",
+      sortable: false,
+      width: 150,
+      cell_class: "wrap",
+    ),
     data_table.column("found_on", "Found on", sortable: false, cell_class: "wrap"),
   ]
   live table = data_table.table(@rows, it => it.label, @columns, is_paged: false)
