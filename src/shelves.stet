@@ -45,6 +45,11 @@ pub fn create(edit db: State, name: Str) -> ShelfName {
 // Returns the shelf's name as it's saved, whatever case, spaces or dashes it was typed with. If
 // several shelves look alike, each is found by its own name.
 pub fn find(db: State, name: Str) -> ShelfName? {
+  // The claims about moving a package go by this, and wouldn't notice if it gave another shelf.
+  claim if result is some(shelf) {
+    db.shelves.row(unicode.name_key(name)) == shelf or labels.plain(shelf) == labels.plain(name)
+  }
+
   if db.shelves.get(unicode.name_key(name)) is some(exact) { return exact }
   db.shelves.all_with_key(it => it.plain_name, labels.plain(name)).values().first()
 }
