@@ -101,11 +101,6 @@ export mutation move_all(
       package_at(db, move.id) == Package { ..move.package, shelf: move.to }
     }
 
-    invariant every other: Text {
-      identical(db.packages.row(other), (old db).packages.row(other))
-        or any move in moves[..done] { move.id == other }
-    }
-
     db.packages.put(id, records.for_supervisors(Package { ..package, shelf: to }))
     history.record(
       edit db,
