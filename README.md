@@ -1,6 +1,6 @@
 # Evidence Count
 
-Blind inventories of a court's evidence room. A supervisor keeps the register and assigns shelves. Counters, who never see the register, type or scan the labels that they find. The app sorts every package into found, misplaced, possibly mistyped or missing, and lists unknown labels apart. The supervisor orders recounts, settles what two counts disagree on by a check at the shelf, and closes the inventory with a report to print or download. NOTES.md has the rules.
+Blind inventories of a court's evidence room. A supervisor keeps the register and assigns shelves. Counters, who never see the register, type or scan the labels that they find. The app sorts every package into found, misplaced, possibly mistyped or missing, and lists unknown labels apart. The supervisor orders recounts, settles what two counts disagree on by a check at the shelf, and closes the inventory with a report to print or download. Misplaced packages can then be moved in the register at one go. NOTES.md has the rules.
 
 ## Starting it
 You need Stet, and Node 22.15 or later.
@@ -31,6 +31,9 @@ Nothing is imported if a later row names both the label and the shelf column, as
 When a recount disagrees with an earlier count, the labels concerned are listed under To check. Print the list, look at the shelves, and answer "It's there" or "It isn't there", on the list or on the result. The shelf's latest count then stands with those changes, until another count of it is handed in.
 
 The spreadsheet has a row for each dispute, after the others. Its Shelf is where the label is disputed, and its Result is "Dispute: There", "Dispute: Not there" or "Dispute: Unanswered".
+
+## Updating the register
+If the most recently closed inventory has misplaced packages, it has a button, Update the register. Tick the ones that stay where they were found, and confirm. Each is then registered on that shelf, with a log entry of its own, and the report stays as it was. The rest can be moved later, until another inventory is closed. Nothing can be moved while one is open.
 
 ## What a report fixes
 Closing or abandoning an inventory saves its results word for word: each category, explanation, name, note, dispute and shelf's figures. Its screens, report and spreadsheet are drawn from those from then on, whatever a later release would work out. The page adds only its fixed headings and labels, such as "Missing" and "Registered on", and shows dates as the reader's browser does.
@@ -64,6 +67,8 @@ The wording isn't fixed for inventories that ended before the app saved it. They
 | Inviting someone, withdrawing their invitation, changing their role, and disabling or enabling them each add one log entry, which is by the caller and about that account | Proved for each of those four calls, and the compiler checks that no other uses a supervisor's authority over accounts. What the entry says, and that a request which is refused or changes nothing logs nothing, are only tested |
 | An inventory starts only when none is open. Once it has ended, its sheets, checks, notes and saved results never change | Proved for every mutation |
 | An inventory's explanations, names, disputes and figures are saved as it ends, never change, and are what the server then sends as its results and overview | Proved for every mutation and those two queries, and so is that the saved results have the report's categories, suggestions and unknown labels. The names in the list of inventories and in a shelf's counts, and the words that the page puts around a report, are only tested |
+| Updating the register changes only ticked packages, and only their shelves. All of them move, or none, and the log gains as many entries as there were moves | Proved for the call that moves them, and so is the number that it gives. That the page sends just what's ticked, what the entries say, and that a refusal names the packages, are only tested |
+| It moves only a package that the most recently closed inventory reports as misplaced and found on one shelf, to that shelf, and from the one that the report gives | Proved for that call, where a shelf goes by its name, as NOTES.md has it. That such a package can be moved, which inventory has the button, and the list with its reasons, are only tested |
 | An import's first row never becomes a package or a shelf unless its first cell has a digit | Proved for the function that reads the rows, when it finds no headings that it knows. Splitting the text into cells, recognizing and skipping known headings, accepting a good first row and saving just the rows that were read are only tested |
 | A later row that names the label and the shelf column never becomes a package, and nor does a row with something beyond the last column | Proved for the function that reads one row, given the number of columns. Recognizing headings, counting the columns, naming the first bad row, and that every other cell is saved or is in a column that's left out, are only tested |
 | A refused import changes nothing in the register, the shelves or the log, and one that succeeds names each column with a heading that it left out | Tested |
@@ -82,6 +87,7 @@ An invitation can't take another account's name, but two accounts can still shar
 - src/state.stet has the tables and their rules, which changes.stet and audit.stet work out. src/records.stet has the rows, and src/access.stet who may read them.
 - src/compare.stet, sightings.stet and near_match.stet sort the packages, and trail.stet explains each result, with rivals.stet.
 - src/disputes.stet finds what a shelf's counts disagree on, checking.stet saves an answer, and situation.stet gathers the counts that stand.
+- src/moving.stet updates the register from a closed inventory, and has the claims about that.
 - src/meaning.stet says what a comparison has to be, and standing.stet ties that to the saved rows. Read those two to see what's proved of the results. The proofs' steps are in src/proofs/.
 - src/counting.stet is all that a counter can do to an inventory. The other exports in src/ are a supervisor's, or are for accounts.
 - site/src/ has the screens, and share/ what both sides use. src/room.tests sets the scene for most tests.
@@ -90,6 +96,7 @@ The page uses Stet's look, data_table, dialog, toasts, tooltips, uploads, avatar
 - tabs, since an inventory's sections are links with addresses of their own.
 - combobox, since counters are few and are all shown with their workloads, and a label's field must never suggest anything.
 - diff_view, which compares lines and words, where a near match differs by a character.
+- data_table's own tick boxes in Update the register, since they let every row be ticked.
 - data_table in the printed report, To check and the log, which are lists to read in order, with no sorting or selecting. To check also has to print whole, and not a page at a time.
 
 ## Putting it online
