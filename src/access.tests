@@ -275,6 +275,7 @@ fn expect_no_supervising(outsider: TestClient, counter_id: Str) {
     outsider.post_call(Server.checking.answer(1, "A-1", "EV-5570", Seen.of(2), true)),
     outsider.post_call(Server.ending.close(1, Seen.of(0), "")),
     outsider.post_call(Server.ending.abandon(1, "Bored")),
+    outsider.post_call(Server.moving.list(1)),
     outsider.post_call(Server.moving.move_all(1, ["EV-8800"])),
     outsider.post_call(Server.people.withdraw(counter_id)),
   ]
