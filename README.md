@@ -41,42 +41,82 @@ Closing or abandoning an inventory saves its results word for word: each categor
 The wording isn't fixed for inventories that ended before the app saved it. They keep their categories, totals and notes, but their explanations, names and shelves' figures are worked out when they're opened, so a new release can change those. Inventories that ended before there were checks have no disputes.
 
 ## What's proved, and what's tested
+"Proved" means that the compiler has shown that the server keeps the rule for every input. "Checked on every save" means that the server refuses any change that would break the rule.
+
+These limits apply throughout:
+- The proofs are about calls that finish. In a very large room, a call can run out of memory instead.
+- They trust Stet's store, and don't cover what an earlier release saved. That an inventory which ended under one still opens was tried by hand.
+- Which spellings count as the same label or the same shelf is only tested.
+- So is all wording: what an explanation, a refusal or a log entry says.
+
+### Counting
 | Rule | How it's checked |
 |-|-|
-| Nothing that a counter is sent depends on the packages, the notes, the checks, the reports, the log, anyone else's sheet, or whether theirs is a recount | Proved for the replies and refusals of all five counting calls, in any order (src/blindness.stet). The proof keeps the shelves' names and the list of inventories the same, and says nothing of timing. That the account calls and the store's own checks tell them nothing, and that a supervisor's calls refuse them, is tested |
-| A sheet takes any label once, up to 5,000, and saves it as it was tidied | Proved. Tidying, removing a label and hiding a sheet once it's handed in are only tested |
+| Nothing that a counter is sent depends on the packages, notes, checks, reports or log, on anyone else's sheet, or on whether theirs is a recount | Proved for the replies and refusals of all five counting calls, in any order (src/blindness.stet). The proof doesn't hide the shelves' names, the list of inventories or how long a reply takes. It's only tested that a supervisor's calls refuse counters, and that the account calls and the store's own refusals tell them nothing |
+| A sheet takes any label once, up to 5,000 labels | Proved for adding a label. Removing one, that handing in keeps just the labels on the sheet, and that the counter can't see them afterward, are only tested |
+| Only its own counter writes on a sheet, a supervisor never does, and one that's handed in never changes | Proved |
+| A recount is by a different counter | Follows from the rule above, since a counter has just one sheet for a shelf |
 | A supervisor can't see which labels are on an unfinished sheet | Tested |
-| The results compare the whole register with what stands: each shelf's latest handed-in count, plus the labels checked as there since, less those checked as not there | Proved, where the latest is the one with the highest turn. So no check outlasts a later count. That a new sheet has its shelf's highest turn is checked on every save, and that its turn then stays is proved for every mutation |
-| Whatever is checked, a package is only found, misplaced or suggested by a label that a counter handed in for that shelf | Proved |
-| Only a supervisor checks, in an open inventory, and only a label that one count of the shelf has and another lacks. A check never changes a sheet | Proved for every mutation |
-| An answer is refused if the shelf has been counted since the supervisor looked | Proved for the count that the page says they saw. That the page says the right one is tested |
-| The disputes are just those that NOTES.md describes, and each of them, but no other label, can be answered | Proved for the function that picks a shelf's disputed labels, given its confirmed slips. Finding those slips, the list's order and words, taking an answer, and that repeating one logs nothing, are only tested |
+
+### Results
+A label *stands* on a shelf if the shelf's latest handed-in count has it and no check has struck it off, or if a check has added it since that count.
+
+| Rule | How it's checked |
+|-|-|
+| The results compare the whole register with the labels that stand, so no check outlasts a later count | Proved, going by the number that each count of a shelf is given. That a new count gets the highest number is checked on every save |
+| Every registered package has exactly one category, and the totals add up to the register | Proved for the list of results that the server sends or saves, and for the function that adds up a list. That the totals on a screen are the right ones, for the room and for each shelf, is only tested |
+| A package is found just when its exact label stands on its own shelf, and misplaced just when it stands only elsewhere. A near match is never enough | Proved |
+| A package is possibly mistyped only if its shelf is counted, its label stands nowhere, and the label suggested for it stands, is near and isn't ruled out | Proved, with "near" as NOTES.md has it. Which of several near labels a package gets, which of several packages gets a label, and that the order of typing doesn't affect those choices, are only tested |
+| A package is missing only if every near label that stands is ruled out for it or accounts for another package | Proved. A label can account for another package by being its exact label, even on the wrong shelf |
+| A label that stands accounts for at most one package, and is unknown just when it's neither registered nor suggested | Proved. A label that's typed on two shelves counts as two |
+| When a label is suggested for one package and is also near a missing one, each result names the other, unless the label is ruled out for the missing one | Finding just those pairs is proved. Naming them in the results, in order and up to three, is only tested |
+| A near match is ruled out only on a shelf where two counters have handed it in, and that's never undone | Proved. That it has to be the current suggestion, and that a supervisor can then rule it out, are only tested |
+
+### Disputes and checks
+| Rule | How it's checked |
+|-|-|
+| Whatever is checked, a package is found, misplaced or possibly mistyped only by a label that a counter handed in for that shelf | Proved |
+| Only a supervisor checks, in an open inventory, and only a label that one count of the shelf has and another lacks. A check never changes a sheet | Proved |
+| An answer is refused if the shelf has been counted since the supervisor looked | Proved, going by the page's word for which count they saw |
+| The disputes are just those that NOTES.md describes, and each of them, but no other label, can be answered | Picking a shelf's disputed labels is proved, once it's known which slips a recount has confirmed. Finding those slips, the list's order, saving the answer that was given, and that repeating it logs nothing, are only tested |
 | An explanation gives each standing check of its label, and is true to what was typed. The report gives every dispute, and how many packages rest on a check | Tested |
-| Every registered package has exactly one category, and the totals add up to the register | Proved, as far as the list of results that the server sends or saves. Which total is which, and the figures for each shelf, are only tested |
-| A package is found just when its exact label stands on its own shelf, and misplaced just when it stands only on another. A near match is never enough | Proved |
-| A package is possibly mistyped only if its shelf is counted, its label stands nowhere, and its suggestion stands, is near and isn't ruled out. It's missing only if every such label accounts for another package | Proved, with "near" as NOTES.md has it. Which package gets a label that's near two, which label a package gets, and that the order of typing doesn't matter, are only tested |
-| One label that stands accounts for at most one package, and is unknown just when it's neither registered nor suggested | Proved for the whole comparison, given that registered labels are unique, and for the list of unknown labels that the server sends. A label that's typed on two shelves counts as two |
-| When a label that's suggested for one package is near another that's missing, and isn't ruled out for it, each result names the other | That just those pairs are found is proved. Putting them into words, their order and stopping at three are only tested |
-| A report has the results as they stood, and is only saved as its inventory ends | Proved for every mutation. Separate code also checks each category and suggestion against the sheets and the checks as it's saved, and that every package is there |
-| Closing needs every shelf to be handed in, even one with nothing registered | Proved for every mutation. That a finished inventory can be closed is tested |
-| A near match is ruled out only on a shelf where two counters have handed it in, and that's never undone | Proved for every mutation. That it has to be the current suggestion, and that a supervisor can then rule it out, are tested |
-| Only its own counter writes on a sheet, a supervisor never does, and one that's handed in never changes | Proved for every mutation |
-| A recount is by a different counter | Follows from the rule above, since a counter has one sheet for a shelf. The refusal, and the words that explain a result, recall an earlier count or say that a slip was confirmed, are tested |
+
+### Ending an inventory
+| Rule | How it's checked |
+|-|-|
+| An inventory starts only when none is open. Once it has ended, its sheets, checks, notes and saved results never change | Proved |
+| Closing needs every shelf to be handed in, even one with nothing registered | Proved. That a finished inventory can be closed is only tested |
+| Closing is refused if a step of the inventory has been logged since the supervisor looked | Tested |
+| A report is saved only as its inventory ends, and has the categories, suggestions and unknown labels as they then stood | Proved. As it's saved, separate code also checks that every package is there, and compares each category and suggestion with the sheets and the checks |
+| An inventory's explanations, names, disputes and figures are saved as it ends, never change, and are what the server sends as its results and totals from then on | Proved. That they're right when they're saved is only tested, and so are the names in the list of inventories and in a shelf's counts |
 | Every note is in the report and its spreadsheet | Tested |
-| Only a supervisor changes the register, never during an inventory, and never without a new log entry. Handing in, checks, notes, ruling out, starting and ending are logged too, and the log is never rewritten | Proved for every mutation. What an entry says, and that closing is refused if one has been added since the supervisor looked, are only tested |
-| Inviting someone, withdrawing their invitation, changing their role, and disabling or enabling them each add one log entry, which is by the caller and about that account | Proved for each of those four calls, and the compiler checks that no other uses a supervisor's authority over accounts. What the entry says, and that a request which is refused or changes nothing logs nothing, are only tested |
-| An inventory starts only when none is open. Once it has ended, its sheets, checks, notes and saved results never change | Proved for every mutation |
-| An inventory's explanations, names, disputes and figures are saved as it ends, never change, and are what the server then sends as its results and overview | Proved for every mutation and those two queries, and so is that the saved results have the report's categories, suggestions and unknown labels. The names in the list of inventories and in a shelf's counts, and the words that the page puts around a report, are only tested |
-| Updating the register changes only ticked packages, and only their shelves. All of them move, or none, and the log gains as many entries as there were moves | Proved for the call that moves them, and so is the number that it gives. That the page sends just what's ticked, what the entries say, and that a refusal names the packages, are only tested |
-| It moves only a package that the most recently closed inventory reports as misplaced and found on one shelf, to that shelf, and from the one that the report gives | Proved for that call, where a shelf goes by its name, as NOTES.md has it. That such a package can be moved, which inventory has the button, and the list with its reasons, are only tested |
-| An import's first row never becomes a package or a shelf unless its first cell has a digit | Proved for the function that reads the rows, when it finds no headings that it knows. Splitting the text into cells, recognizing and skipping known headings, accepting a good first row and saving just the rows that were read are only tested |
-| A later row that names the label and the shelf column never becomes a package, and nor does a row with something beyond the last column | Proved for the function that reads one row, given the number of columns. Recognizing headings, counting the columns, naming the first bad row, and that every other cell is saved or is in a column that's left out, are only tested |
-| A refused import changes nothing in the register, the shelves or the log, and one that succeeds names each column with a heading that it left out | Tested |
+
+### The register
+| Rule | How it's checked |
+|-|-|
+| Only a supervisor changes the register, and never during an inventory | Proved |
+| Labels are unique, and each package's shelf exists | Checked on every save |
+| Updating the register changes only ticked packages, and only their shelves. All of them move, or none, and the log gains as many entries as there were moves | Proved for the call that moves them, and so is the number that it says were moved. That the page sends just what's ticked, and that a refusal names the packages, are only tested |
+| It moves only a package that the most recently closed inventory reports as misplaced and found on one shelf. The move is to that shelf, and from the one that the report gives | Proved for that call. It knows a package by its label and a shelf by its name, so one that's removed and added again counts as the same. That such a package can be moved, which inventory has the button, and the list with its reasons, are only tested |
+
+### Importing
+These proofs begin once the text is split into rows and cells. That splitting, recognizing headings, and saving just the rows that were read, are only tested.
+
+| Rule | How it's checked |
+|-|-|
+| The first row never becomes a package or a shelf unless its first cell has a digit | Proved when that row isn't known headings. Skipping known headings, and accepting a good first row, are only tested |
+| A later row that names the label and the shelf column never becomes a package, and nor does a row with something beyond the last column | Proved for reading one row. Counting the columns, naming the first bad row, and that every other cell is saved or is in a column that's left out, are only tested |
+| A refused import changes nothing in the register, the shelves or the log. One that succeeds names each column with a heading that it left out | Tested |
+
+### The log and accounts
+| Rule | How it's checked |
+|-|-|
+| Changing the register, handing in, checking, noting, ruling out, starting and ending each add to the log, which is never rewritten | Proved |
+| Inviting someone, withdrawing their invitation, changing their role, and disabling or enabling them each add one log entry, which is by the caller and about that account | Proved for those four calls, and the compiler checks that no other uses a supervisor's authority over accounts. That a request which is refused or changes nothing logs nothing is only tested |
+| A supervisor is never made a counter, and one counter has a shelf at a time | Checked on every save |
 | An invitation is refused if its name is another account's | Tested |
-| A supervisor is never made a counter, labels are unique, each package's shelf exists, and one counter has a shelf at a time | Checked on every save |
 
-The proofs are about calls that return, and take the store's word for what its tables do. Those for every mutation don't cover rows that an earlier release saved. That an inventory which ended under one still opens was tried by hand.
-
+### The page, and what the app can't know
 Nothing about the page is proved. Its tests read back the totals, lists and reports, and others cover scanners, what's left in a shared browser, stale screens, races, lost replies and crashes. test/large_room.py runs an inventory of 20,000 packages through the built server.
 
 The app knows accounts, and not people. It can't stop a supervisor from showing a counter the register, or from inviting a second address of their own. Admins can demote or disable each other. The log doesn't have an admin who is added at startup, or a link that's sent by "Forgot your password?", since nobody has to be signed in for either.
