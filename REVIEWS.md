@@ -43,3 +43,45 @@ These keep to the rules as written, or fall in a gap that's already named, but c
 - **Update the register can act on old news.** Spring finds two of A-1's packages on B-1. A later inventory finds them back on A-1, and is abandoned. Spring's list still offers both with no remark, and moves them. It does so even if one has been removed, and its label given to another package on A-1.
 - **A pasted inch mark refuses the whole import.** `Pipe, 12" long` between tabs gets "an unquoted cell contains a quote", and neither that message nor README.md says how to write it.
 - **Some rows that aren't packages are imported with no warning.** Besides the two cases that README.md gives, which I confirmed, a last row `Total,1` becomes the package TOTAL on a new shelf, 1. Below a row with commas, one with tabs whose description is `Cash, keys` becomes the package `EV-25 A-1 CASH` on a new shelf, keys.
+
+## 2027-01-09, second review, at bc10b2f
+
+The code is the same as above, so those findings still stand, and aren't repeated here.
+
+### What I tried
+All of it was with the built server, and the page in Chromium.
+- **Accounts:** inviting again, withdrawing, disabling, two admins demoting each other at once, and a mail relay that's down across a restart.
+- **Shared browsers:** Back after signing out, a second tab, signing out offline, a session that ends under an open dialog, and what a counter's page is sent when a check is made.
+- **Screens:** confirmations that someone else overtakes, double clicks, jumping between two sheets, scanning across a restart, a sheet of 5,000 labels, some twenty odd shelf names, and printing to PDF.
+- **Files:** other encodings and line ends, the app's own spreadsheet, and 4,000 generated imports that are quoted as a spreadsheet would. None of those 4,000 was misread.
+- **Saved data:** upgrading from 4b06da9 and 82481e3 with an inventory open, a kill while counters type, and a data file cut short. Nothing was lost, and the short file was refused.
+- **Size:** 240,000 packages counted in full and closed, and 10,000 shelves. No screen took over six seconds, and scans weren't held up by a supervisor's open page.
+
+I found no wrong category, and no call that gives a counter the register or another's count.
+
+### Bugs, worst first
+1. **Importing the app's own spreadsheet registers packages that don't exist.** Register `000123`, `26-0412` and `EV-1023` on A-1, count them, and close the inventory. Choose Download CSV, and open that file under Import, as someone might to restore a removed package or fill a new server.
+
+   All three should be skipped as already registered, as NOTES.md says, or the file refused. Only EV-1023 is skipped. The others are added again as `'000123` and `'26-0412`, with an apostrophe, and the next inventory reports those as Missing. An unknown label's row becomes a package too. The message warns only of the columns that it left out.
+
+2. **A counter's hand-in can close the note that a supervisor is writing.** Register EV-101 to EV-125 on A-1 and ZX-9000 on B-1. Bo hands in B-1 without ZX-9000. Under By package, begin a note on ZX-9000. Meanwhile Ann hands in nothing for A-1, which moves ZX-9000 to the second page.
+
+   The dialog should stay, since nothing about ZX-9000 has changed, and shelves are handed in all day. It vanishes, and the note isn't saved. A notice quotes the text so far, but what's typed after that is lost, and the note is blank when it's opened again.
+
+3. **A shelf can be given a name under which it can't be counted.** Add the shelf `Rack 2/.`, or `A/..` or `N/../S`, start an inventory, and assign it. The name should be refused, as one that starts with a dot is, or else its sheet should open. Clicking it under Your shelves does nothing, apart from an error in the browser's console. Closing needs that shelf and the register is locked, so unless the counter types the sheet's address by hand, the inventory has to be abandoned.
+
+4. **A correctly quoted row is refused for its quotes.** Import `EV-4,A-1,"Cash, keys",CR-1; CR-2; CR-3; CR-4` with no headings. It should be read, or the import should ask for headings, as README.md says it does when the separator is unclear. It says "Row 1: It can't be read, since an unquoted cell contains a quote", which isn't so. With headings the same row goes in. `EV-1;A-1;"Pipe 12"", rope, tape, gloves"` gets the same refusal.
+
+5. **An import well under 2 MB is refused as too large.** NOTES.md says that one takes up to 2 MB of text. 38,298 rows like `"BG-100000","A-1","Folding knife","CR-26-118"`, with Windows line ends, are 1,800,006 bytes. The answer is "the request is too large". The dialog shows just those words for a file that's too large, with no limit and no advice to split it.
+
+6. **A long word in a description is printed over the explanation.** Give a missing package the description `SHA256:` followed by a hash of 64 digits, and print the report to PDF. Both should be legible, but the hash runs across the page and through the explanation's second line. This is like bug 4 above, but for descriptions.
+
+### For the owner to decide
+- **A label can be "confirmed" as a slip even though a counter saw both packages.** EV-1023 is registered on A-1 and EV-1029 on B-1, and both are on A-1. Ann hands in both, Bo only EV-1029, and Cy only EV-1023. EV-1029 is Missing, though two counters had it, and a check is refused since it "isn't in dispute". If it isn't registered, it's neither unknown nor in dispute. So a third count doesn't always close the first gap above.
+- **A counter who is promoted can settle their own dispute.** Ann hands in EV-1023, and Bo's recount lacks it. Made a supervisor, Ann answers "It's there", and it's Found on her word alone. The explanation does name her both times.
+- **A disabled admin's invitations still work.** Eve invites a second address of hers as an admin, and is then disabled. The link still makes her an admin, unless someone notices the invitation under People and deletes it.
+- **When a session ends, its screen is hidden but not emptied.** Disable a supervisor who has the register open. The page asks for a sign-in, but the rows on that screen can still be read with the browser's developer tools, by whoever uses it next. Signing out does clear the page.
+- **Keep counting discards a counter's remarks.** Write "Two packages have EV-1024" in the Hand in dialog, go back to scan one more label, and open it again. The remarks are blank, with no notice, and they're the only place to report a duplicate.
+- **Some files that spreadsheets save can't be opened.** A CSV in Windows-1252 with one `é`, or in UTF-16, gets "That file can't be read as text", and nothing says to save it as UTF-8. One with old Mac line ends gets "a CR isn't followed by an LF".
+- **The log doesn't say what an import added.** Its entry is "Imported 3 packages into the register", with no labels or new shelves. So it can't show when, or by whom, an imported package was registered.
+- **A full sheet's advice can't be followed.** At 5,000 labels it says "Ask your supervisor to split this shelf", but no shelf can be added until the inventory has ended.
