@@ -1,8 +1,7 @@
 # Notes
 
 ## Open questions
-- **Does a later inventory that's open or abandoned take away Update the register?** No, only a later one that's closed does. While one is open the list can be read, but nothing can be moved, since the register is locked.
-- **What if the shelf where a package was found has since been removed?** The package can't be ticked, and the list says why. It can be once a shelf of that name is added again.
+None.
 
 ## Rules that the owner has decided
 - **What confirms a near match?** Another counter recounts the shelf and types the registered label exactly. If they type the same odd label as the first counter, the package may be mislabeled or may be another package, so it stays a suggestion, which the supervisor may then rule out. If they type neither, the package is missing.
@@ -18,6 +17,8 @@
 - **Are reports that ended before their words were saved fixed now?** No.
 - **Does a slip stay confirmed after a third count?** It does, as far as disputes go, unless a later count has that label again. So if Ann types EV-1029, Bo EV-1023 and Cy neither, only EV-1023 is in dispute. An explanation still mentions only a slip that the latest count confirms.
 - **Does a package rest on a check if a latest count has it on the wrong shelf?** No, since with no checks at all it would be misplaced. That's so even if the wrong shelf's label has been struck off.
+- **Does a later inventory that's open or abandoned take away Update the register?** No, only a later one that's closed does. While one is open the list can be read, but nothing can be moved, since the register is locked.
+- **What if the shelf where a package was found has since been removed?** The package can't be ticked, and the list says why. It can be once a shelf of that name is added again.
 
 ## Rules that always hold
 A **counter** sees the names of the shelves assigned to them, and the labels on their own sheet until they hand it in. A **supervisor** keeps the register, runs inventories, sees every count that's been handed in, checks disputes at the shelf, and invites counters. An **admin** is a supervisor who also gives out roles. Nobody joins without an invitation.
