@@ -187,6 +187,33 @@ test "with no headings, a fifth cell is refused unless it's blank" {
   })
 }
 
+test "ditto marks are refused, even in a column that's left out, and nothing changes" {
+  separator = each("\t", ",")
+  rows = "EV-1,A-1,Knife,CR-1\nEV-2,A-1,\",CR-1\nEV-3,A-1,\",CR-1\nEV-4,A-1,Ring,CR-2"
+  play(() => {
+    admin = signed_in("admin")
+    for (text, row_number) in [(Text(rows), 2), ("Label,Shelf,Officer,Case\n{rows}", 3)] {
+      expect admin.send(Server.importing.add_all(text.replace(",", separator))) fails e
+        and e.message == spans_rows(row_number)
+      expect packages(admin) == [] and shelf_names(admin) == [] and log_texts(admin) == []
+    }
+  })
+}
+
+test "a cell may have two lines, and ditto marks below it are named by their row" with test_tabs {
+  play(() => {
+    admin = signed_in("admin")
+    two_lines = "Label,Shelf,Description\nEV-18,A-1,\"two\nlines\""
+    tab = paste_and_import(admin, "{two_lines}\nEV-19,A-1,\"\nEV-20,A-1,\"")
+    expect packages(admin) == []
+    expect tab.is_visible(spans_rows(3))
+
+    tab.type(css("textarea"), two_lines)
+    tab.click("Import them")
+    expect packages(admin) == ["EV-18|A-1|two\nlines|"]
+  })
+}
+
 // ## Columns that are left out
 
 test "an import names the columns that it left out, until that's dismissed" with test_tabs {
@@ -260,6 +287,12 @@ fn has_extra_cell(row_number: Int, columns: Int) -> Text {
     + "If a cell has a comma or another separator in it, put that cell in double quotes, "
     + "with no spaces outside them. "
     + "Otherwise remove what's extra, or give every column a heading. Nothing was imported."
+}
+
+fn spans_rows(row_number: Int) -> Text {
+  "Row {row_number}: A cell that begins here runs over several lines, and may have swallowed other "
+    + "rows. Replace any ditto mark (\") with what it stands for, or take out the line break. "
+    + "Nothing was imported."
 }
 
 fn paste_and_import(admin: TestClient, text: Str) -> BrowserTab {
