@@ -26,6 +26,11 @@ pub fn read_rows(text: Str) -> Contents {
       or (cells.size > 0 and any byte in cells[0].bytes { '0' <= byte <= '9' })
   }
 
+  // No cell of a package's row has the separator after a line break, even if it's left out.
+  claim before read_row(_, cells, _) {
+    every cell in cells { not separates_after_line_break(cell, separator_of(text)) }
+  }
+
   separator = separator_of(text)
   var reader = csv.reader(text, separator), rows = List<Row>()
   var columns: Columns? = none, left_out = List<Text>()
@@ -58,6 +63,10 @@ pub fn read_rows(text: Str) -> Contents {
 
   if rows.is_empty() { fail calls.invalid("There are no packages in that.") }
   Contents { rows, left_out }
+}
+
+spec fn separates_after_line_break(cell: Str, separator: u8) -> Bool {
+  any at, byte in cell.bytes { byte is '\n' | '\r' and cell.bytes[at..].has(separator) }
 }
 
 pub fn refusal(row_number: Int, problem: Str) -> calls.CallError {
@@ -290,5 +299,71 @@ test "a spreadsheet is read with no cell lost, or else its first bad row is name
       if cell.is_blank() or kept.has(cell) { continue }
       expect titles[column].is_blank() or left_out.has(titles[column])
     }
+  }
+}
+
+// For each of a few rows, which of its four cells are ditto marks.
+type Dittos = List<[Bool; 4]> where it.size <= 5
+
+test "wherever ditto marks stand, an import is refused or swallows no row" (dittos: Dittos) {
+  (separator, line_end) = (each(",", "\t", ";", "|"), each("\n", "\r\n"))
+  label_at = each(0..4)
+  var titles: List<Text> = ["Officer", "Shelf", "Description"]
+  titles.insert(label_at, "Label")
+  var lines: List<Text> = [titles.join(separator)], wanted = List<Text>()
+  for row, is_ditto in dittos {
+    wanted.push("R{row}C{label_at}")
+    cells = List.filled_by(4, column => {
+      if is_ditto[column] and column != label_at { "\"" } else { "R{row}C{column}" }
+    })
+
+    lines.push(cells.join(separator))
+  }
+
+  contents = read_rows(lines.join(line_end)) catch _ {
+    expect dittos.is_empty() or lines.any(line => line.has('"'))
+    return
+  }
+
+  // Two marks in one row are the quotes around a cell on one line, which README.md warns of.
+  expect contents.rows.size == wanted.size
+  for at, row in contents.rows {
+    expect row.details.label == wanted[at] or lines[at + 1].bytes.count(byte => byte == '"') > 1
+  }
+}
+
+type Piece = word | separator | other_mark | line_feed | carriage_return
+type Pieces = List<Piece> where it.size <= 5
+
+test "a quoted cell is refused, by its row, just if it has the separator after a line break" (
+  pieces: Pieces,
+) {
+  (separator, other) = each((",", ";"), ("\t", ","), (";", "|"), ("|", ","))
+  cell = pieces
+    .map(piece => match piece {
+      :word => "key"
+      :separator => separator
+      :other_mark => other
+      :line_feed => "\n"
+      :carriage_return => "\r"
+    })
+    .join("")
+
+  // The cell is a heading, or is in a column that's read, or in one that's left out.
+  var grid: List<List<Text>> = [
+    ["Label", "Shelf", "Description", "Officer"],
+    ["EV-1", "A-1", "\"two\nlines\"", "Li"],
+    ["EV-2", "A-1", "Knife", "Li"],
+    ["EV-3", "A-1", "Ring", "Li"],
+  ]
+  (row, column) = each((0, 3), (2, 2), (3, 3))
+  grid[row][column] = "\"{cell}\""
+  text = grid.map(cells => cells.join(separator)).join("\n")
+
+  first_break = pieces.find_where(piece => piece is :line_feed | :carriage_return) else pieces.size
+  if pieces[first_break..].has(:separator) {
+    expect read_rows(text) fails e and e.message.starts_with("Row {row + 1}: A cell that begins")
+  } else {
+    expect read_rows(text).rows.size == 3
   }
 }
