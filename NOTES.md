@@ -44,6 +44,7 @@ A **counter** sees the names of the shelves assigned to them, and the labels on 
 19. No explanation says that a counter typed what they didn't, or left out what they typed.
 20. Updating the register from an inventory changes only the ticked packages, and only their shelves. All of them move, or none.
 21. It moves a package only to the one shelf where that inventory found it, and only from the shelf that its report gives.
+22. No imported cell has the separator after a line break, even a heading or one in a column that's left out.
 
 ## Other rules that a user would notice
 - Labels are the same if they differ only in case, in the kind of dash, or in extra or invisible spaces. They're shown in capitals. Shelves' names are matched in the same way, and shown as they were first typed. Look-alike shelves that the first release saved stay apart until one is emptied and removed.

@@ -37,6 +37,10 @@ pub fn read_rows(text: Str) -> Contents {
   while next_row(edit reader) {
     invariant columns is none or headings returned some(_) or read_row returned _
 
+    if reader.row.any(cell => may_hide_rows(cell, separator)) {
+      fail refusal(reader.row_number, hidden_rows)
+    }
+
     if reader.row.all(cell => cell.is_blank()) { continue }
     if columns is none {
       columns = headings(reader.row)
@@ -63,6 +67,16 @@ pub fn read_rows(text: Str) -> Contents {
 
   if rows.is_empty() { fail calls.invalid("There are no packages in that.") }
   Contents { rows, left_out }
+}
+
+const line_breaks = ascii_set("\r\n")
+
+// Two ditto marks are read as the quotes around one cell, which takes in the rows between them.
+fn may_hide_rows(cell: Str, separator: u8) -> Bool {
+  claim if separates_after_line_break(cell, separator) { result }
+
+  at = cell.bytes.find_in(line_breaks) else return false
+  cell.bytes[at..].has(separator)
 }
 
 spec fn separates_after_line_break(cell: Str, separator: u8) -> Bool {
@@ -98,6 +112,10 @@ const unclear_separator = "It isn't clear what separates its cells. "
 const repeated_headings = "It names the label and the shelf column, as headings do, and only the first row can be headings. "
   + "Remove it, or import the list that it heads separately. "
   + "If it's a package, reword the cell that says Label."
+
+const hidden_rows =
+  "A cell that begins here runs over several lines, and may have swallowed other rows. "
+    + "Replace any ditto mark (\") with what it stands for, or take out the line break."
 
 fn extra_cell(column_count: Int) -> Text {
   "It has something beyond column {column_count}, which is the last. "
