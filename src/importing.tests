@@ -200,6 +200,15 @@ test "ditto marks are refused, even in a column that's left out, and nothing cha
   })
 }
 
+test "ditto marks in the first column are refused too" {
+  play(() => {
+    admin = signed_in("admin")
+    text = "Case,Label,Shelf\nCR-1,EV-1,A-1\n\",EV-2,A-1\n\",EV-3,A-1"
+    expect admin.send(Server.importing.add_all(text)) fails e and e.message == spans_rows(3)
+    expect packages(admin) == []
+  })
+}
+
 test "a cell may have two lines, and ditto marks below it are named by their row" with test_tabs {
   play(() => {
     admin = signed_in("admin")
