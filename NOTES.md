@@ -1,7 +1,8 @@
 # Notes
 
 ## Open questions
-None.
+- **Should ditto marks in the first column be refused, though the rule for ditto marks was to be just one?** They are. Under `Case,Label,Shelf`, the rows `",EV-2,A-1` and `",EV-3,A-1` put no separator after the line break in their cell, and would lose EV-2. So a cell that begins with the separator and ends at its line break is refused in the same words.
+- **Should two ditto marks in one row be refused?** They aren't, since they're a proper quoted cell on one line. `EV-2,",",CR-1` is registered on a shelf named `,`. If they come before the label's column, another cell is taken for the label.
 
 ## Rules that the owner has decided
 - **What confirms a near match?** Another counter recounts the shelf and types the registered label exactly. If they type the same odd label as the first counter, the package may be mislabeled or may be another package, so it stays a suggestion, which the supervisor may then rule out. If they type neither, the package is missing.

@@ -27,7 +27,9 @@ The rule for the first row has two limits. Unknown headings with a digit in the 
 
 Nothing is imported if a later row names both the label and the shelf column, as when two lists are joined, or if any row has something beyond the heading row's last cell, or beyond the fourth when there are no headings. Blank extra cells are ignored, and a row may leave off its last cells. So a stray separator that pushes nothing past the end can't be noticed: `EV-2,A-1,Knife, 8 in` gets the case number `8 in`. Put such a cell in double quotes, with no spaces outside them.
 
-Two ditto marks (`"`) look like the quotes around a cell of several lines, which would swallow the rows between them. So nothing is imported if any cell, even in a column that's left out, has the separator somewhere after a line break. That refuses some honest cells too, such as a description in a CSV file with a comma on its second line. Replace each ditto mark with what it stands for, or take out the line break.
+Two ditto marks (`"`) look like the quotes around a cell of several lines, which would swallow the rows between them. So nothing is imported if any cell, even in a column that's left out, has the separator somewhere after a line break. That refuses some honest cells too, such as a description in a CSV file with a comma on its second line. Ditto marks in the first column make a cell that begins with the separator and ends at its line break, which is refused as well. Replace each ditto mark with what it stands for, or take out the line break.
+
+Two ditto marks can still pass for quotes if they're in one row, or if one ends a short row and the other begins the next. The cells after them are then read in the wrong columns.
 
 ## Settling disputes
 When a recount disagrees with an earlier count, the labels concerned are listed under To check. Print the list, look at the shelves, and answer "It's there" or "It isn't there", on the list or on the result. The shelf's latest count then stands with those changes, until another count of it is handed in.
@@ -108,7 +110,7 @@ These proofs begin once the text is split into rows and cells. That splitting, r
 |-|-|
 | The first row never becomes a package or a shelf unless its first cell has a digit | Proved when that row isn't known headings. Skipping known headings, and accepting a good first row, are only tested |
 | A later row that names the label and the shelf column never becomes a package, and nor does a row with something beyond the last column | Proved for reading one row. Counting the columns, naming the first bad row, and that every other cell is saved or is in a column that's left out, are only tested |
-| No cell of a package's row has the separator after a line break | Proved. That the same goes for headings, which row is named, and that ditto marks swallow no row, are only tested |
+| No cell of a package's row has the separator after a line break | Proved. That the same goes for headings, which row is named, and that ditto marks swallow no full row, are only tested |
 | A refused import changes nothing in the register, the shelves or the log. One that succeeds names each column with a heading that it left out | Tested |
 
 ### The log and accounts

@@ -76,7 +76,10 @@ fn may_hide_rows(cell: Str, separator: u8) -> Bool {
   claim if separates_after_line_break(cell, separator) { result }
 
   at = cell.bytes.find_in(line_breaks) else return false
-  cell.bytes[at..].has(separator)
+
+  // If the second mark begins its row, the cell ends before that row's first separator.
+  is_rest_of_row = cell.bytes.first() == separator and cell.bytes[at..].trim().is_empty()
+  cell.bytes[at..].has(separator) or is_rest_of_row
 }
 
 spec fn separates_after_line_break(cell: Str, separator: u8) -> Bool {
@@ -353,7 +356,7 @@ test "wherever ditto marks stand, an import is refused or swallows no row" (ditt
 type Piece = word | separator | other_mark | line_feed | carriage_return
 type Pieces = List<Piece> where it.size <= 5
 
-test "a quoted cell is refused, by its row, just if it has the separator after a line break" (
+test "a quoted cell is refused, by its row, just if it looks like swallowed rows" (
   pieces: Pieces,
 ) {
   (separator, other) = each((",", ";"), ("\t", ","), (";", "|"), ("|", ","))
@@ -379,7 +382,9 @@ test "a quoted cell is refused, by its row, just if it has the separator after a
   text = grid.map(cells => cells.join(separator)).join("\n")
 
   first_break = pieces.find_where(piece => piece is :line_feed | :carriage_return) else pieces.size
-  if pieces[first_break..].has(:separator) {
+  later = pieces[first_break..]
+  ends_there = not later.is_empty() and later.all(piece => piece is :line_feed | :carriage_return)
+  if later.has(:separator) or (pieces.first() == Piece.separator and ends_there) {
     expect read_rows(text) fails e and e.message.starts_with("Row {row + 1}: A cell that begins")
   } else {
     expect read_rows(text).rows.size == 3
