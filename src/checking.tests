@@ -103,6 +103,54 @@ test "a confirmed slip leaves nothing to check" {
   })
 }
 
+// EV-1024 is registered on B-1. On A-1, Ann has seen it, and Bo has seen only EV-1023.
+fn neighbors(on_b: Str) -> Trial {
+  trial("EV-1024 EV-5570 EV-8841", "EV-1023 EV-5570 EV-8841", "EV-3306 {on_b}", also: "EV-1024,B-1")
+}
+
+test "a registered label isn't a slip while its own shelf's count lacks it" {
+  play(() => {
+    scene = neighbors(on_b: "")
+    expect result_of(scene.room, "EV-1023") == (:found, "")
+    expect category_of(scene, "EV-1024") is :missing
+    expect answers(scene) == ["EV-1024 on A-1: unanswered"]
+    check(scene, "EV-1024", true)
+    expect category_of(scene, "EV-1024") is :misplaced
+
+    // It could now be a slip, but the answer stands.
+    scene.room.count(scene.room.ann, "B-1", "EV-3306 EV-1024")
+    expect answers(scene) == ["EV-1024 on A-1: there"]
+  })
+}
+
+test "a registered label is a slip for just as long as its own shelf's latest count has it" {
+  play(() => {
+    scene = neighbors(on_b: "EV-1024")
+    expect result_of(scene.room, "EV-1023")
+      == (:found, "ann typed EV-1024, and bo's recount confirmed that it was a slip.")
+    expect category_of(scene, "EV-1024") is :found and answers(scene) == []
+    scene.dana.send(Server.assigning.assign(1, "B-1", 2, scene.room.ann.id))
+    expect check(scene, "EV-1024", true) fails e and e.message == "EV-1024 isn't in dispute on A-1."
+
+    // A check of its own shelf isn't a count.
+    scene.room.ann.hand_in("B-1", "EV-3306")
+    check(scene, "EV-1024", true, shelf: "B-1")
+    expect result_of(scene.room, "EV-1023") == (:found, "")
+    expect answers(scene) == ["EV-1024 on A-1: unanswered", "EV-1024 on B-1: there"]
+  })
+}
+
+test "a label isn't a slip for a package if one count has both" {
+  play(() => {
+    scene = trial("EV-1023 EV-1029 EV-5570 EV-8841", "EV-1029 EV-5570 EV-8841")
+    scene.room.count(scene.cy, "A-1", "EV-1023 EV-5570 EV-8841")
+    expect result_of(scene.room, "EV-1023") == (:found, "")
+    expect answers(scene) == ["EV-1029 on A-1: unanswered"]
+    check(scene, "EV-1029", true)
+    expect results_in(scene).unknown.map(it => "{it.label} on {it.shelf}") == ["EV-1029 on A-1"]
+  })
+}
+
 test "a check can bring back a near match, but isn't a second counter" {
   play(() => {
     scene = trial("EV-1029 EV-5570 EV-8841", "EV-5570 EV-8841")
