@@ -97,6 +97,11 @@ fn standing_count(db: State, staff: Staff, inventory: Int, shelf: Str, turns: [T
 // One shelf's disputes in the open inventory, without the work of comparing the whole room.
 pub fn disputes_on(db: State, staff: Staff, inventory: Int, shelf: Str) -> List<Dispute> {
   claim every it in result { standing.counts_differ(db, inventory, shelf, it.label) }
+  claim every label: Text {
+    if standing.needs_check(db, inventory, shelf, label) {
+      any it in result { it.label == label }
+    }
+  }
 
   turns = access.turns(db, staff, inventory, shelf)
   homes = homes_in(access.packages(db, staff).values())

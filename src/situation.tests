@@ -86,8 +86,10 @@ type Rounds = List<Round> where it.size <= 3
 // What has been handed in for a shelf, and the answers that were taken since its latest count.
 data ShelfModel { name: Text, counts: List<[Bool; 4]> = [], answers: [Bool?; 4] = [none; 4] }
 
-// A recount had EV-3312 in place of an earlier count's EV-3321, which nobody has typed since.
+// A recount had EV-3312 in place of an earlier count's EV-3321, which nobody has typed since, and
+// no count has both.
 fn ShelfModel.is_confirmed_slip(self, label: Int) -> Bool {
+  if @counts.any(sees => sees[1] and sees[3]) { return false }
   label == 3 and List.filled_by(@counts.size, at => at).any(at => {
     @counts[at][1]
       and @counts[..at].any(sees => sees[3] and not sees[1])
@@ -180,5 +182,56 @@ test "disputes and results follow the rules, through any run of recounts and che
 
     room.admin.send(Server.ending.abandon(1, "Out of time"))
     expect_as_modeled(room, shelves)
+  })
+}
+
+// ## In a numbered series
+
+// Any two of these are near. The first is registered on A-1, the second on B-1, and the last isn't.
+const series: List<Text> = ["EV-1023", "EV-1024", "EV-1029"]
+
+// Which of those a count has, and which answers a supervisor then tries to give.
+data Pass { sees: [Bool; 3], answers: [Bool?; 3] }
+type Passes = List<Pass> where it.size <= 3
+
+test "a lost package can be checked wherever its label was handed in, and is then found" (
+  on_a: [Pass; 3],
+  on_b: Passes,
+) {
+  set_time_limit(5m)
+  shelves = [("A-1", on_a.map(it => it)), ("B-1", on_b.map(it => it))]
+  play(() => {
+    room = open_room("EV-1023,A-1\nEV-1024,B-1")
+    for turn, person in [copy room.ann, copy room.bo, counter("cy")] {
+      for (name, passes) in shelves {
+        pass = passes.get(turn) else continue
+        typed = [0, 1, 2].filter(i => pass.sees[i]).map(i => copy series[i])
+        room.count(person, name, typed.join(" "))
+        for i, answer in pass.answers {
+          is_there = answer else continue
+          _ = room.admin.post_call(
+            Server.checking.answer(1, name, series[i], Seen.of(turn + 1), is_there)
+          )
+        }
+
+        // A lost package's label is never explained away as a slip.
+        all = room.admin.send(Server.results.of(1))
+        for result in all.packages.filter(it => not is_seen(it.category)) {
+          expect not all.packages.any(it => it.explanation.contains("typed {result.label}, and "))
+        }
+      }
+    }
+
+    for i, label in series[..2] {
+      for (name, passes) in shelves {
+        if is_seen(result_of(room, label).0) or not passes.any(pass => pass.sees[i]) { continue }
+        disputes = room.admin.send(Server.results.of(1)).disputes
+        expect disputes.any(it => it.label == label and it.shelf == name)
+        for is_there in [true, false] {
+          room.admin.send(Server.checking.answer(1, name, label, Seen.of(passes.size), is_there))
+          expect is_seen(result_of(room, label).0) == is_there
+        }
+      }
+    }
   })
 }

@@ -118,6 +118,34 @@ pub spec fn counts_differ(db: State, inventory: Int, shelf: Str, label: Str) -> 
   }
 }
 
+// A counter handed in this registered label for the shelf, but it's in the latest count of neither
+// that shelf nor its own. So a check may be all that can keep its package from being reported lost.
+pub spec fn needs_check(db: State, inventory: Int, shelf: Str, label: Str) -> Bool {
+  is_at_home = any home: Text {
+    is_registered_on(db, home, label) and is_in_latest(db, inventory, home, label)
+  }
+
+  (any home: Text { is_registered_on(db, home, label) })
+    and not is_at_home
+    and has_anyone_typed(db, inventory, shelf, label)
+    and not is_in_latest(db, inventory, shelf, label)
+}
+
+pub spec fn is_registered_on(db: State, shelf: Str, label: Str) -> Bool {
+  any (_, stored) in db.packages.entries() {
+    inside(stored) is some(package) and package.label == label and package.shelf == shelf
+  }
+}
+
+// The shelf's latest count had this label as it was handed in.
+pub spec fn is_in_latest(db: State, inventory: Int, shelf: Str, label: Str) -> Bool {
+  any id: Text {
+    handed_in(db, inventory, shelf, id) is some(sheet)
+      and is_latest_turn(db, inventory, shelf, sheet.turn)
+      and has_typed(db, inventory, shelf, id, label)
+  }
+}
+
 pub spec fn has_anyone_typed(db: State, inventory: Int, shelf: Str, label: Str) -> Bool {
   any id: Text { has_typed(db, inventory, shelf, id, label) }
 }
