@@ -16,7 +16,7 @@
 - **Does the app know people?** No, only accounts. So it can't tell when one person has two.
 - **Does a report fix the page's own headings and its dates?** No. Headings and labels such as "Missing" come from the page, and dates are in the reader's time zone.
 - **Are reports that ended before their words were saved fixed now?** No.
-- **Does a slip stay confirmed after a third count?** It does, as far as disputes go, unless a later count has that label again. So if Ann types EV-1029, Bo EV-1023 and Cy neither, only EV-1023 is in dispute. An explanation still mentions only a slip that the latest count confirms.
+- **Does a slip stay confirmed after a third count?** It does, as far as disputes go, unless a later count has that label again, or the conditions for a slip, below, no longer hold. So if Ann types EV-1029, Bo EV-1023 and Cy neither, only EV-1023 is in dispute. An explanation still mentions only a slip that the latest count confirms.
 - **Does a package rest on a check if a latest count has it on the wrong shelf?** No, since with no checks at all it would be misplaced. That's so even if the wrong shelf's label has been struck off.
 - **Does a later inventory that's open or abandoned take away Update the register?** No, only a later one that's closed does. While one is open the list can be read, but nothing can be moved, since the register is locked.
 - **What if the shelf where a package was found has since been removed?** The package can't be ticked, and the list says why. It can be once a shelf of that name is added again.
@@ -46,6 +46,7 @@ A **counter** sees the names of the shelves assigned to them, and the labels on 
 20. Updating the register from an inventory changes only the ticked packages, and only their shelves. All of them move, or none.
 21. It moves a package only to the one shelf where that inventory found it, and only from the shelf that its report gives.
 22. No imported cell has the separator after a line break, even a heading or one in a column that's left out.
+23. Until the inventory ends, a supervisor can check a missing or possibly mistyped package wherever a counter handed in its exact label.
 
 ## Other rules that a user would notice
 - Labels are the same if they differ only in case, in the kind of dash, or in extra or invisible spaces. They're shown in capitals. Shelves' names are matched in the same way, and shown as they were first typed. Look-alike shelves that the first release saved stay apart until one is emptied and removed.
@@ -56,7 +57,8 @@ A **counter** sees the names of the shelves assigned to them, and the labels on 
 - A label that's suggested for a package isn't also listed as unknown.
 - A label is ruled out for one package, on one shelf. It may still be suggested for another package, or from another shelf. A ruling that the first release saved names no shelf, and holds on all of them.
 - Once a shelf has two counts handed in, a label is in dispute there if an earlier count has it and the latest doesn't, unless a recount has confirmed it as a slip. So is one that only the latest has, if it isn't registered on that shelf. Disputes and confirmed slips go by the counts as handed in, whatever has been checked.
-- Ruling out a near match can change which label a recount confirmed as a slip. A dispute that has been answered then stays listed, so that its answer can still be seen and changed.
+- A registered label can be confirmed as a slip only while the latest handed-in count of its own shelf has it. A label can't be confirmed as a slip for a package if any one count of the shelf where it was typed has both labels, though it may be for another package. Otherwise it's in dispute as any dropped label is, and no explanation calls it a slip.
+- Ruling out a near match, or a count of a label's own shelf, can change which labels a recount confirmed as slips. A dispute that has been answered then stays listed, so that its answer can still be seen and changed.
 - To check lists the disputes by shelf and then label. A supervisor answers there or on the result concerned, which is the label's own or that of the package it's suggested for. An unanswered dispute changes nothing.
 - Any supervisor may change an answer, and each is logged with its label and shelf. Repeating one logs nothing, and leaves it under the name and time that it had.
 - A check is refused if the label isn't in dispute on that shelf, if a count of the shelf has been handed in since the supervisor looked, or if the inventory has ended.

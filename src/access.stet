@@ -72,11 +72,18 @@ pub fn packages(db: State, staff: Staff) -> Map<Text, Package> {
   register
 }
 
+// The same, without their ids.
+pub fn all_packages(db: State, staff: Staff) -> List<Package> {
+  claim standing.is_register(result, db)
+
+  db.packages.all().values().map(stored => as_supervisor(staff, stored))
+}
+
 // The same, in the order of their labels.
 pub fn packages_in_order(db: State, staff: Staff) -> List<Package> {
   claim standing.is_register(result, db)
 
-  var register = db.packages.all().values().map(stored => as_supervisor(staff, stored))
+  var register = all_packages(db, staff)
   text_order.sort_by(edit register, package => package.label)
   register
 }

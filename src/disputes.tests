@@ -8,11 +8,12 @@ fn counts_in(typed: Str) -> List<Count> {
   List.filled_by(parts.size, i => copy counts_of("A-1: {parts[i]}", counter_id: "{i}")[0])
 }
 
+// B-1's latest count has X3306, and lacks X3308.
 fn homes() -> Homes {
-  Map.of(
-    ["X1023", "X1024", "X5570", "X3306"],
-    label => (Text(label), Text(if label == "X3306" { "B-1" } else { "A-1" })),
-  )
+  var all = Map.of(["X1023", "X1024", "X5570"], label => (Text(label), Home { shelf: "A-1" }))
+  all["X3306"] = Home { shelf: "B-1", is_seen: true }
+  all["X3308"] = Home { shelf: "B-1" }
+  all
 }
 
 fn disputed(typed: Str, ruled_out: RuledOut = Set()) -> Text {
@@ -40,6 +41,19 @@ test "a confirmed slip isn't in dispute, but a recount's own slip is" {
   expect disputed("X1023 / X1024") == "X1023"
   expect disputed("X1029 X1028 / X1023") == "X1029"
   expect disputed("X3307 / X3306") == "X3306"
+}
+
+test "another shelf's label is a slip only if that shelf's latest count has it" {
+  expect disputed("X3306 / X3308") == "X3308"
+  expect disputed("X3308 / X3306") == "X3306 X3308"
+  expect disputed("X3308 X3309 / X3306") == "X3306 X3308"
+}
+
+test "two labels that any one count has aren't paired, though each may be with another" {
+  expect disputed(each("X1023 X1029 / X1029 / X1023", "X1029 / X1023 X1029 / X1023")) == "X1029"
+  expect disputed("X1028 X1029 / X1023 X1028 / X1023") == "X1028"
+  expect disputed("X1029 / X1023 X1029 / X1023 X1024") == ""
+  expect disputed("X1023 X1028 / X1028 X1029 / X1023") == "X1028"
 }
 
 test "a slip stays confirmed until it's typed again" {

@@ -4,7 +4,7 @@ part proofs/situation
 import server/backend { Staff }
 import ./access { Turn }
 import ./compare { Comparison }
-import ./disputes { Dispute, Homes }
+import ./disputes { Dispute, Home, Homes }
 import ./near_match { RuledOut }
 import ./records { Package }
 import ./sightings { Count }
@@ -25,6 +25,12 @@ pub fn load(db: State, staff: Staff, inventory: Int) -> Situation {
   claim if succeeds and db.reports.row(inventory) is some(stored) {
     standing.inside(stored)?.comparison == result.comparison
       and standing.inside(stored)?.disputes == result.disputes
+  }
+
+  claim if succeeds and db.reports.row(inventory) is none {
+    every (_, shelf) in db.shelves.entries() {
+      standing.lists_what_needs_checking(result.disputes, db, inventory, shelf)
+    }
   }
 
   claim if succeeds {
@@ -49,10 +55,38 @@ pub fn load(db: State, staff: Staff, inventory: Int) -> Situation {
   counts = standing_counts(db, staff, inventory, turns)
   ruled_out = ruled_out_in(db, staff, inventory)
   comparison = compare.compare(register, counts, ruled_out)
-  homes = homes_in(register)
-  by_shelf =
-    turns.map((shelf, all) => disputes_among(db, staff, inventory, shelf, all, homes, ruled_out))
-  Situation { turns, comparison, disputes: by_shelf.flat_map(on_shelf => on_shelf) }
+  Situation {
+    turns,
+    comparison,
+    disputes: all_disputes(db, staff, inventory, turns, register, ruled_out),
+  }
+}
+
+fn all_disputes(
+  db: State,
+  staff: Staff,
+  inventory: Int,
+  turns: Map<Text, List<Turn>>,
+  register: [Package],
+  ruled_out: RuledOut,
+) -> List<Dispute> {
+  proved require standing.is_register(register, db)
+  proved require every shelf, all in turns { access.are_turns(all, db, inventory, shelf) }
+  claim every shelf, _ in turns {
+    standing.lists_what_needs_checking(result, db, inventory, shelf)
+  }
+
+  homes = homes_of(db, staff, inventory, register)
+  var found = List<Dispute>()
+  for shelf, all in turns {
+    invariant every done, _ in turns {
+      _rest.has(done) or standing.lists_what_needs_checking(found, db, inventory, done)
+    }
+
+    found.append(disputes_among(db, staff, inventory, shelf, all, homes, ruled_out))
+  }
+
+  found
 }
 
 fn standing_counts(
@@ -81,7 +115,7 @@ fn standing_count(db: State, staff: Staff, inventory: Int, shelf: Str, turns: [T
     none => every id: Text { standing.handed_in(db, inventory, shelf, id) is none }
   }
 
-  latest = try count_in(shelf, try turns.last_where(turn => turn.handed_in is not none))
+  latest = try latest_count(shelf, turns)
   checks = access.checks(db, staff, inventory, shelf, latest_turn(turns))
   if checks.is_empty() { return latest }
   counts = counts_among(shelf, turns)
@@ -97,14 +131,18 @@ fn standing_count(db: State, staff: Staff, inventory: Int, shelf: Str, turns: [T
 // One shelf's disputes in the open inventory, without the work of comparing the whole room.
 pub fn disputes_on(db: State, staff: Staff, inventory: Int, shelf: Str) -> List<Dispute> {
   claim every it in result { standing.counts_differ(db, inventory, shelf, it.label) }
-  claim every label: Text {
-    if standing.needs_check(db, inventory, shelf, label) {
-      any it in result { it.label == label }
-    }
-  }
+  claim standing.lists_what_needs_checking(result, db, inventory, shelf)
 
   turns = access.turns(db, staff, inventory, shelf)
-  homes = homes_in(access.packages(db, staff).values())
+  counts = counts_among(shelf, turns)
+  proof counts_are_handed_in(counts, turns, db, inventory, shelf)
+  typed = Set.of(counts.flat_map(count => count.labels))
+  prove every label: Text {
+    typed.has(label) == standing.has_anyone_typed(db, inventory, shelf, label)
+  }
+
+  packages = access.all_packages(db, staff).filter(package => typed.has(package.label))
+  homes = homes_of(db, staff, inventory, packages)
   disputes_among(db, staff, inventory, shelf, turns, homes, ruled_out_in(db, staff, inventory))
 }
 
@@ -117,17 +155,46 @@ fn disputes_among(
   homes: Homes,
   ruled_out: RuledOut,
 ) -> List<Dispute> {
-  proved require access.are_turns(turns, db, inventory, shelf)
+  proved require access.are_turns(turns, db, inventory, shelf) and are_homes(homes, db, inventory)
+  proved require every label: Text {
+    if standing.needs_check(db, inventory, shelf, label) { homes.has(label) }
+  }
+
   claim every it in result { standing.counts_differ(db, inventory, shelf, it.label) }
+  claim standing.lists_what_needs_checking(result, db, inventory, shelf)
 
   checks = access.checks(db, staff, inventory, shelf, latest_turn(turns))
   counts = counts_among(shelf, turns)
   proof counts_are_handed_in(counts, turns, db, inventory, shelf)
+  proof last_count_is_latest(counts, turns, db, inventory, shelf)
+  prove every label: Text {
+    if standing.needs_check(db, inventory, shelf, label) {
+      disputes.is_dropped(counts, label) and homes.get(label)?.is_seen == false
+    }
+  }
+
   disputes.among(counts, checks, homes, ruled_out)
 }
 
-fn homes_in(register: [Package]) -> Homes {
-  Map.of(register, package => (Text(package.label), Text(package.shelf)))
+fn homes_of(db: State, staff: Staff, inventory: Int, packages: [Package]) -> Homes {
+  proved require every package in packages {
+    standing.is_registered_on(db, package.shelf, package.label)
+  }
+
+  claim every package in packages { result.has(package.label) }
+  claim are_homes(result, db, inventory)
+
+  var homes = Map.of(packages, package => (Text(package.label), Home { shelf: package.shelf }))
+  for shelf in Set.of(packages.map(package => Text(package.shelf))) {
+    invariant every package in packages { homes.has(package.label) }
+    invariant are_homes(homes, db, inventory)
+
+    latest = latest_count(shelf, access.turns(db, staff, inventory, shelf)) else continue
+    prove every label in latest.labels { standing.is_in_latest(db, inventory, shelf, label) }
+    disputes.mark_seen(edit homes, latest)
+  }
+
+  homes
 }
 
 pub fn ruled_out_in(db: State, staff: Staff, inventory: Int) -> RuledOut {
@@ -152,6 +219,10 @@ fn turns_by_shelf(
 // The turn of a shelf's latest count, or 0 if none has been handed in.
 pub fn latest_turn(turns: [Turn]) -> Int {
   turns.last_where(turn => turn.handed_in is not none)?.number else 0
+}
+
+fn latest_count(shelf: Str, turns: [Turn]) -> Count? {
+  count_in(shelf, try turns.last_where(turn => turn.handed_in is not none))
 }
 
 // The counts of a shelf that have been handed in, from first to last.

@@ -2,6 +2,7 @@
 // these.
 import server/private_rows { Private }
 import ./compare { Comparison, Finding }
+import ./disputes { Dispute }
 import ./meaning
 import ./near_match { RuledOut, Ruling }
 import ./records { Check, LabelHash, Package, Review, Sheet }
@@ -115,6 +116,19 @@ pub spec fn counts_differ(db: State, inventory: Int, shelf: Str, label: Str) -> 
   has_anyone_typed(db, inventory, shelf, label) and any id: Text {
     handed_in(db, inventory, shelf, id) is not none
       and not has_typed(db, inventory, shelf, id, label)
+  }
+}
+
+pub spec fn lists_what_needs_checking(
+  all: [Dispute],
+  db: State,
+  inventory: Int,
+  shelf: Str,
+) -> Bool {
+  every label: Text {
+    if needs_check(db, inventory, shelf, label) {
+      any it in all { it.label == label and it.shelf == shelf }
+    }
   }
 }
 

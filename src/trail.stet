@@ -1,6 +1,6 @@
 // Says in words why a package has its result. It never changes a category.
 import ./compare { Finding }
-import ./disputes { Dispute, confirmed_slips, only_in }
+import ./disputes { Dispute, Home, confirmed_slips, only_in }
 import ./near_match { Placed, RuledOut, Ruling }
 import ./rivals { Rivalry }
 import ./sightings { Count }
@@ -44,13 +44,17 @@ pub fn Trail.new(
   ruled_out: RuledOut,
   name_of: fn(Str) -> Text,
 ) -> Trail {
-  homes = Map.of(findings, it => (Text(it.package.label), Text(it.package.shelf)))
+  var homes = Map.of(findings, it => (Text(it.package.label), Home { shelf: it.package.shelf }))
+  for counts in shelves {
+    if counts.last() is some(latest) { disputes.mark_seen(edit homes, latest) }
+  }
+
   var trail = Trail { has_uncounted_shelf: shelves.any(counts => counts.is_empty()) }
   for counts in shelves {
     latest = counts.last() else continue
     for count in counts {
       trail.add(count, name_of(count.counter_id), only_in(count, latest))
-      for (label, typed) in confirmed_slips(homes, count, latest, ruled_out) {
+      for (label, typed) in confirmed_slips(homes, counts, count, latest, ruled_out) {
         slip = Slip {
           typed,
           by: name_of(count.counter_id),

@@ -21,3 +21,33 @@ proof fn counts_are_handed_in(
       or any count in counts { count.counter_id == id }
   }
 }
+
+proof fn last_count_is_latest(
+  counts: [Count],
+  turns: [Turn],
+  db: State,
+  inventory: Int,
+  shelf: Str,
+) {
+  require access.are_turns(turns, db, inventory, shelf), counts == counts_among(shelf, turns)
+
+  claim if counts.last() is some(latest) {
+    latest.shelf == shelf
+      and every label in latest.labels { standing.is_in_latest(db, inventory, shelf, label) }
+  }
+
+  last_count_is_last_handed_in(shelf, turns)
+}
+
+proof fn last_count_is_last_handed_in(shelf: Str, turns: [Turn]) {
+  claim counts_among(shelf, turns).last() == latest_count(shelf, turns)
+
+  if turns.size > 0 { last_count_is_last_handed_in(shelf, turns[..turns.size - 1]) }
+}
+
+spec fn are_homes(homes: Homes, db: State, inventory: Int) -> Bool {
+  every label, home in homes {
+    standing.is_registered_on(db, home.shelf, label)
+      and (not home.is_seen or standing.is_in_latest(db, inventory, home.shelf, label))
+  }
+}
