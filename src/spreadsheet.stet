@@ -356,9 +356,7 @@ test "wherever ditto marks stand, an import is refused or swallows no row" (ditt
 type Piece = word | separator | other_mark | line_feed | carriage_return
 type Pieces = List<Piece> where it.size <= 5
 
-test "a quoted cell is refused, by its row, just if it looks like swallowed rows" (
-  pieces: Pieces,
-) {
+test "a quoted cell is refused, by its row, just if it looks like swallowed rows" (pieces: Pieces) {
   (separator, other) = each((",", ";"), ("\t", ","), (";", "|"), ("|", ","))
   cell = pieces
     .map(piece => match piece {
