@@ -254,6 +254,39 @@ test "a package that a label is ruled out for isn't a rival for it" {
   })
 }
 
+// ## A misplaced package's label on two shelves
+
+// EV-1023 is gone from A-1. Bo has typed it on EV-1024's shelf, and Cy on EV-7700's.
+fn typed_twice(bos: Str, cys: Str, also: Str = "") -> Room {
+  room = open_room("EV-1023,A-1\nEV-1024,{bos}\nEV-7700,{cys}\n{also}")
+  room.count(room.ann, "A-1", "")
+  room.count(room.bo, bos, "EV-1023")
+  room.count(counter("cy"), cys, "EV-7700 EV-1023")
+  room
+}
+
+test "the sighting on a package's own shelf is suggested, whatever the shelves are called"
+    with test_tabs {
+  (bos, cys) = each(("B-1", "C-1"), ("C-1", "B-1"))
+  play(() => {
+    room = typed_twice(bos, cys)
+    expect result_of(room, "EV-1023").0 is :misplaced
+    expect result_of(room, "EV-1024")
+      == (:possibly_mistyped, "bo typed EV-1023 on {bos}. No recount has confirmed the match.")
+    expect room.admin.open_tab("/inventories/1/results").is_visible("Recount {bos} for EV-1024")
+  })
+}
+
+test "the last sighting is left for the misplaced package" {
+  play(() => {
+    room = typed_twice("B-1", "C-1", also: "EV-1025,C-1")
+    expect result_of(room, "EV-1023") == (:misplaced, "bo found it on B-1. cy found it on C-1.")
+    expect result_of(room, "EV-1024") is (:possibly_mistyped, why)
+      and why.starts_with("bo typed EV-1023 on B-1.")
+    expect result_of(room, "EV-1025").0 is :missing
+  })
+}
+
 // ## Disputes
 
 test "the disputes are listed by shelf and label, with who typed each" with test_tabs {
