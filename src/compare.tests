@@ -126,6 +126,37 @@ test "each typed label is used once: for a package, as a suggestion, or as unkno
   expect findings.count(it => it.category is not :missing) + unknown.size <= held
 }
 
+test "no package passes over a near label that it could have, on its own shelf or at all" (
+  registered: Room,
+  typed: Room,
+) {
+  counts = Shelf.all.map(shelf => count_of(shelf, typed))
+  findings = compare(register_in(registered), counts, Set()).findings
+  sightings =
+    counts.flat_map(count => count.labels.map(label => Placed { label, shelf: count.shelf }))
+  for finding in findings.filter(it => it.category is :missing | :possibly_mistyped) {
+    Package { label, shelf: home, .. } = finding.package
+    others = findings.filter(it => it.package.label != label)
+    unused = sightings.filter(it => not others.any(other => other.suggestion == it))
+    for near in unused.filter(it => near_match.is_near(label, it.label)) {
+      if not leaves_each_its_label(others, unused.filter(it => it != near)) { continue }
+      suggestion = finding.suggestion else panic("it could have {near.label} on {near.shelf}")
+      expect suggestion.shelf == home or near.shelf != home
+    }
+
+    expect leaves_each_its_label(others, unused.filter(it => finding.suggestion != it))
+  }
+}
+
+// Whether these sightings are enough for each package that's found or misplaced to stay so.
+fn leaves_each_its_label(findings: [Finding], sightings: [Placed]) -> Bool {
+  findings.all(finding => match finding.category {
+    :found => sightings.has(Placed { label: finding.package.label, shelf: finding.package.shelf })
+    :misplaced => sightings.any(it => it.label == finding.package.label)
+    else => true
+  })
+}
+
 test "no result depends on the order in which a shelf's labels were typed" (
   registered: Room,
   typed: Room,

@@ -44,31 +44,41 @@ pub spec fn is_right(finding: Finding, counts: [Count], ruled_out: RuledOut) -> 
   }
 }
 
-// The typed label that stands between a package and being reported lost.
+// The typed label that stands between a package and being reported lost. A misplaced package has
+// no one label, since any of its sightings will do.
 pub spec fn accounted_by(finding: Finding) -> Placed? {
   opaque
 
-  label = finding.package.label
   match finding.category {
-    :found => Placed { label, shelf: finding.package.shelf }
-    :misplaced => finding.elsewhere.first().map(shelf => Placed { label, shelf })
+    :found => Placed { label: finding.package.label, shelf: finding.package.shelf }
     :possibly_mistyped => finding.suggestion
-    :missing | :not_counted => none
+    :misplaced | :missing | :not_counted => none
   }
 }
 
 // One typed label accounts for at most one package, so one slip can't hide two losses.
 pub spec fn uses_each_label_once(findings: [Finding]) -> Bool {
-  every a in findings {
+  are_apart = every a in findings {
     every b in findings {
       if accounted_by(a) is some(typed) and accounted_by(b) == typed {
         a.package.label == b.package.label
       }
     }
   }
+
+  are_apart and every finding in findings {
+    if finding.category is :misplaced { keeps_a_sighting(finding, findings) }
+  }
 }
 
-// A package is missing only if each label that could be a slip for it accounts for another package.
+pub spec fn keeps_a_sighting(misplaced: Finding, findings: [Finding]) -> Bool {
+  any shelf in misplaced.elsewhere {
+    every other in findings { other.suggestion != Placed { label: misplaced.package.label, shelf } }
+  }
+}
+
+// A package is missing only if each label that could be a slip for it accounts for another package,
+// or is the only sighting that's left for a misplaced one.
 pub spec fn overlooks_no_near_match(
   findings: [Finding],
   counts: [Count],
@@ -80,8 +90,20 @@ pub spec fn overlooks_no_near_match(
       if lost.category is :missing
           and was_typed(counts, typed.label, typed.shelf)
           and may_pair(wanted, typed, ruled_out) {
-        any other in findings { accounted_by(other) == typed }
+        is_taken(typed, findings) or is_last_sighting(typed, findings)
       }
+    }
+  }
+}
+
+pub spec fn is_taken(typed: Placed, findings: [Finding]) -> Bool {
+  any finding in findings { accounted_by(finding) == typed }
+}
+
+pub spec fn is_last_sighting(typed: Placed, findings: [Finding]) -> Bool {
+  any it in findings {
+    it.category is :misplaced and it.package.label == typed.label and every shelf in it.elsewhere {
+      shelf == typed.shelf or is_taken(Placed { label: typed.label, shelf }, findings)
     }
   }
 }
