@@ -54,6 +54,7 @@ A **counter** sees the names of the shelves assigned to them, and the labels on 
 - A near match is offered only for a package whose label stands nowhere, once its own shelf is counted. One on that shelf comes first, then the closest, and then the package whose label sorts first. Of two labels that are as good, a package gets the one that fewer packages could use. The order of typing never matters.
 - A missing package's explanation names each typed label that's near it, isn't ruled out for it and is suggested for another package, with the shelf where it was typed and that package. The other package's explanation names the missing one. Each names the first three in label order, and says how many more there are.
 - A package that's typed on its own shelf and on another is found, with a remark. The second sighting may be suggested as a slip for another package.
+- When a misplaced package's label stands on several shelves, any of those sightings may be suggested for another package, in the usual order of preference, so long as one is left for the misplaced package. Its own result still gives all of those shelves.
 - A label that's suggested for a package isn't also listed as unknown.
 - A label is ruled out for one package, on one shelf. It may still be suggested for another package, or from another shelf. A ruling that the first release saved names no shelf, and holds on all of them.
 - Once a shelf has two counts handed in, a label is in dispute there if an earlier count has it and the latest doesn't, unless a recount has confirmed it as a slip. So is one that only the latest has, if it isn't registered on that shelf. Disputes and confirmed slips go by the counts as handed in, whatever has been checked.

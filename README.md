@@ -73,8 +73,8 @@ A label *stands* on a shelf if the shelf's latest handed-in count has it and no 
 | Every registered package has exactly one category, and the totals add up to the register | Proved for the list of results that the server sends or saves, and for the function that adds up a list. That the totals on a screen are the right ones, for the room and for each shelf, is only tested |
 | A package is found just when its exact label stands on its own shelf, and misplaced just when it stands only elsewhere. A near match is never enough | Proved |
 | A package is possibly mistyped only if its shelf is counted, its label stands nowhere, and the label suggested for it stands, is near and isn't ruled out | Proved, with "near" as NOTES.md has it. Which of several near labels a package gets, which of several packages gets a label, and that the order of typing doesn't affect those choices, are only tested |
-| A package is missing only if every near label that stands is ruled out for it or accounts for another package | Proved. A label can account for another package by being its exact label, even on the wrong shelf |
-| A label that stands accounts for at most one package, and is unknown just when it's neither registered nor suggested | Proved. A label that's typed on two shelves counts as two |
+| A package is missing only if every near label that stands is ruled out for it or accounts for another package | Proved. A label accounts for another package if it's suggested for it, or is its exact label on its own shelf, or is the only sighting that's left for a misplaced one |
+| A label that stands accounts for at most one package, and is unknown just when it's neither registered nor suggested | Proved. A label that's typed on two shelves counts as two, and a misplaced package always keeps one that isn't suggested |
 | When a label is suggested for one package and is also near a missing one, each result names the other, unless the label is ruled out for the missing one | Finding just those pairs is proved. Naming them in the results, in order and up to three, is only tested |
 | A near match is ruled out only on a shelf where two counters have handed it in, and that's never undone | Proved. That it has to be the current suggestion, and that a supervisor can then rule it out, are only tested |
 

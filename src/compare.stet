@@ -26,13 +26,16 @@ pub fn compare(register: [Package], counts: [Count], ruled_out: RuledOut) -> Com
 
   sightings = Sightings(counts)
   (unseen, spare) = (unseen_packages(register, sightings), spare_labels(register, sightings))
-  suggestions = suggest(unseen, spare, ruled_out)
+  misplaced = misplaced_labels(register, sightings)
+  suggestions = suggest(unseen, spare, misplaced, ruled_out)
   comparison = Comparison {
     findings: findings_for(register, sightings, suggestions),
     unknown: unknown_labels(register, spare, suggestions),
   }
 
-  proof steps_are_sound(register, sightings, unseen, spare, suggestions, ruled_out, comparison)
+  proof steps_are_sound(
+    register, sightings, unseen, spare, misplaced, suggestions, ruled_out, comparison,
+  )
   comparison
 }
 
@@ -46,8 +49,21 @@ fn unseen_packages(register: [Package], sightings: Sightings) -> Set<Placed> {
   Set.of(unseen.map(placed))
 }
 
-// The typed labels that don't account for a package. A registered label is among them if it was
-// typed on a second shelf, since a slip in a numbered series often gives another package's label.
+fn misplaced_labels(register: [Package], sightings: Sightings) -> Set<Text> {
+  claim are_misplaced(result, register, sightings)
+
+  var labels = Set<Text>()
+  for done, package in register {
+    invariant are_misplaced(labels, register[..done], sightings)
+
+    if sightings.category(package, is_near: false) is :misplaced { labels.add(package.label) }
+  }
+
+  labels
+}
+
+// The typed labels that may be suggested. A registered label is among them if it was typed on a
+// second shelf, since a slip in a numbered series often gives another package's label.
 fn spare_labels(register: [Package], sightings: Sightings) -> Set<Placed> {
   claim are_spare(result, register, sightings)
 
@@ -55,23 +71,30 @@ fn spare_labels(register: [Package], sightings: Sightings) -> Set<Placed> {
   Set.of(sightings.all_typed().filter(typed => not accounted.has(typed)))
 }
 
-// Where the package's exact label was typed. Its own shelf comes first.
+// Where the package's exact label was typed, if that's its own shelf or just one other. Of several
+// others, a misplaced package gets whichever is left.
 fn exact_match(sightings: Sightings, package: Package) -> Placed? {
   claim if result is some(typed) { typed.label == package.label }
 
   shelves = sightings.shelves_with(package.label)
   if shelves.has(package.shelf) { return placed(package) }
-  Placed { label: package.label, shelf: try shelves.first() }
+  [only] = shelves else return none
+  Placed { label: package.label, shelf: only }
 }
 
 // The typed label that's suggested for each package that has one.
 type Suggestions = Map<Placed, Placed>
 
-fn suggest(unseen: Set<Placed>, spare: Set<Placed>, ruled_out: RuledOut) -> Suggestions {
-  claim are_paired(result, unseen, spare, ruled_out)
+fn suggest(
+  unseen: Set<Placed>,
+  spare: Set<Placed>,
+  misplaced: Set<Text>,
+  ruled_out: RuledOut,
+) -> Suggestions {
+  claim are_paired(result, unseen, spare, misplaced, ruled_out)
 
   (wanted, typed) = (unseen.keys(), spare.keys())
-  choices = near_match.pair_up(wanted, typed, ruled_out)
+  choices = near_match.pair_up(wanted, typed, ruled_out, reserved: misplaced)
   var suggestions = Suggestions()
   for i, choice in choices {
     invariant every key, _ in suggestions { wanted[..i].has(key) }
@@ -82,6 +105,7 @@ fn suggest(unseen: Set<Placed>, spare: Set<Placed>, ruled_out: RuledOut) -> Sugg
     if choice is some(at) { suggestions[wanted[i]] = typed[at] }
   }
 
+  prove every at, near in typed { is_suggested(near, suggestions) == choices.has(some(at)) }
   suggestions
 }
 

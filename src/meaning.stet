@@ -73,7 +73,9 @@ pub spec fn uses_each_label_once(findings: [Finding]) -> Bool {
 
 pub spec fn keeps_a_sighting(misplaced: Finding, findings: [Finding]) -> Bool {
   any shelf in misplaced.elsewhere {
-    every other in findings { other.suggestion != Placed { label: misplaced.package.label, shelf } }
+    every other in findings {
+      other.suggestion != Placed { label: misplaced.package.label, shelf }
+    }
   }
 }
 

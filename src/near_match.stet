@@ -90,8 +90,14 @@ pub fn all_pairs(wanted: [Placed], typed: [Placed], ruled_out: RuledOut) -> List
     .sorted()
 }
 
-// For each wanted label, returns the position of the typed one that it's paired with.
-pub fn pair_up(wanted: [Placed], typed: [Placed], ruled_out: RuledOut) -> List<Size?> {
+// For each wanted label, returns the position of the typed one that it's paired with. Wherever a
+// `reserved` label was typed, one of those places is left unpaired.
+pub fn pair_up(
+  wanted: [Placed],
+  typed: [Placed],
+  ruled_out: RuledOut,
+  reserved: Set<Text> = Set(),
+) -> List<Size?> {
   claim result.size == wanted.size
   claim every i, choice in result {
     if choice is some(at) {
@@ -102,10 +108,22 @@ pub fn pair_up(wanted: [Placed], typed: [Placed], ruled_out: RuledOut) -> List<S
   // One typed label never stands for two packages.
   claim are_distinct(result)
 
-  // A label goes without a match only if all those that would do have been given to others.
+  claim every it in typed {
+    if reserved.has(it.label) {
+      any at, other in typed { other.label == it.label and not result.has(some(at)) }
+    }
+  }
+
+  // A label goes without a match only if all those that would do have been given to others, or have
+  // to be left.
   claim every i, choice in result {
     every at, other in typed {
-      if choice is none and may_pair(wanted[i], other, ruled_out) { result.has(some(at)) }
+      if choice is none and may_pair(wanted[i], other, ruled_out) {
+        result.has(some(at))
+          or (reserved.has(other.label) and every j, same in typed {
+            j == at or same.label != other.label or result.has(some(j))
+          })
+      }
     }
   }
 
@@ -113,6 +131,7 @@ pub fn pair_up(wanted: [Placed], typed: [Placed], ruled_out: RuledOut) -> List<S
   candidates.retain(it => not is_ruled_out(ruled_out, wanted[it.wanted].label, typed[it.typed]))
   sort_best_first(edit candidates, typed)
   var choices = List<Size?>.filled(wanted.size, none), is_taken = List.filled(typed.size, false)
+  places = positions_of(reserved, typed)
   prove every i, a in wanted {
     every j, b in typed {
       if may_pair(a, b, ruled_out) { has_pair(candidates, i, j) }
@@ -130,15 +149,40 @@ pub fn pair_up(wanted: [Placed], typed: [Placed], ruled_out: RuledOut) -> List<S
     }
 
     invariant every it in candidates[..done] {
-      choices[it.wanted] is not none or is_taken[it.typed]
+      choices[it.wanted] is not none
+        or is_taken[it.typed]
+        or must_stay(it.typed, typed, reserved, is_taken)
+    }
+
+    invariant every at in 0..typed.size {
+      if is_taken[at] { not must_stay(at, typed, reserved, is_taken) }
     }
 
     if choices[candidate.wanted] is not none or is_taken[candidate.typed] { continue }
+    if places.get(typed[candidate.typed].label) is some(all)
+        and all.all(at => at == candidate.typed or is_taken[at]) {
+      continue
+    }
+
     choices[candidate.wanted] = candidate.typed
     is_taken[candidate.typed] = true
   }
 
   choices
+}
+
+// Where each of these labels is among the typed ones.
+fn positions_of(labels: Set<Text>, typed: [Placed]) -> Map<Text, List<Size>> {
+  claim are_positions_of(result, labels, typed)
+
+  var positions = Map<Text, List<Size>>()
+  for at, it in typed {
+    invariant are_positions_of(positions, labels, typed[..at])
+
+    if labels.has(it.label) { positions.get_or_insert(it.label, []).push(at) }
+  }
+
+  positions
 }
 
 // A match on the label's own shelf comes first, and then the closest. Of two typed labels that are

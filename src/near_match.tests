@@ -25,6 +25,14 @@ test "a typed label that's near two packages stands for one" {
     == [some(0), none]
 }
 
+test "one place of a reserved label is left, and it's the one that's wanted least" {
+  wanted = on_shelf("C", ["EV-11"]) + on_shelf("D", ["EV-12"]) + on_shelf("A", ["EV-14"])
+  typed = ["A", "B", "C"].flat_map(shelf => on_shelf(shelf, ["EV-13"]))
+  expect pair_up(wanted, typed, Set()) == [some(2), some(1), some(0)]
+  expect pair_up(wanted, typed, Set(), reserved: Set.of([Text("EV-13")]))
+    == [some(2), none, some(0)]
+}
+
 // Few digits and short labels make near misses common.
 type Digits = List<Digit> where it.size <= 4
 type Digit = Int where 3 <= it <= 5

@@ -17,6 +17,14 @@ spec fn are_unseen(unseen: Set<Placed>, register: [Package], sightings: Sighting
   }
 }
 
+spec fn are_misplaced(labels: Set<Text>, register: [Package], sightings: Sightings) -> Bool {
+  every label: Text {
+    labels.has(label) == any package in register {
+      package.label == label and sightings.category(package, is_near: false) is :misplaced
+    }
+  }
+}
+
 spec fn are_spare(spare: Set<Placed>, register: [Package], sightings: Sightings) -> Bool {
   every typed: Placed {
     is_exact = any package in register { exact_match(sightings, package) == typed }
@@ -28,10 +36,18 @@ spec fn is_suggested(typed: Placed, suggestions: Suggestions) -> Bool {
   any _, near in suggestions { near == typed }
 }
 
+// Every other spare sighting of this label is suggested.
+spec fn is_last_spare(typed: Placed, spare: Set<Placed>, suggestions: Suggestions) -> Bool {
+  every other in spare {
+    other == typed or other.label != typed.label or is_suggested(other, suggestions)
+  }
+}
+
 spec fn are_paired(
   suggestions: Suggestions,
   unseen: Set<Placed>,
   spare: Set<Placed>,
+  misplaced: Set<Text>,
   ruled_out: RuledOut,
 ) -> Bool {
   are_allowed = every wanted, near in suggestions {
@@ -47,10 +63,19 @@ spec fn are_paired(
       suggestions.has(wanted)
         or is_suggested(near, suggestions)
         or not may_pair(wanted, near, ruled_out)
+        or (misplaced.has(near.label) and is_last_spare(near, spare, suggestions))
     }
   }
 
-  are_allowed and are_distinct and leaves_no_pair
+  leaves_a_sighting = every near in spare {
+    if misplaced.has(near.label) {
+      any left in spare {
+        left.label == near.label and not is_suggested(left, suggestions)
+      }
+    }
+  }
+
+  are_allowed and are_distinct and leaves_no_pair and leaves_a_sighting
 }
 
 spec fn is_built_from(finding: Finding, sightings: Sightings, suggestions: Suggestions) -> Bool {
@@ -96,10 +121,83 @@ proof fn finding_is_right(
 }
 
 spec fn accounting_label(finding: Finding, sightings: Sightings) -> Placed? {
-  if finding.suggestion is none {
+  if finding.category is :found {
     exact_match(sightings, finding.package)
   } else {
     finding.suggestion
+  }
+}
+
+proof fn sighting_is_left(
+  finding: Finding,
+  findings: [Finding],
+  sightings: Sightings,
+  spare: Set<Placed>,
+  suggestions: Suggestions,
+) {
+  require is_built_from(finding, sightings, suggestions)
+  require every it in findings { it.suggestion == suggestions.get(placed(it.package)) }
+  require every _, near in suggestions { spare.has(near) }
+  require every near in spare { was_typed(sightings.counts, near.label, near.shelf) }
+  require every near in spare {
+    if finding.category is :misplaced and near.label == finding.package.label {
+      any left in spare {
+        left.label == near.label and not is_suggested(left, suggestions)
+      }
+    }
+  }
+
+  claim if finding.category is :misplaced { meaning.keeps_a_sighting(finding, findings) }
+
+  if finding.category is not :misplaced { return }
+  label = finding.package.label
+  prove every shelf: Text {
+    finding.elsewhere.has(shelf) == was_typed(sightings.counts, label, shelf)
+  }
+
+  prove every count in sightings.counts {
+    if count.labels.has(label) { finding.elsewhere.has(count.shelf) }
+  }
+
+  prove any shelf in finding.elsewhere { not is_suggested(Placed { label, shelf }, suggestions) }
+}
+
+proof fn sighting_is_needed(
+  typed: Placed,
+  findings: [Finding],
+  register: [Package],
+  sightings: Sightings,
+  spare: Set<Placed>,
+  misplaced: Set<Text>,
+  suggestions: Suggestions,
+) {
+  require are_spare(spare, register, sightings), are_misplaced(misplaced, register, sightings)
+  require every package in register {
+    any finding in findings { finding.package == package }
+  }
+
+  require every finding in findings {
+    is_built_from(finding, sightings, suggestions)
+      and meaning.accounted_by(finding) == accounting_label(finding, sightings)
+  }
+
+  require every _, near in suggestions { meaning.is_taken(near, findings) }
+
+  claim if was_typed(sightings.counts, typed.label, typed.shelf)
+      and (not spare.has(typed)
+        or (misplaced.has(typed.label) and is_last_spare(typed, spare, suggestions))) {
+    meaning.is_taken(typed, findings) or meaning.is_last_sighting(typed, findings)
+  }
+
+  // A sighting that isn't spare is a found package's, or is the only one of a misplaced package's.
+  prove every it: Placed {
+    if was_typed(sightings.counts, it.label, it.shelf) and not spare.has(it) {
+      meaning.is_taken(it, findings) or any finding in findings {
+        finding.category is :misplaced
+          and finding.package.label == it.label
+          and sightings.shelves_with(it.label) == [it.shelf]
+      }
+    }
   }
 }
 
@@ -108,12 +206,14 @@ proof fn steps_are_sound(
   sightings: Sightings,
   unseen: Set<Placed>,
   spare: Set<Placed>,
+  misplaced: Set<Text>,
   suggestions: Suggestions,
   ruled_out: RuledOut,
   comparison: Comparison,
 ) {
   require are_unseen(unseen, register, sightings), are_spare(spare, register, sightings)
-  require are_paired(suggestions, unseen, spare, ruled_out)
+  require are_misplaced(misplaced, register, sightings)
+  require are_paired(suggestions, unseen, spare, misplaced, ruled_out)
   require comparison.findings.map(finding => finding.package) == register
   require every finding in comparison.findings { is_built_from(finding, sightings, suggestions) }
   require are_left_over(comparison.unknown, register, spare, suggestions)
@@ -147,11 +247,21 @@ proof fn steps_are_sound(
     prove any package in register { placed(package) == wanted }
   }
 
+  prove every _, near in suggestions { meaning.is_taken(near, findings) }
   prove every typed: Placed {
     if was_typed(sightings.counts, typed.label, typed.shelf)
-        and (not spare.has(typed) or is_suggested(typed, suggestions)) {
-      any finding in findings { meaning.accounted_by(finding) == typed }
+        and (not spare.has(typed)
+          or (misplaced.has(typed.label) and is_last_spare(typed, spare, suggestions))) {
+      meaning.is_taken(typed, findings) or meaning.is_last_sighting(typed, findings)
     }
+  } by {
+    sighting_is_needed(typed, findings, register, sightings, spare, misplaced, suggestions)
+  }
+
+  prove every finding in findings {
+    if finding.category is :misplaced { meaning.keeps_a_sighting(finding, findings) }
+  } by {
+    sighting_is_left(finding, findings, sightings, spare, suggestions)
   }
 
   prove meaning.uses_each_label_once(findings)

@@ -1,4 +1,4 @@
-// Why looking up shortenings misses no near match.
+// Why looking up shortenings misses no near match, and what pairing has to leave.
 part of near_match
 
 spec fn has_pair(candidates: [Candidate], wanted: Int, typed: Int) -> Bool {
@@ -46,4 +46,26 @@ proof fn near_outlines_share_a_shortening(a: [Char], b: [Char]) {
         or (at + 1 < b.size and without(a, at) == without(b, at + 1))
     }
   }
+}
+
+spec fn are_positions_of(
+  positions: Map<Text, List<Size>>,
+  labels: Set<Text>,
+  typed: [Placed],
+) -> Bool {
+  adds_none = every label, all in positions {
+    labels.has(label) and every at in all { at < typed.size and typed[at].label == label }
+  }
+
+  adds_none and every at, it in typed {
+    if labels.has(it.label) { positions.get(it.label) is some(all) and all.has(at) }
+  }
+}
+
+// This label is reserved, and has been taken wherever else it was typed.
+spec fn must_stay(at: Int, typed: [Placed], reserved: Set<Text>, is_taken: [Bool]) -> Bool {
+  0 <= at < typed.size
+    and typed.size == is_taken.size
+    and reserved.has(typed[at].label)
+    and every j, same in typed { j == at or same.label != typed[at].label or is_taken[j] }
 }
