@@ -1,7 +1,9 @@
 import test_tabs { BrowserTab, css, wait }
 import server/scenarios { TestClient }
 import ./account { signed_in }
+import ./ending { close_now }
 import ./main { play }
+import ./room { open_room }
 
 with scenarios
 
@@ -277,6 +279,30 @@ test "each column with a heading is either saved or named as left out" (
   })
 }
 
+// ## An inventory's report
+
+test "a report's own spreadsheet is refused, but a column for notes isn't" with test_tabs {
+  play(() => {
+    room = open_room("000123,A-1\n26-0412,A-1\nEV-1023,A-1")
+    room.count(room.ann, "A-1", "000123 26-0412 EV-1023 OLD-98")
+    close_now(room.admin)
+    tab = room.admin.open_tab("/inventories/1/report")
+    tab.click("Download CSV")
+    tab.add_file("report.csv", "text/csv", tab.downloads()[0].text())
+    tab.click("Register")
+    tab.click("Import")
+    tab.type(css("input[type=file]"), "report.csv")
+    tab.click("Import them")
+    expect packages(room.admin) == ["000123|A-1||", "26-0412|A-1||", "EV-1023|A-1||"]
+    expect tab.is_visible(is_a_report(1))
+
+    tab.type(css("textarea"), "Label,Shelf,Note\nEV-9,A-1,Sealed")
+    tab.click("Import them")
+    expect tab.is_visible("Added 1 package. Left out 1 column: “Note”.")
+    expect packages(room.admin).has("EV-9|A-1||")
+  })
+}
+
 // ## Helpers
 
 fn looks_like_headings(row_number: Int) -> Text {
@@ -302,6 +328,11 @@ fn spans_rows(row_number: Int) -> Text {
   "Row {row_number}: A cell that begins here runs over several lines, and may have swallowed other "
     + "rows. Replace any ditto mark (\") with what it stands for, or take out the line break. "
     + "Nothing was imported."
+}
+
+fn is_a_report(row_number: Int) -> Text {
+  "Row {row_number}: Its headings include Result, Why and Note, so this is an inventory's report, "
+    + "and not a register. Nothing was imported."
 }
 
 fn paste_and_import(admin: TestClient, text: Str) -> BrowserTab {
