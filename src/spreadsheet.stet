@@ -388,3 +388,28 @@ test "a quoted cell is refused, by its row, just if it looks like swallowed rows
     expect read_rows(text).rows.size == 3
   }
 }
+
+// Where each of a report's headings is moved to, or none if its column has been removed.
+type Places = [u8?; 5]
+
+test "a report is refused however its columns are moved or spelled, unless one of three is gone" (
+  places: Places,
+  label_at: u8,
+  shelf_at: u8,
+) {
+  var kept = [(label_at, "Label"), (shelf_at, "Shelf")].map(it => it)
+  for i, title in ["Description", "Case", "Result", "Why", "Note"] {
+    if places[i] is some(place) { kept.push((place, title)) }
+  }
+
+  titles = kept.sorted_by(it => it.0).map(it => Text(it.1))
+  separator = each(",", "\t", ";", "|")
+  (line, cells) = (titles.join(separator), titles.map(_ => "'007").join(separator))
+  spelled = each(copy line, line.upper_ascii(), " {line.lower_ascii()} ")
+  text = "{spelled}\n{cells}"
+  if places[2..].has(none) {
+    expect read_rows(text).rows.map(row => Text(row.details.label)) == ["'007"]
+  } else {
+    expect read_rows(text) fails e and e.message.contains("an inventory's report")
+  }
+}
