@@ -31,6 +31,8 @@ Two ditto marks (`"`) look like the quotes around a cell of several lines, which
 
 Two ditto marks can still pass for quotes if they're in one row, or if one ends a short row and the other begins the next. The cells after them are then read in the wrong columns.
 
+An inventory's Download CSV isn't a register, so nothing is imported if the headings include all of Result, Why and Note. Without those headings, labels are imported as written. A report with one of those columns removed would register its unknown labels, and would keep the apostrophe that the download puts before a label such as `'000123`.
+
 ## Settling disputes
 When a recount disagrees with an earlier count, the labels concerned are listed under To check. Print the list, look at the shelves, and answer "It's there" or "It isn't there", on the list or on the result. The shelf's latest count then stands with those changes, until another count of it is handed in.
 
@@ -115,6 +117,7 @@ These proofs begin once the text is split into rows and cells. That splitting, r
 | The first row never becomes a package or a shelf unless its first cell has a digit | Proved when that row isn't known headings. Skipping known headings, and accepting a good first row, are only tested |
 | A later row that names the label and the shelf column never becomes a package, and nor does a row with something beyond the last column | Proved for reading one row. Counting the columns, naming the first bad row, and that every other cell is saved or is in a column that's left out, are only tested |
 | No cell of a package's row has the separator after a line break | Proved. That the same goes for headings, which row is named, and that ditto marks swallow no full row, are only tested |
+| An inventory's report is refused | Tested |
 | A refused import changes nothing in the register, the shelves or the log. One that succeeds names each column with a heading that it left out | Tested |
 
 ### The log and accounts

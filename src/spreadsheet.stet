@@ -44,15 +44,18 @@ pub fn read_rows(text: Str) -> Contents {
     if reader.row.all(cell => cell.is_blank()) { continue }
     if columns is none {
       columns = headings(reader.row)
+      has_digit = reader.row[0].bytes.any(byte => byte.is_digit())
+      if (columns is not none or not has_digit) and heads_a_report(reader.row) {
+        fail refusal(reader.row_number, report_headings)
+      }
+
       if columns is some(named) {
         left_out = unread_headings(reader.row, named)
         continue
       }
 
       // Headings that aren't known would otherwise be registered, and later reported as missing.
-      if not reader.row[0].bytes.any(byte => byte.is_digit()) {
-        fail refusal(reader.row_number, unknown_headings)
-      }
+      if not has_digit { fail refusal(reader.row_number, unknown_headings) }
 
       // A wrong guess leaves the real separator inside the first cell.
       if reader.row[0].bytes.any(byte => byte != separator and byte is ',' | ';' | '|') {
@@ -109,6 +112,9 @@ const unknown_headings =
     + "The app knows these headings: Label, Shelf or Location, Description, and Case or Case Number. "
     + "If it's a package, put headings above it."
 
+const report_headings = "Its headings include Result, Why and Note, so this is an inventory's report, "
+  + "and not a register."
+
 const unclear_separator = "It isn't clear what separates its cells. "
   + "Put headings such as Label, Shelf, Description and Case above it, separated in the same way."
 
@@ -137,6 +143,18 @@ fn headings(cells: [Text]) -> Columns? {
     case_number: titles.find_where(title => title is "case" | "case number"),
     count: cells.size,
   }
+}
+
+// A report's download has rows that aren't packages, and puts an apostrophe before some labels.
+fn heads_a_report(cells: [Text]) -> Bool {
+  // A long note can mislead the guess at the separator, which leaves the headings in one cell.
+  titles = if cells is [whole] {
+    whole.split(',').list().map(part => unicode.name_key(part))
+  } else {
+    cells.map(cell => unicode.name_key(cell))
+  }
+
+  ["result", "why", "note"].all(title => titles.has(title))
 }
 
 // This goes by position, since of two columns with the same heading only the first is read.
@@ -412,4 +430,16 @@ test "a report is refused however its columns are moved or spelled, unless one o
   } else {
     expect read_rows(text) fails e and e.message.contains("an inventory's report")
   }
+}
+
+test "a report is called one even without its shelves, but a package isn't taken for its headings" {
+  expect read_rows("Label,Result,Why,Note\nEV-1,Found,,") fails e
+    and e.message.contains("an inventory's report")
+  expect read_rows("EV-1,Result,Why,Note").rows.size == 1
+}
+
+test "a report is called one however its notes are punctuated" (lines: List<Marks>) {
+  note = lines.map(marks => marks.map(mark => "key{mark.text}").join("")).join("\n")
+  text = "\u{feff}Label,Description,Case,Shelf,Result,Why,Note\r\nEV-1,,,A-1,Missing,,\"{note}\"\r\n"
+  expect read_rows(text) fails e and e.message.starts_with("Row 1: Its headings include Result")
 }
