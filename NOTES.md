@@ -76,6 +76,7 @@ A **counter** sees the names of the shelves assigned to them, and the labels on 
 - The log has each invitation, also one sent again, and each withdrawal, change of role, disabling and enabling. The entry has who did it, when, the other person's name and address, and any role given, and never a link or a password. A request that's refused or changes nothing logs nothing.
 - Closing is refused if a step of the inventory has been logged since the supervisor looked. An entry about an account doesn't hold it up.
 - An invitation is refused if its name is another account's, whether that's invited, active or disabled. Names are matched as shelves' are. An address can be invited again under its own name, and withdrawing an invitation frees its name.
+- Whatever the app accepts prints whole in the report and in To check, with nothing overlapping or cut off. A word that's too long for its column, even a label, goes on in the next line.
 - An abandoned inventory needs a reason, and its uncounted packages stay "not counted yet".
 - The most recently closed inventory has Update the register if its report has misplaced packages, even once they've all been moved. Any other inventory's list and moves are refused.
 - That list is in label order, and goes by labels. It gives a package's description as it's now registered, or the report's if the label is no longer registered.

@@ -13,7 +13,7 @@ Sign in at http://127.0.0.1:8081. The server starts without those settings too, 
 2. Under People, invite two counters. `stet run` prints their links in place of mailing them. Open each in another browser profile.
 3. Start an inventory, and share out the shelves.
 
-To check it, run `stet prove --thorough` and `stet test --thorough --scripts`. One script needs Python 3.
+To check it, run `stet prove --thorough` and `stet test --thorough --scripts`. One script needs Python 3, and some tests need Chromium.
 
 ## Importing a spreadsheet
 The app knows the headings Label, Shelf or Location, Description, and Case or Case Number, in any order and whatever their capitals. The first row that isn't blank decides how the spreadsheet is read:
@@ -129,7 +129,7 @@ These proofs begin once the text is split into rows and cells. That splitting, r
 | An invitation is refused if its name is another account's | Tested |
 
 ### The page, and what the app can't know
-Nothing about the page is proved. Its tests read back the totals, lists and reports, and others cover scanners, what's left in a shared browser, stale screens, races, lost replies and crashes. test/large_room.py runs an inventory of 20,000 packages through the built server.
+Nothing about the page is proved. Its tests read back the totals, lists and reports, and others cover scanners, what's left in a shared browser, stale screens, races, lost replies and crashes. src/printing.tests measures the report and To check in Chromium, with print styles at 750 pixels and the longest text that each field takes, but doesn't split them into sheets. test/large_room.py runs an inventory of 20,000 packages through the built server.
 
 The app knows accounts, and not people. It can't stop a supervisor from showing a counter the register, or from inviting a second address of their own. Admins can demote or disable each other. The log doesn't have an admin who is added at startup, or a link that's sent by "Forgot your password?", since nobody has to be signed in for either.
 

@@ -60,10 +60,12 @@ dialog.in-cell { text-align: start; white-space: normal }
 .tick, .back { display: inline-flex; align-items: center; gap: 0.35rem }
 .remarks { display: block; margin-top: 0.25rem; font-style: italic; white-space: pre-line; overflow-wrap: anywhere }
 
-/* The report */
+/* The report, and the heading above it. Any label, name or note may be one long word. */
+.report, hgroup { overflow-wrap: anywhere }
 .report > ul { margin-block: 0.5rem 0; padding: 0; list-style: none }
 .report li { display: grid; grid-template-columns: 3fr 2fr 5fr; gap: 0.25rem 1rem; margin: 0; padding-block: 0.45rem; break-inside: avoid }
-.report .package-name { min-width: 0 }
+.report .package-name { min-width: auto }
+.report .package-name .tag { white-space: normal }
 .report .who-counted li { padding-block: 0.15rem }
 .who-counted .remarks { grid-column: 3; margin: 0 }
 .signatures { display: none }
@@ -82,7 +84,6 @@ dialog.in-cell { text-align: start; white-space: normal }
 /* Disputes */
 .report .disputes li { grid-template-columns: 1fr 3fr 4fr 4fr }
 .disputes li + li { border-top: 1px solid var(--border) }
-.disputes strong { overflow-wrap: anywhere }
 .check { display: grid; align-content: start; justify-items: start; gap: 0.3rem }
 .check small { display: block }
 .question { display: flex; flex-wrap: wrap; align-items: center; gap: 0.25rem 0.6rem; padding-block: 0.2rem 0.4rem }

@@ -112,8 +112,9 @@ const unknown_headings =
     + "The app knows these headings: Label, Shelf or Location, Description, and Case or Case Number. "
     + "If it's a package, put headings above it."
 
-const report_headings = "Its headings include Result, Why and Note, so this is an inventory's report, "
-  + "and not a register."
+const report_headings =
+  "Its headings include Result, Why and Note, so this is an inventory's report, "
+    + "and not a register."
 
 const unclear_separator = "It isn't clear what separates its cells. "
   + "Put headings such as Label, Shelf, Description and Case above it, separated in the same way."
@@ -440,6 +441,7 @@ test "a report is called one even without its shelves, but a package isn't taken
 
 test "a report is called one however its notes are punctuated" (lines: List<Marks>) {
   note = lines.map(marks => marks.map(mark => "key{mark.text}").join("")).join("\n")
-  text = "\u{feff}Label,Description,Case,Shelf,Result,Why,Note\r\nEV-1,,,A-1,Missing,,\"{note}\"\r\n"
+  text =
+    "\u{feff}Label,Description,Case,Shelf,Result,Why,Note\r\nEV-1,,,A-1,Missing,,\"{note}\"\r\n"
   expect read_rows(text) fails e and e.message.starts_with("Row 1: Its headings include Result")
 }
