@@ -36,7 +36,7 @@ An inventory's Download CSV isn't a register, so nothing is imported if the head
 ## Settling disputes
 When a recount disagrees with an earlier count, the labels concerned are listed under To check. Print the list, look at the shelves, and answer "It's there" or "It isn't there", on the list or on the result. The shelf's latest count then stands with those changes, until another count of it is handed in.
 
-A label isn't listed if a recount has confirmed it as a slip, by having a near registered label in its place. That never happens if one count of the shelf has both labels, or if the label is registered and its own shelf's latest count lacks it. A confirmed slip can still hide a real package that only the earlier counter saw, when that counter also overlooked its neighbor. It may be one that isn't registered, which is then not listed as unknown, or a second one with the label of a package that's found on its own shelf. And if the slip was really the recount's, a lost package is reported as found. Another recount of the shelf can bring any of these out.
+A label isn't listed if a recount has confirmed it as a slip, by having a near registered label in its place. That never happens if one count of the shelf has both labels, or if the label is registered and its own shelf's latest count lacks it. A confirmed slip can still hide a real package that only the earlier counter saw, when that counter also overlooked its neighbor. It may be one that isn't registered, which is then not listed as unknown. Or its label may be on its own shelf's count too, by another slip or on a second package, so that it's reported as found there. And if the slip was really the recount's, a lost package is reported as found. Another recount of the shelf can bring any of these out.
 
 The spreadsheet has a row for each dispute, after the others. Its Shelf is where the label is disputed, and its Result is "Dispute: There", "Dispute: Not there" or "Dispute: Unanswered".
 
@@ -86,9 +86,9 @@ A label *stands* on a shelf if the shelf's latest handed-in count has it and no 
 | Whatever is checked, a package is found, misplaced or possibly mistyped only by a label that a counter handed in for that shelf | Proved |
 | Only a supervisor checks, in an open inventory, and only a label that one count of the shelf has and another lacks. A check never changes a sheet | Proved |
 | An answer is refused if the shelf has been counted since the supervisor looked | Proved, going by the page's word for which count they saw |
-| The disputes are just those that NOTES.md describes, and each of them, but no other label, can be answered | Picking a shelf's disputed labels is proved, once it's known which slips a recount has confirmed. That each slip which qualifies is found, the list's order, saving the answer that was given, and that repeating it logs nothing, are only tested |
+| The disputes are just those that NOTES.md describes, and each of them, but no other label, can be answered | Picking a shelf's disputed labels is proved, once it's known which slips a recount has confirmed. Finding those slips, apart from the next two rules, the list's order, saving the answer that was given, and that repeating it logs nothing, are only tested |
 | A registered label that a recount dropped is in dispute on that shelf, unless its own shelf's latest count has it | Proved, for the results of an open inventory and for the list that an answer is looked up in. That a missing or possibly mistyped package can then be checked wherever its label was handed in, even if a check has struck it off, is only tested |
-| A label isn't confirmed as a slip for a package if one count has both, or if it's registered and its own shelf's latest count lacks it | Proved for the function that pairs slips. That an explanation calls only those labels slips is only tested |
+| A label isn't confirmed as a slip for a package if one count has both, or if it's registered and its own shelf's latest count lacks it | Proved for the function that pairs slips, going by what it's told of the shelves' counts. That it's told the truth for an explanation, and that an explanation calls no other label a slip, are only tested |
 | An explanation gives each standing check of its label, and is true to what was typed. The report gives every dispute, and how many packages rest on a check | Tested |
 
 ### Ending an inventory

@@ -14,6 +14,7 @@ pub data Home { shelf: Text, is_seen: Bool = false }
 // By label.
 pub type Homes = Map<Text, Home>
 
+// Call this with each shelf's latest count. Until then, none of its labels can be a slip.
 pub fn mark_seen(edit homes: Homes, latest: Count) {
   claim every label: Text {
     homes.get(label) == (old homes).get(label).map(home => Home {
@@ -43,8 +44,7 @@ pub fn among(counts: [Count], checks: [Check], homes: Homes, ruled_out: RuledOut
   (earlier, latest) = (counts[..counts.size - 1], counts[counts.size - 1])
   answers = Map.of(checks, check => (check.label, check))
 
-  // A ruling or another shelf's count can make a label a slip, and mustn't hide an answer that
-  // stands.
+  // A ruling or another shelf's count can make a label a slip, and mustn't hide its answer.
   var slips = settled_slips(counts, homes, ruled_out)
   for check in checks {
     invariant every label in slips { homes.get(label)?.is_seen != false }

@@ -90,8 +90,8 @@ pub fn all_pairs(wanted: [Placed], typed: [Placed], ruled_out: RuledOut) -> List
     .sorted()
 }
 
-// For each wanted label, returns the position of the typed one that it's paired with. Wherever a
-// `reserved` label was typed, one of those places is left unpaired.
+// For each wanted label, returns the position of the typed one that it's paired with. Of the places
+// where a `reserved` label was typed, one is left unpaired.
 pub fn pair_up(
   wanted: [Placed],
   typed: [Placed],
@@ -159,11 +159,9 @@ pub fn pair_up(
     }
 
     if choices[candidate.wanted] is not none or is_taken[candidate.typed] { continue }
-    if places.get(typed[candidate.typed].label) is some(all)
-        and all.all(at => at == candidate.typed or is_taken[at]) {
-      continue
-    }
-
+    is_last = places.get(typed[candidate.typed].label) is some(same)
+      and same.all(at => at == candidate.typed or is_taken[at])
+    if is_last { continue }
     choices[candidate.wanted] = candidate.typed
     is_taken[candidate.typed] = true
   }

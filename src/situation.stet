@@ -138,7 +138,7 @@ pub fn disputes_on(db: State, staff: Staff, inventory: Int, shelf: Str) -> List<
   proof counts_are_handed_in(counts, turns, db, inventory, shelf)
   typed = Set.of(counts.flat_map(count => count.labels))
   prove every label: Text {
-    typed.has(label) == standing.has_anyone_typed(db, inventory, shelf, label)
+    if standing.has_anyone_typed(db, inventory, shelf, label) { typed.has(label) }
   }
 
   packages = access.all_packages(db, staff).filter(package => typed.has(package.label))
