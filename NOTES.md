@@ -1,10 +1,8 @@
 # Notes
 
-## Open questions
-- **Should ditto marks in the first column be refused, though the rule for ditto marks was to be just one?** They are. Under `Case,Label,Shelf`, the rows `",EV-2,A-1` and `",EV-3,A-1` put no separator after the line break in their cell, and would lose EV-2. So a cell that begins with the separator and ends at its line break is refused in the same words.
-- **Should two ditto marks in one row be refused?** They aren't, since they're a proper quoted cell on one line. `EV-2,",",CR-1` is registered on a shelf named `,`. If they come before the label's column, another cell is taken for the label.
-
 ## Rules that the owner has decided
+- **Are ditto marks in the first column refused?** Yes. Two in one row aren't, which remains a limit.
+- **Does an answer to a dispute change which slips are confirmed?** No, those go by the counts alone.
 - **What confirms a near match?** Another counter recounts the shelf and types the registered label exactly. If they type the same odd label as the first counter, the package may be mislabeled or may be another package, so it stays a suggestion, which the supervisor may then rule out. If they type neither, the package is missing.
 - **Which count stands when two disagree?** The latest one of that shelf, plus the labels that a supervisor has checked as there, less those checked as not there. The earlier ones stay on record, and a result says when one of them had the package.
 - **Who may recount?** Only someone who hasn't counted that shelf in this inventory. So a room with two counters gets one recount of each shelf.
@@ -51,7 +49,7 @@ A **counter** sees the names of the shelves assigned to them, and the labels on 
 ## Other rules that a user would notice
 - Labels are the same if they differ only in case, in the kind of dash, or in extra or invisible spaces. They're shown in capitals. Shelves' names are matched in the same way, and shown as they were first typed. Look-alike shelves that the first release saved stay apart until one is emptied and removed.
 - Two labels are near if they're at most one slip apart: a wrong, missing or extra character, or two neighbors swapped. Punctuation doesn't count, and nor do O for 0, I or L for 1, Z for 2, S for 5 and B for 8.
-- A near match is offered only for a package whose label stands nowhere, once its own shelf is counted. One on that shelf comes first, then the closest, and then the package whose label sorts first. Of two labels that are as good, a package gets the one that fewer packages could use. The order of typing never matters.
+- A near match is offered only for a package whose label stands nowhere, once its own shelf is counted. One on that shelf comes first, then the closest, and then the package whose label sorts first. Of two labels that are as good, a package gets the one that fewer packages could use. The order of typing doesn't affect suggestions. In a recount, it can change the confirmed slips and the disputes.
 - A missing package's explanation names each typed label that's near it, isn't ruled out for it and is suggested for another package, with the shelf where it was typed and that package. The other package's explanation names the missing one. Each names the first three in label order, and says how many more there are.
 - A package that's typed on its own shelf and on another is found, with a remark. The second sighting may be suggested as a slip for another package.
 - When a misplaced package's label stands on several shelves, any of those sightings may be suggested for another package, in the usual order of preference, so long as one is left for the misplaced package. Its own result still gives all of those shelves.
@@ -70,7 +68,7 @@ A **counter** sees the names of the shelves assigned to them, and the labels on 
 - A note never changes a result, and is always in the report. If its label is no longer listed as unknown, as after a recount or a check, it's under Other notes, where it can be edited until the inventory ends.
 - A supervisor sees how many labels are on an unfinished sheet, but not which. Taking the shelf back discards them.
 - A sheet takes each label once, and holds up to 5,000. A counter reports a duplicate or unreadable label in their remarks.
-- On a counter's sheet, whatever is typed or scanned goes to the label's field, even if that doesn't have the focus, unless a dialog is open.
+- On a counter's sheet, whatever is typed or scanned goes to the label's field, even if that doesn't have the focus. It doesn't while a dialog is open, or while the focus is in the bar at the top, such as on Sign out.
 - Sharing out deals the shelves in turn, whatever their size.
 - Someone who is invited can be given a shelf before they join. A counter who is promoted or disabled can't finish theirs, and it waits to be taken back.
 - The log has each invitation, also one sent again, and each withdrawal, change of role, disabling and enabling. The entry has who did it, when, the other person's name and address, and any role given, and never a link or a password. A request that's refused or changes nothing logs nothing.
@@ -84,9 +82,9 @@ A **counter** sees the names of the shelves assigned to them, and the labels on 
 - Confirming needs a tick, and says how many packages moved. Each move has its own log entry, with the label, both shelves and the inventory's title.
 - If any ticked package can't be moved, the refusal names each such one. A package that someone else changes meanwhile keeps its tick until it's cleared, so it's never left out unnoticed.
 - An import adds new shelves, skips a package that's registered with the same details, and refuses one whose details differ.
-- A refused import names one row: the first that can't be read, or if they all can, the first that clashes with the register or with an earlier row.
-- Ending an inventory saves it in one change, which has room for about 240,000 packages with short descriptions. Disputes take room too, and 10,000 fit beside that many.
-- One import takes up to 2 MB of text. A larger register goes in as several.
+- A refused import names one row: the first that can't be read, or if they all can, the first that clashes with the register or with an earlier row. If a row's quotes are at fault, the number is that of its line, which is too high after a cell of several lines.
+- Ending an inventory saves it in one change, which has room for about 240,000 packages with short descriptions. Disputes take room too, and 10,000 fit beside that many. Far fewer near matches, about 75,000, can keep an inventory from opening.
+- One import has to fit in a request of 2 MB, in which each quote, tab and line break takes two bytes. So a file of 1.8 MB with many quotes is refused. A larger register goes in as several.
 - An import guesses whether commas, semicolons, tabs or bars separate its cells. If the guess would leave a tab in the middle of an unquoted first cell, it's tabs.
 - If two headings mean the same, such as Shelf and Location, an import reads the first and names the other as left out. A message that names left-out columns stays until it's dismissed.
 - Removing a package needs a reason. A shelf can be removed only when it's empty.
