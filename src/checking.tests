@@ -7,9 +7,10 @@ import ./counting
 import ./main { play }
 import ./near_match { Placed }
 import ./overview
+import ./people { invited }
 import ./results { Results, result_of }
 import ./reviewing
-import ./room { Trial, overlooked, slip_in_recount, trial, two_strays }
+import ./room { Trial, counter, open_room, overlooked, slip_in_recount, trial, two_strays }
 
 with scenarios
 
@@ -140,6 +141,38 @@ test "a registered label is a slip for just as long as its own shelf's latest co
   })
 }
 
+fn with_register(register: Str) -> Trial {
+  Trial { room: open_room(register), cy: counter("cy"), dana: invited("dana", :supervisor).0 }
+}
+
+test "a registered label isn't a slip until its own shelf has been counted" {
+  play(() => {
+    scene = with_register("EV-1023,A-1\nEV-1024,B-1")
+    scene.room.count(scene.room.ann, "A-1", "EV-1024")
+    scene.room.count(scene.room.bo, "A-1", "EV-1023")
+    expect result_of(scene.room, "EV-1023") == (:found, "")
+    expect category_of(scene, "EV-1024") is :not_counted
+    expect answers(scene) == ["EV-1024 on A-1: unanswered"]
+
+    scene.room.count(scene.cy, "B-1", "EV-1024")
+    expect result_of(scene.room, "EV-1023")
+      == (:found, "ann typed EV-1024, and bo's recount confirmed that it was a slip.")
+    expect category_of(scene, "EV-1024") is :found and answers(scene) == []
+  })
+}
+
+test "of two recounts that confirm a slip, the explanation names the latest" {
+  play(() => {
+    scene = with_register("EV-1023,A-1")
+    scene.room.count(scene.room.ann, "A-1", "EV-1029")
+    scene.room.count(scene.room.bo, "A-1", "EV-1023")
+    scene.room.count(scene.cy, "A-1", "EV-1023")
+    expect answers(scene) == []
+    expect result_of(scene.room, "EV-1023")
+      == (:found, "ann typed EV-1029, and cy's recount confirmed that it was a slip.")
+  })
+}
+
 test "a label isn't a slip for a package if one count has both" {
   play(() => {
     scene = trial("EV-1023 EV-1029 EV-5570 EV-8841", "EV-1029 EV-5570 EV-8841")
@@ -169,6 +202,29 @@ test "a check can bring back a near match, but isn't a second counter" {
     near = Placed { label: "EV-1029", shelf: "A-1" }
     expect scene.dana.send(Server.reviewing.rule_out(1, "EV-1023", near)) fails e
       and e.message.starts_with("A near match stays a suggestion")
+  })
+}
+
+test "a near match that two earlier counts have can be checked, and then ruled out" {
+  play(() => {
+    scene = with_register("EV-1023,A-1")
+    scene.room.count(scene.room.ann, "A-1", "EV-1029")
+    scene.room.count(scene.room.bo, "A-1", "EV-1029")
+    scene.room.count(scene.cy, "A-1", "")
+    expect category_of(scene, "EV-1023") is :missing
+    expect results_in(scene).disputes.map(it => "{it.label}: {it.explanation}")
+      == ["EV-1029: Typed by ann and bo, but not by cy."]
+
+    check(scene, "EV-1029", true)
+    expect category_of(scene, "EV-1023") is :possibly_mistyped
+    expect results_in(scene).packages[0].may_rule_out
+
+    near = Placed { label: "EV-1029", shelf: "A-1" }
+    scene.dana.send(Server.reviewing.rule_out(1, "EV-1023", near))
+    expect category_of(scene, "EV-1023") is :missing
+    expect answers(scene) == ["EV-1029 on A-1: there"]
+    expect results_in(scene).unknown.map(it => "{it.label}: {it.explanation}")
+      == ["EV-1029: Typed by ann and bo. dana checked A-1, and EV-1029 is there."]
   })
 }
 

@@ -40,6 +40,35 @@ test "one bad row stops the whole import" {
   })
 }
 
+test "a row that can't be read is named before an earlier one that clashes" {
+  play(() => {
+    admin = signed_in("admin")
+    twice = "Label,Shelf\nEV-1,A-1\nEV-1,A-1"
+    expect admin.send(Server.importing.add_all("{twice}\nEV-3")) fails e
+      and e.message.starts_with("Row 4: It needs a shelf's name")
+    expect admin.send(Server.importing.add_all(twice)) fails e
+      and e.message == "Row 3: EV-1 is in row 2 too. Nothing was imported."
+  })
+}
+
+test "each cell may be as long as its limit, and no longer" {
+  (label, description, case_number) = ("1".repeat(40), "d".repeat(200), "2".repeat(60))
+  play(() => {
+    admin = signed_in("admin")
+    for (text, problem) in [
+      ("{label}1,A-1,{description},{case_number}", "It needs a label of up to 40 characters."),
+      ("{label},A-1,{description}d,{case_number}", "Its description is over 200 characters."),
+      ("{label},A-1,{description},{case_number}2", "Its case number is over 60 characters."),
+    ] {
+      expect admin.send(Server.importing.add_all(text)) fails e
+        and e.message == "Row 1: {problem} Nothing was imported."
+    }
+
+    _ = admin.send(Server.importing.add_all("{label},A-1,{description},{case_number}"))
+    expect packages(admin) == ["{label}|A-1|{description}|{case_number}"]
+  })
+}
+
 // ## The first row
 
 test "unknown headings are refused, and can be corrected in the same dialog" with test_tabs {
@@ -300,6 +329,16 @@ test "a report's own spreadsheet is refused, but a column for notes isn't" with 
     tab.click("Import them")
     expect tab.is_visible("Added 1 package. Left out 1 column: “Note”.")
     expect packages(room.admin).has("EV-9|A-1||")
+  })
+}
+
+test "a report's headings are refused as that, unless one of them may hide rows" {
+  play(() => {
+    admin = signed_in("admin")
+    expect admin.send(Server.importing.add_all("Result,Why,Note\nEV-1,A-1")) fails e
+      and e.message == is_a_report(1)
+    expect admin.send(Server.importing.add_all("Result,Why,Note,\"a\nb,c\"\nEV-1,A-1")) fails e
+      and e.message == spans_rows(1)
   })
 }
 

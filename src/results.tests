@@ -287,6 +287,27 @@ test "the last sighting is left for the misplaced package" {
   })
 }
 
+test "of a misplaced package's three sightings, two are suggested" {
+  play(() => {
+    room = open_room("EV-1023,A-1\nEV-1024,B-1\nEV-1025,C-1\nEV-1026,D-1")
+    room.count(room.ann, "A-1", "")
+    room.count(room.bo, "B-1", "EV-1023")
+    room.count(counter("cy"), "C-1", "EV-1023")
+    room.count(room.ann, "D-1", "EV-1023")
+    expect result_of(room, "EV-1023")
+      == (:misplaced, "bo found it on B-1. cy found it on C-1. ann found it on D-1.")
+    expect result_of(room, "EV-1024") is (:possibly_mistyped, why)
+      and why.starts_with("bo typed EV-1023 on B-1.")
+    expect result_of(room, "EV-1025") is (:possibly_mistyped, why)
+      and why.starts_with("cy typed EV-1023 on C-1.")
+    expect result_of(room, "EV-1026") is (:missing, why)
+      and why.ends_with(
+        "Its label is near EV-1023 on B-1 (suggested for EV-1024) "
+          + "and EV-1023 on C-1 (suggested for EV-1025)."
+      )
+  })
+}
+
 // ## Disputes
 
 test "the disputes are listed by shelf and label, with who typed each" with test_tabs {
