@@ -39,14 +39,12 @@ pub fn compare(register: [Package], counts: [Count], ruled_out: RuledOut) -> Com
   comparison
 }
 
-fn placed(package: Package) -> Placed { Placed { label: package.label, shelf: package.shelf } }
-
 // The packages whose shelves have been counted, but whose labels weren't typed anywhere.
 fn unseen_packages(register: [Package], sightings: Sightings) -> Set<Placed> {
   claim are_unseen(result, register, sightings)
 
   unseen = register.filter(package => sightings.category(package, is_near: false) is :missing)
-  Set.of(unseen.map(placed))
+  Set.of(unseen.map(package => package.placed()))
 }
 
 fn misplaced_labels(register: [Package], sightings: Sightings) -> Set<Text> {
@@ -77,7 +75,7 @@ fn exact_match(sightings: Sightings, package: Package) -> Placed? {
   claim if result is some(typed) { typed.label == package.label }
 
   shelves = sightings.shelves_with(package.label)
-  if shelves.has(package.shelf) { return placed(package) }
+  if shelves.has(package.shelf) { return package.placed() }
   [only] = shelves else return none
   Placed { label: package.label, shelf: only }
 }
@@ -123,7 +121,7 @@ fn findings_for(
 fn finding_for(sightings: Sightings, package: Package, suggestions: Suggestions) -> Finding {
   claim result.package == package and is_built_from(result, sightings, suggestions)
 
-  suggestion = suggestions.get(placed(package))
+  suggestion = suggestions.get(package.placed())
   Finding {
     package,
     category: sightings.category(package, is_near: suggestion is not none),

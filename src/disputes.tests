@@ -1,4 +1,4 @@
-import ./compare { counts_of }
+import ./compare { counts_of, register_of }
 import ./near_match { Ruling }
 import ./records { Stamp }
 
@@ -10,10 +10,8 @@ fn counts_in(typed: Str) -> List<Count> {
 
 // B-1's latest count has X3306, and lacks X3308.
 fn homes() -> Homes {
-  var all = Map.of(["X1023", "X1024", "X5570"], label => (Text(label), Home { shelf: "A-1" }))
-  all["X3306"] = Home { shelf: "B-1", is_seen: true }
-  all["X3308"] = Home { shelf: "B-1" }
-  all
+  register = register_of("A-1: X1023 X1024 X5570; B-1: X3306 X3308")
+  Homes(register.map(package => package.placed()), counts_of("B-1: X3306"))
 }
 
 fn disputed(typed: Str, ruled_out: RuledOut = Set()) -> Text {

@@ -91,17 +91,21 @@ pub fn all_pairs(wanted: [Placed], typed: [Placed], ruled_out: RuledOut) -> List
 }
 
 // For each wanted label, returns the position of the typed one that it's paired with. Of the places
-// where a `reserved` label was typed, one is left unpaired.
+// where a `reserved` label was typed, one is left unpaired. Two labels that were `seen_together`
+// are two packages, and aren't paired.
 pub fn pair_up(
   wanted: [Placed],
   typed: [Placed],
   ruled_out: RuledOut,
   reserved: Set<Text> = Set(),
+  seen_together: fn(Placed, Placed) -> Bool = never_together,
 ) -> List<Size?> {
   claim result.size == wanted.size
   claim every i, choice in result {
     if choice is some(at) {
-      at < typed.size and may_pair(wanted[i], typed[at], ruled_out)
+      at < typed.size
+        and may_pair(wanted[i], typed[at], ruled_out)
+        and not seen_together(wanted[i], typed[at])
     }
   }
 
@@ -118,7 +122,9 @@ pub fn pair_up(
   // to be left.
   claim every i, choice in result {
     every at, other in typed {
-      if choice is none and may_pair(wanted[i], other, ruled_out) {
+      if choice is none
+          and may_pair(wanted[i], other, ruled_out)
+          and not seen_together(wanted[i], other) {
         result.has(some(at))
           or (reserved.has(other.label) and every j, same in typed {
             j == at or same.label != other.label or result.has(some(j))
@@ -128,13 +134,17 @@ pub fn pair_up(
   }
 
   var candidates = all_candidates(wanted, typed)
-  candidates.retain(it => not is_ruled_out(ruled_out, wanted[it.wanted].label, typed[it.typed]))
+  candidates.retain(it => {
+    (a, b) = (wanted[it.wanted], typed[it.typed])
+    not is_ruled_out(ruled_out, a.label, b) and not seen_together(a, b)
+  })
+
   sort_best_first(edit candidates, typed)
   var choices = List<Size?>.filled(wanted.size, none), is_taken = List.filled(typed.size, false)
   places = positions_of(reserved, typed)
   prove every i, a in wanted {
     every j, b in typed {
-      if may_pair(a, b, ruled_out) { has_pair(candidates, i, j) }
+      if may_pair(a, b, ruled_out) and not seen_together(a, b) { has_pair(candidates, i, j) }
     }
   }
 
@@ -168,6 +178,8 @@ pub fn pair_up(
 
   choices
 }
+
+pub fn never_together(_: Placed, _: Placed) -> Bool { false }
 
 // Where each of these labels is among the typed ones.
 fn positions_of(labels: Set<Text>, typed: [Placed]) -> Map<Text, List<Size>> {

@@ -33,6 +33,12 @@ test "one place of a reserved label is left, and it's the one that's wanted leas
     == [some(2), none, some(0)]
 }
 
+test "two labels that were seen together aren't paired, which leaves each for another" {
+  (wanted, typed) = (on_shelf("A", ["EV-11", "EV-12"]), on_shelf("A", ["EV-13"]))
+  expect pair_up(wanted, typed, Set(), seen_together: (a, _) => a.label == "EV-11")
+    == [none, some(0)]
+}
+
 // Few digits and short labels make near misses common.
 type Digits = List<Digit> where it.size <= 4
 type Digit = Int where 3 <= it <= 5

@@ -6,7 +6,7 @@ import ../share/labels { Label }
 import ../share/names { CaseNumber, Description, Remarks, ShelfName, Title }
 import ./compare { Comparison }
 import ./disputes { Dispute }
-import ./near_match { Ruling }
+import ./near_match { Placed, Ruling }
 
 // Wraps a row that no counter may read. Its owner isn't any account's id.
 pub fn for_supervisors<T>(take row: T) -> Private<T> { Private("supervisors", row) }
@@ -30,6 +30,8 @@ pub data Package {
   case_number: CaseNumber,
   description: Description,
 }
+
+pub fn Package.placed(self) -> Placed { Placed { label: @label, shelf: @shelf } }
 
 // Any code can walk a table's keys and indexes, so those have a label's hash in place of the label.
 pub type LabelHash = [u8; 32]

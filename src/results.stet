@@ -186,7 +186,15 @@ spec fn is_result_of(it: Result, finding: Finding) -> Bool {
 
 fn trail_of(db: State, now: Situation, ruled_out: RuledOut) -> Trail {
   counts = now.turns.map((shelf, turns) => situation.counts_among(shelf, turns))
-  Trail(now.comparison.findings, counts, now.disputes, ruled_out, id => account.name_of(db, id))
+  slips = now.confirmed_slips(ruled_out)
+  Trail(
+    now.comparison.findings,
+    counts,
+    now.disputes,
+    slips,
+    ruled_out,
+    id => account.name_of(db, id),
+  )
 }
 
 fn result_for(finding: Finding, evidence: Trail, review: Review) -> Result {

@@ -7,6 +7,14 @@ import ./records { Package }
 // What one counter typed for one shelf. In the count that stands, checks may have amended that.
 pub data Count { shelf: Text, counter_id: Text, labels: List<Text> }
 
+// The labels of one count that another lacks.
+pub fn only_in(count: Count, other: Count) -> List<Placed> {
+  theirs = Set.of(other.labels)
+  count.labels
+    .filter(label => not theirs.has(label))
+    .map(label => Placed { label, shelf: count.shelf })
+}
+
 pub spec fn was_typed(counts: [Count], label: Str, shelf: Str) -> Bool {
   any count in counts { count.shelf == shelf and count.labels.has(label) }
 }

@@ -4,10 +4,11 @@ part proofs/situation
 import server/backend { Staff }
 import ./access { Turn }
 import ./compare { Comparison }
-import ./disputes { Dispute, Home, Homes }
-import ./near_match { RuledOut }
+import ./disputes { Dispute }
+import ./near_match { Placed, RuledOut }
 import ./records { Package }
 import ./sightings { Count }
+import ./slips { Homes, Slip }
 import ./standing
 import ./state { State }
 
@@ -76,7 +77,7 @@ fn all_disputes(
     standing.lists_what_needs_checking(result, db, inventory, shelf)
   }
 
-  homes = homes_of(db, staff, inventory, register)
+  homes = homes_of(register.map(package => package.placed()), turns)
   var found = List<Dispute>()
   for shelf, all in turns {
     invariant every done, _ in turns {
@@ -142,7 +143,11 @@ pub fn disputes_on(db: State, staff: Staff, inventory: Int, shelf: Str) -> List<
   }
 
   packages = access.all_packages(db, staff).filter(package => typed.has(package.label))
-  homes = homes_of(db, staff, inventory, packages)
+  their_shelves = Set.of(packages.map(package => Text(package.shelf))).keys()
+  homes = homes_of(
+    packages.map(package => package.placed()),
+    turns_by_shelf(db, staff, inventory, their_shelves),
+  )
   disputes_among(db, staff, inventory, shelf, turns, homes, ruled_out_in(db, staff, inventory))
 }
 
@@ -157,7 +162,7 @@ fn disputes_among(
 ) -> List<Dispute> {
   proved require access.are_turns(turns, db, inventory, shelf) and are_homes(homes, db, inventory)
   proved require every label: Text {
-    if standing.needs_check(db, inventory, shelf, label) { homes.has(label) }
+    if standing.needs_check(db, inventory, shelf, label) { homes.shelf_of(label) is not none }
   }
 
   claim every it in result { standing.counts_differ(db, inventory, shelf, it.label) }
@@ -169,32 +174,27 @@ fn disputes_among(
   proof last_count_is_latest(counts, turns, db, inventory, shelf)
   prove every label: Text {
     if standing.needs_check(db, inventory, shelf, label) {
-      disputes.is_dropped(counts, label) and homes.get(label)?.is_seen == false
+      disputes.is_dropped(counts, label) and homes.is_away(label)
     }
   }
 
   disputes.among(counts, checks, homes, ruled_out)
 }
 
-fn homes_of(db: State, staff: Staff, inventory: Int, packages: [Package]) -> Homes {
-  proved require every package in packages {
-    standing.is_registered_on(db, package.shelf, package.label)
+// The slips that the explanations give, in the order of the shelves and then of their counts.
+pub fn Situation.confirmed_slips(self, ruled_out: RuledOut) -> List<Slip> {
+  homes = homes_of(@comparison.findings.map(it => it.package.placed()), @turns)
+  var found = List<Slip>()
+  for shelf, turns in @turns {
+    found.append(slips.confirmed_by_latest(counts_among(shelf, turns), homes, ruled_out))
   }
 
-  claim every package in packages { result.has(package.label) }
-  claim are_homes(result, db, inventory)
+  found
+}
 
-  var homes = Map.of(packages, package => (Text(package.label), Home { shelf: package.shelf }))
-  for shelf in Set.of(packages.map(package => Text(package.shelf))) {
-    invariant every package in packages { homes.has(package.label) }
-    invariant are_homes(homes, db, inventory)
-
-    latest = latest_count(shelf, access.turns(db, staff, inventory, shelf)) else continue
-    prove every label in latest.labels { standing.is_in_latest(db, inventory, shelf, label) }
-    disputes.mark_seen(edit homes, latest)
-  }
-
-  homes
+// `turns` has at least the shelves that these labels are registered on.
+fn homes_of(take registered: List<Placed>, turns: Map<Text, List<Turn>>) -> Homes {
+  Homes(registered, turns.map((shelf, all) => latest_count(shelf, all)).filter_map(count => count))
 }
 
 pub fn ruled_out_in(db: State, staff: Staff, inventory: Int) -> RuledOut {

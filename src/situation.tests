@@ -116,7 +116,7 @@ fn ShelfModel.stands(self) -> Visit? {
   Visit { is_ann: false, is_first_shelf: @name == "A-1", sees, is_taken_back: false }
 }
 
-fn is_seen(category: Category) -> Bool { category is :found | :misplaced }
+fn is_found_or_misplaced(category: Category) -> Bool { category is :found | :misplaced }
 
 fn expect_as_modeled(room: Room, shelves: [ShelfModel]) {
   all = room.admin.send(Server.results.of(1))
@@ -131,8 +131,10 @@ fn expect_as_modeled(room: Room, shelves: [ShelfModel]) {
 
   standing = shelves.filter_map(shelf => shelf.stands())
   unchecked = shelves.filter_map(shelf => ShelfModel { ..shelf, answers: [none; 4] }.stands())
-  resting =
-    [0, 1, 2].count(i => is_seen(modeled(standing, i)) and not is_seen(modeled(unchecked, i)))
+  resting = [0, 1, 2].count(
+    i => is_found_or_misplaced(modeled(standing, i))
+      and not is_found_or_misplaced(modeled(unchecked, i))
+  )
   expect disputes.is_empty()
     or all.reliance.starts_with(if resting == 0 { "No " } else { "{resting} " })
 
@@ -216,7 +218,7 @@ test "a lost package can be checked wherever its label was handed in, and is the
 
         // A lost package's label is never explained away as a slip.
         all = room.admin.send(Server.results.of(1))
-        for result in all.packages.filter(it => not is_seen(it.category)) {
+        for result in all.packages.filter(it => not is_found_or_misplaced(it.category)) {
           expect not all.packages.any(it => it.explanation.contains("typed {result.label}, and "))
         }
       }
@@ -224,12 +226,15 @@ test "a lost package can be checked wherever its label was handed in, and is the
 
     for i, label in series[..2] {
       for (name, passes) in shelves {
-        if is_seen(result_of(room, label).0) or not passes.any(pass => pass.sees[i]) { continue }
+        if is_found_or_misplaced(result_of(room, label).0) or not passes.any(pass => pass.sees[i]) {
+          continue
+        }
+
         disputes = room.admin.send(Server.results.of(1)).disputes
         expect disputes.any(it => it.label == label and it.shelf == name)
         for is_there in [true, false] {
           room.admin.send(Server.checking.answer(1, name, label, Seen.of(passes.size), is_there))
-          expect is_seen(result_of(room, label).0) == is_there
+          expect is_found_or_misplaced(result_of(room, label).0) == is_there
         }
       }
     }

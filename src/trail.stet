@@ -1,12 +1,10 @@
 // Says in words why a package has its result. It never changes a category.
 import ./compare { Finding }
-import ./disputes { Dispute, Home, confirmed_slips, only_in }
+import ./disputes { Dispute }
 import ./near_match { Placed, RuledOut, Ruling }
 import ./rivals { Rivalry }
-import ./sightings { Count }
-
-// A label that one counter typed, where another's recount had the registered one instead.
-data Slip { typed: Text, by: Text, confirmed_by: Text }
+import ./sightings { Count, only_in }
+import ./slips { Slip }
 
 // A supervisor's standing answer about a label on one shelf.
 data Checked { shelf: Text, by: Text, is_there: Bool }
@@ -30,7 +28,7 @@ pub type Trail {
   counters: Map<Text, List<Text>> = Map(),  // by shelf, from first to last
   typed_by: Map<Placed, List<Text>> = Map(),
   replaced: Map<Text, List<Placed>> = Map(),  // by label, where a later count doesn't have it
-  slips: Map<Text, Slip> = Map(),             // by the registered label
+  slips: Map<Text, Text> = Map(),             // by the registered label
   rivals: Map<Text, Few> = Map(),             // by the registered label
   checks: Map<Text, List<Checked>> = Map(),   // by label
   has_uncounted_shelf: Bool = false,
@@ -41,29 +39,24 @@ pub fn Trail.new(
   findings: [Finding],
   shelves: [List<Count>],
   disputed: [Dispute],
+  confirmed: [Slip],
   ruled_out: RuledOut,
   name_of: fn(Str) -> Text,
 ) -> Trail {
-  var homes = Map.of(findings, it => (Text(it.package.label), Home { shelf: it.package.shelf }))
-  for counts in shelves {
-    if counts.last() is some(latest) { disputes.mark_seen(edit homes, latest) }
-  }
-
   var trail = Trail { has_uncounted_shelf: shelves.any(counts => counts.is_empty()) }
   for counts in shelves {
     latest = counts.last() else continue
     for count in counts {
       trail.add(count, name_of(count.counter_id), only_in(count, latest))
-      for (label, typed) in confirmed_slips(homes, counts, count, latest, ruled_out) {
-        slip = Slip {
-          typed,
-          by: name_of(count.counter_id),
-          confirmed_by: name_of(latest.counter_id),
-        }
-
-        _ = trail.slips.get_or_insert(label, slip)
-      }
     }
+  }
+
+  for slip in confirmed {
+    (counter, recounter) = (name_of(slip.counter_id), name_of(slip.recounter_id))
+    _ = trail.slips.get_or_insert(
+      slip.meant,
+      "{counter} typed {slip.typed}, and {recounter}'s recount confirmed that it was a slip.",
+    )
   }
 
   for Dispute { label, shelf, check } in disputed {
@@ -118,13 +111,7 @@ pub fn Trail.explain(self, finding: Finding, ruled_out: [Ruling]) -> Text {
   if finding.suggestion is some(near) { sentences.push(@suggestion(near)) }
   if finding.category is :missing { sentences.push(@absence(label, home)) }
   if @rivals.get(label) is some(shared) { sentences.push(shared_matches(finding, shared)) }
-
-  if @slips.get(label) is some(slip) {
-    sentences.push(
-      "{slip.by} typed {slip.typed}, and {slip.confirmed_by}'s recount confirmed that it was a slip."
-    )
-  }
-
+  if @slips.get(label) is some(slip) { sentences.push(slip) }
   for earlier in Set.of(@replaced.get(label) else []) {
     sentences.push("{@who_typed(earlier)} had {label} on {earlier.shelf} in an earlier count.")
   }

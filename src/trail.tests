@@ -17,7 +17,7 @@ fn counts_in(sheets: Sheets) -> List<List<Count>> {
 test "a result names every shelf whose recount dropped the package, and no other" (sheets: Sheets) {
   (register, shelves) = (register_of("A-1: X1100; B-1: X3344"), counts_in(sheets))
   findings = compare.compare(register, shelves.map(counts => copy counts[2]), Set()).findings
-  trail = Trail(findings, shelves, [], Set(), id => id)
+  trail = Trail(findings, shelves, [], [], Set(), id => id)
   for finding in findings {
     for counts in shelves {
       had_it = counts.map(count => count.labels.has(finding.package.label))
@@ -33,7 +33,7 @@ test "a result names every shelf whose recount dropped the package, and no other
 fn explained(register: Str, typed: Str, ruled_out: RuledOut) -> List<(Finding, Text)> {
   counts = counts_of(typed)
   findings = compare.compare(register_of(register), counts, ruled_out).findings
-  trail = Trail(findings, counts.map(count => [count]), [], ruled_out, id => id)
+  trail = Trail(findings, counts.map(count => [count]), [], [], ruled_out, id => id)
   findings.map(finding => (finding, trail.explain(finding, [])))
 }
 

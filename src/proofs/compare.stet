@@ -9,11 +9,11 @@ spec fn is_unseen(wanted: Placed, sightings: Sightings) -> Bool {
 
 spec fn are_unseen(unseen: Set<Placed>, register: [Package], sightings: Sightings) -> Bool {
   are_registered = every wanted in unseen {
-    any package in register { placed(package) == wanted }
+    any package in register { package.placed() == wanted }
   }
 
   are_registered and every package in register {
-    unseen.has(placed(package)) == is_unseen(placed(package), sightings)
+    unseen.has(package.placed()) == is_unseen(package.placed(), sightings)
   }
 }
 
@@ -80,7 +80,7 @@ spec fn are_paired(
 
 spec fn is_built_from(finding: Finding, sightings: Sightings, suggestions: Suggestions) -> Bool {
   Finding { package, category, elsewhere, suggestion } = finding
-  suggestion == suggestions.get(placed(package))
+  suggestion == suggestions.get(package.placed())
     and category == sightings.category(package, is_near: suggestion is not none)
     and elsewhere == sightings.shelves_with(package.label).filter(shelf => shelf != package.shelf)
 }
@@ -106,14 +106,14 @@ proof fn finding_is_right(
 ) {
   require is_built_from(finding, sightings, suggestions)
   require if finding.suggestion is some(near) {
-    is_unseen(placed(finding.package), sightings)
+    is_unseen(finding.package.placed(), sightings)
       and was_typed(sightings.counts, near.label, near.shelf)
-      and may_pair(placed(finding.package), near, ruled_out)
+      and may_pair(finding.package.placed(), near, ruled_out)
   }
 
   claim meaning.is_right(finding, sightings.counts, ruled_out)
   claim if finding.category is :missing {
-    is_unseen(placed(finding.package), sightings) and finding.suggestion is none
+    is_unseen(finding.package.placed(), sightings) and finding.suggestion is none
   }
 
   claim meaning.accounted_by(finding) == accounting_label(finding, sightings)
@@ -136,7 +136,7 @@ proof fn sighting_is_left(
   suggestions: Suggestions,
 ) {
   require is_built_from(finding, sightings, suggestions)
-  require every it in findings { it.suggestion == suggestions.get(placed(it.package)) }
+  require every it in findings { it.suggestion == suggestions.get(it.package.placed()) }
   require every _, near in suggestions { spare.has(near) }
   require every near in spare { was_typed(sightings.counts, near.label, near.shelf) }
   require every near in spare {
@@ -227,7 +227,7 @@ proof fn steps_are_sound(
   }
 
   prove every finding in findings {
-    finding.suggestion == suggestions.get(placed(finding.package))
+    finding.suggestion == suggestions.get(finding.package.placed())
   }
 
   prove every finding in findings {
@@ -235,7 +235,7 @@ proof fn steps_are_sound(
       and meaning.accounted_by(finding) == accounting_label(finding, sightings)
       and (finding.suggestion is none or exact_match(sightings, finding.package) is none)
       and if finding.category is :missing {
-        unseen.has(placed(finding.package)) and finding.suggestion is none
+        unseen.has(finding.package.placed()) and finding.suggestion is none
       }
   } by {
     finding_is_right(finding, sightings, suggestions, ruled_out)
@@ -244,7 +244,7 @@ proof fn steps_are_sound(
   prove every wanted, near in suggestions {
     any finding in findings { finding.suggestion == near }
   } by {
-    prove any package in register { placed(package) == wanted }
+    prove any package in register { package.placed() == wanted }
   }
 
   prove every _, near in suggestions { meaning.is_taken(near, findings) }

@@ -46,8 +46,10 @@ proof fn last_count_is_last_handed_in(shelf: Str, turns: [Turn]) {
 }
 
 spec fn are_homes(homes: Homes, db: State, inventory: Int) -> Bool {
-  every label, home in homes {
-    standing.is_registered_on(db, home.shelf, label)
-      and (not home.is_seen or standing.is_in_latest(db, inventory, home.shelf, label))
+  every label: Text {
+    if homes.shelf_of(label) is some(home) {
+      standing.is_registered_on(db, home, label)
+        and (homes.is_away(label) or standing.is_in_latest(db, inventory, home, label))
+    }
   }
 }
