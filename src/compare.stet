@@ -5,7 +5,7 @@ part proofs/compare
 import ../share/categories { Category }
 import ./meaning
 import ./near_match { Placed, RuledOut, may_pair }
-import ./sightings { Count, Sightings, was_typed }
+import ./sightings { Count, Sightings, Whereabouts, was_typed }
 import ./records { Package }
 
 // `elsewhere` is the other shelves on which the package's exact label was typed, and `suggestion`
@@ -43,10 +43,12 @@ pub fn compare(register: [Package], counts: [Count], ruled_out: RuledOut) -> Com
 fn unseen_packages(register: [Package], sightings: Sightings) -> Set<Placed> {
   claim are_unseen(result, register, sightings)
 
-  unseen = register.filter(package => sightings.category(package, is_near: false) is :missing)
+  unseen = register.filter(package => sightings.whereabouts(package) is :unseen)
   Set.of(unseen.map(package => package.placed()))
 }
 
+// A misplaced package keeps one sighting of its label, however many there are. Any will do, so the
+// pairing leaves it whichever is wanted least.
 fn misplaced_labels(register: [Package], sightings: Sightings) -> Set<Text> {
   claim are_misplaced(result, register, sightings)
 
@@ -54,30 +56,23 @@ fn misplaced_labels(register: [Package], sightings: Sightings) -> Set<Text> {
   for done, package in register {
     invariant are_misplaced(labels, register[..done], sightings)
 
-    if sightings.category(package, is_near: false) is :misplaced { labels.add(package.label) }
+    if sightings.whereabouts(package) is :only_elsewhere { labels.add(package.label) }
   }
 
   labels
 }
 
-// The typed labels that may be suggested. A registered label is among them if it was typed on a
-// second shelf, since a slip in a numbered series often gives another package's label.
+// The typed labels that may be suggested, which is all but those on their own packages' shelves. A
+// registered label that's typed anywhere else is among them, since a slip in a numbered series
+// often gives another package's label.
 fn spare_labels(register: [Package], sightings: Sightings) -> Set<Placed> {
   claim are_spare(result, register, sightings)
 
-  accounted = Set.of(register.filter_map(package => exact_match(sightings, package)))
-  Set.of(sightings.all_typed().filter(typed => not accounted.has(typed)))
-}
+  found = Set.of(register.filter_map(package => {
+    if sightings.whereabouts(package) is :own_shelf { package.placed() } else { none }
+  }))
 
-// Where the package's exact label was typed, if that's its own shelf or just one other. Of several
-// others, a misplaced package gets whichever is left.
-fn exact_match(sightings: Sightings, package: Package) -> Placed? {
-  claim if result is some(typed) { typed.label == package.label }
-
-  shelves = sightings.shelves_with(package.label)
-  if shelves.has(package.shelf) { return package.placed() }
-  [only] = shelves else return none
-  Placed { label: package.label, shelf: only }
+  Set.of(sightings.all_typed().filter(typed => not found.has(typed)))
 }
 
 // The typed label that's suggested for each package that has one.
@@ -124,10 +119,18 @@ fn finding_for(sightings: Sightings, package: Package, suggestions: Suggestions)
   suggestion = suggestions.get(package.placed())
   Finding {
     package,
-    category: sightings.category(package, is_near: suggestion is not none),
+    category: category_of(sightings.whereabouts(package), has_suggestion: suggestion is not none),
     elsewhere: sightings.shelves_with(package.label).filter(shelf => shelf != package.shelf),
     suggestion,
   }
+}
+
+table category_of(whereabouts: Whereabouts, has_suggestion: Bool) -> Category {
+  :own_shelf      | _     => :found
+  :only_elsewhere | _     => :misplaced
+  :unseen         | true  => :possibly_mistyped
+  :unseen         | false => :missing
+  :not_counted    | _     => :not_counted
 }
 
 fn unknown_labels(

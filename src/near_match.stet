@@ -84,7 +84,7 @@ pub fn all_pairs(wanted: [Placed], typed: [Placed], ruled_out: RuledOut) -> List
     }
   }
 
-  all_candidates(wanted, typed)
+  all_candidates(wanted, typed, among: List.filled_by(typed.size, at => Size(at)))
     .filter(it => not is_ruled_out(ruled_out, wanted[it.wanted].label, typed[it.typed]))
     .map(it => (it.wanted, it.typed))
     .sorted()
@@ -133,18 +133,25 @@ pub fn pair_up(
     }
   }
 
-  var candidates = all_candidates(wanted, typed)
+  var choices = List<Size?>.filled(wanted.size, none), is_taken = List.filled(typed.size, false)
+  places = positions_of(reserved, typed)
+
+  // The search needs a lot of memory for each label, so it skips those that can never be taken.
+  free = List
+    .filled_by(typed.size, at => Size(at))
+    .filter(at => not is_last(at, typed, places, is_taken))
+  var candidates = all_candidates(wanted, typed, among: free)
   candidates.retain(it => {
     (a, b) = (wanted[it.wanted], typed[it.typed])
     not is_ruled_out(ruled_out, a.label, b) and not seen_together(a, b)
   })
 
   sort_best_first(edit candidates, typed)
-  var choices = List<Size?>.filled(wanted.size, none), is_taken = List.filled(typed.size, false)
-  places = positions_of(reserved, typed)
   prove every i, a in wanted {
     every j, b in typed {
-      if may_pair(a, b, ruled_out) and not seen_together(a, b) { has_pair(candidates, i, j) }
+      if may_pair(a, b, ruled_out) and not seen_together(a, b) {
+        has_pair(candidates, i, j) or must_stay(j, typed, reserved, is_taken)
+      }
     }
   }
 
@@ -169,9 +176,7 @@ pub fn pair_up(
     }
 
     if choices[candidate.wanted] is not none or is_taken[candidate.typed] { continue }
-    is_last = places.get(typed[candidate.typed].label) is some(same)
-      and same.all(at => at == candidate.typed or is_taken[at])
-    if is_last { continue }
+    if is_last(candidate.typed, typed, places, is_taken) { continue }
     choices[candidate.wanted] = candidate.typed
     is_taken[candidate.typed] = true
   }
@@ -180,6 +185,11 @@ pub fn pair_up(
 }
 
 pub fn never_together(_: Placed, _: Placed) -> Bool { false }
+
+// Whether the label at this position is reserved, and no other place of it is left.
+fn is_last(at: Size, typed: [Placed], places: Map<Text, List<Size>>, is_taken: [Bool]) -> Bool {
+  places.get(typed[at].label) is some(same) and same.all(other => other == at or is_taken[other])
+}
 
 // Where each of these labels is among the typed ones.
 fn positions_of(labels: Set<Text>, typed: [Placed]) -> Map<Text, List<Size>> {
@@ -215,17 +225,19 @@ spec fn are_distinct(choices: [Size?]) -> Bool {
 }
 
 // Two outlines that are one slip apart are equal once at most a character is left out of each. So
-// this looks those up, and needn't compare every label with every other.
-fn all_candidates(wanted: [Placed], typed: [Placed]) -> List<Candidate> {
+// this looks those up, and needn't compare every label with every other. `among` has the positions
+// of the typed labels to search.
+fn all_candidates(wanted: [Placed], typed: [Placed], among: [Size]) -> List<Candidate> {
+  require every at in among { at < typed.size }
   claim every it in result {
     it.wanted < wanted.size
       and it.typed < typed.size
       and are_near(wanted[it.wanted].label, typed[it.typed].label)
   }
 
-  claim has_near_pairs(result, wanted, typed)
+  claim has_near_pairs(result, wanted, typed, among)
 
-  typed_outlines = typed.map(it => outline(it.label))
+  typed_outlines = among.map(at => outline(typed[at].label))
   positions = positions_by_shortening(typed_outlines)
   var candidates = List<Candidate>()
   for wanted_at, placed in wanted {
@@ -239,14 +251,15 @@ fn all_candidates(wanted: [Placed], typed: [Placed]) -> List<Candidate> {
       near_outlines_share_a_shortening(whole, other)
     }
 
-    for done, typed_at in nearby {
+    for done, found in nearby {
       invariant every j in nearby[..done] {
-        if j < typed.size and is_within_a_slip(whole, typed_outlines[j]) {
-          has_pair(candidates, wanted_at, j)
+        if j < among.size and is_within_a_slip(whole, typed_outlines[j]) {
+          has_pair(candidates, wanted_at, among[j])
         }
       }
 
-      slips = slips_between(whole, typed_outlines[typed_at]) else continue
+      slips = slips_between(whole, typed_outlines[found]) else continue
+      typed_at = among[found]
       is_same_shelf = placed.shelf == typed[typed_at].shelf
       candidates.push(Candidate { wanted: wanted_at, typed: typed_at, is_same_shelf, slips })
     }

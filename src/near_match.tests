@@ -33,6 +33,12 @@ test "one place of a reserved label is left, and it's the one that's wanted leas
     == [some(2), none, some(0)]
 }
 
+test "a reserved label that was typed once is left, and the labels after it are still paired" {
+  typed = on_shelf("A", ["EV-13", "XY-77", "EV-14"])
+  expect pair_up(on_shelf("A", ["EV-11", "EV-12"]), typed, Set(), reserved: Set.of([Text("EV-13")]))
+    == [some(2), none]
+}
+
 test "two labels that were seen together aren't paired, which leaves each for another" {
   (wanted, typed) = (on_shelf("A", ["EV-11", "EV-12"]), on_shelf("A", ["EV-13"]))
   expect pair_up(wanted, typed, Set(), seen_together: (a, _) => a.label == "EV-11")

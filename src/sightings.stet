@@ -1,6 +1,4 @@
-// The counts that stand, arranged for looking up a label, and the category that they give a
-// package.
-import ../share/categories { Category }
+// The counts that stand, arranged for looking up where a label was typed.
 import ./near_match { Placed }
 import ./records { Package }
 
@@ -72,25 +70,26 @@ pub fn Sightings.all_typed(self) -> List<Placed> {
     .flat_map(label => @shelves_with(label).map(shelf => Placed { label, shelf }))
 }
 
-// `is_near` says whether some typed label may be a slip for this package's.
-pub fn Sightings.category(self, package: Package, is_near: Bool) -> Category {
+// Where a package's exact label was typed. If that's nowhere, it's `unseen` once its own shelf has
+// been counted, and `not_counted` until then.
+pub type Whereabouts = own_shelf | only_elsewhere | unseen | not_counted
+
+pub fn Sightings.whereabouts(self, package: Package) -> Whereabouts {
   spec is_counted = any count in @counts { count.shelf == package.shelf }
   spec is_typed = any count in @counts { count.labels.has(package.label) }
   spec is_home = was_typed(@counts, package.label, package.shelf)
   claim match result {
-    :found => is_home
-    :misplaced => is_typed and not is_home
-    :possibly_mistyped => is_counted and not is_typed and is_near
-    :missing => is_counted and not is_typed and not is_near
+    :own_shelf => is_home
+    :only_elsewhere => is_typed and not is_home
+    :unseen => is_counted and not is_typed
     :not_counted => not is_counted and not is_typed
   }
 
   shelves = @shelves_with(package.label)
-  if shelves.has(package.shelf) { return :found }
-  if not shelves.is_empty() { return :misplaced }
+  if shelves.has(package.shelf) { return :own_shelf }
+  if not shelves.is_empty() { return :only_elsewhere }
 
   // The index has no shelf for this label, so no count has it.
   prove every count in @counts { not was_typed(@counts, package.label, count.shelf) }
-  if not @counts.any(count => count.shelf == package.shelf) { return :not_counted }
-  if is_near { :possibly_mistyped } else { :missing }
+  if @counts.any(count => count.shelf == package.shelf) { :unseen } else { :not_counted }
 }

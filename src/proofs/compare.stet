@@ -20,15 +20,15 @@ spec fn are_unseen(unseen: Set<Placed>, register: [Package], sightings: Sighting
 spec fn are_misplaced(labels: Set<Text>, register: [Package], sightings: Sightings) -> Bool {
   every label: Text {
     labels.has(label) == any package in register {
-      package.label == label and sightings.category(package, is_near: false) is :misplaced
+      package.label == label and sightings.whereabouts(package) is :only_elsewhere
     }
   }
 }
 
 spec fn are_spare(spare: Set<Placed>, register: [Package], sightings: Sightings) -> Bool {
   every typed: Placed {
-    is_exact = any package in register { exact_match(sightings, package) == typed }
-    spare.has(typed) == (was_typed(sightings.counts, typed.label, typed.shelf) and not is_exact)
+    is_home = any package in register { package.placed() == typed }
+    spare.has(typed) == (was_typed(sightings.counts, typed.label, typed.shelf) and not is_home)
   }
 }
 
@@ -81,7 +81,7 @@ spec fn are_paired(
 spec fn is_built_from(finding: Finding, sightings: Sightings, suggestions: Suggestions) -> Bool {
   Finding { package, category, elsewhere, suggestion } = finding
   suggestion == suggestions.get(package.placed())
-    and category == sightings.category(package, is_near: suggestion is not none)
+    and category == category_of(sightings.whereabouts(package), suggestion is not none)
     and elsewhere == sightings.shelves_with(package.label).filter(shelf => shelf != package.shelf)
 }
 
@@ -116,16 +116,11 @@ proof fn finding_is_right(
     is_unseen(finding.package.placed(), sightings) and finding.suggestion is none
   }
 
-  claim meaning.accounted_by(finding) == accounting_label(finding, sightings)
-  claim finding.suggestion is none or exact_match(sightings, finding.package) is none
+  claim meaning.accounted_by(finding) == accounting_label(finding)
 }
 
-spec fn accounting_label(finding: Finding, sightings: Sightings) -> Placed? {
-  if finding.category is :found {
-    exact_match(sightings, finding.package)
-  } else {
-    finding.suggestion
-  }
+spec fn accounting_label(finding: Finding) -> Placed? {
+  if finding.category is :found { finding.package.placed() } else { finding.suggestion }
 }
 
 proof fn sighting_is_left(
@@ -178,7 +173,7 @@ proof fn sighting_is_needed(
 
   require every finding in findings {
     is_built_from(finding, sightings, suggestions)
-      and meaning.accounted_by(finding) == accounting_label(finding, sightings)
+      and meaning.accounted_by(finding) == accounting_label(finding)
   }
 
   require every _, near in suggestions { meaning.is_taken(near, findings) }
@@ -187,17 +182,6 @@ proof fn sighting_is_needed(
       and (not spare.has(typed)
         or (misplaced.has(typed.label) and is_last_spare(typed, spare, suggestions))) {
     meaning.is_taken(typed, findings) or meaning.is_last_sighting(typed, findings)
-  }
-
-  // A sighting that isn't spare is a found package's, or is the only one of a misplaced package's.
-  prove every it: Placed {
-    if was_typed(sightings.counts, it.label, it.shelf) and not spare.has(it) {
-      meaning.is_taken(it, findings) or any finding in findings {
-        finding.category is :misplaced
-          and finding.package.label == it.label
-          and sightings.shelves_with(it.label) == [it.shelf]
-      }
-    }
   }
 }
 
@@ -232,8 +216,7 @@ proof fn steps_are_sound(
 
   prove every finding in findings {
     meaning.is_right(finding, sightings.counts, ruled_out)
-      and meaning.accounted_by(finding) == accounting_label(finding, sightings)
-      and (finding.suggestion is none or exact_match(sightings, finding.package) is none)
+      and meaning.accounted_by(finding) == accounting_label(finding)
       and if finding.category is :missing {
         unseen.has(finding.package.placed()) and finding.suggestion is none
       }

@@ -5,10 +5,15 @@ spec fn has_pair(candidates: [Candidate], wanted: Int, typed: Int) -> Bool {
   any it in candidates { it.wanted == wanted and it.typed == typed }
 }
 
-spec fn has_near_pairs(candidates: [Candidate], wanted: [Placed], typed: [Placed]) -> Bool {
+spec fn has_near_pairs(
+  candidates: [Candidate],
+  wanted: [Placed],
+  typed: [Placed],
+  among: [Size],
+) -> Bool {
   every i, a in wanted {
     every j, b in typed {
-      if are_near(a.label, b.label) { has_pair(candidates, i, j) }
+      if among.has(j) and are_near(a.label, b.label) { has_pair(candidates, i, j) }
     }
   }
 }
