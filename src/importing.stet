@@ -1,8 +1,8 @@
 // Adds a whole spreadsheet to the register, or else none of it.
-import calls
 import server/backend { Staff, Tx }
 import ./access
 import ./history
+import ./import_refusals { other_details, refusal }
 import ./records
 import ./register { Details }
 import ./shelves
@@ -19,14 +19,12 @@ export mutation add_all(staff: Staff, edit db: State, edit tx: Tx, text: Text) -
   Contents { rows, left_out } = spreadsheet.read_rows(text)
   for row in rows {
     label = add_unless_there(staff, edit db, edit tx, row.details) catch problem {
-      fail spreadsheet.refusal(row.number, problem.message)
+      fail refusal(row.number, :not_added(problem.message))
     }
 
     // Two rows that are alike may be two packages, and only one of them would be looked for.
     first = first_rows.get_or_insert(label, row.number)
-    if first != row.number {
-      fail spreadsheet.refusal(row.number, "{label} is in row {first} too.")
-    }
+    if first != row.number { fail refusal(row.number, :repeated_label(label, first)) }
   }
 
   added = db.packages.size() - packages_before
@@ -50,7 +48,7 @@ fn add_unless_there(staff: Staff, edit db: State, edit tx: Tx, details: Details)
   wanted = register.tidied(db, details)
   if access.id_of_label(db, staff, wanted.label) is some(id) {
     if access.package(db, staff, id) == wanted { return wanted.label }
-    fail calls.invalid("{wanted.label} is already registered, with other details.")
+    fail other_details(wanted.label)
   }
 
   db.packages.insert(tx.new_id(), records.for_supervisors(wanted))

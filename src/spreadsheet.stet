@@ -1,9 +1,9 @@
 // Reads a register out of a CSV file, or out of cells that were copied from a spreadsheet.
-import calls
 import csv
 import unicode
 import ../share/labels { Label }
 import ../share/names { CaseNumber, Description, ShelfName }
+import ./import_refusals { Problem, no_packages, refusal }
 import ./register { Details }
 
 // `number` is the one that the spreadsheet shows beside the row.
@@ -32,44 +32,45 @@ pub fn read_rows(text: Str) -> Contents {
   }
 
   separator = separator_of(text)
-  var reader = csv.reader(text, separator), rows = List<Row>()
-  var columns: Columns? = none, left_out = List<Text>()
-  while next_row(edit reader) {
-    invariant columns is none or headings returned some(_) or read_row returned _
-
-    if reader.row.any(cell => may_hide_rows(cell, separator)) {
-      fail refusal(reader.row_number, hidden_rows)
-    }
-
-    if reader.row.all(cell => cell.is_blank()) { continue }
-    if columns is none {
-      columns = headings(reader.row)
-      has_digit = reader.row[0].bytes.any(byte => byte.is_digit())
-      if (columns is not none or not has_digit) and heads_a_report(reader.row) {
-        fail refusal(reader.row_number, report_headings)
-      }
-
-      if columns is some(named) {
-        left_out = unread_headings(reader.row, named)
-        continue
-      }
-
-      // Headings that aren't known would otherwise be registered, and later reported as missing.
-      if not has_digit { fail refusal(reader.row_number, unknown_headings) }
-
-      // A wrong guess leaves the real separator inside the first cell.
-      if reader.row[0].bytes.any(byte => byte != separator and byte is ',' | ';' | '|') {
-        fail refusal(reader.row_number, unclear_separator)
-      }
-
-      columns = usual_columns
-    }
-
-    rows.push(read_row(reader.row_number, reader.row, columns else usual_columns))
+  var reader = csv.reader(text, separator)
+  if not next_row(edit reader, separator) { fail no_packages() }
+  var contents = Contents { rows: [], left_out: [] }
+  named = read_first_row(reader.row_number, reader.row, separator)
+  match named {
+    some(columns) => contents.left_out = unread_headings(reader.row, columns)
+    none => contents.rows.push(read_row(reader.row_number, reader.row, usual_columns))
   }
 
-  if rows.is_empty() { fail calls.invalid("There are no packages in that.") }
-  Contents { rows, left_out }
+  while next_row(edit reader, separator) {
+    contents.rows.push(read_row(reader.row_number, reader.row, named else usual_columns))
+  }
+
+  if contents.rows.is_empty() { fail no_packages() }
+  contents
+}
+
+// ## Rows and cells
+
+// The commas in a pasted description can outnumber the tabs, and mislead the guess. That shows as a
+// tab in the middle of a first cell that isn't quoted.
+fn separator_of(text: Str) -> csv.Separator {
+  guess = csv.guess_separator(text)
+  first_cell = unicode.trim(text.cut(guess).0)
+  if first_cell.has('\t') and not first_cell.starts_with("\"") { '\t' } else { guess }
+}
+
+// Moves on to the next row that isn't blank, and returns false if there's none. A row that may not
+// have been split rightly is refused here, before anything is made of its cells.
+fn next_row(edit reader: csv.Reader, separator: u8) -> Bool {
+  loop {
+    has_row = reader.next() catch error { fail refusal(error.line, :unreadable(error.kind)) }
+    if not has_row { return false }
+    if reader.row.any(cell => may_hide_rows(cell, separator)) {
+      fail refusal(reader.row_number, :hidden_rows)
+    }
+
+    if not reader.row.all(cell => cell.is_blank()) { return true }
+  }
 }
 
 const line_breaks = ascii_set("\r\n")
@@ -89,49 +90,37 @@ spec fn separates_after_line_break(cell: Str, separator: u8) -> Bool {
   any at, byte in cell.bytes { byte is '\n' | '\r' and cell.bytes[at..].has(separator) }
 }
 
-pub fn refusal(row_number: Int, problem: Str) -> calls.CallError {
-  calls.invalid("Row {row_number}: {problem} Nothing was imported.")
+// ## The first row
+
+// Returns the columns that it names, or none if it's a package.
+fn read_first_row(number: Int, cells: [Text], separator: u8) -> Columns? {
+  named = headings(cells)
+  problem = first_row_problem(
+    names_columns: named is not none,
+    has_digit: cells[0].bytes.any(byte => byte.is_digit()),
+    is_of_report: heads_a_report(cells),
+    has_other_separator: cells[0].bytes.any(byte => byte != separator and byte is ',' | ';' | '|'),
+  )
+
+  if problem is some(found) { fail refusal(number, found) }
+  named
 }
 
-// The commas in a pasted description can outnumber the tabs, and mislead the guess. That shows as a
-// tab in the middle of a first cell that isn't quoted.
-fn separator_of(text: Str) -> csv.Separator {
-  guess = csv.guess_separator(text)
-  first_cell = unicode.trim(text.cut(guess).0)
-  if first_cell.has('\t') and not first_cell.starts_with("\"") { '\t' } else { guess }
-}
-
-fn next_row(edit reader: csv.Reader) -> Bool {
-  reader.next() catch problem {
-    fail refusal(problem.line, "It can't be read, since {problem.kind.message()}.")
-  }
-}
-
-const unknown_headings =
-  "It looks like headings, but doesn't name both the label and the shelf column. "
-    + "The app knows these headings: Label, Shelf or Location, Description, and Case or Case Number. "
-    + "If it's a package, put headings above it."
-
-const report_headings =
-  "Its headings include Result, Why and Note, so this is an inventory's report, "
-    + "and not a register."
-
-const unclear_separator = "It isn't clear what separates its cells. "
-  + "Put headings such as Label, Shelf, Description and Case above it, separated in the same way."
-
-const repeated_headings = "It names the label and the shelf column, as headings do, and only the first row can be headings. "
-  + "Remove it, or import the list that it heads separately. "
-  + "If it's a package, reword the cell that says Label."
-
-const hidden_rows =
-  "A cell that begins here runs over several lines, and may have swallowed other rows. "
-    + "Replace any ditto mark (\") with what it stands for, or take out the line break."
-
-fn extra_cell(column_count: Int) -> Text {
-  "It has something beyond column {column_count}, which is the last. "
-    + "If a cell has a comma or another separator in it, put that cell in double quotes, "
-    + "with no spaces outside them. "
-    + "Otherwise remove what's extra, or give every column a heading."
+// Headings that aren't known would be registered, and later reported as missing, so a package needs
+// a digit in its first cell. A wrong guess at the separator leaves the real one in that cell. No
+// two of these lines overlap, so their order doesn't matter.
+table first_row_problem(
+  names_columns: Bool,
+  has_digit: Bool,
+  is_of_report: Bool,
+  has_other_separator: Bool,
+) -> Problem? {
+  true  | _     | false | _     => none
+  true  | _     | true  | _     => :report_headings
+  false | false | true  | _     => :report_headings
+  false | false | false | _     => :unknown_headings
+  false | true  | _     | true  => :unclear_separator
+  false | true  | _     | false => none
 }
 
 // Returns none if these cells aren't headings.
@@ -170,6 +159,8 @@ fn unread_headings(cells: [Text], columns: Columns) -> List<Text> {
   unread
 }
 
+// ## A package's row
+
 fn read_row(number: Int, cells: [Text], columns: Columns) -> Row {
   // Headings never become a package, and no cell that's outside the columns is lost.
   claim if succeeds { headings(cells) is none }
@@ -177,22 +168,18 @@ fn read_row(number: Int, cells: [Text], columns: Columns) -> Row {
     every column, cell in cells { column < columns.count or cell.is_blank() }
   }
 
-  if headings(cells) is not none { fail refusal(number, repeated_headings) }
+  if headings(cells) is not none { fail refusal(number, :repeated_headings) }
   if cells.find_last_where(cell => not cell.is_blank()) is some(last) and last >= columns.count {
-    fail refusal(number, extra_cell(columns.count))
+    fail refusal(number, :extra_cell(columns.count))
   }
 
   details = Details {
-    label: Label.of(cell_at(cells, columns.label))
-      else fail refusal(number, "It needs a label of up to 40 characters."),
-    shelf: ShelfName.of(cell_at(cells, columns.shelf)) else fail refusal(
-      number,
-      "It needs a shelf's name of up to 40 characters, with no dot first.",
-    ),
+    label: Label.of(cell_at(cells, columns.label)) else fail refusal(number, :bad_label),
+    shelf: ShelfName.of(cell_at(cells, columns.shelf)) else fail refusal(number, :bad_shelf),
     case_number: CaseNumber.of(cell_at(cells, columns.case_number))
-      else fail refusal(number, "Its case number is over 60 characters."),
+      else fail refusal(number, :long_case_number),
     description: Description.of(cell_at(cells, columns.description))
-      else fail refusal(number, "Its description is over 200 characters."),
+      else fail refusal(number, :long_description),
   }
 
   Row { number, details }
