@@ -8,11 +8,11 @@ import ../share/names { ShelfName }
 import ./access
 import ./compare { Finding }
 import ./history
+import ./prose { listed }
 import ./records { Package }
 import ./shelves
 import ./standing
 import ./state { State }
-import ./trail { listed }
 
 // `shelf` is the one that the report gives. `obstacle` says why it can't be moved, if it can't.
 pub data Misplaced {

@@ -8,8 +8,10 @@ import ../share/names { Remarks }
 import ./access
 import ./account
 import ./compare { Comparison, Finding }
-import ./near_match { Placed, RuledOut }
+import ./explanations { Explainer }
+import ./near_match { Placed }
 import ./records { Report, Review }
+import ./rivals
 import ./situation { Situation }
 import ./standing
 import ./state { State }
@@ -85,18 +87,25 @@ pub fn work_out(db: State, staff: Staff, inventory: Int) -> Results {
   }
 
   now = situation.load(db, staff, inventory)
-  evidence = trail_of(db, now, situation.ruled_out_in(db, staff, inventory))
+  (trail, ruled_out) = (trail_of(now), situation.ruled_out_in(db, staff, inventory))
+  explainer = Explainer(
+    trail,
+    now.confirmed_slips(ruled_out),
+    rivals.among(now.comparison.findings, ruled_out),
+    id => account.name_of(db, id),
+  )
+
   reviews = Map.of(access.reviews(db, staff, inventory), review => (review.label, review))
   packages = now.comparison.findings.map(finding => {
     label = finding.package.label
-    result_for(finding, evidence, reviews.get(label) else Review { label })
+    result_for(finding, trail, explainer, reviews.get(label) else Review { label })
   })
 
   unknown = now.comparison.unknown.map(typed => Unknown {
     label: typed.label,
     shelf: typed.shelf,
-    typed_by: evidence.who_typed(typed),
-    explanation: evidence.explain_unknown(typed),
+    typed_by: explainer.who_typed(typed),
+    explanation: explainer.explain_unknown(typed),
     note: reviews.get(typed.label)?.note else "",
   })
 
@@ -109,23 +118,31 @@ pub fn work_out(db: State, staff: Staff, inventory: Int) -> Results {
     other_notes: unlisted
       .map(it => OtherNote { label: it.label, note: it.note })
       .sorted_by(it => copy it.label),
-    disputes: disputed_in(db, now, evidence),
-    reliance: if now.disputes.is_empty() {
-      ""
-    } else {
-      reliance(now.comparison.findings, evidence)
-    },
+    disputes: disputed_in(db, now, explainer),
+    reliance: if now.disputes.is_empty() { "" } else { reliance(now.comparison.findings, trail) },
   }
 }
 
-fn reliance(findings: [Finding], evidence: Trail) -> Text {
-  count = findings.count(finding => evidence.rests_on_check(finding))
+fn reliance(findings: [Finding], trail: Trail) -> Text {
+  count = findings.count(finding => rests_on_check(finding, trail))
   if count == 0 { return "No found or misplaced package rests on a check." }
   (subject, pronoun) = if count == 1 { ("package rests", "it") } else { ("packages rest", "they") }
   "{count.with_commas()} {subject} on a check, without which {pronoun} would be neither found nor misplaced."
 }
 
-fn disputed_in(db: State, now: Situation, evidence: Trail) -> List<Disputed> {
+// Whether the package is found or misplaced, though no shelf's latest count has it.
+fn rests_on_check(finding: Finding, trail: Trail) -> Bool {
+  label = finding.package.label
+  if finding.category is not (:found | :misplaced) or trail.checks_of(label).is_empty() {
+    return false
+  }
+
+  var shelves = copy finding.elsewhere
+  if finding.category is :found { shelves.push(finding.package.shelf) }
+  shelves.all(shelf => trail.is_dropped(Placed { label, shelf })) and not trail.is_struck_off(label)
+}
+
+fn disputed_in(db: State, now: Situation, explainer: Explainer) -> List<Disputed> {
   labels = Set.of(now.disputes.map(it => it.label))
   findings = now.comparison.findings.filter(it => labels.has(it.package.label))
   register = Map.of(findings, it => (Text(it.package.label), it.package))
@@ -137,7 +154,7 @@ fn disputed_in(db: State, now: Situation, evidence: Trail) -> List<Disputed> {
       description: package?.description else "",
       case_number: package?.case_number else "",
       home: package?.shelf,
-      explanation: "Typed by {evidence.who_typed(typed)}, but not by {evidence.who_left_out(typed)}.",
+      explanation: explainer.explain_dispute(typed),
       turn: situation.latest_turn(now.turns.get(it.shelf) else panic("it's on a shelf")),
       answer: it.check.map(check => Answer {
         is_there: check.is_there,
@@ -184,20 +201,11 @@ spec fn is_result_of(it: Result, finding: Finding) -> Bool {
     and it.suggestion == finding.suggestion
 }
 
-fn trail_of(db: State, now: Situation, ruled_out: RuledOut) -> Trail {
-  counts = now.turns.map((shelf, turns) => situation.counts_among(shelf, turns))
-  slips = now.confirmed_slips(ruled_out)
-  Trail(
-    now.comparison.findings,
-    counts,
-    now.disputes,
-    slips,
-    ruled_out,
-    id => account.name_of(db, id),
-  )
+fn trail_of(now: Situation) -> Trail {
+  Trail(now.turns.map((shelf, turns) => situation.counts_among(shelf, turns)), now.disputes)
 }
 
-fn result_for(finding: Finding, evidence: Trail, review: Review) -> Result {
+fn result_for(finding: Finding, trail: Trail, explainer: Explainer, review: Review) -> Result {
   claim is_result_of(result, finding)
 
   package = finding.package
@@ -207,10 +215,10 @@ fn result_for(finding: Finding, evidence: Trail, review: Review) -> Result {
     case_number: package.case_number,
     shelf: package.shelf,
     category: finding.category,
-    explanation: evidence.explain(finding, review.ruled_out),
+    explanation: explainer.explain(finding, review.ruled_out),
     note: review.note,
     suggestion: finding.suggestion,
-    may_rule_out: finding.suggestion is some(near) and evidence.is_repeated(near),
+    may_rule_out: finding.suggestion is some(near) and trail.is_repeated(near),
     shelf_to_recount: shelf_to_recount(finding),
   }
 }

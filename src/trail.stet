@@ -1,206 +1,101 @@
-// Says in words why a package has its result. It never changes a category.
-import ./compare { Finding }
+// Looks up who typed a label on a shelf, who left it out, and who has checked it. People are known
+// here by their ids, since two may share a name.
 import ./disputes { Dispute }
-import ./near_match { Placed, RuledOut, Ruling }
-import ./rivals { Rivalry }
-import ./sightings { Count, only_in }
-import ./slips { Slip }
+import ./near_match { Placed }
+import ./sightings { Count }
+
+// One count of a shelf, as it was handed in.
+data Typed { counter_id: Text, labels: Set<Text> }
 
 // A supervisor's standing answer about a label on one shelf.
-data Checked { shelf: Text, by: Text, is_there: Bool }
+pub data Checked { typed: Placed, supervisor_id: Text, is_there: Bool }
 
-// The first few items of a list, and how many it has in all.
-data Few { named: List<Text> = [], count: Int = 0 }
-
-const max_named = 3
-
-fn Few.add(edit self, item: Str) {
-  if @count < max_named { @named.push(item) }
-  @count += 1
-}
-
-fn Few.text(self) -> Text {
-  listed(if @count > max_named { @named + ["{@count - max_named} more"] } else { copy @named })
-}
-
-// Counters are known here by their names.
 pub type Trail {
-  counters: Map<Text, List<Text>> = Map(),  // by shelf, from first to last
-  typed_by: Map<Placed, List<Text>> = Map(),
-  replaced: Map<Text, List<Placed>> = Map(),  // by label, where a later count doesn't have it
-  slips: Map<Text, Text> = Map(),             // by the registered label
-  rivals: Map<Text, Few> = Map(),             // by the registered label
-  checks: Map<Text, List<Checked>> = Map(),   // by label
-  has_uncounted_shelf: Bool = false,
+  counts: Map<Text, List<Typed>> = Map(),       // by shelf, from first to last
+  dropped_from: Map<Text, List<Text>> = Map(),  // the shelves, by label
+  checks: Map<Text, List<Checked>> = Map(),     // by label
+  pub readonly has_uncounted_shelf: Bool,
 }
 
 // `shelves` has each shelf's counts, from first to last.
-pub fn Trail.new(
-  findings: [Finding],
-  shelves: [List<Count>],
-  disputed: [Dispute],
-  confirmed: [Slip],
-  ruled_out: RuledOut,
-  name_of: fn(Str) -> Text,
-) -> Trail {
+pub fn Trail.new(shelves: [List<Count>], disputes: [Dispute]) -> Trail {
   var trail = Trail { has_uncounted_shelf: shelves.any(counts => counts.is_empty()) }
-  for counts in shelves {
-    latest = counts.last() else continue
-    for count in counts {
-      trail.add(count, name_of(count.counter_id), only_in(count, latest))
-    }
-  }
-
-  for slip in confirmed {
-    (counter, recounter) = (name_of(slip.counter_id), name_of(slip.recounter_id))
-    _ = trail.slips.get_or_insert(
-      slip.meant,
-      "{counter} typed {slip.typed}, and {recounter}'s recount confirmed that it was a slip.",
-    )
-  }
-
-  for Dispute { label, shelf, check } in disputed {
-    answer = check else continue
-    checked = Checked { shelf, by: name_of(answer.stamp.user_id), is_there: answer.is_there }
-    trail.checks.get_or_insert(label, []).push(checked)
-  }
-
-  for Rivalry { missing, typed, suggested_for } in rivals.among(findings, ruled_out) {
-    near = "{typed.label} on {typed.shelf} (suggested for {suggested_for})"
-    trail.rivals.get_or_insert(missing.label, Few {}).add(near)
-    trail.rivals.get_or_insert(suggested_for, Few {}).add(missing.label)
-  }
-
+  for counts in shelves { trail.add_shelf(counts) }
+  for dispute in disputes { trail.add_check(dispute) }
   trail
 }
 
-fn Trail.add(edit self, count: Count, counter: Str, dropped: [Placed]) {
-  @counters.get_or_insert(count.shelf, []).push(counter)
-  for label in count.labels {
-    @typed_by.get_or_insert(Placed { label, shelf: count.shelf }, []).push(counter)
+fn Trail.add_shelf(edit self, counts: [Count]) {
+  shelf = counts.first()?.shelf else return
+  typed = counts.map(count => Typed { counter_id: count.counter_id, labels: Set.of(count.labels) })
+  (earlier, latest) = (counts[..counts.size - 1], typed[counts.size - 1])
+  for label in Set.of(earlier.flat_map(count => count.labels)) {
+    if not latest.labels.has(label) { @dropped_from.get_or_insert(label, []).push(shelf) }
   }
 
-  for typed in dropped { @replaced.get_or_insert(typed.label, []).push(typed) }
+  @counts[shelf] = typed
 }
 
-// Everyone who has typed this label on this shelf, as in "Ann and Bo".
-pub fn Trail.who_typed(self, typed: Placed) -> Text { listed(@typed_by.get(typed) else []) }
-
-// Everyone who has counted the shelf and left this label out. Two counters may share a name.
-pub fn Trail.who_left_out(self, typed: Placed) -> Text {
-  var others: List<Text> = @counters.get(typed.shelf) else []
-  for name in @typed_by.get(typed) else [] {
-    _ = others.remove(others.find(name) else panic("whoever typed it counted the shelf"))
-  }
-
-  listed(others)
-}
-
-// Whether a recount has typed it too.
-pub fn Trail.is_repeated(self, typed: Placed) -> Bool { (@typed_by.get(typed) else []).size > 1 }
-
-pub fn Trail.explain(self, finding: Finding, ruled_out: [Ruling]) -> Text {
-  (label, home) = (finding.package.label, finding.package.shelf)
-  var sentences = List<Text>()
-  for shelf in finding.elsewhere {
-    // One that stands only by a check is given below, with the earlier counts.
-    typed = Placed { label, shelf }
-    if not @is_replaced(typed) { sentences.push(@sighting(typed, finding)) }
-  }
-
-  if finding.suggestion is some(near) { sentences.push(@suggestion(near)) }
-  if finding.category is :missing { sentences.push(@absence(label, home)) }
-  if @rivals.get(label) is some(shared) { sentences.push(shared_matches(finding, shared)) }
-  if @slips.get(label) is some(slip) { sentences.push(slip) }
-  for earlier in Set.of(@replaced.get(label) else []) {
-    sentences.push("{@who_typed(earlier)} had {label} on {earlier.shelf} in an earlier count.")
-  }
-
-  sentences.extend(@checks_of(label))
-  if finding.suggestion is some(near) {
-    for checked in @checks.get(near.label) else [] {
-      if checked.shelf == near.shelf { sentences.push(checked.text(near.label)) }
-    }
-  }
-
-  for near in ruled_out {
-    place = near.shelf.map(shelf => " on {shelf}") else ""
-    sentences.push("A supervisor ruled out {near.label}{place}.")
-  }
-
-  sentences.join(" ")
-}
-
-pub fn Trail.explain_unknown(self, typed: Placed) -> Text {
-  (["Typed by {@who_typed(typed)}."] + @checks_of(typed.label)).join(" ")
-}
-
-// Whether an earlier count of the shelf has it, and the latest doesn't.
-fn Trail.is_replaced(self, typed: Placed) -> Bool {
-  (@replaced.get(typed.label) else []).has(typed)
-}
-
-// Whether the check took this label off its shelf's latest count.
-fn Trail.strikes_off(self, checked: Checked, label: Str) -> Bool {
-  not checked.is_there and not @is_replaced(Placed { label, shelf: checked.shelf })
-}
-
-fn Trail.is_struck_off(self, label: Str) -> Bool {
-  (@checks.get(label) else []).any(checked => @strikes_off(checked, label))
-}
-
-// Whether the package is found or misplaced, though no shelf's latest count has it.
-pub fn Trail.rests_on_check(self, finding: Finding) -> Bool {
-  label = finding.package.label
-  if finding.category is not (:found | :misplaced) or not @checks.has(label) { return false }
-  var shelves = copy finding.elsewhere
-  if finding.category is :found { shelves.push(finding.package.shelf) }
-  shelves.all(shelf => @is_replaced(Placed { label, shelf })) and not @is_struck_off(label)
-}
-
-fn Trail.checks_of(self, label: Str) -> List<Text> {
-  (@checks.get(label) else []).map(checked => {
-    if not @strikes_off(checked, label) { return checked.text(label) }
-    typed = Placed { label, shelf: checked.shelf }
-    "{@who_typed(typed)} typed {label} on {checked.shelf}. {checked.text(label)}"
+fn Trail.add_check(edit self, dispute: Dispute) {
+  check = dispute.check else return
+  @checks.get_or_insert(dispute.label, []).push(Checked {
+    typed: Placed { label: dispute.label, shelf: dispute.shelf },
+    supervisor_id: check.stamp.user_id,
+    is_there: check.is_there,
   })
 }
 
-fn Checked.text(self, label: Str) -> Text {
-  "{@by} checked {@shelf}, and {label} {if @is_there { "is" } else { "isn't" }} there."
+// ## People
+// A shelf's counters are given in the order that they counted it.
+
+pub fn Trail.who_counted(self, shelf: Str) -> List<Text> { @counters_where(shelf, _ => true) }
+
+pub fn Trail.who_typed(self, typed: Placed) -> List<Text> {
+  @counters_where(typed.shelf, count => count.labels.has(typed.label))
 }
 
-fn Trail.sighting(self, typed: Placed, finding: Finding) -> Text {
-  if finding.category is :found {
-    "{@who_typed(typed)} typed this label on {typed.shelf} too."
-  } else {
-    "{@who_typed(typed)} found it on {typed.shelf}."
+pub fn Trail.who_left_out(self, typed: Placed) -> List<Text> {
+  @counters_where(typed.shelf, count => not count.labels.has(typed.label))
+}
+
+fn Trail.counters_where(self, shelf: Str, is_wanted: fn(Typed) -> Bool) -> List<Text> {
+  counts = @counts.get(shelf) else return []
+  counts.filter_map(count => if is_wanted(count) { copy count.counter_id } else { none })
+}
+
+// Everyone who has handed in a count or made a check that stands.
+pub fn Trail.everyone(self) -> Set<Text> {
+  var ids = Set<Text>()
+  for _, counts in @counts {
+    for count in counts { ids.add(count.counter_id) }
   }
-}
 
-fn Trail.suggestion(self, near: Placed) -> Text {
-  if @is_repeated(near) {
-    "{@who_typed(near)} each typed {near.label} on {near.shelf}, so that package needs inspecting."
-  } else {
-    "{@who_typed(near)} typed {near.label} on {near.shelf}. No recount has confirmed the match."
+  for _, checks in @checks {
+    for checked in checks { ids.add(checked.supervisor_id) }
   }
+
+  ids
 }
 
-fn Trail.absence(self, label: Str, home: Str) -> Text {
-  counters = @counters.get(home) else []
-  kind = if counters.size > 1 { "recount" } else { "count" }
-  hope = if @has_uncounted_shelf { " It may be on a shelf that hasn't been counted." } else { "" }
-  others = if @is_struck_off(label) { "" } else { ", or on any other counted shelf" }
-  "It isn't in {counters.last() else ""}'s {kind} of {home}{others}.{hope}"
+// ## Labels
+
+// Whether two counters have handed in this label for the shelf.
+pub fn Trail.is_repeated(self, typed: Placed) -> Bool { @who_typed(typed).size > 1 }
+
+// The shelves where an earlier count has this label, and the latest doesn't.
+pub fn Trail.shelves_that_dropped(self, label: Str) -> List<Text> { @dropped_from.get(label) else [] }
+
+pub fn Trail.is_dropped(self, typed: Placed) -> Bool {
+  @shelves_that_dropped(typed.label).has(typed.shelf)
 }
 
-fn shared_matches(finding: Finding, shared: Few) -> Text {
-  if finding.category is :missing { return "Its label is near {shared.text()}." }
-  verb = if shared.count == 1 { "is" } else { "are" }
-  "That label is also near {shared.text()}, which {verb} missing."
+pub fn Trail.checks_of(self, label: Str) -> List<Checked> { @checks.get(label) else [] }
+
+// Whether the check took its label off the shelf's latest count.
+pub fn Trail.strikes_off(self, checked: Checked) -> Bool {
+  not checked.is_there and not @is_dropped(checked.typed)
 }
 
-pub fn listed(names: [Text]) -> Text {
-  last = names.last() else return ""
-  if names.size == 1 { last } else { "{names[..names.size - 1].join(", ")} and {last}" }
+pub fn Trail.is_struck_off(self, label: Str) -> Bool {
+  @checks_of(label).any(checked => @strikes_off(checked))
 }

@@ -1,4 +1,6 @@
 import ./compare { counts_of, register_of }
+import ./near_match { RuledOut }
+import ./sightings { Count }
 
 // The last is a slip for the first.
 const labels: List<Text> = ["X1100", "X3344", "X1109"]
@@ -17,14 +19,22 @@ fn counts_in(sheets: Sheets) -> List<List<Count>> {
 test "a result names every shelf whose recount dropped the package, and no other" (sheets: Sheets) {
   (register, shelves) = (register_of("A-1: X1100; B-1: X3344"), counts_in(sheets))
   findings = compare.compare(register, shelves.map(counts => copy counts[2]), Set()).findings
-  trail = Trail(findings, shelves, [], [], Set(), id => id)
+  trail = Trail(shelves, [])
+  explainer = Explainer(trail, [], rivals.among(findings, Set()), id => id)
   for finding in findings {
     for counts in shelves {
       had_it = counts.map(count => count.labels.has(finding.package.label))
-      expect trail.explain(finding, []).contains("on {counts[0].shelf} in an earlier count.")
+      expect explainer.explain(finding, []).contains("on {counts[0].shelf} in an earlier count.")
         == (had_it.has(true) and not had_it[2])
     }
   }
+}
+
+test "two counters who share a name are told apart" {
+  trail = Trail([counts_of("A-1: X1", "ann") + counts_of("A-1: ", "other ann")], [])
+  explainer = Explainer(trail, [], [], _ => "Ann")
+  expect explainer.explain_dispute(Placed { label: "X1", shelf: "A-1" })
+    == "Typed by Ann, but not by Ann."
 }
 
 // ## One label near two lost packages
@@ -33,8 +43,9 @@ test "a result names every shelf whose recount dropped the package, and no other
 fn explained(register: Str, typed: Str, ruled_out: RuledOut) -> List<(Finding, Text)> {
   counts = counts_of(typed)
   findings = compare.compare(register_of(register), counts, ruled_out).findings
-  trail = Trail(findings, counts.map(count => [count]), [], [], ruled_out, id => id)
-  findings.map(finding => (finding, trail.explain(finding, [])))
+  trail = Trail(counts.map(count => [count]), [])
+  explainer = Explainer(trail, [], rivals.among(findings, ruled_out), id => id)
+  findings.map(finding => (finding, explainer.explain(finding, [])))
 }
 
 test "a missing package names three near labels, in the order of their numbers and shelves" {
