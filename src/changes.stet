@@ -1,15 +1,40 @@
 // Questions about one change to the store, which State's rules are made of. No mutation calls
 // these, so a mistake in one can't be in both a mutation and the rule that checks it.
 import server/private_rows { Private }
+import server/saved_state { Tx }
 import ./near_match { Ruling }
 import ./records { Review, SheetKey }
+import ./roles
 import ./standing
 import ./state { State }
+
+// ## Accounts
+
+pub fn sets_only_own_name(before: State, after: State, user_id: Str) -> Bool {
+  after.names.all_changes(before.names, (member_id, _, _) => member_id == user_id)
+}
+
+pub fn makes_nobody_a_counter(tx: Tx) -> Bool {
+  tx.members.new_roles().all(given => roles.is_supervisor(given.role))
+}
+
+// ## The register
 
 pub fn leaves_register_alone(before: State, after: State) -> Bool {
   after.shelves.all_changes(before.shelves, (_, _, _) => false)
     and after.packages.all_changes(before.packages, (_, _, _) => false)
 }
+
+pub fn keeps_register_locked(before: State, after: State) -> Bool {
+  leaves_register_alone(before, after)
+    or (before.open_inventory() is none and after.open_inventory() is none)
+}
+
+pub fn logs_register_changes(before: State, after: State) -> Bool {
+  leaves_register_alone(before, after) or after.log.size() > before.log.size()
+}
+
+// ## Inventories
 
 // An inventory can be added as the next one while none is open, and only the open one can change.
 pub fn takes_inventories_in_turn(before: State, after: State, by_supervisor: Bool) -> Bool {
@@ -24,6 +49,32 @@ pub fn takes_inventories_in_turn(before: State, after: State, by_supervisor: Boo
   })
 }
 
+// Even a shelf with nothing registered on it has to be counted, since a lost package may be there.
+pub fn closes_only_when_counted(before: State, after: State) -> Bool {
+  after.inventories.all_changes(before.inventories, (number, _, new_row) => {
+    new_row?.status != :closed or is_all_counted(after, number)
+  })
+}
+
+fn is_all_counted(db: State, inventory: Int) -> Bool {
+  claim result == standing.is_all_counted(db, inventory)
+
+  db.shelves.all().to_list().all(((_, shelf)) => is_counted(db, inventory, shelf))
+}
+
+fn is_counted(db: State, inventory: Int, shelf: Str) -> Bool {
+  claim result == standing.is_counted(db, inventory, shelf)
+
+  sheets = db.sheets.all().under((inventory, shelf)).to_list()
+  prove every (key, sheet) in sheets {
+    key.0 == inventory and key.1 == shelf and db.sheets.row(key) == sheet
+  }
+
+  not sheets.is_empty() and sheets.all(((_, sheet)) => sheet.handed_in_at is not none)
+}
+
+// ## Sheets
+
 // Only a supervisor adds or removes a sheet, and a new one is blank.
 pub fn assigns_sheets_fairly(before: State, after: State, by_supervisor: Bool) -> Bool {
   after.sheets.all_changes(before.sheets, (key, old_sheet, new_sheet) => {
@@ -31,6 +82,20 @@ pub fn assigns_sheets_fairly(before: State, after: State, by_supervisor: Bool) -
     sheet = new_sheet else return by_supervisor
     by_supervisor and sheet.handed_in_at is none and sheet.writing == records.blank_writing(key.2)
   })
+}
+
+pub fn writes_only_on_own_sheet(before: State, after: State, user_id: Str, by_supervisor: Bool) -> Bool {
+  after.sheets.all_changes(before.sheets, (key, old_sheet, new_sheet) => {
+    old_sheet is none or new_sheet is none or (key.2 == user_id and not by_supervisor)
+  })
+}
+
+pub fn keeps_handed_in_sheets(before: State, after: State) -> Bool {
+  after.sheets.all_old_rows(before.sheets, sheet => sheet.handed_in_at is none)
+}
+
+pub fn touches_only_open_sheets(before: State, after: State) -> Bool {
+  after.sheets.all_changes(before.sheets, (key, _, _) => before.open_inventory() == key.0)
 }
 
 // Whoever writes on a sheet can't make it a later count than it is, or give it to someone else.
@@ -51,19 +116,7 @@ pub fn adds_sheets_last(before: State, after: State) -> Bool {
   })
 }
 
-// Closing goes by such entries to tell that the supervisor has seen the results as they are.
-pub fn logs_a_step(before: State, after: State) -> Bool {
-  after.log.size() > before.log.size()
-    and after.log.get(after.log.size()) is some(newest)
-    and opened(newest).account_id is none
-}
-
-pub fn leaves_results_alone(before: State, after: State) -> Bool {
-  after.sheets.all_changes(before.sheets, (_, _, new_sheet) => new_sheet?.handed_in_at is none)
-    and after.checks.all_changes(before.checks, (_, _, _) => false)
-    and after.reviews.all_changes(before.reviews, (_, _, _) => false)
-    and after.inventories.all_changes(before.inventories, (_, _, _) => false)
-}
+// ## Reviews
 
 pub fn reviews_only_open_inventory(before: State, after: State, by_supervisor: Bool) -> Bool {
   after.reviews.all_changes(
@@ -127,6 +180,8 @@ fn has_typed(db: State, key: SheetKey, label: Str) -> Bool {
   sheet.handed_in_at is not none and opened(sheet.writing).labels.any(typed => typed == label)
 }
 
+// ## Checks
+
 // An answer can be changed, but isn't removed.
 pub fn checks_only_open_inventory(before: State, after: State, by_supervisor: Bool) -> Bool {
   after.checks.all_changes(before.checks, (key, _, new_row) => {
@@ -179,28 +234,34 @@ pub fn checks_without_counting(before: State, after: State) -> Bool {
     or after.sheets.all_changes(before.sheets, (_, _, _) => false)
 }
 
-// Even a shelf with nothing registered on it has to be counted, since a lost package may be there.
-pub fn closes_only_when_counted(before: State, after: State) -> Bool {
-  after.inventories.all_changes(before.inventories, (number, _, new_row) => {
-    new_row?.status != :closed or is_all_counted(after, number)
-  })
+// ## The log
+
+pub fn keeps_log_entries(before: State, after: State) -> Bool {
+  after.log.all_old_rows(before.log, _ => false)
 }
 
-fn is_all_counted(db: State, inventory: Int) -> Bool {
-  claim result == standing.is_all_counted(db, inventory)
-
-  db.shelves.all().to_list().all(((_, shelf)) => is_counted(db, inventory, shelf))
+pub fn logs_result_changes(before: State, after: State) -> Bool {
+  leaves_results_alone(before, after) or logs_a_step(before, after)
 }
 
-fn is_counted(db: State, inventory: Int, shelf: Str) -> Bool {
-  claim result == standing.is_counted(db, inventory, shelf)
+// Closing goes by such entries to tell that the supervisor has seen the results as they are.
+fn logs_a_step(before: State, after: State) -> Bool {
+  after.log.size() > before.log.size()
+    and after.log.get(after.log.size()) is some(newest)
+    and opened(newest).account_id is none
+}
 
-  sheets = db.sheets.all().under((inventory, shelf)).to_list()
-  prove every (key, sheet) in sheets {
-    key.0 == inventory and key.1 == shelf and db.sheets.row(key) == sheet
-  }
+fn leaves_results_alone(before: State, after: State) -> Bool {
+  after.sheets.all_changes(before.sheets, (_, _, new_sheet) => new_sheet?.handed_in_at is none)
+    and after.checks.all_changes(before.checks, (_, _, _) => false)
+    and after.reviews.all_changes(before.reviews, (_, _, _) => false)
+    and after.inventories.all_changes(before.inventories, (_, _, _) => false)
+}
 
-  not sheets.is_empty() and sheets.all(((_, sheet)) => sheet.handed_in_at is not none)
+// ## Reports
+
+pub fn keeps_reports(before: State, after: State) -> Bool {
+  after.reports.all_old_rows(before.reports, _ => false)
 }
 
 // A report takes the place of the live results, so an open inventory mustn't have one.
@@ -208,6 +269,11 @@ pub fn reports_only_on_ending(before: State, after: State) -> Bool {
   after.reports.all_changes(before.reports, (number, _, _) => {
     before.open_inventory() == number and after.inventories.get(number)?.status != :open
   })
+}
+
+pub fn keeps_words(before: State, after: State) -> Bool {
+  after.final_overviews.all_old_rows(before.final_overviews, _ => false)
+    and after.final_results.all_old_rows(before.final_results, _ => false)
 }
 
 pub fn saves_words_with_reports(before: State, after: State) -> Bool {
@@ -227,6 +293,20 @@ pub fn saves_words_with_reports(before: State, after: State) -> Bool {
 fn adds_report(before: State, after: State, inventory: Int) -> Bool {
   after.reports.has(inventory) and not before.reports.has(inventory)
 }
+
+// An inventory that isn't open has a report, with one result for every package.
+pub fn ends_with_whole_report(before: State, after: State) -> Bool {
+  after.inventories.all_changes(before.inventories, (number, _, new_row) => {
+    status = new_row?.status else return true
+    stored = after.reports.get(number) else return status is :open
+    report = stored.read(private_rows.read_as(stored.owner)) else return false
+    register =
+      after.packages.all().values().filter_map(it => copy it.read(private_rows.read_as(it.owner)))
+    report.covers(register, status)
+  })
+}
+
+// ## Private rows
 
 // main.stet's claim stops anything but the rules from calling this.
 pub fn opened<T: Copy + Owned>(stored: Private<T>) -> T {

@@ -67,153 +67,31 @@ pub State is saved_state.Stored {
   staff_role = Role.supervisor.rank()  // The lowest rank for an export that takes `Staff`.
 
   // This runs after every change, whichever mutation made it. If a rule is broken, nothing is
-  // saved. Each `proved require` has `stet prove` show that no mutation can break its rule.
+  // saved.
   fn rules(before: State, after: State, edit tx: saved_state.Tx) {
+    // A new table won't compile until it's listed here. Give it rules below.
     State {
-      names,
+      names: _,
       shelves: _,
-      packages,
-      inventories,
-      sheets,
+      packages: _,
+      inventories: _,
+      sheets: _,
       checks: _,
       reviews: _,
-      reports,
-      log,
-      final_overviews,
-      final_results,
+      reports: _,
+      log: _,
+      final_overviews: _,
+      final_results: _,
     } = after
 
-    by_supervisor = roles.is_supervisor(tx.role)
-
-    only_own_name = names.all_changes(before.names, (member_id, _, _) => member_id == tx.user_id)
-    tx.guard_rule("only a supervisor can set someone else's name", only_own_name or by_supervisor)
-
-    nobody_made_counter = tx.members.new_roles().all(given => roles.is_supervisor(given.role))
-    tx.guard_rule("a supervisor is never made a counter", nobody_made_counter)
-
-    is_register_same = changes.leaves_register_alone(before, after)
-    kept_register =
-      tx.keeps_rule("only a supervisor changes the register", is_register_same or by_supervisor)
-    proved require kept_register
-
-    is_unlocked =
-      is_register_same or (before.open_inventory() is none and after.open_inventory() is none)
-    kept_lock = tx.keeps_rule("the register doesn't change during an inventory", is_unlocked)
-    proved require kept_lock
-
-    is_logged = is_register_same or log.size() > before.log.size()
-    kept_logged = tx.keeps_rule("each change to the register is logged", is_logged)
-    proved require kept_logged
-
-    kept_log = tx.keeps_rule("the log is never rewritten", log.all_old_rows(before.log, _ => false))
-    proved require kept_log
-
-    is_in_turn = changes.takes_inventories_in_turn(before, after, by_supervisor)
-    kept_turns = tx.keeps_rule("a supervisor runs one inventory at a time", is_in_turn)
-    proved require kept_turns
-
-    is_assigned = changes.assigns_sheets_fairly(before, after, by_supervisor)
-    kept_assigned = tx.keeps_rule("only a supervisor gives out or takes back a sheet", is_assigned)
-    proved require kept_assigned
-
-    is_own_writing = sheets.all_changes(before.sheets, (key, old_sheet, new_sheet) => {
-      old_sheet is none or new_sheet is none or (key.2 == tx.user_id and not by_supervisor)
-    })
-
-    kept_writing = tx.keeps_rule("only its own counter writes on a sheet", is_own_writing)
-    proved require kept_writing
-
-    was_unfinished = sheets.all_old_rows(before.sheets, sheet => sheet.handed_in_at is none)
-    kept_handed_in = tx.keeps_rule("a sheet that's handed in never changes", was_unfinished)
-    proved require kept_handed_in
-
-    is_current = sheets.all_changes(before.sheets, (key, _, _) => before.open_inventory() == key.0)
-    kept_current = tx.keeps_rule("only the open inventory's sheets change", is_current)
-    proved require kept_current
-
-    is_same_count = changes.keeps_turns_and_counters(before, after)
-    kept_count = tx.keeps_rule("a sheet keeps its turn and its counter", is_same_count)
-    proved require kept_count
-
-    is_last = changes.adds_sheets_last(before, after)
-    tx.guard_rule("a new sheet comes after its shelf's others, which are handed in", is_last)
-
-    is_reviewable = changes.reviews_only_open_inventory(before, after, by_supervisor)
-    kept_reviews = tx.keeps_rule("only a supervisor reviews an open inventory", is_reviewable)
-    proved require kept_reviews
-
-    is_repeated = changes.rules_out_only_repeated(before, after)
-    kept_repeated = tx.keeps_rule("ruling out a near match needs two counters", is_repeated)
-    proved require kept_repeated
-
-    kept_ruled_out =
-      tx.keeps_rule("ruling out is never undone", changes.keeps_ruled_out(before, after))
-    proved require kept_ruled_out
-
-    is_checkable = changes.checks_only_open_inventory(before, after, by_supervisor)
-    kept_checks = tx.keeps_rule("only a supervisor checks, in an open inventory", is_checkable)
-    proved require kept_checks
-
-    is_disputed = changes.checks_only_where_counts_differ(before, after)
-    kept_disputed =
-      tx.keeps_rule("a check follows the latest count, where the counts differ", is_disputed)
-    proved require kept_disputed
-
-    is_apart = changes.checks_without_counting(before, after)
-    kept_apart = tx.keeps_rule("a check never changes a sheet", is_apart)
-    proved require kept_apart
-
-    is_noticed = changes.leaves_results_alone(before, after) or changes.logs_a_step(before, after)
-    kept_noticed = tx.keeps_rule("whatever can change a result is logged", is_noticed)
-    proved require kept_noticed
-
-    is_counted = changes.closes_only_when_counted(before, after)
-    kept_counted = tx.keeps_rule("closing needs every shelf to be handed in", is_counted)
-    proved require kept_counted
-
-    kept_reports =
-      tx.keeps_rule("a report never changes", reports.all_old_rows(before.reports, _ => false))
-    proved require kept_reports
-
-    is_ending = changes.reports_only_on_ending(before, after)
-    kept_ending = tx.keeps_rule("a report is only saved as its inventory ends", is_ending)
-    proved require kept_ending
-
-    is_unreworded = final_overviews.all_old_rows(before.final_overviews, _ => false)
-      and final_results.all_old_rows(before.final_results, _ => false)
-    kept_words = tx.keeps_rule("a report's words never change", is_unreworded)
-    proved require kept_words
-
-    is_worded = changes.saves_words_with_reports(before, after)
-    kept_worded = tx.keeps_rule("a report and its words are saved together", is_worded)
-    proved require kept_worded
-
-    is_reported = inventories.all_changes(before.inventories, (number, _, new_row) => {
-      status = new_row?.status else return true
-      stored = reports.get(number) else return status is :open
-      report = stored.read(private_rows.read_as(stored.owner)) else return false
-      register =
-        packages.all().values().filter_map(it => copy it.read(private_rows.read_as(it.owner)))
-      report.covers(register, status)
-    })
-
-    tx.guard_rule("an inventory ends with one result for every package", is_reported)
-    tx.guard_rule("a report agrees with the sheets", audit.reports_agree_with_sheets(before, after))
-
-    // That guard only looks at the categories. This proves all that meaning.stet asks of a report.
-    if not tx.skips_proof {
-      proved require every number: Int {
-        if before.reports.row(number) is none and reports.row(number) is not none {
-          standing.is_reported(before, after, number)
-        }
-      }
-
-      proved require every number: Int {
-        if before.final_results.row(number) is none and final_results.row(number) is not none {
-          results.are_saved_as_reported(after, number)
-        }
-      }
-    }
+    account_rules(before, after, edit tx)
+    register_rules(before, after, edit tx)
+    inventory_rules(before, after, edit tx)
+    sheet_rules(before, after, edit tx)
+    review_rules(before, after, edit tx)
+    check_rules(before, after, edit tx)
+    log_rules(before, after, edit tx)
+    report_rules(before, after, edit tx)
   }
 
   // These hold for all the rows, and are tested when a new release starts too.
@@ -229,5 +107,193 @@ pub State is saved_state.Stored {
     was_empty =
       shelves.all_old_rows(before.shelves, name => packages.count_by(it => it.shelf, name) == 0)
     checks.guard_rule("a shelf that has packages isn't removed", was_empty)
+  }
+}
+
+// ## Each table's rules
+// changes.stet has their conditions. Each `proved require` has `stet prove` show that no mutation
+// can break its rule.
+
+// These are about `names`, and the store's own members.
+fn account_rules(before: State, after: State, edit tx: saved_state.Tx) {
+  by_supervisor = roles.is_supervisor(tx.role)
+
+  tx.guard_rule(
+    "only a supervisor can set someone else's name",
+    by_supervisor or changes.sets_only_own_name(before, after, tx.user_id),
+  )
+
+  tx.guard_rule("a supervisor is never made a counter", changes.makes_nobody_a_counter(tx))
+}
+
+// These are about `shelves` and `packages`.
+fn register_rules(before: State, after: State, edit tx: saved_state.Tx) {
+  by_supervisor = roles.is_supervisor(tx.role)
+
+  kept_to_supervisors = tx.keeps_rule(
+    "only a supervisor changes the register",
+    changes.leaves_register_alone(before, after) or by_supervisor,
+  )
+  proved require kept_to_supervisors
+
+  kept_locked = tx.keeps_rule(
+    "the register doesn't change during an inventory",
+    changes.keeps_register_locked(before, after),
+  )
+  proved require kept_locked
+
+  kept_logged = tx.keeps_rule(
+    "each change to the register is logged",
+    changes.logs_register_changes(before, after),
+  )
+  proved require kept_logged
+}
+
+fn inventory_rules(before: State, after: State, edit tx: saved_state.Tx) {
+  by_supervisor = roles.is_supervisor(tx.role)
+
+  kept_one_at_a_time = tx.keeps_rule(
+    "a supervisor runs one inventory at a time",
+    changes.takes_inventories_in_turn(before, after, by_supervisor),
+  )
+  proved require kept_one_at_a_time
+
+  kept_open_until_counted = tx.keeps_rule(
+    "closing needs every shelf to be handed in",
+    changes.closes_only_when_counted(before, after),
+  )
+  proved require kept_open_until_counted
+}
+
+fn sheet_rules(before: State, after: State, edit tx: saved_state.Tx) {
+  by_supervisor = roles.is_supervisor(tx.role)
+
+  kept_fairly_assigned = tx.keeps_rule(
+    "only a supervisor gives out or takes back a sheet",
+    changes.assigns_sheets_fairly(before, after, by_supervisor),
+  )
+  proved require kept_fairly_assigned
+
+  kept_own_writing = tx.keeps_rule(
+    "only its own counter writes on a sheet",
+    changes.writes_only_on_own_sheet(before, after, tx.user_id, by_supervisor),
+  )
+  proved require kept_own_writing
+
+  kept_handed_in = tx.keeps_rule(
+    "a sheet that's handed in never changes",
+    changes.keeps_handed_in_sheets(before, after),
+  )
+  proved require kept_handed_in
+
+  kept_to_open_inventory = tx.keeps_rule(
+    "only the open inventory's sheets change",
+    changes.touches_only_open_sheets(before, after),
+  )
+  proved require kept_to_open_inventory
+
+  kept_turn_and_counter = tx.keeps_rule(
+    "a sheet keeps its turn and its counter",
+    changes.keeps_turns_and_counters(before, after),
+  )
+  proved require kept_turn_and_counter
+
+  tx.guard_rule(
+    "a new sheet comes after its shelf's others, which are handed in",
+    changes.adds_sheets_last(before, after),
+  )
+}
+
+fn review_rules(before: State, after: State, edit tx: saved_state.Tx) {
+  by_supervisor = roles.is_supervisor(tx.role)
+
+  kept_to_open_inventory = tx.keeps_rule(
+    "only a supervisor reviews an open inventory",
+    changes.reviews_only_open_inventory(before, after, by_supervisor),
+  )
+  proved require kept_to_open_inventory
+
+  kept_to_repeated_labels = tx.keeps_rule(
+    "ruling out a near match needs two counters",
+    changes.rules_out_only_repeated(before, after),
+  )
+  proved require kept_to_repeated_labels
+
+  kept_ruled_out =
+    tx.keeps_rule("ruling out is never undone", changes.keeps_ruled_out(before, after))
+  proved require kept_ruled_out
+}
+
+fn check_rules(before: State, after: State, edit tx: saved_state.Tx) {
+  by_supervisor = roles.is_supervisor(tx.role)
+
+  kept_to_open_inventory = tx.keeps_rule(
+    "only a supervisor checks, in an open inventory",
+    changes.checks_only_open_inventory(before, after, by_supervisor),
+  )
+  proved require kept_to_open_inventory
+
+  kept_to_differences = tx.keeps_rule(
+    "a check follows the latest count, where the counts differ",
+    changes.checks_only_where_counts_differ(before, after),
+  )
+  proved require kept_to_differences
+
+  kept_off_sheets =
+    tx.keeps_rule("a check never changes a sheet", changes.checks_without_counting(before, after))
+  proved require kept_off_sheets
+}
+
+fn log_rules(before: State, after: State, edit tx: saved_state.Tx) {
+  kept_entries =
+    tx.keeps_rule("the log is never rewritten", changes.keeps_log_entries(before, after))
+  proved require kept_entries
+
+  kept_results_logged = tx.keeps_rule(
+    "whatever can change a result is logged",
+    changes.logs_result_changes(before, after),
+  )
+  proved require kept_results_logged
+}
+
+// These are about `reports`, `final_overviews` and `final_results`.
+fn report_rules(before: State, after: State, edit tx: saved_state.Tx) {
+  kept_reports = tx.keeps_rule("a report never changes", changes.keeps_reports(before, after))
+  proved require kept_reports
+
+  kept_to_ending = tx.keeps_rule(
+    "a report is only saved as its inventory ends",
+    changes.reports_only_on_ending(before, after),
+  )
+  proved require kept_to_ending
+
+  kept_words = tx.keeps_rule("a report's words never change", changes.keeps_words(before, after))
+  proved require kept_words
+
+  kept_together = tx.keeps_rule(
+    "a report and its words are saved together",
+    changes.saves_words_with_reports(before, after),
+  )
+  proved require kept_together
+
+  tx.guard_rule(
+    "an inventory ends with one result for every package",
+    changes.ends_with_whole_report(before, after),
+  )
+  tx.guard_rule("a report agrees with the sheets", audit.reports_agree_with_sheets(before, after))
+
+  // That guard only looks at the categories. This proves all that meaning.stet asks of a report.
+  if not tx.skips_proof {
+    proved require every number: Int {
+      if before.reports.row(number) is none and after.reports.row(number) is not none {
+        standing.is_reported(before, after, number)
+      }
+    }
+
+    proved require every number: Int {
+      if before.final_results.row(number) is none and after.final_results.row(number) is not none {
+        results.are_saved_as_reported(after, number)
+      }
+    }
   }
 }
