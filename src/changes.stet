@@ -84,7 +84,12 @@ pub fn assigns_sheets_fairly(before: State, after: State, by_supervisor: Bool) -
   })
 }
 
-pub fn writes_only_on_own_sheet(before: State, after: State, user_id: Str, by_supervisor: Bool) -> Bool {
+pub fn writes_only_on_own_sheet(
+  before: State,
+  after: State,
+  user_id: Str,
+  by_supervisor: Bool,
+) -> Bool {
   after.sheets.all_changes(before.sheets, (key, old_sheet, new_sheet) => {
     old_sheet is none or new_sheet is none or (key.2 == user_id and not by_supervisor)
   })

@@ -24,10 +24,15 @@ pub fn Homes.new(take registered: List<Placed>, latest: [Count]) -> Homes {
   }
 
   var by_label = Map<Text, Home>()
-  for Placed { label, shelf } in take registered { by_label[label] = Home { shelf, is_there: false } }
+  for Placed { label, shelf } in take registered {
+    by_label[label] = Home { shelf, is_there: false }
+  }
+
   for count in latest {
     for label in count.labels {
-      if edit by_label.get(label) is some(home) and home.shelf == count.shelf { home.is_there = true }
+      if edit by_label.get(label) is some(home) and home.shelf == count.shelf {
+        home.is_there = true
+      }
     }
   }
 
@@ -85,7 +90,9 @@ fn between(
   // The label could be a package, if its own shelf lacks it or if a counter saw the two together.
   claim every slip in result { not homes.is_away(slip.typed) }
   claim every slip in result {
-    not any count in counts { count.labels.has(slip.meant) and count.labels.has(slip.typed) }
+    not any count in counts {
+      count.labels.has(slip.meant) and count.labels.has(slip.typed)
+    }
   }
 
   if earlier.counter_id == recount.counter_id { return [] }

@@ -83,7 +83,9 @@ pub fn Trail.everyone(self) -> Set<Text> {
 pub fn Trail.is_repeated(self, typed: Placed) -> Bool { @who_typed(typed).size > 1 }
 
 // The shelves where an earlier count has this label, and the latest doesn't.
-pub fn Trail.shelves_that_dropped(self, label: Str) -> List<Text> { @dropped_from.get(label) else [] }
+pub fn Trail.shelves_that_dropped(self, label: Str) -> List<Text> {
+  @dropped_from.get(label) else []
+}
 
 pub fn Trail.is_dropped(self, typed: Placed) -> Bool {
   @shelves_that_dropped(typed.label).has(typed.shelf)
