@@ -192,29 +192,29 @@ test "nothing tells a supervisor which labels are on an unfinished sheet" {
 test "nothing tells a counter how a dispute on their shelf was answered" {
   set_time_limit(5m)
   two_worlds.run(play, worlds => {
-    scene = overlooked()
+    room = overlooked()
     _ = worlds.secretly_either(
-      owner: scene.dana,
-      outsiders: [copy scene.cy.client, copy scene.room.ann.client, anonymous()],
-      () => scene.dana.post_call(Server.checking.answer(1, "A-1", "EV-5570", Seen.of(2), true)),
-      () => scene.dana.post_call(Server.checking.answer(1, "A-1", "EV-5570", Seen.of(2), false)),
+      owner: room.dana,
+      outsiders: [copy room.cy.client, copy room.ann.client, anonymous()],
+      () => room.dana.post_call(Server.checking.answer(1, "A-1", "EV-5570", Seen.of(2), true)),
+      () => room.dana.post_call(Server.checking.answer(1, "A-1", "EV-5570", Seen.of(2), false)),
     )
 
-    scene.dana.send(Server.assigning.assign(1, "A-1", 3, scene.cy.id))
-    for outsider in [copy scene.cy.client, copy scene.room.ann.client, anonymous()] {
-      expect_no_supervising(outsider, scene.cy.id)
+    room.dana.send(Server.assigning.assign(1, "A-1", 3, room.cy.id))
+    for outsider in [copy room.cy.client, copy room.ann.client, anonymous()] {
+      expect_no_supervising(outsider, room.cy.id)
     }
 
-    scene.cy.hand_in("A-1", "EV-5570")
+    room.cy.hand_in("A-1", "EV-5570")
   })
 }
 
 test "whoever recounts a checked shelf is refused its disputes, and sees no sign of them"
     with test_tabs {
   play(() => {
-    scene = overlooked()
-    scene.dana.send(Server.assigning.assign(1, "A-1", 3, scene.cy.id))
-    cy = scene.cy.client
+    room = overlooked()
+    room.dana.send(Server.assigning.assign(1, "A-1", 3, room.cy.id))
+    cy = room.cy.client
     expect cy.post_call(Server.results.of(1)).status() == 403
     expect cy.post_call(Server.checking.answer(1, "A-1", "EV-5570", Seen.of(2), true)).status()
       == 403
@@ -222,7 +222,7 @@ test "whoever recounts a checked shelf is refused its disputes, and sees no sign
     tab = cy.open_tab(each("/", "/count/1/A-1"))
     unanswered = tab.screen()
     for is_there in [true, false] {
-      check(scene, "EV-5570", is_there)
+      check(room, "EV-5570", is_there)
       tab.reload()
       expect tab.screen() == unanswered and not tab.received_text().contains("EV-5570")
     }

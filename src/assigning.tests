@@ -25,7 +25,7 @@ test "a supervisor assigns a shelf, shares out the rest, and takes one back" wit
     expect tab.texts(css(".turns li"))
       == ["ann is counting, 0 so far", "Not assigned", "bo is counting, 0 so far"]
     tab.click("Assign B-1")
-    expect tab.texts(css(".choices small")) == ["1 shelf to do", "1 shelf to do"]
+    expect tab.texts(css(".choices small")) == ["1 shelf to do", "1 shelf to do", "Free"]
   })
 }
 
@@ -64,12 +64,12 @@ test "a shelf can't go to a supervisor, to someone who has left, or to nobody" w
 test "a shelf can be taken back from someone whose invitation was withdrawn" with test_tabs {
   play(() => {
     admin = open_room().admin
-    admin.send(Server.people.invite("cy", "cy@example.com", :counter))
-    cy_id = id_of(admin, "cy")
-    admin.send(Server.assigning.assign(1, "A-1", 1, cy_id))
-    admin.send(Server.people.withdraw(cy_id))
+    admin.send(Server.people.invite("al", "al@example.com", :counter))
+    al_id = id_of(admin, "al")
+    admin.send(Server.assigning.assign(1, "A-1", 1, al_id))
+    admin.send(Server.people.withdraw(al_id))
     tab = admin.open_tab("/inventories/1")
-    expect tab.is_visible("cy can no longer count")
+    expect tab.is_visible("al can no longer count")
     tab.click("Take back A-1")
     tab.click("Take it back")
     expect tab.is_visible("Assign A-1")

@@ -320,13 +320,13 @@ test "the page puts the same words around a saved report" with test_tabs {
 
 test "closing counts the unanswered disputes, and fixes each with its answer" with test_tabs {
   play(() => {
-    scene = slip_in_recount()
-    seen = Seen.of(scene.dana.send(Server.overview.of(1)).revision)
-    check(scene, "EV-1023", true)
-    expect scene.dana.send(Server.ending.close(1, seen, "")) fails e
+    room = slip_in_recount()
+    seen = Seen.of(room.dana.send(Server.overview.of(1)).revision)
+    check(room, "EV-1023", true)
+    expect room.dana.send(Server.ending.close(1, seen, "")) fails e
       and e.message.starts_with("The inventory has just changed.")
 
-    tab = scene.dana.open_tab("/inventories/1/report")
+    tab = room.dana.open_tab("/inventories/1/report")
     tab.click("Close inventory")
     expect tab.has_text(css("dialog"), "1 dispute is unanswered")
     tab.click("Close it")
@@ -347,30 +347,30 @@ test "closing counts the unanswered disputes, and fixes each with its answer" wi
     ]
 
     tab.close()
-    on_closing = all_that_is_said(scene.dana)
+    on_closing = all_that_is_said(room.dana)
     expect not on_closing.any(screen => screen.contains("It's there"))
     kill()
     start([])
-    expect check(scene, "EV-1029", true) fails e and e.message == "That inventory has ended."
-    expect all_that_is_said(scene.dana) == on_closing
+    expect check(room, "EV-1029", true) fails e and e.message == "That inventory has ended."
+    expect all_that_is_said(room.dana) == on_closing
   })
 }
 
 test "a package rests on a check only if no latest count has it" {
   play(() => {
-    scene = two_strays()
-    scene.room.count(scene.room.ann, "B-1", "EV-1023 EV-3306")
-    scene.room.count(scene.cy, "A-1", "EV-8841")
-    check(scene, "ZZ-77", true)
-    check(scene, "EV-3306", true)
-    check(scene, "EV-1023", true)
-    check(scene, "EV-1023", each(true, false), shelf: "B-1")
-    expect scene.dana.send(Server.results.of(1)).reliance
+    room = two_strays()
+    room.count(room.ann, "B-1", "EV-1023 EV-3306")
+    room.count(room.cy, "A-1", "EV-8841")
+    check(room, "ZZ-77", true)
+    check(room, "EV-3306", true)
+    check(room, "EV-1023", true)
+    check(room, "EV-1023", each(true, false), shelf: "B-1")
+    expect room.dana.send(Server.results.of(1)).reliance
       == "No found or misplaced package rests on a check."
 
-    check(scene, "EV-5570", true)
-    scene.room.count(scene.room.bo, "B-1", "EV-1023")
-    expect scene.dana.send(Server.results.of(1)).reliance
+    check(room, "EV-5570", true)
+    room.count(room.bo, "B-1", "EV-1023")
+    expect room.dana.send(Server.results.of(1)).reliance
       == "2 packages rest on a check, without which they would be neither found nor misplaced."
   })
 }

@@ -54,11 +54,11 @@ test "a shelf with all of its own packages doesn't match if it has another's too
     // It's the shelf with the odd label that needs a recount, and Ann has finished both of hers.
     tab.click("By package")
     tab.click("Recount Vault for EV-6600")
-    expect tab.texts(css(".choices small")) == ["Already counted it", "Free"]
+    expect tab.texts(css(".choices small")) == ["Already counted it", "Free", "Free"]
     tab.click("Cancel")
     tab.click("By shelf")
     tab.click("Assign A-1")
-    expect tab.texts(css(".choices small")) == ["Free", "Free"]
+    expect tab.texts(css(".choices small")) == ["Free", "Free", "Free"]
   })
 }
 

@@ -2,6 +2,7 @@
 import calls { Edit, Seen }
 import test_tabs { BrowserTab, css }
 import server/scenarios { TestClient }
+import ./account { signed_in }
 import ./checking
 import ./ending
 import ./inventories
@@ -9,7 +10,7 @@ import ./main { play }
 import ./people { invited }
 import ./register { Details }
 import ./reviewing
-import ./room { Counter, Room, open_room }
+import ./room { Counter, Room, counter, open_room }
 import ./shelves
 
 with scenarios
@@ -86,7 +87,7 @@ test "whatever the app accepts prints whole, in each section and in To check" wi
     }) else panic("there are two")
 
     (dana, _) = invited("dana", :supervisor, shown_as: filling.text(100))
-    room = Room { admin: dana, ann, bo }
+    room = Room { admin: signed_in("admin"), dana, ann, bo, cy: counter("cy") }
 
     // Of these, only the first two are near each other.
     ends = ["111", "119", "333", "444", "666", "777", "AAA", "CCC"]

@@ -7,7 +7,9 @@ import ./importing
 import ./inventories
 import ./main { play }
 import ./reviewing
-import ./room { Room, astray, counted_room, counter, open_room, room_with_one_label, stocked_room }
+import ./room {
+  Room, counted_room, counter, misplaced_room, open_room, room_with_one_label, stocked_room,
+}
 
 with scenarios
 
@@ -189,7 +191,7 @@ test "a package that's found or misplaced says where an earlier count had it" {
 
 test "an earlier count is said to have had the package's label, and not its rival's" {
   play(() => {
-    room = astray(also: "EV-1024,A-1").room
+    room = misplaced_room(also: "EV-1024,A-1")
     room.count(room.bo, "A-1", "EV-1029")
     expect result_of(room, "EV-1023")
       == (
@@ -261,7 +263,7 @@ fn typed_twice(bos: Str, cys: Str, also: Str = "") -> Room {
   room = open_room("EV-1023,A-1\nEV-1024,{bos}\nEV-7700,{cys}\n{also}")
   room.count(room.ann, "A-1", "")
   room.count(room.bo, bos, "EV-1023")
-  room.count(counter("cy"), cys, "EV-7700 EV-1023")
+  room.count(room.cy, cys, "EV-7700 EV-1023")
   room
 }
 
@@ -292,7 +294,7 @@ test "of a misplaced package's three sightings, two are suggested" {
     room = open_room("EV-1023,A-1\nEV-1024,B-1\nEV-1025,C-1\nEV-1026,D-1")
     room.count(room.ann, "A-1", "")
     room.count(room.bo, "B-1", "EV-1023")
-    room.count(counter("cy"), "C-1", "EV-1023")
+    room.count(room.cy, "C-1", "EV-1023")
     room.count(room.ann, "D-1", "EV-1023")
     expect result_of(room, "EV-1023")
       == (:misplaced, "bo found it on B-1. cy found it on C-1. ann found it on D-1.")
@@ -321,7 +323,7 @@ test "the disputes are listed by shelf and label, with who typed each" with test
 
     room.count(room.bo, "A-10", "")
     room.count(room.bo, "A-2", "Q-10 EV-2200")
-    room.count(counter("cy"), "A-2", "EV-2200 EV-1100")
+    room.count(room.cy, "A-2", "EV-2200 EV-1100")
     tab.reload()
     expect tab.texts(css(".disputes li > :not(.check)")).chunks(3).map(it => it.join("|")) == [
       "A-2|EV-1100 Knife · CR-7|Typed by cy, but not by ann and bo. Registered on A-10",

@@ -5,7 +5,7 @@ import ./counting
 import ./ending { close_now }
 import ./main { play }
 import ./results { result_of }
-import ./room { counted_room, counter, odd_phone, open_room }
+import ./room { counted_room, odd_phone, open_room }
 
 with scenarios
 
@@ -147,7 +147,7 @@ test "a label that's known to be another package is never called a confirmed sli
     room = counted_room()
     room.count(room.bo, "A-1", "EV-1100 EV-3321")
     room.admin.send(Server.reviewing.rule_out(1, "EV-3312", odd_phone))
-    room.count(counter("cy"), "A-1", "EV-1100 EV-3312")
+    room.count(room.cy, "A-1", "EV-1100 EV-3312")
     expect result_of(room, "EV-3312") == (:found, "A supervisor ruled out EV-3321 on A-1.")
   })
 }

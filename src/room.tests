@@ -22,18 +22,20 @@ pub const register_text = """
 
 pub type Counter { pub client: TestClient, pub id: Text }
 
-pub type Room { pub admin: TestClient, pub ann: Counter, pub bo: Counter }
+// Dana is a supervisor, and Ann, Bo and Cy are counters.
+pub data Room { admin: TestClient, dana: TestClient, ann: Counter, bo: Counter, cy: Counter }
 
 pub fn counter(name: Str) -> Counter {
   (client, id) = invited(name)
   Counter { client, id }
 }
 
-// Seven packages on three shelves, two counters, and no inventory yet.
+// Seven packages on three shelves, and no inventory yet.
 pub fn stocked_room(register: Str = register_text) -> Room {
   admin = signed_in("admin")
   _ = admin.send(Server.importing.add_all(register))
-  Room { admin, ann: counter("ann"), bo: counter("bo") }
+  (ann, bo, cy) = (counter("ann"), counter("bo"), counter("cy"))
+  Room { admin, dana: invited("dana", :supervisor).0, ann, bo, cy }
 }
 
 // The same, with inventory 1 open.
@@ -84,40 +86,36 @@ pub fn room_with_one_label() -> Room {
 
 // ## A room for disputes
 
-pub type Trial { pub room: Room, pub cy: Counter, pub dana: TestClient }
-
-// Cy has handed in `on_b` for B-1, Ann has counted A-1, and Bo has recounted it. Dana supervises.
-pub fn trial(by_ann: Str, by_bo: Str?, on_b: Str = "EV-3306", also: Str = "") -> Trial {
+// Cy has handed in `on_b` for B-1, Ann has counted A-1, and Bo has recounted it.
+pub fn recounted_room(by_ann: Str, by_bo: Str?, on_b: Str = "EV-3306", also: Str = "") -> Room {
   room = open_room("EV-1023,A-1\nEV-5570,A-1,Wallet,CR-7\nEV-8841,A-1\nEV-3306,B-1,Laptop\n{also}")
-  (cy, (dana, _)) = (counter("cy"), invited("dana", :supervisor))
-  room.count(cy, "B-1", on_b)
+  room.count(room.cy, "B-1", on_b)
   room.count(room.ann, "A-1", by_ann)
   if by_bo is some(labels) { room.count(room.bo, "A-1", labels) }
-  Trial { room, cy, dana }
+  room
 }
 
 // Bo has overlooked EV-5570.
-pub fn overlooked() -> Trial { trial("EV-1023 EV-5570", "EV-1023 EV-8841") }
+pub fn overlooked() -> Room { recounted_room("EV-1023 EV-5570", "EV-1023 EV-8841") }
 
 // Bo has typed EV-1029, which is near both EV-1023, which Ann typed, and EV-1024, which nobody did.
-pub fn slip_in_recount() -> Trial {
-  trial("EV-1023 EV-5570 EV-8841", "EV-1029 EV-5570 EV-8841", also: "EV-1024,A-1")
+pub fn slip_in_recount() -> Room {
+  recounted_room("EV-1023 EV-5570 EV-8841", "EV-1029 EV-5570 EV-8841", also: "EV-1024,A-1")
 }
 
 // Ann has typed B-1's package and an unknown label on A-1, and nobody else has either.
-pub fn two_strays() -> Trial {
-  trial("EV-1023 EV-5570 EV-8841 EV-3306 ZZ-77", "EV-1023 EV-5570 EV-8841", on_b: "")
+pub fn two_strays() -> Room {
+  recounted_room("EV-1023 EV-5570 EV-8841 EV-3306 ZZ-77", "EV-1023 EV-5570 EV-8841", on_b: "")
 }
 
 // ## A room with misplaced packages
 
 // Cy has handed in `on_c` for C-1. So far EV-5570 is found on B-1, and EV-8841 on C-1.
-pub fn astray(on_c: Str = "EV-7002 EV-8841", also: Str = "") -> Trial {
+pub fn misplaced_room(on_c: Str = "EV-7002 EV-8841", also: Str = "") -> Room {
   room =
     open_room("EV-8841,A-1\nEV-5570,A-1,Wallet,CR-7\nEV-1023,A-1\nEV-3306,B-1\nEV-7002,C-1\n{also}")
-  (cy, (dana, _)) = (counter("cy"), invited("dana", :supervisor))
   room.count(room.ann, "A-1", "EV-1023")
   room.count(room.bo, "B-1", "EV-3306 EV-5570")
-  room.count(cy, "C-1", on_c)
-  Trial { room, cy, dana }
+  room.count(room.cy, "C-1", on_c)
+  room
 }

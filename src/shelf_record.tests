@@ -41,11 +41,11 @@ test "a supervisor can't read a sheet before it's handed in" {
 
 test "a check is mentioned beside the count that it amends, and changes no sheet" with test_tabs {
   play(() => {
-    scene = slip_in_recount()
-    as_typed = scene.dana.send(Server.shelf_record.of(1, "A-1")).lines
-    check(scene, "EV-1023", true)
-    expect scene.dana.send(Server.shelf_record.of(1, "A-1")).lines == as_typed
-    tab = scene.dana.open_tab("/inventories/1/shelves/A-1")
+    room = slip_in_recount()
+    as_typed = room.dana.send(Server.shelf_record.of(1, "A-1")).lines
+    check(room, "EV-1023", true)
+    expect room.dana.send(Server.shelf_record.of(1, "A-1")).lines == as_typed
+    tab = room.dana.open_tab("/inventories/1/shelves/A-1")
     expect tab.texts(css(".hand-ins .badge"))
       == ["Replaced by a recount", "This count stands, with 1 check"]
     tab.visit("/inventories/1/shelves/B-1")

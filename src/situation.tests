@@ -8,7 +8,7 @@ import ./counting
 import ./ending { close_now }
 import ./main { play }
 import ./results { result_of }
-import ./room { Room, counter, open_room }
+import ./room { Room, open_room }
 
 with scenarios
 
@@ -162,7 +162,7 @@ test "disputes and results follow the rules, through any run of recounts and che
   set_time_limit(5m)
   play(() => {
     room = open_room()
-    counters = [copy room.ann, copy room.bo, counter("cy")]
+    counters = [copy room.ann, copy room.bo, room.cy]
     var shelves = [ShelfModel { name: "A-1" }, ShelfModel { name: "B-1" }]
     for turn, person in counters {
       for at, rounds in [copy on_a, copy on_b] {
@@ -204,7 +204,7 @@ test "a lost package can be checked wherever its label was handed in, and is the
   shelves = [("A-1", on_a.map(it => it)), ("B-1", on_b.map(it => it))]
   play(() => {
     room = open_room("EV-1023,A-1\nEV-1024,B-1")
-    for turn, person in [copy room.ann, copy room.bo, counter("cy")] {
+    for turn, person in [copy room.ann, copy room.bo, room.cy] {
       for (name, passes) in shelves {
         pass = passes.get(turn) else continue
         typed = [0, 1, 2].filter(i => pass.sees[i]).map(i => copy series[i])
