@@ -5,7 +5,7 @@ import server/scenarios { TestClient, anonymous }
 import server/two_worlds
 import ./account { signed_in }
 import ./assigning
-import ./checking { check }
+import ./checking
 import ./counting
 import ./ending
 import ./importing
@@ -14,10 +14,12 @@ import ./main { play }
 import ./moving
 import ./near_match { Placed }
 import ./people { id_of, invited }
-import ./register { Listed, details }
+import ./register { Listed }
 import ./results
 import ./reviewing
-import ./room { Counter, counted_room, counter, odd_phone, open_room, overlooked, stocked_room }
+import ./room {
+  Counter, check, counted_room, counter, details, odd_phone, open_room, overlooked, stocked_room,
+}
 import ./shelves
 import ./overview
 

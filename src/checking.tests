@@ -1,26 +1,18 @@
 import tasks
 import test_tabs { css, wait }
 import server/scenarios
-import ../share/categories { Category }
 import ./assigning
 import ./counting
 import ./main { play }
 import ./near_match { Placed }
 import ./overview
-import ./results { Results, result_of }
 import ./reviewing
-import ./room { Room, open_room, overlooked, recounted_room, slip_in_recount, two_strays }
-
-with scenarios
-
-// Dana answers from a screen that's up to date.
-pub fn check(room: Room, label: Str, is_there: Bool, shelf: Str = "A-1") {
-  turns = room.dana.send(Server.overview.of(1)).shelves.first_where(it => it.name == shelf)?.turns
-  turn = (turns else []).count(it => it.is_handed_in)
-  room.dana.send(Server.checking.answer(1, shelf, label, Seen.of(turn), is_there))
+import ./room {
+  Room, category_of, check, log_of, open_room, overlooked, recounted_room, result_of, results_in,
+  slip_in_recount, two_strays,
 }
 
-fn results_in(room: Room) -> Results { room.dana.send(Server.results.of(1)) }
+with scenarios
 
 fn answers(room: Room) -> List<Text> {
   results_in(room).disputes.map(it => {
@@ -29,14 +21,7 @@ fn answers(room: Room) -> List<Text> {
   })
 }
 
-fn category_of(room: Room, label: Str) -> Category { result_of(room, label).0 }
-
 fn found_count(room: Room) -> Int { room.dana.send(Server.overview.of(1)).tally.found }
-
-fn logged_checks(room: Room) -> List<Text> {
-  entries = room.dana.send(Server.history.list(none)).entries.reversed()
-  entries.filter(it => it.text.starts_with("Checked")).map(it => "{it.person}: {it.text}")
-}
 
 test "a check finds a package that the recount overlooked, and can be changed" {
   play(() => {
@@ -56,7 +41,7 @@ test "a check finds a package that the recount overlooked, and can be changed" {
     check(room, "EV-5570", true)
     room.admin.send(Server.checking.answer(1, "A-1", "EV-5570", Seen.of(2), true))
     expect results_in(room) == first
-    expect logged_checks(room) == ["dana: Checked A-1: EV-5570 is there."]
+    expect log_of(room.dana, about: "Checked") == ["dana: Checked A-1: EV-5570 is there."]
 
     check(room, "EV-5570", false)
     expect result_of(room, "EV-5570")
@@ -65,7 +50,7 @@ test "a check finds a package that the recount overlooked, and can be changed" {
         "It isn't in bo's recount of A-1, or on any other counted shelf. "
           + "ann had EV-5570 on A-1 in an earlier count. dana checked A-1, and EV-5570 isn't there.",
       )
-    expect logged_checks(room)[1..] == ["dana: Checked A-1: EV-5570 isn't there."]
+    expect log_of(room.dana, about: "Checked")[1..] == ["dana: Checked A-1: EV-5570 isn't there."]
   })
 }
 
@@ -89,7 +74,7 @@ test "a check moves a suggestion on, or strikes it off, and confirms no slip" {
     label = each("EV-1024", "EV-5570")
     expect check(room, label, each(true, false)) fails e
       and e.message == "{label} isn't in dispute on A-1."
-    expect logged_checks(room).size == 2
+    expect log_of(room.dana, about: "Checked").size == 2
   })
 }
 
@@ -292,7 +277,7 @@ test "a check lasts until another count of its shelf is handed in" {
       and e.message == "A-1 has been counted again. Look before you answer."
 
     check(room, "EV-5570", true)
-    expect category_of(room, "EV-5570") is :found and logged_checks(room).size == 2
+    expect category_of(room, "EV-5570") is :found and log_of(room.dana, about: "Checked").size == 2
   })
 }
 
@@ -310,7 +295,8 @@ test "a check that races with a hand-in doesn't outlast it" {
     expect replies[1].status() == 200
     expect replies[0].status() == 200 or replies[0].body.contains("has been counted again")
     expect category_of(room, "EV-5570") is :missing
-    expect logged_checks(room).size == if replies[0].status() == 200 { 1 } else { 0 }
+    expect log_of(room.dana, about: "Checked").size
+      == if replies[0].status() == 200 { 1 } else { 0 }
   })
 }
 
@@ -324,7 +310,8 @@ test "two supervisors who give the same answer at once log it once" {
     )
 
     replies = simulate(only: [], () => tasks.map_index(2, i => people[i].post_call(answering)))
-    expect replies.all(reply => reply.status() == 200) and logged_checks(room).size == 1
+    expect replies.all(reply => reply.status() == 200)
+      and log_of(room.dana, about: "Checked").size == 1
   })
 }
 

@@ -4,26 +4,22 @@ import tasks
 import test_tabs { css }
 import server/scenarios { TestClient, kill, start }
 import ./assigning
-import ./checking { check }
+import ./checking
 import ./counting
 import ./inventories
 import ./main { main_with_renaming, play, test_settings }
 import ./overview
 import ./people
-import ./register { listed }
-import ./results { result_of }
+import ./register
+import ./results
 import ./room {
-  counted_room, open_room, room_with_one_label, slip_in_recount, stocked_room, two_strays,
+  check, close_now, counted_room, listing_of, log_of, open_room, result_of, room_with_one_label,
+  slip_in_recount, stocked_room, two_strays,
 }
 import ./shelves
 import ./reviewing
 
 with scenarios
-
-pub fn close_now(supervisor: TestClient, inventory: Int = 1) {
-  revision = supervisor.send(Server.overview.of(inventory)).revision
-  supervisor.send(Server.ending.close(inventory, Seen.of(revision), ""))
-}
 
 test "a supervisor closes an inventory, and a suggestion stays one" with test_tabs {
   play(() => {
@@ -127,7 +123,7 @@ test "a closed inventory's results outlast a restart, a new register and the nex
       and e.kind is :not_found
 
     for label in ["EV-4400", "EV-7700"] {
-      room.admin.send(Server.register.remove(Seen.of(listed(room.admin, label)), "Released"))
+      room.admin.send(Server.register.remove(Seen.of(listing_of(room.admin, label)), "Released"))
     }
 
     room.admin.send(Server.shelves.remove("Vault"))
@@ -170,8 +166,7 @@ test "a count is handed in once, even if the server crashes or its disk fails" {
     _ = simulate(() => same_call.post_call(handing_in))
     same_call.send(handing_in)
     expect result_of(room, "EV-7700").0 is :found
-    entries = room.admin.send(Server.history.list(none)).entries
-    expect entries.count(entry => entry.text == "Handed in Vault, with 1 label.") == 1
+    expect log_of(room.admin, about: "Handed in") == ["ann: Handed in Vault, with 1 label."]
   })
 }
 
@@ -214,7 +209,7 @@ test "a report keeps its words through changes to the register and to a counter"
     close_now(room.admin)
     on_closing = all_that_is_said(room.admin)
     expect on_closing[4].contains("EV-1022, EV-1023, EV-1024 and 2 more")
-    room.admin.send(Server.register.remove(Seen.of(listed(room.admin, "EV-1022")), "Released"))
+    room.admin.send(Server.register.remove(Seen.of(listing_of(room.admin, "EV-1022")), "Released"))
     room.admin.send(Server.people.set_disabled(room.ann.id, true))
     kill()
     start([])

@@ -1,9 +1,8 @@
 import test_tabs { BrowserTab, css, wait }
 import server/scenarios { TestClient }
 import ./account { signed_in }
-import ./ending { close_now }
 import ./main { play }
-import ./room { open_room }
+import ./room { close_now, log_of, open_room }
 
 with scenarios
 
@@ -35,8 +34,7 @@ test "one bad row stops the whole import" {
       and e.message == "Row 2: EV-2 is in row 1 too. Nothing was imported."
     expect admin.send(Server.register.list()).size == 1
     expect admin.send(Server.shelves.list()).size == 1
-    expect admin.send(Server.history.list(none)).entries.map(it => it.text)
-      == ["Imported 1 package into the register."]
+    expect log_of(admin) == ["Admin: Imported 1 package into the register."]
   })
 }
 
@@ -78,7 +76,7 @@ test "unknown headings are refused, and can be corrected in the same dialog" wit
     tab = paste_and_import(admin, text)
     expect packages(admin) == []
     expect shelf_names(admin) == []
-    expect log_texts(admin) == []
+    expect log_of(admin) == []
     expect tab.is_visible(looks_like_headings(1))
     expect tab.value(css("textarea")) == text
 
@@ -101,7 +99,7 @@ test "a first row that's neither headings nor a package is named" {
     ] {
       expect admin.send(Server.importing.add_all(text)) fails e
         and e.message == looks_like_headings(row_number)
-      expect packages(admin) == [] and shelf_names(admin) == [] and log_texts(admin) == []
+      expect packages(admin) == [] and shelf_names(admin) == [] and log_of(admin) == []
     }
   })
 }
@@ -150,7 +148,7 @@ test "a first row is headings, or is a package with a digit, or else nothing cha
   play(() => {
     admin = signed_in("admin")
     _ = admin.send(Server.importing.add_all("EV-1,A-1"))
-    before = (packages(admin), shelf_names(admin), log_texts(admin))
+    before = (packages(admin), shelf_names(admin), log_of(admin))
     var refusal: Text? = none
     _ = admin.send(Server.importing.add_all(text)) catch problem { refusal = problem.message }
     labels = admin.send(Server.register.list()).map(it => "{it.details.label}").sorted()
@@ -168,7 +166,7 @@ test "a first row is headings, or is a package with a digit, or else nothing cha
     }
 
     if refusal is not none {
-      expect (packages(admin), shelf_names(admin), log_texts(admin)) == before
+      expect (packages(admin), shelf_names(admin), log_of(admin)) == before
     }
   })
 }
@@ -187,7 +185,7 @@ test "headings that come again are refused, and nothing changes" {
     ] {
       expect admin.send(Server.importing.add_all(text)) fails e
         and e.message == repeats_headings(row_number)
-      expect packages(admin) == [] and shelf_names(admin) == [] and log_texts(admin) == []
+      expect packages(admin) == [] and shelf_names(admin) == [] and log_of(admin) == []
     }
   })
 }
@@ -197,7 +195,7 @@ test "a cell past the last heading is refused, and quotes correct it" with test_
     admin = signed_in("admin")
     text = "Label,Description,Shelf\nEV-1,Cash,A-1\nEV-2,Knife, 8 in,A-1"
     tab = paste_and_import(admin, text)
-    expect packages(admin) == [] and shelf_names(admin) == [] and log_texts(admin) == []
+    expect packages(admin) == [] and shelf_names(admin) == [] and log_of(admin) == []
     expect tab.is_visible(has_extra_cell(3, columns: 3))
 
     tab.type(css("textarea"), text.replace("Knife, 8 in", "\"Knife, 8 in\""))
@@ -226,7 +224,7 @@ test "ditto marks are refused, even in a column that's left out, and nothing cha
     for (text, row_number) in [(Text(rows), 2), ("Label,Shelf,Officer,Case\n{rows}", 3)] {
       expect admin.send(Server.importing.add_all(text.replace(",", separator))) fails e
         and e.message == spans_rows(row_number)
-      expect packages(admin) == [] and shelf_names(admin) == [] and log_texts(admin) == []
+      expect packages(admin) == [] and shelf_names(admin) == [] and log_of(admin) == []
     }
   })
 }
@@ -389,8 +387,4 @@ fn packages(admin: TestClient) -> List<Text> {
 
 fn shelf_names(admin: TestClient) -> List<Text> {
   admin.send(Server.shelves.list()).map(it => it.name)
-}
-
-fn log_texts(admin: TestClient) -> List<Text> {
-  admin.send(Server.history.list(none)).entries.map(it => it.text)
 }

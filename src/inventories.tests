@@ -4,8 +4,8 @@ import server/scenarios
 import ./account { signed_in }
 import ./importing
 import ./main { play }
-import ./register { details, listed }
-import ./room { open_room, stocked_room }
+import ./register
+import ./room { details, listing_of, open_room, stocked_room }
 import ./shelves
 
 with scenarios
@@ -35,7 +35,7 @@ test "an inventory needs something to look for" {
 test "the register is locked while an inventory is open" with test_tabs {
   play(() => {
     admin = open_room().admin
-    knife = listed(admin, "EV-1100")
+    knife = listing_of(admin, "EV-1100")
     replies = [
       admin.post_call(Server.register.add(details("EV-9", "A-1"))),
       admin.post_call(

@@ -3,11 +3,11 @@ import tasks
 import test_tabs { BrowserTab, css, wait }
 import server/scenarios { TestClient, kill, start }
 import ./assigning
-import ./ending { close_now }
+import ./ending
 import ./inventories
 import ./main { play }
-import ./register { Details, Listed, details }
-import ./room { Room, misplaced_room, recounted_room }
+import ./register { Details, Listed }
+import ./room { Room, close_now, details, listing_of, log_of, misplaced_room, recounted_room }
 import ./checking
 import ./results
 
@@ -21,7 +21,7 @@ fn closed(on_c: Str = "EV-7002 EV-8841", also: Str = "") -> Room {
 }
 
 fn change(supervisor: TestClient, label: Str, make_edit: fn(edit Details)) {
-  saved = register.listed(supervisor, label)
+  saved = listing_of(supervisor, label)
   var edited = copy saved.details
   make_edit(edit edited)
   _ = supervisor.send(Server.register.update(saved.id, Edit.of(saved.details, edited)))
@@ -32,7 +32,7 @@ fn reshelve(supervisor: TestClient, label: Str, shelf: ShelfName) {
 }
 
 fn remove(supervisor: TestClient, label: Str) {
-  supervisor.send(Server.register.remove(Seen.of(register.listed(supervisor, label)), "Released"))
+  supervisor.send(Server.register.remove(Seen.of(listing_of(supervisor, label)), "Released"))
 }
 
 fn obstacles(room: Room) -> List<Text> {
@@ -46,13 +46,13 @@ fn move(room: Room, labels: Str) -> Int {
 // The whole register, with its ids.
 fn packages(room: Room) -> List<Listed> { room.dana.send(Server.register.list()) }
 
-fn shelf_of(room: Room, label: Str) -> Text { register.listed(room.dana, label).details.shelf }
+fn shelf_of(room: Room, label: Str) -> Text { listing_of(room.dana, label).details.shelf }
 
 // What's been logged since the last inventory was closed, from first to last.
-fn logged(room: Room) -> List<Text> {
-  entries = room.dana.send(Server.history.list(none)).entries
-  closing = entries.find_where(it => it.text.starts_with("Closed")) else panic("none is closed")
-  entries[..closing].reversed().map(it => "{it.person}: {it.text}")
+fn since_closing(room: Room) -> List<Text> {
+  log = log_of(room.dana)
+  closing = log.find_last_where(entry => entry.contains(": Closed")) else panic("none is closed")
+  log[closing + 1..]
 }
 
 const both_moves: List<Text> = [
@@ -135,7 +135,7 @@ test "moving changes only the shelves, logs each package once, and leaves the re
 
     report = room.dana.send(Server.results.of(1))
     expect move(room, "EV-5570 EV-8841 EV-5570") == 2
-    expect packages(room) == expected and logged(room) == both_moves
+    expect packages(room) == expected and since_closing(room) == both_moves
     expect room.dana.send(Server.results.of(1)) == report
   })
 }
@@ -147,7 +147,7 @@ test "a package that isn't ticked stays, and can be moved after a restart" {
     kill()
     start([])
     expect obstacles(room) == ["EV-5570: none", "EV-8841: It's already registered on C-1."]
-    expect move(room, "EV-5570") == 1 and logged(room) == both_moves.reversed()
+    expect move(room, "EV-5570") == 1 and since_closing(room) == both_moves.reversed()
   })
 }
 
@@ -159,7 +159,7 @@ test "a move keeps an edit that was made after closing" {
     expect obstacles(room) == ["EV-5570: none", "EV-8841: It's no longer registered."]
     expect room.dana.send(Server.moving.list(1))[0].description == "Brown wallet"
     expect move(room, "EV-5570") == 1
-    expect register.listed(room.dana, "EV-5570").details == Details {
+    expect listing_of(room.dana, "EV-5570").details == Details {
       label: "EV-5570",
       shelf: "B-1",
       case_number: "CR-7",
@@ -182,7 +182,7 @@ test "nothing moves if any ticked package can't, and each of those is named" {
     expect move(room, "EV-1023 EV-8841 EV-5570") fails e
       and e.message == "Nothing was moved, since EV-1023 and EV-5570 can't be."
     expect move(room, "") fails e and e.message == "Tick at least one package."
-    expect packages(room) == before and logged(room) == []
+    expect packages(room) == before and since_closing(room) == []
   })
 }
 
@@ -194,7 +194,7 @@ test "a counter is refused the list and a move, and a package that's at home can
     expect ann.post_call(Server.moving.move_all(1, ["EV-5570"])).status() == 403
     expect move(room, "EV-1023") fails e
       and e.message == "Nothing was moved, since EV-1023 can't be."
-    expect logged(room) == []
+    expect since_closing(room) == []
   })
 }
 
@@ -227,9 +227,9 @@ test "of two supervisors who move a package at once, one is refused and moves no
     expect replies.map(reply => reply.status()).sorted() == [200, 400]
     expect shelf_of(room, "EV-8841") == "C-1"
     if replies[0].status() == 200 {
-      expect shelf_of(room, "EV-5570") == "B-1" and logged(room) == both_moves
+      expect shelf_of(room, "EV-5570") == "B-1" and since_closing(room) == both_moves
     } else {
-      expect shelf_of(room, "EV-5570") == "A-1" and logged(room).size == 1
+      expect shelf_of(room, "EV-5570") == "A-1" and since_closing(room).size == 1
     }
   })
 }
@@ -241,12 +241,12 @@ test "all the packages move or none, even if the server crashes or its disk fail
     same_call = room.dana.with_header("idempotency-key", "both")
     moving_both = Server.moving.move_all(1, ["EV-5570", "EV-8841"])
     _ = simulate(() => same_call.post_call(moving_both))
-    expect (shelf_of(room, "EV-5570"), shelf_of(room, "EV-8841"), logged(room).size) is (
+    expect (shelf_of(room, "EV-5570"), shelf_of(room, "EV-8841"), since_closing(room).size) is (
       "A-1",
       "A-1",
       0,
     ) | ("B-1", "C-1", 2)
-    expect same_call.send(moving_both) == 2 and logged(room) == both_moves
+    expect same_call.send(moving_both) == 2 and since_closing(room) == both_moves
   })
 }
 
@@ -273,7 +273,7 @@ test "nothing is ticked at first, and ticking all moves them all" with test_tabs
     tab.click(tick_all)
     expect tab.count(css("dialog :checked")) == 3
     tab.click("Move 2 packages")
-    expect tab.is_visible("Moved 2 packages.") and logged(room) == both_moves
+    expect tab.is_visible("Moved 2 packages.") and since_closing(room) == both_moves
 
     tab.click("Update the register")
     expect tab.is_disabled(tick_all) and tab.is_disabled("Move 0 packages")
@@ -288,7 +288,7 @@ test "only what's ticked is moved, and it can't be ticked again" with test_tabs 
     tab.click("Move EV-5570")
     expect not tab.is_checked(tick_all)
     tab.click("Move 1 package")
-    expect tab.is_visible("Moved 1 package.") and logged(room) == both_moves[1..]
+    expect tab.is_visible("Moved 1 package.") and since_closing(room) == both_moves[1..]
 
     tab.click("Update the register")
     expect tab.is_visible("It's already registered on C-1.") and tab.is_disabled("Move EV-8841")
@@ -303,7 +303,7 @@ test "ticking all leaves out a package that was found on two shelves" with test_
     tab.click(tick_all)
     expect tab.is_disabled("Move EV-5570") and not tab.is_checked("Move EV-5570")
     tab.click("Move 1 package")
-    expect logged(room) == both_moves[1..] and shelf_of(room, "EV-5570") == "A-1"
+    expect since_closing(room) == both_moves[1..] and shelf_of(room, "EV-5570") == "A-1"
   })
 }
 
@@ -330,12 +330,12 @@ test "a ticked package that someone else edits stops the move, until its tick is
     tab.click("Move 2 packages")
     expect tab.is_visible("Nothing was moved, since EV-8841 can't be.")
     expect shelf_of(room, "EV-5570") == "A-1"
-    expect logged(room) == ["Admin: Changed EV-8841 on A-1 to EV-8841 on B-1."]
+    expect since_closing(room) == ["Admin: Changed EV-8841 on A-1 to EV-8841 on B-1."]
 
     tab.click("Move EV-8841")
     expect tab.is_disabled("Move EV-8841")
     tab.click("Move 1 package")
-    expect logged(room)[1..] == both_moves[..1]
+    expect since_closing(room)[1..] == both_moves[..1]
   })
 }
 

@@ -2,11 +2,11 @@ import tasks
 import test_tabs { css, open_tab }
 import server/scenarios { TestClient, anonymous, checkpoint }
 import ./account { mailed_code, signed_in }
-import ./history
 import ./main { play }
 import ./people
 import ./reset
 import ./roles { Role }
+import ./room { log_of }
 import ./shelves
 
 // Returns someone whom the admin has invited, and their account's id.
@@ -100,8 +100,7 @@ test "a name is taken until its invitation is withdrawn" with scenarios, test_ta
     invite_at(admin, "Ann Lee", "ann")
     first_code = mailed_code("ann", at_first)
 
-    (tab, since, log) =
-      (admin.open_tab("/people"), checkpoint(), admin.send(Server.history.list(none)))
+    (tab, since, log) = (admin.open_tab("/people"), checkpoint(), log_of(admin))
     tab.type("Their name", "ann  lee")
     tab.type("Their email", "ann2@example.com")
     tab.click("Invite")
@@ -111,7 +110,7 @@ test "a name is taken until its invitation is withdrawn" with scenarios, test_ta
     scenarios.wait(1m)
     expect names_of_all(admin) == ["Admin", "Ann Lee"]
     expect since.outgoing_calls("MAIL ann2@example.com").is_empty()
-    expect admin.send(Server.history.list(none)) == log
+    expect log_of(admin) == log
 
     invite_at(admin, "Ann Lee", "ann")
     expect mailed_code("ann", since) != first_code
@@ -185,11 +184,6 @@ test "an admin who is added at startup may share a name, and both accounts work"
 }
 
 // ## The log
-
-// Gives the oldest first.
-fn log_of(staff: TestClient) -> List<Text> {
-  staff.send(Server.history.list(none)).entries.reversed().map(it => "{it.person}: {it.text}")
-}
 
 test "the log says who gave and took away access, and when" with scenarios, test_tabs {
   play(() => {

@@ -2,17 +2,9 @@ import test_tabs { css }
 import server/scenarios { TestClient }
 import ./account { signed_in }
 import ./main { play }
+import ./room { details, listing_of, log_of }
 
 with scenarios
-
-pub fn details(label: Str, shelf: Str) -> Details {
-  Details { label, shelf, case_number: "", description: "" }
-}
-
-pub fn listed(supervisor: TestClient, label: Str) -> Listed {
-  packages = supervisor.send(Server.register.list())
-  copy (packages.first_where(it => it.details.label == label) else panic("it isn't registered"))
-}
 
 fn with_two_shelves() -> TestClient {
   admin = signed_in("admin")
@@ -44,10 +36,10 @@ test "a supervisor registers a package, moves it and removes it, and it's all lo
     tab.type("Reason", "Destroyed by order.")
     tab.click("Remove from the register")
     expect tab.is_visible("No packages are registered yet.")
-    expect admin.send(Server.history.list(none)).entries[..3].map(it => it.text) == [
-      "Removed EV-101 (Knife, CR-7) on A-2. Reason: Destroyed by order.",
-      "Changed EV-101 (Knife, CR-7) on A-1 to EV-101 (Knife, CR-7) on A-2.",
-      "Registered EV-101 (Knife, CR-7) on A-1.",
+    expect log_of(admin)[2..] == [
+      "Admin: Registered EV-101 (Knife, CR-7) on A-1.",
+      "Admin: Changed EV-101 (Knife, CR-7) on A-1 to EV-101 (Knife, CR-7) on A-2.",
+      "Admin: Removed EV-101 (Knife, CR-7) on A-2. Reason: Destroyed by order.",
     ]
   })
 }
@@ -58,7 +50,7 @@ test "no two packages have the same label, however it's typed" {
     for label in ["EV-1", "EV-2"] { admin.send(Server.register.add(details(label, "a-1"))) }
     expect admin.send(Server.register.add(details("ev-1 ", "A-2"))) fails e
       and e.message == "EV-1 is already in the register."
-    second = listed(admin, "EV-2")
+    second = listing_of(admin, "EV-2")
     relabeling = Edit.of(second.details, details("EV-1", "A-1"))
     expect admin.send(Server.register.update(second.id, relabeling)) fails e
       and e.message == "EV-1 is already in the register."
@@ -83,7 +75,7 @@ test "a screen that's behind can't overwrite or remove a package that has change
   play(() => {
     admin = with_two_shelves()
     admin.send(Server.register.add(details("EV-1", "A-1")))
-    seen = listed(admin, "EV-1")
+    seen = listing_of(admin, "EV-1")
     _ = admin.send(Server.register.update(seen.id, Edit.of(seen.details, details("EV-1", "A-2"))))
     stale = Edit.of(seen.details, details("EV-9", "A-1"))
     expect admin.send(Server.register.update(seen.id, stale)) fails e

@@ -8,16 +8,11 @@ import ./inventories
 import ./main { play }
 import ./reviewing
 import ./room {
-  Room, counted_room, counter, misplaced_room, open_room, room_with_one_label, stocked_room,
+  Room, counted_room, counter, misplaced_room, open_room, result_of, room_with_one_label,
+  stocked_room,
 }
 
 with scenarios
-
-pub fn result_of(room: Room, label: Str, inventory: Int = 1) -> (Category, Text) {
-  packages = room.admin.send(Server.results.of(inventory)).packages
-  found = packages.first_where(it => it.label == label) else panic("it has no result")
-  (found.category, copy found.explanation)
-}
 
 test "each package is listed once, worst first, and unknown labels are listed apart"
     with test_tabs {

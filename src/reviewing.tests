@@ -2,10 +2,10 @@ import test_tabs { css }
 import server/scenarios
 import ./assigning
 import ./counting
-import ./ending { close_now }
+import ./ending
 import ./main { play }
-import ./results { result_of }
-import ./room { counted_room, odd_phone, open_room }
+import ./results
+import ./room { close_now, counted_room, odd_phone, open_room, result_of }
 
 with scenarios
 

@@ -1,14 +1,22 @@
-// The evidence room in which most scenes take place.
+// The evidence room in which most scenes take place, and the helpers that they share.
 import calls { Seen }
 import server/scenarios { TestClient }
+import ../share/categories { Category }
 import ./account { signed_in }
 import ./assigning
+import ./checking
 import ./counting
-import ./overview
+import ./ending
+import ./history
 import ./importing
 import ./inventories
 import ./near_match { Placed }
+import ./overview
 import ./people { invited }
+import ./register { Details, Listed }
+import ./results { Results }
+
+// ## The room
 
 pub const register_text = """
   EV-1100,A-1,Folding knife,CR-7
@@ -45,6 +53,8 @@ pub fn open_room(register: Str = register_text) -> Room {
   room
 }
 
+// ## Steps
+
 // Types labels, which are separated by spaces, on a shelf that they've been given, and hands it in.
 pub fn Counter.hand_in(self, shelf: Str, labels: Str, remarks: Str = "") {
   inventory = @client.send(Server.counting.my_shelves())[0].inventory
@@ -63,6 +73,47 @@ pub fn Room.count(self, counter: Counter, shelf: Str, labels: Str, remarks: Str 
   @admin.send(Server.assigning.assign(1, shelf, earlier + 1, counter.id))
   counter.hand_in(shelf, labels, remarks)
 }
+
+// Dana answers from a screen that's up to date.
+pub fn check(room: Room, label: Str, is_there: Bool, shelf: Str = "A-1") {
+  turns = room.dana.send(Server.overview.of(1)).shelves.first_where(it => it.name == shelf)?.turns
+  turn = (turns else []).count(it => it.is_handed_in)
+  room.dana.send(Server.checking.answer(1, shelf, label, Seen.of(turn), is_there))
+}
+
+pub fn close_now(supervisor: TestClient, inventory: Int = 1) {
+  revision = supervisor.send(Server.overview.of(inventory)).revision
+  supervisor.send(Server.ending.close(inventory, Seen.of(revision), ""))
+}
+
+// ## Reading back
+
+pub fn results_in(room: Room) -> Results { room.dana.send(Server.results.of(1)) }
+
+pub fn result_of(room: Room, label: Str, inventory: Int = 1) -> (Category, Text) {
+  packages = room.admin.send(Server.results.of(inventory)).packages
+  found = packages.first_where(it => it.label == label) else panic("it has no result")
+  (found.category, copy found.explanation)
+}
+
+pub fn category_of(room: Room, label: Str) -> Category { result_of(room, label).0 }
+
+// The log's entries that contain `about`, from first to last, as in "dana: Closed “Spring”.".
+pub fn log_of(supervisor: TestClient, about: Str = "") -> List<Text> {
+  entries = supervisor.send(Server.history.list(none)).entries.reversed()
+  entries.filter(it => it.text.contains(about)).map(it => "{it.person}: {it.text}")
+}
+
+pub fn details(label: Str, shelf: Str) -> Details {
+  Details { label, shelf, case_number: "", description: "" }
+}
+
+pub fn listing_of(supervisor: TestClient, label: Str) -> Listed {
+  packages = supervisor.send(Server.register.list())
+  copy (packages.first_where(it => it.details.label == label) else panic("it isn't registered"))
+}
+
+// ## Rooms that have been counted
 
 // The near match for EV-3312 in `counted_room`.
 pub const odd_phone = Placed { label: "EV-3321", shelf: "A-1" }
@@ -83,8 +134,6 @@ pub fn room_with_one_label() -> Room {
   room.count(room.ann, "A-1", "EV-1029")
   room
 }
-
-// ## A room for disputes
 
 // Cy has handed in `on_b` for B-1, Ann has counted A-1, and Bo has recounted it.
 pub fn recounted_room(by_ann: Str, by_bo: Str?, on_b: Str = "EV-3306", also: Str = "") -> Room {
@@ -107,8 +156,6 @@ pub fn slip_in_recount() -> Room {
 pub fn two_strays() -> Room {
   recounted_room("EV-1023 EV-5570 EV-8841 EV-3306 ZZ-77", "EV-1023 EV-5570 EV-8841", on_b: "")
 }
-
-// ## A room with misplaced packages
 
 // Cy has handed in `on_c` for C-1. So far EV-5570 is found on B-1, and EV-8841 on C-1.
 pub fn misplaced_room(on_c: Str = "EV-7002 EV-8841", also: Str = "") -> Room {

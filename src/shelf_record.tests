@@ -1,10 +1,9 @@
 import test_tabs { css }
 import server/scenarios
 import ./assigning
-import ./checking { check }
 import ./counting
 import ./main { play }
-import ./room { counted_room, slip_in_recount }
+import ./room { check, counted_room, slip_in_recount }
 
 with scenarios
 

@@ -3,7 +3,8 @@ import server/scenarios
 import ./account { signed_in }
 import ./importing
 import ./main { play }
-import ./register { details }
+import ./register
+import ./room { details }
 
 test "shelves are listed in natural order, and each name is used once" with scenarios, test_tabs {
   play(() => {

@@ -5,10 +5,10 @@ import ../share/categories { Category }
 import ./assigning
 import ./checking
 import ./counting
-import ./ending { close_now }
+import ./ending
 import ./main { play }
-import ./results { result_of }
-import ./room { Room, open_room }
+import ./results
+import ./room { Room, close_now, open_room, result_of }
 
 with scenarios
 
