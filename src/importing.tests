@@ -27,14 +27,15 @@ test "one bad row stops the whole import" {
   play(() => {
     admin = signed_in("admin")
     _ = admin.send(Server.importing.add_all("EV-1,A-1"))
-    expect admin.send(Server.importing.add_all("EV-2,B-1\nEV-1,B-1")) fails e
-      and e.message
-        == "Row 2: EV-1 is already registered, with other details. Nothing was imported."
-    expect admin.send(Server.importing.add_all("EV-2,B-1\nev-2,B-1")) fails e
-      and e.message == "Row 2: EV-2 is in row 1 too. Nothing was imported."
-    expect admin.send(Server.register.list()).size == 1
-    expect admin.send(Server.shelves.list()).size == 1
-    expect log_of(admin) == ["Admin: Imported 1 package into the register."]
+    expect refusal_of(admin, "EV-2,B-1\nEV-1,B-1")
+      == "Row 2: EV-1 is already registered, with other details. Nothing was imported."
+    expect refusal_of(admin, "EV-2,B-1\nev-2,B-1")
+      == "Row 2: EV-2 is in row 1 too. Nothing was imported."
+    expect all_saved(admin) == Saved {
+      packages: ["EV-1|A-1||"],
+      shelves: ["A-1"],
+      log: ["Admin: Imported 1 package into the register."],
+    }
   })
 }
 
@@ -42,10 +43,8 @@ test "a row that can't be read is named before an earlier one that clashes" {
   play(() => {
     admin = signed_in("admin")
     twice = "Label,Shelf\nEV-1,A-1\nEV-1,A-1"
-    expect admin.send(Server.importing.add_all("{twice}\nEV-3")) fails e
-      and e.message.starts_with("Row 4: It needs a shelf's name")
-    expect admin.send(Server.importing.add_all(twice)) fails e
-      and e.message == "Row 3: EV-1 is in row 2 too. Nothing was imported."
+    expect refusal_of(admin, "{twice}\nEV-3").starts_with("Row 4: It needs a shelf's name")
+    expect refusal_of(admin, twice) == "Row 3: EV-1 is in row 2 too. Nothing was imported."
   })
 }
 
@@ -58,8 +57,7 @@ test "each cell may be as long as its limit, and no longer" {
       ("{label},A-1,{description}d,{case_number}", "Its description is over 200 characters."),
       ("{label},A-1,{description},{case_number}2", "Its case number is over 60 characters."),
     ] {
-      expect admin.send(Server.importing.add_all(text)) fails e
-        and e.message == "Row 1: {problem} Nothing was imported."
+      expect refusal_of(admin, text) == "Row 1: {problem} Nothing was imported."
     }
 
     _ = admin.send(Server.importing.add_all("{label},A-1,{description},{case_number}"))
@@ -74,9 +72,7 @@ test "unknown headings are refused, and can be corrected in the same dialog" wit
     admin = signed_in("admin")
     text = "Barcode,Location,Description,Case\nEV-1000,A-1,Knife,CR-1"
     tab = paste_and_import(admin, text)
-    expect packages(admin) == []
-    expect shelf_names(admin) == []
-    expect log_of(admin) == []
+    expect all_saved(admin) == nothing
     expect tab.is_visible(looks_like_headings(1))
     expect tab.value(css("textarea")) == text
 
@@ -97,9 +93,7 @@ test "a first row that's neither headings nor a package is named" {
       ("Barcode,Description,Location\nEV-1000,Knife,A-1", 1),
       ("SAFE,Vault,Cash box", 1),
     ] {
-      expect admin.send(Server.importing.add_all(text)) fails e
-        and e.message == looks_like_headings(row_number)
-      expect packages(admin) == [] and shelf_names(admin) == [] and log_of(admin) == []
+      expect refusal_of(admin, text) == looks_like_headings(row_number)
     }
   })
 }
@@ -148,7 +142,7 @@ test "a first row is headings, or is a package with a digit, or else nothing cha
   play(() => {
     admin = signed_in("admin")
     _ = admin.send(Server.importing.add_all("EV-1,A-1"))
-    before = (packages(admin), shelf_names(admin), log_of(admin))
+    before = all_saved(admin)
     var refusal: Text? = none
     _ = admin.send(Server.importing.add_all(text)) catch problem { refusal = problem.message }
     labels = admin.send(Server.register.list()).map(it => "{it.details.label}").sorted()
@@ -165,9 +159,7 @@ test "a first row is headings, or is a package with a digit, or else nothing cha
       expect labels == [cells[0].text, "EV-1", "SAFE"]
     }
 
-    if refusal is not none {
-      expect (packages(admin), shelf_names(admin), log_of(admin)) == before
-    }
+    if refusal is not none { expect all_saved(admin) == before }
   })
 }
 
@@ -183,9 +175,7 @@ test "headings that come again are refused, and nothing changes" {
       // Each of two exported files that are joined starts with a byte-order mark.
       ("\u{feff}Label,Shelf\nEV-1,A-1\n\n\u{feff}Label,Shelf,Case\nEV-2,A-1,CR-7", 4),
     ] {
-      expect admin.send(Server.importing.add_all(text)) fails e
-        and e.message == repeats_headings(row_number)
-      expect packages(admin) == [] and shelf_names(admin) == [] and log_of(admin) == []
+      expect refusal_of(admin, text) == repeats_headings(row_number)
     }
   })
 }
@@ -195,7 +185,7 @@ test "a cell past the last heading is refused, and quotes correct it" with test_
     admin = signed_in("admin")
     text = "Label,Description,Shelf\nEV-1,Cash,A-1\nEV-2,Knife, 8 in,A-1"
     tab = paste_and_import(admin, text)
-    expect packages(admin) == [] and shelf_names(admin) == [] and log_of(admin) == []
+    expect all_saved(admin) == nothing
     expect tab.is_visible(has_extra_cell(3, columns: 3))
 
     tab.type(css("textarea"), text.replace("Knife, 8 in", "\"Knife, 8 in\""))
@@ -209,8 +199,7 @@ test "with no headings, a fifth cell is refused unless it's blank" {
   play(() => {
     admin = signed_in("admin")
     text = each("EV-1,A-1,Cash,CR-6,Li", "EV-2,A-1,Knife, 8 in,CR-7")
-    expect admin.send(Server.importing.add_all(text)) fails e
-      and e.message == has_extra_cell(1, columns: 4)
+    expect refusal_of(admin, text) == has_extra_cell(1, columns: 4)
     expect admin.send(Server.importing.add_all("EV-1,A-1,Cash,CR-6,, \nEV-2,A-1")).added == 2
     expect packages(admin) == ["EV-1|A-1|Cash|CR-6", "EV-2|A-1||"]
   })
@@ -222,9 +211,7 @@ test "ditto marks are refused, even in a column that's left out, and nothing cha
   play(() => {
     admin = signed_in("admin")
     for (text, row_number) in [(Text(rows), 2), ("Label,Shelf,Officer,Case\n{rows}", 3)] {
-      expect admin.send(Server.importing.add_all(text.replace(",", separator))) fails e
-        and e.message == spans_rows(row_number)
-      expect packages(admin) == [] and shelf_names(admin) == [] and log_of(admin) == []
+      expect refusal_of(admin, text.replace(",", separator)) == spans_rows(row_number)
     }
   })
 }
@@ -233,8 +220,7 @@ test "ditto marks in the first column are refused too" {
   play(() => {
     admin = signed_in("admin")
     text = "Case,Label,Shelf\nCR-1,EV-1,A-1\n\",EV-2,A-1\n\",EV-3,A-1"
-    expect admin.send(Server.importing.add_all(text)) fails e and e.message == spans_rows(3)
-    expect packages(admin) == []
+    expect refusal_of(admin, text) == spans_rows(3)
   })
 }
 
@@ -243,7 +229,7 @@ test "a cell may have two lines, and ditto marks below it are named by their row
     admin = signed_in("admin")
     two_lines = "Label,Shelf,Description\nEV-18,A-1,\"two\nlines\""
     tab = paste_and_import(admin, "{two_lines}\nEV-19,A-1,\"\nEV-20,A-1,\"")
-    expect packages(admin) == []
+    expect all_saved(admin) == nothing
     expect tab.is_visible(spans_rows(3))
 
     tab.type(css("textarea"), two_lines)
@@ -333,10 +319,8 @@ test "a report's own spreadsheet is refused, but a column for notes isn't" with 
 test "a report's headings are refused as that, unless one of them may hide rows" {
   play(() => {
     admin = signed_in("admin")
-    expect admin.send(Server.importing.add_all("Result,Why,Note\nEV-1,A-1")) fails e
-      and e.message == is_a_report(1)
-    expect admin.send(Server.importing.add_all("Result,Why,Note,\"a\nb,c\"\nEV-1,A-1")) fails e
-      and e.message == spans_rows(1)
+    expect refusal_of(admin, "Result,Why,Note\nEV-1,A-1") == is_a_report(1)
+    expect refusal_of(admin, "Result,Why,Note,\"a\nb,c\"\nEV-1,A-1") == spans_rows(1)
   })
 }
 
@@ -378,6 +362,26 @@ fn paste_and_import(admin: TestClient, text: Str) -> BrowserTab {
   tab.type(css("textarea"), text)
   tab.click("Import them")
   tab
+}
+
+// Returns the words in which this import is refused, and expects it to change nothing.
+fn refusal_of(admin: TestClient, text: Str) -> Text {
+  before = all_saved(admin)
+  _ = admin.send(Server.importing.add_all(text)) catch problem {
+    expect all_saved(admin) == before
+    return problem.message
+  }
+
+  panic("it was imported")
+}
+
+// All that an import can change.
+data Saved { packages: List<Text>, shelves: List<Text>, log: List<Text> }
+
+const nothing = Saved { packages: [], shelves: [], log: [] }
+
+fn all_saved(admin: TestClient) -> Saved {
+  Saved { packages: packages(admin), shelves: shelf_names(admin), log: log_of(admin) }
 }
 
 fn packages(admin: TestClient) -> List<Text> {
