@@ -44,6 +44,10 @@ fn unseen_packages(register: [Package], sightings: Sightings) -> Set<Placed> {
   claim are_unseen(result, register, sightings)
 
   unseen = register.filter(package => sightings.whereabouts(package) is :unseen)
+  prove every package in register {
+    unseen.has(package) == is_unseen(package.placed(), sightings)
+  }
+
   Set.of(unseen.map(package => package.placed()))
 }
 

@@ -78,6 +78,7 @@ fn all_disputes(
   }
 
   homes = homes_of(register.map(package => package.placed()), turns)
+  proof homes_are_true(homes, register, turns, db, inventory)
   var found = List<Dispute>()
   for shelf, all in turns {
     invariant every done, _ in turns {
@@ -144,10 +145,9 @@ pub fn disputes_on(db: State, staff: Staff, inventory: Int, shelf: Str) -> List<
 
   packages = access.all_packages(db, staff).filter(package => typed.has(package.label))
   their_shelves = Set.of(packages.map(package => Text(package.shelf))).keys()
-  homes = homes_of(
-    packages.map(package => package.placed()),
-    turns_by_shelf(db, staff, inventory, their_shelves),
-  )
+  their_turns = turns_by_shelf(db, staff, inventory, their_shelves)
+  homes = homes_of(packages.map(package => package.placed()), their_turns)
+  proof homes_are_true(homes, packages, their_turns, db, inventory)
   disputes_among(db, staff, inventory, shelf, turns, homes, ruled_out_in(db, staff, inventory))
 }
 
@@ -193,7 +193,9 @@ pub fn Situation.confirmed_slips(self, ruled_out: RuledOut) -> List<Slip> {
 }
 
 // `turns` has at least the shelves that these labels are registered on.
-fn homes_of(take registered: List<Placed>, turns: Map<Text, List<Turn>>) -> Homes {
+fn homes_of(registered: [Placed], turns: Map<Text, List<Turn>>) -> Homes {
+  claim follows_turns(result, registered, turns)
+
   Homes(registered, turns.map((shelf, all) => latest_count(shelf, all)).filter_map(count => count))
 }
 

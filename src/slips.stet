@@ -14,7 +14,7 @@ data Home { shelf: Text, is_there: Bool }
 pub type Homes { by_label: Map<Text, Home> }
 
 // `latest` has each shelf's latest count, as it was handed in.
-pub fn Homes.new(take registered: List<Placed>, latest: [Count]) -> Homes {
+pub fn Homes.new(registered: [Placed], latest: [Count]) -> Homes {
   claim every it in registered { result.shelf_of(it.label) is not none }
   claim every label: Text {
     if result.shelf_of(label) is some(shelf) {
@@ -23,20 +23,31 @@ pub fn Homes.new(take registered: List<Placed>, latest: [Count]) -> Homes {
     }
   }
 
-  var by_label = Map<Text, Home>()
-  for Placed { label, shelf } in take registered {
-    by_label[label] = Home { shelf, is_there: false }
-  }
-
-  for count in latest {
-    for label in count.labels {
-      if edit by_label.get(label) is some(home) and home.shelf == count.shelf {
-        home.is_there = true
-      }
+  var by_label = Map.of(registered, it => (it.label, Home { shelf: it.shelf, is_there: false }))
+  for done, count in latest {
+    invariant every it in registered { by_label.has(it.label) }
+    invariant every label, home in by_label {
+      registered.has(Placed { label, shelf: home.shelf })
+        and home.is_there == was_typed(latest[..done], label, home.shelf)
     }
+
+    mark_there(edit by_label, count)
   }
 
   Homes { by_label }
+}
+
+fn mark_there(edit by_label: Map<Text, Home>, count: Count) {
+  claim every label: Text {
+    by_label.get(label) == (old by_label).get(label).map(home => Home {
+      shelf: home.shelf,
+      is_there: home.is_there or (home.shelf == count.shelf and count.labels.has(label)),
+    })
+  }
+
+  for label in count.labels {
+    if edit by_label.get(label) is some(home) and home.shelf == count.shelf { home.is_there = true }
+  }
 }
 
 // Returns none if the label isn't registered.

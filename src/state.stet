@@ -92,6 +92,23 @@ pub State is saved_state.Stored {
     check_rules(before, after, edit tx)
     log_rules(before, after, edit tx)
     report_rules(before, after, edit tx)
+
+    // The audit only looks at the categories. This proves all that meaning.stet asks of a report.
+    // The `proved require`s below reach the mutations only while this function has one of its own.
+    if not tx.skips_proof {
+      proved require every number: Int {
+        if before.reports.row(number) is none and after.reports.row(number) is not none {
+          standing.is_reported(before, after, number)
+        }
+      }
+
+      proved require every number: Int {
+        if before.final_results.row(number) is none
+            and after.final_results.row(number) is not none {
+          results.are_saved_as_reported(after, number)
+        }
+      }
+    }
   }
 
   // These hold for all the rows, and are tested when a new release starts too.
@@ -281,19 +298,4 @@ fn report_rules(before: State, after: State, edit tx: saved_state.Tx) {
     changes.ends_with_whole_report(before, after),
   )
   tx.guard_rule("a report agrees with the sheets", audit.reports_agree_with_sheets(before, after))
-
-  // That guard only looks at the categories. This proves all that meaning.stet asks of a report.
-  if not tx.skips_proof {
-    proved require every number: Int {
-      if before.reports.row(number) is none and after.reports.row(number) is not none {
-        standing.is_reported(before, after, number)
-      }
-    }
-
-    proved require every number: Int {
-      if before.final_results.row(number) is none and after.final_results.row(number) is not none {
-        results.are_saved_as_reported(after, number)
-      }
-    }
-  }
 }

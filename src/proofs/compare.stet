@@ -183,6 +183,13 @@ proof fn sighting_is_needed(
         or (misplaced.has(typed.label) and is_last_spare(typed, spare, suggestions))) {
     meaning.is_taken(typed, findings) or meaning.is_last_sighting(typed, findings)
   }
+
+  // A sighting that isn't spare is a found package's.
+  prove every it: Placed {
+    if was_typed(sightings.counts, it.label, it.shelf) and not spare.has(it) {
+      meaning.is_taken(it, findings)
+    }
+  }
 }
 
 proof fn steps_are_sound(

@@ -53,3 +53,36 @@ spec fn are_homes(homes: Homes, db: State, inventory: Int) -> Bool {
     }
   }
 }
+
+spec fn follows_turns(homes: Homes, registered: [Placed], turns: Map<Text, List<Turn>>) -> Bool {
+  has_all = every it in registered { homes.shelf_of(it.label) is not none }
+  has_all and every label: Text {
+    if homes.shelf_of(label) is some(shelf) {
+      is_there = turns.get(shelf) is some(all)
+        and latest_count(shelf, all) is some(latest)
+        and latest.labels.has(label)
+      registered.has(Placed { label, shelf }) and homes.is_away(label) == not is_there
+    }
+  }
+}
+
+proof fn homes_are_true(
+  homes: Homes,
+  packages: [Package],
+  turns: Map<Text, List<Turn>>,
+  db: State,
+  inventory: Int,
+) {
+  require follows_turns(homes, packages.map(package => package.placed()), turns)
+  require every package in packages { standing.is_registered_on(db, package.shelf, package.label) }
+  require every shelf, all in turns { access.are_turns(all, db, inventory, shelf) }
+
+  claim every package in packages { homes.shelf_of(package.label) is not none }
+  claim are_homes(homes, db, inventory)
+
+  prove every shelf, all in turns {
+    if latest_count(shelf, all) is some(latest) {
+      every label in latest.labels { standing.is_in_latest(db, inventory, shelf, label) }
+    }
+  }
+}
