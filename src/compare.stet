@@ -69,14 +69,14 @@ fn misplaced_labels(register: [Package], sightings: Sightings) -> Set<Text> {
 // The typed labels that may be suggested, which is all but those on their own packages' shelves. A
 // registered label that's typed anywhere else is among them, since a slip in a numbered series
 // often gives another package's label.
-fn spare_labels(register: [Package], sightings: Sightings) -> Set<Placed> {
-  claim are_spare(result, register, sightings)
+fn spare_labels(register: [Package], sightings: Sightings) -> List<Placed> {
+  claim are_spare(result, register, sightings) and has_no_repeats(result)
 
   found = Set.of(register.filter_map(package => {
     if sightings.whereabouts(package) is :own_shelf { package.placed() } else { none }
   }))
 
-  Set.of(sightings.all_typed().filter(typed => not found.has(typed)))
+  Set.of(sightings.all_typed().filter(typed => not found.has(typed))).keys()
 }
 
 // The typed label that's suggested for each package that has one.
@@ -84,25 +84,26 @@ type Suggestions = Map<Placed, Placed>
 
 fn suggest(
   unseen: Set<Placed>,
-  spare: Set<Placed>,
+  spare: [Placed],
   misplaced: Set<Text>,
   ruled_out: RuledOut,
 ) -> Suggestions {
+  proved require has_no_repeats(spare)
   claim are_paired(result, unseen, spare, misplaced, ruled_out)
 
-  (wanted, typed) = (unseen.keys(), spare.keys())
-  choices = near_match.pair_up(wanted, typed, ruled_out, reserved: misplaced)
+  wanted = unseen.keys()
+  choices = near_match.pair_up(wanted, spare, ruled_out, reserved: misplaced)
   var suggestions = Suggestions()
   for i, choice in choices {
     invariant every key, _ in suggestions { wanted[..i].has(key) }
     invariant every j in 0..i {
-      suggestions.get(wanted[j]) == choices[j].map(at => typed[at])
+      suggestions.get(wanted[j]) == choices[j].map(at => spare[at])
     }
 
-    if choice is some(at) { suggestions[wanted[i]] = typed[at] }
+    if choice is some(at) { suggestions[wanted[i]] = spare[at] }
   }
 
-  prove every at, near in typed { is_suggested(near, suggestions) == choices.has(some(at)) }
+  prove every at, near in spare { is_suggested(near, suggestions) == choices.has(some(at)) }
   suggestions
 }
 
@@ -137,14 +138,10 @@ table category_of(whereabouts: Whereabouts, has_suggestion: Bool) -> Category {
   :not_counted    | _     => :not_counted
 }
 
-fn unknown_labels(
-  register: [Package],
-  spare: Set<Placed>,
-  suggestions: Suggestions,
-) -> List<Placed> {
+fn unknown_labels(register: [Package], spare: [Placed], suggestions: Suggestions) -> List<Placed> {
   claim are_left_over(result, register, spare, suggestions)
 
   registered = Set.of(register.map(package => package.label))
   suggested = Set.of(suggestions.values())
-  spare.keys().filter(typed => not registered.has(typed.label) and not suggested.has(typed))
+  spare.filter(typed => not registered.has(typed.label) and not suggested.has(typed))
 }

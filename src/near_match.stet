@@ -133,20 +133,16 @@ pub fn pair_up(
     }
   }
 
-  var choices = List<Size?>.filled(wanted.size, none), is_taken = List.filled(typed.size, false)
-  places = positions_of(reserved, typed)
-
   // The search needs a lot of memory for each label, so it skips those that can never be taken.
-  free = List
-    .filled_by(typed.size, at => Size(at))
-    .filter(at => not is_last(at, typed, places, is_taken))
-  var candidates = all_candidates(wanted, typed, among: free)
+  var candidates = all_candidates(wanted, typed, among: free_at_first(typed, reserved))
   candidates.retain(it => {
     (a, b) = (wanted[it.wanted], typed[it.typed])
     not is_ruled_out(ruled_out, a.label, b) and not seen_together(a, b)
   })
 
   sort_best_first(edit candidates, typed)
+  var choices = List<Size?>.filled(wanted.size, none), is_taken = List.filled(typed.size, false)
+  places = positions_of(reserved, typed)
   prove every i, a in wanted {
     every j, b in typed {
       if may_pair(a, b, ruled_out) and not seen_together(a, b) {
@@ -185,6 +181,23 @@ pub fn pair_up(
 }
 
 pub fn never_together(_: Placed, _: Placed) -> Bool { false }
+
+// The positions of the labels that could be paired while none is taken.
+fn free_at_first(typed: [Placed], reserved: Set<Text>) -> List<Size> {
+  claim every at in result { at < typed.size }
+  claim every at, it in typed {
+    result.has(at)
+      or (reserved.has(it.label) and every j, same in typed { j == at or same.label != it.label })
+  }
+
+  (places, is_taken) = (positions_of(reserved, typed), List.filled(typed.size, false))
+  var free = List<Size>()
+  for at, _ in typed {
+    if not is_last(at, typed, places, is_taken) { free.push(at) }
+  }
+
+  free
+}
 
 // Whether the label at this position is reserved, and no other place of it is left.
 fn is_last(at: Size, typed: [Placed], places: Map<Text, List<Size>>, is_taken: [Bool]) -> Bool {

@@ -17,7 +17,8 @@ pub spec fn was_typed(counts: [Count], label: Str, shelf: Str) -> Bool {
   any count in counts { count.shelf == shelf and count.labels.has(label) }
 }
 
-pub type Sightings { pub readonly counts: List<Count>, shelves_by_label: ShelvesByLabel }
+pub type Sightings { pub readonly counts: [Count], counted_shelves: Set<Text>, shelves_by_label: ShelvesByLabel }
+  claim every shelf: Text { @counted_shelves.has(shelf) == any count in @counts { count.shelf == shelf } }
   claim every label: Text, shelf: Text {
     lists(@shelves_by_label, label, shelf) == was_typed(@counts, label, shelf)
   }
@@ -34,7 +35,7 @@ pub fn Sightings.new(counts: [Count]) -> Sightings {
   var index = Map<Text, List<Text>>()
   for count in counts { add_count(edit index, count) }
 
-  Sightings { counts, shelves_by_label: index }
+  Sightings { counts, counted_shelves: Set.of(counts.map(count => count.shelf)), shelves_by_label: index }
 }
 
 fn add_count(edit index: ShelvesByLabel, count: Count) {
@@ -85,11 +86,11 @@ pub fn Sightings.whereabouts(self, package: Package) -> Whereabouts {
     :not_counted => not is_counted and not is_typed
   }
 
-  shelves = @shelves_with(package.label)
-  if shelves.has(package.shelf) { return :own_shelf }
-  if not shelves.is_empty() { return :only_elsewhere }
+  if @shelves_by_label.get(package.label) is some(shelves) and not shelves.is_empty() {
+    return if shelves.has(package.shelf) { :own_shelf } else { :only_elsewhere }
+  }
 
   // The index has no shelf for this label, so no count has it.
   prove every count in @counts { not was_typed(@counts, package.label, count.shelf) }
-  if @counts.any(count => count.shelf == package.shelf) { :unseen } else { :not_counted }
+  if @counted_shelves.has(package.shelf) { :unseen } else { :not_counted }
 }

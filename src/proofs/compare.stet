@@ -25,10 +25,16 @@ spec fn are_misplaced(labels: Set<Text>, register: [Package], sightings: Sightin
   }
 }
 
-spec fn are_spare(spare: Set<Placed>, register: [Package], sightings: Sightings) -> Bool {
+spec fn are_spare(spare: [Placed], register: [Package], sightings: Sightings) -> Bool {
   every typed: Placed {
     is_home = any package in register { package.placed() == typed }
     spare.has(typed) == (was_typed(sightings.counts, typed.label, typed.shelf) and not is_home)
+  }
+}
+
+spec fn has_no_repeats(labels: [Placed]) -> Bool {
+  every i, a in labels {
+    every j, b in labels { i == j or a != b }
   }
 }
 
@@ -37,7 +43,7 @@ spec fn is_suggested(typed: Placed, suggestions: Suggestions) -> Bool {
 }
 
 // Every other spare sighting of this label is suggested.
-spec fn is_last_spare(typed: Placed, spare: Set<Placed>, suggestions: Suggestions) -> Bool {
+spec fn is_last_spare(typed: Placed, spare: [Placed], suggestions: Suggestions) -> Bool {
   every other in spare {
     other == typed or other.label != typed.label or is_suggested(other, suggestions)
   }
@@ -46,7 +52,7 @@ spec fn is_last_spare(typed: Placed, spare: Set<Placed>, suggestions: Suggestion
 spec fn are_paired(
   suggestions: Suggestions,
   unseen: Set<Placed>,
-  spare: Set<Placed>,
+  spare: [Placed],
   misplaced: Set<Text>,
   ruled_out: RuledOut,
 ) -> Bool {
@@ -88,7 +94,7 @@ spec fn is_built_from(finding: Finding, sightings: Sightings, suggestions: Sugge
 spec fn are_left_over(
   unknown: [Placed],
   register: [Package],
-  spare: Set<Placed>,
+  spare: [Placed],
   suggestions: Suggestions,
 ) -> Bool {
   every typed: Placed {
@@ -127,7 +133,7 @@ proof fn sighting_is_left(
   finding: Finding,
   findings: [Finding],
   sightings: Sightings,
-  spare: Set<Placed>,
+  spare: [Placed],
   suggestions: Suggestions,
 ) {
   require is_built_from(finding, sightings, suggestions)
@@ -162,7 +168,7 @@ proof fn sighting_is_needed(
   findings: [Finding],
   register: [Package],
   sightings: Sightings,
-  spare: Set<Placed>,
+  spare: [Placed],
   misplaced: Set<Text>,
   suggestions: Suggestions,
 ) {
@@ -196,7 +202,7 @@ proof fn steps_are_sound(
   register: [Package],
   sightings: Sightings,
   unseen: Set<Placed>,
-  spare: Set<Placed>,
+  spare: [Placed],
   misplaced: Set<Text>,
   suggestions: Suggestions,
   ruled_out: RuledOut,
