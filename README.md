@@ -82,7 +82,7 @@ To run the proofs and the tests, use `stet prove --thorough` and `stet test --th
 
 ### These can lock the register
 - An inventory of too large a register can be started, but can't be opened or abandoned, and nothing warns of that. About 240,000 packages fit if their descriptions are short, but not if they're near 200 characters. Back up before you start a very large one.
-- About 75,000 near matches, as from barcodes that lack the labels' dash, keep all of an inventory's screens from opening. Look at the first shelves' results before counting the rest. After that, only a direct call to `/_calls/ending/abandon` ends it.
+- Too many near matches, as from barcodes that lack the labels' dash, keep all of an inventory's screens from opening. That takes about 80,000 among 120,000 packages, or under 50,000 among 240,000. Only a direct call to `/_calls/ending/abandon` then ends it, so look at the first shelves' results before counting the rest.
 - The link to a shelf's sheet doesn't open if its name has just a dot or two after a slash, such as `Rack 2/.` or `N/../S`. The inventory then has to be abandoned, so avoid such names.
 
 ### Counting and results
