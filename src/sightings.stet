@@ -17,8 +17,14 @@ pub spec fn was_typed(counts: [Count], label: Str, shelf: Str) -> Bool {
   any count in counts { count.shelf == shelf and count.labels.has(label) }
 }
 
-pub type Sightings { pub readonly counts: [Count], counted_shelves: Set<Text>, shelves_by_label: ShelvesByLabel }
-  claim every shelf: Text { @counted_shelves.has(shelf) == any count in @counts { count.shelf == shelf } }
+pub type Sightings {
+  pub readonly counts: [Count],
+  counted_shelves: Set<Text>,
+  shelves_by_label: ShelvesByLabel,
+}
+  claim every shelf: Text {
+    @counted_shelves.has(shelf) == any count in @counts { count.shelf == shelf }
+  }
   claim every label: Text, shelf: Text {
     lists(@shelves_by_label, label, shelf) == was_typed(@counts, label, shelf)
   }
@@ -35,7 +41,11 @@ pub fn Sightings.new(counts: [Count]) -> Sightings {
   var index = Map<Text, List<Text>>()
   for count in counts { add_count(edit index, count) }
 
-  Sightings { counts, counted_shelves: Set.of(counts.map(count => count.shelf)), shelves_by_label: index }
+  Sightings {
+    counts,
+    counted_shelves: Set.of(counts.map(count => count.shelf)),
+    shelves_by_label: index,
+  }
 }
 
 fn add_count(edit index: ShelvesByLabel, count: Count) {
