@@ -261,5 +261,13 @@ proof fn steps_are_sound(
   }
 
   prove meaning.uses_each_label_once(findings)
+  prove every lost in findings {
+    every near in spare {
+      if lost.category is :missing and may_pair(lost.package.placed(), near, ruled_out) {
+        meaning.is_taken(near, findings) or meaning.is_last_sighting(near, findings)
+      }
+    }
+  }
+
   prove meaning.overlooks_no_near_match(findings, sightings.counts, ruled_out)
 }
