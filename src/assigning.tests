@@ -31,9 +31,9 @@ test "a supervisor assigns a shelf, shares out the rest, and takes one back" wit
 
 test "of two supervisors who assign a shelf at once, one is told who has it" {
   play(() => {
+    room = open_room()
     simulate(only: [], () => {
-      (room, (sue, _)) = (open_room(), invited("sue", :supervisor))
-      orders = [(copy room.admin, copy room.ann.id), (sue, copy room.bo.id)]
+      orders = [(copy room.admin, copy room.ann.id), (copy room.dana, copy room.bo.id)]
       replies = tasks.map_index(
         2,
         i => orders[i].0.post_call(Server.assigning.assign(1, "A-1", 1, orders[i].1)),

@@ -137,8 +137,8 @@ fn expect_refused(client: TestClient) {
 
 test "if a sheet is handed in just as it's taken back, one of the two is refused" {
   play(() => {
+    room = ann_has_a_shelf()
     simulate(only: [], () => {
-      room = ann_has_a_shelf()
       replies = tasks.map_index(2, i => if i == 0 {
         room.ann.client.post_call(Server.counting.hand_in(1, "A-1", Seen.of([]), ""))
       } else {
